@@ -1,0 +1,45 @@
+// The `shuttles` command: reads the arguments and the plan, and prints the answer.
+import cli
+import io
+import system
+import ./plan { Plan }
+import ./report
+
+// Turns timed routes for warehouse shuttles into a graph of handoffs.
+type Command =
+  | graph(plan: cli.FileOrDash)  // check a plan, and list the handoffs that it needs
+
+Command is cli.Cli
+
+// Why the command stopped, with a message for the user.
+type Failure = refused(Text) | unusable(Text)
+
+fn read_plan(file: cli.FileOrDash) -> Plan {
+  bytes = io.reader_or_stdin(file.path()).read_all() catch e { fail Failure.unusable("{e}") }
+  text = bytes.utf8() else fail Failure.refused("the plan isn't UTF-8 text")
+
+  // Some editors begin a file with a byte-order mark.
+  Plan.parse(text.trim_prefix("\u{feff}")) catch bad { fail Failure.refused(report.bad_line(bad)) }
+}
+
+fn print(text: Str) {
+  io.with_stdout(add => add(text)) catch e { fail Failure.unusable("output was lost: {e}") }
+}
+
+fn perform(command: Command) {
+  match command {
+    :graph(file) => print(report.graph(read_plan(file)))
+  }
+}
+
+fn main() -> u8 {
+  command = cli.read<Command>("shuttles") catch e { return cli.report(e) }
+  perform(command) catch failure {
+    return match failure {
+      :refused(message) => io.report(1, "shuttles: {system.unquoted_line(message)}")
+      :unusable(message) => io.report(2, "shuttles: {system.unquoted_line(message)}")
+    }
+  }
+
+  0
+}

@@ -1,0 +1,38 @@
+// These tests run the real main on a simulated machine.
+import server/scenarios { CommandResult, run_command }
+
+const crossing = """
+  ann: 0,1 1,1 2,1
+  bo: 1,0 1,1@3 1,2
+  """
+
+fn with_tool(scene: fn()) {
+  scenarios.run(main, autostart: false, files: [("crossing", crossing)], scene)
+}
+
+fn refusal(message: Str) -> CommandResult {
+  CommandResult { exit_code: 1, stderr: "shuttles: {message}\n" }
+}
+
+test "graph reads a plan from a file or from standard input" with scenarios {
+  with_tool(() => {
+    expected = CommandResult { stdout: "2 shuttles, 4 moves\n" }
+    expect run_command("graph crossing") == expected
+    expect run_command("graph -", input: "\u{feff}# A crossing\n{crossing}") == expected
+  })
+}
+
+test "a mistake in a plan is refused with its line" with scenarios {
+  with_tool(() => {
+    expect run_command("graph -", input: "ann: 0,0\nbo: 1,1 2,2")
+      == refusal("line 2: 2,2: this cell isn't next to the one before")
+  })
+}
+
+test "a missing file or command exits with 2" with scenarios {
+  with_tool(() => {
+    expect run_command("graph x")
+      == CommandResult { exit_code: 2, stderr: "shuttles: \"x\": no such file or folder\n" }
+    expect run_command("").exit_code == 2
+  })
+}
