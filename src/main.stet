@@ -4,6 +4,7 @@ import io
 import system
 import ./plan { Plan }
 import ./report
+import ./turns { Turns }
 
 // Turns timed routes for warehouse shuttles into a graph of handoffs.
 type Command =
@@ -22,13 +23,20 @@ fn read_plan(file: cli.FileOrDash) -> Plan {
   Plan.parse(text.trim_prefix("\u{feff}")) catch bad { fail Failure.refused(report.bad_line(bad)) }
 }
 
+fn order_turns(plan: Plan) -> Turns {
+  Turns.of(plan) catch collision { fail Failure.refused(report.collision(plan, collision)) }
+}
+
 fn print(text: Str) {
   io.with_stdout(add => add(text)) catch e { fail Failure.unusable("output was lost: {e}") }
 }
 
 fn perform(command: Command) {
   match command {
-    :graph(file) => print(report.graph(read_plan(file)))
+    :graph(file) => {
+      plan = read_plan(file)
+      print(report.graph(plan, order_turns(plan)))
+    }
   }
 }
 

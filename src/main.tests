@@ -1,10 +1,6 @@
 // These tests run the real main on a simulated machine.
 import server/scenarios { CommandResult, run_command }
-
-const crossing = """
-  ann: 0,1 1,1 2,1
-  bo: 1,0 1,1@3 1,2
-  """
+import ./samples { crossing }
 
 fn with_tool(scene: fn()) {
   scenarios.run(main, autostart: false, files: [("crossing", crossing)], scene)
@@ -16,7 +12,7 @@ fn refusal(message: Str) -> CommandResult {
 
 test "graph reads a plan from a file or from standard input" with scenarios {
   with_tool(() => {
-    expected = CommandResult { stdout: "2 shuttles, 4 moves\n" }
+    expected = CommandResult { stdout: "2 shuttles, 4 moves, 1 ordering\n" }
     expect run_command("graph crossing") == expected
     expect run_command("graph -", input: "\u{feff}# A crossing\n{crossing}") == expected
   })
@@ -26,6 +22,13 @@ test "a mistake in a plan is refused with its line" with scenarios {
   with_tool(() => {
     expect run_command("graph -", input: "ann: 0,0\nbo: 1,1 2,2")
       == refusal("line 2: 2,2: this cell isn't next to the one before")
+  })
+}
+
+test "a plan with a collision is refused" with scenarios {
+  with_tool(() => {
+    expect run_command("graph -", input: "ann: 0,1 1,1 2,1@4\nbo: 1,0 1,1@3 1,2")
+      == refusal("ann and bo are both in 1,1 at tick 3")
   })
 }
 

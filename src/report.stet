@@ -1,9 +1,17 @@
 // All the text that the command prints.
 import ./plan { BadLine, Plan }
+import ./turns { Collision, Turns }
 
 pub fn bad_line(bad: BadLine) -> Text { "line {bad.line}: {bad.word}: {bad.mistake.message}" }
 
-pub fn graph(plan: Plan) -> Text { "{size(plan)}\n" }
+pub fn collision(plan: Plan, clash: Collision) -> Text {
+  both = "{plan.name_of(clash.first)} and {plan.name_of(clash.second)}"
+  "{both} are both in {plan.cell_of(clash.second)} at tick {plan.visits[clash.second].tick}"
+}
+
+pub fn graph(plan: Plan, turns: Turns) -> Text {
+  "{size(plan)}, {turns.ordering_count(plan).with_noun("ordering", "orderings")}\n"
+}
 
 fn size(plan: Plan) -> Text {
   shuttles = plan.routes.size.with_noun("shuttle", "shuttles")

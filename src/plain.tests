@@ -1,0 +1,24 @@
+// Slow and obvious versions of the rules, written from the spec, for tests to compare with. They
+// read a Plan's lists, and call none of the program's code.
+import ./plan { Cell, Plan }
+
+// Whether two of these walks, which have a cell for each tick, are ever in one cell.
+pub fn has_collision(walks: [List<Cell>]) -> Bool {
+  for i, walk in walks {
+    for other in walks[..i] {
+      for tick, cell in walk {
+        if other[tick] == cell { return true }
+      }
+    }
+  }
+
+  false
+}
+
+// Returns each cell's visits, in the planned order.
+pub fn planned_queues(plan: Plan) -> List<List<Int>> {
+  var queues = List.filled(plan.cells.size, List<Int>())
+  for id, visit in plan.visits { queues[visit.cell].push(id) }
+  for edit queue in queues { queue.sort_by(id => plan.visits[id].tick) }
+  queues
+}

@@ -1,0 +1,74 @@
+// Plans for tests.
+import random
+import ./plan { Cell }
+
+// ann crosses 1,1 from west to east, and then bo from north to south.
+pub const crossing = """
+  ann: 0,1 1,1 2,1
+  bo: 1,0 1,1@3 1,2
+  """
+
+type Side = Int where 2 <= it <= 6
+type ShuttleCount = Int where 1 <= it <= 8
+type TickCount = Int where 0 <= it <= 24
+
+// What a random plan is made from.
+pub data Traffic { seed: u32, width: Side, height: Side, shuttles: ShuttleCount, ticks: TickCount }
+
+// Returns a plan that has to be accepted.
+pub fn Traffic.plan_text(self) -> Text { text_of(@walks(is_careful: true)) }
+
+pub fn Traffic.walks(self, is_careful: Bool) -> List<List<Cell>> {
+  random_walks(@seed, @width, @height, @shuttles, @ticks, is_careful)
+}
+
+// Returns each shuttle's cell at each tick. Shuttles tend to go straight on, so that they share
+// long stretches. Careful ones move one after another into free cells, which allows following
+// nose to tail, but no collision or circular wait.
+pub fn random_walks(
+  seed: u32,
+  width: Int,
+  height: Int,
+  shuttles: Int,
+  ticks: Int,
+  is_careful: Bool,
+) -> List<List<Cell>> {
+  var rng = random.new(seed)
+  var floor = List.filled_by(width * height, i => Cell { x: i32(i % width), y: i32(i / width) })
+  rng.shuffle(edit floor)
+
+  var now = copy floor.first_items(shuttles)
+  var walks: List<List<Cell>> = now.map(cell => [cell])
+  var headings = now.map(_ => rng.below(4))
+  for _ in 0..ticks {
+    for shuttle in 0..now.size {
+      if rng.chance(0.25) { headings[shuttle] = rng.below(4) }
+      next = neighbor(now[shuttle], headings[shuttle])
+      if not (0 <= next.x < width and 0 <= next.y < height) or (is_careful and now.has(next)) {
+        headings[shuttle] = rng.below(4)
+      } else if rng.chance(0.9) {
+        now[shuttle] = next
+      }
+
+      walks[shuttle].push(now[shuttle])
+    }
+  }
+
+  walks
+}
+
+table neighbor(cell: Cell, heading: Int) -> Cell {
+  _ | 0 => Cell { ..cell, x: cell.x + 1 }
+  _ | 1 => Cell { ..cell, y: cell.y + 1 }
+  _ | 2 => Cell { ..cell, x: cell.x - 1 }
+  _ | _ => Cell { ..cell, y: cell.y - 1 }
+}
+
+pub fn text_of(walks: [List<Cell>]) -> Text {
+  var text = ""
+  for shuttle, walk in walks {
+    text.add("s{shuttle}: {walk.map(cell => "{cell}").join(" ")}\n")
+  }
+
+  text
+}
