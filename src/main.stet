@@ -24,7 +24,12 @@ fn read_plan(file: cli.FileOrDash) -> Plan {
 }
 
 fn order_turns(plan: Plan) -> Turns {
-  Turns.of(plan) catch collision { fail Failure.refused(report.collision(plan, collision)) }
+  turns = Turns.of(plan) catch collision { fail Failure.refused(report.collision(plan, collision)) }
+  _ = turns.moves_toward(plan, plan.starts(), plan.ends()) catch circle {
+    fail Failure.refused(report.circular_wait(plan, circle))
+  }
+
+  turns
 }
 
 fn print(text: Str) {

@@ -32,6 +32,15 @@ test "a plan with a collision is refused" with scenarios {
   })
 }
 
+test "a plan with a circular wait is refused, and the circle is named" with scenarios {
+  // cy is behind the circle, and isn't part of it.
+  head_on = "cy: 0,1 0,0@3\nann: 0,0 1,0 2,0\nbo: 1,0 0,0 -1,0"
+  with_tool(() => {
+    expect run_command("graph -", input: head_on)
+      == refusal("circular wait: bo waits for ann to leave 0,0; ann waits for bo to leave 1,0")
+  })
+}
+
 test "a missing file or command exits with 2" with scenarios {
   with_tool(() => {
     expect run_command("graph x")

@@ -22,3 +22,30 @@ pub fn planned_queues(plan: Plan) -> List<List<Int>> {
   for edit queue in queues { queue.sort_by(id => plan.visits[id].tick) }
   queues
 }
+
+// Whether every earlier turn in this visit's cell has ended.
+pub fn has_turn(plan: Plan, queues: [List<Int>], progress: [Int], visit: Int) -> Bool {
+  for earlier in queues[plan.visits[visit].cell] {
+    if earlier == visit { break }
+    if progress[plan.visits[earlier].shuttle] <= earlier { return false }
+  }
+
+  true
+}
+
+// Moves any shuttle that has its turn until none does, and returns whether they all finished.
+pub fn can_finish(plan: Plan, queues: [List<Int>]) -> Bool {
+  var progress = plan.routes.map(route => Int(route.first)), has_moved = true
+  while has_moved {
+    has_moved = false
+    for shuttle, route in plan.routes {
+      while progress[shuttle] < route.last
+          and has_turn(plan, queues, progress, progress[shuttle] + 1) {
+        progress[shuttle] += 1
+        has_moved = true
+      }
+    }
+  }
+
+  progress == plan.routes.map(route => Int(route.last))
+}

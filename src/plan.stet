@@ -46,6 +46,10 @@ pub fn Plan.cell_of(self, visit: VisitId) -> Cell { @cells[@visits[visit].cell] 
 pub fn Plan.is_last(self, visit: VisitId) -> Bool { @route_of(visit).last == visit }
 pub fn Plan.move_count(self) -> Int { @visits.size - @routes.size }
 
+// Each shuttle's progress counter before it has moved, and when it has finished.
+pub fn Plan.starts(self) -> List<VisitId> { @routes.map(route => route.first) }
+pub fn Plan.ends(self) -> List<VisitId> { @routes.map(route => route.last) }
+
 pub fn Plan.parse(text: Str) -> Plan {
   var reader = Reader {}
   for index, line in text.lines() {

@@ -7,6 +7,9 @@ pub type Turns { ahead: List<VisitId?>, behind: List<VisitId?> }
 // The plan has `second` begin while `first` is still in the cell.
 pub data Collision { first: VisitId, second: VisitId }
 
+// Each of these visits waits for the shuttle of the next one to move, and the last for the first's.
+pub data CircularWait { visits: List<VisitId> }
+
 // Returns the turns in the order of the plan's ticks.
 pub fn Turns.of(plan: Plan) -> Turns {
   var by_tick = List.filled_by(plan.visits.size, visit => u32(visit))
@@ -43,6 +46,53 @@ pub fn Turns.ordering_count(self, plan: Plan) -> Int {
   }
 
   count
+}
+
+// Returns the visit that keeps `visit` from beginning, given each shuttle's progress counter.
+pub fn Turns.blocker(self, plan: Plan, progress: [VisitId], visit: VisitId) -> VisitId? {
+  ahead = try @ahead[visit]
+  if progress[plan.shuttle_of(ahead)] > ahead { none } else { ahead }
+}
+
+// Returns the visits that have yet to begin for all of `goals` to be reached, in an order in which
+// they can. It looks at no others, so it's quick if the goals are near.
+pub fn Turns.moves_toward(
+  self,
+  plan: Plan,
+  progress: [VisitId],
+  goals: [VisitId],
+) -> List<VisitId> {
+  var reached = copy progress, moves = List<VisitId>()
+
+  // Each goal on the stack is what the shuttle of the one below it is waiting for.
+  var stack = List<VisitId>(), is_on_stack = List.filled(progress.size, false)
+  for outer_goal in goals {
+    stack.push(outer_goal)
+    while stack.last() is some(goal) {
+      shuttle = plan.shuttle_of(goal)
+      is_on_stack[shuttle] = true
+      next = reached[shuttle] + 1
+      if next > goal {
+        is_on_stack[shuttle] = false
+        stack.pop()
+      } else if @blocker(plan, reached, next) is some(ahead) {
+        if is_on_stack[plan.shuttle_of(ahead)] { fail circle_from(plan, reached, stack, ahead) }
+        stack.push(ahead + 1)
+      } else {
+        reached[shuttle] = next
+        moves.push(next)
+      }
+    }
+  }
+
+  moves
+}
+
+// Returns the waits of the shuttles on the stack, from the one that makes `visit` to the top.
+fn circle_from(plan: Plan, reached: [VisitId], stack: [VisitId], visit: VisitId) -> CircularWait {
+  shuttles = stack.map(goal => plan.shuttle_of(goal))
+  start = shuttles.find(plan.shuttle_of(visit)) else panic("its shuttle is on the stack")
+  CircularWait { visits: shuttles[start..].map(shuttle => reached[shuttle] + 1) }
 }
 
 fn Turns.link(edit self, first: VisitId?, second: VisitId?) {
