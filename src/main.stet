@@ -2,6 +2,7 @@
 import cli
 import io
 import system
+import ./handoffs { Handoffs }
 import ./plan { Plan }
 import ./report
 import ./turns { Turns }
@@ -23,13 +24,13 @@ fn read_plan(file: cli.FileOrDash) -> Plan {
   Plan.parse(text.trim_prefix("\u{feff}")) catch bad { fail Failure.refused(report.bad_line(bad)) }
 }
 
-fn order_turns(plan: Plan) -> Turns {
+fn build_graph(plan: Plan) -> (Turns, Handoffs) {
   turns = Turns.of(plan) catch collision { fail Failure.refused(report.collision(plan, collision)) }
-  _ = turns.moves_toward(plan, plan.starts(), plan.ends()) catch circle {
+  handoffs = Handoffs.of(plan, turns) catch circle {
     fail Failure.refused(report.circular_wait(plan, circle))
   }
 
-  turns
+  (turns, handoffs)
 }
 
 fn print(text: Str) {
@@ -40,7 +41,8 @@ fn perform(command: Command) {
   match command {
     :graph(file) => {
       plan = read_plan(file)
-      print(report.graph(plan, order_turns(plan)))
+      (turns, handoffs) = build_graph(plan)
+      print(report.graph(plan, turns, handoffs))
     }
   }
 }

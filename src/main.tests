@@ -12,9 +12,24 @@ fn refusal(message: Str) -> CommandResult {
 
 test "graph reads a plan from a file or from standard input" with scenarios {
   with_tool(() => {
-    expected = CommandResult { stdout: "2 shuttles, 4 moves, 1 ordering\n" }
+    stdout = """
+      1,1: ann (step 1) hands off to bo (step 1)
+      2 shuttles, 4 moves, 1 ordering: 1 kept, 0 implied
+
+      """
+    expected = CommandResult { stdout }
     expect run_command("graph crossing") == expected
     expect run_command("graph -", input: "\u{feff}# A crossing\n{crossing}") == expected
+  })
+}
+
+test "graph leaves out the orderings that others imply" with scenarios {
+  with_tool(() => {
+    expect run_command("graph -", input: samples.aisle).stdout.lines() == [
+      "3,0: ann (step 3) hands off to bo (step 1)",
+      "2 shuttles, 8 moves, 3 orderings: 1 kept, 2 implied",
+    ]
+    expect run_command("graph -").stdout == "0 shuttles, 0 moves, 0 orderings: 0 kept, 0 implied\n"
   })
 }
 

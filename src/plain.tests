@@ -49,3 +49,34 @@ pub fn can_finish(plan: Plan, queues: [List<Int>]) -> Bool {
 
   progress == plan.routes.map(route => Int(route.last))
 }
+
+// Returns the visits whose wait for the turn ahead isn't implied, by a search from each one.
+pub fn needed_waits(plan: Plan, queues: [List<Int>]) -> List<Int> {
+  // For each visit, all those that have to begin before it does.
+  var earlier = List.filled(plan.visits.size, List<Int>())
+  for route in plan.routes {
+    for visit in Int(route.first)..Int(route.last) { earlier[visit + 1].push(visit) }
+  }
+
+  var orderings = List<(Int, Int)>()
+  for queue in queues {
+    for place in 1..queue.size {
+      orderings.push((queue[place - 1] + 1, queue[place]))
+      earlier[queue[place]].push(queue[place - 1] + 1)
+    }
+  }
+
+  var needed = List<Int>()
+  for (from, to) in orderings {
+    var stack = copy earlier[to], seen = Set<Int>()
+    stack.pop()  // That's this ordering.
+    while stack.pop() is some(visit) {
+      if not seen.has(visit) { stack.extend(earlier[visit]) }
+      seen.add(visit)
+    }
+
+    if not seen.has(from) { needed.push(to) }
+  }
+
+  needed.sorted()
+}

@@ -1,5 +1,6 @@
 // All the text that the command prints.
-import ./plan { BadLine, Plan }
+import ./handoffs { Handoffs }
+import ./plan { BadLine, Plan, VisitId }
 import ./turns { CircularWait, Collision, Turns }
 
 pub fn bad_line(bad: BadLine) -> Text { "line {bad.line}: {bad.word}: {bad.mistake.message}" }
@@ -21,9 +22,25 @@ pub fn circular_wait(plan: Plan, circle: CircularWait) -> Text {
   "circular wait: {waits.join("; ")}"
 }
 
-pub fn graph(plan: Plan, turns: Turns) -> Text {
-  "{size(plan)}, {turns.ordering_count(plan).with_noun("ordering", "orderings")}\n"
+pub fn graph(plan: Plan, turns: Turns, handoffs: Handoffs) -> Text {
+  var text = ""
+  for route in plan.routes {
+    for visit in route.first..=route.last {
+      ahead = handoffs.awaited_by(turns, visit) else continue
+      text.add("{plan.cell_of(visit)}: {plan.name_of(ahead)} (step {step(plan, ahead)}) ")
+      text.add("hands off to {route.name} (step {step(plan, visit)})\n")
+    }
+  }
+
+  orderings = turns.ordering_count(plan)
+  text.add("{size(plan)}, {orderings.with_noun("ordering", "orderings")}: ")
+  text.add("{handoffs.count().with_commas()} kept, ")
+  text.add("{(orderings - handoffs.count()).with_commas()} implied\n")
+  text
 }
+
+// Returns how many moves its shuttle makes to reach this visit.
+fn step(plan: Plan, visit: VisitId) -> Int { visit - plan.route_of(visit).first }
 
 fn size(plan: Plan) -> Text {
   shuttles = plan.routes.size.with_noun("shuttle", "shuttles")

@@ -8,6 +8,12 @@ pub const crossing = """
   bo: 1,0 1,1@3 1,2
   """
 
+// ann goes east along an aisle of three cells, and then bo goes west.
+pub const aisle = """
+  ann: 0,0 1,0 2,0 3,0 4,0
+  bo: 3,1 3,0@5 2,0 1,0 1,1
+  """
+
 type Side = Int where 2 <= it <= 6
 type ShuttleCount = Int where 1 <= it <= 8
 type TickCount = Int where 0 <= it <= 24
