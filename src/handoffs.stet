@@ -24,6 +24,12 @@ pub fn Handoffs.awaited_by(self, turns: Turns, visit: VisitId) -> VisitId? {
   if @is_kept[visit] { turns.ahead_of(visit) } else { none }
 }
 
+// Returns the visit that has to wait for the end of `visit`, if there's a handoff between them.
+pub fn Handoffs.taker_of(self, turns: Turns, visit: VisitId) -> VisitId? {
+  behind = try turns.behind_of(visit)
+  if @is_kept[behind] { behind } else { none }
+}
+
 pub fn Handoffs.count(self) -> Int { @is_kept.count(is_kept => is_kept) }
 
 // Keeps or drops each of the replay's orderings that waits for one of `givers`.

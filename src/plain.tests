@@ -80,3 +80,47 @@ pub fn needed_waits(plan: Plan, queues: [List<Int>]) -> List<Int> {
 
   needed.sorted()
 }
+
+// A run on one clock, in which every shuttle honors every ordering.
+pub data Run {
+  plan: Plan,
+  stalls: List<Int>,
+  queues: List<List<Int>>,
+  progress: List<Int>,
+  arrivals: List<Int>,
+  tick: Int = 0,
+}
+
+pub fn run(plan: Plan, stalls: [Int]) -> Run {
+  var state = Run {
+    plan,
+    stalls,
+    queues: planned_queues(plan),
+    progress: plan.routes.map(route => Int(route.first)),
+    arrivals: plan.visits.map(_ => 0),
+  }
+
+  shuttles = List.filled_by(plan.routes.size, shuttle => shuttle)
+  while not shuttles.all(shuttle => state.is_parked(shuttle)) {
+    for shuttle in shuttles.filter(shuttle => state.can_move(shuttle)) {
+      state.progress[shuttle] += 1
+      state.arrivals[state.progress[shuttle]] = state.tick + 1
+    }
+
+    state.tick += 1
+  }
+
+  state
+}
+
+fn Run.is_parked(self, shuttle: Int) -> Bool { @progress[shuttle] == @plan.routes[shuttle].last }
+
+fn Run.is_stalled(self, shuttle: Int) -> Bool {
+  @tick < @arrivals[@progress[shuttle]] + @stalls[@progress[shuttle]]
+}
+
+fn Run.can_move(self, shuttle: Int) -> Bool {
+  not @is_parked(shuttle)
+    and not @is_stalled(shuttle)
+    and has_turn(@plan, @queues, @progress, @progress[shuttle] + 1)
+}

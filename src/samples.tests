@@ -1,6 +1,9 @@
 // Plans for tests.
 import random
-import ./plan { Cell }
+import ./board { Board }
+import ./handoffs { Handoffs }
+import ./plan { Cell, Plan }
+import ./turns { Turns }
 
 // ann crosses 1,1 from west to east, and then bo from north to south.
 pub const crossing = """
@@ -78,3 +81,27 @@ pub fn text_of(walks: [List<Cell>]) -> Text {
 
   text
 }
+
+// Each stall is a visit and a number of ticks.
+pub fn board(text: Str, stalls: [(Int, Int)]) -> Board {
+  plan = Plan.parse(text)
+  turns = Turns.of(plan)
+  var ticks = List.filled(plan.visits.size, 0)
+  for (visit, length) in stalls { ticks[visit] = length }
+  Board.new(plan, turns, Handoffs.of(plan, turns), ticks)
+}
+
+// Returns a board on which about one move in five begins with a stall.
+pub fn frosty_board(text: Str, seed: u32) -> Board {
+  plan = Plan.parse(text)
+  var rng = random.stream(seed, 1), stalls = List<(Int, Int)>()
+  for route in plan.routes {
+    for visit in route.first..route.last {
+      if rng.chance(0.2) { stalls.push((visit, rng.between(1, 12))) }
+    }
+  }
+
+  board(text, stalls)
+}
+
+pub fn Traffic.board(self) -> Board { frosty_board(@plan_text(), @seed) }
