@@ -2,6 +2,8 @@
 import cli
 import io
 import system
+import ./board { Board }
+import ./fleet
 import ./handoffs { Handoffs }
 import ./plan { Plan }
 import ./report
@@ -10,6 +12,7 @@ import ./turns { Turns }
 // Turns timed routes for warehouse shuttles into a graph of handoffs.
 type Command =
   | graph(plan: cli.FileOrDash)  // check a plan, and list the handoffs that it needs
+  | run(plan: cli.FileOrDash)    // drive the shuttles, and say when each arrives
 
 Command is cli.Cli
 
@@ -37,6 +40,12 @@ fn print(text: Str) {
   io.with_stdout(add => add(text)) catch e { fail Failure.unusable("output was lost: {e}") }
 }
 
+fn run(plan: Plan) {
+  (turns, handoffs) = build_graph(plan)
+  stalls = List.filled(plan.visits.size, 0)
+  print(report.run(fleet.run(Board.new(plan, turns, handoffs, stalls))))
+}
+
 fn perform(command: Command) {
   match command {
     :graph(file) => {
@@ -44,6 +53,7 @@ fn perform(command: Command) {
       (turns, handoffs) = build_graph(plan)
       print(report.graph(plan, turns, handoffs))
     }
+    :run(file) => run(read_plan(file))
   }
 }
 

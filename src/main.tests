@@ -33,6 +33,21 @@ test "graph leaves out the orderings that others imply" with scenarios {
   })
 }
 
+test "run says when each shuttle arrives" with scenarios {
+  with_tool(() => {
+    stdout = """
+      shuttle  planned  arrived
+      ann            2        2
+      bo             4        4
+
+      2 shuttles, 4 moves, 1 signal
+
+      """
+    expect run_command("run crossing") == CommandResult { stdout }
+    expect run_command("run -").stdout.contains("0 shuttles, 0 moves, 0 signals")
+  })
+}
+
 test "a mistake in a plan is refused with its line" with scenarios {
   with_tool(() => {
     expect run_command("graph -", input: "ann: 0,0\nbo: 1,1 2,2")

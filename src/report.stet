@@ -1,4 +1,6 @@
 // All the text that the command prints.
+import unicode
+import ./board { Board }
 import ./handoffs { Handoffs }
 import ./plan { BadLine, Plan, VisitId }
 import ./turns { CircularWait, Collision, Turns }
@@ -36,6 +38,18 @@ pub fn graph(plan: Plan, turns: Turns, handoffs: Handoffs) -> Text {
   text.add("{size(plan)}, {orderings.with_noun("ordering", "orderings")}: ")
   text.add("{handoffs.count().with_commas()} kept, ")
   text.add("{(orderings - handoffs.count()).with_commas()} implied\n")
+  text
+}
+
+pub fn run(board: Board) -> Text {
+  plan = board.plan
+  var rows: List<List<Text>> = [["shuttle", "planned", "arrived"]]
+  for route in plan.routes {
+    rows.push([route.name, "{plan.visits[route.last].tick}", "{board.arrivals[route.last]}"])
+  }
+
+  var text = unicode.format_table(rows, [:left, :right, :right])
+  text.add("\n{size(plan)}, {board.signal_count.with_noun("signal", "signals")}\n")
   text
 }
 

@@ -4,6 +4,7 @@ set -eu
 
 printf 'ann: 0,1 1,1 2,1\nbo: 1,0 1,1@3 1,2\n' > crossing
 "$PROGRAM" graph crossing | grep -q '2 shuttles, 4 moves'
+"$PROGRAM" run crossing | grep -q '1 signal'
 
 code=0
 echo 'ann: 0,0 2,0' | "$PROGRAM" graph - 2> error || code=$?
