@@ -4,6 +4,7 @@ import io
 import system
 import ./board { Board }
 import ./fleet
+import ./frost { Frost, Stall }
 import ./handoffs { Handoffs }
 import ./plan { Plan }
 import ./report
@@ -11,10 +12,21 @@ import ./turns { Turns }
 
 // Turns timed routes for warehouse shuttles into a graph of handoffs.
 type Command =
-  | graph(plan: cli.FileOrDash)  // check a plan, and list the handoffs that it needs
-  | run(plan: cli.FileOrDash)    // drive the shuttles, and say when each arrives
+  | graph(plan: cli.FileOrDash)            // check a plan, and list the handoffs that it needs
+  | run(plan: cli.FileOrDash, RunOptions)  // drive the shuttles, and say when each arrives
+
+data RunOptions {
+  stalls: List<Stall>,          // stall a shuttle after STEP moves. May be repeated
+  frost: frost.Percent = 0.0,   // the chance that any move begins with a stall
+  longest: frost.Longest = 20,  // the longest stall that frost causes
+  seed: u64 = 1,                // another seed gives other frost
+}
 
 Command is cli.Cli
+
+RunOptions is cli.Cli {
+  stalls as "--stall NAME:STEP:TICKS", frost as "--frost PERCENT", longest as "--longest TICKS"
+}
 
 // Why the command stopped, with a message for the user.
 type Failure = refused(Text) | unusable(Text)
@@ -40,9 +52,13 @@ fn print(text: Str) {
   io.with_stdout(add => add(text)) catch e { fail Failure.unusable("output was lost: {e}") }
 }
 
-fn run(plan: Plan) {
+fn run(plan: Plan, options: RunOptions) {
   (turns, handoffs) = build_graph(plan)
-  stalls = List.filled(plan.visits.size, 0)
+  weather = Frost { percent: options.frost, longest: options.longest, seed: options.seed }
+  stalls = frost.ticks_by_visit(plan, weather, options.stalls) catch bad {
+    fail Failure.unusable(report.bad_stall(bad))
+  }
+
   print(report.run(fleet.run(Board.new(plan, turns, handoffs, stalls))))
 }
 
@@ -53,7 +69,7 @@ fn perform(command: Command) {
       (turns, handoffs) = build_graph(plan)
       print(report.graph(plan, turns, handoffs))
     }
-    :run(file) => run(read_plan(file))
+    :run(file, options) => run(read_plan(file), options)
   }
 }
 

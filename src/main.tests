@@ -40,11 +40,44 @@ test "run says when each shuttle arrives" with scenarios {
       ann            2        2
       bo             4        4
 
-      2 shuttles, 4 moves, 1 signal
+      2 shuttles, 4 moves, 0 stalls, 1 signal
 
       """
     expect run_command("run crossing") == CommandResult { stdout }
-    expect run_command("run -").stdout.contains("0 shuttles, 0 moves, 0 signals")
+    expect run_command("run -").stdout.contains("0 shuttles, 0 moves, 0 stalls, 0 signals")
+  })
+}
+
+test "a stall holds up the shuttle behind" with scenarios {
+  with_tool(() => {
+    stdout = """
+      shuttle  planned  arrived
+      ann            2       12
+      bo             4       14
+
+      2 shuttles, 4 moves, 1 stall, 1 signal
+
+      """
+    expect run_command("run crossing --stall ann:1:10") == CommandResult { stdout }
+  })
+}
+
+test "a seed repeats its frost" with scenarios {
+  with_tool(() => {
+    first = run_command("run crossing --frost 100 --seed 7")
+    expect first.stdout.contains("4 stalls")
+    expect run_command("run crossing --frost 100 --seed 7") == first
+    expect run_command("run crossing --frost 100 --seed 8") != first
+  })
+}
+
+test "a stall that can't happen exits with 2" with scenarios {
+  with_tool(() => {
+    stderr = "shuttles: --stall cy:0:1: the plan has no such shuttle\n"
+    expect run_command("run crossing --stall cy:0:1") == CommandResult { exit_code: 2, stderr }
+    for option in ["--stall ann:2:1", "--stall ann", "--frost 101", "--frost nan", "--longest 0"] {
+      expect run_command("run crossing {option}").exit_code == 2
+    }
   })
 }
 

@@ -1,11 +1,19 @@
 // All the text that the command prints.
 import unicode
 import ./board { Board }
+import ./frost { BadStall }
 import ./handoffs { Handoffs }
 import ./plan { BadLine, Plan, VisitId }
 import ./turns { CircularWait, Collision, Turns }
 
 pub fn bad_line(bad: BadLine) -> Text { "line {bad.line}: {bad.word}: {bad.mistake.message}" }
+
+pub fn bad_stall(bad: BadStall) -> Text {
+  match bad {
+    :no_such_shuttle(stall) => "--stall {stall}: the plan has no such shuttle"
+    :already_parked(stall) => "--stall {stall}: the shuttle has parked by that step"
+  }
+}
 
 pub fn collision(plan: Plan, clash: Collision) -> Text {
   both = "{plan.name_of(clash.first)} and {plan.name_of(clash.second)}"
@@ -49,7 +57,8 @@ pub fn run(board: Board) -> Text {
   }
 
   var text = unicode.format_table(rows, [:left, :right, :right])
-  text.add("\n{size(plan)}, {board.signal_count.with_noun("signal", "signals")}\n")
+  stalls = board.stalls.count(ticks => ticks > 0).with_noun("stall", "stalls")
+  text.add("\n{size(plan)}, {stalls}, {board.signal_count.with_noun("signal", "signals")}\n")
   text
 }
 

@@ -1,0 +1,46 @@
+// Where shuttles stall, and for how long: as the user says, or at random.
+import random
+import ./plan { Plan }
+
+// After `step` moves, the shuttle is stuck in its cell for `ticks`.
+pub data Stall { name: Text, step: u32, ticks: u32 }
+
+pub Stall is Shown {
+  fn text(self) -> Text { "{@name}:{@step}:{@ticks}" }
+}
+
+pub Stall is FromText {
+  misfit = "must be NAME:STEP:TICKS"
+
+  fn read(text: Str) -> Stall? {
+    [name, step, ticks] = text.split(':').list() else return none
+    Stall { name, step: try u32.of(try step.to_u64()), ticks: try u32.of(try ticks.to_u64()) }
+  }
+}
+
+pub type Percent = F64 where 0.0 <= it <= 100.0, "must be from 0 to 100"
+pub type Longest = u32 where it >= 1, "must be at least 1"
+
+// Each move has this chance to begin with a stall, of 1 to `longest` ticks.
+pub data Frost { percent: Percent, longest: Longest, seed: u64 }
+
+pub type BadStall = no_such_shuttle(Stall) | already_parked(Stall)
+
+// Returns how many ticks of stall each visit has. Stalls at one visit add up.
+pub fn ticks_by_visit(plan: Plan, frost: Frost, stalls: [Stall]) -> List<Int> {
+  var ticks = List.filled(plan.visits.size, 0), rng = random.new(frost.seed)
+  for route in plan.routes {
+    for visit in route.first..route.last {
+      if rng.chance(frost.percent / 100.0) { ticks[visit] = rng.between(1, frost.longest) }
+    }
+  }
+
+  for stall in stalls {
+    route = plan.routes.first_where(route => route.name == stall.name)
+      else fail BadStall.no_such_shuttle(stall)
+    if stall.step >= route.last - route.first { fail BadStall.already_parked(stall) }
+    ticks[route.first + stall.step] += stall.ticks
+  }
+
+  ticks
+}

@@ -1,0 +1,28 @@
+import ./samples
+
+const no_frost = Frost { percent: 0.0, longest: 1, seed: 0 }
+
+fn stall_ticks(frost: Frost, words: [Str]) -> List<Int> {
+  stalls = words.map(word => Stall.read(word) else panic("not a stall"))
+  ticks_by_visit(Plan.parse(samples.crossing), frost, stalls)
+}
+
+test "a stall is written as a name, a step and a number of ticks" {
+  expect Stall.read("ann:0:12") == Stall { name: "ann", step: 0, ticks: 12 }
+  expect Stall.read(each("ann:1", "ann:1:2:3", "ann:-1:2", "ann:1:4294967296")) is none
+}
+
+test "stalls at one step add up" {
+  expect stall_ticks(no_frost, ["bo:1:5", "ann:0:1", "bo:1:2"]) == [1, 0, 0, 0, 7, 0]
+}
+
+test "a stall needs a shuttle that has a move left" {
+  expect stall_ticks(no_frost, ["cy:0:1"]) fails :no_such_shuttle(_)
+  expect stall_ticks(no_frost, ["ann:2:1"]) fails :already_parked(_)
+}
+
+test "full frost stalls every move, for no longer than it may" (seed: u64, longest: Longest) {
+  for visit, ticks in stall_ticks(Frost { percent: 100.0, longest, seed }, []) {
+    expect if visit is 2 | 5 { ticks == 0 } else { 1 <= ticks <= longest }
+  }
+}
