@@ -124,3 +124,60 @@ fn Run.can_move(self, shuttle: Int) -> Bool {
     and not @is_stalled(shuttle)
     and has_turn(@plan, @queues, @progress, @progress[shuttle] + 1)
 }
+
+// Returns the pairs of visits in which the shuttles of `mine` and `theirs` pass through the same
+// cells, one after another, in the same direction or in opposite ones.
+pub fn shared_stretch(plan: Plan, mine: Int, theirs: Int) -> List<(Int, Int)> {
+  var longest = List<(Int, Int)>()
+  for direction in [1, -1] {
+    var pairs: List<(Int, Int)> = [(mine, theirs)]
+    for way in [1, -1] {
+      var a = mine + way, b = theirs + way * direction
+      while is_on_route(plan, a, mine)
+          and is_on_route(plan, b, theirs)
+          and plan.visits[a].cell == plan.visits[b].cell {
+        pairs.push((a, b))
+        a += way
+        b += way * direction
+      }
+    }
+
+    if pairs.size > longest.size { longest = pairs }
+  }
+
+  longest
+}
+
+fn is_on_route(plan: Plan, visit: Int, other: Int) -> Bool {
+  0 <= visit < plan.visits.size and plan.visits[visit].shuttle == plan.visits[other].shuttle
+}
+
+// Returns the visits that are ahead of this one in its cell and haven't ended, in their order.
+pub fn unfinished_ahead(plan: Plan, queues: [List<Int>], progress: [Int], visit: Int) -> List<Int> {
+  queue = queues[plan.visits[visit].cell]
+  ahead = queue[..queue.find(visit) else panic("every visit is in its cell's queue")]
+  ahead.filter(other => progress[plan.visits[other].shuttle] <= other)
+}
+
+// Returns the queues once `visit` has been swapped to the front, or none if a swap isn't allowed.
+pub fn after_swaps(
+  plan: Plan,
+  queues: [List<Int>],
+  progress: [Int],
+  visit: Int,
+) -> List<List<Int>>? {
+  var swapped = copy queues
+  for other in reverse unfinished_ahead(plan, queues, progress, visit) {
+    for (mine, theirs) in shared_stretch(plan, visit, other) {
+      if [mine, theirs].any(id => progress[plan.visits[id].shuttle] >= id) { return none }
+      edit queue = swapped[plan.visits[mine].cell]
+      place = try queue.find(theirs)
+      if queue.get(place + 1) != mine { return none }
+      queue.swap(place, place + 1)
+    }
+
+    if not can_finish(plan, swapped) { return none }
+  }
+
+  swapped
+}

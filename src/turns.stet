@@ -1,4 +1,6 @@
 // The order in which shuttles take their turns in each cell.
+part swaps
+
 import ./plan { Plan, VisitId }
 
 // Each cell's visits, as a doubly linked list. A visit may begin once the one ahead has ended.

@@ -1,3 +1,4 @@
+import random
 import ./plain
 import ./samples { Traffic }
 
@@ -87,4 +88,75 @@ test "the moves are in an order in which each has its turn" (traffic: Traffic) {
   }
 
   expect progress == plan.routes.map(route => Int(route.last))
+}
+
+// Has `visit` take the turn, and checks that a refusal changes nothing.
+fn try_swap(text: Str, progress: [VisitId], visit: VisitId) -> List<Swap> {
+  plan = Plan.parse(text)
+  var turns = Turns.of(plan)
+  turns.take_turn(plan, progress, visit) catch refusal {
+    expect turns == Turns.of(plan)
+    fail refusal
+  }
+}
+
+test "a crossing is swapped until the first shuttle has entered it" {
+  expect try_swap(samples.crossing, [0, 3], 4) == [Swap { leader: 4, yielder: 1 }]
+  expect try_swap(samples.crossing, [1, 3], 4) fails :entered
+}
+
+test "an aisle is swapped as a whole, and not once a shuttle is in its far end" {
+  expect try_swap(samples.aisle, [0, 5], 6)
+    == [Swap { leader: 6, yielder: 3, length: 3, is_head_on: true }]
+  expect try_swap(samples.aisle, [1, 5], 6) fails :entered
+}
+
+test "a shuttle that would park in the stretch can't go first" {
+  expect try_swap("a: 0,1 1,1 2,1\nb: 1,0 1,1@3", [0, 3], 4) fails :never_leaves
+}
+
+test "a swap that would close a circle through a third shuttle is refused" {
+  // b would wait at 1,1 for c, which has to follow a through 0,1 before it crosses 1,2.
+  text = """
+    a: 0,1 1,1 2,1
+    b: 1,0 1,1@3 1,2 1,3
+    c: 0,0 0,1 0,2 1,2 2,2
+    """
+  expect try_swap(text, [0, 3, 7], 4) fails :circular_wait
+  expect try_swap(text.replace("c: 0,0 0,1 0,2", "c: -2,2 -1,2 0,2"), [0, 3, 7], 4) succeeds
+}
+
+test "a third shuttle's turn in the middle of an aisle prevents a swap" {
+  text = "a: 0,0 1,0 2,0 3,0 4,0\nb: 3,1 3,0@9 2,0 1,0 1,1\nc: 2,1 2,0@5 2,-1"
+  expect try_swap(text, [0, 5, 10], 6) fails :turn_between
+}
+
+test "a shuttle passes a whole convoy, or none of it" {
+  convoy = "a: 0,1 1,1 2,1 3,1\nb: -1,1 0,1 1,1 2,1\nc: 1,0 1,1@4 1,2"
+  expect try_swap(convoy, [0, 4, 8], 9)
+    == [Swap { leader: 9, yielder: 6 }, Swap { leader: 9, yielder: 1 }]
+  expect try_swap(convoy, [1, 4, 8], 9) fails :entered
+}
+
+test "swaps are allowed just when the plain version allows them" (traffic: Traffic) {
+  plan = Plan.parse(traffic.plan_text())
+  var turns = Turns.of(plan), queues = plain.planned_queues(plan), progress = plan.starts()
+  var rng = random.new(traffic.seed)
+  while progress != plan.ends() {
+    shuttle = rng.below(progress.size)
+    if plan.is_last(progress[shuttle]) { continue }
+    visit = progress[shuttle] + 1
+    if turns.blocker(plan, progress, visit) is not none {
+      if plain.after_swaps(plan, queues, progress.map(at => Int(at)), visit) is some(swapped) {
+        expect turns.take_turn(plan, progress, visit) succeeds
+        queues = swapped
+      } else {
+        expect turns.take_turn(plan, progress, visit) fails
+      }
+
+      expect_queues(turns, queues)
+    } else {
+      progress[shuttle] = visit
+    }
+  }
 }

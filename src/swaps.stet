@@ -1,0 +1,101 @@
+// Swapping turns, so that a shuttle needn't wait for one that's stuck.
+part of turns
+
+// Two shuttles change places over all the consecutive cells that they share. Over any less, one
+// would have to get past the other inside the stretch.
+pub data Swap {
+  leader: VisitId,   // where the shuttle that now goes first enters the stretch
+  yielder: VisitId,  // the other shuttle's visit to that same cell
+  length: u32 = 1,
+  is_head_on: Bool = false,
+}
+
+pub type Refusal =
+  | entered       // One of the two has entered the stretch.
+  | turn_between  // A third shuttle has a turn between theirs, further along it.
+  | never_leaves  // The leader's route ends in it.
+  | circular_wait
+
+// Returns the leader's and the yielder's visits to the cell that's `offset` into the stretch.
+pub fn Swap.visits(self, offset: u32) -> (VisitId, VisitId) {
+  (@leader + offset, if @is_head_on { @yielder - offset } else { @yielder + offset })
+}
+
+// The first visits that each shuttle makes in the stretch, and after it.
+pub fn Swap.yielder_entry(self) -> VisitId {
+  if @is_head_on { @yielder - (@length - 1) } else { @yielder }
+}
+
+pub fn Swap.leader_exit(self) -> VisitId { @leader + @length }
+pub fn Swap.yielder_exit(self) -> VisitId { @yielder_entry() + @length }
+
+// Puts a shuttle's next visit at the front of its cell's queue, by swapping it with each unfinished
+// turn ahead. If any of those swaps is refused, none is made.
+pub fn Turns.take_turn(edit self, plan: Plan, progress: [VisitId], visit: VisitId) -> List<Swap> {
+  require visit == progress[plan.shuttle_of(visit)] + 1
+
+  var swaps = List<Swap>()
+  while @blocker(plan, progress, visit) is some(ahead) {
+    swap = shared_stretch(plan, visit, ahead)
+    @try_swap(plan, progress, swap) catch refusal {
+      for made in reverse swaps { @exchange(made) }
+      fail refusal
+    }
+
+    swaps.push(swap)
+  }
+
+  swaps
+}
+
+// The stretch begins at `leader`. Had its shuttle come through the same cell as the other's, that
+// one would be in the stretch already, and the swap is refused anyway.
+fn shared_stretch(plan: Plan, leader: VisitId, yielder: VisitId) -> Swap {
+  along = extended(plan, Swap { leader, yielder })
+  against = extended(plan, Swap { leader, yielder, is_head_on: true })
+  if against.length > along.length { against } else { along }
+}
+
+fn extended(plan: Plan, take swap: Swap) -> Swap {
+  route = plan.route_of(swap.yielder)
+  yielder_end = if swap.is_head_on { route.first } else { route.last }
+  loop {
+    (leader, yielder) = swap.visits(swap.length - 1)
+    if plan.is_last(leader) or yielder == yielder_end { return swap }
+    (next_leader, next_yielder) = swap.visits(swap.length)
+    if plan.visits[next_leader].cell != plan.visits[next_yielder].cell { return swap }
+    swap.length += 1
+  }
+}
+
+fn Turns.try_swap(edit self, plan: Plan, progress: [VisitId], swap: Swap) {
+  for entry in [swap.leader, swap.yielder_entry()] {
+    if progress[plan.shuttle_of(entry)] >= entry { fail Refusal.entered }
+  }
+
+  if plan.is_last(swap.leader_exit() - 1) { fail Refusal.never_leaves }
+  for offset in 0..swap.length {
+    (leader, yielder) = swap.visits(offset)
+    if @ahead[leader] != yielder { fail Refusal.turn_between }
+  }
+
+  // A new circle would have to include the yielder's wait for the leader to leave one of these
+  // cells. So there's none if the leader can get through.
+  @exchange(swap)
+  _ = @moves_toward(plan, progress, [swap.leader_exit()]) catch _ {
+    @exchange(swap)
+    fail Refusal.circular_wait
+  }
+}
+
+// Reverses the two shuttles' neighboring turns in each cell. Doing it again undoes it.
+fn Turns.exchange(edit self, swap: Swap) {
+  for offset in 0..swap.length {
+    (leader, yielder) = swap.visits(offset)
+    (first, second) = if @ahead[leader] == yielder { (yielder, leader) } else { (leader, yielder) }
+    (before, after) = (@ahead[first], @behind[second])
+    @link(before, second)
+    @link(second, first)
+    @link(first, after)
+  }
+}
