@@ -7,7 +7,7 @@
 // picks up the copy in each cell that it enters.
 import parallel
 import ./plan { Plan, ShuttleId, VisitId }
-import ./turns { Turns }
+import ./turns { Swap, Turns }
 
 pub type Handoffs { is_kept: List<Bool> }  // for each visit, whether it waits for the turn ahead
 
@@ -31,6 +31,33 @@ pub fn Handoffs.taker_of(self, turns: Turns, visit: VisitId) -> VisitId? {
 }
 
 pub fn Handoffs.count(self) -> Int { @is_kept.count(is_kept => is_kept) }
+
+// Brings the handoffs up to date with `swaps`, which `turns` already has. An ordering that they
+// used to imply may now be needed, and the other way around. No ordering that's already met at
+// `progress` is needed, so the caller must see that nobody acts at an earlier time than that.
+pub fn Handoffs.revise(edit self, plan: Plan, turns: Turns, progress: [VisitId], swaps: [Swap]) {
+  var exits = List<VisitId>()
+  for swap in swaps {
+    exits.extend([swap.leader_exit(), swap.yielder_exit()])
+    for visit in swap.leader..swap.leader_exit() { @is_kept[visit] = false }
+  }
+
+  // An ordering can only be affected if the move that it waits for leads up to a swapped stretch.
+  // So the replay stops at the last of those, and the rest of the plan isn't looked at.
+  leading_up = swapped_moves_toward(plan, turns, progress, exits)
+  affected = leading_up.filter_map(visit => turns.behind_of(visit - 1))
+  replay = Replay.of(plan, turns, progress, swapped_moves_toward(plan, turns, progress, affected))
+  @decide(replay, leading_up.map(visit => plan.shuttle_of(visit)))
+}
+
+fn swapped_moves_toward(
+  plan: Plan,
+  turns: Turns,
+  progress: [VisitId],
+  goals: [VisitId],
+) -> List<VisitId> {
+  turns.moves_toward(plan, progress, goals) catch _ { panic("a swap never makes a circular wait") }
+}
 
 // Keeps or drops each of the replay's orderings that waits for one of `givers`.
 fn Handoffs.decide(edit self, replay: Replay, givers: [ShuttleId]) {
