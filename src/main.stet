@@ -59,7 +59,7 @@ fn run(plan: Plan, options: RunOptions) {
     fail Failure.unusable(report.bad_stall(bad))
   }
 
-  print(report.run(fleet.run(Board.new(plan, turns, handoffs, stalls))))
+  print(report.run(fleet.run(Board.new(plan, turns, handoffs, stalls, patience: none))))
 }
 
 fn perform(command: Command) {

@@ -89,9 +89,11 @@ pub data Run {
   progress: List<Int>,
   arrivals: List<Int>,
   tick: Int = 0,
+  refused: Set<(Int, Int)> = Set(),
+  swap_ticks: List<Int> = [],
 }
 
-pub fn run(plan: Plan, stalls: [Int]) -> Run {
+pub fn run(plan: Plan, stalls: [Int], patience: u32? = none) -> Run {
   var state = Run {
     plan,
     stalls,
@@ -102,6 +104,10 @@ pub fn run(plan: Plan, stalls: [Int]) -> Run {
 
   shuttles = List.filled_by(plan.routes.size, shuttle => shuttle)
   while not shuttles.all(shuttle => state.is_parked(shuttle)) {
+    if patience is some(ticks) {
+      while state.swap_one(ticks) {}
+    }
+
     for shuttle in shuttles.filter(shuttle => state.can_move(shuttle)) {
       state.progress[shuttle] += 1
       state.arrivals[state.progress[shuttle]] = state.tick + 1
@@ -123,6 +129,38 @@ fn Run.can_move(self, shuttle: Int) -> Bool {
   not @is_parked(shuttle)
     and not @is_stalled(shuttle)
     and has_turn(@plan, @queues, @progress, @progress[shuttle] + 1)
+}
+
+// The turns that a shuttle is waiting for, if it's ready to move.
+fn Run.awaited(self, shuttle: Int) -> List<Int> {
+  if @is_parked(shuttle) or @is_stalled(shuttle) { return [] }
+  unfinished_ahead(@plan, @queues, @progress, @progress[shuttle] + 1)
+}
+
+// Whether a shuttle has been stalled for `patience` ticks, or is in line behind one that has.
+fn Run.is_held_up(self, shuttle: Int, patience: Int) -> Bool {
+  if @is_stalled(shuttle) { return @tick - @arrivals[@progress[shuttle]] >= patience }
+  @awaited(shuttle).last() is some(ahead) and @is_held_up(@plan.visits[ahead].shuttle, patience)
+}
+
+// Gives the turn to the first shuttle that waits only for ones that are held up, and may pass them.
+fn Run.swap_one(edit self, patience: Int) -> Bool {
+  for shuttle in 0..@progress.size {
+    awaited = @awaited(shuttle)
+    front = awaited.first() else continue
+    visit = @progress[shuttle] + 1
+    if @refused.has((visit, front)) { continue }
+    if not awaited.all(ahead => @is_held_up(@plan.visits[ahead].shuttle, patience)) { continue }
+    if after_swaps(@plan, @queues, @progress, visit) is some(queues) {
+      @queues = queues
+      for _ in awaited { @swap_ticks.push(@tick) }
+      return true
+    }
+
+    @refused.add((visit, front))
+  }
+
+  false
 }
 
 // Returns the pairs of visits in which the shuttles of `mine` and `theirs` pass through the same

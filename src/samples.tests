@@ -83,16 +83,16 @@ pub fn text_of(walks: [List<Cell>]) -> Text {
 }
 
 // Each stall is a visit and a number of ticks.
-pub fn board(text: Str, stalls: [(Int, Int)]) -> Board {
+pub fn board(text: Str, stalls: [(Int, Int)], patience: u32? = none) -> Board {
   plan = Plan.parse(text)
   turns = Turns.of(plan)
   var ticks = List.filled(plan.visits.size, 0)
   for (visit, length) in stalls { ticks[visit] = length }
-  Board.new(plan, turns, Handoffs.of(plan, turns), ticks)
+  Board.new(plan, turns, Handoffs.of(plan, turns), ticks, patience)
 }
 
 // Returns a board on which about one move in five begins with a stall.
-pub fn frosty_board(text: Str, seed: u32) -> Board {
+pub fn frosty_board(text: Str, seed: u32, patience: u32? = none) -> Board {
   plan = Plan.parse(text)
   var rng = random.stream(seed, 1), stalls = List<(Int, Int)>()
   for route in plan.routes {
@@ -101,7 +101,32 @@ pub fn frosty_board(text: Str, seed: u32) -> Board {
     }
   }
 
-  board(text, stalls)
+  board(text, stalls, patience)
 }
 
-pub fn Traffic.board(self) -> Board { frosty_board(@plan_text(), @seed) }
+pub fn Traffic.board(self, patience: u32? = none) -> Board {
+  frosty_board(@plan_text(), @seed, patience)
+}
+
+// Lets shuttles drive their legs in a random order, as threads might, until none is free. A leg is
+// driven a cell at a time, and no shuttle may enter a cell that another is in.
+pub fn drive_at_random(edit board: Board, edit rng: random.Rng) {
+  var at = copy board.progress
+  var legs = List.filled_by(at.size, shuttle => board.next_leg(u32(shuttle)))
+  while legs.any(leg => leg is not none) {
+    shuttle = u32(rng.below(at.size))
+    end = legs[shuttle] else continue
+    expect at.all(visit => board.plan.cell_of(visit) != board.plan.cell_of(at[shuttle] + 1))
+    at[shuttle] += 1
+    if at[shuttle] < end { continue }
+
+    // As with threads, a shuttle that's waiting only looks again when it's woken.
+    if board.finish_leg(shuttle, end) is some(woken) {
+      expect legs[woken] is none
+      legs[woken] = board.next_leg(woken)
+    }
+
+    legs[shuttle] = board.next_leg(shuttle)
+    expect board.free_count == legs.count(leg => leg is not none)
+  }
+}
