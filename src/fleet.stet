@@ -1,43 +1,77 @@
-// Runs each shuttle on a thread of its own.
+// Runs each shuttle on a thread of its own, and the supervisor on another.
 import cores
 import tasks
 import ./board { Board }
 import ./floor { Floor }
 import ./plan { Plan, ShuttleId, VisitId }
+import ./supervisor { Decision, Supervisor }
 
-// The runtime allows no more than this. In a larger fleet, some shuttles share a thread.
-const max_threads = 256
+// The runtime allows 256 threads. In a larger fleet, some shuttles share one.
+const max_shuttle_threads = 255
+
+// A finished run.
+pub data Outcome { board: Board, decisions: List<Decision> }
 
 // A shuttle calls this only between legs.
-locked port Counters = SharedBoard { next_leg, finish_leg, snapshot }
+locked port Counters = SharedRun { next_leg, finish_leg, is_at_standstill, supervise, outcome }
 
-// Each shuttle sleeps on its own bell, so a signal wakes one thread at most.
-type SharedBoard { board: Board, bells: List<tasks.Notify> }
-
-fn SharedBoard.next_leg(self, shuttle: ShuttleId) -> VisitId? { @board.next_leg(shuttle) }
-
-fn SharedBoard.finish_leg(edit self, shuttle: ShuttleId, end: VisitId) {
-  if @board.finish_leg(shuttle, end) is some(taker) { @bells[taker].wake_all() }
+// Each thread sleeps on its own bell, so a signal wakes one thread at most.
+type SharedRun {
+  board: Board,
+  supervisor: Supervisor,
+  bells: List<tasks.Notify>,
+  supervisor_bell: tasks.Notify,
 }
 
-fn SharedBoard.snapshot(self) -> Board { @board }
+fn SharedRun.next_leg(self, shuttle: ShuttleId) -> VisitId? { @board.next_leg(shuttle) }
 
-// Returns the board once every shuttle has parked.
-pub fn run(take board: Board, threads: Int = max_threads) -> Board {
-  require 1 <= threads <= max_threads
+fn SharedRun.finish_leg(edit self, shuttle: ShuttleId, end: VisitId) {
+  if @board.finish_leg(shuttle, end) is some(taker) { @bells[taker].wake_all() }
+  if @is_at_standstill() { @supervisor_bell.wake_all() }
+}
+
+fn SharedRun.is_at_standstill(self) -> Bool { @board.free_count == 0 }
+
+// Returns false once every shuttle has parked.
+fn SharedRun.supervise(edit self) -> Bool {
+  shuttle = @supervisor.free_one(edit @board) else return false
+  @bells[shuttle].wake_all()
+  true
+}
+
+fn SharedRun.outcome(self) -> Outcome {
+  Outcome { board: @board, decisions: @supervisor.decisions }
+}
+
+pub fn run(take board: Board, max_threads: Int = max_shuttle_threads) -> Outcome {
+  require 1 <= max_threads <= max_shuttle_threads
 
   plan = copy board.plan
-  if plan.routes.is_empty() { return board }
+  if plan.routes.is_empty() { return Outcome { board, decisions: [] } }
   bells = plan.routes.map(_ => tasks.Notify.new())
-  with Counters = SharedBoard { board, bells }, Floor = floor.tiles(plan) {
-    cores.each(min(threads, bells.size), thread => {
-      tasks.each_index((bells.size - thread).ceil_div(threads), turn => {
-        shuttle = u32(thread + turn * threads)
+  supervisor_bell = tasks.Notify.new()
+  threads = min(max_threads, bells.size)
+  shared = SharedRun { supervisor: Supervisor.new(board), board, bells, supervisor_bell }
+  with Counters = shared, Floor = floor.tiles(plan) {
+    cores.each(threads + 1, thread => {
+      if thread == threads { return supervise(supervisor_bell) }
+      tasks.each_index((bells.size - thread).ceil_div(threads), index => {
+        shuttle = u32(thread + index * threads)
         drive(plan, shuttle, bells[shuttle])
       })
     })
 
-    Counters.snapshot()
+    Counters.outcome()
+  }
+}
+
+fn supervise(bell: tasks.Notify) {
+  loop {
+    if not bell.wait_until(forever, () => Counters.is_at_standstill()) {
+      panic("nothing cancels a run")
+    }
+
+    if not Counters.supervise() { return }
   }
 }
 

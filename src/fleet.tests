@@ -1,19 +1,32 @@
 import ./plain
 import ./samples { Traffic }
 
-fn expect_plain_run(board: Board, finished: Board) {
-  expect finished.progress == board.plan.ends()
-  expect finished.arrivals == plain.run(board.plan, board.stalls).arrivals
+fn expect_plain_run(board: Board, patience: u32?, outcome: Outcome) {
+  expected = plain.run(board.plan, board.stalls, patience)
+  expect outcome.board.progress == board.plan.ends()
+  expect outcome.board.arrivals == expected.arrivals
+  expect outcome.decisions.map(decision => decision.tick) == expected.swap_ticks
 }
 
-test "threads arrive as in the plain version" (traffic: Traffic) {
-  board = traffic.board()
-  expect_plain_run(board, run(board))
+test "threads arrive as in the plain version" (traffic: Traffic, has_swaps: Bool) {
+  patience: u32? = if has_swaps { 1 } else { none }
+  board = traffic.board(patience)
+  expect_plain_run(board, patience, run(board))
 }
 
 test "however the threads take turns, and if shuttles share them" {
-  walks = samples.random_walks(1, 3, 3, 4, 8, is_careful: true)
-  board = samples.frosty_board(samples.text_of(walks), 1)
-  threads = each(3, 4)
-  expect_plain_run(board, simulate(only: [], () => run(board, threads)))
+  patience: u32? = each(none, 1)
+  walks = samples.random_walks(2, 4, 4, 5, 12, is_careful: true)
+  board = samples.frosty_board(samples.text_of(walks), 1, patience)
+  threads = each(3, 5)
+  outcome = simulate(only: [], () => run(board, threads))
+  expect_plain_run(board, patience, outcome)
+}
+
+test "however the threads take turns, an ordering that a swap brings back is honored" {
+  // a stalls in 1,1, so b crosses 2,1 first, and c no longer learns from b that a has left.
+  board = samples.board(samples.through_a_third, [(1, 20)], patience: 1)
+  outcome = simulate(only: [], () => run(board))
+  expect_plain_run(board, 1, outcome)
+  expect outcome.decisions.size == 1
 }

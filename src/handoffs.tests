@@ -23,15 +23,8 @@ test "a follower needs a handoff at each cell" {
   expect kept("a: 1,0 2,0 3,0 4,0\nb: 0,0 1,0 2,0 3,0") == ["b 1,0", "b 2,0", "b 3,0"]
 }
 
-// c follows a into 1,1. But c has waited for b at 2,2, and b for a at 2,1.
-const through_a_third = """
-  a: 0,1 1,1 2,1 3,1
-  b: 2,0 2,1@3 2,2 3,2
-  c: 2,3 2,2@5 1,2 1,1 1,0
-  """
-
 test "an ordering can be implied through a third shuttle" {
-  expect kept(through_a_third) == ["b 2,1", "c 2,2"]
+  expect kept(samples.through_a_third) == ["b 2,1", "c 2,2"]
 }
 
 fn expect_plain_handoffs(text: Str) {
@@ -52,7 +45,7 @@ test "that holds for more shuttles than one pass follows" {
 }
 
 test "a swap brings back an ordering that it used to imply" {
-  plan = Plan.parse(through_a_third)
+  plan = Plan.parse(samples.through_a_third)
   var turns = Turns.of(plan), handoffs = Handoffs.of(plan, turns)
   swaps = turns.take_turn(plan, plan.starts(), 5)
   handoffs.revise(plan, turns, plan.starts(), swaps)

@@ -20,12 +20,17 @@ data RunOptions {
   frost: frost.Percent = 0.0,   // the chance that any move begins with a stall
   longest: frost.Longest = 20,  // the longest stall that frost causes
   seed: u64 = 1,                // another seed gives other frost
+  patience: u32 = 2,            // how long a stall lasts before the supervisor acts on it
+  no_swaps: Bool,               // keep to the planned turns
 }
 
 Command is cli.Cli
 
 RunOptions is cli.Cli {
-  stalls as "--stall NAME:STEP:TICKS", frost as "--frost PERCENT", longest as "--longest TICKS"
+  stalls as "--stall NAME:STEP:TICKS",
+  frost as "--frost PERCENT",
+  longest as "--longest TICKS",
+  patience as "--patience TICKS"
 }
 
 // Why the command stopped, with a message for the user.
@@ -59,7 +64,8 @@ fn run(plan: Plan, options: RunOptions) {
     fail Failure.unusable(report.bad_stall(bad))
   }
 
-  print(report.run(fleet.run(Board.new(plan, turns, handoffs, stalls, patience: none))))
+  patience: u32? = if options.no_swaps { none } else { options.patience }
+  print(report.run(fleet.run(Board.new(plan, turns, handoffs, stalls, patience))))
 }
 
 fn perform(command: Command) {

@@ -40,25 +40,50 @@ test "run says when each shuttle arrives" with scenarios {
       ann            2        2
       bo             4        4
 
-      2 shuttles, 4 moves, 0 stalls, 1 signal
+      2 shuttles, 4 moves, 0 stalls, 0 swaps, 1 signal
 
       """
     expect run_command("run crossing") == CommandResult { stdout }
-    expect run_command("run -").stdout.contains("0 shuttles, 0 moves, 0 stalls, 0 signals")
+    expect run_command("run -").stdout.contains("0 shuttles, 0 moves, 0 stalls, 0 swaps, 0 signals")
   })
 }
 
-test "a stall holds up the shuttle behind" with scenarios {
+test "a stall in a crossing holds up the shuttle behind" with scenarios {
   with_tool(() => {
     stdout = """
       shuttle  planned  arrived
       ann            2       12
       bo             4       14
 
-      2 shuttles, 4 moves, 1 stall, 1 signal
+      2 shuttles, 4 moves, 1 stall, 0 swaps, 1 signal
 
       """
     expect run_command("run crossing --stall ann:1:10") == CommandResult { stdout }
+  })
+}
+
+test "a stall short of a shared aisle has its turn swapped" with scenarios {
+  with_tool(() => {
+    stdout = """
+      shuttle  planned  arrived
+      ann            4       14
+      bo             8        6
+
+      tick 2: bo goes before ann from 3,0 to 1,0
+
+      2 shuttles, 8 moves, 1 stall, 1 swap, 1 signal
+
+      """
+    expect run_command("run - --stall ann:0:10", input: samples.aisle) == CommandResult { stdout }
+  })
+}
+
+test "the supervisor can be made more patient, or turned off" with scenarios {
+  with_tool(() => {
+    run = "run crossing --stall ann:0:10"
+    expect run_command("{run} --patience 9").stdout.contains("tick 9: bo goes before ann at 1,1\n")
+    expect run_command("{run} --patience 10").stdout.contains("0 swaps")
+    expect run_command("{run} --no-swaps").stdout.contains("0 swaps")
   })
 }
 

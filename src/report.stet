@@ -1,9 +1,10 @@
 // All the text that the command prints.
 import unicode
-import ./board { Board }
+import ./fleet { Outcome }
 import ./frost { BadStall }
 import ./handoffs { Handoffs }
 import ./plan { BadLine, Plan, VisitId }
+import ./supervisor { Decision }
 import ./turns { CircularWait, Collision, Turns }
 
 pub fn bad_line(bad: BadLine) -> Text { "line {bad.line}: {bad.word}: {bad.mistake.message}" }
@@ -49,7 +50,8 @@ pub fn graph(plan: Plan, turns: Turns, handoffs: Handoffs) -> Text {
   text
 }
 
-pub fn run(board: Board) -> Text {
+pub fn run(outcome: Outcome) -> Text {
+  board = outcome.board
   plan = board.plan
   var rows: List<List<Text>> = [["shuttle", "planned", "arrived"]]
   for route in plan.routes {
@@ -57,9 +59,27 @@ pub fn run(board: Board) -> Text {
   }
 
   var text = unicode.format_table(rows, [:left, :right, :right])
+  if not outcome.decisions.is_empty() { text.add("\n") }
+  for decision in outcome.decisions { text.add("{swap_line(plan, decision)}\n") }
+
+  swaps = outcome.decisions.size.with_noun("swap", "swaps")
   stalls = board.stalls.count(ticks => ticks > 0).with_noun("stall", "stalls")
-  text.add("\n{size(plan)}, {stalls}, {board.signal_count.with_noun("signal", "signals")}\n")
+  text.add(
+    "\n{size(plan)}, {stalls}, {swaps}, {board.signal_count.with_noun("signal", "signals")}\n"
+  )
   text
+}
+
+fn swap_line(plan: Plan, decision: Decision) -> Text {
+  swap = decision.swap
+  start = plan.cell_of(swap.leader)
+  stretch = if swap.length == 1 {
+    "at {start}"
+  } else {
+    "from {start} to {plan.cell_of(swap.leader_exit() - 1)}"
+  }
+
+  "tick {decision.tick}: {plan.name_of(swap.leader)} goes before {plan.name_of(swap.yielder)} {stretch}"
 }
 
 // Returns how many moves its shuttle makes to reach this visit.

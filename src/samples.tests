@@ -17,6 +17,13 @@ pub const aisle = """
   bo: 3,1 3,0@5 2,0 1,0 1,1
   """
 
+// c follows a into 1,1. But c has waited for b at 2,2, and b for a at 2,1.
+pub const through_a_third = """
+  a: 0,1 1,1 2,1 3,1
+  b: 2,0 2,1@3 2,2 3,2
+  c: 2,3 2,2@5 1,2 1,1 1,0
+  """
+
 type Side = Int where 2 <= it <= 6
 type ShuttleCount = Int where 1 <= it <= 8
 type TickCount = Int where 0 <= it <= 24
