@@ -1,0 +1,100 @@
+// Traces each shuttle's delay to the stalls that caused it.
+//
+// A shuttle is late by how much later it arrives than in a run with no stalls. Each move began when
+// the last thing that it needed had happened, and a trace follows those back from the shuttle's
+// last move to one that was on time.
+import ./board { Board }
+import ./plan { Plan, VisitId }
+import ./supervisor { Decision }
+import ./turns { Turns }
+
+// One reason why `visit` began late. It added `ticks` to the delay.
+pub data Link { visit: VisitId, reason: Reason, ticks: Int }
+
+// The links, latest first, add up to the delay plus the ticks that were made up on the way, as
+// where a shuttle would have had to wait anyway.
+pub data Trace { links: List<Link>, made_up: Int }
+
+pub type Reason =
+  | stalled          // in the visit before
+  | waited(VisitId)  // for this visit to end, which only passes a delay on
+  | gave_way(Decision)
+  | waited_for_swap(Decision)
+
+pub type Delays {
+  board: read Board,
+  pub readonly on_time: List<Int>,           // each visit's tick in a run with no stalls
+  swaps: Map<(VisitId, VisitId), Decision>,  // by the leader's and the yielder's visits to a cell
+  releases: Map<VisitId, Decision>,          // by the visit that a swap let begin
+}
+
+// Returns the tick at which each visit begins if nothing stalls.
+pub fn on_time_arrivals(plan: Plan, turns: Turns) -> List<Int> {
+  var arrivals = List.filled(plan.visits.size, 0)
+  moves = turns.moves_toward(plan, plan.starts(), plan.ends()) catch _ {
+    panic("a plan with a circular wait isn't run")
+  }
+
+  for visit in moves {
+    vacated = if turns.ahead_of(visit) is some(ahead) { arrivals[ahead + 1] } else { 0 }
+    arrivals[visit] = max(arrivals[visit - 1], vacated) + 1
+  }
+
+  arrivals
+}
+
+pub fn Delays.new(board: Board, decisions: [Decision], take on_time: List<Int>) -> Delays {
+  var delays = Delays { board, on_time, swaps: Map(), releases: Map() }
+  for decision in decisions {
+    delays.releases[decision.swap.leader] = decision
+    for offset in 0..decision.swap.length { delays.swaps[decision.swap.visits(offset)] = decision }
+  }
+
+  delays
+}
+
+// This is negative if a swap has let the shuttle get there early.
+pub fn Delays.lateness(self, visit: VisitId) -> Int { @board.arrivals[visit] - @on_time[visit] }
+
+// Returns why `end` began late.
+pub fn Delays.trace(self, end: VisitId) -> Trace {
+  require @lateness(end) > 0
+
+  var links = List<Link>(), visit = end
+  while @lateness(visit) > 0 {
+    (earlier, link) = @cause_of(visit)
+    if link is some(found) { links.push(found) }
+    visit = earlier
+  }
+
+  Trace { links, made_up: links.sum(link => link.ticks) - @lateness(end) }
+}
+
+// Returns the last visit that had to begin before this one could, and what came between them.
+fn Delays.cause_of(self, visit: VisitId) -> (VisitId, Link?) {
+  departure = @board.arrivals[visit] - 1
+  stall = @board.stalls[visit - 1]
+  if departure == @board.arrivals[visit - 1] + stall {
+    return (
+      visit - 1,
+      if stall > 0 { Link { visit, reason: :stalled, ticks: stall } } else { none },
+    )
+  }
+
+  if @board.turns.ahead_of(visit) is some(ahead) and departure == @board.arrivals[ahead + 1] {
+    ticks = @lateness(visit) - @lateness(ahead + 1)
+    if ticks <= 0 {
+      return (ahead + 1, Link { visit, reason: :waited(ahead), ticks: 0 })
+    }
+
+    decision = @swaps.get((ahead, visit)) else panic("only a swapped turn adds to a delay")
+    return (ahead + 1, Link { visit, reason: :gave_way(decision), ticks })
+  }
+
+  decision = @releases.get(visit) else panic("nothing else keeps a shuttle waiting")
+  ticks = @lateness(visit) - @lateness(visit - 1)
+  (
+    visit - 1,
+    if ticks > 0 { Link { visit, reason: :waited_for_swap(decision), ticks } } else { none },
+  )
+}

@@ -1,0 +1,89 @@
+import ./fleet { Outcome }
+import ./plain
+import ./samples { Traffic }
+
+fn trace_of(text: Str, stalls: [(Int, Int)], patience: u32?, end: VisitId) -> Trace {
+  board = samples.board(text, stalls, patience)
+  outcome = fleet.run(board)
+  on_time = on_time_arrivals(board.plan, board.turns)
+  Delays.new(outcome.board, outcome.decisions, on_time).trace(end)
+}
+
+test "a delay is traced through each shuttle that passed it on" {
+  expect trace_of(samples.through_a_third, [(0, 10)], none, 12).links == [
+    Link { visit: 9, reason: :waited(6), ticks: 0 },
+    Link { visit: 5, reason: :waited(2), ticks: 0 },
+    Link { visit: 1, reason: :stalled, ticks: 10 },
+  ]
+}
+
+test "a stall that was spent waiting anyway isn't blamed" {
+  expect trace_of(samples.crossing, [(0, 10), (3, 5), (4, 1)], none, 5).links == [
+    Link { visit: 5, reason: :stalled, ticks: 1 },
+    Link { visit: 4, reason: :waited(1), ticks: 0 },
+    Link { visit: 1, reason: :stalled, ticks: 10 },
+  ]
+}
+
+test "a stall that only used up slack is still named" {
+  // bo has two ticks to spare before the crossing, and his stalls take 2 and then 1.
+  text = "ann: -1,1 0,1 1,1 2,1\nbo: 1,-1 1,0 1,1@4 1,2"
+  trace = trace_of(text, [(4, 2), (5, 1)], none, 7)
+  expect trace.links.map(link => link.ticks) == [1, 2] and trace.made_up == 2
+}
+
+test "a swap's cost is traced to the stall that led to it" {
+  // bo goes first at tick 4, and leaves the crossing at tick 6, a tick after ann has thawed.
+  links = trace_of(samples.crossing, [(0, 5)], 4, 2).links
+  expect links is [
+    Link { reason: :gave_way(first), ticks: 4, .. },
+    Link { reason: :waited_for_swap(second), ticks: 2, .. },
+  ]
+    and first.stall == 0
+    and second.stall == 0
+}
+
+fn source_of(link: Link) -> VisitId? {
+  match link.reason {
+    :stalled => link.visit - 1
+    :waited(_) => none
+    :gave_way(decision) | :waited_for_swap(decision) => decision.stall
+  }
+}
+
+test "every late tick is traced to a real stall" (traffic: Traffic, has_swaps: Bool) {
+  board = traffic.board(if has_swaps { 1 } else { none })
+  outcome = fleet.run(board)
+  delays = Delays.new(outcome.board, outcome.decisions, on_time_arrivals(board.plan, board.turns))
+  no_stalls = plain.run(board.plan, board.stalls.map(_ => 0))
+  expect delays.on_time == no_stalls.arrivals
+
+  for end in board.plan.ends() {
+    late = outcome.board.arrivals[end] - no_stalls.arrivals[end]
+    if late <= 0 { continue }
+    trace = delays.trace(end)
+    expect trace.made_up >= 0 and trace.links.sum(link => link.ticks) == late + trace.made_up
+    for link in trace.links {
+      expect if source_of(link) is some(stall) {
+        link.ticks > 0 and board.stalls[stall] > 0
+      } else {
+        link.ticks == 0
+      }
+    }
+  }
+}
+
+test "the stalls in a trace are enough to cause the whole delay" (traffic: Traffic) {
+  board = traffic.board()
+  outcome = fleet.run(board)
+  delays = Delays.new(outcome.board, [], on_time_arrivals(board.plan, board.turns))
+  for end in board.plan.ends() {
+    if delays.lateness(end) == 0 { continue }
+    var blamed = board.stalls.map(_ => 0)
+    for stall in delays.trace(end).links.filter_map(source_of) {
+      blamed[stall] = board.stalls[stall]
+    }
+
+    expect plain.run(board.plan, blamed).arrivals[end] == outcome.board.arrivals[end]
+  }
+}
