@@ -3,6 +3,7 @@ import cli
 import io
 import system
 import ./board { Board }
+import ./delays { Delays }
 import ./fleet
 import ./frost { Frost, Stall }
 import ./handoffs { Handoffs }
@@ -13,7 +14,7 @@ import ./turns { Turns }
 // Turns timed routes for warehouse shuttles into a graph of handoffs.
 type Command =
   | graph(plan: cli.FileOrDash)            // check a plan, and list the handoffs that it needs
-  | run(plan: cli.FileOrDash, RunOptions)  // drive the shuttles, and say when each arrives
+  | run(plan: cli.FileOrDash, RunOptions)  // drive the shuttles, and trace their delays
 
 data RunOptions {
   stalls: List<Stall>,          // stall a shuttle after STEP moves. May be repeated
@@ -65,7 +66,9 @@ fn run(plan: Plan, options: RunOptions) {
   }
 
   patience: u32? = if options.no_swaps { none } else { options.patience }
-  print(report.run(fleet.run(Board.new(plan, turns, handoffs, stalls, patience))))
+  on_time = delays.on_time_arrivals(plan, turns)
+  outcome = fleet.run(Board.new(plan, turns, handoffs, stalls, patience))
+  print(report.run(outcome, Delays.new(outcome.board, outcome.decisions, on_time)))
 }
 
 fn perform(command: Command) {

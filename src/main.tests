@@ -36,9 +36,9 @@ test "graph leaves out the orderings that others imply" with scenarios {
 test "run says when each shuttle arrives" with scenarios {
   with_tool(() => {
     stdout = """
-      shuttle  planned  arrived
-      ann            2        2
-      bo             4        4
+      shuttle  planned  unstalled  arrived  late
+      ann            2          2        2     0
+      bo             4          4        4     0
 
       2 shuttles, 4 moves, 0 stalls, 0 swaps, 1 signal
 
@@ -51,9 +51,16 @@ test "run says when each shuttle arrives" with scenarios {
 test "a stall in a crossing holds up the shuttle behind" with scenarios {
   with_tool(() => {
     stdout = """
-      shuttle  planned  arrived
-      ann            2       12
-      bo             4       14
+      shuttle  planned  unstalled  arrived  late
+      ann            2          2       12    10
+      bo             4          4       14    10
+
+      ann is 10 ticks late:
+         +10  ann stalled in 1,1 from tick 1 to 11
+
+      bo is 10 ticks late:
+              bo waited for ann to leave 1,1
+         +10  ann stalled in 1,1 from tick 1 to 11
 
       2 shuttles, 4 moves, 1 stall, 0 swaps, 1 signal
 
@@ -65,11 +72,14 @@ test "a stall in a crossing holds up the shuttle behind" with scenarios {
 test "a stall short of a shared aisle has its turn swapped" with scenarios {
   with_tool(() => {
     stdout = """
-      shuttle  planned  arrived
-      ann            4       14
-      bo             8        6
+      shuttle  planned  unstalled  arrived  late
+      ann            4          4       14    10
+      bo             8          8        6    -2
 
       tick 2: bo goes before ann from 3,0 to 1,0
+
+      ann is 10 ticks late:
+         +10  ann stalled in 0,0 from tick 0 to 10
 
       2 shuttles, 8 moves, 1 stall, 1 swap, 1 signal
 
@@ -84,6 +94,26 @@ test "the supervisor can be made more patient, or turned off" with scenarios {
     expect run_command("{run} --patience 9").stdout.contains("tick 9: bo goes before ann at 1,1\n")
     expect run_command("{run} --patience 10").stdout.contains("0 swaps")
     expect run_command("{run} --no-swaps").stdout.contains("0 swaps")
+  })
+}
+
+test "a trace shows what a swap cost, and what was made up" with scenarios {
+  with_tool(() => {
+    gave_way = """
+      ann is 6 ticks late:
+          +4  ann gave way to bo at 1,1, because ann stalled in 0,1 from tick 0 to 5
+          +2  bo waited for a swap at 1,1, because ann stalled in 0,1 from tick 0 to 5
+
+      """
+    expect run_command("run crossing --stall ann:0:5 --patience 4").stdout.contains(gave_way)
+
+    made_up = """
+      bo is 1 tick late:
+          +3  bo stalled in 1,0 from tick 0 to 3
+          -2  made up on the way
+
+      """
+    expect run_command("run crossing --stall bo:0:3").stdout.contains(made_up)
   })
 }
 

@@ -1,5 +1,7 @@
 // All the text that the command prints.
 import unicode
+import ./board { Board }
+import ./delays { Delays, Link }
 import ./fleet { Outcome }
 import ./frost { BadStall }
 import ./handoffs { Handoffs }
@@ -50,24 +52,79 @@ pub fn graph(plan: Plan, turns: Turns, handoffs: Handoffs) -> Text {
   text
 }
 
-pub fn run(outcome: Outcome) -> Text {
+// The arrivals, the swaps, a trace for each late shuttle and the totals, with a blank line between.
+pub fn run(outcome: Outcome, delays: Delays) -> Text {
   board = outcome.board
   plan = board.plan
-  var rows: List<List<Text>> = [["shuttle", "planned", "arrived"]]
-  for route in plan.routes {
-    rows.push([route.name, "{plan.visits[route.last].tick}", "{board.arrivals[route.last]}"])
+  var sections: List<Text> = [arrivals(board, delays)]
+  if not outcome.decisions.is_empty() {
+    sections.push(outcome.decisions.map(decision => "{swap_line(plan, decision)}\n").join(""))
   }
 
-  var text = unicode.format_table(rows, [:left, :right, :right])
-  if not outcome.decisions.is_empty() { text.add("\n") }
-  for decision in outcome.decisions { text.add("{swap_line(plan, decision)}\n") }
+  for end in plan.ends() {
+    if delays.lateness(end) > 0 { sections.push(trace(board, delays, end)) }
+  }
 
-  swaps = outcome.decisions.size.with_noun("swap", "swaps")
   stalls = board.stalls.count(ticks => ticks > 0).with_noun("stall", "stalls")
-  text.add(
-    "\n{size(plan)}, {stalls}, {swaps}, {board.signal_count.with_noun("signal", "signals")}\n"
-  )
+  swaps = outcome.decisions.size.with_noun("swap", "swaps")
+  signals = board.signal_count.with_noun("signal", "signals")
+  sections.push("{size(plan)}, {stalls}, {swaps}, {signals}\n")
+  sections.join("\n")
+}
+
+fn arrivals(board: Board, delays: Delays) -> Text {
+  var rows: List<List<Text>> = [["shuttle", "planned", "unstalled", "arrived", "late"]]
+  for route in board.plan.routes {
+    end = route.last
+    planned = board.plan.visits[end].tick
+    rows.push([
+      route.name,
+      "{planned}",
+      "{delays.on_time[end]}",
+      "{board.arrivals[end]}",
+      "{delays.lateness(end)}",
+    ])
+  }
+
+  unicode.format_table(rows, [:left, :right, :right, :right, :right])
+}
+
+fn trace(board: Board, delays: Delays, end: VisitId) -> Text {
+  found = delays.trace(end)
+  var text =
+    "{board.plan.name_of(end)} is {delays.lateness(end).with_noun("tick", "ticks")} late:\n"
+  for link in found.links {
+    cost: Text = if link.ticks > 0 { "+{link.ticks}" } else { "" }
+    text.add("{cost.pad_start(6)}  {link_line(board, link)}\n")
+  }
+
+  if found.made_up > 0 {
+    text.add("{"-{found.made_up}".pad_start(6)}  made up on the way\n")
+  }
+
   text
+}
+
+fn link_line(board: Board, link: Link) -> Text {
+  plan = board.plan
+  name = plan.name_of(link.visit)
+  cell = plan.cell_of(link.visit)
+  match link.reason {
+    :stalled => stall(board, link.visit - 1)
+    :waited(ahead) => "{name} waited for {plan.name_of(ahead)} to leave {cell}"
+    :gave_way(decision) => {
+      leader = plan.name_of(decision.swap.leader)
+      "{name} gave way to {leader} at {cell}, because {stall(board, decision.stall)}"
+    }
+    :waited_for_swap(decision) =>
+      "{name} waited for a swap at {cell}, because {stall(board, decision.stall)}"
+  }
+}
+
+fn stall(board: Board, visit: VisitId) -> Text {
+  start = board.arrivals[visit]
+  ticks = "from tick {start} to {start + board.stalls[visit]}"
+  "{board.plan.name_of(visit)} stalled in {board.plan.cell_of(visit)} {ticks}"
 }
 
 fn swap_line(plan: Plan, decision: Decision) -> Text {
