@@ -23,6 +23,7 @@ data RunOptions {
   seed: u64 = 1,                // another seed gives other frost
   patience: u32 = 2,            // how long a stall lasts before the supervisor acts on it
   no_swaps: Bool,               // keep to the planned turns
+  timeline: Bool,               // print the routes as they were driven, in place of the report
 }
 
 Command is cli.Cli
@@ -68,6 +69,7 @@ fn run(plan: Plan, options: RunOptions) {
   patience: u32? = if options.no_swaps { none } else { options.patience }
   on_time = delays.on_time_arrivals(plan, turns)
   outcome = fleet.run(Board.new(plan, turns, handoffs, stalls, patience))
+  if options.timeline { return print(report.timeline(outcome.board)) }
   print(report.run(outcome, Delays.new(outcome.board, outcome.decisions, on_time)))
 }
 

@@ -117,6 +117,14 @@ test "a trace shows what a swap cost, and what was made up" with scenarios {
   })
 }
 
+test "the timeline is itself a plan, with the turns as they were taken" with scenarios {
+  with_tool(() => {
+    timeline = run_command("run crossing --stall ann:0:10 --timeline").stdout
+    expect timeline == "ann: 0,1@0 1,1@11 2,1@12\nbo: 1,0@0 1,1@3 1,2@4\n"
+    expect run_command("graph -", input: timeline).stdout.contains("bo (step 1) hands off to ann")
+  })
+}
+
 test "a seed repeats its frost" with scenarios {
   with_tool(() => {
     first = run_command("run crossing --frost 100 --seed 7")

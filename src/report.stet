@@ -52,6 +52,21 @@ pub fn graph(plan: Plan, turns: Turns, handoffs: Handoffs) -> Text {
   text
 }
 
+// The run in the form of a plan, with the tick at which each cell was really entered.
+pub fn timeline(board: Board) -> Text {
+  var text = ""
+  for route in board.plan.routes {
+    text.add("{route.name}:")
+    for visit in route.first..=route.last {
+      text.add(" {board.plan.cell_of(visit)}@{board.arrivals[visit]}")
+    }
+
+    text.add("\n")
+  }
+
+  text
+}
+
 // The arrivals, the swaps, a trace for each late shuttle and the totals, with a blank line between.
 pub fn run(outcome: Outcome, delays: Delays) -> Text {
   board = outcome.board
