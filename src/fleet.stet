@@ -15,7 +15,9 @@ pub data Outcome { board: Board, decisions: List<Decision> }
 // A shuttle calls this only between legs.
 locked port Counters = SharedRun { next_leg, finish_leg, is_at_standstill, supervise, outcome }
 
-// Each thread sleeps on its own bell, so a signal wakes one thread at most.
+// Each thread sleeps on its own bell, so a signal wakes one thread at most. Don't ring one in these
+// methods. The woken thread can take the CPU from the one that holds the lock, and hundreds then
+// pile up on it, which has made a run of one second take minutes.
 type SharedRun {
   board: Board,
   supervisor: Supervisor,
@@ -25,19 +27,16 @@ type SharedRun {
 
 fn SharedRun.next_leg(self, shuttle: ShuttleId) -> VisitId? { @board.next_leg(shuttle) }
 
-fn SharedRun.finish_leg(edit self, shuttle: ShuttleId, end: VisitId) {
-  if @board.finish_leg(shuttle, end) is some(taker) { @bells[taker].wake_all() }
-  if @is_at_standstill() { @supervisor_bell.wake_all() }
+// Returns the bell that the caller has to ring.
+fn SharedRun.finish_leg(edit self, shuttle: ShuttleId, end: VisitId) -> tasks.Notify? {
+  if @board.finish_leg(shuttle, end) is some(taker) { return @bells[taker] }
+  if @is_at_standstill() { @supervisor_bell } else { none }
 }
 
 fn SharedRun.is_at_standstill(self) -> Bool { @board.free_count == 0 }
 
-// Returns false once every shuttle has parked.
-fn SharedRun.supervise(edit self) -> Bool {
-  shuttle = @supervisor.free_one(edit @board) else return false
-  @bells[shuttle].wake_all()
-  true
-}
+// Returns the bell of the shuttle that's now free, or none once they have all parked.
+fn SharedRun.supervise(edit self) -> tasks.Notify? { @bells[try @supervisor.free_one(edit @board)] }
 
 fn SharedRun.outcome(self) -> Outcome {
   Outcome { board: @board, decisions: @supervisor.decisions }
@@ -71,7 +70,8 @@ fn supervise(bell: tasks.Notify) {
       panic("nothing cancels a run")
     }
 
-    if not Counters.supervise() { return }
+    shuttle_bell = Counters.supervise() else return
+    shuttle_bell.wake_all()
   }
 }
 
@@ -84,7 +84,9 @@ fn drive(plan: Plan, shuttle: ShuttleId, bell: tasks.Notify) {
     // While it moves, a shuttle is in both cells.
     Floor.enter(plan.visits[visit + 1].cell, shuttle)
     Floor.leave(plan.visits[visit].cell, shuttle)
-    if visit + 1 == leg_end { Counters.finish_leg(shuttle, leg_end) }
+    if visit + 1 == leg_end and Counters.finish_leg(shuttle, leg_end) is some(other) {
+      other.wake_all()
+    }
   }
 }
 

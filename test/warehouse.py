@@ -1,0 +1,32 @@
+"""Makes plans for the scripts: python3 warehouse.py SHUTTLES TICKS SIDE > plan"""
+import random
+import sys
+
+
+def plan(shuttles, ticks, side, seed=1):
+    """Shuttles wander a square store, along one-way aisles that cross at every third cell."""
+    rng = random.Random(seed)
+    side = side // 6 * 6 + 4  # so that the outer aisles form a ring
+    aisles = {(x, y) for x in range(side) for y in range(side) if x % 3 == 0 or y % 3 == 0}
+    exits = {}
+    for x, y in aisles:
+        ways = [(x + (1 if y % 6 == 0 else -1), y), (x, y + (-1 if x % 6 == 0 else 1))]
+        exits[x, y] = [cell for cell in ways if cell in aisles]
+
+    at = rng.sample(sorted(aisles), shuttles)
+    taken = set(at)
+    lines = [[f"s{shuttle}: {x},{y}"] for shuttle, (x, y) in enumerate(at)]
+    for tick in range(1, ticks + 1):
+        for shuttle, cell in enumerate(at):
+            free = [way for way in exits[cell] if way not in taken]
+            if free:
+                at[shuttle] = x, y = rng.choice(free)
+                taken.remove(cell)
+                taken.add((x, y))
+                lines[shuttle].append(f"{x},{y}@{tick}")
+
+    return "".join(" ".join(line) + "\n" for line in lines)
+
+
+if __name__ == "__main__":
+    sys.stdout.write(plan(*map(int, sys.argv[1:])))
