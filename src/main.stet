@@ -17,7 +17,7 @@ type Command =
   | run(plan: cli.FileOrDash, RunOptions)  // drive the shuttles, and trace their delays
 
 data RunOptions {
-  stalls: List<Stall>,          // stall a shuttle after STEP moves. May be repeated
+  stalls: List<Stall>,          // stall a shuttle after STEP moves
   frost: frost.Percent = 0.0,   // the chance that any move begins with a stall
   longest: frost.Longest = 20,  // the longest stall that frost causes
   seed: u64 = 1,                // another seed gives other frost

@@ -76,7 +76,7 @@ test "a stall short of a shared aisle has its turn swapped" with scenarios {
       ann            4          4       14    10
       bo             8          8        6    -2
 
-      tick 2: bo goes before ann from 3,0 to 1,0
+      tick 2: bo goes before ann for 3 cells, from 3,0 to 1,0
 
       ann is 10 ticks late:
          +10  ann stalled in 0,0 from tick 0 to 10

@@ -148,7 +148,7 @@ fn swap_line(plan: Plan, decision: Decision) -> Text {
   stretch = if swap.length == 1 {
     "at {start}"
   } else {
-    "from {start} to {plan.cell_of(swap.leader_exit() - 1)}"
+    "for {swap.length} cells, from {start} to {plan.cell_of(swap.leader_exit() - 1)}"
   }
 
   "tick {decision.tick}: {plan.name_of(swap.leader)} goes before {plan.name_of(swap.yielder)} {stretch}"
