@@ -70,6 +70,23 @@ pub fn Board.state(self, shuttle: ShuttleId) -> State {
 // If the shuttle is free to move, returns the end of its next leg: the visit that it may drive to
 // without looking at a counter or raising its own.
 pub fn Board.next_leg(self, shuttle: ShuttleId) -> VisitId? {
+  // No leg goes past a handoff that hasn't happened.
+  claim if result is some(end) {
+    every visit in @progress[shuttle] + 1..=end {
+      if @handoffs.awaited_by(@turns, visit) is some(ahead) {
+        @progress[@plan.shuttle_of(ahead)] > ahead
+      }
+    }
+  }
+
+  // A shuttle is only kept back by its own stall, or by the counter of the one that it waits for.
+  claim if result is none {
+    @progress[shuttle] == @plan.routes[shuttle].last
+      or @is_held[shuttle]
+      or (@handoffs.awaited_by(@turns, @progress[shuttle] + 1) is some(ahead)
+        and @progress[@plan.shuttle_of(ahead)] <= ahead)
+  }
+
   if @state(shuttle) is not :free { return none }
   var end = @progress[shuttle] + 1
   while not @ends_leg(end) { end += 1 }

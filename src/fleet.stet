@@ -76,6 +76,11 @@ fn supervise(bell: tasks.Notify) {
 }
 
 fn drive(plan: Plan, shuttle: ShuttleId, bell: tasks.Notify) {
+  // The shuttle enters exactly its planned cells, in order.
+  claim Floor.enter.calls.map(call => call.args._cell)
+    == range_list(plan.routes[shuttle].first, plan.routes[shuttle].last)
+      .map(visit => Int(plan.visits[visit + 1].cell))
+
   route = plan.routes[shuttle]
   var leg_end = route.first
   for visit in route.first..route.last {

@@ -29,10 +29,25 @@ pub fn Swap.yielder_entry(self) -> VisitId {
 pub fn Swap.leader_exit(self) -> VisitId { @leader + @length }
 pub fn Swap.yielder_exit(self) -> VisitId { @yielder_entry() + @length }
 
+// Neither shuttle has reached any cell of the stretch.
+spec fn is_untouched(plan: Plan, progress: [VisitId], swap: Swap) -> Bool {
+  every offset in 0..Int(swap.length) {
+    theirs = if swap.is_head_on { swap.yielder - offset } else { swap.yielder + offset }
+    progress[plan.visits[swap.leader].shuttle] < swap.leader + offset
+      and progress[plan.visits[swap.yielder].shuttle] < theirs
+  }
+}
+
 // Puts a shuttle's next visit at the front of its cell's queue, by swapping it with each unfinished
 // turn ahead. If any of those swaps is refused, none is made.
 pub fn Turns.take_turn(edit self, plan: Plan, progress: [VisitId], visit: VisitId) -> List<Swap> {
   require visit == progress[plan.shuttle_of(visit)] + 1
+  claim if succeeds {
+    every swap in result { is_untouched(plan, progress, swap) }
+  }
+
+  claim if succeeds { @blocker(plan, progress, visit) is none }
+  tested claim if fails { self == old self }
 
   var swaps = List<Swap>()
   while @blocker(plan, progress, visit) is some(ahead) {
@@ -69,8 +84,9 @@ fn extended(plan: Plan, take swap: Swap) -> Swap {
 }
 
 fn Turns.try_swap(edit self, plan: Plan, progress: [VisitId], swap: Swap) {
-  for entry in [swap.leader, swap.yielder_entry()] {
-    if progress[plan.shuttle_of(entry)] >= entry { fail Refusal.entered }
+  if progress[plan.shuttle_of(swap.leader)] >= swap.leader
+      or progress[plan.shuttle_of(swap.yielder)] >= swap.yielder_entry() {
+    fail Refusal.entered
   }
 
   if plan.is_last(swap.leader_exit() - 1) { fail Refusal.never_leaves }
