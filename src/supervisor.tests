@@ -28,6 +28,19 @@ test "a shuttle gets no turn until its own stall is over" {
   expect supervise(edit board).map(decision => decision.tick) == [6]
 }
 
+test "after a swap, a shuttle waits for one whose thread has already run ahead" {
+  // b follows x into 0,0, which a's turns at 1,0 and 1,1 imply. When b goes before a at tick 1,
+  // x's thread has finished, though x leaves 0,0 only at tick 7.
+  text = """
+    x: -6,0 -5,0 -4,0 -3,0 -2,0 -1,0 0,0 1,0 2,0
+    a: 1,-1 1,0@9 1,1 1,2
+    b: 2,1 1,1@12 0,1 0,0
+    """
+  var board = samples.board(text, [(9, 20)], patience: 1)
+  expect supervise(edit board).size == 1
+  expect board.arrivals[13..] == [0, 2, 3, 8]
+}
+
 fn expect_plain_run(take board: Board, patience: u32, seed: u32) -> Int {
   expected = plain.run(board.plan, board.stalls, patience)
   decisions = supervise(edit board, seed)

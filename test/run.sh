@@ -10,3 +10,8 @@ code=0
 echo 'ann: 0,0 2,0' | "$PROGRAM" graph - 2> error || code=$?
 test "$code" = 1
 grep -q "isn't next to" error
+
+code=0
+printf 'ann\377: 0,0' | "$PROGRAM" run - 2> error || code=$?
+test "$code" = 1
+grep -q "isn't UTF-8" error
