@@ -89,7 +89,6 @@ pub data Run {
   progress: List<Int>,
   arrivals: List<Int>,
   tick: Int = 0,
-  refused: Set<(Int, Int)> = Set(),
   swap_ticks: List<Int> = [],
 }
 
@@ -147,17 +146,14 @@ fn Run.is_held_up(self, shuttle: Int, patience: Int) -> Bool {
 fn Run.swap_one(edit self, patience: Int) -> Bool {
   for shuttle in 0..@progress.size {
     awaited = @awaited(shuttle)
-    front = awaited.first() else continue
+    if awaited.is_empty() { continue }
     visit = @progress[shuttle] + 1
-    if @refused.has((visit, front)) { continue }
     if not awaited.all(ahead => @is_held_up(@plan.visits[ahead].shuttle, patience)) { continue }
     if after_swaps(@plan, @queues, @progress, visit) is some(queues) {
       @queues = queues
       for _ in awaited { @swap_ticks.push(@tick) }
       return true
     }
-
-    @refused.add((visit, front))
   }
 
   false

@@ -13,7 +13,9 @@ pub data Decision { tick: Int, swap: Swap, stall: VisitId }
 pub type Supervisor {
   pub readonly decisions: List<Decision> = [],
   tick: Int = 0,
-  refused: List<Request?>,  // each shuttle's latest, which isn't tried again
+
+  // Each shuttle's latest refused request. Only a swap can change the answer to one.
+  refused: List<Request?>,
 }
 
 // A shuttle's next visit, and the one that has the turn in that cell.
@@ -75,6 +77,7 @@ fn Supervisor.swap_before(edit self, edit board: Board, deadline: Int) -> Shuttl
     }
 
     @tick = tick
+    @refused.fill(none)
     @decisions.extend(swaps.map(swap => Decision { tick, swap, stall: chance.holdup.stall }))
     return leader
   }

@@ -64,3 +64,11 @@ test "that holds in heavy traffic, with many swaps" {
 
   expect swap_count > 300
 }
+
+// A search of 100,000 plans found these. In the first, a swap makes another possible for a shuttle
+// that has waited since earlier. In the rest, a request that was refused is allowed later.
+test "one swap can make way for another" {
+  seed: u32 = each(65, 3126, 4041, 7804)
+  text = samples.text_of(samples.random_walks(seed, 6 + seed % 4, 7, 14, 16, is_careful: true))
+  _ = expect_plain_run(samples.frosty_board(text, seed, seed % 3), seed % 3, seed)
+}
