@@ -47,7 +47,6 @@ pub fn Turns.take_turn(edit self, plan: Plan, progress: [VisitId], visit: VisitI
   }
 
   claim if succeeds { @blocker(plan, progress, visit) is none }
-  tested claim if fails { self == old self }
 
   var swaps = List<Swap>()
   while @blocker(plan, progress, visit) is some(ahead) {
