@@ -3,6 +3,7 @@
 ## Open questions about the spec
 - **Is a moving shuttle in one cell or two?** Two, which is the safer reading: the next shuttle sets off for a cell only when the last has arrived in another. So a plan whose shuttles follow nose to tail is accepted, but runs with a gap of one cell, and shuttles that trade places or turn in a full ring are a circular wait.
 - **Is time real or simulated?** Simulated, in ticks, so that a run can be repeated. The threads and their waits are real.
+- **Must the stalled shuttle be one of the two that swap?** No. A shuttle may also pass one that is stuck in line behind a stall.
 - **Late compared with what?** With the same plan run without stalls, and not with the plan's own times, which the shuttles ignore.
 
 ## Rules that must always hold
@@ -12,3 +13,14 @@
 4. Shuttles never wait for each other in a circle. A plan that would is refused, and so is a swap.
 5. No shuttle is signaled about an ordering that the others imply, and no other ordering is dropped, before a swap or after it.
 6. Every tick that a shuttle is late is traced to the stall that caused it.
+
+## Other rules
+- A stall begins when the shuttle arrives in the cell, and passes while it waits for its turn. Stalls at one step add up, and one at a shuttle's last cell is refused.
+- The shared stretch is the whole run of consecutive cells that both routes pass through, in the same direction or in opposite ones.
+- A shuttle passes all those that are due in its next cell before it, or none of them. Each pair counts as a swap.
+- A swap is also refused if a third shuttle has a turn between the two somewhere in the stretch, or if the one that would go first parks in it.
+- The supervisor doesn't know how long a stall will last, so a swap can make a run later than it would have been.
+- If two swaps are possible at one tick, the shuttle that's earlier in the plan goes first. A stall that ends at that tick has ended before either.
+- A trace has only the chain of events that decided a shuttle's arrival. A stall that was spent waiting anyway isn't in it.
+- A signal is counted for each handoff, whether or not the next shuttle is already waiting.
+- Coordinates are signed 32-bit numbers, and the ticks in a plan or an option are unsigned ones.

@@ -125,6 +125,17 @@ test "the timeline is itself a plan, with the turns as they were taken" with sce
   })
 }
 
+const store: [u8] = embed "../examples/store.plan"
+
+test "the README's example" with scenarios {
+  scenarios.run(main, autostart: false, files: [("store", store)], () => {
+    expect run_command("graph store").stdout.ends_with("4 orderings: 3 kept, 1 implied\n")
+    report = run_command("run store --stall ann:1:10").stdout
+    expect report.contains("tick 3: bo goes before ann at 2,1\ntick 3: cy goes before ann at 3,1\n")
+    expect report.contains("di is 10 ticks late:\n        di waited for ann to leave 1,1\n")
+  })
+}
+
 test "a seed repeats its frost" with scenarios {
   with_tool(() => {
     first = run_command("run crossing --frost 100 --seed 7")
