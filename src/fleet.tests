@@ -6,6 +6,7 @@ fn expect_plain_run(board: Board, patience: u32?, outcome: Outcome) {
   expect outcome.board.progress == board.plan.ends()
   expect outcome.board.arrivals == expected.arrivals
   expect outcome.decisions.map(decision => decision.tick) == expected.swap_ticks
+  expect outcome.board.signal_count == expected.signal_count
 }
 
 test "threads arrive as in the plain version" (traffic: Traffic, has_swaps: Bool) {

@@ -50,32 +50,40 @@ pub fn can_finish(plan: Plan, queues: [List<Int>]) -> Bool {
   progress == plan.routes.map(route => Int(route.last))
 }
 
-// Returns the visits whose wait for the turn ahead isn't implied, by a search from each one.
-pub fn needed_waits(plan: Plan, queues: [List<Int>]) -> List<Int> {
-  // For each visit, all those that have to begin before it does.
+// Returns, for each visit, those that have to begin directly before it does.
+fn earlier_visits(plan: Plan, queues: [List<Int>]) -> List<List<Int>> {
   var earlier = List.filled(plan.visits.size, List<Int>())
   for route in plan.routes {
     for visit in Int(route.first)..Int(route.last) { earlier[visit + 1].push(visit) }
   }
 
-  var orderings = List<(Int, Int)>()
   for queue in queues {
-    for place in 1..queue.size {
-      orderings.push((queue[place - 1] + 1, queue[place]))
-      earlier[queue[place]].push(queue[place - 1] + 1)
-    }
+    for place in 1..queue.size { earlier[queue[place]].push(queue[place - 1] + 1) }
   }
 
-  var needed = List<Int>()
-  for (from, to) in orderings {
-    var stack = copy earlier[to], seen = Set<Int>()
-    stack.pop()  // That's this ordering.
-    while stack.pop() is some(visit) {
-      if not seen.has(visit) { stack.extend(earlier[visit]) }
-      seen.add(visit)
-    }
+  earlier
+}
 
-    if not seen.has(from) { needed.push(to) }
+// Whether `to` can't begin until `from` has.
+fn leads_to(earlier: [List<Int>], from: Int, to: Int) -> Bool {
+  var stack: List<Int> = [to], seen = List.filled(earlier.size, false)
+  while stack.pop() is some(visit) {
+    if visit == from { return true }
+    if not seen[visit] { stack.extend(earlier[visit]) }
+    seen[visit] = true
+  }
+
+  false
+}
+
+// Returns the visits whose wait for the turn ahead isn't implied, by a search from each one.
+pub fn needed_waits(plan: Plan, queues: [List<Int>]) -> List<Int> {
+  earlier = earlier_visits(plan, queues)
+  var needed = List<Int>()
+  for queue in queues {
+    for place in 1..queue.size {
+      if not leads_to(earlier, queue[place - 1] + 1, queue[place] - 1) { needed.push(queue[place]) }
+    }
   }
 
   needed.sorted()
@@ -90,6 +98,11 @@ pub data Run {
   arrivals: List<Int>,
   tick: Int = 0,
   swap_ticks: List<Int> = [],
+  swap_stalls: List<Int> = [],  // the visit whose stall each swap was made for
+
+  // Threads run ahead of the clock, and signal the handoffs as they are when they get to them.
+  signaled_to: List<Int>,
+  signal_count: Int = 0,
 }
 
 pub fn run(plan: Plan, stalls: [Int], patience: u32? = none) -> Run {
@@ -99,6 +112,7 @@ pub fn run(plan: Plan, stalls: [Int], patience: u32? = none) -> Run {
     queues: planned_queues(plan),
     progress: plan.routes.map(route => Int(route.first)),
     arrivals: plan.visits.map(_ => 0),
+    signaled_to: plan.routes.map(route => Int(route.first)),
   }
 
   shuttles = List.filled_by(plan.routes.size, shuttle => shuttle)
@@ -115,7 +129,42 @@ pub fn run(plan: Plan, stalls: [Int], patience: u32? = none) -> Run {
     state.tick += 1
   }
 
+  state.signal_up_to(copy state.progress)
   state
+}
+
+// Returns how far each thread can get before a stall holds it that the supervisor has yet to end.
+fn Run.thread_progress(self, patience: Int) -> List<Int> {
+  var reached = copy @progress, has_moved = true
+  while has_moved {
+    has_moved = false
+    for shuttle, route in @plan.routes {
+      at = reached[shuttle]
+      is_held = @stalls[at] > patience and (at > @progress[shuttle] or @is_stalled(shuttle))
+      if at < route.last and not is_held and has_turn(@plan, @queues, reached, at + 1) {
+        reached[shuttle] += 1
+        has_moved = true
+      }
+    }
+  }
+
+  reached
+}
+
+// Counts a signal for each move up to `reached` that meets an ordering which isn't implied.
+fn Run.signal_up_to(edit self, reached: [Int]) {
+  earlier = earlier_visits(@plan, @queues)
+  for shuttle, from in @signaled_to {
+    for visit in from..reached[shuttle] {
+      queue = @queues[@plan.visits[visit].cell]
+      place = queue.find(visit) else panic("every visit is in its cell's queue")
+      if queue.get(place + 1) is some(taker) and not leads_to(earlier, visit + 1, taker - 1) {
+        @signal_count += 1
+      }
+    }
+  }
+
+  @signaled_to = reached
 }
 
 fn Run.is_parked(self, shuttle: Int) -> Bool { @progress[shuttle] == @plan.routes[shuttle].last }
@@ -142,6 +191,12 @@ fn Run.is_held_up(self, shuttle: Int, patience: Int) -> Bool {
   @awaited(shuttle).last() is some(ahead) and @is_held_up(@plan.visits[ahead].shuttle, patience)
 }
 
+// Returns the stall at the head of the line that a shuttle is in.
+fn Run.stall_holding_up(self, shuttle: Int) -> Int {
+  ahead = @awaited(shuttle).last() else return @progress[shuttle]
+  @stall_holding_up(@plan.visits[ahead].shuttle)
+}
+
 // Gives the turn to the first shuttle that waits only for ones that are held up, and may pass them.
 fn Run.swap_one(edit self, patience: Int) -> Bool {
   for shuttle in 0..@progress.size {
@@ -150,8 +205,14 @@ fn Run.swap_one(edit self, patience: Int) -> Bool {
     visit = @progress[shuttle] + 1
     if not awaited.all(ahead => @is_held_up(@plan.visits[ahead].shuttle, patience)) { continue }
     if after_swaps(@plan, @queues, @progress, visit) is some(queues) {
+      @signal_up_to(@thread_progress(patience))
+      stall = @stall_holding_up(@plan.visits[awaited[0]].shuttle)
       @queues = queues
-      for _ in awaited { @swap_ticks.push(@tick) }
+      for _ in awaited {
+        @swap_ticks.push(@tick)
+        @swap_stalls.push(stall)
+      }
+
       return true
     }
   }

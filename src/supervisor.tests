@@ -46,6 +46,8 @@ fn expect_plain_run(take board: Board, patience: u32, seed: u32) -> Int {
   decisions = supervise(edit board, seed)
   expect board.arrivals == expected.arrivals
   expect decisions.map(decision => decision.tick) == expected.swap_ticks
+  expect decisions.map(decision => Int(decision.stall)) == expected.swap_stalls
+  expect board.signal_count == expected.signal_count
   decisions.size
 }
 
