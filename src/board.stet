@@ -25,6 +25,7 @@ pub type Board {
   pub readonly ready: List<Int>,         // the tick from which it could leave that visit
   pub readonly is_held: List<Bool>,
 
+  stopped: List<ShuttleId> = [],  // those that have, since the supervisor last asked
   pub readonly free_count: Int = 0,
   pub readonly signal_count: Int = 0,
 }
@@ -49,7 +50,10 @@ pub fn Board.new(
   arrivals = List.filled(plan.visits.size, 0)
   is_held = progress.map(visit => outlasts(stalls[visit], patience))
   var board = Board { plan, turns, handoffs, patience, stalls, arrivals, progress, ready, is_held }
-  for shuttle in 0..board.progress.size { board.count_if_free(u32(shuttle)) }
+  for shuttle in u32(0)..u32(board.progress.size) {
+    if board.state(shuttle) is :free { board.free_count += 1 } else { board.stopped.push(shuttle) }
+  }
+
   board
 }
 
@@ -116,7 +120,10 @@ pub fn Board.finish_leg(edit self, shuttle: ShuttleId, end: VisitId) -> ShuttleI
   @progress[shuttle] = end
   @ready[shuttle] = tick + @stalls[end]
   @is_held[shuttle] = outlasts(@stalls[end], @patience)
-  if @state(shuttle) is not :free { @free_count -= 1 }
+  if @state(shuttle) is not :free {
+    @free_count -= 1
+    @stopped.push(shuttle)
+  }
 
   next = try @handoffs.taker_of(@turns, end - 1)
   @signal_count += 1
@@ -125,6 +132,9 @@ pub fn Board.finish_leg(edit self, shuttle: ShuttleId, end: VisitId) -> ShuttleI
   @free_count += 1
   taker
 }
+
+// Takes one of the shuttles that have stopped.
+pub fn Board.next_stopped(edit self) -> ShuttleId? { @stopped.pop() }
 
 // If the shuttle is held, returns the tick at which the supervisor notices its stall.
 pub fn Board.noticed_at(self, shuttle: ShuttleId) -> Int? {

@@ -3,6 +3,10 @@
 // It acts only when no shuttle is free, so nobody can enter a stretch while it's being swapped.
 // Nothing is lost by that: a shuttle that has run ahead didn't depend on any stall that's still
 // held. It takes the swaps and the ends of stalls in the order of their ticks.
+//
+// A shuttle is only looked at when it has stopped, when its appointment is due, or when something
+// has changed that kept it from a swap. Nothing that happens meanwhile can bring a chance forward.
+import ./agenda { Agenda, Appointment }
 import ./board { Board }
 import ./plan { ShuttleId, VisitId }
 import ./turns { Swap }
@@ -13,85 +17,81 @@ pub data Decision { tick: Int, swap: Swap, stall: VisitId }
 pub type Supervisor {
   pub readonly decisions: List<Decision> = [],
   tick: Int = 0,
+  agenda: Agenda,
 
-  // Each shuttle's latest refused request. Only a swap can change the answer to one.
-  refused: List<Request?>,
+  // For each shuttle, those whose refusal could be lifted if it moves or is part of a swap.
+  watchers: List<List<ShuttleId>>,
+
+  // Those whose turns have changed, to be reviewed once the leader of the swap has driven on.
+  affected: List<ShuttleId> = [],
+
+  // Those that were refused for a circular wait, which any swap might break.
+  encircled: List<ShuttleId> = [],
 }
-
-// A shuttle's next visit, and the one that has the turn in that cell.
-data Request { visit: VisitId, front: VisitId }
 
 // From `tick` on, the supervisor knows that `stall` is keeping a shuttle from moving.
 data Holdup { tick: Int, stall: VisitId }
 
-data Chance { request: Request, holdup: Holdup }
-
 pub fn Supervisor.new(board: Board) -> Supervisor {
-  Supervisor { refused: List.filled(board.progress.size, none) }
+  shuttle_count = board.progress.size
+  Supervisor { agenda: Agenda.new(shuttle_count), watchers: List.filled(shuttle_count, []) }
 }
 
 // Lets time pass until a shuttle is free, and returns it. Returns none if they have all parked.
 pub fn Supervisor.free_one(edit self, edit board: Board) -> ShuttleId? {
   require board.free_count == 0
 
-  while first_to_thaw(board) is some(thawing) {
-    if @swap_before(edit board, board.ready[thawing]) is some(leader) { return leader }
-    @tick = board.ready[thawing]
-    board.thaw(thawing)
-    if board.free_count > 0 { return thawing }
+  while board.next_stopped() is some(shuttle) { @review_with_watchers(board, shuttle) }
+  while @affected.pop() is some(shuttle) { @review_with_watchers(board, shuttle) }
+  while @agenda.pop() is some(Appointment { tick, purpose, shuttle }) {
+    @tick = tick
+    match purpose {
+      :thaw => {
+        board.thaw(shuttle)
+        if board.free_count == 0 { @review(board, shuttle) }
+      }
+      :swap => @swap_if_due(edit board, shuttle)
+    }
+
+    if board.free_count > 0 { return shuttle }
   }
 
   if board.progress != board.plan.ends() { panic("shuttles are waiting in a circle") }
   none
 }
 
-fn first_to_thaw(board: Board) -> ShuttleId? {
-  var first: ShuttleId? = none
-  for shuttle, is_held in board.is_held {
-    if not is_held { continue }
-    if first is some(other) and board.ready[other] <= board.ready[shuttle] { continue }
-    first = u32(shuttle)
+// Gives a shuttle the appointment that it needs, as things are now. No shuttle may be free.
+fn Supervisor.review(edit self, board: Board, shuttle: ShuttleId) {
+  if board.is_held[shuttle] {
+    @agenda.set(Appointment { tick: board.ready[shuttle], purpose: :thaw, shuttle })
+  } else if @chance_of(board, shuttle) is some(holdup) {
+    @agenda.set(Appointment { tick: holdup.tick, purpose: :swap, shuttle })
+  } else {
+    @agenda.cancel(shuttle)
   }
-
-  first
 }
 
-// Makes the earliest swap that's allowed before `deadline`, and returns the shuttle that it frees.
-fn Supervisor.swap_before(edit self, edit board: Board, deadline: Int) -> ShuttleId? {
-  holdups = all_holdups(board)
-  var chances = List<Chance>()
-  for shuttle in 0..holdups.size {
-    chance = @chance_of(board, holdups, u32(shuttle)) else continue
-    if chance.holdup.tick < deadline and @refused[shuttle] != chance.request {
-      chances.push(chance)
-    }
-  }
-
-  chances.sort_by(chance => chance.holdup.tick)
-  for chance in chances {
-    leader = board.plan.shuttle_of(chance.request.visit)
-    tick = chance.holdup.tick
-    swaps = board.take_turn(leader, tick) catch _ {
-      @refused[leader] = chance.request
-      continue
-    }
-
-    @tick = tick
-    @refused.fill(none)
-    @decisions.extend(swaps.map(swap => Decision { tick, swap, stall: chance.holdup.stall }))
-    return leader
-  }
-
-  none
+fn Supervisor.review_with_watchers(edit self, board: Board, shuttle: ShuttleId) {
+  @review(board, shuttle)
+  if @watchers[shuttle].is_empty() { return }
+  for watcher in @watchers[shuttle].take() { @review(board, watcher) }
 }
 
 // Says when a waiting shuttle could take the turn: once it's ready, the last to use the cell has
-// left, and every shuttle that's due there before it is held up.
-fn Supervisor.chance_of(self, board: Board, holdups: [Holdup?], shuttle: ShuttleId) -> Chance? {
+// left, and every shuttle that's due there before it is held up. There's no chance while one of
+// those is in the cell.
+fn Supervisor.chance_of(edit self, board: Board, shuttle: ShuttleId) -> Holdup? {
   :waiting(ahead) = board.state(shuttle) else return none
   var front = ahead, tick = max(@tick, board.ready[shuttle])
   loop {
-    holdup = holdups[board.plan.shuttle_of(front)] else panic("it has a move left")
+    other = board.plan.shuttle_of(front)
+    if board.progress[other] == front {
+      // When the one that's directly ahead leaves, this one is free.
+      if front != ahead { @watchers[other].push(shuttle) }
+      return none
+    }
+
+    holdup = holdup_of(board, other)
     tick = max(tick, holdup.tick)
     if board.turns.blocker(board.plan, board.progress, front) is some(further) {
       front = further
@@ -99,31 +99,47 @@ fn Supervisor.chance_of(self, board: Board, holdups: [Holdup?], shuttle: Shuttle
     }
 
     if board.turns.ahead_of(front) is some(ended) { tick = max(tick, board.arrivals[ended + 1]) }
-    request = Request { visit: board.progress[shuttle] + 1, front }
-    return Chance { request, holdup: Holdup { tick, stall: holdup.stall } }
+    return Holdup { tick, stall: holdup.stall }
   }
 }
 
 // While no shuttle is free, each one that hasn't parked is held, or in a line behind one that is.
-fn all_holdups(board: Board) -> List<Holdup?> {
-  var holdups = List<Holdup?>.filled(board.progress.size, none), line = List<ShuttleId>()
-  for start in 0..holdups.size {
-    var shuttle = u32(start)
-    while holdups[shuttle] is none and board.state(shuttle) is :waiting(ahead) {
-      line.push(shuttle)
-      shuttle = board.plan.shuttle_of(ahead)
-    }
-
-    if board.noticed_at(shuttle) is some(tick) {
-      holdups[shuttle] = Holdup { tick, stall: board.progress[shuttle] }
-    }
-
-    var holdup = holdups[shuttle] else continue
-    while line.pop() is some(waiter) {
-      holdup.tick = max(holdup.tick, board.ready[waiter])
-      holdups[waiter] = holdup
-    }
+fn holdup_of(board: Board, start: ShuttleId) -> Holdup {
+  var shuttle = start, tick = 0
+  while board.state(shuttle) is :waiting(ahead) {
+    tick = max(tick, board.ready[shuttle])
+    shuttle = board.plan.shuttle_of(ahead)
   }
 
-  holdups
+  noticed = board.noticed_at(shuttle) else panic("a line has a stall at its head")
+  Holdup { tick: max(tick, noticed), stall: board.progress[shuttle] }
+}
+
+// Gives a shuttle the turn, unless its chance has been put off or a swap is refused.
+fn Supervisor.swap_if_due(edit self, edit board: Board, shuttle: ShuttleId) {
+  holdup = @chance_of(board, shuttle) else return
+  if holdup.tick > @tick {
+    return @agenda.set(Appointment { tick: holdup.tick, purpose: :swap, shuttle })
+  }
+
+  swaps = board.take_turn(shuttle, @tick) catch refusal {
+    if refusal is :circular_wait { @encircled.push(shuttle) }
+    return @watch_queue(board, shuttle)
+  }
+
+  for swap in swaps {
+    @decisions.push(Decision { tick: @tick, swap, stall: holdup.stall })
+    @affected.push(board.plan.shuttle_of(swap.yielder))
+  }
+
+  @affected.append(@encircled.take())
+}
+
+// Has a refused shuttle watch those that it would have passed.
+fn Supervisor.watch_queue(edit self, board: Board, shuttle: ShuttleId) {
+  var visit = board.progress[shuttle] + 1
+  while board.turns.blocker(board.plan, board.progress, visit) is some(ahead) {
+    @watchers[board.plan.shuttle_of(ahead)].push(shuttle)
+    visit = ahead
+  }
 }
