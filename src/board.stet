@@ -3,14 +3,18 @@
 // There's no common clock. A move takes a tick, and a shuttle that has waited for another goes on
 // from the tick at which that one left the cell. So the ticks don't depend on how threads are
 // scheduled, and a shuttle that waits for nobody may run far ahead of the rest.
+import ./floor { Floor, Tiles }
 import ./handoffs { Handoffs }
 import ./plan { Plan, ShuttleId, VisitId }
+import ./search { Search }
 import ./turns { Swap, Turns }
 
 pub type Board {
   pub readonly plan: Plan,
   pub readonly turns: Turns,
   handoffs: Handoffs,
+  floor: Tiles,
+  search: Search,
 
   // A stall that's longer than this holds its shuttle until the supervisor ends it. With none, the
   // supervisor hears of no stall, and so swaps nothing.
@@ -49,37 +53,61 @@ pub fn Board.new(
   ready = progress.map(visit => stalls[visit])
   arrivals = List.filled(plan.visits.size, 0)
   is_held = progress.map(visit => outlasts(stalls[visit], patience))
-  var board = Board { plan, turns, handoffs, patience, stalls, arrivals, progress, ready, is_held }
+  floor = Tiles.new(plan)
+  search = Search.new(progress.size)
+  var board = Board {
+    plan,
+    turns,
+    handoffs,
+    floor,
+    search,
+    patience,
+    stalls,
+    arrivals,
+    progress,
+    ready,
+    is_held,
+  }
+
   for shuttle in u32(0)..u32(board.progress.size) {
-    if board.state(shuttle) is :free { board.free_count += 1 } else { board.stopped.push(shuttle) }
+    if not board.set_free(shuttle) { board.stopped.push(shuttle) }
   }
 
   board
 }
 
+// Returns a board with no shuttles.
+pub fn Board.empty() -> Board {
+  plan = Plan.parse("") catch _ { panic("an empty plan has no mistakes") }
+  turns = Turns.of(plan) catch _ { panic("or collisions") }
+  handoffs = Handoffs.of(plan, turns) catch _ { panic("or circles") }
+  Board.new(plan, turns, handoffs, [], none)
+}
+
 fn outlasts(stall: Int, patience: u32?) -> Bool { patience is some(ticks) and stall > ticks }
 
-fn Board.count_if_free(edit self, shuttle: ShuttleId) {
-  if @state(shuttle) is :free { @free_count += 1 }
+// Counts a shuttle among the free ones if it is, and otherwise asks for any signal that it needs.
+fn Board.set_free(edit self, shuttle: ShuttleId) -> Bool {
+  state = @state(shuttle)
+  if state is :waiting(ahead) { @handoffs.await(ahead) }
+  @free_count += Int(state is :free)
+  state is :free
 }
 
 pub fn Board.state(self, shuttle: ShuttleId) -> State {
   at = @progress[shuttle]
   if at == @plan.routes[shuttle].last { return :parked }
   if @is_held[shuttle] { return :held }
-  awaited = @handoffs.awaited_by(@turns, at + 1) else return :free
-  if @progress[@plan.shuttle_of(awaited)] > awaited { :free } else { :waiting(awaited) }
+  if @turns.blocker(@progress, at + 1) is some(ahead) { :waiting(ahead) } else { :free }
 }
 
 // If the shuttle is free to move, returns the end of its next leg: the visit that it may drive to
-// without looking at a counter or raising its own.
+// before it has to stall or wait.
 pub fn Board.next_leg(self, shuttle: ShuttleId) -> VisitId? {
-  // No leg goes past a handoff that hasn't happened.
+  // No leg goes into a cell before the turn ahead has ended there.
   claim if result is some(end) {
     every visit in @progress[shuttle] + 1..=end {
-      if @handoffs.awaited_by(@turns, visit) is some(ahead) {
-        @progress[@plan.shuttle_of(ahead)] > ahead
-      }
+      @progress[@turns.waits[visit].giver] >= @turns.waits[visit].needs
     }
   }
 
@@ -87,50 +115,60 @@ pub fn Board.next_leg(self, shuttle: ShuttleId) -> VisitId? {
   claim if result is none {
     @progress[shuttle] == @plan.routes[shuttle].last
       or @is_held[shuttle]
-      or (@handoffs.awaited_by(@turns, @progress[shuttle] + 1) is some(ahead)
-        and @progress[@plan.shuttle_of(ahead)] <= ahead)
+      or @progress[@turns.waits[@progress[shuttle] + 1].giver]
+        < @turns.waits[@progress[shuttle] + 1].needs
   }
 
   if @state(shuttle) is not :free { return none }
+  last = @plan.routes[shuttle].last
   var end = @progress[shuttle] + 1
-  while not @ends_leg(end) { end += 1 }
+  while end < last and @stalls[end] == 0 and @turns.blocker(@progress, end + 1) is none { end += 1 }
   end
 }
 
-fn Board.ends_leg(self, visit: VisitId) -> Bool {
-  @plan.is_last(visit)
-    or @stalls[visit] > 0
-    or @handoffs.taker_of(@turns, visit - 1) is not none
-    or @handoffs.awaited_by(@turns, visit + 1) is not none
-}
-
-// Raises the shuttle's counter to the end of its leg. Returns the shuttle that this sets free.
-pub fn Board.finish_leg(edit self, shuttle: ShuttleId, end: VisitId) -> ShuttleId? {
-  first = @progress[shuttle] + 1
+// Drives a leg and raises the shuttle's counter. Adds the shuttles that this sets free to `freed`.
+pub fn Board.drive_leg(edit self, shuttle: ShuttleId, end: VisitId, edit freed: List<ShuttleId>) {
   var tick = @ready[shuttle]
-  if @handoffs.awaited_by(@turns, first) is some(awaited) {
-    tick = max(tick, @arrivals[awaited + 1])
+  with Floor = edit @floor {
+    tick = cross(@plan, shuttle, @progress[shuttle], end, tick, edit @arrivals)
   }
 
-  for visit in first..=end {
-    tick += 1
-    @arrivals[visit] = tick
-  }
+  @signal_count += @handoffs.signal(@plan, @turns, @progress, shuttle, end, (taker, visit) => {
+    if @progress[taker] == visit - 1 and not @is_held[taker] {
+      @free_count += 1
+      freed.push(taker)
+    }
+  })
 
   @progress[shuttle] = end
   @ready[shuttle] = tick + @stalls[end]
   @is_held[shuttle] = outlasts(@stalls[end], @patience)
-  if @state(shuttle) is not :free {
-    @free_count -= 1
-    @stopped.push(shuttle)
+  @free_count -= 1
+  if not @set_free(shuttle) { @stopped.push(shuttle) }
+}
+
+// Moves a shuttle over the floor, setting off at `tick` or later, and returns when it reaches
+// `end`.
+fn cross(
+  plan: Plan,
+  shuttle: ShuttleId,
+  start: VisitId,
+  end: VisitId,
+  take tick: Int,
+  edit arrivals: [Int],
+) -> Int {
+  // The shuttle enters exactly its planned cells, in order.
+  tested claim Floor.enter.calls.map(call => call.args.cell)
+    == range_list(start, end).map(visit => plan.visits[visit + 1].cell)
+
+  for visit in start..end {
+    // While it moves, a shuttle is in both cells.
+    tick = max(tick, Floor.enter(plan.visits[visit + 1].cell, shuttle)) + 1
+    Floor.leave(plan.visits[visit].cell, shuttle, tick)
+    arrivals[visit + 1] = tick
   }
 
-  next = try @handoffs.taker_of(@turns, end - 1)
-  @signal_count += 1
-  taker = @plan.shuttle_of(next)
-  if @progress[taker] != next - 1 or @is_held[taker] { return none }
-  @free_count += 1
-  taker
+  tick
 }
 
 // Takes one of the shuttles that have stopped.
@@ -146,7 +184,7 @@ pub fn Board.thaw(edit self, shuttle: ShuttleId) {
   require @is_held[shuttle]
 
   @is_held[shuttle] = false
-  @count_if_free(shuttle)
+  _ = @set_free(shuttle)
 }
 
 // Swaps turns so that a waiting shuttle can set off at `tick`, or fails with the reason not to.
@@ -154,19 +192,9 @@ pub fn Board.take_turn(edit self, shuttle: ShuttleId, tick: Int) -> List<Swap> {
   // A shuttle that's partway through a leg could be further on than its counter says.
   require @free_count == 0, @state(shuttle) is :waiting(_)
 
-  swaps = @turns.take_turn(@plan, @progress, @progress[shuttle] + 1)
-  @handoffs.revise(@plan, @turns, @progress_at(tick), swaps)
+  swaps = @turns.take_turn(@plan, @progress, @progress[shuttle] + 1, edit @search)
+  @handoffs.revise(@plan, @turns, @progress, swaps)
   @ready[shuttle] = tick
-  @count_if_free(shuttle)
+  @free_count += 1
   swaps
-}
-
-// Returns the counters as they were at `tick`. A shuttle that has run ahead of it has left some
-// cells only later, and others still have to wait for that.
-fn Board.progress_at(self, tick: Int) -> List<VisitId> {
-  List.filled_by(@progress.size, shuttle => {
-    first = @plan.routes[shuttle].first
-    moved = @arrivals[first + 1..@progress[shuttle] + 1].partition_point(arrival => arrival <= tick)
-    first + u32(moved)
-  })
 }

@@ -2,12 +2,18 @@ import random
 import ./plain
 import ./samples { Traffic }
 
+fn Board.freed_by(edit self, shuttle: ShuttleId, end: VisitId) -> List<ShuttleId> {
+  var freed = List<ShuttleId>()
+  @drive_leg(shuttle, end, edit freed)
+  freed
+}
+
 test "a shuttle waits for the one ahead, however late that is" {
   var board = samples.board(samples.crossing, [(1, 1000)])
   expect board.state(1) == :waiting(1)
-  expect board.finish_leg(0, 1) is none and board.next_leg(1) is none
-  expect board.finish_leg(0, 2) == 1 and board.next_leg(1) == 5
-  expect board.finish_leg(1, 5) is none
+  expect board.freed_by(0, 1).is_empty() and board.next_leg(1) is none
+  expect board.freed_by(0, 2) == [1] and board.next_leg(1) == 5
+  expect board.freed_by(1, 5).is_empty()
   expect board.arrivals == [0, 1, 1002, 0, 1003, 1004]
 }
 
@@ -18,5 +24,5 @@ test "in any order, shuttles keep apart and arrive as in the plain version" (tra
   samples.drive_at_random(edit board, edit rng)
   expect board.progress == board.plan.ends()
   expect board.arrivals == plain.run(board.plan, board.stalls).arrivals
-  expect board.signal_count == board.handoffs.count()
+  expect board.signal_count == Handoffs.of(board.plan, board.turns).count()
 }

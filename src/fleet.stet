@@ -2,7 +2,6 @@
 import cores
 import tasks
 import ./board { Board }
-import ./floor { Floor }
 import ./plan { Plan, ShuttleId, VisitId }
 import ./supervisor { Decision, Supervisor }
 
@@ -13,69 +12,58 @@ const default_carriers = 1
 // A finished run.
 pub data Outcome { board: Board, decisions: List<Decision> }
 
-// A shuttle calls this only between legs.
-locked port Counters = SharedRun { next_leg, finish_leg, outcome }
+locked port Counters = SharedRun { drive_on, take_outcome }
 
 type SharedRun { board: Board, supervisor: Supervisor }
 
-fn SharedRun.next_leg(self, shuttle: ShuttleId) -> VisitId? { @board.next_leg(shuttle) }
+// Drives a shuttle as far as it can go, and returns whether it has parked. The caller has to wake
+// those in `freed`. Don't wake them here. One can take the CPU from the thread that holds the lock,
+// and hundreds then pile up on it, which has made a run take minutes.
+fn SharedRun.drive_on(edit self, shuttle: ShuttleId, edit freed: List<ShuttleId>) -> Bool {
+  loop {
+    while @board.next_leg(shuttle) is some(end) { @board.drive_leg(shuttle, end, edit freed) }
 
-// Returns the shuttle that the caller has to wake. Don't wake it here. It can take the CPU from the
-// thread that holds the lock, and hundreds then pile up on it, which has made a run take minutes.
-fn SharedRun.finish_leg(edit self, shuttle: ShuttleId, end: VisitId) -> ShuttleId? {
-  @board.finish_leg(shuttle, end) else @supervise()
+    // The supervisor works on the thread of the last shuttle to stop.
+    if @board.free_count > 0 { break }
+    next = @supervisor.free_one(edit @board) else break
+    if next != shuttle {
+      freed.push(next)
+      break
+    }
+  }
+
+  @board.state(shuttle) is :parked
 }
 
-// The supervisor works on the thread of the last shuttle to stop.
-fn SharedRun.supervise(edit self) -> ShuttleId? {
-  if @board.free_count == 0 { @supervisor.free_one(edit @board) } else { none }
-}
-
-fn SharedRun.outcome(self) -> Outcome {
-  Outcome { board: @board, decisions: @supervisor.decisions }
+fn SharedRun.take_outcome(edit self) -> Outcome {
+  Outcome { board: replace(edit @board, Board.empty()), decisions: @supervisor.decisions }
 }
 
 pub fn run(take board: Board, carriers: Int = default_carriers) -> Outcome {
   require 1 <= carriers <= 256
 
-  plan = copy board.plan
-  if plan.routes.is_empty() { return Outcome { board, decisions: [] } }
-  bells = plan.routes.map(_ => tasks.Notify.new())
-  var shared = SharedRun { supervisor: Supervisor.new(board), board }
-  _ = shared.supervise()  // Every shuttle may be stalled from the start.
-  with Counters = take shared, Floor = floor.tiles(plan) {
+  bells = board.progress.map(_ => tasks.Notify.new())
+  with Counters = SharedRun { supervisor: Supervisor.new(board), board } {
     cores.each(carriers, carrier => {
       tasks.each_index((bells.size - carrier).ceil_div(carriers), index => {
-        drive(plan, u32(carrier + index * carriers), bells)
+        drive(u32(carrier + index * carriers), bells)
       })
     })
 
-    Counters.outcome()
+    Counters.take_outcome()
   }
 }
 
-fn drive(plan: Plan, shuttle: ShuttleId, bells: [tasks.Notify]) {
-  // The shuttle enters exactly its planned cells, in order.
-  claim Floor.enter.calls.map(call => call.args._cell)
-    == range_list(plan.routes[shuttle].first, plan.routes[shuttle].last)
-      .map(visit => Int(plan.visits[visit + 1].cell))
+// A shuttle's thread. Each sleeps on its own bell, so a signal wakes one thread at most.
+fn drive(shuttle: ShuttleId, bells: [tasks.Notify]) {
+  var freed = List<ShuttleId>()
+  loop {
+    has_parked = Counters.drive_on(shuttle, edit freed)
+    for other in freed { bells[other].wake_one() }
+    freed.clear()
+    if has_parked { return }
 
-  route = plan.routes[shuttle]
-  var leg_end = route.first
-  for visit in route.first..route.last {
-    if visit == leg_end { leg_end = wait_for_leg(shuttle, bells[shuttle]) }
-
-    // While it moves, a shuttle is in both cells.
-    Floor.enter(plan.visits[visit + 1].cell, shuttle)
-    Floor.leave(plan.visits[visit].cell, shuttle)
-    if visit + 1 == leg_end and Counters.finish_leg(shuttle, leg_end) is some(other) {
-      bells[other].wake_one()
-    }
+    // A wake isn't missed, as long as there's no other wait between `drive_on` and this one.
+    if bells[shuttle].wait() is not :woke { panic("nothing cancels a run") }
   }
-}
-
-fn wait_for_leg(shuttle: ShuttleId, bell: tasks.Notify) -> VisitId {
-  :ok(end) =
-    bell.wait_for_item(() => Counters.next_leg(shuttle)) else panic("nothing cancels a run")
-  end
 }

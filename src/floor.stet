@@ -1,28 +1,36 @@
-// The simulated floor, which knows nothing of turns or counters. It only notices a collision.
-import ./plan { Plan, ShuttleId }
+// The simulated floor, which knows nothing of turns or counters. It only notices a collision, and
+// remembers when each cell was last left.
+import ./plan { CellId, Plan, ShuttleId }
 
-// The first argument picks the cell, and each cell has a lock of its own.
-pub locked port Floor = Tile { enter, leave }
-
-pub type Tile { occupant: ShuttleId? = none }
-
-// Returns a tile for each of the plan's cells, with each shuttle on its first.
-pub fn tiles(plan: Plan) -> List<Tile> {
-  var tiles = List.filled(plan.cells.size, Tile {})
-  for start in plan.starts() {
-    visit = plan.visits[start]
-    tiles[visit.cell].enter(visit.cell, visit.shuttle)
-  }
-
-  tiles
+pub port Floor {
+  enter(cell: CellId, shuttle: ShuttleId) -> Int  // returns the tick from which it has been empty
+  leave(cell: CellId, shuttle: ShuttleId, tick: Int)
 }
 
-fn Tile.enter(edit self, _cell: Int, shuttle: ShuttleId) {
+pub type Tiles { tiles: List<Tile> }
+
+data Tile { occupant: ShuttleId? = none, left_at: Int = 0 }
+
+// Returns a floor with each shuttle in its first cell.
+pub fn Tiles.new(plan: Plan) -> Tiles {
+  var tiles = List.filled(plan.cells.size, Tile {})
+  for shuttle, route in plan.routes { tiles[plan.visits[route.first].cell].occupy(u32(shuttle)) }
+  Tiles { tiles }
+}
+
+fn Tile.occupy(edit self, shuttle: ShuttleId) {
   if @occupant is not none { panic("two shuttles are in one cell") }
   @occupant = shuttle
 }
 
-fn Tile.leave(edit self, _cell: Int, shuttle: ShuttleId) {
-  if @occupant != shuttle { panic("a shuttle left a cell that it wasn't in") }
-  @occupant = none
+pub Tiles is Floor {
+  fn enter(edit self, cell: CellId, shuttle: ShuttleId) -> Int {
+    @tiles[cell].occupy(shuttle)
+    @tiles[cell].left_at
+  }
+
+  fn leave(edit self, cell: CellId, shuttle: ShuttleId, tick: Int) {
+    if @tiles[cell].occupant != shuttle { panic("a shuttle left a cell that it wasn't in") }
+    @tiles[cell] = Tile { left_at: tick }
+  }
 }

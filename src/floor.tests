@@ -3,10 +3,10 @@ import tasks
 
 // Has a second shuttle enter a cell that the first has entered, and perhaps left.
 fn follow(has_left: Bool) {
-  var tile = Tile {}
-  tile.enter(0, 1)
-  if has_left { tile.leave(0, 1) }
-  tile.enter(0, 2)
+  var floor = Tiles { tiles: [Tile {}] }
+  _ = floor.enter(0, 1)
+  if has_left { floor.leave(0, 1, 7) }
+  expect floor.enter(0, 2) == 7
 }
 
 test "the floor stops a run in which two shuttles are in one cell" {

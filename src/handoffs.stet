@@ -5,65 +5,113 @@
 // knows, from its earlier waits, that the turn has ended. Vector clocks find that out. Each shuttle
 // carries what it knows of the others' progress, leaves a copy in each cell that it quits, and
 // picks up the copy in each cell that it enters.
+//
+// A swap only casts doubt on the orderings near it. Each of those is settled by a search when its
+// giver gets there, so that's done once, however many swaps have come between.
 import parallel
 import ./plan { Plan, ShuttleId, VisitId }
+import ./search { Search }
 import ./turns { Swap, Turns }
 
-pub type Handoffs { is_kept: List<Bool> }  // for each visit, whether it waits for the turn ahead
+// What the end of a visit means for the turn behind it.
+type Ordering =
+  | dropped  // Others imply it, or there's no turn behind.
+  | kept
+  | awaited  // It's kept, and the taker is asleep until it's met.
+  | in_doubt
+
+pub type Handoffs { orderings: List<Ordering>, search: Search }
 
 pub fn Handoffs.of(plan: Plan, turns: Turns) -> Handoffs {
   starts = plan.starts()
   moves = turns.moves_toward(plan, starts, plan.ends())
-  var handoffs = Handoffs { is_kept: List.filled(plan.visits.size, false) }
-  handoffs.decide(Replay.of(plan, turns, starts, moves), List.filled_by(starts.size, s => u32(s)))
+  orderings = List.filled(plan.visits.size, Ordering.dropped)
+  var handoffs = Handoffs { orderings, search: Search.new(starts.size) }
+  handoffs.decide(turns, Replay.of(plan, turns, starts, moves), starts.size)
   handoffs
 }
 
-// Returns the visit whose end `visit` has to wait for, if there's a handoff between them.
+// Returns the visit whose end `visit` has to wait for, if the plan has a handoff between them.
 pub fn Handoffs.awaited_by(self, turns: Turns, visit: VisitId) -> VisitId? {
-  if @is_kept[visit] { turns.ahead_of(visit) } else { none }
+  ahead = try turns.ahead_of(visit)
+  if @orderings[ahead] is :kept { ahead } else { none }
 }
 
-// Returns the visit that has to wait for the end of `visit`, if there's a handoff between them.
-pub fn Handoffs.taker_of(self, turns: Turns, visit: VisitId) -> VisitId? {
-  behind = try turns.behind_of(visit)
-  if @is_kept[behind] { behind } else { none }
-}
+pub fn Handoffs.count(self) -> Int { @orderings.count(ordering => ordering is :kept) }
 
-pub fn Handoffs.count(self) -> Int { @is_kept.count(is_kept => is_kept) }
+// Notes that a shuttle is asleep until `visit` ends. That's never implied, since everything else
+// that the shuttle waits for has happened.
+pub fn Handoffs.await(edit self, visit: VisitId) { @orderings[visit] = :awaited }
 
-// Brings the handoffs up to date with `swaps`, which `turns` already has. An ordering that they
-// used to imply may now be needed, and the other way around. No ordering that's already met at
-// `progress` is needed, so the caller must see that nobody acts at an earlier time than that.
-pub fn Handoffs.revise(edit self, plan: Plan, turns: Turns, progress: [VisitId], swaps: [Swap]) {
-  var exits = List<VisitId>()
-  for swap in swaps {
-    exits.extend([swap.leader_exit(), swap.yielder_exit()])
-    for visit in swap.leader..swap.leader_exit() { @is_kept[visit] = false }
-  }
-
-  // An ordering can only be affected if the move that it waits for leads up to a swapped stretch.
-  // So the replay stops at the last of those, and the rest of the plan isn't looked at.
-  leading_up = swapped_moves_toward(plan, turns, progress, exits)
-  affected = leading_up.filter_map(visit => turns.behind_of(visit - 1))
-  replay = Replay.of(plan, turns, progress, swapped_moves_toward(plan, turns, progress, affected))
-  @decide(replay, leading_up.map(visit => plan.shuttle_of(visit)))
-}
-
-fn swapped_moves_toward(
+// Signals the handoffs that a shuttle meets on its way from its counter to `end`, and returns how
+// many there are. It calls `notify` for those that a taker may be asleep for.
+pub inline fn Handoffs.signal(
+  edit self,
   plan: Plan,
   turns: Turns,
   progress: [VisitId],
-  goals: [VisitId],
-) -> List<VisitId> {
-  turns.moves_toward(plan, progress, goals) catch _ { panic("a swap never makes a circular wait") }
+  giver: ShuttleId,
+  end: VisitId,
+  notify: fn(ShuttleId, VisitId),
+) -> Int {
+  var count = 0, searched: (ShuttleId, VisitId)? = none
+  for visit in progress[giver]..end {
+    ordering = @orderings[visit]
+    count += Int(ordering is :kept)
+    if ordering is :dropped | :kept { continue }
+    behind = turns.behind_of(visit) else continue
+    taker = plan.shuttle_of(behind)
+    if ordering is :in_doubt {
+      // All that was found for an earlier visit of the same taker comes before this one too.
+      if not (searched is some((shuttle, earlier)) and shuttle == taker and earlier < behind) {
+        @search.clear()
+      }
+
+      searched = (taker, behind)
+      @search.add_goal(progress, taker, behind - 1)
+      if @search.waits_for(turns, progress, giver, visit + 1) { continue }
+    }
+
+    count += 1
+    notify(taker, behind)
+  }
+
+  count
 }
 
-// Keeps or drops each of the replay's orderings that waits for one of `givers`.
-fn Handoffs.decide(edit self, replay: Replay, givers: [ShuttleId]) {
-  groups = Set.of(givers.map(shuttle => shuttle / lanes)).keys()
-  for verdicts in parallel.map(groups, group => replay.verdicts(group * lanes)) {
-    for verdict in verdicts { @is_kept[verdict.visit] = verdict.is_kept }
+// Casts doubt on the orderings that `swaps` may have changed, which `turns` already has.
+pub fn Handoffs.revise(edit self, plan: Plan, turns: Turns, progress: [VisitId], swaps: [Swap]) {
+  // A move that leads up to the leader's exit has a new taker, or a new way to reach its taker.
+  @search.clear()
+  for swap in swaps {
+    @search.add_goal(progress, plan.shuttle_of(swap.leader), swap.leader_exit())
+  }
+
+  @search.finish(turns, progress)
+  for span in @search.spans { @orderings[span.from..span.to].fill(:in_doubt) }
+
+  // One that only leads up to a yielder's exit may have lost the way that went through the leader.
+  done = @search.spans.size
+  for swap in swaps {
+    @orderings[swap.yielder_entry()..swap.yielder_exit()].fill(:in_doubt)
+    @search.add_goal(progress, plan.shuttle_of(swap.yielder), swap.yielder_exit())
+  }
+
+  @search.finish(turns, progress)
+  for span in @search.spans[done..] {
+    for edit ordering in @orderings[span.from..span.to] {
+      ordering = if ordering is :dropped { :in_doubt } else { ordering }
+    }
+  }
+}
+
+// Keeps the replay's orderings that aren't implied.
+fn Handoffs.decide(edit self, turns: Turns, replay: Replay, shuttle_count: Size) {
+  groups = shuttle_count.ceil_div(lanes)
+  for verdicts in parallel.filled_by(groups, group => replay.verdicts(u32(group * lanes))) {
+    for verdict in verdicts {
+      if verdict.is_kept { @orderings[turns.waits[verdict.visit].needs - 1] = :kept }
+    }
   }
 }
 
@@ -103,7 +151,7 @@ fn Replay.of(plan: Plan, turns: Turns, progress: [VisitId], order: [VisitId]) ->
     }
 
     var move = Move { visit, shuttle: plan.shuttle_of(visit), entered: blank, left }
-    if turns.blocker(plan, progress, visit) is some(ahead) {
+    if turns.blocker(progress, visit) is some(ahead) {
       move.entered = slots[plan.visits[visit].cell]
       move.giver = plan.shuttle_of(ahead)
       move.needs = ahead + 1

@@ -2,17 +2,41 @@ import random
 import ./plain
 import ./samples { Traffic }
 
-fn kept_visits(handoffs: Handoffs) -> List<Int> {
-  List.filled_by(handoffs.is_kept.size, visit => visit).filter(visit => handoffs.is_kept[visit])
+// Returns the visits that would be signaled if each shuttle went on from its counter to its end.
+fn kept_visits(
+  plan: Plan,
+  turns: Turns,
+  take handoffs: Handoffs,
+  progress: [VisitId],
+) -> List<Int> {
+  var visits = List<Int>()
+  for edit ordering in handoffs.orderings {
+    if ordering is :kept { ordering = :awaited }
+  }
+
+  for shuttle, route in plan.routes {
+    _ = handoffs.signal(
+      plan,
+      turns,
+      progress,
+      u32(shuttle),
+      route.last,
+      (_, visit) => visits.push(visit),
+    )
+  }
+
+  visits.sorted()
 }
 
-fn described(plan: Plan, handoffs: Handoffs) -> List<Text> {
-  kept_visits(handoffs).map(visit => "{plan.name_of(u32(visit))} {plan.cell_of(u32(visit))}")
+fn described(plan: Plan, turns: Turns, handoffs: Handoffs) -> List<Text> {
+  kept_visits(plan, turns, handoffs, plan.starts())
+    .map(visit => "{plan.name_of(u32(visit))} {plan.cell_of(u32(visit))}")
 }
 
 fn kept(text: Str) -> List<Text> {
   plan = Plan.parse(text)
-  described(plan, Handoffs.of(plan, Turns.of(plan)))
+  turns = Turns.of(plan)
+  described(plan, turns, Handoffs.of(plan, turns))
 }
 
 test "an aisle that's used both ways needs one handoff, at its mouth" {
@@ -29,8 +53,9 @@ test "an ordering can be implied through a third shuttle" {
 
 fn expect_plain_handoffs(text: Str) {
   plan = Plan.parse(text)
-  queues = plain.planned_queues(plan)
-  expect kept_visits(Handoffs.of(plan, Turns.of(plan))) == plain.needed_waits(plan, queues)
+  turns = Turns.of(plan)
+  expect kept_visits(plan, turns, Handoffs.of(plan, turns), plan.starts())
+    == plain.needed_waits(plan, plain.planned_queues(plan))
 }
 
 test "exactly the orderings that others imply are dropped" (traffic: Traffic) {
@@ -47,9 +72,9 @@ test "that holds for more shuttles than one pass follows" {
 test "a swap brings back an ordering that it used to imply" {
   plan = Plan.parse(samples.through_a_third)
   var turns = Turns.of(plan), handoffs = Handoffs.of(plan, turns)
-  swaps = turns.take_turn(plan, plan.starts(), 5)
+  swaps = turns.take_turn(plan, plan.starts(), 5, edit handoffs.search)
   handoffs.revise(plan, turns, plan.starts(), swaps)
-  expect described(plan, handoffs) == ["a 2,1", "c 2,2", "c 1,1"]
+  expect described(plan, turns, handoffs) == ["a 2,1", "c 2,2", "c 1,1"]
 }
 
 // Moves shuttles at random, swaps where that's allowed, and returns how many times it was.
@@ -61,14 +86,14 @@ fn expect_plain_handoffs_after_swaps(text: Str, seed: u32) -> Int {
     shuttle = rng.below(progress.size)
     if plan.is_last(progress[shuttle]) { continue }
     visit = progress[shuttle] + 1
-    if turns.blocker(plan, progress, visit) is not none {
-      swaps = turns.take_turn(plan, progress, visit) catch _ { continue }
+    if turns.blocker(progress, visit) is not none {
+      swaps = turns.take_turn(plan, progress, visit, edit handoffs.search) catch _ { continue }
       handoffs.revise(plan, turns, progress, swaps)
       queues = plain.after_swaps(plan, queues, progress.map(at => Int(at)), visit)
         else panic("the plain version refuses this swap")
       swap_count += 1
-      expect unmet(plan, turns, progress, kept_visits(handoffs))
-        == unmet(plan, turns, progress, plain.needed_waits(plan, queues))
+      expect kept_visits(plan, turns, handoffs, progress)
+        == unmet(turns, progress, plain.needed_waits(plan, queues))
     }
 
     progress[shuttle] = visit
@@ -77,8 +102,8 @@ fn expect_plain_handoffs_after_swaps(text: Str, seed: u32) -> Int {
   swap_count
 }
 
-fn unmet(plan: Plan, turns: Turns, progress: [VisitId], visits: [Int]) -> List<Int> {
-  visits.filter(visit => turns.blocker(plan, progress, u32(visit)) is not none)
+fn unmet(turns: Turns, progress: [VisitId], visits: [Int]) -> List<Int> {
+  visits.filter(visit => turns.blocker(progress, u32(visit)) is not none)
 }
 
 test "after each swap, exactly the implied orderings are dropped" (traffic: Traffic) {

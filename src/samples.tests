@@ -115,20 +115,24 @@ pub fn Traffic.board(self, patience: u32? = none) -> Board {
   frosty_board(@plan_text(), @seed, patience)
 }
 
-// Lets shuttles drive their legs in a random order, as threads might, until none is free. A leg is
-// driven a cell at a time, and no shuttle may enter a cell that another is in.
+// Lets shuttles drive in a random order, as threads might, until none is free. Each drives a part
+// of its leg at a time, and no shuttle may enter a cell that another is in.
 pub fn drive_at_random(edit board: Board, edit rng: random.Rng) {
-  var at = copy board.progress
-  var legs = List.filled_by(at.size, shuttle => board.next_leg(u32(shuttle)))
+  var legs = List.filled_by(board.progress.size, shuttle => board.next_leg(u32(shuttle)))
   while legs.any(leg => leg is not none) {
-    shuttle = u32(rng.below(at.size))
+    shuttle = u32(rng.below(legs.size))
     end = legs[shuttle] else continue
-    expect at.all(visit => board.plan.cell_of(visit) != board.plan.cell_of(at[shuttle] + 1))
-    at[shuttle] += 1
-    if at[shuttle] < end { continue }
+    stop = u32(rng.between(board.progress[shuttle] + 1, end))
+    for visit in board.progress[shuttle] + 1..=stop {
+      for other, at in board.progress {
+        expect other == shuttle or board.plan.cell_of(at) != board.plan.cell_of(visit)
+      }
+    }
 
     // As with threads, a shuttle that's waiting only looks again when it's woken.
-    if board.finish_leg(shuttle, end) is some(woken) {
+    var freed = List<u32>()
+    board.drive_leg(shuttle, stop, edit freed)
+    for woken in freed {
       expect legs[woken] is none
       legs[woken] = board.next_leg(woken)
     }

@@ -93,7 +93,7 @@ fn Supervisor.chance_of(edit self, board: Board, shuttle: ShuttleId) -> Holdup? 
 
     holdup = holdup_of(board, other)
     tick = max(tick, holdup.tick)
-    if board.turns.blocker(board.plan, board.progress, front) is some(further) {
+    if board.turns.blocker(board.progress, front) is some(further) {
       front = further
       continue
     }
@@ -138,7 +138,7 @@ fn Supervisor.swap_if_due(edit self, edit board: Board, shuttle: ShuttleId) {
 // Has a refused shuttle watch those that it would have passed.
 fn Supervisor.watch_queue(edit self, board: Board, shuttle: ShuttleId) {
   var visit = board.progress[shuttle] + 1
-  while board.turns.blocker(board.plan, board.progress, visit) is some(ahead) {
+  while board.turns.blocker(board.progress, visit) is some(ahead) {
     @watchers[board.plan.shuttle_of(ahead)].push(shuttle)
     visit = ahead
   }

@@ -40,19 +40,25 @@ spec fn is_untouched(plan: Plan, progress: [VisitId], swap: Swap) -> Bool {
 
 // Puts a shuttle's next visit at the front of its cell's queue, by swapping it with each unfinished
 // turn ahead. If any of those swaps is refused, none is made.
-pub fn Turns.take_turn(edit self, plan: Plan, progress: [VisitId], visit: VisitId) -> List<Swap> {
+pub fn Turns.take_turn(
+  edit self,
+  plan: Plan,
+  progress: [VisitId],
+  visit: VisitId,
+  edit search: Search,
+) -> List<Swap> {
   require visit == progress[plan.shuttle_of(visit)] + 1
   claim if succeeds {
     every swap in result { is_untouched(plan, progress, swap) }
   }
 
-  claim if succeeds { @blocker(plan, progress, visit) is none }
+  claim if succeeds { @blocker(progress, visit) is none }
 
   var swaps = List<Swap>()
-  while @blocker(plan, progress, visit) is some(ahead) {
+  while @blocker(progress, visit) is some(ahead) {
     swap = shared_stretch(plan, visit, ahead)
-    @try_swap(plan, progress, swap) catch refusal {
-      for made in reverse swaps { @exchange(made) }
+    @try_swap(plan, progress, swap, edit search) catch refusal {
+      for made in reverse swaps { @exchange(plan, made) }
       fail refusal
     }
 
@@ -82,35 +88,52 @@ fn extended(plan: Plan, take swap: Swap) -> Swap {
   }
 }
 
-fn Turns.try_swap(edit self, plan: Plan, progress: [VisitId], swap: Swap) {
-  if progress[plan.shuttle_of(swap.leader)] >= swap.leader
-      or progress[plan.shuttle_of(swap.yielder)] >= swap.yielder_entry() {
+fn Turns.try_swap(edit self, plan: Plan, progress: [VisitId], swap: Swap, edit search: Search) {
+  leading = plan.shuttle_of(swap.leader)
+  yielding = plan.shuttle_of(swap.yielder)
+  if progress[leading] >= swap.leader or progress[yielding] >= swap.yielder_entry() {
     fail Refusal.entered
   }
 
-  if plan.is_last(swap.leader_exit() - 1) { fail Refusal.never_leaves }
+  if swap.leader_exit() > plan.routes[leading].last { fail Refusal.never_leaves }
   for offset in 0..swap.length {
     (leader, yielder) = swap.visits(offset)
-    if @ahead[leader] != yielder { fail Refusal.turn_between }
+    if @ahead_of(leader) != yielder { fail Refusal.turn_between }
   }
 
   // A new circle would have to include the yielder's wait for the leader to leave one of these
-  // cells. So there's none if the leader can get through.
-  @exchange(swap)
-  _ = @moves_toward(plan, progress, [swap.leader_exit()]) catch _ {
-    @exchange(swap)
-    fail Refusal.circular_wait
+  // cells. So there's none if the leader can leave each before the yielder has entered it.
+  @exchange(plan, swap)
+  search.clear()
+  for offset in 0..swap.length {
+    (leader, yielder) = swap.visits(offset)
+    search.add_goal(progress, leading, leader + 1)
+    if search.waits_for(self, progress, yielding, yielder) {
+      @exchange(plan, swap)
+      fail Refusal.circular_wait
+    }
   }
 }
 
 // Reverses the two shuttles' neighboring turns in each cell. Doing it again undoes it.
-fn Turns.exchange(edit self, swap: Swap) {
+fn Turns.exchange(edit self, plan: Plan, swap: Swap) {
+  leading = plan.shuttle_of(swap.leader)
+  yielding = plan.shuttle_of(swap.yielder)
   for offset in 0..swap.length {
     (leader, yielder) = swap.visits(offset)
-    (first, second) = if @ahead[leader] == yielder { (yielder, leader) } else { (leader, yielder) }
-    (before, after) = (@ahead[first], @behind[second])
-    @link(before, second)
-    @link(second, first)
-    @link(first, after)
+    if @ahead_of(leader) == yielder {
+      @put_before(leader, leading)
+    } else {
+      @put_before(yielder, yielding)
+    }
   }
+}
+
+// Moves one of a shuttle's visits ahead of the turn before it.
+fn Turns.put_before(edit self, visit: VisitId, shuttle: ShuttleId) {
+  passed = @waits[visit]
+  (before, after) = (@waits[passed.needs - 1], @behind[visit])
+  @link(before, visit)
+  @link(Wait { giver: shuttle, needs: visit + 1 }, passed.needs - 1)
+  @link(passed, after)
 }

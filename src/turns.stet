@@ -1,10 +1,18 @@
 // The order in which shuttles take their turns in each cell.
 part swaps
 
-import ./plan { Plan, VisitId }
+import ./plan { Plan, ShuttleId, VisitId }
+import ./search { Search }
 
 // Each cell's visits, as a doubly linked list. A visit may begin once the one ahead has ended.
-pub type Turns { ahead: List<VisitId?>, behind: List<VisitId?> }
+pub type Turns {
+  pub readonly waits: List<Wait>,
+  behind: List<VisitId>,  // This is 0 for a cell's last turn, since visit 0 is behind no other.
+}
+
+// A visit waits for the giver's counter to reach `needs`, which ends the turn ahead of it. For a
+// cell's first turn that's 0, which any counter has reached.
+pub data Wait { giver: ShuttleId = 0, needs: VisitId = 0 }
 
 // The plan has `second` begin while `first` is still in the cell.
 pub data Collision { first: VisitId, second: VisitId }
@@ -17,8 +25,8 @@ pub fn Turns.of(plan: Plan) -> Turns {
   var by_tick = List.filled_by(plan.visits.size, visit => u32(visit))
   by_tick.sort_by_int(visit => plan.visits[visit].tick)
 
-  unlinked = List<VisitId?>.filled(plan.visits.size, none)
-  var turns = Turns { ahead: unlinked, behind: unlinked }
+  count = plan.visits.size
+  var turns = Turns { waits: List.filled(count, Wait {}), behind: List.filled(count, 0) }
   var latest = List<VisitId?>.filled(plan.cells.size, none)
   for second in by_tick {
     visit = plan.visits[second]
@@ -28,7 +36,7 @@ pub fn Turns.of(plan: Plan) -> Turns {
         fail Collision { first, second }
       }
 
-      turns.link(first, second)
+      turns.link(Wait { giver: plan.shuttle_of(first), needs: first + 1 }, second)
     }
 
     latest[visit.cell] = second
@@ -37,23 +45,28 @@ pub fn Turns.of(plan: Plan) -> Turns {
   turns
 }
 
-pub fn Turns.ahead_of(self, visit: VisitId) -> VisitId? { @ahead[visit] }
-pub fn Turns.behind_of(self, visit: VisitId) -> VisitId? { @behind[visit] }
+pub fn Turns.ahead_of(self, visit: VisitId) -> VisitId? { @waits[visit].needs.checked_sub(1) }
+
+pub fn Turns.behind_of(self, visit: VisitId) -> VisitId? {
+  if @behind[visit] == 0 { none } else { @behind[visit] }
+}
 
 // Returns how many times a cell passes from one shuttle to another.
 pub fn Turns.ordering_count(self, plan: Plan) -> Int {
   var count = 0
-  for visit, ahead in @ahead {
-    if ahead is some(other) and plan.shuttle_of(other) != plan.visits[visit].shuttle { count += 1 }
+  for shuttle, route in plan.routes {
+    for wait in @waits[route.first..route.last + 1] {
+      count += Int((wait.needs != 0) & (wait.giver != shuttle))
+    }
   }
 
   count
 }
 
 // Returns the visit that keeps `visit` from beginning, given each shuttle's progress counter.
-pub fn Turns.blocker(self, plan: Plan, progress: [VisitId], visit: VisitId) -> VisitId? {
-  ahead = try @ahead[visit]
-  if progress[plan.shuttle_of(ahead)] > ahead { none } else { ahead }
+pub fn Turns.blocker(self, progress: [VisitId], visit: VisitId) -> VisitId? {
+  wait = @waits[visit]
+  if progress[wait.giver] >= wait.needs { none } else { wait.needs - 1 }
 }
 
 // Returns the visits that have yet to begin for all of `goals` to be reached, in an order in which
@@ -77,7 +90,7 @@ pub fn Turns.moves_toward(
       if next > goal {
         is_on_stack[shuttle] = false
         stack.pop()
-      } else if @blocker(plan, reached, next) is some(ahead) {
+      } else if @blocker(reached, next) is some(ahead) {
         if is_on_stack[plan.shuttle_of(ahead)] { fail circle_from(plan, reached, stack, ahead) }
         stack.push(ahead + 1)
       } else {
@@ -97,7 +110,8 @@ fn circle_from(plan: Plan, reached: [VisitId], stack: [VisitId], visit: VisitId)
   CircularWait { visits: shuttles[start..].map(shuttle => reached[shuttle] + 1) }
 }
 
-fn Turns.link(edit self, first: VisitId?, second: VisitId?) {
-  if first is some(visit) { @behind[visit] = second }
-  if second is some(visit) { @ahead[visit] = first }
+// Gives `visit` the turn after the one whose end `wait` is for. It can be 0, for no visit.
+fn Turns.link(edit self, wait: Wait, visit: VisitId) {
+  if wait.needs != 0 { @behind[wait.needs - 1] = visit }
+  if visit != 0 { @waits[visit] = wait }
 }

@@ -93,8 +93,8 @@ test "the moves are in an order in which each has its turn" (traffic: Traffic) {
 // Has `visit` take the turn, and checks that a refusal changes nothing.
 fn try_swap(text: Str, progress: [VisitId], visit: VisitId) -> List<Swap> {
   plan = Plan.parse(text)
-  var turns = Turns.of(plan)
-  turns.take_turn(plan, progress, visit) catch refusal {
+  var turns = Turns.of(plan), search = Search.new(progress.size)
+  turns.take_turn(plan, progress, visit, edit search) catch refusal {
     expect turns == Turns.of(plan)
     fail refusal
   }
@@ -141,17 +141,17 @@ test "a shuttle passes a whole convoy, or none of it" {
 test "swaps are allowed just when the plain version allows them" (traffic: Traffic) {
   plan = Plan.parse(traffic.plan_text())
   var turns = Turns.of(plan), queues = plain.planned_queues(plan), progress = plan.starts()
-  var rng = random.new(traffic.seed)
+  var rng = random.new(traffic.seed), search = Search.new(progress.size)
   while progress != plan.ends() {
     shuttle = rng.below(progress.size)
     if plan.is_last(progress[shuttle]) { continue }
     visit = progress[shuttle] + 1
-    if turns.blocker(plan, progress, visit) is not none {
+    if turns.blocker(progress, visit) is not none {
       if plain.after_swaps(plan, queues, progress.map(at => Int(at)), visit) is some(swapped) {
-        expect turns.take_turn(plan, progress, visit) succeeds
+        expect turns.take_turn(plan, progress, visit, edit search) succeeds
         queues = swapped
       } else {
-        expect turns.take_turn(plan, progress, visit) fails
+        expect turns.take_turn(plan, progress, visit, edit search) fails
       }
 
       expect_queues(turns, queues)
