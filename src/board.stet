@@ -159,12 +159,12 @@ fn cross(
 ) -> Int {
   // The shuttle enters exactly its planned cells, in order.
   tested claim Floor.enter.calls.map(call => call.args.cell)
-    == range_list(start, end).map(visit => plan.visits[visit + 1].cell)
+    == range_list(start, end).map(visit => plan.visits[visit + 1])
 
   for visit in start..end {
     // While it moves, a shuttle is in both cells.
-    tick = max(tick, Floor.enter(plan.visits[visit + 1].cell, shuttle)) + 1
-    Floor.leave(plan.visits[visit].cell, shuttle, tick)
+    tick = max(tick, Floor.enter(plan.visits[visit + 1], shuttle)) + 1
+    Floor.leave(plan.visits[visit], shuttle, tick)
     arrivals[visit + 1] = tick
   }
 

@@ -14,7 +14,7 @@ data Tile { occupant: ShuttleId? = none, left_at: Int = 0 }
 // Returns a floor with each shuttle in its first cell.
 pub fn Tiles.new(plan: Plan) -> Tiles {
   var tiles = List.filled(plan.cells.size, Tile {})
-  for shuttle, route in plan.routes { tiles[plan.visits[route.first].cell].occupy(u32(shuttle)) }
+  for shuttle, route in plan.routes { tiles[plan.visits[route.first]].occupy(u32(shuttle)) }
   Tiles { tiles }
 }
 

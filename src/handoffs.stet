@@ -144,7 +144,7 @@ fn Replay.of(plan: Plan, turns: Turns, progress: [VisitId], order: [VisitId]) ->
   blank = u32(plan.routes.size)
   var slots = List.filled(plan.cells.size, blank), slot_count = blank + 1, moves = List<Move>()
   for visit in order {
-    edit left = slots[plan.visits[visit - 1].cell]
+    edit left = slots[plan.visits[visit - 1]]
     if left == blank {
       left = slot_count
       slot_count += 1
@@ -152,7 +152,7 @@ fn Replay.of(plan: Plan, turns: Turns, progress: [VisitId], order: [VisitId]) ->
 
     var move = Move { visit, shuttle: plan.shuttle_of(visit), entered: blank, left }
     if turns.blocker(progress, visit) is some(ahead) {
-      move.entered = slots[plan.visits[visit].cell]
+      move.entered = slots[plan.visits[visit]]
       move.giver = plan.shuttle_of(ahead)
       move.needs = ahead + 1
     }

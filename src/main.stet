@@ -7,7 +7,8 @@ import ./delays { Delays }
 import ./fleet
 import ./frost { Frost, Stall }
 import ./handoffs { Handoffs }
-import ./plan { Plan }
+import ./input
+import ./plan { BadLine, Plan }
 import ./report
 import ./turns { Turns }
 
@@ -39,11 +40,13 @@ RunOptions is cli.Cli {
 type Failure = refused(Text) | unusable(Text)
 
 fn read_plan(file: cli.FileOrDash) -> Plan {
-  bytes = io.reader_or_stdin(file.path()).read_all() catch e { fail Failure.unusable("{e}") }
-  text = bytes.utf8() else fail Failure.refused("the plan isn't UTF-8 text")
-
-  // Some editors begin a file with a byte-order mark.
-  Plan.parse(text.trim_prefix("\u{feff}")) catch bad { fail Failure.refused(report.bad_line(bad)) }
+  input.read_plan(io.reader_or_stdin(file.path())) catch e {
+    fail match e {
+      io.Error(error) => Failure.unusable("{error}")
+      input.NotUtf8(_) => Failure.refused("the plan isn't UTF-8 text")
+      BadLine(bad) => Failure.refused(report.bad_line(bad))
+    }
+  }
 }
 
 fn build_graph(plan: Plan) -> (Turns, Handoffs) {

@@ -2,6 +2,56 @@
 // read a Plan's lists, and call none of the program's code.
 import ./plan { Cell, Plan }
 
+// Returns each visit as `NAME X,Y@TICK`, or just the first mistake as `LINE WORD MISTAKE`.
+pub fn stops(text: Str) -> List<Text> {
+  var found = List<Text>(), names = List<Text>()
+  for index, line in text.lines() {
+    content = line.cut('#').0
+    if content.is_blank() { continue }
+    (label, rest) = content.cut(':')
+    name = label.trim()
+    if rest is none or label.words().count() != 1 {
+      return ["{index + 1} {name.words().first() else ":"} no_name"]
+    }
+
+    if names.has(name) { return ["{index + 1} {name} repeated_name"] }
+    names.push(name)
+    var before: Stop? = none
+    for word in (rest else "").words() {
+      stop = stop_after(before, word) catch bad { return ["{index + 1} {word} {bad.name}"] }
+      if before?.cell != stop.cell { found.push("{name} {stop.cell}@{stop.tick}") }
+      before = stop
+    }
+
+    if before is none { return ["{index + 1} {name} no_cells"] }
+  }
+
+  found
+}
+
+data Stop { cell: Cell, tick: Int }
+type BadWord = bad_cell | late_start | not_adjacent | out_of_ticks | tick_not_later
+
+fn stop_after(before: Stop?, word: Str) -> Stop {
+  (place, time) = word.cut('@')
+  [some(x), some(y)] =
+    place.split(',').map(part => i32.of(try part.to_int())) else fail BadWord.bad_cell
+  var tick = (before?.tick else -1) + 1
+  if time is some(digits) {
+    tick = u32.of(digits.to_u64() else fail BadWord.bad_cell) else fail BadWord.bad_cell
+  }
+
+  if before is some(last) {
+    if (Int(x) - last.cell.x).abs() + (Int(y) - last.cell.y).abs() > 1 { fail BadWord.not_adjacent }
+    if tick >= 1 << 32 { fail BadWord.out_of_ticks }
+    if tick <= last.tick { fail BadWord.tick_not_later }
+  } else if tick != 0 {
+    fail BadWord.late_start
+  }
+
+  Stop { cell: Cell { x, y }, tick }
+}
+
 // Whether two of these walks, which have a cell for each tick, are ever in one cell.
 pub fn has_collision(walks: [List<Cell>]) -> Bool {
   for i, walk in walks {
@@ -15,19 +65,29 @@ pub fn has_collision(walks: [List<Cell>]) -> Bool {
   false
 }
 
+pub fn shuttle_of(plan: Plan, visit: Int) -> Int {
+  plan.routes.find_where(route => visit <= route.last) else panic("every visit is on a route")
+}
+
+pub fn tick_of(plan: Plan, visit: Int) -> Int {
+  spurt =
+    plan.spurts.last_where(spurt => spurt.visit <= visit) else panic("a route begins with one")
+  spurt.tick + visit - spurt.visit
+}
+
 // Returns each cell's visits, in the planned order.
 pub fn planned_queues(plan: Plan) -> List<List<Int>> {
   var queues = List.filled(plan.cells.size, List<Int>())
-  for id, visit in plan.visits { queues[visit.cell].push(id) }
-  for edit queue in queues { queue.sort_by(id => plan.visits[id].tick) }
+  for id, cell in plan.visits { queues[cell].push(id) }
+  for edit queue in queues { queue.sort_by(id => tick_of(plan, id)) }
   queues
 }
 
 // Whether every earlier turn in this visit's cell has ended.
 pub fn has_turn(plan: Plan, queues: [List<Int>], progress: [Int], visit: Int) -> Bool {
-  for earlier in queues[plan.visits[visit].cell] {
+  for earlier in queues[plan.visits[visit]] {
     if earlier == visit { break }
-    if progress[plan.visits[earlier].shuttle] <= earlier { return false }
+    if progress[shuttle_of(plan, earlier)] <= earlier { return false }
   }
 
   true
@@ -156,7 +216,7 @@ fn Run.signal_up_to(edit self, reached: [Int]) {
   earlier = earlier_visits(@plan, @queues)
   for shuttle, from in @signaled_to {
     for visit in from..reached[shuttle] {
-      queue = @queues[@plan.visits[visit].cell]
+      queue = @queues[@plan.visits[visit]]
       place = queue.find(visit) else panic("every visit is in its cell's queue")
       if queue.get(place + 1) is some(taker) and not leads_to(earlier, visit + 1, taker - 1) {
         @signal_count += 1
@@ -188,13 +248,13 @@ fn Run.awaited(self, shuttle: Int) -> List<Int> {
 // Whether a shuttle has been stalled for `patience` ticks, or is in line behind one that has.
 fn Run.is_held_up(self, shuttle: Int, patience: Int) -> Bool {
   if @is_stalled(shuttle) { return @tick - @arrivals[@progress[shuttle]] >= patience }
-  @awaited(shuttle).last() is some(ahead) and @is_held_up(@plan.visits[ahead].shuttle, patience)
+  @awaited(shuttle).last() is some(ahead) and @is_held_up(shuttle_of(@plan, ahead), patience)
 }
 
 // Returns the stall at the head of the line that a shuttle is in.
 fn Run.stall_holding_up(self, shuttle: Int) -> Int {
   ahead = @awaited(shuttle).last() else return @progress[shuttle]
-  @stall_holding_up(@plan.visits[ahead].shuttle)
+  @stall_holding_up(shuttle_of(@plan, ahead))
 }
 
 // Gives the turn to the first shuttle that waits only for ones that are held up, and may pass them.
@@ -203,10 +263,10 @@ fn Run.swap_one(edit self, patience: Int) -> Bool {
     awaited = @awaited(shuttle)
     if awaited.is_empty() { continue }
     visit = @progress[shuttle] + 1
-    if not awaited.all(ahead => @is_held_up(@plan.visits[ahead].shuttle, patience)) { continue }
+    if not awaited.all(ahead => @is_held_up(shuttle_of(@plan, ahead), patience)) { continue }
     if after_swaps(@plan, @queues, @progress, visit) is some(queues) {
       @signal_up_to(@thread_progress(patience))
-      stall = @stall_holding_up(@plan.visits[awaited[0]].shuttle)
+      stall = @stall_holding_up(shuttle_of(@plan, awaited[0]))
       @queues = queues
       for _ in awaited {
         @swap_ticks.push(@tick)
@@ -230,7 +290,7 @@ pub fn shared_stretch(plan: Plan, mine: Int, theirs: Int) -> List<(Int, Int)> {
       var a = mine + way, b = theirs + way * direction
       while is_on_route(plan, a, mine)
           and is_on_route(plan, b, theirs)
-          and plan.visits[a].cell == plan.visits[b].cell {
+          and plan.visits[a] == plan.visits[b] {
         pairs.push((a, b))
         a += way
         b += way * direction
@@ -244,14 +304,14 @@ pub fn shared_stretch(plan: Plan, mine: Int, theirs: Int) -> List<(Int, Int)> {
 }
 
 fn is_on_route(plan: Plan, visit: Int, other: Int) -> Bool {
-  0 <= visit < plan.visits.size and plan.visits[visit].shuttle == plan.visits[other].shuttle
+  0 <= visit < plan.visits.size and shuttle_of(plan, visit) == shuttle_of(plan, other)
 }
 
 // Returns the visits that are ahead of this one in its cell and haven't ended, in their order.
 pub fn unfinished_ahead(plan: Plan, queues: [List<Int>], progress: [Int], visit: Int) -> List<Int> {
-  queue = queues[plan.visits[visit].cell]
+  queue = queues[plan.visits[visit]]
   ahead = queue[..queue.find(visit) else panic("every visit is in its cell's queue")]
-  ahead.filter(other => progress[plan.visits[other].shuttle] <= other)
+  ahead.filter(other => progress[shuttle_of(plan, other)] <= other)
 }
 
 // Returns the queues once `visit` has been swapped to the front, or none if a swap isn't allowed.
@@ -264,8 +324,8 @@ pub fn after_swaps(
   var swapped = copy queues
   for other in reverse unfinished_ahead(plan, queues, progress, visit) {
     for (mine, theirs) in shared_stretch(plan, visit, other) {
-      if [mine, theirs].any(id => progress[plan.visits[id].shuttle] >= id) { return none }
-      edit queue = swapped[plan.visits[mine].cell]
+      if [mine, theirs].any(id => progress[shuttle_of(plan, id)] >= id) { return none }
+      edit queue = swapped[plan.visits[mine]]
       place = try queue.find(theirs)
       if queue.get(place + 1) != mine { return none }
       queue.swap(place, place + 1)

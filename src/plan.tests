@@ -1,9 +1,13 @@
-fn stops(text: Str) -> List<Text> {
-  plan = Plan.parse(text)
-  plan.visits.map(
-    visit => "{plan.routes[visit.shuttle].name} {plan.cells[visit.cell]}@{visit.tick}"
-  )
+import sim
+import ./plain
+
+fn stops_of(plan: Plan) -> List<Text> {
+  List.filled_by(plan.visits.size, visit => {
+    "{plan.name_of(u32(visit))} {plan.cell_of(u32(visit))}@{plan.tick_of(u32(visit))}"
+  })
 }
+
+fn stops(text: Str) -> List<Text> { stops_of(Plan.parse(text)) }
 
 test "each cell is entered a tick after the last, unless it has a tick of its own" {
   expect stops("ann: 0,0 1,0 1,-1@5 0,-1") == ["ann 0,0@0", "ann 1,0@1", "ann 1,-1@5", "ann 0,-1@6"]
@@ -17,7 +21,7 @@ test "comments and blank lines are skipped, and a cell has one id" {
   plan = Plan.parse("# two\n\nann: 0,0 1,0  # east\r\nbö:0,1 0,0\n")
   expect plan.routes
     == [Route { name: "ann", first: 0, last: 1 }, Route { name: "bö", first: 2, last: 3 }]
-  expect plan.cells.size == 3 and plan.visits[0].cell == plan.visits[3].cell
+  expect plan.cells.size == 3 and plan.visits[0] == plan.visits[3]
   expect plan.move_count() == 2
 }
 
@@ -41,4 +45,45 @@ test mistake {
   "ann: 0,0 1,0@4294967295 2,0"     => "1 2,0 out_of_ticks"
   "ann: 0,0 1,1"                    => "1 1,1 not_adjacent"
   "ann: 2147483647,0 -2147483648,0" => "1 -2147483648,0 not_adjacent"
+}
+
+// Returns a few routes, with odd spacing, numbers at the limits, and now and then a mistake.
+fn any_text() -> Text {
+  var text = ""
+  for _ in 0..Sim.below(5) {
+    text.add("{sim.one_of(["a", "bö"])}{Sim.below(9)}{sim.one_of([": ", ":", " :  "])}")
+    var x = sim.one_of([0, 9, -100, 2147483646, -2147483647]), y = Sim.below(3), tick = 0
+    for _ in 0..Sim.below(90) {
+      text.add("{x},{y}{if Sim.below(2) == 0 { "@{tick}" } else { "" }}")
+      if Sim.below(300) == 0 {
+        text.add(sim.one_of(["0", "@", ",", "x", "\n", "#", "00000000000"]))
+      }
+
+      text.add(
+        if Sim.below(20) == 0 { sim.one_of(["\t", "  ", " +", " 00000000000"]) } else { " " }
+      )
+      if Sim.below(2) == 0 { x += Sim.below(3) - 1 } else { y += Sim.below(3) - 1 }
+      tick += if Sim.below(20) == 0 { sim.one_of([2, 50, 2147483647]) } else { 1 }
+    }
+
+    text.add(sim.one_of(["\n", "\r\n", "# a: 0,0\n\n"]))
+  }
+
+  text
+}
+
+test "a plan is read as the plain version reads it, whole or a line at a time" (in_lines: Bool) {
+  text = any_text()
+  var builder = Builder.new()
+  if in_lines {
+    for line in text.lines() { builder.add(Piece.parse("{line}\n")) }
+  } else {
+    builder.add(Piece.parse(text))
+  }
+
+  found: List<Text> = stops_of(builder.finish()) catch bad {
+    ["{bad.line} {bad.word} {bad.mistake.name}"]
+  }
+
+  expect found == plain.stops(text)
 }

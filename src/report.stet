@@ -20,7 +20,7 @@ pub fn bad_stall(bad: BadStall) -> Text {
 
 pub fn collision(plan: Plan, clash: Collision) -> Text {
   both = "{plan.name_of(clash.first)} and {plan.name_of(clash.second)}"
-  "{both} are both in {plan.cell_of(clash.second)} at tick {plan.visits[clash.second].tick}"
+  "{both} are both in {plan.cell_of(clash.second)} at tick {plan.tick_of(clash.second)}"
 }
 
 pub fn circular_wait(plan: Plan, circle: CircularWait) -> Text {
@@ -91,7 +91,7 @@ fn arrivals(board: Board, delays: Delays) -> Text {
   var rows: List<List<Text>> = [["shuttle", "planned", "unstalled", "arrived", "late"]]
   for route in board.plan.routes {
     end = route.last
-    planned = board.plan.visits[end].tick
+    planned = board.plan.tick_of(end)
     rows.push([
       route.name,
       "{planned}",

@@ -33,8 +33,8 @@ pub fn Swap.yielder_exit(self) -> VisitId { @yielder_entry() + @length }
 spec fn is_untouched(plan: Plan, progress: [VisitId], swap: Swap) -> Bool {
   every offset in 0..Int(swap.length) {
     theirs = if swap.is_head_on { swap.yielder - offset } else { swap.yielder + offset }
-    progress[plan.visits[swap.leader].shuttle] < swap.leader + offset
-      and progress[plan.visits[swap.yielder].shuttle] < theirs
+    progress[plan.shuttle_of(swap.leader)] < swap.leader + offset
+      and progress[plan.shuttle_of(swap.yielder)] < theirs
   }
 }
 
@@ -83,7 +83,7 @@ fn extended(plan: Plan, take swap: Swap) -> Swap {
     (leader, yielder) = swap.visits(swap.length - 1)
     if plan.is_last(leader) or yielder == yielder_end { return swap }
     (next_leader, next_yielder) = swap.visits(swap.length)
-    if plan.visits[next_leader].cell != plan.visits[next_yielder].cell { return swap }
+    if plan.visits[next_leader] != plan.visits[next_yielder] { return swap }
     swap.length += 1
   }
 }

@@ -22,24 +22,29 @@ pub data CircularWait { visits: List<VisitId> }
 
 // Returns the turns in the order of the plan's ticks.
 pub fn Turns.of(plan: Plan) -> Turns {
+  var ticks = List<u32>()
+  for index, spurt in plan.spurts {
+    for offset in 0..plan.end_of_spurt(index) - spurt.visit { ticks.push(spurt.tick + offset) }
+  }
+
   var by_tick = List.filled_by(plan.visits.size, visit => u32(visit))
-  by_tick.sort_by_int(visit => plan.visits[visit].tick)
+  by_tick.sort_by_int(visit => ticks[visit])
 
   count = plan.visits.size
   var turns = Turns { waits: List.filled(count, Wait {}), behind: List.filled(count, 0) }
   var latest = List<VisitId?>.filled(plan.cells.size, none)
   for second in by_tick {
-    visit = plan.visits[second]
-    if latest[visit.cell] is some(first) {
+    cell = plan.visits[second]
+    if latest[cell] is some(first) {
       // A shuttle stays in its last cell for good.
-      if plan.is_last(first) or plan.visits[first + 1].tick > visit.tick {
+      if plan.is_last(first) or ticks[first + 1] > ticks[second] {
         fail Collision { first, second }
       }
 
       turns.link(Wait { giver: plan.shuttle_of(first), needs: first + 1 }, second)
     }
 
-    latest[visit.cell] = second
+    latest[cell] = second
   }
 
   turns

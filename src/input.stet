@@ -1,0 +1,52 @@
+// Reads a plan from a file, and parses its pieces on all cores as they come.
+import cores
+import io
+import ./plan { Builder, Piece, Plan }
+
+pub data NotUtf8 {}
+
+const default_piece_size = 128 * 1024
+
+type Source { file: io.Reader, piece_size: Size, is_at_start: Bool = true }
+
+type Progress { builder: Builder, is_utf8: Bool = true }
+
+// A file that can't be read is reported first, then one that isn't text, and then a mistake.
+pub fn read_plan(take file: io.Reader, piece_size: Size = default_piece_size) -> Plan {
+  (progress, _) = cores.fold_stream(
+    Source { file, piece_size },
+    Source.next,
+    :in_order,
+    Progress { builder: Builder.new() },
+    lines => lines.utf8().map(text => Piece.parse(text)),
+    (edit progress, take parsed) => {
+      if parsed is some(piece) { progress.builder.add(piece) } else { progress.is_utf8 = false }
+    },
+  )
+
+  if not progress.is_utf8 { fail NotUtf8 {} }
+  (take progress.builder).finish()
+}
+
+// Returns the next few whole lines.
+fn Source.next(edit self) -> List<u8>? {
+  // Some editors begin a file with a byte-order mark.
+  if replace(edit @is_at_start, false) {
+    _ = @file.fill(3)
+    if @file.buffered().starts_with("\u{feff}") { @file.skip(3) }
+  }
+
+  var wanted = @piece_size
+  while @file.fill(wanted) >= wanted {
+    if @file.buffered().find_last('\n') is some(end) { return @take_bytes(end + 1) }
+    wanted = 2 * @file.buffered().size
+  }
+
+  if @file.buffered().is_empty() { none } else { @take_bytes(@file.buffered().size) }
+}
+
+fn Source.take_bytes(edit self, size: Size) -> List<u8> {
+  bytes = copy @file.buffered()[..size]
+  @file.skip(size)
+  bytes
+}

@@ -1,0 +1,267 @@
+// Reads a plan's text form, in pieces that can be parsed side by side and then joined in order.
+//
+//     ann: 0,1 1,1 2,1@5  # ann enters 1,1 at tick 1, and 2,1 at tick 5
+part of plan
+
+import hint
+
+pub table Mistake | message: Str {
+  no_name         | "expected a one-word name and a colon"
+  repeated_name   | "an earlier shuttle has this name"
+  no_cells        | "the shuttle has no cells"
+  bad_cell        | "expected X,Y or X,Y@TICK, in whole numbers of 32 bits"
+  late_start      | "a shuttle is in its first cell at tick 0"
+  tick_not_later  | "this tick isn't later than the one before"
+  out_of_ticks    | "the route goes on past the last tick, 4294967295"
+  not_adjacent    | "this cell isn't next to the one before"
+}
+
+pub data BadLine { line: Int, word: Text, mistake: Mistake }
+
+pub fn Plan.parse(text: Str) -> Plan {
+  var builder = Builder.new()
+  builder.add(Piece.parse(text))
+  builder.finish()
+}
+
+table Heading | dx: i32 | dy: i32 {
+  east        | 1       | 0
+  west        | -1      | 0
+  south       | 0       | 1
+  north       | 0       | -1
+}
+
+// Some whole lines, up to their first mistake. Its lines and visits are counted from its own start.
+pub type Piece {
+  routes: List<PieceRoute> = [],
+  // how each visit is reached, which means nothing for a route's first
+  headings: List<Heading> = [],
+  spurts: List<Spurt> = [],
+  line_count: Int = 0,
+  bad: BadLine? = none,
+}
+
+data PieceRoute { name: Text, line: Int, start: Cell = Cell { x: 0, y: 0 }, visit_count: Size = 0 }
+
+pub fn Piece.parse(text: Str) -> Piece {
+  var piece = Piece {}
+  for line in text.lines() {
+    piece.line_count += 1
+    (content, _) = line.cut('#')
+    if content.is_blank() { continue }
+    piece.add_route(content) catch bad {
+      piece.bad = bad
+      break
+    }
+  }
+
+  piece
+}
+
+fn Piece.add_route(edit self, content: Str) {
+  line = @line_count
+  (label, rest) = content.cut(':')
+  name = label.trim()
+  if rest is none or not is_name(name) {
+    fail BadLine { line, word: name.words().first() else ":", mistake: :no_name }
+  }
+
+  // A repeated name comes before any mistake in the cells, so the Builder has to see this one.
+  @routes.push(PieceRoute { name, line })
+  stops = (rest else "").trim()
+  word = stops.words().first() else fail BadLine { line, word: name, mistake: :no_cells }
+  start = read_stop(word, none) catch mistake { fail BadLine { line, word, mistake } }
+
+  first = @headings.size
+  @spurts.push(Spurt { visit: u32(first), tick: 0 })
+  @headings.push(:east)
+  @add_stops(stops[word.size..], start)
+  @routes[@routes.size - 1].start = start.cell
+  @routes[@routes.size - 1].visit_count = @headings.size - first
+}
+
+// Adds the words that follow a route's first.
+fn Piece.add_stops(edit self, text: Str, start: Stop) {
+  var previous = start, entered_at = start.tick, at: Size = 0
+  while at < text.size {
+    (stop, end) =
+      quick_stop(text.bytes, at, previous) else any_stop(text, at, previous, @line_count)
+
+    // Naming a cell again only passes time in it.
+    dx = Int(stop.cell.x) - previous.cell.x
+    dy = Int(stop.cell.y) - previous.cell.y
+    if (dx | dy) != 0 {
+      if stop.tick - entered_at != 1 {
+        @spurts.push(Spurt { visit: u32(@headings.size), tick: stop.tick })
+      }
+
+      @headings.push(Heading.all[2 * Int(dy != 0) + Int(dx + dy < 0)])
+      entered_at = stop.tick
+    }
+
+    (previous, at) = (stop, end)
+  }
+}
+
+// Reads one space and a word of the usual form, and returns where that ends. It returns none for
+// anything else, including every mistake.
+inline fn quick_stop(bytes: [u8], start: Size, previous: Stop) -> (Stop, Size)? {
+  var at = start
+  if not skip(bytes, edit at, ' ') { return none }
+  x = try coordinate(bytes, edit at)
+  if not skip(bytes, edit at, ',') { return none }
+  y = try coordinate(bytes, edit at)
+  tick = if skip(bytes, edit at, '@') { try number(bytes, edit at) } else { Int(previous.tick) + 1 }
+  if at < bytes.size and bytes[at] != ' ' { return none }
+
+  stop = Stop { cell: Cell { x, y }, tick: try u32.of(tick) }
+  if distance(previous.cell, stop.cell) > 1 or stop.tick <= previous.tick { return none }
+  (stop, at)
+}
+
+inline fn skip(bytes: [u8], edit at: Size, byte: u8) -> Bool {
+  if at >= bytes.size or bytes[at] != byte { return false }
+  at += 1
+  true
+}
+
+inline fn coordinate(bytes: [u8], edit at: Size) -> i32? {
+  if skip(bytes, edit at, '-') { return i32.of(-(try number(bytes, edit at))) }
+  i32.of(try number(bytes, edit at))
+}
+
+// Stops once the number is too large for a plan.
+inline fn number(bytes: [u8], edit at: Size) -> Int? {
+  start = at
+  var value = 0
+  while at < bytes.size and bytes[at].is_digit() and value < 1 << 32 {
+    value = value * 10 + (bytes[at] - '0')
+    at += 1
+  }
+
+  if at == start { none } else { value }
+}
+
+// Reads the next word, whatever its form and spacing, and returns where it ends.
+fn any_stop(text: Str, start: Size, previous: Stop, line: Int) -> (Stop, Size) {
+  hint.no_inline()
+  rest = text[start..].trim_start()
+  word = rest.words().first() else panic("the text doesn't end with a space")
+  stop = read_stop(word, previous) catch mistake { fail BadLine { line, word, mistake } }
+  (stop, text.size - rest.size + word.size)
+}
+
+fn is_name(name: Str) -> Bool {
+  not name.is_empty() and name.chars.all(c => not c.is_space() and not c.is_unsafe_to_print())
+}
+
+data Stop { cell: Cell, tick: u32 }
+
+// Reads a word such as `2,1` or `2,1@5`, and checks that it can follow the previous one.
+fn read_stop(word: Str, previous: Stop?) -> Stop {
+  (place, time) = word.cut('@')
+  cell = parse_cell(place) else fail Mistake.bad_cell
+  given: u32? = if time is some(digits) {
+    parse_tick(digits) else fail Mistake.bad_cell
+  } else {
+    none
+  }
+
+  before = previous else {
+    if given is some(tick) and tick != 0 { fail Mistake.late_start }
+    return Stop { cell, tick: 0 }
+  }
+
+  if distance(before.cell, cell) > 1 { fail Mistake.not_adjacent }
+  tick = given else before.tick.checked_add(1) else fail Mistake.out_of_ticks
+  if tick <= before.tick { fail Mistake.tick_not_later }
+  Stop { cell, tick }
+}
+
+fn parse_cell(text: Str) -> Cell? {
+  (x, some(y)) = text.cut(',') else return none
+  Cell { x: try i32.of(try x.to_int()), y: try i32.of(try y.to_int()) }
+}
+
+fn parse_tick(text: Str) -> u32? { u32.of(try text.to_u64()) }
+
+fn distance(a: Cell, b: Cell) -> Int { (Int(a.x) - b.x).abs() + (Int(a.y) - b.y).abs() }
+
+// Joins pieces into a plan.
+pub type Builder {
+  plan: Plan = Plan {},
+  names: Set<Text> = Set(),
+  cell_ids: Map<Cell, CellId> = Map(),
+
+  // For each cell and heading, 1 more than the id of the next cell, once a route has gone there.
+  neighbors: List<[u32; 4]> = [],
+
+  line_count: Int = 0,
+  bad: BadLine? = none,
+}
+
+pub fn Builder.new() -> Builder { Builder {} }
+
+pub fn Builder.add(edit self, piece: Piece) {
+  if @bad is not none { return }
+  first = u32(@plan.visits.size)
+  for spurt in piece.spurts {
+    @plan.spurts.push(Spurt { ..spurt, visit: first + spurt.visit })
+  }
+
+  var at = 0
+  for route in piece.routes {
+    if @names.has(route.name) {
+      @bad = BadLine { line: @line_count + route.line, word: route.name, mistake: :repeated_name }
+      return
+    }
+
+    @names.add(route.name)
+    if route.visit_count > 0 {
+      @add_route(route, piece.headings[at + 1..at + route.visit_count])
+    }
+
+    at += route.visit_count
+  }
+
+  if piece.bad is some(bad) { @bad = BadLine { ..bad, line: @line_count + bad.line } }
+  @line_count += piece.line_count
+}
+
+// Returns the plan, or fails with its first mistake.
+pub fn Builder.finish(take self) -> Plan {
+  if @bad is some(bad) { fail bad }
+  take @plan
+}
+
+fn Builder.add_route(edit self, route: PieceRoute, headings: [Heading]) {
+  first = u32(@plan.visits.size)
+  var cell = @id_of(route.start)
+  @plan.visits.push(cell)
+  for heading in headings {
+    known = @neighbors[cell][Int(heading)]
+    cell = if known > 0 { known - 1 } else { @find_neighbor(cell, heading) }
+    @plan.visits.push(cell)
+  }
+
+  @plan.block_owners.grow_to(@plan.visits.size.ceil_div(block_size), u32(@plan.routes.size))
+  @plan.routes.push(Route { name: route.name, first, last: u32(@plan.visits.size - 1) })
+}
+
+fn Builder.find_neighbor(edit self, from: CellId, heading: Heading) -> CellId {
+  hint.no_inline()
+  place = @plan.cells[from]
+  id = @id_of(Cell { x: place.x + heading.dx, y: place.y + heading.dy })
+  @neighbors[from][Int(heading)] = id + 1
+  id
+}
+
+fn Builder.id_of(edit self, cell: Cell) -> CellId {
+  id = @cell_ids.get_or_insert(cell, u32(@plan.cells.size))
+  if id == @plan.cells.size {
+    @plan.cells.push(cell)
+    @neighbors.push([0; 4])
+  }
+
+  id
+}
