@@ -6,6 +6,7 @@
 import ./floor { Floor, Tiles }
 import ./handoffs { Handoffs }
 import ./plan { Plan, ShuttleId, VisitId }
+import ./schedule { Schedule }
 import ./search { Search }
 import ./turns { Swap, Turns }
 
@@ -79,9 +80,8 @@ pub fn Board.new(
 // Returns a board with no shuttles.
 pub fn Board.empty() -> Board {
   plan = Plan.parse("") catch _ { panic("an empty plan has no mistakes") }
-  turns = Turns.of(plan) catch _ { panic("or collisions") }
-  handoffs = Handoffs.of(plan, turns) catch _ { panic("or circles") }
-  Board.new(plan, turns, handoffs, [], none)
+  schedule = Schedule.of(plan) catch _ { panic("an empty plan has no faults") }
+  Board.new(plan, Turns.of(plan, schedule), Handoffs.of(plan, schedule), [], none)
 }
 
 fn outlasts(stall: Int, patience: u32?) -> Bool { patience is some(ticks) and stall > ticks }

@@ -24,5 +24,5 @@ test "in any order, shuttles keep apart and arrive as in the plain version" (tra
   samples.drive_at_random(edit board, edit rng)
   expect board.progress == board.plan.ends()
   expect board.arrivals == plain.run(board.plan, board.stalls).arrivals
-  expect board.signal_count == Handoffs.of(board.plan, board.turns).count()
+  expect board.signal_count == samples.handoffs(board.plan).count()
 }

@@ -4,9 +4,9 @@
 // the last thing that it needed had happened, and a trace follows those back from the shuttle's
 // last move to one that was on time.
 import ./board { Board }
-import ./plan { Plan, VisitId }
+import ./plan { CellId, Plan, VisitId }
+import ./schedule { Schedule }
 import ./supervisor { Decision }
-import ./turns { Turns }
 
 // One reason why `visit` began late. It added `ticks` to the delay.
 pub data Link { visit: VisitId, reason: Reason, ticks: Int }
@@ -23,27 +23,35 @@ pub type Reason =
 
 pub type Delays {
   board: read Board,
-  pub readonly on_time: List<Int>,           // each visit's tick in a run with no stalls
+  pub readonly on_time: List<u32>,           // each visit's tick in a run with no stalls
   swaps: Map<(VisitId, VisitId), Decision>,  // by the leader's and the yielder's visits to a cell
   releases: Map<VisitId, Decision>,          // by the visit that a swap let begin
 }
 
 // Returns the tick at which each visit begins if nothing stalls.
-pub fn on_time_arrivals(plan: Plan, turns: Turns) -> List<Int> {
-  var arrivals = List.filled(plan.visits.size, 0)
-  moves = turns.moves_toward(plan, plan.starts(), plan.ends()) catch _ {
-    panic("a plan with a circular wait isn't run")
-  }
+pub fn on_time_arrivals(plan: Plan, schedule: Schedule) -> List<u32> {
+  var arrivals = List<u32>.filled(plan.visits.size, 0)
+  var places =
+    plan.routes.map(route => Place { visit: route.first, cell: plan.visits[route.first] })
 
-  for visit in moves {
-    vacated = if turns.ahead_of(visit) is some(ahead) { arrivals[ahead + 1] } else { 0 }
-    arrivals[visit] = max(arrivals[visit - 1], vacated) + 1
+  // The tick of the last move into or out of each cell.
+  var ticks = List<u32>.filled(plan.cells.size, 0)
+  for move in schedule.moves {
+    edit place = places[move.shuttle]
+    tick = max(ticks[place.cell], ticks[move.cell]) + 1
+    ticks[place.cell] = tick
+    ticks[move.cell] = tick
+    place = Place { visit: place.visit + 1, cell: move.cell }
+    arrivals.prefetch(Int(place.visit) + 16)
+    arrivals[place.visit] = tick
   }
 
   arrivals
 }
 
-pub fn Delays.new(board: Board, decisions: [Decision], take on_time: List<Int>) -> Delays {
+data Place { visit: VisitId, cell: CellId }
+
+pub fn Delays.new(board: Board, decisions: [Decision], take on_time: List<u32>) -> Delays {
   var delays = Delays { board, on_time, swaps: Map(), releases: Map() }
   for decision in decisions {
     delays.releases[decision.swap.leader] = decision

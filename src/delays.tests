@@ -5,7 +5,7 @@ import ./samples { Traffic }
 fn trace_of(text: Str, stalls: [(Int, Int)], patience: u32?, end: VisitId) -> Trace {
   board = samples.board(text, stalls, patience)
   outcome = fleet.run(board)
-  on_time = on_time_arrivals(board.plan, board.turns)
+  on_time = on_time_arrivals(board.plan, Schedule.of(board.plan))
   Delays.new(outcome.board, outcome.decisions, on_time).trace(end)
 }
 
@@ -54,9 +54,13 @@ fn source_of(link: Link) -> VisitId? {
 test "every late tick is traced to a real stall" (traffic: Traffic, has_swaps: Bool) {
   board = traffic.board(if has_swaps { 1 } else { none })
   outcome = fleet.run(board)
-  delays = Delays.new(outcome.board, outcome.decisions, on_time_arrivals(board.plan, board.turns))
+  delays = Delays.new(
+    outcome.board,
+    outcome.decisions,
+    on_time_arrivals(board.plan, Schedule.of(board.plan)),
+  )
   no_stalls = plain.run(board.plan, board.stalls.map(_ => 0))
-  expect delays.on_time == no_stalls.arrivals
+  expect delays.on_time.map(tick => Int(tick)) == no_stalls.arrivals
 
   for end in board.plan.ends() {
     late = outcome.board.arrivals[end] - no_stalls.arrivals[end]
@@ -76,7 +80,7 @@ test "every late tick is traced to a real stall" (traffic: Traffic, has_swaps: B
 test "the stalls in a trace are enough to cause the whole delay" (traffic: Traffic) {
   board = traffic.board()
   outcome = fleet.run(board)
-  delays = Delays.new(outcome.board, [], on_time_arrivals(board.plan, board.turns))
+  delays = Delays.new(outcome.board, [], on_time_arrivals(board.plan, Schedule.of(board.plan)))
   for end in board.plan.ends() {
     if delays.lateness(end) == 0 { continue }
     var blamed = board.stalls.map(_ => 0)

@@ -2,14 +2,14 @@
 //
 // Only two things come directly before a visit: its shuttle's previous visit, and the end of the
 // turn ahead of it in the cell. So that turn's ordering is implied exactly when the shuttle already
-// knows, from its earlier waits, that the turn has ended. Vector clocks find that out. Each shuttle
-// carries what it knows of the others' progress, leaves a copy in each cell that it quits, and
-// picks up the copy in each cell that it enters.
+// knows, from its earlier waits, that the turn has ended. For the plan, vector clocks find that
+// out.
 //
 // A swap only casts doubt on the orderings near it. Each of those is settled by a search when its
 // giver gets there, so that's done once, however many swaps have come between.
-import parallel
+import ./clocks
 import ./plan { Plan, ShuttleId, VisitId }
+import ./schedule { Schedule }
 import ./search { Search }
 import ./turns { Swap, Turns }
 
@@ -22,13 +22,22 @@ type Ordering =
 
 pub type Handoffs { orderings: List<Ordering>, search: Search }
 
-pub fn Handoffs.of(plan: Plan, turns: Turns) -> Handoffs {
-  starts = plan.starts()
-  moves = turns.moves_toward(plan, starts, plan.ends())
-  orderings = List.filled(plan.visits.size, Ordering.dropped)
-  var handoffs = Handoffs { orderings, search: Search.new(starts.size) }
-  handoffs.decide(turns, Replay.of(plan, turns, starts, moves), starts.size)
-  handoffs
+pub fn Handoffs.of(plan: Plan, schedule: Schedule) -> Handoffs {
+  news = clocks.moves_with_news(plan, schedule)
+  var orderings = List.filled(plan.visits.size, Ordering.dropped)
+  var progress = plan.starts(), latest = List<VisitId>.filled(plan.cells.size, 0)
+  for start in progress { latest[plan.visits[start]] = start }
+  for index, move in schedule.moves {
+    progress[move.shuttle] += 1
+    ahead = replace(edit latest[move.cell], progress[move.shuttle])
+    orderings[ahead] = if ((news[index / 64] >> (index % 64)) & 1) == 1 {
+      :kept
+    } else {
+      orderings[ahead]
+    }
+  }
+
+  Handoffs { orderings, search: Search.new(progress.size) }
 }
 
 // Returns the visit whose end `visit` has to wait for, if the plan has a handoff between them.
@@ -103,87 +112,4 @@ pub fn Handoffs.revise(edit self, plan: Plan, turns: Turns, progress: [VisitId],
       ordering = if ordering is :dropped { :in_doubt } else { ordering }
     }
   }
-}
-
-// Keeps the replay's orderings that aren't implied.
-fn Handoffs.decide(edit self, turns: Turns, replay: Replay, shuttle_count: Size) {
-  groups = shuttle_count.ceil_div(lanes)
-  for verdicts in parallel.filled_by(groups, group => replay.verdicts(u32(group * lanes))) {
-    for verdict in verdicts {
-      if verdict.is_kept { @orderings[turns.waits[verdict.visit].needs - 1] = :kept }
-    }
-  }
-}
-
-// A clock for every shuttle would take memory in proportion to shuttles times cells. So one pass
-// follows only this many shuttles, whose counters fill a cache line, and passes run side by side.
-const lanes = 16
-
-type Clock = [VisitId; lanes]
-
-// A position in a pass's list of clocks. The shuttles' come first.
-type Slot = u32
-
-data Move {
-  visit: VisitId,
-  shuttle: ShuttleId,
-  entered: Slot,
-  left: Slot,
-  giver: ShuttleId = 0,  // The move waits for this shuttle
-  needs: VisitId = 0,    // to get this far. It's 0 if there's no wait, as no move leads to visit 0.
-}
-
-// Moves in a possible order, with all that a pass needs looked up in advance.
-type Replay { moves: List<Move>, slot_count: Size }
-
-data Verdict { visit: VisitId, is_kept: Bool }
-
-// `order` has to go on from `progress`, and leave out nothing that its moves wait for.
-fn Replay.of(plan: Plan, turns: Turns, progress: [VisitId], order: [VisitId]) -> Replay {
-  // Cells share one blank clock until a shuttle has left them.
-  blank = u32(plan.routes.size)
-  var slots = List.filled(plan.cells.size, blank), slot_count = blank + 1, moves = List<Move>()
-  for visit in order {
-    edit left = slots[plan.visits[visit - 1]]
-    if left == blank {
-      left = slot_count
-      slot_count += 1
-    }
-
-    var move = Move { visit, shuttle: plan.shuttle_of(visit), entered: blank, left }
-    if turns.blocker(progress, visit) is some(ahead) {
-      move.entered = slots[plan.visits[visit]]
-      move.giver = plan.shuttle_of(ahead)
-      move.needs = ahead + 1
-    }
-
-    moves.push(move)
-  }
-
-  Replay { moves, slot_count }
-}
-
-// Judges the orderings that wait for the `lanes` shuttles that begin with `first`.
-simd fn Replay.verdicts(self, first: ShuttleId) -> List<Verdict> {
-  var clocks = List<Clock>.filled(@slot_count, [0; lanes]), verdicts = List<Verdict>()
-  for move in @moves {
-    // The subtractions wrap, which puts an earlier group's shuttles outside the lanes too.
-    giver_lane = move.giver -% first
-    own_lane = move.shuttle -% first
-    if giver_lane < lanes and move.needs != 0 {
-      is_kept = clocks[move.shuttle][giver_lane] < move.needs
-      verdicts.push(Verdict { visit: move.visit, is_kept })
-    }
-
-    var clock = clocks[move.shuttle]
-    found = clocks[move.entered]
-    for lane in 0..lanes {
-      clock[lane] = if u32(lane) == own_lane { move.visit } else { max(clock[lane], found[lane]) }
-    }
-
-    clocks[move.shuttle] = clock
-    clocks[move.left] = clock
-  }
-
-  verdicts
 }

@@ -35,8 +35,8 @@ fn described(plan: Plan, turns: Turns, handoffs: Handoffs) -> List<Text> {
 
 fn kept(text: Str) -> List<Text> {
   plan = Plan.parse(text)
-  turns = Turns.of(plan)
-  described(plan, turns, Handoffs.of(plan, turns))
+  turns = samples.turns(plan)
+  described(plan, turns, samples.handoffs(plan))
 }
 
 test "an aisle that's used both ways needs one handoff, at its mouth" {
@@ -53,8 +53,8 @@ test "an ordering can be implied through a third shuttle" {
 
 fn expect_plain_handoffs(text: Str) {
   plan = Plan.parse(text)
-  turns = Turns.of(plan)
-  expect kept_visits(plan, turns, Handoffs.of(plan, turns), plan.starts())
+  turns = samples.turns(plan)
+  expect kept_visits(plan, turns, samples.handoffs(plan), plan.starts())
     == plain.needed_waits(plan, plain.planned_queues(plan))
 }
 
@@ -64,14 +64,24 @@ test "exactly the orderings that others imply are dropped" (traffic: Traffic) {
 
 test "that holds for more shuttles than one pass follows" {
   for seed in 0..5 {
-    walks = samples.random_walks(u32(seed), 9, 9, 2 * lanes + 3, 20, is_careful: true)
+    walks = samples.random_walks(u32(seed), 12, 12, 2 * clocks.lanes + 3, 20, is_careful: true)
     expect_plain_handoffs(samples.text_of(walks))
   }
 }
 
+test "it holds for a route that has more moves than a counter can hold" {
+  // a paces until its first counter is nearly full. b follows it and then comes back, and with 31
+  // shuttles before it, a's two counters are in different passes.
+  var text = ""
+  for other in 0..each(0, 31) { text.add("s{other}: {other},8 {other},9\n") }
+  text.add("a: {"0,0 0,1 ".repeat(32_766)}0,0 1,0 2,0 3,0 4,0 5,0 6,0\n")
+  text.add("b: 1,1 1,0@70000 2,0 3,0 4,0 5,0 4,0 3,0 3,1")
+  expect kept(text) == ["b 1,0", "b 2,0", "b 3,0", "b 4,0", "b 5,0"]
+}
+
 test "a swap brings back an ordering that it used to imply" {
   plan = Plan.parse(samples.through_a_third)
-  var turns = Turns.of(plan), handoffs = Handoffs.of(plan, turns)
+  var turns = samples.turns(plan), handoffs = samples.handoffs(plan)
   swaps = turns.take_turn(plan, plan.starts(), 5, edit handoffs.search)
   handoffs.revise(plan, turns, plan.starts(), swaps)
   expect described(plan, turns, handoffs) == ["a 2,1", "c 2,2", "c 1,1"]
@@ -80,7 +90,7 @@ test "a swap brings back an ordering that it used to imply" {
 // Moves shuttles at random, swaps where that's allowed, and returns how many times it was.
 fn expect_plain_handoffs_after_swaps(text: Str, seed: u32) -> Int {
   plan = Plan.parse(text)
-  var turns = Turns.of(plan), handoffs = Handoffs.of(plan, turns), progress = plan.starts()
+  var turns = samples.turns(plan), handoffs = samples.handoffs(plan), progress = plan.starts()
   var queues = plain.planned_queues(plan), rng = random.new(seed), swap_count = 0
   while progress != plan.ends() {
     shuttle = rng.below(progress.size)
@@ -111,6 +121,6 @@ test "after each swap, exactly the implied orderings are dropped" (traffic: Traf
 }
 
 test "that too holds for more shuttles than one pass follows" {
-  walks = samples.random_walks(1, 14, 14, 2 * lanes + 3, 16, is_careful: true)
+  walks = samples.random_walks(1, 14, 14, clocks.lanes + 3, 16, is_careful: true)
   expect expect_plain_handoffs_after_swaps(samples.text_of(walks), 1) > 10
 }

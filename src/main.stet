@@ -1,15 +1,18 @@
 // The `shuttles` command: reads the arguments and the plan, and prints the answer.
 import cli
 import io
+import parallel
 import system
 import ./board { Board }
 import ./delays { Delays }
+import ./faults { CircularWait, Collision }
 import ./fleet
 import ./frost { Frost, Stall }
 import ./handoffs { Handoffs }
 import ./input
 import ./plan { BadLine, Plan }
 import ./report
+import ./schedule { Schedule }
 import ./turns { Turns }
 
 // Turns timed routes for warehouse shuttles into a graph of handoffs.
@@ -49,40 +52,57 @@ fn read_plan(file: cli.FileOrDash) -> Plan {
   }
 }
 
-fn build_graph(plan: Plan) -> (Turns, Handoffs) {
-  turns = Turns.of(plan) catch collision { fail Failure.refused(report.collision(plan, collision)) }
-  handoffs = Handoffs.of(plan, turns) catch circle {
-    fail Failure.refused(report.circular_wait(plan, circle))
+fn schedule_of(plan: Plan) -> Schedule {
+  Schedule.of(plan) catch fault {
+    fail Failure.refused(match fault {
+      Collision(collision) => report.collision(plan, collision)
+      CircularWait(circle) => report.circular_wait(plan, circle)
+    })
   }
-
-  (turns, handoffs)
 }
 
 fn print(text: Str) {
   io.with_stdout(add => add(text)) catch e { fail Failure.unusable("output was lost: {e}") }
 }
 
-fn run(plan: Plan, options: RunOptions) {
-  (turns, handoffs) = build_graph(plan)
+fn graph(plan: Plan) {
+  (turns, handoffs) = {
+    schedule = schedule_of(plan)
+    parallel.both_complete(() => Turns.of(plan, schedule), () => Handoffs.of(plan, schedule))
+  }
+
+  print(report.graph(plan, turns, handoffs))
+}
+
+// Returns the board for a run, and the arrivals in a run with no stalls.
+fn set_up(take plan: Plan, options: RunOptions) -> (Board, List<u32>) {
+  schedule = schedule_of(plan)
   weather = Frost { percent: options.frost, longest: options.longest, seed: options.seed }
-  stalls = frost.ticks_by_visit(plan, weather, options.stalls) catch bad {
+  ((stalls, turns, on_time), handoffs) = parallel.both_complete(
+    () => (
+      frost.ticks_by_visit(plan, weather, options.stalls),
+      Turns.of(plan, schedule),
+      delays.on_time_arrivals(plan, schedule),
+    ),
+    () => Handoffs.of(plan, schedule),
+  ) catch bad {
     fail Failure.unusable(report.bad_stall(bad))
   }
 
   patience: u32? = if options.no_swaps { none } else { options.patience }
-  on_time = delays.on_time_arrivals(plan, turns)
-  outcome = fleet.run(Board.new(plan, turns, handoffs, stalls, patience))
+  (Board.new(plan, turns, handoffs, stalls, patience), on_time)
+}
+
+fn run(take plan: Plan, options: RunOptions) {
+  (board, on_time) = set_up(plan, options)
+  outcome = fleet.run(board)
   if options.timeline { return print(report.timeline(outcome.board)) }
   print(report.run(outcome, Delays.new(outcome.board, outcome.decisions, on_time)))
 }
 
 fn perform(command: Command) {
   match command {
-    :graph(file) => {
-      plan = read_plan(file)
-      (turns, handoffs) = build_graph(plan)
-      print(report.graph(plan, turns, handoffs))
-    }
+    :graph(file) => graph(read_plan(file))
     :run(file, options) => run(read_plan(file), options)
   }
 }

@@ -2,12 +2,13 @@
 import unicode
 import ./board { Board }
 import ./delays { Delays, Link }
+import ./faults { CircularWait, Collision }
 import ./fleet { Outcome }
 import ./frost { BadStall }
 import ./handoffs { Handoffs }
 import ./plan { BadLine, Plan, VisitId }
 import ./supervisor { Decision }
-import ./turns { CircularWait, Collision, Turns }
+import ./turns { Turns }
 
 pub fn bad_line(bad: BadLine) -> Text { "line {bad.line}: {bad.word}: {bad.mistake.message}" }
 

@@ -3,6 +3,7 @@ import random
 import ./board { Board }
 import ./handoffs { Handoffs }
 import ./plan { Cell, Plan }
+import ./schedule { Schedule }
 import ./turns { Turns }
 
 // ann crosses 1,1 from west to east, and then bo from north to south.
@@ -89,13 +90,15 @@ pub fn text_of(walks: [List<Cell>]) -> Text {
   text
 }
 
+pub fn turns(plan: Plan) -> Turns { Turns.of(plan, Schedule.of(plan)) }
+pub fn handoffs(plan: Plan) -> Handoffs { Handoffs.of(plan, Schedule.of(plan)) }
+
 // Each stall is a visit and a number of ticks.
 pub fn board(text: Str, stalls: [(Int, Int)], patience: u32? = none) -> Board {
   plan = Plan.parse(text)
-  turns = Turns.of(plan)
   var ticks = List.filled(plan.visits.size, 0)
   for (visit, length) in stalls { ticks[visit] = length }
-  Board.new(plan, turns, Handoffs.of(plan, turns), ticks, patience)
+  Board.new(plan, turns(plan), handoffs(plan), ticks, patience)
 }
 
 // Returns a board on which about one move in five begins with a stall.

@@ -2,6 +2,7 @@
 part swaps
 
 import ./plan { Plan, ShuttleId, VisitId }
+import ./schedule { Schedule }
 import ./search { Search }
 
 // Each cell's visits, as a doubly linked list. A visit may begin once the one ahead has ended.
@@ -14,40 +15,26 @@ pub type Turns {
 // cell's first turn that's 0, which any counter has reached.
 pub data Wait { giver: ShuttleId = 0, needs: VisitId = 0 }
 
-// The plan has `second` begin while `first` is still in the cell.
-pub data Collision { first: VisitId, second: VisitId }
-
-// Each of these visits waits for the shuttle of the next one to move, and the last for the first's.
-pub data CircularWait { visits: List<VisitId> }
-
 // Returns the turns in the order of the plan's ticks.
-pub fn Turns.of(plan: Plan) -> Turns {
-  var ticks = List<u32>()
-  for index, spurt in plan.spurts {
-    for offset in 0..plan.end_of_spurt(index) - spurt.visit { ticks.push(spurt.tick + offset) }
+pub fn Turns.of(plan: Plan, schedule: Schedule) -> Turns {
+  var waits = List.filled(plan.visits.size, Wait {})
+  var behind = List<VisitId>.filled(plan.visits.size, 0)
+  var progress = plan.starts(), latest = List.filled(plan.cells.size, Wait {})
+  for shuttle, start in progress {
+    latest[plan.visits[start]] = Wait { giver: u32(shuttle), needs: start + 1 }
   }
 
-  var by_tick = List.filled_by(plan.visits.size, visit => u32(visit))
-  by_tick.sort_by_int(visit => ticks[visit])
-
-  count = plan.visits.size
-  var turns = Turns { waits: List.filled(count, Wait {}), behind: List.filled(count, 0) }
-  var latest = List<VisitId?>.filled(plan.cells.size, none)
-  for second in by_tick {
-    cell = plan.visits[second]
-    if latest[cell] is some(first) {
-      // A shuttle stays in its last cell for good.
-      if plan.is_last(first) or ticks[first + 1] > ticks[second] {
-        fail Collision { first, second }
-      }
-
-      turns.link(Wait { giver: plan.shuttle_of(first), needs: first + 1 }, second)
-    }
-
-    latest[cell] = second
+  for move in schedule.moves {
+    visit = progress[move.shuttle] + 1
+    progress[move.shuttle] = visit
+    wait = replace(edit latest[move.cell], Wait { giver: move.shuttle, needs: visit + 1 })
+    waits.prefetch(Int(visit) + 8)
+    behind.prefetch(Int(visit) + 16)
+    waits[visit] = wait
+    if wait.needs != 0 { behind[wait.needs - 1] = visit }
   }
 
-  turns
+  Turns { waits, behind }
 }
 
 pub fn Turns.ahead_of(self, visit: VisitId) -> VisitId? { @waits[visit].needs.checked_sub(1) }
@@ -72,47 +59,6 @@ pub fn Turns.ordering_count(self, plan: Plan) -> Int {
 pub fn Turns.blocker(self, progress: [VisitId], visit: VisitId) -> VisitId? {
   wait = @waits[visit]
   if progress[wait.giver] >= wait.needs { none } else { wait.needs - 1 }
-}
-
-// Returns the visits that have yet to begin for all of `goals` to be reached, in an order in which
-// they can. It looks at no others, so it's quick if the goals are near.
-pub fn Turns.moves_toward(
-  self,
-  plan: Plan,
-  progress: [VisitId],
-  goals: [VisitId],
-) -> List<VisitId> {
-  var reached = copy progress, moves = List<VisitId>()
-
-  // Each goal on the stack is what the shuttle of the one below it is waiting for.
-  var stack = List<VisitId>(), is_on_stack = List.filled(progress.size, false)
-  for outer_goal in goals {
-    stack.push(outer_goal)
-    while stack.last() is some(goal) {
-      shuttle = plan.shuttle_of(goal)
-      is_on_stack[shuttle] = true
-      next = reached[shuttle] + 1
-      if next > goal {
-        is_on_stack[shuttle] = false
-        stack.pop()
-      } else if @blocker(reached, next) is some(ahead) {
-        if is_on_stack[plan.shuttle_of(ahead)] { fail circle_from(plan, reached, stack, ahead) }
-        stack.push(ahead + 1)
-      } else {
-        reached[shuttle] = next
-        moves.push(next)
-      }
-    }
-  }
-
-  moves
-}
-
-// Returns the waits of the shuttles on the stack, from the one that makes `visit` to the top.
-fn circle_from(plan: Plan, reached: [VisitId], stack: [VisitId], visit: VisitId) -> CircularWait {
-  shuttles = stack.map(goal => plan.shuttle_of(goal))
-  start = shuttles.find(plan.shuttle_of(visit)) else panic("its shuttle is on the stack")
-  CircularWait { visits: shuttles[start..].map(shuttle => reached[shuttle] + 1) }
 }
 
 // Gives `visit` the turn after the one whose end `wait` is for. It can be 0, for no visit.

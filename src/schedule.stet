@@ -1,0 +1,101 @@
+// All of a plan's moves, in an order in which they can be made one at a time.
+import ./faults
+import ./plan { CellId, Plan, ShuttleId, VisitId }
+
+pub data Move { shuttle: ShuttleId, cell: CellId }
+
+// Each move goes into an empty cell, and each cell is entered in the order of the plan's ticks.
+pub type Schedule { pub readonly moves: List<Move> }
+
+// Fails if the plan has a collision or a circular wait.
+pub fn Schedule.of(plan: Plan) -> Schedule {
+  if sweep(plan) is some(moves) { return Schedule { moves } }
+  faults.refuse(plan)
+  panic("a plan that gets stuck has a fault")
+}
+
+// What's left of a spurt: a shuttle that's in `cell` begins the visits from `next` up to `end`.
+data Runner { shuttle: ShuttleId, cell: CellId, next: VisitId, end: VisitId }
+
+// Returns each spurt that has a move, with the tick of its first, and the earliest last.
+fn runners(plan: Plan) -> List<(Int, Runner)> {
+  var found = List<(Int, Runner)>()
+  for index, spurt in reverse plan.spurts {
+    skipped = u32(Int(spurt.tick == 0))  // No move leads to a route's first visit.
+    (next, end) = (spurt.visit + skipped, plan.end_of_spurt(index))
+    if next == end { continue }
+    runner = Runner { shuttle: plan.shuttle_of(next), cell: plan.visits[next - 1], next, end }
+    found.push((spurt.tick + skipped, runner))
+  }
+
+  found.sort_by_int(((tick, _)) => -tick)
+  found
+}
+
+// Makes the moves tick by tick. Returns none if one can't be made at its tick.
+fn sweep(plan: Plan) -> List<Move>? {
+  var grid = Grid.of(plan) else return none
+  var coming = runners(plan), active = List<Runner>(), tick = 0
+  grid.moves.reserve_exact(plan.move_count())
+  while grid.moves.size < plan.move_count() {
+    tick = if active.is_empty() { (try coming.last()).0 } else { tick + 1 }
+    while coming.last() is some((start, runner)) and start == tick {
+      active.push(runner)
+      coming.pop()
+    }
+
+    expected = grid.moves.size + active.size
+    grid.advance(plan.visits, edit active)
+    if grid.moves.size < expected { return none }
+  }
+
+  take grid.moves
+}
+
+type Use = empty | taken | wanted
+
+// A shuttle that wants a taken cell at this tick follows as soon as that's left.
+data Follower { shuttle: ShuttleId = 0, from: CellId = 0 }
+
+type Grid { usage: List<Use>, followers: List<Follower>, moves: List<Move> = [] }
+
+// Returns none if two shuttles start in one cell.
+fn Grid.of(plan: Plan) -> Grid? {
+  var usage = List.filled(plan.cells.size, Use.empty)
+  for route in plan.routes {
+    if replace(edit usage[plan.visits[route.first]], :taken) is :taken { return none }
+  }
+
+  Grid { usage, followers: List.filled(plan.cells.size, Follower {}) }
+}
+
+// Makes one tick's moves, and drops the runners that have ended.
+fn Grid.advance(edit self, visits: [CellId], edit active: List<Runner>) {
+  var kept = 0
+  for index in 0..active.size {
+    runner = active[index]
+    visits.prefetch(Int(runner.next) + 16)
+    cell = visits[runner.next]
+    @move(Follower { shuttle: runner.shuttle, from: runner.cell }, cell)
+    active[kept] = Runner { ..runner, cell, next: runner.next + 1 }
+    kept += Int(runner.next + 1 < runner.end)
+  }
+
+  active.truncate(kept)
+}
+
+inline fn Grid.move(edit self, take mover: Follower, take cell: CellId) {
+  if @usage[cell] is not :empty {
+    @usage[cell] = :wanted
+    @followers[cell] = mover
+    return
+  }
+
+  loop {
+    @usage[cell] = :taken
+    @moves.push(Move { shuttle: mover.shuttle, cell })
+    if replace(edit @usage[mover.from], :empty) is not :wanted { return }
+    cell = mover.from
+    mover = @followers[cell]
+  }
+}
