@@ -4,7 +4,7 @@
 // the last thing that it needed had happened, and a trace follows those back from the shuttle's
 // last move to one that was on time.
 import ./board { Board }
-import ./plan { CellId, Plan, VisitId }
+import ./plan { Plan, VisitId }
 import ./schedule { Schedule }
 import ./supervisor { Decision }
 
@@ -31,25 +31,24 @@ pub type Delays {
 // Returns the tick at which each visit begins if nothing stalls.
 pub fn on_time_arrivals(plan: Plan, schedule: Schedule) -> List<u32> {
   var arrivals = List<u32>.filled(plan.visits.size, 0)
-  var places =
-    plan.routes.map(route => Place { visit: route.first, cell: plan.visits[route.first] })
-
-  // The tick of the last move into or out of each cell.
-  var ticks = List<u32>.filled(plan.cells.size, 0)
-  for move in schedule.moves {
-    edit place = places[move.shuttle]
-    tick = max(ticks[place.cell], ticks[move.cell]) + 1
-    ticks[place.cell] = tick
-    ticks[move.cell] = tick
-    place = Place { visit: place.visit + 1, cell: move.cell }
-    arrivals.prefetch(Int(place.visit) + 16)
-    arrivals[place.visit] = tick
+  var latest = List.filled(plan.cells.size, Latest {})
+  for route in plan.routes { latest[plan.visits[route.first]].visit = route.first }
+  for batch in 0..schedule.batch_count() {
+    for move in schedule.batch(batch) {
+      visit = latest[move.from].visit + 1
+      tick = max(latest[move.from].tick, latest[move.to].tick) + 1
+      latest[move.from].tick = tick
+      latest[move.to] = Latest { visit, tick }
+      arrivals.prefetch(Int(visit) + 16)
+      arrivals[visit] = tick
+    }
   }
 
   arrivals
 }
 
-data Place { visit: VisitId, cell: CellId }
+// A cell's latest visit, and the tick of the last move into or out of it.
+data Latest { visit: VisitId = 0, tick: u32 = 0 }
 
 pub fn Delays.new(board: Board, decisions: [Decision], take on_time: List<u32>) -> Delays {
   var delays = Delays { board, on_time, swaps: Map(), releases: Map() }

@@ -7,9 +7,10 @@
 //
 // A swap only casts doubt on the orderings near it. Each of those is settled by a search when its
 // giver gets there, so that's done once, however many swaps have come between.
+import masks
 import ./clocks
 import ./plan { Plan, ShuttleId, VisitId }
-import ./schedule { Schedule }
+import ./schedule { Schedule, batch_size }
 import ./search { Search }
 import ./turns { Swap, Turns }
 
@@ -25,19 +26,23 @@ pub type Handoffs { orderings: List<Ordering>, search: Search }
 pub fn Handoffs.of(plan: Plan, schedule: Schedule) -> Handoffs {
   news = clocks.moves_with_news(plan, schedule)
   var orderings = List.filled(plan.visits.size, Ordering.dropped)
-  var progress = plan.starts(), latest = List<VisitId>.filled(plan.cells.size, 0)
-  for start in progress { latest[plan.visits[start]] = start }
-  for index, move in schedule.moves {
-    progress[move.shuttle] += 1
-    ahead = replace(edit latest[move.cell], progress[move.shuttle])
-    orderings[ahead] = if ((news[index / 64] >> (index % 64)) & 1) == 1 {
-      :kept
-    } else {
-      orderings[ahead]
+  var latest = List<VisitId>.filled(plan.cells.size, 0)
+  for route in plan.routes { latest[plan.visits[route.first]] = route.first }
+
+  var aheads = [u32(0); batch_size]
+  for batch in 0..schedule.batch_count() {
+    for index, move in schedule.batch(batch) {
+      aheads[index] = replace(edit latest[move.to], latest[move.from] + 1)
+    }
+
+    var bits = news[batch * batch_size / clocks.word_size..].load_le64_padded()
+    while bits != 0 {
+      orderings[aheads[masks.first_set_bit(bits)]] = :kept
+      bits = masks.clear_first_set_bit(bits)
     }
   }
 
-  Handoffs { orderings, search: Search.new(progress.size) }
+  Handoffs { orderings, search: Search.new(plan.routes.size) }
 }
 
 // Returns the visit whose end `visit` has to wait for, if the plan has a handoff between them.

@@ -64,19 +64,19 @@ test "exactly the orderings that others imply are dropped" (traffic: Traffic) {
 
 test "that holds for more shuttles than one pass follows" {
   for seed in 0..5 {
-    walks = samples.random_walks(u32(seed), 12, 12, 2 * clocks.lanes + 3, 20, is_careful: true)
+    walks = samples.random_walks(u32(seed), 12, 12, clocks.lanes + 3, 20, is_careful: true)
     expect_plain_handoffs(samples.text_of(walks))
   }
 }
 
-test "it holds for a route that has more moves than a counter can hold" {
-  // a paces until its first counter is nearly full. b follows it and then comes back, and with 31
-  // shuttles before it, a's two counters are in different passes.
+test "it holds when a turn is too long ago for a byte to count back to" {
+  // a crosses 1,0 and then paces. b comes much later, and may hear of a by way of 3,0 first.
   var text = ""
-  for other in 0..each(0, 31) { text.add("s{other}: {other},8 {other},9\n") }
-  text.add("a: {"0,0 0,1 ".repeat(32_766)}0,0 1,0 2,0 3,0 4,0 5,0 6,0\n")
-  text.add("b: 1,1 1,0@70000 2,0 3,0 4,0 5,0 4,0 3,0 3,1")
-  expect kept(text) == ["b 1,0", "b 2,0", "b 3,0", "b 4,0", "b 5,0"]
+  for other in 0..each(0, 20) { text.add("s{other}: {other},8 {other},9\n") }
+  text.add("a: 0,0 1,0 2,0 3,0 {"4,0 5,0 ".repeat(each(10, 125, 126, 400))}\n")
+  expect kept("{text}b: 1,1 1,0@2000 1,-1") == ["b 1,0"]
+  expect kept("{text}b: 3,1 3,0@2000 3,-1 2,-1 1,-1 1,0 1,1") == ["b 3,0"]
+  expect kept("{text}b: 1,1 1,0@2000 1,-1 2,-1 3,-1 3,0 3,1") == ["b 1,0", "b 3,0"]
 }
 
 test "a swap brings back an ordering that it used to imply" {
@@ -120,7 +120,7 @@ test "after each swap, exactly the implied orderings are dropped" (traffic: Traf
   _ = expect_plain_handoffs_after_swaps(traffic.plan_text(), traffic.seed)
 }
 
-test "that too holds for more shuttles than one pass follows" {
-  walks = samples.random_walks(1, 14, 14, clocks.lanes + 3, 16, is_careful: true)
+test "that too holds in a larger fleet" {
+  walks = samples.random_walks(1, 14, 14, 35, 16, is_careful: true)
   expect expect_plain_handoffs_after_swaps(samples.text_of(walks), 1) > 10
 }

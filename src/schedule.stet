@@ -1,8 +1,8 @@
 // All of a plan's moves, in an order in which they can be made one at a time.
 import ./faults
-import ./plan { CellId, Plan, ShuttleId, VisitId }
+import ./plan { CellId, Plan, VisitId }
 
-pub data Move { shuttle: ShuttleId, cell: CellId }
+pub data Move { from: CellId, to: CellId }
 
 // Each move goes into an empty cell, and each cell is entered in the order of the plan's ticks.
 pub type Schedule { pub readonly moves: List<Move> }
@@ -14,8 +14,19 @@ pub fn Schedule.of(plan: Plan) -> Schedule {
   panic("a plan that gets stuck has a fault")
 }
 
+pub const batch_size = 64
+
+pub fn Schedule.batch_count(self) -> Size { @moves.size.ceil_div(batch_size) }
+
+// Returns some of the moves, and fetches later ones. Without that, a pass over them spends most of
+// its time waiting for memory.
+pub inline fn Schedule.batch(self, index: Size) -> [Move] {
+  for offset in 0..batch_size by 8 { @moves.prefetch((index + 4) * batch_size + offset) }
+  @moves.chunk_up_to(index, batch_size)
+}
+
 // What's left of a spurt: a shuttle that's in `cell` begins the visits from `next` up to `end`.
-data Runner { shuttle: ShuttleId, cell: CellId, next: VisitId, end: VisitId }
+data Runner { cell: CellId, next: VisitId, end: VisitId }
 
 // Returns each spurt that has a move, with the tick of its first, and the earliest last.
 fn runners(plan: Plan) -> List<(Int, Runner)> {
@@ -24,7 +35,7 @@ fn runners(plan: Plan) -> List<(Int, Runner)> {
     skipped = u32(Int(spurt.tick == 0))  // No move leads to a route's first visit.
     (next, end) = (spurt.visit + skipped, plan.end_of_spurt(index))
     if next == end { continue }
-    runner = Runner { shuttle: plan.shuttle_of(next), cell: plan.visits[next - 1], next, end }
+    runner = Runner { cell: plan.visits[next - 1], next, end }
     found.push((spurt.tick + skipped, runner))
   }
 
@@ -54,10 +65,9 @@ fn sweep(plan: Plan) -> List<Move>? {
 
 type Use = empty | taken | wanted
 
-// A shuttle that wants a taken cell at this tick follows as soon as that's left.
-data Follower { shuttle: ShuttleId = 0, from: CellId = 0 }
-
-type Grid { usage: List<Use>, followers: List<Follower>, moves: List<Move> = [] }
+// A shuttle that wants a taken cell at this tick follows as soon as that's left. `followers` has
+// the cell that it comes from.
+type Grid { usage: List<Use>, followers: List<CellId>, moves: List<Move> = [] }
 
 // Returns none if two shuttles start in one cell.
 fn Grid.of(plan: Plan) -> Grid? {
@@ -66,7 +76,7 @@ fn Grid.of(plan: Plan) -> Grid? {
     if replace(edit usage[plan.visits[route.first]], :taken) is :taken { return none }
   }
 
-  Grid { usage, followers: List.filled(plan.cells.size, Follower {}) }
+  Grid { usage, followers: List.filled(plan.cells.size, 0) }
 }
 
 // Makes one tick's moves, and drops the runners that have ended.
@@ -76,7 +86,7 @@ fn Grid.advance(edit self, visits: [CellId], edit active: List<Runner>) {
     runner = active[index]
     visits.prefetch(Int(runner.next) + 16)
     cell = visits[runner.next]
-    @move(Follower { shuttle: runner.shuttle, from: runner.cell }, cell)
+    @make(Move { from: runner.cell, to: cell })
     active[kept] = Runner { ..runner, cell, next: runner.next + 1 }
     kept += Int(runner.next + 1 < runner.end)
   }
@@ -84,18 +94,17 @@ fn Grid.advance(edit self, visits: [CellId], edit active: List<Runner>) {
   active.truncate(kept)
 }
 
-inline fn Grid.move(edit self, take mover: Follower, take cell: CellId) {
-  if @usage[cell] is not :empty {
-    @usage[cell] = :wanted
-    @followers[cell] = mover
+inline fn Grid.make(edit self, take move: Move) {
+  if @usage[move.to] is not :empty {
+    @usage[move.to] = :wanted
+    @followers[move.to] = move.from
     return
   }
 
   loop {
-    @usage[cell] = :taken
-    @moves.push(Move { shuttle: mover.shuttle, cell })
-    if replace(edit @usage[mover.from], :empty) is not :wanted { return }
-    cell = mover.from
-    mover = @followers[cell]
+    @usage[move.to] = :taken
+    @moves.push(move)
+    if replace(edit @usage[move.from], :empty) is not :wanted { return }
+    move = Move { from: @followers[move.from], to: move.from }
   }
 }

@@ -7,9 +7,10 @@ fn all_moves(text: Str) -> List<VisitId> {
   plan = Plan.parse(text)
   var progress = plan.starts(), visits = List<VisitId>()
   for move in Schedule.of(plan).moves {
-    progress[move.shuttle] += 1
-    expect move.cell == plan.visits[progress[move.shuttle]]
-    visits.push(progress[move.shuttle])
+    edit at = progress.first_where(at => plan.visits[at] == move.from) else panic("nobody is there")
+    at += 1
+    expect move.to == plan.visits[at]
+    visits.push(at)
   }
 
   visits

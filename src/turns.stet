@@ -19,19 +19,22 @@ pub data Wait { giver: ShuttleId = 0, needs: VisitId = 0 }
 pub fn Turns.of(plan: Plan, schedule: Schedule) -> Turns {
   var waits = List.filled(plan.visits.size, Wait {})
   var behind = List<VisitId>.filled(plan.visits.size, 0)
-  var progress = plan.starts(), latest = List.filled(plan.cells.size, Wait {})
-  for shuttle, start in progress {
-    latest[plan.visits[start]] = Wait { giver: u32(shuttle), needs: start + 1 }
+
+  // For each cell, the wait for the end of its latest visit. That also says who's in it.
+  var latest = List.filled(plan.cells.size, Wait {})
+  for shuttle, route in plan.routes {
+    latest[plan.visits[route.first]] = Wait { giver: u32(shuttle), needs: route.first + 1 }
   }
 
-  for move in schedule.moves {
-    visit = progress[move.shuttle] + 1
-    progress[move.shuttle] = visit
-    wait = replace(edit latest[move.cell], Wait { giver: move.shuttle, needs: visit + 1 })
-    waits.prefetch(Int(visit) + 8)
-    behind.prefetch(Int(visit) + 16)
-    waits[visit] = wait
-    if wait.needs != 0 { behind[wait.needs - 1] = visit }
+  for batch in 0..schedule.batch_count() {
+    for move in schedule.batch(batch) {
+      Wait { giver: shuttle, needs: visit } = latest[move.from]
+      wait = replace(edit latest[move.to], Wait { giver: shuttle, needs: visit + 1 })
+      waits.prefetch(Int(visit) + 8)
+      behind.prefetch(Int(visit) + 16)
+      waits[visit] = wait
+      if wait.needs != 0 { behind[wait.needs - 1] = visit }
+    }
   }
 
   Turns { waits, behind }
