@@ -7,6 +7,7 @@ import ./board { Board }
 import ./plan { Plan, VisitId }
 import ./schedule { Schedule }
 import ./supervisor { Decision }
+import ./turns { Swap }
 
 // One reason why `visit` began late. It added `ticks` to the delay.
 pub data Link { visit: VisitId, reason: Reason, ticks: Int }
@@ -23,10 +24,13 @@ pub type Reason =
 
 pub type Delays {
   board: read Board,
-  pub readonly on_time: List<u32>,           // each visit's tick in a run with no stalls
-  swaps: Map<(VisitId, VisitId), Decision>,  // by the leader's and the yielder's visits to a cell
-  releases: Map<VisitId, Decision>,          // by the visit that a swap let begin
+  pub readonly on_time: List<u32>,  // each visit's tick in a run with no stalls
+  decisions: [Decision],
+  by_leader: List<Lead>,  // sorted, and for one visit in the order that they were made
 }
+
+// The visit that a swap let begin, and the swap's position among the decisions.
+data Lead { visit: VisitId, decision: u32 }
 
 // Returns the tick at which each visit begins if nothing stalls.
 pub fn on_time_arrivals(plan: Plan, schedule: Schedule) -> List<u32> {
@@ -51,13 +55,18 @@ pub fn on_time_arrivals(plan: Plan, schedule: Schedule) -> List<u32> {
 data Latest { visit: VisitId = 0, tick: u32 = 0 }
 
 pub fn Delays.new(board: Board, decisions: [Decision], take on_time: List<u32>) -> Delays {
-  var delays = Delays { board, on_time, swaps: Map(), releases: Map() }
-  for decision in decisions {
-    delays.releases[decision.swap.leader] = decision
-    for offset in 0..decision.swap.length { delays.swaps[decision.swap.visits(offset)] = decision }
-  }
+  var by_leader = List.filled_by(decisions.size, index => {
+    Lead { visit: decisions[index].swap.leader, decision: u32(index) }
+  })
 
-  delays
+  by_leader.sort_by_int(lead => lead.visit)
+  Delays { board, on_time, decisions, by_leader }
+}
+
+// Returns the latest swap that `matches`, of those whose leader set off for `visit` or before it.
+inline fn Delays.find_swap(self, visit: VisitId, matches: fn(Swap) -> Bool) -> Decision? {
+  leads = @by_leader[..@by_leader.partition_point(lead => lead.visit <= visit)]
+  @decisions[(try leads.last_where(lead => matches(@decisions[lead.decision].swap))).decision]
 }
 
 // This is negative if a swap has let the shuttle get there early.
@@ -94,11 +103,15 @@ fn Delays.cause_of(self, visit: VisitId) -> (VisitId, Link?) {
       return (ahead + 1, Link { visit, reason: :waited(ahead), ticks: 0 })
     }
 
-    decision = @swaps.get((ahead, visit)) else panic("only a swapped turn adds to a delay")
+    decision = @find_swap(
+      ahead,
+      swap => ahead < swap.leader_exit() and swap.visits(ahead - swap.leader).1 == visit,
+    ) else panic("only a swapped turn adds to a delay")
     return (ahead + 1, Link { visit, reason: :gave_way(decision), ticks })
   }
 
-  decision = @releases.get(visit) else panic("nothing else keeps a shuttle waiting")
+  decision = @find_swap(visit, swap => swap.leader == visit)
+    else panic("nothing else keeps a shuttle waiting")
   ticks = @lateness(visit) - @lateness(visit - 1)
   (
     visit - 1,

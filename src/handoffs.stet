@@ -45,10 +45,24 @@ pub fn Handoffs.of(plan: Plan, schedule: Schedule) -> Handoffs {
   Handoffs { orderings, search: Search.new(plan.routes.size) }
 }
 
-// Returns the visit whose end `visit` has to wait for, if the plan has a handoff between them.
-pub fn Handoffs.awaited_by(self, turns: Turns, visit: VisitId) -> VisitId? {
-  ahead = try turns.ahead_of(visit)
-  if @orderings[ahead] is :kept { ahead } else { none }
+// Sets `takers` to the visits from `start` up to `end` that wait for one of the plan's handoffs.
+pub fn Handoffs.find_takers(
+  self,
+  turns: Turns,
+  start: VisitId,
+  end: VisitId,
+  edit takers: List<VisitId>,
+) {
+  takers.grow_to(end - start, 0)
+  var count = 0
+  for visit in start..end {
+    turns.waits.prefetch(Int(visit) + 64)
+    needs = turns.waits[visit].needs
+    takers[count] = visit
+    count += Int((needs != 0) & (@orderings[max(needs, 1) - 1] is :kept))
+  }
+
+  takers.truncate(count)
 }
 
 pub fn Handoffs.count(self) -> Int { @orderings.count(ordering => ordering is :kept) }

@@ -1,5 +1,6 @@
 // The `shuttles` command: reads the arguments and the plan, and prints the answer.
 import cli
+import cores
 import io
 import parallel
 import system
@@ -11,7 +12,7 @@ import ./frost { Frost, Stall }
 import ./handoffs { Handoffs }
 import ./input
 import ./plan { BadLine, Plan }
-import ./report
+import ./report { Words }
 import ./schedule { Schedule }
 import ./turns { Turns }
 
@@ -40,7 +41,7 @@ RunOptions is cli.Cli {
 }
 
 // Why the command stopped, with a message for the user.
-type Failure = refused(Text) | unusable(Text)
+type Failure = refused(Text) | unusable(Text) | unread
 
 fn read_plan(file: cli.FileOrDash) -> Plan {
   input.read_plan(io.reader_or_stdin(file.path())) catch e {
@@ -61,8 +62,19 @@ fn schedule_of(plan: Plan) -> Schedule {
   }
 }
 
-fn print(text: Str) {
-  io.with_stdout(add => add(text)) catch e { fail Failure.unusable("output was lost: {e}") }
+// Makes the pieces on all cores, and prints them in order.
+fn print(piece_count: Size, piece: concurrent fn(Int) -> List<u8>) {
+  numbers = List.filled_by(piece_count, number => number)
+  _ = cores.fold(
+    numbers,
+    :in_order,
+    0,
+    piece,
+    (edit _, take bytes) => io.write_stdout(bytes),
+  ) catch e {
+    if e.reason is :closed { fail Failure.unread }
+    fail Failure.unusable("output was lost: {e}")
+  }
 }
 
 fn graph(plan: Plan) {
@@ -71,7 +83,12 @@ fn graph(plan: Plan) {
     parallel.both_complete(() => Turns.of(plan, schedule), () => Handoffs.of(plan, schedule))
   }
 
-  print(report.graph(plan, turns, handoffs))
+  words = Words.of(plan)
+  last = report.visit_piece_count(plan)
+  print(last + 1, piece => {
+    if piece < last { return report.graph(words, turns, handoffs, piece) }
+    report.graph_totals(plan, turns, handoffs).into_bytes()
+  })
 }
 
 // Returns the board for a run, and the arrivals in a run with no stalls.
@@ -96,8 +113,14 @@ fn set_up(take plan: Plan, options: RunOptions) -> (Board, List<u32>) {
 fn run(take plan: Plan, options: RunOptions) {
   (board, on_time) = set_up(plan, options)
   outcome = fleet.run(board)
-  if options.timeline { return print(report.timeline(outcome.board)) }
-  print(report.run(outcome, Delays.new(outcome.board, outcome.decisions, on_time)))
+  words = Words.of(outcome.board.plan)
+  if options.timeline {
+    pieces = report.visit_piece_count(outcome.board.plan)
+    return print(pieces, piece => report.timeline(words, outcome.board, piece))
+  }
+
+  delays = Delays.new(outcome.board, outcome.decisions, on_time)
+  print(report.run_piece_count(outcome), piece => report.run(words, outcome, delays, piece))
 }
 
 fn perform(command: Command) {
@@ -113,6 +136,7 @@ fn main() -> u8 {
     return match failure {
       :refused(message) => io.report(1, "shuttles: {system.unquoted_line(message)}")
       :unusable(message) => io.report(2, "shuttles: {system.unquoted_line(message)}")
+      :unread => 141  // The reader has gone, as after `| head`.
     }
   }
 

@@ -1,4 +1,4 @@
-// All the text that the command prints.
+// All the text that the command prints. A long output is made in pieces, side by side.
 import unicode
 import ./board { Board }
 import ./delays { Delays, Link }
@@ -6,7 +6,8 @@ import ./faults { CircularWait, Collision }
 import ./fleet { Outcome }
 import ./frost { BadStall }
 import ./handoffs { Handoffs }
-import ./plan { BadLine, Plan, VisitId }
+import ./page { Labels, Page }
+import ./plan { BadLine, Plan, ShuttleId, VisitId }
 import ./supervisor { Decision }
 import ./turns { Turns }
 
@@ -36,56 +37,124 @@ pub fn circular_wait(plan: Plan, circle: CircularWait) -> Text {
   "circular wait: {waits.join("; ")}"
 }
 
-pub fn graph(plan: Plan, turns: Turns, handoffs: Handoffs) -> Text {
-  var text = ""
-  for route in plan.routes {
-    for visit in route.first..=route.last {
-      ahead = handoffs.awaited_by(turns, visit) else continue
-      text.add("{plan.cell_of(visit)}: {plan.name_of(ahead)} (step {step(plan, ahead)}) ")
-      text.add("hands off to {route.name} (step {step(plan, visit)})\n")
-    }
-  }
+// The text of a plan's names and cells.
+pub type Words { plan: read Plan, names: Labels, cells: Labels }
 
+pub fn Words.of(plan: Plan) -> Words {
+  Words {
+    plan,
+    names: Labels.of(plan.routes.size, shuttle => plan.routes[shuttle].name),
+    cells: Labels.of(plan.cells.size, cell => "{plan.cells[cell]}"),
+  }
+}
+
+inline fn add_name(edit page: Page, words: Words, visit: VisitId) {
+  page.add_label(words.names, words.plan.shuttle_of(visit))
+}
+
+inline fn add_cell(edit page: Page, words: Words, visit: VisitId) {
+  page.add_label(words.cells, words.plan.visits[visit])
+}
+
+// How much goes in one piece.
+const visits_per_piece = 4096
+const swaps_per_piece = 2048
+const traces_per_piece = 16
+
+pub fn visit_piece_count(plan: Plan) -> Size { plan.visits.size.ceil_div(visits_per_piece) }
+
+// Calls `f` with each shuttle that has visits in this piece, and the range of those.
+inline fn each_part(plan: Plan, piece: Int, f: fn(ShuttleId, VisitId, VisitId)) {
+  start = u32(piece * visits_per_piece)
+  end = u32(min(start + visits_per_piece, plan.visits.size))
+  for shuttle in plan.shuttle_of(start)..=plan.shuttle_of(end - 1) {
+    route = plan.routes[shuttle]
+    f(shuttle, max(start, route.first), min(end, route.last + 1))
+  }
+}
+
+// The handoffs that one piece of the plan's visits wait for.
+pub fn graph(words: Words, turns: Turns, handoffs: Handoffs, piece: Int) -> List<u8> {
+  plan = words.plan
+  var page = Page.new(48 * min(visits_per_piece, plan.visits.size)), takers = List<VisitId>()
+  each_part(plan, piece, (shuttle, start, end) => {
+    handoffs.find_takers(turns, start, end, edit takers)
+    first = plan.routes[shuttle].first
+    for visit in takers {
+      wait = turns.waits[visit]
+      add_cell(edit page, words, visit)
+      page.add(": ")
+      page.add_label(words.names, wait.giver)
+      page.add(" (step ")
+      page.add_number(wait.needs - 1 - plan.routes[wait.giver].first)
+      page.add(") hands off to ")
+      page.add_label(words.names, shuttle)
+      page.add(" (step ")
+      page.add_number(visit - first)
+      page.add(")\n")
+    }
+  })
+
+  page.into_bytes()
+}
+
+pub fn graph_totals(plan: Plan, turns: Turns, handoffs: Handoffs) -> Text {
   orderings = turns.ordering_count(plan)
-  text.add("{size(plan)}, {orderings.with_noun("ordering", "orderings")}: ")
-  text.add("{handoffs.count().with_commas()} kept, ")
-  text.add("{(orderings - handoffs.count()).with_commas()} implied\n")
-  text
+  kept = handoffs.count()
+  verdicts = "{kept.with_commas()} kept, {(orderings - kept).with_commas()} implied"
+  "{size(plan)}, {orderings.with_noun("ordering", "orderings")}: {verdicts}\n"
 }
 
-// The run in the form of a plan, with the tick at which each cell was really entered.
-pub fn timeline(board: Board) -> Text {
-  var text = ""
-  for route in board.plan.routes {
-    text.add("{route.name}:")
-    for visit in route.first..=route.last {
-      text.add(" {board.plan.cell_of(visit)}@{board.arrivals[visit]}")
+// A piece of the run in the form of a plan, with the tick at which each cell was really entered.
+pub fn timeline(words: Words, board: Board, piece: Int) -> List<u8> {
+  var page = Page.new(0)
+  each_part(board.plan, piece, (shuttle, start, end) => {
+    route = board.plan.routes[shuttle]
+    if start == route.first { page.add("{route.name}:") }
+    for visit in start..end {
+      page.add(" ")
+      add_cell(edit page, words, visit)
+      page.add("@")
+      page.add_number(board.arrivals[visit])
     }
 
-    text.add("\n")
-  }
+    if end > route.last { page.add("\n") }
+  })
 
-  text
+  page.into_bytes()
 }
 
-// The arrivals, the swaps, a trace for each late shuttle and the totals, with a blank line between.
-pub fn run(outcome: Outcome, delays: Delays) -> Text {
+pub fn run_piece_count(outcome: Outcome) -> Size {
+  outcome.decisions.size.ceil_div(swaps_per_piece)
+    + outcome.board.plan.routes.size.ceil_div(traces_per_piece)
+    + 2
+}
+
+// A piece of the report, which has the arrivals, the swaps, a trace for each late shuttle and the
+// totals, with a blank line between.
+pub fn run(words: Words, outcome: Outcome, delays: Delays, piece: Int) -> List<u8> {
   board = outcome.board
-  plan = board.plan
-  var sections: List<Text> = [arrivals(board, delays)]
-  if not outcome.decisions.is_empty() {
-    sections.push(outcome.decisions.map(decision => "{swap_line(plan, decision)}\n").join(""))
+  swap_pieces = outcome.decisions.size.ceil_div(swaps_per_piece)
+  var page = Page.new(0)
+  if piece == 0 {
+    page.add(arrivals(board, delays))
+    if swap_pieces > 0 { page.add("\n") }
+  } else if piece <= swap_pieces {
+    for decision in outcome.decisions.chunk_up_to(piece - 1, swaps_per_piece) {
+      add_swap(edit page, words, decision)
+    }
+  } else if piece < run_piece_count(outcome) - 1 {
+    for route in board.plan.routes.chunk_up_to(piece - 1 - swap_pieces, traces_per_piece) {
+      if delays.lateness(route.last) > 0 { add_trace(edit page, words, board, delays, route.last) }
+    }
+  } else {
+    stalls = board.stalls.count(ticks => ticks > 0).with_noun("stall", "stalls")
+    swaps = outcome.decisions.size.with_noun("swap", "swaps")
+    signals = board.signal_count.with_noun("signal", "signals")
+    page.add("\n{size(board.plan)}, {stalls}, {swaps}, {signals}\n")
   }
 
-  for end in plan.ends() {
-    if delays.lateness(end) > 0 { sections.push(trace(board, delays, end)) }
-  }
-
-  stalls = board.stalls.count(ticks => ticks > 0).with_noun("stall", "stalls")
-  swaps = outcome.decisions.size.with_noun("swap", "swaps")
-  signals = board.signal_count.with_noun("signal", "signals")
-  sections.push("{size(plan)}, {stalls}, {swaps}, {signals}\n")
-  sections.join("\n")
+  page.into_bytes()
 }
 
 fn arrivals(board: Board, delays: Delays) -> Text {
@@ -105,58 +174,94 @@ fn arrivals(board: Board, delays: Delays) -> Text {
   unicode.format_table(rows, [:left, :right, :right, :right, :right])
 }
 
-fn trace(board: Board, delays: Delays, end: VisitId) -> Text {
+fn add_trace(edit page: Page, words: Words, board: Board, delays: Delays, end: VisitId) {
   found = delays.trace(end)
-  var text =
-    "{board.plan.name_of(end)} is {delays.lateness(end).with_noun("tick", "ticks")} late:\n"
+  page.add(
+    "\n{board.plan.name_of(end)} is {delays.lateness(end).with_noun("tick", "ticks")} late:\n"
+  )
   for link in found.links {
-    cost: Text = if link.ticks > 0 { "+{link.ticks}" } else { "" }
-    text.add("{cost.pad_start(6)}  {link_line(board, link)}\n")
+    if link.ticks > 0 { add_cost(edit page, "+", link.ticks) } else { page.add("        ") }
+    add_link(edit page, words, board, link)
+    page.add("\n")
   }
 
   if found.made_up > 0 {
-    text.add("{"-{found.made_up}".pad_start(6)}  made up on the way\n")
+    add_cost(edit page, "-", found.made_up)
+    page.add("made up on the way\n")
   }
-
-  text
 }
 
-fn link_line(board: Board, link: Link) -> Text {
-  plan = board.plan
-  name = plan.name_of(link.visit)
-  cell = plan.cell_of(link.visit)
+// Adds a number of ticks, at the right of a column of six.
+inline fn add_cost(edit page: Page, sign: Str, ticks: Int) {
+  page.add(
+    "    "[Int(ticks >= 10) + Int(ticks >= 100) + Int(ticks >= 1000) + Int(ticks >= 10_000)..]
+  )
+  page.add(sign)
+  page.add_number(ticks)
+  page.add("  ")
+}
+
+fn add_link(edit page: Page, words: Words, board: Board, link: Link) {
   match link.reason {
-    :stalled => stall(board, link.visit - 1)
-    :waited(ahead) => "{name} waited for {plan.name_of(ahead)} to leave {cell}"
-    :gave_way(decision) => {
-      leader = plan.name_of(decision.swap.leader)
-      "{name} gave way to {leader} at {cell}, because {stall(board, decision.stall)}"
+    :stalled => add_stall(edit page, words, board, link.visit - 1)
+    :waited(ahead) => {
+      add_name(edit page, words, link.visit)
+      page.add(" waited for ")
+      add_name(edit page, words, ahead)
+      page.add(" to leave ")
+      add_cell(edit page, words, link.visit)
     }
-    :waited_for_swap(decision) =>
-      "{name} waited for a swap at {cell}, because {stall(board, decision.stall)}"
+    :gave_way(decision) => {
+      add_name(edit page, words, link.visit)
+      page.add(" gave way to ")
+      add_name(edit page, words, decision.swap.leader)
+      page.add(" at ")
+      add_cell(edit page, words, link.visit)
+      page.add(", because ")
+      add_stall(edit page, words, board, decision.stall)
+    }
+    :waited_for_swap(decision) => {
+      add_name(edit page, words, link.visit)
+      page.add(" waited for a swap at ")
+      add_cell(edit page, words, link.visit)
+      page.add(", because ")
+      add_stall(edit page, words, board, decision.stall)
+    }
   }
 }
 
-fn stall(board: Board, visit: VisitId) -> Text {
+fn add_stall(edit page: Page, words: Words, board: Board, visit: VisitId) {
   start = board.arrivals[visit]
-  ticks = "from tick {start} to {start + board.stalls[visit]}"
-  "{board.plan.name_of(visit)} stalled in {board.plan.cell_of(visit)} {ticks}"
+  add_name(edit page, words, visit)
+  page.add(" stalled in ")
+  add_cell(edit page, words, visit)
+  page.add(" from tick ")
+  page.add_number(start)
+  page.add(" to ")
+  page.add_number(start + board.stalls[visit])
 }
 
-fn swap_line(plan: Plan, decision: Decision) -> Text {
+fn add_swap(edit page: Page, words: Words, decision: Decision) {
   swap = decision.swap
-  start = plan.cell_of(swap.leader)
-  stretch = if swap.length == 1 {
-    "at {start}"
+  page.add("tick ")
+  page.add_number(decision.tick)
+  page.add(": ")
+  add_name(edit page, words, swap.leader)
+  page.add(" goes before ")
+  add_name(edit page, words, swap.yielder)
+  if swap.length == 1 {
+    page.add(" at ")
   } else {
-    "for {swap.length} cells, from {start} to {plan.cell_of(swap.leader_exit() - 1)}"
+    page.add(" for ")
+    page.add_number(swap.length)
+    page.add(" cells, from ")
+    add_cell(edit page, words, swap.leader)
+    page.add(" to ")
   }
 
-  "tick {decision.tick}: {plan.name_of(swap.leader)} goes before {plan.name_of(swap.yielder)} {stretch}"
+  add_cell(edit page, words, swap.leader_exit() - 1)
+  page.add("\n")
 }
-
-// Returns how many moves its shuttle makes to reach this visit.
-fn step(plan: Plan, visit: VisitId) -> Int { visit - plan.route_of(visit).first }
 
 fn size(plan: Plan) -> Text {
   shuttles = plan.routes.size.with_noun("shuttle", "shuttles")
