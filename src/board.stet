@@ -8,6 +8,8 @@ import ./handoffs { Handoffs }
 import ./plan { Plan, ShuttleId, VisitId }
 import ./schedule { Schedule }
 import ./search { Search }
+import ./stalls { Stalls }
+import ./ticks { Ticks }
 import ./turns { Swap, Turns }
 
 pub type Board {
@@ -22,8 +24,8 @@ pub type Board {
   patience: u32?,
 
   // For each visit:
-  pub readonly stalls: List<Int>,    // for how many ticks its shuttle is stuck when it gets there
-  pub readonly arrivals: List<Int>,  // the tick at which it began, once it has
+  pub readonly stalls: Stalls,   // for how many ticks its shuttle is stuck when it gets there
+  pub readonly arrivals: Ticks,  // the tick at which it began, once it has
 
   // For each shuttle:
   pub readonly progress: List<VisitId>,  // the visit that it has reached
@@ -45,15 +47,13 @@ pub fn Board.new(
   take plan: Plan,
   take turns: Turns,
   take handoffs: Handoffs,
-  take stalls: List<Int>,
+  take stalls: Stalls,
   patience: u32?,
 ) -> Board {
-  require stalls.size == plan.visits.size
-
   progress = plan.starts()
-  ready = progress.map(visit => stalls[visit])
-  arrivals = List.filled(plan.visits.size, 0)
-  is_held = progress.map(visit => outlasts(stalls[visit], patience))
+  ready = progress.map(visit => stalls.at(visit))
+  arrivals = Ticks.zeros(plan.visits.size)
+  is_held = progress.map(visit => outlasts(stalls.at(visit), patience))
   floor = Tiles.new(plan)
   search = Search.new(progress.size)
   var board = Board {
@@ -81,7 +81,7 @@ pub fn Board.new(
 pub fn Board.empty() -> Board {
   plan = Plan.parse("") catch _ { panic("an empty plan has no mistakes") }
   schedule = Schedule.of(plan) catch _ { panic("an empty plan has no faults") }
-  Board.new(plan, Turns.of(plan, schedule), Handoffs.of(plan, schedule), [], none)
+  Board.new(plan, Turns.of(plan, schedule), Handoffs.of(plan, schedule), Stalls.of(0, []), none)
 }
 
 fn outlasts(stall: Int, patience: u32?) -> Bool { patience is some(ticks) and stall > ticks }
@@ -120,9 +120,13 @@ pub fn Board.next_leg(self, shuttle: ShuttleId) -> VisitId? {
   }
 
   if @state(shuttle) is not :free { return none }
-  last = @plan.routes[shuttle].last
-  var end = @progress[shuttle] + 1
-  while end < last and @stalls[end] == 0 and @turns.blocker(@progress, end + 1) is none { end += 1 }
+  var end = @progress[shuttle] + 1, limit = @plan.routes[shuttle].last
+  if @stalls.next_from(end) is some(pause) { limit = min(limit, pause.visit) }
+  while end < limit and @turns.blocker(@progress, end + 1) is none {
+    @turns.waits.prefetch(Int(end) + 24)
+    end += 1
+  }
+
   end
 }
 
@@ -141,8 +145,9 @@ pub fn Board.drive_leg(edit self, shuttle: ShuttleId, end: VisitId, edit freed: 
   })
 
   @progress[shuttle] = end
-  @ready[shuttle] = tick + @stalls[end]
-  @is_held[shuttle] = outlasts(@stalls[end], @patience)
+  stall = @stalls.at(end)
+  @ready[shuttle] = tick + stall
+  @is_held[shuttle] = outlasts(stall, @patience)
   @free_count -= 1
   if not @set_free(shuttle) { @stopped.push(shuttle) }
 }
@@ -155,17 +160,20 @@ fn cross(
   start: VisitId,
   end: VisitId,
   take tick: Int,
-  edit arrivals: [Int],
+  edit arrivals: Ticks,
 ) -> Int {
   // The shuttle enters exactly its planned cells, in order.
   tested claim Floor.enter.calls.map(call => call.args.cell)
     == range_list(start, end).map(visit => plan.visits[visit + 1])
 
   for visit in start..end {
+    plan.visits.prefetch(Int(visit) + 32)
+    arrivals.prefetch(Int(visit) + 32)
+
     // While it moves, a shuttle is in both cells.
     tick = max(tick, Floor.enter(plan.visits[visit + 1], shuttle)) + 1
     Floor.leave(plan.visits[visit], shuttle, tick)
-    arrivals[visit + 1] = tick
+    arrivals.set(visit + 1, tick)
   }
 
   tick
@@ -176,7 +184,7 @@ pub fn Board.next_stopped(edit self) -> ShuttleId? { @stopped.pop() }
 
 // If the shuttle is held, returns the tick at which the supervisor notices its stall.
 pub fn Board.noticed_at(self, shuttle: ShuttleId) -> Int? {
-  if @is_held[shuttle] { @arrivals[@progress[shuttle]] + try @patience } else { none }
+  if @is_held[shuttle] { @arrivals.at(@progress[shuttle]) + try @patience } else { none }
 }
 
 // Ends a held shuttle's stall. It may still have to wait for its turn.

@@ -14,7 +14,7 @@ test "a shuttle waits for the one ahead, however late that is" {
   expect board.freed_by(0, 1).is_empty() and board.next_leg(1) is none
   expect board.freed_by(0, 2) == [1] and board.next_leg(1) == 5
   expect board.freed_by(1, 5).is_empty()
-  expect board.arrivals == [0, 1, 1002, 0, 1003, 1004]
+  expect samples.arrivals(board) == [0, 1, 1002, 0, 1003, 1004]
 }
 
 test "an aisle is driven in one leg" { expect samples.board(samples.aisle, []).next_leg(0) == 4 }
@@ -23,6 +23,6 @@ test "in any order, shuttles keep apart and arrive as in the plain version" (tra
   var board = traffic.board(), rng = random.new(traffic.seed)
   samples.drive_at_random(edit board, edit rng)
   expect board.progress == board.plan.ends()
-  expect board.arrivals == plain.run(board.plan, board.stalls).arrivals
+  expect samples.arrivals(board) == plain.run(board.plan, samples.stall_ticks(board)).arrivals
   expect board.signal_count == samples.handoffs(board.plan).count()
 }

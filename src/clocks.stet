@@ -51,7 +51,7 @@ fn starting_riders(plan: Plan, routes: [Route]) -> List<u8> {
 // Sets the bits of the moves that bring news of these routes. A shuttle's own clock is kept in the
 // cell that it's in.
 simd fn wide_pass(plan: Plan, moves: [Move], routes: [Route], edit news: [u8]) {
-  var clocks = List<[u32; wide_lanes]>.filled(plan.cells.size, [0; wide_lanes])
+  var clocks = List<[u32; wide_lanes]>.filled_by(plan.cells.size, _ => [0; wide_lanes])
   var riders = starting_riders(plan, routes)
   for index, move in moves {
     moves.prefetch(index + 8 * lookahead)
@@ -91,7 +91,7 @@ const remembered: u8 = 192
 
 // Does what `wide_pass` does, or gives up and returns false. Any bits that it has set are right.
 simd fn narrow_pass(plan: Plan, moves: [Move], routes: [Route], edit news: [u8]) -> Bool {
-  var clocks = List<NarrowClock>.filled(plan.cells.size, [0; lanes])
+  var clocks = List<NarrowClock>.filled_by(plan.cells.size, _ => [0; lanes])
   var riders = starting_riders(plan, routes)
   var window = Window { counters: [forgotten; lanes], starts: routes.map(route => route.first) }
 

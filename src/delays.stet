@@ -70,7 +70,7 @@ inline fn Delays.find_swap(self, visit: VisitId, matches: fn(Swap) -> Bool) -> D
 }
 
 // This is negative if a swap has let the shuttle get there early.
-pub fn Delays.lateness(self, visit: VisitId) -> Int { @board.arrivals[visit] - @on_time[visit] }
+pub fn Delays.lateness(self, visit: VisitId) -> Int { @board.arrivals.at(visit) - @on_time[visit] }
 
 // Returns why `end` began late.
 pub fn Delays.trace(self, end: VisitId) -> Trace {
@@ -88,16 +88,16 @@ pub fn Delays.trace(self, end: VisitId) -> Trace {
 
 // Returns the last visit that had to begin before this one could, and what came between them.
 fn Delays.cause_of(self, visit: VisitId) -> (VisitId, Link?) {
-  departure = @board.arrivals[visit] - 1
-  stall = @board.stalls[visit - 1]
-  if departure == @board.arrivals[visit - 1] + stall {
+  departure = @board.arrivals.at(visit) - 1
+  stall = @board.stalls.at(visit - 1)
+  if departure == @board.arrivals.at(visit - 1) + stall {
     return (
       visit - 1,
       if stall > 0 { Link { visit, reason: :stalled, ticks: stall } } else { none },
     )
   }
 
-  if @board.turns.ahead_of(visit) is some(ahead) and departure == @board.arrivals[ahead + 1] {
+  if @board.turns.ahead_of(visit) is some(ahead) and departure == @board.arrivals.at(ahead + 1) {
     ticks = @lateness(visit) - @lateness(ahead + 1)
     if ticks <= 0 {
       return (ahead + 1, Link { visit, reason: :waited(ahead), ticks: 0 })

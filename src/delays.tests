@@ -59,17 +59,17 @@ test "every late tick is traced to a real stall" (traffic: Traffic, has_swaps: B
     outcome.decisions,
     on_time_arrivals(board.plan, Schedule.of(board.plan)),
   )
-  no_stalls = plain.run(board.plan, board.stalls.map(_ => 0))
+  no_stalls = plain.run(board.plan, samples.stall_ticks(board).map(_ => 0))
   expect delays.on_time.map(tick => Int(tick)) == no_stalls.arrivals
 
   for end in board.plan.ends() {
-    late = outcome.board.arrivals[end] - no_stalls.arrivals[end]
+    late = samples.arrivals(outcome.board)[end] - no_stalls.arrivals[end]
     if late <= 0 { continue }
     trace = delays.trace(end)
     expect trace.made_up >= 0 and trace.links.sum(link => link.ticks) == late + trace.made_up
     for link in trace.links {
       expect if source_of(link) is some(stall) {
-        link.ticks > 0 and board.stalls[stall] > 0
+        link.ticks > 0 and samples.stall_ticks(board)[stall] > 0
       } else {
         link.ticks == 0
       }
@@ -83,11 +83,11 @@ test "the stalls in a trace are enough to cause the whole delay" (traffic: Traff
   delays = Delays.new(outcome.board, [], on_time_arrivals(board.plan, Schedule.of(board.plan)))
   for end in board.plan.ends() {
     if delays.lateness(end) == 0 { continue }
-    var blamed = board.stalls.map(_ => 0)
+    var blamed = samples.stall_ticks(board).map(_ => 0)
     for stall in delays.trace(end).links.filter_map(source_of) {
-      blamed[stall] = board.stalls[stall]
+      blamed[stall] = samples.stall_ticks(board)[stall]
     }
 
-    expect plain.run(board.plan, blamed).arrivals[end] == outcome.board.arrivals[end]
+    expect plain.run(board.plan, blamed).arrivals[end] == samples.arrivals(outcome.board)[end]
   }
 }

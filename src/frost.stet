@@ -1,6 +1,7 @@
 // Where shuttles stall, and for how long: as the user says, or at random.
 import random
 import ./plan { Plan }
+import ./stalls { Pause, Stalls }
 
 // After `step` moves, the shuttle is stuck in its cell for `ticks`.
 pub data Stall { name: Text, step: u32, ticks: u32 }
@@ -26,21 +27,24 @@ pub data Frost { percent: Percent, longest: Longest, seed: u64 }
 
 pub type BadStall = no_such_shuttle(Stall) | already_parked(Stall)
 
-// Returns how many ticks of stall each visit has. Stalls at one visit add up.
-pub fn ticks_by_visit(plan: Plan, frost: Frost, stalls: [Stall]) -> List<Int> {
-  var ticks = List.filled(plan.visits.size, 0), rng = random.new(frost.seed)
+// Returns the stalls that the frost and the user ask for. Those at one visit add up.
+pub fn stalls_for(plan: Plan, frost: Frost, asked: [Stall]) -> Stalls {
+  var pauses = List<Pause>(), rng = random.new(frost.seed)
+  chance = frost.percent / 100.0
   for route in plan.routes {
     for visit in route.first..route.last {
-      if rng.chance(frost.percent / 100.0) { ticks[visit] = rng.between(1, frost.longest) }
+      if rng.chance(chance) {
+        pauses.push(Pause { visit, ticks: rng.between(1, frost.longest) })
+      }
     }
   }
 
-  for stall in stalls {
+  for stall in asked {
     route = plan.routes.first_where(route => route.name == stall.name)
       else fail BadStall.no_such_shuttle(stall)
     if stall.step >= route.last - route.first { fail BadStall.already_parked(stall) }
-    ticks[route.first + stall.step] += stall.ticks
+    pauses.push(Pause { visit: route.first + stall.step, ticks: stall.ticks })
   }
 
-  ticks
+  Stalls.of(plan.visits.size, pauses)
 }

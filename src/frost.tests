@@ -3,8 +3,9 @@ import ./samples
 const no_frost = Frost { percent: 0.0, longest: 1, seed: 0 }
 
 fn stall_ticks(frost: Frost, words: [Str]) -> List<Int> {
-  stalls = words.map(word => Stall.read(word) else panic("not a stall"))
-  ticks_by_visit(Plan.parse(samples.crossing), frost, stalls)
+  asked = words.map(word => Stall.read(word) else panic("not a stall"))
+  found = stalls_for(Plan.parse(samples.crossing), frost, asked)
+  List.filled_by(6, visit => found.at(u32(visit)))
 }
 
 test "a stall is written as a name, a step and a number of ticks" {

@@ -83,6 +83,8 @@ pub inline fn Handoffs.signal(
   notify: fn(ShuttleId, VisitId),
 ) -> Int {
   var count = 0, searched: (ShuttleId, VisitId)? = none
+  @orderings.prefetch(Int(end) + 64)
+  turns.prefetch_behind(Int(end) + 16)
   for visit in progress[giver]..end {
     ordering = @orderings[visit]
     count += Int(ordering is :kept)

@@ -97,7 +97,7 @@ fn set_up(take plan: Plan, options: RunOptions) -> (Board, List<u32>) {
   weather = Frost { percent: options.frost, longest: options.longest, seed: options.seed }
   ((stalls, turns, on_time), handoffs) = parallel.both_complete(
     () => (
-      frost.ticks_by_visit(plan, weather, options.stalls),
+      frost.stalls_for(plan, weather, options.stalls),
       Turns.of(plan, schedule),
       delays.on_time_arrivals(plan, schedule),
     ),

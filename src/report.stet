@@ -115,7 +115,7 @@ pub fn timeline(words: Words, board: Board, piece: Int) -> List<u8> {
       page.add(" ")
       add_cell(edit page, words, visit)
       page.add("@")
-      page.add_number(board.arrivals[visit])
+      page.add_number(board.arrivals.at(visit))
     }
 
     if end > route.last { page.add("\n") }
@@ -148,7 +148,7 @@ pub fn run(words: Words, outcome: Outcome, delays: Delays, piece: Int) -> List<u
       if delays.lateness(route.last) > 0 { add_trace(edit page, words, board, delays, route.last) }
     }
   } else {
-    stalls = board.stalls.count(ticks => ticks > 0).with_noun("stall", "stalls")
+    stalls = board.stalls.count().with_noun("stall", "stalls")
     swaps = outcome.decisions.size.with_noun("swap", "swaps")
     signals = board.signal_count.with_noun("signal", "signals")
     page.add("\n{size(board.plan)}, {stalls}, {swaps}, {signals}\n")
@@ -166,7 +166,7 @@ fn arrivals(board: Board, delays: Delays) -> Text {
       route.name,
       "{planned}",
       "{delays.on_time[end]}",
-      "{board.arrivals[end]}",
+      "{board.arrivals.at(end)}",
       "{delays.lateness(end)}",
     ])
   }
@@ -231,14 +231,14 @@ fn add_link(edit page: Page, words: Words, board: Board, link: Link) {
 }
 
 fn add_stall(edit page: Page, words: Words, board: Board, visit: VisitId) {
-  start = board.arrivals[visit]
+  start = board.arrivals.at(visit)
   add_name(edit page, words, visit)
   page.add(" stalled in ")
   add_cell(edit page, words, visit)
   page.add(" from tick ")
   page.add_number(start)
   page.add(" to ")
-  page.add_number(start + board.stalls[visit])
+  page.add_number(start + board.stalls.at(visit))
 }
 
 fn add_swap(edit page: Page, words: Words, decision: Decision) {

@@ -4,6 +4,7 @@ import ./board { Board }
 import ./handoffs { Handoffs }
 import ./plan { Cell, Plan }
 import ./schedule { Schedule }
+import ./stalls { Pause, Stalls }
 import ./turns { Turns }
 
 // ann crosses 1,1 from west to east, and then bo from north to south.
@@ -94,24 +95,32 @@ pub fn turns(plan: Plan) -> Turns { Turns.of(plan, Schedule.of(plan)) }
 pub fn handoffs(plan: Plan) -> Handoffs { Handoffs.of(plan, Schedule.of(plan)) }
 
 // Each stall is a visit and a number of ticks.
-pub fn board(text: Str, stalls: [(Int, Int)], patience: u32? = none) -> Board {
+pub fn board(text: Str, given: [(Int, Int)], patience: u32? = none) -> Board {
   plan = Plan.parse(text)
-  var ticks = List.filled(plan.visits.size, 0)
-  for (visit, length) in stalls { ticks[visit] = length }
-  Board.new(plan, turns(plan), handoffs(plan), ticks, patience)
+  pauses = given.map(((visit, ticks)) => Pause { visit: u32(visit), ticks })
+  Board.new(plan, turns(plan), handoffs(plan), Stalls.of(plan.visits.size, pauses), patience)
+}
+
+// Return each visit's stall, and the tick at which it began.
+pub fn stall_ticks(board: Board) -> List<Int> {
+  List.filled_by(board.plan.visits.size, visit => board.stalls.at(u32(visit)))
+}
+
+pub fn arrivals(board: Board) -> List<Int> {
+  List.filled_by(board.plan.visits.size, visit => board.arrivals.at(u32(visit)))
 }
 
 // Returns a board on which about one move in five begins with a stall.
 pub fn frosty_board(text: Str, seed: u32, patience: u32? = none) -> Board {
   plan = Plan.parse(text)
-  var rng = random.stream(seed, 1), stalls = List<(Int, Int)>()
+  var rng = random.stream(seed, 1), given = List<(Int, Int)>()
   for route in plan.routes {
     for visit in route.first..route.last {
-      if rng.chance(0.2) { stalls.push((visit, rng.between(1, 12))) }
+      if rng.chance(0.2) { given.push((visit, rng.between(1, 12))) }
     }
   }
 
-  board(text, stalls, patience)
+  board(text, given, patience)
 }
 
 pub fn Traffic.board(self, patience: u32? = none) -> Board {

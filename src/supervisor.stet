@@ -98,7 +98,7 @@ fn Supervisor.chance_of(edit self, board: Board, shuttle: ShuttleId) -> Holdup? 
       continue
     }
 
-    if board.turns.ahead_of(front) is some(ended) { tick = max(tick, board.arrivals[ended + 1]) }
+    if board.turns.ahead_of(front) is some(ended) { tick = max(tick, board.arrivals.at(ended + 1)) }
     return Holdup { tick, stall: holdup.stall }
   }
 }

@@ -14,7 +14,7 @@ test "a waiting shuttle gets the turn once the stall has outlasted the superviso
   var board = samples.board(samples.crossing, [(0, 10)], patience: 3)
   expect supervise(edit board)
     == [Decision { tick: 3, swap: Swap { leader: 4, yielder: 1 }, stall: 0 }]
-  expect board.arrivals == [0, 11, 12, 0, 4, 5]
+  expect samples.arrivals(board) == [0, 11, 12, 0, 4, 5]
 }
 
 test "no turn is swapped for a short stall, or one in the crossing" {
@@ -38,13 +38,13 @@ test "after a swap, a shuttle waits for one whose thread has already run ahead" 
     """
   var board = samples.board(text, [(9, 20)], patience: 1)
   expect supervise(edit board).size == 1
-  expect board.arrivals[13..] == [0, 2, 3, 8]
+  expect samples.arrivals(board)[13..] == [0, 2, 3, 8]
 }
 
 fn expect_plain_run(take board: Board, patience: u32, seed: u32) -> Int {
-  expected = plain.run(board.plan, board.stalls, patience)
+  expected = plain.run(board.plan, samples.stall_ticks(board), patience)
   decisions = supervise(edit board, seed)
-  expect board.arrivals == expected.arrivals
+  expect samples.arrivals(board) == expected.arrivals
   expect decisions.map(decision => decision.tick) == expected.swap_ticks
   expect decisions.map(decision => Int(decision.stall)) == expected.swap_stalls
   expect board.signal_count == expected.signal_count

@@ -46,6 +46,8 @@ pub fn Turns.behind_of(self, visit: VisitId) -> VisitId? {
   if @behind[visit] == 0 { none } else { @behind[visit] }
 }
 
+pub inline fn Turns.prefetch_behind(self, visit: Int) { @behind.prefetch(visit) }
+
 // Returns how many times a cell passes from one shuttle to another.
 pub fn Turns.ordering_count(self, plan: Plan) -> Int {
   var count = 0
