@@ -10,7 +10,7 @@ import ./schedule { Schedule }
 import ./search { Search }
 import ./stalls { Stalls }
 import ./ticks { Ticks }
-import ./turns { Swap, Turns }
+import ./turns { Swap, Turns, Wait }
 
 pub type Board {
   pub readonly plan: Plan,
@@ -29,19 +29,22 @@ pub type Board {
 
   // For each shuttle:
   pub readonly progress: List<VisitId>,  // the visit that it has reached
-  pub readonly ready: List<Int>,         // the tick from which it could leave that visit
-  pub readonly is_held: List<Bool>,
+  pub readonly shuttles: List<Shuttle>,
 
   stopped: List<ShuttleId> = [],  // those that have, since the supervisor last asked
   pub readonly free_count: Int = 0,
   pub readonly signal_count: Int = 0,
 }
 
-pub type State =
-  | free
-  | waiting(VisitId)  // for this visit to end
-  | held
-  | parked
+// All else about a shuttle, kept together so that looking at it seldom waits for memory.
+pub data Shuttle {
+  last: VisitId,
+  next_stall: VisitId = 0,  // the next visit that has one, or else the last
+  ready: Int = 0,           // the tick from which it could leave the visit that it has reached
+  noticed_at: Int? = none,  // If a stall holds it, this is when the supervisor notices that.
+}
+
+pub type State = free | waiting(Wait) | held | parked
 
 pub fn Board.new(
   take plan: Plan,
@@ -50,30 +53,20 @@ pub fn Board.new(
   take stalls: Stalls,
   patience: u32?,
 ) -> Board {
-  progress = plan.starts()
-  ready = progress.map(visit => stalls.at(visit))
-  arrivals = Ticks.zeros(plan.visits.size)
-  is_held = progress.map(visit => outlasts(stalls.at(visit), patience))
-  floor = Tiles.new(plan)
-  search = Search.new(progress.size)
   var board = Board {
+    floor: Tiles.new(plan),
+    search: Search.new(plan.routes.size),
+    arrivals: Ticks.zeros(plan.visits.size),
+    progress: plan.starts(),
+    shuttles: plan.routes.map(route => Shuttle { last: route.last, next_stall: route.first }),
     plan,
     turns,
     handoffs,
-    floor,
-    search,
     patience,
     stalls,
-    arrivals,
-    progress,
-    ready,
-    is_held,
   }
 
-  for shuttle in u32(0)..u32(board.progress.size) {
-    if not board.set_free(shuttle) { board.stopped.push(shuttle) }
-  }
-
+  for shuttle in u32(0)..u32(board.progress.size) { board.arrive(shuttle, 0) }
   board
 }
 
@@ -84,21 +77,49 @@ pub fn Board.empty() -> Board {
   Board.new(plan, Turns.of(plan, schedule), Handoffs.of(plan, schedule), Stalls.of(0, []), none)
 }
 
-fn outlasts(stall: Int, patience: u32?) -> Bool { patience is some(ticks) and stall > ticks }
+// Notes that a shuttle has reached its counter's visit at `tick`, and begins any stall there.
+fn Board.arrive(edit self, shuttle: ShuttleId, tick: Int) {
+  visit = @progress[shuttle]
+  edit own = @shuttles[shuttle]
+  own.ready = tick
+  if visit == own.next_stall and visit < own.last {
+    stall = @stalls.at(visit)
+    own.ready += stall
+    if @patience is some(ticks) and stall > ticks { own.noticed_at = tick + ticks }
+    own.next_stall = min(@stalls.next_from(visit + 1)?.visit else own.last, own.last)
+    @stalls.prefetch(own.next_stall)
+  }
+
+  if not @set_free(shuttle) { @stopped.push(shuttle) }
+}
 
 // Counts a shuttle among the free ones if it is, and otherwise asks for any signal that it needs.
 fn Board.set_free(edit self, shuttle: ShuttleId) -> Bool {
   state = @state(shuttle)
-  if state is :waiting(ahead) { @handoffs.await(ahead) }
+  if state is :waiting(wait) { @handoffs.await(wait.needs - 1) }
   @free_count += Int(state is :free)
   state is :free
 }
 
-pub fn Board.state(self, shuttle: ShuttleId) -> State {
-  at = @progress[shuttle]
-  if at == @plan.routes[shuttle].last { return :parked }
-  if @is_held[shuttle] { return :held }
-  if @turns.blocker(@progress, at + 1) is some(ahead) { :waiting(ahead) } else { :free }
+pub inline fn Board.state(self, shuttle: ShuttleId) -> State {
+  own = @shuttles[shuttle]
+  if @progress[shuttle] == own.last { return :parked }
+  if own.noticed_at is not none { return :held }
+  wait = @turns.waits[@progress[shuttle] + 1]
+  if wait.is_met(@progress) { :free } else { :waiting(wait) }
+}
+
+// Starts to fetch what a shuttle's next leg will read.
+pub inline fn Board.prefetch(self, shuttle: ShuttleId) {
+  visit = Int(@progress[shuttle])
+  for offset in 0..32 by 8 { @turns.waits.prefetch(visit + offset) }
+  for offset in 0..32 by 16 {
+    @plan.visits.prefetch(visit + offset)
+    @arrivals.prefetch(visit + offset)
+    @turns.prefetch_behind(visit + offset)
+  }
+
+  @handoffs.prefetch(visit)
 }
 
 // If the shuttle is free to move, returns the end of its next leg: the visit that it may drive to
@@ -113,17 +134,17 @@ pub fn Board.next_leg(self, shuttle: ShuttleId) -> VisitId? {
 
   // A shuttle is only kept back by its own stall, or by the counter of the one that it waits for.
   claim if result is none {
-    @progress[shuttle] == @plan.routes[shuttle].last
-      or @is_held[shuttle]
+    @progress[shuttle] == @shuttles[shuttle].last
+      or @shuttles[shuttle].noticed_at is not none
       or @progress[@turns.waits[@progress[shuttle] + 1].giver]
         < @turns.waits[@progress[shuttle] + 1].needs
   }
 
   if @state(shuttle) is not :free { return none }
-  var end = @progress[shuttle] + 1, limit = @plan.routes[shuttle].last
-  if @stalls.next_from(end) is some(pause) { limit = min(limit, pause.visit) }
-  while end < limit and @turns.blocker(@progress, end + 1) is none {
+  var end = @progress[shuttle] + 1
+  while end < @shuttles[shuttle].next_stall and @turns.waits[end + 1].is_met(@progress) {
     @turns.waits.prefetch(Int(end) + 24)
+    @floor.prefetch(@plan.visits[end])
     end += 1
   }
 
@@ -132,24 +153,21 @@ pub fn Board.next_leg(self, shuttle: ShuttleId) -> VisitId? {
 
 // Drives a leg and raises the shuttle's counter. Adds the shuttles that this sets free to `freed`.
 pub fn Board.drive_leg(edit self, shuttle: ShuttleId, end: VisitId, edit freed: List<ShuttleId>) {
-  var tick = @ready[shuttle]
+  var tick = @shuttles[shuttle].ready
   with Floor = edit @floor {
     tick = cross(@plan, shuttle, @progress[shuttle], end, tick, edit @arrivals)
   }
 
   @signal_count += @handoffs.signal(@plan, @turns, @progress, shuttle, end, (taker, visit) => {
-    if @progress[taker] == visit - 1 and not @is_held[taker] {
+    if @progress[taker] == visit - 1 and @shuttles[taker].noticed_at is none {
       @free_count += 1
       freed.push(taker)
     }
   })
 
   @progress[shuttle] = end
-  stall = @stalls.at(end)
-  @ready[shuttle] = tick + stall
-  @is_held[shuttle] = outlasts(stall, @patience)
   @free_count -= 1
-  if not @set_free(shuttle) { @stopped.push(shuttle) }
+  @arrive(shuttle, tick)
 }
 
 // Moves a shuttle over the floor, setting off at `tick` or later, and returns when it reaches
@@ -182,16 +200,16 @@ fn cross(
 // Takes one of the shuttles that have stopped.
 pub fn Board.next_stopped(edit self) -> ShuttleId? { @stopped.pop() }
 
-// If the shuttle is held, returns the tick at which the supervisor notices its stall.
-pub fn Board.noticed_at(self, shuttle: ShuttleId) -> Int? {
-  if @is_held[shuttle] { @arrivals.at(@progress[shuttle]) + try @patience } else { none }
+// Returns the tick at which the cell that a shuttle enters next was last left.
+pub fn Board.next_cell_left_at(self, shuttle: ShuttleId) -> Int? {
+  @floor.left_at(@plan.visits[@progress[shuttle] + 1])
 }
 
 // Ends a held shuttle's stall. It may still have to wait for its turn.
 pub fn Board.thaw(edit self, shuttle: ShuttleId) {
-  require @is_held[shuttle]
+  require @state(shuttle) is :held
 
-  @is_held[shuttle] = false
+  @shuttles[shuttle].noticed_at = none
   _ = @set_free(shuttle)
 }
 
@@ -202,7 +220,7 @@ pub fn Board.take_turn(edit self, shuttle: ShuttleId, tick: Int) -> List<Swap> {
 
   swaps = @turns.take_turn(@plan, @progress, @progress[shuttle] + 1, edit @search)
   @handoffs.revise(@plan, @turns, @progress, swaps)
-  @ready[shuttle] = tick
+  @shuttles[shuttle].ready = tick
   @free_count += 1
   swaps
 }

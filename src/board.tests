@@ -10,7 +10,7 @@ fn Board.freed_by(edit self, shuttle: ShuttleId, end: VisitId) -> List<ShuttleId
 
 test "a shuttle waits for the one ahead, however late that is" {
   var board = samples.board(samples.crossing, [(1, 1000)])
-  expect board.state(1) == :waiting(1)
+  expect board.state(1) == :waiting(Wait { giver: 0, needs: 2 })
   expect board.freed_by(0, 1).is_empty() and board.next_leg(1) is none
   expect board.freed_by(0, 2) == [1] and board.next_leg(1) == 5
   expect board.freed_by(1, 5).is_empty()
@@ -22,7 +22,7 @@ test "an aisle is driven in one leg" { expect samples.board(samples.aisle, []).n
 test "in any order, shuttles keep apart and arrive as in the plain version" (traffic: Traffic) {
   var board = traffic.board(), rng = random.new(traffic.seed)
   samples.drive_at_random(edit board, edit rng)
-  expect board.progress == board.plan.ends()
+  expect board.progress == board.plan.ends
   expect samples.arrivals(board) == plain.run(board.plan, samples.stall_ticks(board)).arrivals
   expect board.signal_count == samples.handoffs(board.plan).count()
 }

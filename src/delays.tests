@@ -62,7 +62,7 @@ test "every late tick is traced to a real stall" (traffic: Traffic, has_swaps: B
   no_stalls = plain.run(board.plan, samples.stall_ticks(board).map(_ => 0))
   expect delays.on_time.map(tick => Int(tick)) == no_stalls.arrivals
 
-  for end in board.plan.ends() {
+  for end in board.plan.ends {
     late = samples.arrivals(outcome.board)[end] - no_stalls.arrivals[end]
     if late <= 0 { continue }
     trace = delays.trace(end)
@@ -81,7 +81,7 @@ test "the stalls in a trace are enough to cause the whole delay" (traffic: Traff
   board = traffic.board()
   outcome = fleet.run(board)
   delays = Delays.new(outcome.board, [], on_time_arrivals(board.plan, Schedule.of(board.plan)))
-  for end in board.plan.ends() {
+  for end in board.plan.ends {
     if delays.lateness(end) == 0 { continue }
     var blamed = samples.stall_ticks(board).map(_ => 0)
     for stall in delays.trace(end).links.filter_map(source_of) {

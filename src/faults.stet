@@ -39,7 +39,7 @@ fn refuse_circle(plan: Plan, turns_ahead: [VisitId?]) {
 
   // Each goal on the stack is what the shuttle of the one below it is waiting for.
   var stack = List<VisitId>(), is_on_stack = List.filled(reached.size, false)
-  for end in plan.ends() {
+  for end in plan.ends {
     stack.push(end)
     while stack.last() is some(goal) {
       shuttle = plan.shuttle_of(goal)

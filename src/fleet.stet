@@ -32,6 +32,7 @@ fn SharedRun.drive_on(edit self, shuttle: ShuttleId, edit freed: List<ShuttleId>
     }
   }
 
+  for other in freed { @board.prefetch(other) }
   @board.state(shuttle) is :parked
 }
 

@@ -3,7 +3,7 @@ import ./samples { Traffic }
 
 fn expect_plain_run(board: Board, patience: u32?, outcome: Outcome) {
   expected = plain.run(board.plan, samples.stall_ticks(board), patience)
-  expect outcome.board.progress == board.plan.ends()
+  expect outcome.board.progress == board.plan.ends
   expect samples.arrivals(outcome.board) == expected.arrivals
   expect outcome.decisions.map(decision => decision.tick) == expected.swap_ticks
   expect outcome.board.signal_count == expected.signal_count

@@ -9,28 +9,34 @@ pub port Floor {
 
 pub type Tiles { tiles: List<Tile> }
 
-data Tile { occupant: ShuttleId? = none, left_at: Int = 0 }
+// The tick at which an empty cell was left, or a negative number for the shuttle that's in it.
+type Tile = Int
+
+fn occupied_by(shuttle: ShuttleId) -> Tile { -1 - Int(shuttle) }
 
 // Returns a floor with each shuttle in its first cell.
 pub fn Tiles.new(plan: Plan) -> Tiles {
-  var tiles = List.filled(plan.cells.size, Tile {})
-  for shuttle, route in plan.routes { tiles[plan.visits[route.first]].occupy(u32(shuttle)) }
-  Tiles { tiles }
+  var floor = Tiles { tiles: List.filled_by(plan.cells.size, _ => 0) }
+  for shuttle, route in plan.routes { _ = floor.enter(plan.visits[route.first], u32(shuttle)) }
+  floor
 }
 
-fn Tile.occupy(edit self, shuttle: ShuttleId) {
-  if @occupant is not none { panic("two shuttles are in one cell") }
-  @occupant = shuttle
+// Returns none if a shuttle is in the cell.
+pub fn Tiles.left_at(self, cell: CellId) -> Int? {
+  if @tiles[cell] < 0 { none } else { @tiles[cell] }
 }
+
+pub fn Tiles.prefetch(self, cell: CellId) { @tiles.prefetch(cell) }
 
 pub Tiles is Floor {
   fn enter(edit self, cell: CellId, shuttle: ShuttleId) -> Int {
-    @tiles[cell].occupy(shuttle)
-    @tiles[cell].left_at
+    tick = @left_at(cell) else panic("two shuttles are in one cell")
+    @tiles[cell] = occupied_by(shuttle)
+    tick
   }
 
   fn leave(edit self, cell: CellId, shuttle: ShuttleId, tick: Int) {
-    if @tiles[cell].occupant != shuttle { panic("a shuttle left a cell that it wasn't in") }
-    @tiles[cell] = Tile { left_at: tick }
+    if @tiles[cell] != occupied_by(shuttle) { panic("a shuttle left a cell that it wasn't in") }
+    @tiles[cell] = tick
   }
 }

@@ -67,6 +67,8 @@ pub fn Handoffs.find_takers(
 
 pub fn Handoffs.count(self) -> Int { @orderings.count(ordering => ordering is :kept) }
 
+pub fn Handoffs.prefetch(self, visit: Int) { @orderings.prefetch(visit) }
+
 // Notes that a shuttle is asleep until `visit` ends. That's never implied, since everything else
 // that the shuttle waits for has happened.
 pub fn Handoffs.await(edit self, visit: VisitId) { @orderings[visit] = :awaited }
@@ -98,7 +100,7 @@ pub inline fn Handoffs.signal(
       }
 
       searched = (taker, behind)
-      @search.add_goal(progress, taker, behind - 1)
+      @search.add_goal(turns, progress, taker, behind - 1)
       if @search.waits_for(turns, progress, giver, visit + 1) { continue }
     }
 
@@ -114,7 +116,7 @@ pub fn Handoffs.revise(edit self, plan: Plan, turns: Turns, progress: [VisitId],
   // A move that leads up to the leader's exit has a new taker, or a new way to reach its taker.
   @search.clear()
   for swap in swaps {
-    @search.add_goal(progress, plan.shuttle_of(swap.leader), swap.leader_exit())
+    @search.add_goal(turns, progress, plan.shuttle_of(swap.leader), swap.leader_exit())
   }
 
   @search.finish(turns, progress)
@@ -124,7 +126,7 @@ pub fn Handoffs.revise(edit self, plan: Plan, turns: Turns, progress: [VisitId],
   done = @search.spans.size
   for swap in swaps {
     @orderings[swap.yielder_entry()..swap.yielder_exit()].fill(:in_doubt)
-    @search.add_goal(progress, plan.shuttle_of(swap.yielder), swap.yielder_exit())
+    @search.add_goal(turns, progress, plan.shuttle_of(swap.yielder), swap.yielder_exit())
   }
 
   @search.finish(turns, progress)

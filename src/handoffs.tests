@@ -92,7 +92,7 @@ fn expect_plain_handoffs_after_swaps(text: Str, seed: u32) -> Int {
   plan = Plan.parse(text)
   var turns = samples.turns(plan), handoffs = samples.handoffs(plan), progress = plan.starts()
   var queues = plain.planned_queues(plan), rng = random.new(seed), swap_count = 0
-  while progress != plan.ends() {
+  while progress != plan.ends {
     shuttle = rng.below(progress.size)
     if plan.is_last(progress[shuttle]) { continue }
     visit = progress[shuttle] + 1

@@ -26,16 +26,22 @@ pub type Plan {
   pub readonly visits: List<CellId> = [],
   pub readonly spurts: List<Spurt> = [],  // Each route begins with one.
 
-  // The shuttle that makes the first visit in each block of them.
+  // To find a visit's shuttle: each one's last visit, and the one that each block begins with.
+  pub readonly ends: List<VisitId> = [],
   block_owners: List<ShuttleId> = [],
 }
 
-const block_size = 64
+const block_size = 256
 
-pub fn Plan.shuttle_of(self, visit: VisitId) -> ShuttleId {
-  var shuttle = @block_owners[visit / block_size]
-  while @routes[shuttle].last < visit { shuttle += 1 }
-  shuttle
+pub inline fn Plan.shuttle_of(self, visit: VisitId) -> ShuttleId {
+  owner = @block_owners[visit / block_size]
+  shuttle = owner + u32(Int(@ends[owner] < visit))
+  if @ends[shuttle] >= visit { shuttle } else { @search_for_shuttle(shuttle, visit) }
+}
+
+// Where routes are short, a block has many.
+fn Plan.search_for_shuttle(self, from: ShuttleId, visit: VisitId) -> ShuttleId {
+  from + u32(@ends[from..].first_items(block_size).partition_point(end => end < visit))
 }
 
 pub fn Plan.tick_of(self, visit: VisitId) -> u32 {
@@ -46,12 +52,11 @@ pub fn Plan.tick_of(self, visit: VisitId) -> u32 {
 pub fn Plan.route_of(self, visit: VisitId) -> read Route { @routes[@shuttle_of(visit)] }
 pub fn Plan.name_of(self, visit: VisitId) -> Str { @route_of(visit).name }
 pub fn Plan.cell_of(self, visit: VisitId) -> Cell { @cells[@visits[visit]] }
-pub fn Plan.is_last(self, visit: VisitId) -> Bool { @route_of(visit).last == visit }
+pub fn Plan.is_last(self, visit: VisitId) -> Bool { @ends[@shuttle_of(visit)] == visit }
 pub fn Plan.move_count(self) -> Int { @visits.size - @routes.size }
 
-// Each shuttle's progress counter before it has moved, and when it has finished.
+// Each shuttle's progress counter before it has moved.
 pub fn Plan.starts(self) -> List<VisitId> { @routes.map(route => route.first) }
-pub fn Plan.ends(self) -> List<VisitId> { @routes.map(route => route.last) }
 
 // Returns the first visit after a spurt.
 pub fn Plan.end_of_spurt(self, index: Int) -> VisitId {

@@ -245,6 +245,7 @@ fn Builder.add_route(edit self, route: PieceRoute, headings: [Heading]) {
   }
 
   @plan.block_owners.grow_to(@plan.visits.size.ceil_div(block_size), u32(@plan.routes.size))
+  @plan.ends.push(u32(@plan.visits.size - 1))
   @plan.routes.push(Route { name: route.name, first, last: u32(@plan.visits.size - 1) })
 }
 

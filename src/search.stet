@@ -23,9 +23,17 @@ pub fn Search.clear(edit self) {
   @followed = 0
 }
 
-pub inline fn Search.add_goal(edit self, progress: [VisitId], shuttle: ShuttleId, goal: VisitId) {
+pub inline fn Search.add_goal(
+  edit self,
+  turns: Turns,
+  progress: [VisitId],
+  shuttle: ShuttleId,
+  goal: VisitId,
+) {
   from = max(@needed[shuttle], progress[shuttle])
   if goal <= from { return }
+  turns.waits.prefetch(goal)
+  turns.waits.prefetch(Int(from) + 1)
   @needed[shuttle] = goal
   @spans.push(Span { shuttle, from, to: goal })
 }
@@ -53,6 +61,6 @@ inline fn Search.follow_span(edit self, turns: Turns, progress: [VisitId]) {
   span = @spans[@followed]
   @followed += 1
   for wait in reverse turns.waits[span.from + 1..span.to + 1] {
-    @add_goal(progress, wait.giver, wait.needs)
+    @add_goal(turns, progress, wait.giver, wait.needs)
   }
 }

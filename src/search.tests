@@ -4,8 +4,9 @@ import ./schedule { Schedule }
 test "only the moves that a goal needs are found" {
   plan = Plan.parse("a: 0,1 1,1 2,1 3,1\nb: 1,0 1,1@3 1,2\nc: 5,5 5,6")
   progress: List<VisitId> = [1, 4, 7]
+  turns = Turns.of(plan, Schedule.of(plan))
   var search = Search.new(3)
-  search.add_goal(progress, 1, 5)
-  search.finish(Turns.of(plan, Schedule.of(plan)), progress)
+  search.add_goal(turns, progress, 1, 5)
+  search.finish(turns, progress)
   expect search.spans == [Span { shuttle: 1, from: 4, to: 5 }, Span { shuttle: 0, from: 1, to: 2 }]
 }

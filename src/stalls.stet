@@ -40,6 +40,8 @@ pub fn Stalls.next_from(self, visit: VisitId) -> Pause? {
   @pauses.get(block.before + earlier.count_ones())
 }
 
+pub fn Stalls.prefetch(self, visit: VisitId) { @blocks.prefetch(visit / 32) }
+
 pub fn Stalls.at(self, visit: VisitId) -> Int {
   if ((@blocks[visit / 32].bits >> (visit % 32)) & 1) == 0 { return 0 }
   (@next_from(visit) else panic("its bit is set")).ticks

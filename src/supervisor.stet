@@ -45,6 +45,7 @@ pub fn Supervisor.free_one(edit self, edit board: Board) -> ShuttleId? {
   while @affected.pop() is some(shuttle) { @review_with_watchers(board, shuttle) }
   while @agenda.pop() is some(Appointment { tick, purpose, shuttle }) {
     @tick = tick
+    board.prefetch(shuttle)
     match purpose {
       :thaw => {
         board.thaw(shuttle)
@@ -56,14 +57,14 @@ pub fn Supervisor.free_one(edit self, edit board: Board) -> ShuttleId? {
     if board.free_count > 0 { return shuttle }
   }
 
-  if board.progress != board.plan.ends() { panic("shuttles are waiting in a circle") }
+  if board.progress != board.plan.ends { panic("shuttles are waiting in a circle") }
   none
 }
 
 // Gives a shuttle the appointment that it needs, as things are now. No shuttle may be free.
 fn Supervisor.review(edit self, board: Board, shuttle: ShuttleId) {
-  if board.is_held[shuttle] {
-    @agenda.set(Appointment { tick: board.ready[shuttle], purpose: :thaw, shuttle })
+  if board.state(shuttle) is :held {
+    @agenda.set(Appointment { tick: board.shuttles[shuttle].ready, purpose: :thaw, shuttle })
   } else if @chance_of(board, shuttle) is some(holdup) {
     @agenda.set(Appointment { tick: holdup.tick, purpose: :swap, shuttle })
   } else {
@@ -81,37 +82,35 @@ fn Supervisor.review_with_watchers(edit self, board: Board, shuttle: ShuttleId) 
 // left, and every shuttle that's due there before it is held up. There's no chance while one of
 // those is in the cell.
 fn Supervisor.chance_of(edit self, board: Board, shuttle: ShuttleId) -> Holdup? {
-  :waiting(ahead) = board.state(shuttle) else return none
-  var front = ahead, tick = max(@tick, board.ready[shuttle])
+  :waiting(nearest) = board.state(shuttle) else return none
+  var wait = nearest, tick = max(@tick, board.shuttles[shuttle].ready)
   loop {
-    other = board.plan.shuttle_of(front)
-    if board.progress[other] == front {
+    front = wait.needs - 1
+    if board.progress[wait.giver] == front {
       // When the one that's directly ahead leaves, this one is free.
-      if front != ahead { @watchers[other].push(shuttle) }
+      if wait != nearest { @watchers[wait.giver].push(shuttle) }
       return none
     }
 
-    holdup = holdup_of(board, other)
+    holdup = holdup_of(board, wait.giver)
     tick = max(tick, holdup.tick)
-    if board.turns.blocker(board.progress, front) is some(further) {
-      front = further
-      continue
+    wait = board.turns.waits[front]
+    if wait.is_met(board.progress) {
+      left_at = board.next_cell_left_at(shuttle) else panic("the front turn hasn't begun")
+      return Holdup { tick: max(tick, left_at), stall: holdup.stall }
     }
-
-    if board.turns.ahead_of(front) is some(ended) { tick = max(tick, board.arrivals.at(ended + 1)) }
-    return Holdup { tick, stall: holdup.stall }
   }
 }
 
 // While no shuttle is free, each one that hasn't parked is held, or in a line behind one that is.
 fn holdup_of(board: Board, start: ShuttleId) -> Holdup {
   var shuttle = start, tick = 0
-  while board.state(shuttle) is :waiting(ahead) {
-    tick = max(tick, board.ready[shuttle])
-    shuttle = board.plan.shuttle_of(ahead)
+  while board.state(shuttle) is :waiting(wait) {
+    tick = max(tick, board.shuttles[shuttle].ready)
+    shuttle = wait.giver
   }
 
-  noticed = board.noticed_at(shuttle) else panic("a line has a stall at its head")
+  noticed = board.shuttles[shuttle].noticed_at else panic("a line has a stall at its head")
   Holdup { tick: max(tick, noticed), stall: board.progress[shuttle] }
 }
 

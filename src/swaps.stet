@@ -95,7 +95,7 @@ fn Turns.try_swap(edit self, plan: Plan, progress: [VisitId], swap: Swap, edit s
     fail Refusal.entered
   }
 
-  if swap.leader_exit() > plan.routes[leading].last { fail Refusal.never_leaves }
+  if swap.leader_exit() > plan.ends[leading] { fail Refusal.never_leaves }
   for offset in 0..swap.length {
     (leader, yielder) = swap.visits(offset)
     if @ahead_of(leader) != yielder { fail Refusal.turn_between }
@@ -107,7 +107,7 @@ fn Turns.try_swap(edit self, plan: Plan, progress: [VisitId], swap: Swap, edit s
   search.clear()
   for offset in 0..swap.length {
     (leader, yielder) = swap.visits(offset)
-    search.add_goal(progress, leading, leader + 1)
+    search.add_goal(self, progress, leading, leader + 1)
     if search.waits_for(self, progress, yielding, yielder) {
       @exchange(plan, swap)
       fail Refusal.circular_wait

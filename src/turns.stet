@@ -15,6 +15,8 @@ pub type Turns {
 // cell's first turn that's 0, which any counter has reached.
 pub data Wait { giver: ShuttleId = 0, needs: VisitId = 0 }
 
+pub fn Wait.is_met(self, progress: [VisitId]) -> Bool { progress[@giver] >= @needs }
+
 // Returns the turns in the order of the plan's ticks.
 pub fn Turns.of(plan: Plan, schedule: Schedule) -> Turns {
   var waits = List.filled(plan.visits.size, Wait {})
@@ -63,7 +65,7 @@ pub fn Turns.ordering_count(self, plan: Plan) -> Int {
 // Returns the visit that keeps `visit` from beginning, given each shuttle's progress counter.
 pub fn Turns.blocker(self, progress: [VisitId], visit: VisitId) -> VisitId? {
   wait = @waits[visit]
-  if progress[wait.giver] >= wait.needs { none } else { wait.needs - 1 }
+  if wait.is_met(progress) { none } else { wait.needs - 1 }
 }
 
 // Gives `visit` the turn after the one whose end `wait` is for. It can be 0, for no visit.

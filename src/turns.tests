@@ -80,7 +80,7 @@ test "swaps are allowed just when the plain version allows them" (traffic: Traff
   plan = Plan.parse(traffic.plan_text())
   var turns = samples.turns(plan), queues = plain.planned_queues(plan), progress = plan.starts()
   var rng = random.new(traffic.seed), search = Search.new(progress.size)
-  while progress != plan.ends() {
+  while progress != plan.ends {
     shuttle = rng.below(progress.size)
     if plan.is_last(progress[shuttle]) { continue }
     visit = progress[shuttle] + 1
