@@ -12,7 +12,9 @@ pub type Agenda { heap: Heap<Entry> = Heap(), slots: List<Int?> }
 // Each tick has two slots, one for each purpose.
 data Entry { slot: Int, shuttle: ShuttleId }
 
-fn is_before(a: Entry, b: Entry) -> Bool { (a.slot, a.shuttle) < (b.slot, b.shuttle) }
+fn is_before(a: Entry, b: Entry) -> Bool {
+  (a.slot < b.slot) | ((a.slot == b.slot) & (a.shuttle < b.shuttle))
+}
 
 pub fn Agenda.new(shuttle_count: Size) -> Agenda {
   Agenda { slots: List.filled(shuttle_count, none) }

@@ -74,7 +74,7 @@ pub fn Board.new(
 pub fn Board.empty() -> Board {
   plan = Plan.parse("") catch _ { panic("an empty plan has no mistakes") }
   schedule = Schedule.of(plan) catch _ { panic("an empty plan has no faults") }
-  Board.new(plan, Turns.of(plan, schedule), Handoffs.of(plan, schedule), Stalls.of(0, []), none)
+  Board.new(plan, Turns.new([], []), Handoffs.of(plan, schedule, []), Stalls.of(0, []), none)
 }
 
 // Notes that a shuttle has reached its counter's visit at `tick`, and begins any stall there.

@@ -35,7 +35,7 @@ data Lead { visit: VisitId, decision: u32 }
 // Returns the tick at which each visit begins if nothing stalls.
 pub fn on_time_arrivals(plan: Plan, schedule: Schedule) -> List<u32> {
   var arrivals = List<u32>.filled(plan.visits.size, 0)
-  var latest = List.filled(plan.cells.size, Latest {})
+  var latest = List.filled_by(plan.cells.size, _ => Latest {})
   for route in plan.routes { latest[plan.visits[route.first]].visit = route.first }
   for batch in 0..schedule.batch_count() {
     for move in schedule.batch(batch) {

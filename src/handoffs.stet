@@ -12,7 +12,7 @@ import ./clocks
 import ./plan { Plan, ShuttleId, VisitId }
 import ./schedule { Schedule, batch_size }
 import ./search { Search }
-import ./turns { Swap, Turns }
+import ./turns { Swap, Turns, Wait }
 
 // What the end of a visit means for the turn behind it.
 type Ordering =
@@ -23,24 +23,16 @@ type Ordering =
 
 pub type Handoffs { orderings: List<Ordering>, search: Search }
 
-pub fn Handoffs.of(plan: Plan, schedule: Schedule) -> Handoffs {
-  news = clocks.moves_with_news(plan, schedule)
+// `news` has a bit for each of the schedule's moves, as `clocks.moves_with_news` returns it.
+pub fn Handoffs.of(plan: Plan, schedule: Schedule, news: [u8]) -> Handoffs {
   var orderings = List.filled(plan.visits.size, Ordering.dropped)
-  var latest = List<VisitId>.filled(plan.cells.size, 0)
-  for route in plan.routes { latest[plan.visits[route.first]] = route.first }
-
-  var aheads = [u32(0); batch_size]
-  for batch in 0..schedule.batch_count() {
-    for index, move in schedule.batch(batch) {
-      aheads[index] = replace(edit latest[move.to], latest[move.from] + 1)
-    }
-
+  schedule.each_batch_of_turns(plan, (batch, turns) => {
     var bits = news[batch * batch_size / clocks.word_size..].load_le64_padded()
     while bits != 0 {
-      orderings[aheads[masks.first_set_bit(bits)]] = :kept
+      orderings[turns[masks.first_set_bit(bits)].needs - 1] = :kept
       bits = masks.clear_first_set_bit(bits)
     }
-  }
+  })
 
   Handoffs { orderings, search: Search.new(plan.routes.size) }
 }
@@ -48,7 +40,7 @@ pub fn Handoffs.of(plan: Plan, schedule: Schedule) -> Handoffs {
 // Sets `takers` to the visits from `start` up to `end` that wait for one of the plan's handoffs.
 pub fn Handoffs.find_takers(
   self,
-  turns: Turns,
+  waits: [Wait],
   start: VisitId,
   end: VisitId,
   edit takers: List<VisitId>,
@@ -56,8 +48,8 @@ pub fn Handoffs.find_takers(
   takers.grow_to(end - start, 0)
   var count = 0
   for visit in start..end {
-    turns.waits.prefetch(Int(visit) + 64)
-    needs = turns.waits[visit].needs
+    waits.prefetch(Int(visit) + 64)
+    needs = waits[visit].needs
     takers[count] = visit
     count += Int((needs != 0) & (@orderings[max(needs, 1) - 1] is :kept))
   }

@@ -5,6 +5,7 @@ import io
 import parallel
 import system
 import ./board { Board }
+import ./clocks
 import ./delays { Delays }
 import ./faults { CircularWait, Collision }
 import ./fleet
@@ -14,7 +15,7 @@ import ./input
 import ./plan { BadLine, Plan }
 import ./report { Words }
 import ./schedule { Schedule }
-import ./turns { Turns }
+import ./turns { Turns, Wait }
 
 // Turns timed routes for warehouse shuttles into a graph of handoffs.
 type Command =
@@ -77,17 +78,25 @@ fn print(piece_count: Size, piece: concurrent fn(Int) -> List<u8>) {
   }
 }
 
+fn waits_and_news(plan: Plan, schedule: Schedule) -> (List<Wait>, List<u8>) {
+  parallel.both_complete(
+    () => turns.planned_waits(plan, schedule),
+    () => clocks.moves_with_news(plan, schedule),
+  )
+}
+
 fn graph(plan: Plan) {
-  (turns, handoffs) = {
+  (waits, handoffs) = {
     schedule = schedule_of(plan)
-    parallel.both_complete(() => Turns.of(plan, schedule), () => Handoffs.of(plan, schedule))
+    (found, news) = waits_and_news(plan, schedule)
+    (found, Handoffs.of(plan, schedule, news))
   }
 
   words = Words.of(plan)
   last = report.visit_piece_count(plan)
   print(last + 1, piece => {
-    if piece < last { return report.graph(words, turns, handoffs, piece) }
-    report.graph_totals(plan, turns, handoffs).into_bytes()
+    if piece < last { return report.graph(words, waits, handoffs, piece) }
+    report.graph_totals(plan, waits, handoffs).into_bytes()
   })
 }
 
@@ -95,19 +104,24 @@ fn graph(plan: Plan) {
 fn set_up(take plan: Plan, options: RunOptions) -> (Board, List<u32>) {
   schedule = schedule_of(plan)
   weather = Frost { percent: options.frost, longest: options.longest, seed: options.seed }
-  ((stalls, turns, on_time), handoffs) = parallel.both_complete(
-    () => (
-      frost.stalls_for(plan, weather, options.stalls),
-      Turns.of(plan, schedule),
-      delays.on_time_arrivals(plan, schedule),
+  (waits, news) = waits_and_news(plan, schedule)
+
+  // These wait until the clocks are gone, to keep the peak of memory down.
+  ((stalls, handoffs), (behind, on_time)) = parallel.both_complete(
+    () => parallel.both_complete(
+      () => frost.stalls_for(plan, weather, options.stalls),
+      () => Handoffs.of(plan, schedule, news),
     ),
-    () => Handoffs.of(plan, schedule),
+    () => parallel.both_complete(
+      () => turns.planned_successors(plan, schedule),
+      () => delays.on_time_arrivals(plan, schedule),
+    ),
   ) catch bad {
     fail Failure.unusable(report.bad_stall(bad))
   }
 
   patience: u32? = if options.no_swaps { none } else { options.patience }
-  (Board.new(plan, turns, handoffs, stalls, patience), on_time)
+  (Board.new(plan, Turns.new(waits, behind), handoffs, stalls, patience), on_time)
 }
 
 fn run(take plan: Plan, options: RunOptions) {

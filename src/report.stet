@@ -9,7 +9,7 @@ import ./handoffs { Handoffs }
 import ./page { Labels, Page }
 import ./plan { BadLine, Plan, ShuttleId, VisitId }
 import ./supervisor { Decision }
-import ./turns { Turns }
+import ./turns { Wait }
 
 pub fn bad_line(bad: BadLine) -> Text { "line {bad.line}: {bad.word}: {bad.mistake.message}" }
 
@@ -74,14 +74,14 @@ inline fn each_part(plan: Plan, piece: Int, f: fn(ShuttleId, VisitId, VisitId)) 
 }
 
 // The handoffs that one piece of the plan's visits wait for.
-pub fn graph(words: Words, turns: Turns, handoffs: Handoffs, piece: Int) -> List<u8> {
+pub fn graph(words: Words, waits: [Wait], handoffs: Handoffs, piece: Int) -> List<u8> {
   plan = words.plan
   var page = Page.new(48 * min(visits_per_piece, plan.visits.size)), takers = List<VisitId>()
   each_part(plan, piece, (shuttle, start, end) => {
-    handoffs.find_takers(turns, start, end, edit takers)
+    handoffs.find_takers(waits, start, end, edit takers)
     first = plan.routes[shuttle].first
     for visit in takers {
-      wait = turns.waits[visit]
+      wait = waits[visit]
       add_cell(edit page, words, visit)
       page.add(": ")
       page.add_label(words.names, wait.giver)
@@ -98,8 +98,8 @@ pub fn graph(words: Words, turns: Turns, handoffs: Handoffs, piece: Int) -> List
   page.into_bytes()
 }
 
-pub fn graph_totals(plan: Plan, turns: Turns, handoffs: Handoffs) -> Text {
-  orderings = turns.ordering_count(plan)
+pub fn graph_totals(plan: Plan, waits: [Wait], handoffs: Handoffs) -> Text {
+  orderings = turns.ordering_count(plan, waits)
   kept = handoffs.count()
   verdicts = "{kept.with_commas()} kept, {(orderings - kept).with_commas()} implied"
   "{size(plan)}, {orderings.with_noun("ordering", "orderings")}: {verdicts}\n"

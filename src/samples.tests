@@ -1,11 +1,12 @@
 // Plans for tests.
 import random
 import ./board { Board }
+import ./clocks
 import ./handoffs { Handoffs }
 import ./plan { Cell, Plan }
 import ./schedule { Schedule }
 import ./stalls { Pause, Stalls }
-import ./turns { Turns }
+import ./turns { Turns, planned_successors, planned_waits }
 
 // ann crosses 1,1 from west to east, and then bo from north to south.
 pub const crossing = """
@@ -91,8 +92,15 @@ pub fn text_of(walks: [List<Cell>]) -> Text {
   text
 }
 
-pub fn turns(plan: Plan) -> Turns { Turns.of(plan, Schedule.of(plan)) }
-pub fn handoffs(plan: Plan) -> Handoffs { Handoffs.of(plan, Schedule.of(plan)) }
+pub fn turns(plan: Plan) -> Turns {
+  schedule = Schedule.of(plan)
+  Turns.new(planned_waits(plan, schedule), planned_successors(plan, schedule))
+}
+
+pub fn handoffs(plan: Plan) -> Handoffs {
+  schedule = Schedule.of(plan)
+  Handoffs.of(plan, schedule, clocks.moves_with_news(plan, schedule))
+}
 
 // Each stall is a visit and a number of ticks.
 pub fn board(text: Str, given: [(Int, Int)], patience: u32? = none) -> Board {

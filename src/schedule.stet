@@ -25,6 +25,25 @@ pub inline fn Schedule.batch(self, index: Size) -> [Move] {
   @moves.chunk_up_to(index, batch_size)
 }
 
+// The visit that a move begins, and the one that has to begin first to end the turn ahead, or 0.
+pub data Turn { visit: VisitId = 0, needs: VisitId = 0 }
+
+// Calls `f` with the number of each batch, and the turns that its moves take.
+pub inline fn Schedule.each_batch_of_turns(self, plan: Plan, f: fn(Size, [Turn])) {
+  // For each cell, the visit that ends its latest.
+  var exits = List<VisitId>.filled_by(plan.cells.size, _ => 0), turns = [Turn {}; batch_size]
+  for route in plan.routes { exits[plan.visits[route.first]] = route.first + 1 }
+  for number in 0..@batch_count() {
+    moves = @batch(number)
+    for index, move in moves {
+      visit = exits[move.from]
+      turns[index] = Turn { visit, needs: replace(edit exits[move.to], visit + 1) }
+    }
+
+    f(number, turns[..moves.size])
+  }
+}
+
 // What's left of a spurt: a shuttle that's in `cell` begins the visits from `next` up to `end`.
 data Runner { cell: CellId, next: VisitId, end: VisitId }
 

@@ -1,10 +1,10 @@
 import ./plan { Plan }
-import ./schedule { Schedule }
+import ./samples
 
 test "only the moves that a goal needs are found" {
   plan = Plan.parse("a: 0,1 1,1 2,1 3,1\nb: 1,0 1,1@3 1,2\nc: 5,5 5,6")
   progress: List<VisitId> = [1, 4, 7]
-  turns = Turns.of(plan, Schedule.of(plan))
+  turns = samples.turns(plan)
   var search = Search.new(3)
   search.add_goal(turns, progress, 1, 5)
   search.finish(turns, progress)

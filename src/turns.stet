@@ -17,29 +17,44 @@ pub data Wait { giver: ShuttleId = 0, needs: VisitId = 0 }
 
 pub fn Wait.is_met(self, progress: [VisitId]) -> Bool { progress[@giver] >= @needs }
 
-// Returns the turns in the order of the plan's ticks.
-pub fn Turns.of(plan: Plan, schedule: Schedule) -> Turns {
+// The two lists are made apart, since only a run needs the second, and not until later.
+pub fn Turns.new(take waits: List<Wait>, take behind: List<VisitId>) -> Turns {
+  require waits.size == behind.size
+
+  Turns { waits, behind }
+}
+
+// Returns each visit's wait, with the turns in the order of the plan's ticks.
+pub fn planned_waits(plan: Plan, schedule: Schedule) -> List<Wait> {
   var waits = List.filled(plan.visits.size, Wait {})
-  var behind = List<VisitId>.filled(plan.visits.size, 0)
 
   // For each cell, the wait for the end of its latest visit. That also says who's in it.
-  var latest = List.filled(plan.cells.size, Wait {})
+  var latest = List.filled_by(plan.cells.size, _ => Wait {})
   for shuttle, route in plan.routes {
     latest[plan.visits[route.first]] = Wait { giver: u32(shuttle), needs: route.first + 1 }
   }
 
   for batch in 0..schedule.batch_count() {
     for move in schedule.batch(batch) {
-      Wait { giver: shuttle, needs: visit } = latest[move.from]
-      wait = replace(edit latest[move.to], Wait { giver: shuttle, needs: visit + 1 })
+      Wait { giver, needs: visit } = latest[move.from]
       waits.prefetch(Int(visit) + 8)
-      behind.prefetch(Int(visit) + 16)
-      waits[visit] = wait
-      if wait.needs != 0 { behind[wait.needs - 1] = visit }
+      waits[visit] = replace(edit latest[move.to], Wait { giver, needs: visit + 1 })
     }
   }
 
-  Turns { waits, behind }
+  waits
+}
+
+// Returns the visit that's planned next in each one's cell.
+pub fn planned_successors(plan: Plan, schedule: Schedule) -> List<VisitId> {
+  var behind = List<VisitId>.filled(plan.visits.size, 0)
+  schedule.each_batch_of_turns(plan, (_, turns) => {
+    for turn in turns {
+      if turn.needs != 0 { behind[turn.needs - 1] = turn.visit }
+    }
+  })
+
+  behind
 }
 
 pub fn Turns.ahead_of(self, visit: VisitId) -> VisitId? { @waits[visit].needs.checked_sub(1) }
@@ -51,10 +66,10 @@ pub fn Turns.behind_of(self, visit: VisitId) -> VisitId? {
 pub inline fn Turns.prefetch_behind(self, visit: Int) { @behind.prefetch(visit) }
 
 // Returns how many times a cell passes from one shuttle to another.
-pub fn Turns.ordering_count(self, plan: Plan) -> Int {
+pub fn ordering_count(plan: Plan, waits: [Wait]) -> Int {
   var count = 0
   for shuttle, route in plan.routes {
-    for wait in @waits[route.first..route.last + 1] {
+    for wait in waits[route.first..route.last + 1] {
       count += Int((wait.needs != 0) & (wait.giver != shuttle))
     }
   }

@@ -20,7 +20,7 @@ test "a shuttle may enter a cell at the tick when another leaves it" {
 
 test "a shuttle that returns to a cell needs no ordering with itself" {
   plan = Plan.parse("a: 0,0 1,0 0,0")
-  expect samples.turns(plan).ordering_count(plan) == 0
+  expect ordering_count(plan, samples.turns(plan).waits) == 0
 }
 
 test "each cell's turns are in the planned order" (traffic: Traffic) {
