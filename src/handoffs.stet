@@ -48,7 +48,8 @@ pub fn Handoffs.find_takers(
   takers.grow_to(end - start, 0)
   var count = 0
   for visit in start..end {
-    waits.prefetch(Int(visit) + 64)
+    waits.prefetch(Int(visit) + 256)
+    if waits.get(Int(visit) + 32) is some(coming) { @orderings.prefetch(coming.needs) }
     needs = waits[visit].needs
     takers[count] = visit
     count += Int((needs != 0) & (@orderings[max(needs, 1) - 1] is :kept))

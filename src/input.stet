@@ -13,11 +13,12 @@ type Progress { builder: Builder, is_utf8: Bool = true }
 
 // A file that can't be read is reported first, then one that isn't text, and then a mistake.
 pub fn read_plan(take file: io.Reader, piece_size: Size = default_piece_size) -> Plan {
+  builder = Builder.new(file.size() else 0)
   (progress, _) = cores.fold_stream(
     Source { file, piece_size },
     Source.next,
     :in_order,
-    Progress { builder: Builder.new() },
+    Progress { builder },
     lines => lines.utf8().map(text => Piece.parse(text)),
     (edit progress, take parsed) => {
       if parsed is some(piece) { progress.builder.add(piece) } else { progress.is_utf8 = false }

@@ -28,6 +28,8 @@ pub fn Labels.of(count: Size, text_of: fn(Int) -> Text) -> Labels {
   labels
 }
 
+pub fn Labels.prefetch(self, index: Int) { @short.prefetch(index) }
+
 // The digits of each number below 10,000, with the first in the low byte and zeros in front.
 const four_digits: List<u32> = List.filled_by(10_000, n => n.zero_pad(4).bytes.load_le32(0))
 

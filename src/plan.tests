@@ -25,6 +25,11 @@ test "comments and blank lines are skipped, and a cell has one id" {
   expect plan.move_count() == 2
 }
 
+test "cells that are far apart have different ids" {
+  far = each(recent_side, 1 << 30)
+  expect Plan.parse("a: 0,0 1,0\nb: {far},0 {far + 1},0\nc: 2,0 1,0").visits == [0, 1, 2, 3, 4, 1]
+}
+
 fn mistake(text: Str) -> Text {
   _ = Plan.parse(text) catch bad { return "{bad.line} {bad.word} {bad.mistake.name}" }
   "none"

@@ -193,14 +193,21 @@ pub type Builder {
   names: Set<Text> = Set(),
   cell_ids: Map<Cell, CellId> = Map(),
 
-  // For each cell and heading, 1 more than the id of the next cell, once a route has gone there.
-  neighbors: List<[u32; 4]> = [],
+  // For each x and y modulo its side, the id of the last such cell to be looked up in the map.
+  recent_ids: List<CellId>,
 
   line_count: Int = 0,
   bad: BadLine? = none,
 }
 
-pub fn Builder.new() -> Builder { Builder {} }
+const recent_side = 256
+
+// `text_size` is only a hint. A visit takes at least four bytes of text.
+pub fn Builder.new(text_size: Size = 0) -> Builder {
+  var builder = Builder { recent_ids: List.filled(recent_side * recent_side, 0) }
+  builder.plan.visits.reserve(text_size / 4)
+  builder
+}
 
 pub fn Builder.add(edit self, piece: Piece) {
   if @bad is not none { return }
@@ -236,12 +243,12 @@ pub fn Builder.finish(take self) -> Plan {
 
 fn Builder.add_route(edit self, route: PieceRoute, headings: [Heading]) {
   first = u32(@plan.visits.size)
-  var cell = @id_of(route.start)
-  @plan.visits.push(cell)
+  var cell = route.start
+  @plan.visits.push(@id_of(cell))
   for heading in headings {
-    known = @neighbors[cell][Int(heading)]
-    cell = if known > 0 { known - 1 } else { @find_neighbor(cell, heading) }
-    @plan.visits.push(cell)
+    cell = Cell { x: cell.x + heading.dx, y: cell.y + heading.dy }
+    recent = @recent_ids[recent_place(cell)]
+    @plan.visits.push(if @plan.cells[recent] == cell { recent } else { @id_of(cell) })
   }
 
   @plan.block_owners.grow_to(@plan.visits.size.ceil_div(block_size), u32(@plan.routes.size))
@@ -249,20 +256,14 @@ fn Builder.add_route(edit self, route: PieceRoute, headings: [Heading]) {
   @plan.routes.push(Route { name: route.name, first, last: u32(@plan.visits.size - 1) })
 }
 
-fn Builder.find_neighbor(edit self, from: CellId, heading: Heading) -> CellId {
-  hint.no_inline()
-  place = @plan.cells[from]
-  id = @id_of(Cell { x: place.x + heading.dx, y: place.y + heading.dy })
-  @neighbors[from][Int(heading)] = id + 1
-  id
+inline fn recent_place(cell: Cell) -> Int {
+  (Int(cell.y) & (recent_side - 1)) * recent_side + (Int(cell.x) & (recent_side - 1))
 }
 
 fn Builder.id_of(edit self, cell: Cell) -> CellId {
+  hint.no_inline()
   id = @cell_ids.get_or_insert(cell, u32(@plan.cells.size))
-  if id == @plan.cells.size {
-    @plan.cells.push(cell)
-    @neighbors.push([0; 4])
-  }
-
+  if id == @plan.cells.size { @plan.cells.push(cell) }
+  @recent_ids[recent_place(cell)] = id
   id
 }

@@ -80,7 +80,9 @@ pub fn graph(words: Words, waits: [Wait], handoffs: Handoffs, piece: Int) -> Lis
   each_part(plan, piece, (shuttle, start, end) => {
     handoffs.find_takers(waits, start, end, edit takers)
     first = plan.routes[shuttle].first
-    for visit in takers {
+    for place, visit in takers {
+      if takers.get(place + 12) is some(coming) { words.cells.prefetch(plan.visits[coming]) }
+      plan.visits.prefetch(Int(visit) + 128)
       wait = waits[visit]
       add_cell(edit page, words, visit)
       page.add(": ")
