@@ -78,6 +78,8 @@ pub fn Delays.trace(self, end: VisitId) -> Trace {
 
   var links = List<Link>(), visit = end
   while @lateness(visit) > 0 {
+    @on_time.prefetch(Int(visit) - 32)
+    @board.arrivals.prefetch(Int(visit) - 32)
     (earlier, link) = @cause_of(visit)
     if link is some(found) { links.push(found) }
     visit = earlier
@@ -89,12 +91,10 @@ pub fn Delays.trace(self, end: VisitId) -> Trace {
 // Returns the last visit that had to begin before this one could, and what came between them.
 fn Delays.cause_of(self, visit: VisitId) -> (VisitId, Link?) {
   departure = @board.arrivals.at(visit) - 1
-  stall = @board.stalls.at(visit - 1)
-  if departure == @board.arrivals.at(visit - 1) + stall {
-    return (
-      visit - 1,
-      if stall > 0 { Link { visit, reason: :stalled, ticks: stall } } else { none },
-    )
+  stayed = departure - @board.arrivals.at(visit - 1)
+  if stayed == 0 { return (visit - 1, none) }
+  if stayed == @board.stalls.at(visit - 1) {
+    return (visit - 1, Link { visit, reason: :stalled, ticks: stayed })
   }
 
   if @board.turns.ahead_of(visit) is some(ahead) and departure == @board.arrivals.at(ahead + 1) {
