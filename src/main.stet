@@ -44,8 +44,15 @@ RunOptions is cli.Cli {
 // Why the command stopped, with a message for the user.
 type Failure = refused(Text) | unusable(Text) | unread
 
+// For a smaller plan than this, starting other cores takes longer than it saves.
+const small_plan_bytes = 32 * 1024
+
 fn read_plan(file: cli.FileOrDash) -> Plan {
-  input.read_plan(io.reader_or_stdin(file.path())) catch e {
+  {
+    var reader = io.reader_or_stdin(file.path())
+    if reader.fill(small_plan_bytes) < small_plan_bytes { cores.at_most(1) }
+    input.read_plan(reader)
+  } catch e {
     fail match e {
       io.Error(error) => Failure.unusable("{error}")
       input.NotUtf8(_) => Failure.refused("the plan isn't UTF-8 text")
