@@ -153,6 +153,12 @@ pub fn Board.next_leg(self, shuttle: ShuttleId) -> VisitId? {
 
 // Drives a leg and raises the shuttle's counter. Adds the shuttles that this sets free to `freed`.
 pub fn Board.drive_leg(edit self, shuttle: ShuttleId, end: VisitId, edit freed: List<ShuttleId>) {
+  // A leg begins where the last one ended.
+  claim cross.calls.size == 1 and @progress[shuttle] == end
+  claim before cross(shuttle: mover, start: from, end: to) {
+    mover == shuttle and from == old @progress[shuttle] and to == end
+  }
+
   var tick = @shuttles[shuttle].ready
   with Floor = edit @floor {
     tick = cross(@plan, shuttle, @progress[shuttle], end, tick, edit @arrivals)
@@ -181,7 +187,7 @@ fn cross(
   edit arrivals: Ticks,
 ) -> Int {
   // The shuttle enters exactly its planned cells, in order.
-  tested claim Floor.enter.calls.map(call => call.args.cell)
+  claim Floor.enter.calls.map(call => call.args.cell)
     == range_list(start, end).map(visit => plan.visits[visit + 1])
 
   for visit in start..end {

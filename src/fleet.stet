@@ -20,6 +20,8 @@ type SharedRun { board: Board, supervisor: Supervisor }
 // those in `freed`. Don't wake them here. One can take the CPU from the thread that holds the lock,
 // and hundreds then pile up on it, which has made a run take minutes.
 fn SharedRun.drive_on(edit self, shuttle: ShuttleId, edit freed: List<ShuttleId>) -> Bool {
+  claim result == (@board.progress[shuttle] == @board.shuttles[shuttle].last)
+
   loop {
     while @board.next_leg(shuttle) is some(end) { @board.drive_leg(shuttle, end, edit freed) }
 
@@ -57,6 +59,9 @@ pub fn run(take board: Board, carriers: Int = default_carriers) -> Outcome {
 
 // A shuttle's thread. Each sleeps on its own bell, so a signal wakes one thread at most.
 fn drive(shuttle: ShuttleId, bells: [tasks.Notify]) {
+  // It ends only once the shuttle has parked.
+  claim last Counters.drive_on(shuttle, _) returned true
+
   var freed = List<ShuttleId>()
   loop {
     has_parked = Counters.drive_on(shuttle, edit freed)

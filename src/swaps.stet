@@ -29,12 +29,12 @@ pub fn Swap.yielder_entry(self) -> VisitId {
 pub fn Swap.leader_exit(self) -> VisitId { @leader + @length }
 pub fn Swap.yielder_exit(self) -> VisitId { @yielder_entry() + @length }
 
-// Neither shuttle has reached any cell of the stretch.
-spec fn is_untouched(plan: Plan, progress: [VisitId], swap: Swap) -> Bool {
+// With their counters at `leading` and `yielding`, neither shuttle has reached any cell of the
+// stretch.
+spec fn is_untouched(swap: Swap, leading: VisitId, yielding: VisitId) -> Bool {
   every offset in 0..Int(swap.length) {
     theirs = if swap.is_head_on { swap.yielder - offset } else { swap.yielder + offset }
-    progress[plan.shuttle_of(swap.leader)] < swap.leader + offset
-      and progress[plan.shuttle_of(swap.yielder)] < theirs
+    leading < swap.leader + offset and yielding < theirs
   }
 }
 
@@ -49,7 +49,13 @@ pub fn Turns.take_turn(
 ) -> List<Swap> {
   require visit == progress[plan.shuttle_of(visit)] + 1
   claim if succeeds {
-    every swap in result { is_untouched(plan, progress, swap) }
+    every swap in result {
+      is_untouched(
+        swap,
+        progress[plan.shuttle_of(swap.leader)],
+        progress[plan.shuttle_of(swap.yielder)],
+      )
+    }
   }
 
   claim if succeeds { @blocker(progress, visit) is none }
