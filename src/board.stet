@@ -221,7 +221,7 @@ pub fn Board.thaw(edit self, shuttle: ShuttleId) {
 
 // Swaps turns so that a waiting shuttle can set off at `tick`, or fails with the reason not to.
 pub fn Board.take_turn(edit self, shuttle: ShuttleId, tick: Int) -> List<Swap> {
-  // A shuttle that's partway through a leg could be further on than its counter says.
+  // A shuttle that's still free could be due in the stretch before `tick`.
   require @free_count == 0, @state(shuttle) is :waiting(_)
 
   swaps = @turns.take_turn(@plan, @progress, @progress[shuttle] + 1, edit @search)

@@ -2,7 +2,7 @@
 import cores
 import tasks
 import ./board { Board }
-import ./plan { Plan, ShuttleId, VisitId }
+import ./plan { ShuttleId }
 import ./supervisor { Decision, Supervisor }
 
 // A shuttle's thread is a task, and this many of the system's threads carry them. Any number up to

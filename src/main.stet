@@ -41,7 +41,7 @@ RunOptions is cli.Cli {
   patience as "--patience TICKS"
 }
 
-// Why the command stopped, with a message for the user.
+// Why the command stopped, with any message for the user.
 type Failure = refused(Text) | unusable(Text) | unread
 
 // For a smaller plan than this, starting other cores takes longer than it saves.

@@ -1,6 +1,7 @@
 #!/usr/bin/env python3
-"""Drives 1,000 shuttles through a million moves on real threads, and checks where they were."""
+"""Drives 1,000 shuttles through a million moves, and checks the reports and where they were."""
 import collections
+import hashlib
 import os
 import subprocess
 import sys
@@ -10,9 +11,12 @@ import warehouse
 
 
 def shuttles(*arguments):
-    # A run takes seconds, unless the threads pile up on a lock.
     command = [os.environ["PROGRAM"], *arguments]
     return subprocess.run(command, check=True, stdout=subprocess.PIPE, text=True, timeout=120).stdout
+
+
+def digest(text):
+    return hashlib.sha256(text.encode()).hexdigest()[:16]
 
 
 def routes(text):
@@ -46,3 +50,15 @@ assert shuttles("run", "plan", "--frost", "1", "--no-swaps").endswith(f" {handof
 
 assert shuttles("run", "plan", "--frost", "1").count(" goes before ") > 1000
 check_timeline(routes(plan), routes(shuttles("run", "plan", "--frost", "1", "--timeline")))
+
+# These are of what the program printed before it was tuned, when it made each output in one piece.
+assert digest(plan) == "703f29e775706405", "the generator has made another plan"
+assert digest(shuttles("graph", "plan")) == "91f85c3f152e53f1"
+assert digest(shuttles("run", "plan", "--frost", "1")) == "0f887af1530294a9"
+assert digest(shuttles("run", "plan", "--frost", "5")) == "cd3b263f12418eed"
+
+# A reader that leaves early ends the command quietly.
+pipe = subprocess.PIPE
+with subprocess.Popen([os.environ["PROGRAM"], "graph", "plan"], stdout=pipe, stderr=pipe) as graph:
+    graph.stdout.close()
+    assert graph.stderr.read() == b"" and graph.wait(timeout=120) == 141
