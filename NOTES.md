@@ -1,6 +1,7 @@
 # Notes
 
 ## Open questions about the spec
+- **Must a shuttle's thread be one of the operating system's?** No. Each shuttle has a task of its own, which sleeps until it's signaled, and one system thread carries them all. `default_carriers` in src/fleet.stet spreads them over up to 256 with the same output, but a shift's run then takes 2 to 6 s in place of 0.1 to 0.2 s.
 - **Is a moving shuttle in one cell or two?** Two, which is the safer reading: the next shuttle sets off for a cell only when the last has arrived in another. So a plan whose shuttles follow nose to tail is accepted, but runs with a gap of one cell, and shuttles that trade places or turn in a full ring are a circular wait.
 - **Is time real or simulated?** Simulated, in ticks, so that a run can be repeated. The threads and their waits are real.
 - **Must the stalled shuttle be one of the two that swap?** No. A shuttle may also pass one that is stuck in line behind a stall.
@@ -22,5 +23,5 @@
 - The supervisor doesn't know how long a stall will last, so a swap can make a run later than it would have been.
 - If two swaps are possible at one tick, the shuttle that's earlier in the plan goes first. A stall that ends at that tick has ended before either.
 - A trace has only the chain of events that decided a shuttle's arrival. A stall that was spent waiting anyway isn't in it.
-- A signal is counted for each handoff, whether or not the next shuttle is already waiting.
+- A signal is counted for each handoff, whether or not the next shuttle is already waiting. Threads run ahead of the simulated time, and a handoff counts if it is one when the thread gets to it.
 - Coordinates are signed 32-bit numbers, and the ticks in a plan or an option are unsigned ones.

@@ -22,7 +22,7 @@ A shuttle is in its first cell at tick 0, and stays in its last. It enters each 
     4 shuttles, 13 moves, 4 orderings: 3 kept, 1 implied
 
 ## A run
-`run` gives each shuttle a thread, which ignores the planned ticks and waits only for its handoffs. A move takes one simulated tick, so the same command always prints the same report. Here ann stalls for 10 ticks after her first move:
+`run` gives each shuttle a lightweight thread, which ignores the planned ticks and sleeps only for its handoffs. A move takes one simulated tick, so the same command always prints the same report. Here ann stalls for 10 ticks after her first move:
 
     $ tmp/main run examples/store.plan --stall ann:1:10
     shuttle  planned  unstalled  arrived  late
@@ -56,34 +56,45 @@ A shuttle is in its first cell at tick 0, and stays in its last. It enters each 
 Both commands exit with 1 if the plan is refused, for a mistake, a collision or a circular wait, and with 2 for a bad option or a file that can't be read.
 
 ## Size
-On four cores, 1,000 shuttles with a million moves take about 0.4 s for `graph` and 1 s for `run`. With `--frost 1`, which gives 10,000 stalls and 9,000 swaps, they take 6 s and 170 MB. Swaps cost more in a larger fleet: 10,000 shuttles that all wait in one line took 2 s with frost, and 100,000 hadn't finished after 25 minutes.
+On four shared cores, for 1,000 shuttles with a million moves (`python3 test/warehouse.py 1000 1000 180`):
 
-Beyond 255 shuttles, some share a thread. Each thread needs two file descriptors, so a large fleet needs `ulimit -n` to be 1,024 or so.
+| Command | Time | Memory |
+|-|-|-|
+| `graph` | 0.05 s | 32 MB |
+| `run --frost 1`, with 10,000 stalls and 9,000 swaps | 0.11 s | 38 MB |
+| `run --frost 5`, with 50,000 stalls and 32,000 swaps | 0.18 s | 40 MB |
+
+Those times vary by up to a factor of two with the machine's load. Reading, finding the handoffs and printing use every core. The shuttles' threads are Stet tasks, which take turns on one.
+
+Finding the handoffs takes time in proportion to shuttles times moves, so `graph` takes 2.5 s for 100,000 shuttles with a million moves. If a fleet waits in one line, each trace names all the shuttles ahead, and the report for 10,000 can be over 2 GB.
 
 ## How sure it is
 **Proved**
-- A thread that finishes has entered exactly its planned cells, in order. Reading them from the plan is only tested.
-- A shuttle is never cleared to drive past a handoff that hasn't happened, and is only refused for its own stall, an unmet handoff or the end of its route. That the handoffs are the right ones is only tested.
-- In each swap that's reported, neither shuttle's counter has reached any cell of the stretch. Finding the stretch and reordering its turns are only tested.
+- Each leg that a shuttle drives begins where its counter stands, enters exactly the planned cells, in order, and raises the counter to its end. A thread ends only when its counter is at the last step that's recorded for it. Reading those from the plan is only tested.
+- A shuttle is never cleared to enter a cell before the turn ahead of it has ended, and is only refused for its own stall, such a turn or the end of its route. That the turns are in the right order, and that a waiting shuttle is woken, are only tested.
+- In each swap that's reported, neither shuttle's counter has reached any cell of the stretch. Finding the stretch and its two shuttles, and reordering its turns, are only tested.
 
 **Checked on every run**
 - No two shuttles are in one cell. Each move claims its cell on a floor that knows nothing of handoffs, and a clash would stop the program.
 
 **Tested** against plain versions, on generated plans and in varied orders of threads
+- A plan is read to the same routes, or the same first mistake, however it's cut into pieces.
 - Exactly the plans with a collision or a circular wait are refused, and no swap makes a circular wait.
-- Exactly the implied orderings are dropped, at the start and after each swap.
+- Exactly the implied orderings are dropped, at the start and after each swap, and each of the rest is signaled once.
 - Every arrival and swap is at the tick that it has in a run on one clock that honors every ordering.
 - Each trace adds up to its delay. Without swaps, the stalls that it names are enough to cause that delay.
 
-test/large.py also checks the timeline of a million moves on real threads.
+test/large.py also checks the timeline of a million moves, and that the outputs for the table above are what they were before the program was tuned.
 
 ## The code
 | In src/ | What it has |
 |-|-|
-| plan | The routes, and their reader |
-| turns, swaps | Each cell's order of turns, circular waits, and swapping |
-| handoffs | Dropping implied orderings, by vector clocks |
-| board | The progress counters, which share one lock, and when a shuttle may move |
-| supervisor | When to swap |
-| fleet, floor | The threads, and the check for collisions |
-| frost, delays, report, main | Stalls, traces, the output and the command line |
+| plan, reading, input | The routes, their parser, and reading a file in pieces |
+| schedule, faults | An order for all the moves, or the collision or circular wait that prevents one |
+| turns, swaps | Each cell's order of turns, and swapping |
+| handoffs, clocks, search | Dropping implied orderings, by vector clocks at the start and by a search after a swap |
+| board, ticks | The progress counters, when a shuttle may move, and when it did |
+| supervisor, agenda | When to swap |
+| fleet, floor | The threads, which share one lock, and the check for collisions |
+| frost, stalls, delays | Stalls and traces |
+| report, page, main | The output and the command line |
