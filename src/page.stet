@@ -1,6 +1,5 @@
 // Builds output from short parts. Each is copied as a block of fixed size, and what's copied past
 // its end is overwritten by the next.
-import hint
 
 const label_size = 15
 
@@ -54,7 +53,6 @@ pub inline fn Page.add_label(edit self, labels: Labels, index: Int) {
 }
 
 fn Page.add_long_label(edit self, labels: Labels, index: Int) {
-  hint.no_inline()
   @bytes.extend(labels.long.get(index) else panic("a label is short or long"))
 }
 

@@ -3,8 +3,6 @@
 //     ann: 0,1 1,1 2,1@5  # ann enters 1,1 at tick 1, and 2,1 at tick 5
 part of plan
 
-import hint
-
 pub table Mistake | message: Str {
   no_name         | "expected a one-word name and a colon"
   repeated_name   | "an earlier shuttle has this name"
@@ -144,7 +142,6 @@ inline fn number(bytes: [u8], edit at: Size) -> Int? {
 
 // Reads the next word, whatever its form and spacing, and returns where it ends.
 fn any_stop(text: Str, start: Size, previous: Stop, line: Int) -> (Stop, Size) {
-  hint.no_inline()
   rest = text[start..].trim_start()
   word = rest.words().first() else panic("the text doesn't end with a space")
   stop = read_stop(word, previous) catch mistake { fail BadLine { line, word, mistake } }
@@ -261,7 +258,6 @@ inline fn recent_place(cell: Cell) -> Int {
 }
 
 fn Builder.id_of(edit self, cell: Cell) -> CellId {
-  hint.no_inline()
   id = @cell_ids.get_or_insert(cell, u32(@plan.cells.size))
   if id == @plan.cells.size { @plan.cells.push(cell) }
   @recent_ids[recent_place(cell)] = id

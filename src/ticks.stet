@@ -1,5 +1,4 @@
 // A tick for each visit. Few runs get past 2^32, so the high halves are only kept if one does.
-import hint
 import ./plan { VisitId }
 
 pub type Ticks { low: List<u32>, high: List<u32> = [] }
@@ -16,7 +15,6 @@ pub inline fn Ticks.set(edit self, visit: VisitId, tick: Int) {
 }
 
 fn Ticks.set_large(edit self, visit: VisitId, tick: Int) {
-  hint.no_inline()
   @high.grow_to(@low.size, 0)
   @high[visit] = u32(tick >> 32)
   @low[visit] = u32(tick % (1 << 32))
