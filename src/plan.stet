@@ -30,10 +30,49 @@ pub type Plan {
   pub readonly ends: List<VisitId> = [],
   block_owners: List<ShuttleId> = [],
 }
+  claim covers(@routes, @visits.size)
+  claim @ends.size == @routes.size
+    and every shuttle, route in @routes { @ends[shuttle] == route.last }
+
+  claim @block_owners.size == @visits.size.ceil_div(block_size)
+  claim every block, shuttle in @block_owners {
+    shuttle < @routes.size and @routes[shuttle].has(block * block_size)
+  }
+
+  // Two visits are to the same place just when they have the same cell id.
+  claim every cell in @visits { cell < @cells.size }
+  claim every j in 0..@cells.size {
+    every i in 0..j { @cells[i] != @cells[j] }
+  }
 
 const block_size = 256
 
+pub spec fn Route.has(self, visit: Int) -> Bool { @first <= visit <= @last }
+
+// The routes divide up the visits, in order.
+spec fn covers(routes: [Route], visit_count: Int) -> Bool {
+  (every shuttle, route in routes {
+    route.first == (if shuttle == 0 { 0 } else { routes[shuttle - 1].last + 1 })
+      and shuttle <= route.first <= route.last < visit_count
+  })
+    and visit_count == (if routes.size == 0 { 0 } else { routes[routes.size - 1].last + 1 })
+    and every j in 0..routes.size {
+      every i in 0..j { routes[i].last + (j - i) <= routes[j].first }
+    }
+}
+
+// The shuttle whose route has this visit.
+pub spec fn Plan.owner(self, visit: Int) -> Int {
+  opaque
+
+  claim if 0 <= visit < @visits.size { 0 <= result < @routes.size and @routes[result].has(visit) }
+
+  @routes.find_where(route => visit <= route.last) else 0
+}
+
 pub inline fn Plan.shuttle_of(self, visit: VisitId) -> ShuttleId {
+  claim if visit < @visits.size { result == @owner(visit) }
+
   owner = @block_owners[visit / block_size]
   shuttle = owner + u32(Int(@ends[owner] < visit))
   if @ends[shuttle] >= visit { shuttle } else { @search_for_shuttle(shuttle, visit) }
@@ -41,6 +80,10 @@ pub inline fn Plan.shuttle_of(self, visit: VisitId) -> ShuttleId {
 
 // Where routes are short, a block has many.
 fn Plan.search_for_shuttle(self, from: ShuttleId, visit: VisitId) -> ShuttleId {
+  claim if visit < @visits.size and from <= @owner(visit) < from + block_size {
+    result == @owner(visit)
+  }
+
   from + u32(@ends[from..].first_items(block_size).partition_point(end => end < visit))
 }
 

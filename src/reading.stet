@@ -188,20 +188,30 @@ fn distance(a: Cell, b: Cell) -> Int { (Int(a.x) - b.x).abs() + (Int(a.y) - b.y)
 pub type Builder {
   plan: Plan = Plan {},
   names: Set<Text> = Set(),
-  cell_ids: Map<Cell, CellId> = Map(),
-
-  // For each x and y modulo its side, the id of the last such cell to be looked up in the map.
-  recent_ids: List<CellId>,
-
+  cell_ids: CellIds,
   line_count: Int = 0,
   bad: BadLine? = none,
+}
+  claim @cell_ids.match_with(@plan.cells)
+
+type CellIds {
+  all: Map<Cell, CellId> = Map(),
+
+  // For each x and y modulo its side, the id of the last such cell to be looked up in the map.
+  recent: List<CellId>,
+}
+
+// Each cell's id is its position in `cells`.
+spec fn CellIds.match_with(self, cells: [Cell]) -> Bool {
+  (every id, cell in cells { @all.get(cell) is some(found) and found == id })
+    and every cell, id in @all { id < cells.size and cells[id] == cell }
 }
 
 const recent_side = 256
 
 // `text_size` is only a hint. A visit takes at least four bytes of text.
 pub fn Builder.new(text_size: Size = 0) -> Builder {
-  var builder = Builder { recent_ids: List.filled(recent_side * recent_side, 0) }
+  var builder = Builder { cell_ids: CellIds { recent: List.filled(recent_side * recent_side, 0) } }
   builder.plan.visits.reserve(text_size / 4)
   builder
 }
@@ -241,11 +251,15 @@ pub fn Builder.finish(take self) -> Plan {
 fn Builder.add_route(edit self, route: PieceRoute, headings: [Heading]) {
   first = u32(@plan.visits.size)
   var cell = route.start
-  @plan.visits.push(@id_of(cell))
+  @plan.visits.push(@cell_ids.id_of(cell, edit @plan.cells))
   for heading in headings {
+    invariant @cell_ids.match_with(@plan.cells)
+    invariant @plan.visits.size > first and every id in @plan.visits { id < @plan.cells.size }
+
     cell = Cell { x: cell.x + heading.dx, y: cell.y + heading.dy }
-    recent = @recent_ids[recent_place(cell)]
-    @plan.visits.push(if @plan.cells[recent] == cell { recent } else { @id_of(cell) })
+    recent = @cell_ids.recent[recent_place(cell)]
+    id = if @plan.cells[recent] == cell { recent } else { @cell_ids.id_of(cell, edit @plan.cells) }
+    @plan.visits.push(id)
   }
 
   @plan.block_owners.grow_to(@plan.visits.size.ceil_div(block_size), u32(@plan.routes.size))
@@ -257,9 +271,14 @@ inline fn recent_place(cell: Cell) -> Int {
   (Int(cell.y) & (recent_side - 1)) * recent_side + (Int(cell.x) & (recent_side - 1))
 }
 
-fn Builder.id_of(edit self, cell: Cell) -> CellId {
-  id = @cell_ids.get_or_insert(cell, u32(@plan.cells.size))
-  if id == @plan.cells.size { @plan.cells.push(cell) }
-  @recent_ids[recent_place(cell)] = id
+// Adds the cell to `cells` if it's new.
+fn CellIds.id_of(edit self, cell: Cell, edit cells: List<Cell>) -> CellId {
+  proved require @match_with(cells)
+  claim @match_with(cells) and (old cells).is_prefix_of(cells)
+  claim result < cells.size and cells[result] == cell
+
+  id = @all.get_or_insert(cell, u32(cells.size))
+  if id == cells.size { cells.push(cell) }
+  @recent[recent_place(cell)] = id
   id
 }
