@@ -10,7 +10,7 @@ import ./schedule { Schedule }
 import ./search { Search }
 import ./stalls { Stalls }
 import ./ticks { Ticks }
-import ./turns { Swap, Turns, Wait }
+import ./turns { Planned, Swap, Turns, Wait }
 
 pub type Board {
   pub readonly plan: Plan,
@@ -74,7 +74,8 @@ pub fn Board.new(
 pub fn Board.empty() -> Board {
   plan = Plan.parse("") catch _ { panic("an empty plan has no mistakes") }
   schedule = Schedule.of(plan) catch _ { panic("an empty plan has no faults") }
-  Board.new(plan, Turns.new([], []), Handoffs.of(plan, schedule, []), Stalls.of(0, []), none)
+  turns = Turns.new(Planned.of(plan, schedule), [])
+  Board.new(plan, turns, Handoffs.of(plan, schedule, []), Stalls.of(0, []), none)
 }
 
 // Notes that a shuttle has reached its counter's visit at `tick`, and begins any stall there.

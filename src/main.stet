@@ -15,7 +15,7 @@ import ./input
 import ./plan { BadLine, Plan }
 import ./report { Words }
 import ./schedule { Schedule }
-import ./turns { Turns, Wait }
+import ./turns { Planned, Turns }
 
 // Turns timed routes for warehouse shuttles into a graph of handoffs.
 type Command =
@@ -85,25 +85,25 @@ fn print(piece_count: Size, piece: concurrent fn(Int) -> List<u8>) {
   }
 }
 
-fn waits_and_news(plan: Plan, schedule: Schedule) -> (List<Wait>, List<u8>) {
+fn turns_and_news(plan: Plan, schedule: Schedule) -> (Planned, List<u8>) {
   parallel.both_complete(
-    () => turns.planned_waits(plan, schedule),
+    () => Planned.of(plan, schedule),
     () => clocks.moves_with_news(plan, schedule),
   )
 }
 
 fn graph(plan: Plan) {
-  (waits, handoffs) = {
+  (planned, handoffs) = {
     schedule = schedule_of(plan)
-    (found, news) = waits_and_news(plan, schedule)
+    (found, news) = turns_and_news(plan, schedule)
     (found, Handoffs.of(plan, schedule, news))
   }
 
   words = Words.of(plan)
   last = report.visit_piece_count(plan)
   print(last + 1, piece => {
-    if piece < last { return report.graph(words, waits, handoffs, piece) }
-    report.graph_totals(plan, waits, handoffs).into_bytes()
+    if piece < last { return report.graph(words, planned.waits, handoffs, piece) }
+    report.graph_totals(plan, planned.waits, handoffs).into_bytes()
   })
 }
 
@@ -111,7 +111,7 @@ fn graph(plan: Plan) {
 fn set_up(take plan: Plan, options: RunOptions) -> (Board, List<u32>) {
   schedule = schedule_of(plan)
   weather = Frost { percent: options.frost, longest: options.longest, seed: options.seed }
-  (waits, news) = waits_and_news(plan, schedule)
+  (planned, news) = turns_and_news(plan, schedule)
 
   // These wait until the clocks are gone, to keep the peak of memory down.
   ((stalls, handoffs), (behind, on_time)) = parallel.both_complete(
@@ -120,7 +120,7 @@ fn set_up(take plan: Plan, options: RunOptions) -> (Board, List<u32>) {
       () => Handoffs.of(plan, schedule, news),
     ),
     () => parallel.both_complete(
-      () => turns.planned_successors(plan, schedule),
+      () => planned.successors(plan),
       () => delays.on_time_arrivals(plan, schedule),
     ),
   ) catch bad {
@@ -128,7 +128,7 @@ fn set_up(take plan: Plan, options: RunOptions) -> (Board, List<u32>) {
   }
 
   patience: u32? = if options.no_swaps { none } else { options.patience }
-  (Board.new(plan, Turns.new(waits, behind), handoffs, stalls, patience), on_time)
+  (Board.new(plan, Turns.new(planned, behind), handoffs, stalls, patience), on_time)
 }
 
 fn run(take plan: Plan, options: RunOptions) {

@@ -70,6 +70,17 @@ pub spec fn Plan.owner(self, visit: Int) -> Int {
   @routes.find_where(route => visit <= route.last) else 0
 }
 
+// There's a progress counter for each shuttle, and it's at one of that shuttle's visits.
+pub spec fn Plan.is_on_routes(self, progress: [VisitId]) -> Bool {
+  progress.size == @routes.size and every shuttle, at in progress { @routes[shuttle].has(at) }
+}
+
+pub spec fn Plan.has_begun(self, progress: [VisitId], visit: Int) -> Bool {
+  require progress.size == @routes.size, 0 <= visit < @visits.size
+
+  visit <= progress[@owner(visit)]
+}
+
 pub inline fn Plan.shuttle_of(self, visit: VisitId) -> ShuttleId {
   claim if visit < @visits.size { result == @owner(visit) }
 

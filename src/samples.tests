@@ -6,7 +6,7 @@ import ./handoffs { Handoffs }
 import ./plan { Cell, Plan }
 import ./schedule { Schedule }
 import ./stalls { Pause, Stalls }
-import ./turns { Turns, planned_successors, planned_waits }
+import ./turns { Planned, Turns }
 
 // ann crosses 1,1 from west to east, and then bo from north to south.
 pub const crossing = """
@@ -93,8 +93,8 @@ pub fn text_of(walks: [List<Cell>]) -> Text {
 }
 
 pub fn turns(plan: Plan) -> Turns {
-  schedule = Schedule.of(plan)
-  Turns.new(planned_waits(plan, schedule), planned_successors(plan, schedule))
+  planned = Planned.of(plan, Schedule.of(plan))
+  Turns.new(planned, planned.successors(plan))
 }
 
 pub fn handoffs(plan: Plan) -> Handoffs {

@@ -1,6 +1,9 @@
+import sim
+import tasks
 import ./faults { CircularWait, Collision }
 import ./plain
 import ./samples { Traffic }
+import ./turns { Planned }
 
 // Returns the visits that the schedule's moves begin.
 fn all_moves(text: Str) -> List<VisitId> {
@@ -66,4 +69,21 @@ test "the moves are in an order in which each has its turn" (traffic: Traffic) {
   }
 
   expect progress == plan.routes.map(route => Int(route.last))
+}
+
+// Links a plan's turns by a schedule that moves between these cells.
+fn link(text: Str, moves: [(CellId, CellId)]) {
+  schedule = Schedule { moves: moves.map(((from, to)) => Move { from, to }) }
+  _ = Planned.of(Plan.parse(text), schedule)
+}
+
+test "a wrong schedule is stopped before any shuttle moves" {
+  sim.allow_panics(6)
+  text = "a: 1,0 2,0\nb: 0,0 1,0"
+  expect tasks.isolated(() => link(text, [(0, 1), (2, 0)])) succeeds
+  expect tasks.isolated(() => link(text, [(0, 1)])) fails
+  expect tasks.isolated(() => link(text, [(0, 1), (0, 1), (2, 0)])) fails
+  expect tasks.isolated(() => link(text, [(0, 1), (2, 1)])) fails
+  expect tasks.isolated(() => link(text, [(0, 1), (1, 2), (2, 0)])) fails
+  expect tasks.isolated(() => link("a: 0,0\nb: 0,0", [])) fails
 }

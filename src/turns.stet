@@ -1,14 +1,15 @@
 // The order in which shuttles take their turns in each cell.
-part swaps
+part linking, queues, swaps
 
 import ./plan { Plan, ShuttleId, VisitId }
-import ./schedule { Schedule }
+import ./schedule { Move, Schedule }
 import ./search { Search }
 
 // Each cell's visits, as a doubly linked list. A visit may begin once the one ahead has ended.
 pub type Turns {
   pub readonly waits: List<Wait>,
   behind: List<VisitId>,  // This is 0 for a cell's last turn, since visit 0 is behind no other.
+  pub readonly places: ProofOnly<Places>,
 }
 
 // A visit waits for the giver's counter to reach `needs`, which ends the turn ahead of it. For a
@@ -18,43 +19,10 @@ pub data Wait { giver: ShuttleId = 0, needs: VisitId = 0 }
 pub fn Wait.is_met(self, progress: [VisitId]) -> Bool { progress[@giver] >= @needs }
 
 // The two lists are made apart, since only a run needs the second, and not until later.
-pub fn Turns.new(take waits: List<Wait>, take behind: List<VisitId>) -> Turns {
-  require waits.size == behind.size
+pub fn Turns.new(take planned: Planned, take behind: List<VisitId>) -> Turns {
+  require planned.waits.size == behind.size
 
-  Turns { waits, behind }
-}
-
-// Returns each visit's wait, with the turns in the order of the plan's ticks.
-pub fn planned_waits(plan: Plan, schedule: Schedule) -> List<Wait> {
-  var waits = List.filled(plan.visits.size, Wait {})
-
-  // For each cell, the wait for the end of its latest visit. That also says who's in it.
-  var latest = List.filled_by(plan.cells.size, _ => Wait {})
-  for shuttle, route in plan.routes {
-    latest[plan.visits[route.first]] = Wait { giver: u32(shuttle), needs: route.first + 1 }
-  }
-
-  for batch in 0..schedule.batch_count() {
-    for move in schedule.batch(batch) {
-      Wait { giver, needs: visit } = latest[move.from]
-      waits.prefetch(Int(visit) + 8)
-      waits[visit] = replace(edit latest[move.to], Wait { giver, needs: visit + 1 })
-    }
-  }
-
-  waits
-}
-
-// Returns the visit that's planned next in each one's cell.
-pub fn planned_successors(plan: Plan, schedule: Schedule) -> List<VisitId> {
-  var behind = List<VisitId>.filled(plan.visits.size, 0)
-  schedule.each_batch_of_turns(plan, (_, turns) => {
-    for turn in turns {
-      if turn.needs != 0 { behind[turn.needs - 1] = turn.visit }
-    }
-  })
-
-  behind
+  Turns { places: planned.places, waits: take planned.waits, behind }
 }
 
 pub fn Turns.ahead_of(self, visit: VisitId) -> VisitId? { @waits[visit].needs.checked_sub(1) }

@@ -33,7 +33,8 @@ fn try_swap(text: Str, progress: [VisitId], visit: VisitId) -> List<Swap> {
   plan = Plan.parse(text)
   var turns = samples.turns(plan), search = Search.new(progress.size)
   turns.take_turn(plan, progress, visit, edit search) catch refusal {
-    expect turns == samples.turns(plan)
+    planned = samples.turns(plan)
+    expect turns.waits == planned.waits and turns.behind == planned.behind
     fail refusal
   }
 }

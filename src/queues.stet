@@ -1,0 +1,65 @@
+// What it means for the turns to be linked in order. Only proofs read this.
+part of turns
+
+// For each visit, how many turns come before it in its cell.
+pub spec data Places { of: List<Int> }
+
+// Both visits are to one cell, and `first` has an earlier turn there than `second`.
+pub spec fn Places.is_before(self, plan: Plan, first: Int, second: Int) -> Bool {
+  require @of.size == plan.visits.size, 0 <= first < @of.size, 0 <= second < @of.size
+
+  plan.visits[first] == plan.visits[second] and @of[first] < @of[second]
+}
+
+// The same, with no turn between them.
+pub spec fn Places.is_just_before(self, plan: Plan, first: Int, second: Int) -> Bool {
+  require @of.size == plan.visits.size, 0 <= first < @of.size, 0 <= second < @of.size
+
+  plan.visits[first] == plan.visits[second] and @of[first] + 1 == @of[second]
+}
+
+// Each visit has a place of its own in its cell, and a shuttle that starts there has the first.
+pub spec fn Places.are_queues(self, plan: Plan) -> Bool {
+  @of.size == plan.visits.size
+    and (every place in @of { place >= 0 })
+    and (every route in plan.routes { @of[route.first] == 0 })
+    and every a in 0..@of.size {
+      every b in 0..@of.size {
+        if plan.visits[a] == plan.visits[b] and @of[a] == @of[b] { a == b }
+      }
+    }
+}
+
+// The wait is for the turn just ahead of `visit` in its cell, and on the counter of the shuttle
+// that has that turn. Only a cell's first turn waits for nothing.
+pub spec fn Wait.is_for_turn_ahead(self, plan: Plan, places: Places, visit: Int) -> Bool {
+  require places.of.size == plan.visits.size, 0 <= visit < plan.visits.size
+
+  if @needs == 0 { return places.of[visit] == 0 and @giver == 0 }
+  @needs <= plan.visits.size
+    and places.is_just_before(plan, @needs - 1, visit)
+    and @giver == plan.owner(@needs - 1)
+}
+
+pub spec fn follow_queues(waits: [Wait], plan: Plan, places: Places) -> Bool {
+  places.are_queues(plan)
+    and waits.size == plan.visits.size
+    and every visit, wait in waits { wait.is_for_turn_ahead(plan, places, visit) }
+}
+
+// `behind` has the links of `waits` the other way round, and no others.
+pub spec fn links_back(behind: [VisitId], waits: [Wait]) -> Bool {
+  behind.size == waits.size
+    and (every visit, wait in waits {
+      if wait.needs != 0 {
+        visit != 0 and wait.needs <= behind.size and behind[wait.needs - 1] == visit
+      }
+    })
+    and every visit, next in behind {
+      if next != 0 { next < waits.size and waits[next].needs == visit + 1 }
+    }
+}
+
+pub spec fn Turns.are_linked(self, plan: Plan) -> Bool {
+  follow_queues(@waits, plan, @places) and links_back(@behind, @waits)
+}
