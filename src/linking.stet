@@ -2,7 +2,11 @@
 part of turns
 
 // The turns before any swap, linked only forward. That's all that the graph needs.
-pub type Planned { pub readonly waits: List<Wait>, pub readonly places: ProofOnly<Places> }
+pub type Planned {
+  pub readonly waits: List<Wait>,
+  pub readonly places: ProofOnly<Places>,
+  pub readonly timetable: ProofOnly<Timetable>,
+}
 
 // Returns each visit's wait, with the turns in the order of the schedule.
 //
@@ -11,25 +15,29 @@ pub type Planned { pub readonly waits: List<Wait>, pub readonly places: ProofOnl
 pub fn Planned.of(plan: Plan, schedule: Schedule) -> Planned {
   claim follow_queues(result.waits, plan, result.places)
 
+  // They have no circular wait.
+  claim result.timetable.keeps_turns(plan, result.places)
+
   var replay = Replay.start(plan)
   for batch in 0..schedule.batch_count() {
-    invariant replay.is_linked(plan)
+    invariant replay.is_linked(plan) and replay.is_timed(plan)
 
     for move in schedule.batch(batch) {
-      invariant replay.is_linked(plan)
+      invariant replay.is_linked(plan) and replay.is_timed(plan)
 
       replay.make(plan, move)
     }
   }
 
   if replay.progress != plan.ends { panic("the schedule leaves out a move") }
-  Planned { waits: take replay.waits, places: replay.places }
+  Planned { waits: take replay.waits, places: replay.places, timetable: replay.timetable }
 }
 
 type Replay {
   progress: List<VisitId>,
   waits: List<Wait>,
   places: ProofOnly<Places>,
+  timetable: ProofOnly<Timetable>,
 
   // For each cell, the wait for the end of its latest visit. That also says who's in it.
   latest: List<Wait>,
@@ -77,8 +85,33 @@ spec fn Replay.is_linked(self, plan: Plan) -> Bool {
     }
 }
 
+// The timetable keeps the turns of the visits that have begun.
+spec fn Replay.is_timed(self, plan: Plan) -> Bool {
+  require @progress.size == plan.routes.size, @places.of.size == plan.visits.size
+
+  @timetable.of.size == plan.visits.size
+    and @timetable.top > 0
+    and (every time in @timetable.of { 0 <= time < @timetable.top })
+    and (every later in 0..plan.visits.size {
+      every earlier in 0..later {
+        if plan.has_begun(@progress, later) and plan.owner(earlier) == plan.owner(later) {
+          @timetable.of[earlier] < @timetable.of[later]
+        }
+      }
+    })
+    and every first in 0..plan.visits.size {
+      every second in 0..plan.visits.size {
+        if plan.has_begun(@progress, first)
+            and plan.has_begun(@progress, second)
+            and @places.is_before(plan, first, second) {
+          first < @progress[plan.owner(first)] and @timetable.ends_before(plan, first, second)
+        }
+      }
+    }
+}
+
 fn Replay.start(plan: Plan) -> Replay {
-  claim result.is_linked(plan)
+  claim result.is_linked(plan) and result.is_timed(plan)
 
   var latest = List.filled_by(plan.cells.size, _ => Wait {})
   for shuttle, route in plan.routes {
@@ -106,13 +139,14 @@ fn Replay.start(plan: Plan) -> Replay {
     progress: plan.starts(),
     waits: List.filled(plan.visits.size, Wait {}),
     places: proof_only(Places { of: plan.visits.map(_ => 0) }),
+    timetable: proof_only(Timetable { of: plan.visits.map(_ => 0), top: 1 }),
     latest,
   }
 }
 
 inline fn Replay.make(edit self, plan: Plan, move: Move) {
-  proved require @is_linked(plan)
-  claim @is_linked(plan)
+  proved require @is_linked(plan) and @is_timed(plan)
+  claim @is_linked(plan) and @is_timed(plan)
 
   Wait { giver: shuttle, needs: visit } = @latest[move.from]
   @waits.prefetch(Int(visit) + 8)
@@ -123,6 +157,8 @@ inline fn Replay.make(edit self, plan: Plan, move: Move) {
   }
 
   wait = replace(edit @latest[move.to], Wait { giver: shuttle, needs: visit + 1 })
+  if not wait.is_met(@progress) { panic("the schedule has a move into a cell that's taken") }
+
   spec place = if wait.needs == 0 { 0 } else { @places.of[wait.needs - 1] + 1 }
   prove plan.owner(visit) == shuttle
   prove every other in 0..plan.visits.size {
@@ -131,6 +167,9 @@ inline fn Replay.make(edit self, plan: Plan, move: Move) {
   }
 
   @places = proof_only(Places { of: @places.of.with_item_at(visit, place) })
+  @timetable = proof_only(
+    Timetable { of: @timetable.of.with_item_at(visit, @timetable.top), top: @timetable.top + 1 }
+  )
   @waits[visit] = wait
   @progress[shuttle] = visit
 }

@@ -63,3 +63,32 @@ pub spec fn links_back(behind: [VisitId], waits: [Wait]) -> Bool {
 pub spec fn Turns.are_linked(self, plan: Plan) -> Bool {
   follow_queues(@waits, plan, @places) and links_back(@behind, @waits)
 }
+
+// A time at which each visit could begin, from 0 up to `top`.
+pub spec data Timetable { of: List<Int>, top: Int }
+
+// By this timetable each shuttle makes all its visits in order, and has left each cell before any
+// later turn there begins. Shuttles that would wait for each other in a circle have no such table.
+pub spec fn Timetable.keeps_turns(self, plan: Plan, places: Places) -> Bool {
+  places.of.size == plan.visits.size and @follows_routes(plan) and every first in 0..@of.size {
+    every second in 0..@of.size {
+      if places.is_before(plan, first, second) { @ends_before(plan, first, second) }
+    }
+  }
+}
+
+pub spec fn Timetable.follows_routes(self, plan: Plan) -> Bool {
+  @of.size == plan.visits.size
+    and (every time in @of { 0 <= time < @top })
+    and every later in 0..@of.size {
+      every earlier in 0..later {
+        if plan.owner(earlier) == plan.owner(later) { @of[earlier] < @of[later] }
+      }
+    }
+}
+
+pub spec fn Timetable.ends_before(self, plan: Plan, first: Int, second: Int) -> Bool {
+  require @of.size == plan.visits.size, 0 <= first < @of.size, 0 <= second < @of.size
+
+  first < plan.routes[plan.owner(first)].last and @of[first + 1] < @of[second]
+}

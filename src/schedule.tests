@@ -78,12 +78,14 @@ fn link(text: Str, moves: [(CellId, CellId)]) {
 }
 
 test "a wrong schedule is stopped before any shuttle moves" {
-  sim.allow_panics(6)
+  sim.allow_panics(7)
   text = "a: 1,0 2,0\nb: 0,0 1,0"
   expect tasks.isolated(() => link(text, [(0, 1), (2, 0)])) succeeds
   expect tasks.isolated(() => link(text, [(0, 1)])) fails
   expect tasks.isolated(() => link(text, [(0, 1), (0, 1), (2, 0)])) fails
   expect tasks.isolated(() => link(text, [(0, 1), (2, 1)])) fails
   expect tasks.isolated(() => link(text, [(0, 1), (1, 2), (2, 0)])) fails
+  expect tasks.isolated(() => link(text, [(2, 0), (0, 1)])) fails
+  expect tasks.isolated(() => link("a: 0,0 1,0\nb: 1,0", [(0, 1)])) fails
   expect tasks.isolated(() => link("a: 0,0\nb: 0,0", [])) fails
 }

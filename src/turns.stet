@@ -10,6 +10,7 @@ pub type Turns {
   pub readonly waits: List<Wait>,
   behind: List<VisitId>,  // This is 0 for a cell's last turn, since visit 0 is behind no other.
   pub readonly places: ProofOnly<Places>,
+  pub readonly timetable: ProofOnly<Timetable>,
 }
 
 // A visit waits for the giver's counter to reach `needs`, which ends the turn ahead of it. For a
@@ -22,7 +23,7 @@ pub fn Wait.is_met(self, progress: [VisitId]) -> Bool { progress[@giver] >= @nee
 pub fn Turns.new(take planned: Planned, take behind: List<VisitId>) -> Turns {
   require planned.waits.size == behind.size
 
-  Turns { places: planned.places, waits: take planned.waits, behind }
+  Turns { places: planned.places, timetable: planned.timetable, waits: take planned.waits, behind }
 }
 
 pub fn Turns.ahead_of(self, visit: VisitId) -> VisitId? { @waits[visit].needs.checked_sub(1) }
