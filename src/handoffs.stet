@@ -81,6 +81,8 @@ pub inline fn Handoffs.signal(
   @orderings.prefetch(Int(end) + 64)
   turns.prefetch_behind(Int(end) + 16)
   for visit in progress[giver]..end {
+    invariant searched is none or @search.is_under_way(turns.waits, progress)
+
     ordering = @orderings[visit]
     count += Int(ordering is :kept)
     if ordering is :dropped | :kept { continue }

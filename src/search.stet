@@ -2,7 +2,7 @@
 //
 // It works back from those goals and stops at the counters, so it's quick if the goals are near.
 import ./plan { ShuttleId, VisitId }
-import ./turns { Turns }
+import ./turns { Turns, Wait }
 
 // A shuttle's moves from one visit to a later one.
 pub data Span { shuttle: ShuttleId, from: VisitId, to: VisitId }
@@ -12,12 +12,59 @@ pub type Search {
   followed: Size = 0,                   // how many of those spans have had their waits followed up
   needed: List<VisitId>,                // how far each shuttle has to get, or 0 if it needn't move
 }
+  claim @followed <= @spans.size
+  claim every shuttle, goal in @needed {
+    goal == 0 or any span in @spans { span.shuttle == shuttle }
+  }
+
+pub spec fn Search.is_clear(self) -> Bool {
+  @spans.size == 0 and every goal in @needed { goal == 0 }
+}
+
+// The shuttle has reached this visit, or has been found to need to.
+pub spec fn Search.has(self, progress: [VisitId], shuttle: Int, visit: Int) -> Bool {
+  0 <= shuttle < min(@needed.size, progress.size)
+    and visit <= max(@needed[shuttle], progress[shuttle])
+}
+
+// Nothing that had been found is lost.
+pub spec fn Search.extends(self, earlier: Search) -> Bool {
+  earlier.spans.is_prefix_of(@spans)
+    and @needed.size == earlier.needed.size
+    and every shuttle, goal in @needed { goal >= earlier.needed[shuttle] }
+}
+
+// Each move that's been found is in a span. The search has what it waits for too, unless that span
+// has yet to be followed up.
+pub spec fn Search.is_under_way(self, waits: [Wait], progress: [VisitId]) -> Bool {
+  every shuttle in 0..progress.size {
+    every visit in progress[shuttle] + 1..waits.size {
+      if @has(progress, shuttle, visit) {
+        any index, span in @spans {
+          span.from < visit <= span.to
+            and (index >= @followed or @has(progress, waits[visit].giver, waits[visit].needs))
+        }
+      }
+    }
+  }
+}
+
+// The search has all that its moves wait for, so they can be made without any other.
+pub spec fn Search.is_complete(self, waits: [Wait], progress: [VisitId]) -> Bool {
+  every shuttle in 0..progress.size {
+    every visit in progress[shuttle] + 1..waits.size {
+      if @has(progress, shuttle, visit) { @has(progress, waits[visit].giver, waits[visit].needs) }
+    }
+  }
+}
 
 pub fn Search.new(shuttle_count: Size) -> Search {
   Search { needed: List.filled(shuttle_count, 0) }
 }
 
 pub fn Search.clear(edit self) {
+  claim @is_clear()
+
   for span in @spans { @needed[span.shuttle] = 0 }
   @spans.clear()
   @followed = 0
@@ -30,6 +77,9 @@ pub inline fn Search.add_goal(
   shuttle: ShuttleId,
   goal: VisitId,
 ) {
+  claim @has(progress, shuttle, goal) and @extends(old self)
+  claim if (old self).is_under_way(turns.waits, progress) { @is_under_way(turns.waits, progress) }
+
   from = max(@needed[shuttle], progress[shuttle])
   if goal <= from { return }
   turns.waits.prefetch(goal)
@@ -47,20 +97,51 @@ pub fn Search.waits_for(
   shuttle: ShuttleId,
   visit: VisitId,
 ) -> Bool {
-  while @needed[shuttle] < visit and @followed < @spans.size { @follow_span(turns, progress) }
+  proved require @is_under_way(turns.waits, progress)
+  claim @is_under_way(turns.waits, progress) and @extends(old self)
+
+  // It only says no once it has looked everywhere.
+  claim if not result and shuttle < progress.size and progress[shuttle] < visit {
+    @is_complete(turns.waits, progress) and not @has(progress, shuttle, visit)
+  }
+
+  while @needed[shuttle] < visit and @followed < @spans.size {
+    invariant @is_under_way(turns.waits, progress) and @extends(old self)
+
+    @follow_span(turns, progress)
+  }
+
   @needed[shuttle] >= visit
 }
 
 // Finds all the moves that the goals wait for.
 pub fn Search.finish(edit self, turns: Turns, progress: [VisitId]) {
-  while @followed < @spans.size { @follow_span(turns, progress) }
+  proved require @is_under_way(turns.waits, progress)
+  claim @is_under_way(turns.waits, progress) and @extends(old self)
+
+  while @followed < @spans.size {
+    invariant @is_under_way(turns.waits, progress) and @extends(old self)
+
+    @follow_span(turns, progress)
+  }
 }
 
 // The latest wait comes first, since it usually covers the earlier ones for the same shuttle.
 inline fn Search.follow_span(edit self, turns: Turns, progress: [VisitId]) {
+  proved require @is_under_way(turns.waits, progress)
+  claim @is_under_way(turns.waits, progress) and @extends(old self)
+
   span = @spans[@followed]
-  @followed += 1
-  for wait in reverse turns.waits[span.from + 1..span.to + 1] {
+  for at, wait in reverse turns.waits[span.from + 1..span.to + 1] {
+    invariant @is_under_way(turns.waits, progress)
+      and @extends(old self)
+      and @followed == old @followed
+    invariant every visit in span.from + 1 + at..span.to + 1 {
+      @has(progress, turns.waits[visit].giver, turns.waits[visit].needs)
+    }
+
     @add_goal(turns, progress, wait.giver, wait.needs)
   }
+
+  @followed += 1
 }
