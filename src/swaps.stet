@@ -29,6 +29,29 @@ pub fn Swap.yielder_entry(self) -> VisitId {
 pub fn Swap.leader_exit(self) -> VisitId { @leader + @length }
 pub fn Swap.yielder_exit(self) -> VisitId { @yielder_entry() + @length }
 
+spec fn Swap.theirs(self, offset: Int) -> Int {
+  if @is_head_on { @yielder - offset } else { @yielder + offset }
+}
+
+// Both routes go on for `offset` from the two visits, and get to the same cell.
+spec fn Swap.shares(self, plan: Plan, offset: Int) -> Bool {
+  @leader < plan.visits.size
+    and @yielder < plan.visits.size
+    and plan.routes[plan.owner(@leader)].has(@leader + offset)
+    and plan.routes[plan.owner(@yielder)].has(@theirs(offset))
+    and plan.visits[@leader + offset] == plan.visits[@theirs(offset)]
+}
+
+spec fn Swap.is_shared(self, plan: Plan) -> Bool {
+  @length > 0
+    and @shares(plan, 0)
+    and @shares(plan, @length - 1)
+    and every offset in 0..Int(@length) { @shares(plan, offset) }
+}
+
+// The two visits, with the yielder's route followed the other way.
+spec fn Swap.reversed(self) -> Swap { Swap { ..self, is_head_on: not @is_head_on } }
+
 // With their counters at `leading` and `yielding`, neither shuttle has reached any cell of the
 // stretch.
 spec fn is_untouched(swap: Swap, leading: VisitId, yielding: VisitId) -> Bool {
@@ -77,15 +100,32 @@ pub fn Turns.take_turn(
 // The stretch begins at `leader`. Had its shuttle come through the same cell as the other's, that
 // one would be in the stretch already, and the swap is refused anyway.
 fn shared_stretch(plan: Plan, leader: VisitId, yielder: VisitId) -> Swap {
+  claim result.leader == leader and result.yielder == yielder
+
+  // It goes on until the routes part, and is only one cell if they part at once both ways.
+  claim if result.shares(plan, 0) {
+    result.is_shared(plan)
+      and not result.shares(plan, result.length)
+      and (result.length > 1 or not result.reversed().shares(plan, 1))
+  }
+
   along = extended(plan, Swap { leader, yielder })
   against = extended(plan, Swap { leader, yielder, is_head_on: true })
   if against.length > along.length { against } else { along }
 }
 
 fn extended(plan: Plan, take swap: Swap) -> Swap {
+  claim result == Swap { ..swap, length: result.length }
+  claim if swap.is_shared(plan) {
+    result.is_shared(plan) and not result.shares(plan, result.length)
+  }
+
   route = plan.route_of(swap.yielder)
   yielder_end = if swap.is_head_on { route.first } else { route.last }
   loop {
+    invariant swap == Swap { ..old swap, length: swap.length }
+    invariant if (old swap).is_shared(plan) { swap.is_shared(plan) }
+
     (leader, yielder) = swap.visits(swap.length - 1)
     if plan.is_last(leader) or yielder == yielder_end { return swap }
     (next_leader, next_yielder) = swap.visits(swap.length)
