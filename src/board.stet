@@ -10,7 +10,7 @@ import ./schedule { Schedule }
 import ./search { Search }
 import ./stalls { Stalls }
 import ./ticks { Ticks }
-import ./turns { Planned, Swap, Turns, Wait }
+import ./turns { Planned, Swap, Turns, Wait, waits_keep_turns }
 
 pub type Board {
   pub readonly plan: Plan,
@@ -35,6 +35,11 @@ pub type Board {
   pub readonly free_count: Int = 0,
   pub readonly signal_count: Int = 0,
 }
+  // Each visit waits for the turn just ahead of it in its cell, and none has begun out of turn.
+  claim @turns.are_sound(@plan, @progress)
+  claim @shuttles.size == @plan.routes.size and every shuttle, own in @shuttles {
+    own.last == @plan.routes[shuttle].last and own.next_stall <= own.last
+  }
 
 // All else about a shuttle, kept together so that looking at it seldom waits for memory.
 pub data Shuttle {
@@ -53,6 +58,8 @@ pub fn Board.new(
   take stalls: Stalls,
   patience: u32?,
 ) -> Board {
+  proved require turns.are_sound(plan, plan.starts())
+
   var board = Board {
     floor: Tiles.new(plan),
     search: Search.new(plan.routes.size),
@@ -123,9 +130,21 @@ pub inline fn Board.prefetch(self, shuttle: ShuttleId) {
   @handoffs.prefetch(visit)
 }
 
+// The shuttle is free, and may drive on along its own route to `end` without a wait.
+pub spec fn Board.is_cleared(self, shuttle: ShuttleId, end: VisitId) -> Bool {
+  shuttle < @progress.size
+    and @progress[shuttle] < end <= @plan.routes[shuttle].last
+    and @shuttles[shuttle].noticed_at is none
+    and every visit in @progress[shuttle] + 1..end + 1 {
+      @progress[@turns.waits[visit].giver] >= @turns.waits[visit].needs
+    }
+}
+
 // If the shuttle is free to move, returns the end of its next leg: the visit that it may drive to
 // before it has to stall or wait.
 pub fn Board.next_leg(self, shuttle: ShuttleId) -> VisitId? {
+  claim if result is some(end) { @is_cleared(shuttle, end) }
+
   // No leg goes into a cell before the turn ahead has ended there.
   claim if result is some(end) {
     every visit in @progress[shuttle] + 1..=end {
@@ -154,6 +173,8 @@ pub fn Board.next_leg(self, shuttle: ShuttleId) -> VisitId? {
 
 // Drives a leg and raises the shuttle's counter. Adds the shuttles that this sets free to `freed`.
 pub fn Board.drive_leg(edit self, shuttle: ShuttleId, end: VisitId, edit freed: List<ShuttleId>) {
+  proved require @is_cleared(shuttle, end)
+
   // A leg begins where the last one ended.
   claim cross.calls.size == 1 and @progress[shuttle] == end
   claim before cross(shuttle: mover, start: from, end: to) {
@@ -172,6 +193,7 @@ pub fn Board.drive_leg(edit self, shuttle: ShuttleId, end: VisitId, edit freed: 
     }
   })
 
+  proof waits_keep_turns(@turns, @plan, @progress.with_item_at(shuttle, end))
   @progress[shuttle] = end
   @free_count -= 1
   @arrive(shuttle, tick)

@@ -92,3 +92,65 @@ pub spec fn Timetable.ends_before(self, plan: Plan, first: Int, second: Int) -> 
 
   first < plan.routes[plan.owner(first)].last and @of[first + 1] < @of[second]
 }
+
+// No visit has begun before all the earlier turns in its cell have ended.
+pub spec fn Places.are_kept(self, plan: Plan, progress: [VisitId]) -> Bool {
+  @of.size == plan.visits.size
+    and progress.size == plan.routes.size
+    and every first in 0..@of.size {
+      every second in 0..@of.size {
+        if @is_before(plan, first, second) and plan.has_begun(progress, second) {
+          first < progress[plan.owner(first)]
+        }
+      }
+    }
+}
+
+// The turns are linked and have no circular wait, and the shuttles have kept to them so far.
+pub spec fn Turns.are_sound(self, plan: Plan, progress: [VisitId]) -> Bool {
+  @are_linked(plan)
+    and @timetable.keeps_turns(plan, @places)
+    and plan.is_on_routes(progress)
+    and @places.are_kept(plan, progress)
+}
+
+// To wait for the turn just ahead is to wait for all the earlier ones.
+pub proof fn waits_keep_turns(turns: Turns, plan: Plan, progress: [VisitId]) {
+  require turns.are_linked(plan), progress.size == plan.routes.size
+  require every visit, wait in turns.waits {
+    if plan.has_begun(progress, visit) { progress[wait.giver] >= wait.needs }
+  }
+
+  claim turns.places.are_kept(plan, progress)
+
+  prove every first in 0..plan.visits.size {
+    every second in 0..plan.visits.size {
+      if turns.places.is_before(plan, first, second) and plan.has_begun(progress, second) {
+        first < progress[plan.owner(first)]
+      }
+    }
+  } by {
+    earlier_turn_has_ended(turns, plan, progress, first, second)
+  }
+}
+
+proof fn earlier_turn_has_ended(
+  turns: Turns,
+  plan: Plan,
+  progress: [VisitId],
+  first: Int,
+  second: Int,
+) {
+  require turns.are_linked(plan), progress.size == plan.routes.size
+  require every visit, wait in turns.waits {
+    if plan.has_begun(progress, visit) { progress[wait.giver] >= wait.needs }
+  }
+
+  require 0 <= first < plan.visits.size, 0 <= second < plan.visits.size
+  require turns.places.is_before(plan, first, second), plan.has_begun(progress, second)
+  decreases turns.places.of[second]
+  claim first < progress[plan.owner(first)]
+
+  ahead = turns.waits[second].needs - 1
+  if ahead != first { earlier_turn_has_ended(turns, plan, progress, first, ahead) }
+}

@@ -27,6 +27,16 @@ pub spec fn Search.has(self, progress: [VisitId], shuttle: Int, visit: Int) -> B
     and visit <= max(@needed[shuttle], progress[shuttle])
 }
 
+// The counters once all the moves that have been found are made.
+pub spec fn Search.reach(self, progress: [VisitId]) -> [VisitId] {
+  claim result.size == progress.size
+  claim every shuttle, at in result {
+    shuttle >= @needed.size or at == max(@needed[shuttle], progress[shuttle])
+  }
+
+  range_list(0, progress.size).map(shuttle => max(@needed.get(shuttle) else 0, progress[shuttle]))
+}
+
 // Nothing that had been found is lost.
 pub spec fn Search.extends(self, earlier: Search) -> Bool {
   earlier.spans.is_prefix_of(@spans)

@@ -49,8 +49,22 @@ spec fn Swap.is_shared(self, plan: Plan) -> Bool {
     and every offset in 0..Int(@length) { @shares(plan, offset) }
 }
 
-// The two visits, with the yielder's route followed the other way.
+// The same two visits, with the yielder's route followed the other way.
 spec fn Swap.reversed(self) -> Swap { Swap { ..self, is_head_on: not @is_head_on } }
+
+// In each cell of the stretch, the two shuttles' visits are partners. Any other is its own.
+spec fn Swap.partner(self, visit: Int) -> Int {
+  if @is_leaders(visit) { return @theirs(visit - @leader) }
+  if @is_yielders(visit) { @leader + @offset_of(visit) } else { visit }
+}
+
+spec fn Swap.is_leaders(self, visit: Int) -> Bool { @leader <= visit < @leader + @length }
+spec fn Swap.is_yielders(self, visit: Int) -> Bool { 0 <= @offset_of(visit) < @length }
+
+// How far into the stretch one of the yielder's visits is.
+spec fn Swap.offset_of(self, visit: Int) -> Int {
+  if @is_head_on { @yielder - visit } else { visit - @yielder }
+}
 
 // With their counters at `leading` and `yielding`, neither shuttle has reached any cell of the
 // stretch.
@@ -71,6 +85,11 @@ pub fn Turns.take_turn(
   edit search: Search,
 ) -> List<Swap> {
   require visit == progress[plan.shuttle_of(visit)] + 1
+  proved require @are_sound(plan, progress) and visit < plan.visits.size
+
+  // Whether or not it's refused, the turns are still in queues, with no circular wait.
+  claim @are_sound(plan, progress)
+  claim if fails { @places == old @places }
   claim if succeeds {
     every swap in result {
       is_untouched(
@@ -84,14 +103,39 @@ pub fn Turns.take_turn(
   claim if succeeds { @blocker(progress, visit) is none }
 
   var swaps = List<Swap>()
+  spec var history: List<Places> = [@places]
   while @blocker(progress, visit) is some(ahead) {
+    invariant @are_sound(plan, progress)
+    invariant history.size == swaps.size + 1
+      and history[0] == old @places
+      and history[swaps.size] == @places
+    invariant every index, made in swaps {
+      made.can_exchange(plan, history[index + 1])
+        and history[index + 1].exchanged(made) == history[index]
+    }
+
+    invariant every made in swaps {
+      is_untouched(
+        made,
+        progress[plan.shuttle_of(made.leader)],
+        progress[plan.shuttle_of(made.yielder)],
+      )
+    }
+
     swap = shared_stretch(plan, visit, ahead)
     @try_swap(plan, progress, swap, edit search) catch refusal {
-      for made in reverse swaps { @exchange(plan, made) }
+      for left, made in reverse swaps {
+        invariant @are_linked(plan) and @places == history[left]
+
+        @exchange(plan, made)
+      }
+
+      @timetable = proof_only(old @timetable)
       fail refusal
     }
 
     swaps.push(swap)
+    spec history = history + [@places]
   }
 
   swaps
@@ -135,6 +179,19 @@ fn extended(plan: Plan, take swap: Swap) -> Swap {
 }
 
 fn Turns.try_swap(edit self, plan: Plan, progress: [VisitId], swap: Swap, edit search: Search) {
+  proved require @are_sound(plan, progress) and swap.is_shared(plan)
+  proved require @places.is_just_before(plan, swap.yielder, swap.leader)
+    and progress[plan.owner(swap.leader)] + 1 == swap.leader
+  claim @are_sound(plan, progress)
+  claim if fails { @places == old @places }
+  claim if succeeds {
+    swap.can_exchange(plan, @places) and @places.exchanged(swap) == old @places
+  }
+
+  claim if succeeds {
+    is_untouched(swap, progress[plan.owner(swap.leader)], progress[plan.owner(swap.yielder)])
+  }
+
   leading = plan.shuttle_of(swap.leader)
   yielding = plan.shuttle_of(swap.yielder)
   if progress[leading] >= swap.leader or progress[yielding] >= swap.yielder_entry() {
@@ -143,43 +200,86 @@ fn Turns.try_swap(edit self, plan: Plan, progress: [VisitId], swap: Swap, edit s
 
   if swap.leader_exit() > plan.ends[leading] { fail Refusal.never_leaves }
   for offset in 0..swap.length {
+    invariant every done in 0..Int(offset) {
+      @places.is_just_before(plan, swap.theirs(done), swap.leader + done)
+    }
+
     (leader, yielder) = swap.visits(offset)
     if @ahead_of(leader) != yielder { fail Refusal.turn_between }
   }
 
   // A new circle would have to include the yielder's wait for the leader to leave one of these
   // cells. So there's none if the leader can leave each before the yielder has entered it.
+  prove leading != yielding
+  prove swap.can_exchange(plan, @places)
+  proof exchange_can_be_undone(swap, plan, @places)
+  proof exchange_keeps_other_turns(swap, plan, @places)
   @exchange(plan, swap)
+  prove @places.are_kept(plan, progress)
+  spec var timetable: Timetable = @timetable
   search.clear()
   for offset in 0..swap.length {
+    invariant search.is_under_way(@waits, progress)
+    invariant timetable.keeps_turns_up_to(plan, @places, swap, offset)
+
     (leader, yielder) = swap.visits(offset)
     search.add_goal(self, progress, leading, leader + 1)
     if search.waits_for(self, progress, yielding, yielder) {
       @exchange(plan, swap)
       fail Refusal.circular_wait
     }
+
+    proof waits_keep_turns(self, plan, search.reach(progress))
+    proof leader_can_go_first(timetable, plan, @places, swap, offset, search.reach(progress))
+    spec timetable = timetable.putting_first(plan, search.reach(progress))
   }
+
+  @timetable = proof_only(timetable)
 }
 
 // Reverses the two shuttles' neighboring turns in each cell. Doing it again undoes it.
 fn Turns.exchange(edit self, plan: Plan, swap: Swap) {
+  proved require @are_linked(plan) and swap.can_exchange(plan, @places)
+  claim @are_linked(plan)
+    and @places == (old @places).exchanged(swap)
+    and @timetable == old @timetable
+
   leading = plan.shuttle_of(swap.leader)
   yielding = plan.shuttle_of(swap.yielder)
   for offset in 0..swap.length {
+    invariant @are_linked(plan) and @timetable == old @timetable
+    invariant every visit, place in @places.of {
+      place == ((old @places).of.get(Swap { ..swap, length: offset }.partner(visit)) else 0)
+    }
+
+    prove swap.shares(plan, offset)
     (leader, yielder) = swap.visits(offset)
     if @ahead_of(leader) == yielder {
-      @put_before(leader, leading)
+      @put_before(plan, leader, leading)
     } else {
-      @put_before(yielder, yielding)
+      @put_before(plan, yielder, yielding)
     }
   }
 }
 
 // Moves one of a shuttle's visits ahead of the turn before it.
-fn Turns.put_before(edit self, visit: VisitId, shuttle: ShuttleId) {
+fn Turns.put_before(edit self, plan: Plan, visit: VisitId, shuttle: ShuttleId) {
+  spec ahead = (old @waits)[visit].needs - 1
+  proved require @are_linked(plan) and visit < plan.visits.size and shuttle == plan.owner(visit)
+  proved require ahead >= 0 and ahead > plan.routes[plan.owner(ahead)].first
+  claim @are_linked(plan) and @timetable == old @timetable
+  claim @places.of == (old @places).of
+    .with_item_at(visit, (old @places).of[ahead])
+    .with_item_at(ahead, (old @places).of[visit])
+
   passed = @waits[visit]
   (before, after) = (@waits[passed.needs - 1], @behind[visit])
   @link(before, visit)
   @link(Wait { giver: shuttle, needs: visit + 1 }, passed.needs - 1)
   @link(passed, after)
+  @places = proof_only(
+    Places {
+      of: @places.of.with_item_at(visit, @places.of[ahead]).with_item_at(ahead, @places.of[visit]),
+    }
+  )
 }

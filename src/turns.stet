@@ -1,5 +1,5 @@
 // The order in which shuttles take their turns in each cell.
-part linking, queues, swaps
+part linking, queues, swaps, proofs/swaps
 
 import ./plan { Plan, ShuttleId, VisitId }
 import ./schedule { Move, Schedule }
