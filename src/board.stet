@@ -41,6 +41,9 @@ pub type Board {
     own.last == @plan.routes[shuttle].last and own.next_stall <= own.last
   }
 
+  claim every method { identical(@plan, old @plan) }
+  claim every method except [take_turn] { @turns.places == old @turns.places }
+
 // All else about a shuttle, kept together so that looking at it seldom waits for memory.
 pub data Shuttle {
   last: VisitId,
@@ -246,6 +249,12 @@ pub fn Board.thaw(edit self, shuttle: ShuttleId) {
 pub fn Board.take_turn(edit self, shuttle: ShuttleId, tick: Int) -> List<Swap> {
   // A shuttle that's still free could be due in the stretch before `tick`.
   require @free_count == 0, @state(shuttle) is :waiting(_)
+  claim @progress == old @progress
+  claim if fails { @turns.places == old @turns.places }
+  claim if succeeds {
+    @turns.places.differ_only_by(old @turns.places, @plan, result)
+      and every swap in result { swap.is_allowed(@plan, @progress) }
+  }
 
   swaps = @turns.take_turn(@plan, @progress, @progress[shuttle] + 1, edit @search)
   @handoffs.revise(@plan, @turns, @progress, swaps)

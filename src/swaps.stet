@@ -66,13 +66,38 @@ spec fn Swap.offset_of(self, visit: Int) -> Int {
   if @is_head_on { @yielder - visit } else { visit - @yielder }
 }
 
-// With their counters at `leading` and `yielding`, neither shuttle has reached any cell of the
-// stretch.
-spec fn is_untouched(swap: Swap, leading: VisitId, yielding: VisitId) -> Bool {
-  every offset in 0..Int(swap.length) {
-    theirs = if swap.is_head_on { swap.yielder - offset } else { swap.yielder + offset }
-    leading < swap.leader + offset and yielding < theirs
-  }
+// The routes have no more cells in common next to the stretch, at either end or in either
+// direction.
+spec fn Swap.is_whole(self, plan: Plan) -> Bool {
+  @is_shared(plan)
+    and not @shares(plan, -1)
+    and not @shares(plan, @length)
+    and not @reversed().shares(plan, -1)
+    and not @reversed().shares(plan, 1)
+}
+
+// The swap is of two shuttles, over the whole stretch that they share, and neither has entered it.
+pub spec fn Swap.is_allowed(self, plan: Plan, progress: [VisitId]) -> Bool {
+  @is_whole(plan)
+    and plan.owner(@leader) != plan.owner(@yielder)
+    and progress.size == plan.routes.size
+    and every offset in 0..Int(@length) {
+      progress[plan.owner(@leader)] < @leader + offset
+        and progress[plan.owner(@yielder)] < @theirs(offset)
+    }
+}
+
+// A turn has only overtaken another where one of these swaps says so.
+pub spec fn Places.differ_only_by(self, earlier: Places, plan: Plan, swaps: [Swap]) -> Bool {
+  @of.size == plan.visits.size
+    and earlier.of.size == plan.visits.size
+    and every first in 0..@of.size {
+      every second in 0..@of.size {
+        if @is_before(plan, first, second) and not earlier.is_before(plan, first, second) {
+          any swap in swaps { swap.is_leaders(first) and swap.partner(first) == second }
+        }
+      }
+    }
 }
 
 // Puts a shuttle's next visit at the front of its cell's queue, by swapping it with each unfinished
@@ -91,13 +116,8 @@ pub fn Turns.take_turn(
   claim @are_sound(plan, progress)
   claim if fails { @places == old @places }
   claim if succeeds {
-    every swap in result {
-      is_untouched(
-        swap,
-        progress[plan.shuttle_of(swap.leader)],
-        progress[plan.shuttle_of(swap.yielder)],
-      )
-    }
+    @places.differ_only_by(old @places, plan, result)
+      and every swap in result { swap.leader == visit and swap.is_allowed(plan, progress) }
   }
 
   claim if succeeds { @blocker(progress, visit) is none }
@@ -114,13 +134,8 @@ pub fn Turns.take_turn(
         and history[index + 1].exchanged(made) == history[index]
     }
 
-    invariant every made in swaps {
-      is_untouched(
-        made,
-        progress[plan.shuttle_of(made.leader)],
-        progress[plan.shuttle_of(made.yielder)],
-      )
-    }
+    invariant every made in swaps { made.leader == visit and made.is_allowed(plan, progress) }
+    invariant @places.differ_only_by(old @places, plan, swaps)
 
     swap = shared_stretch(plan, visit, ahead)
     @try_swap(plan, progress, swap, edit search) catch refusal {
@@ -180,6 +195,8 @@ fn extended(plan: Plan, take swap: Swap) -> Swap {
 
 fn Turns.try_swap(edit self, plan: Plan, progress: [VisitId], swap: Swap, edit search: Search) {
   proved require @are_sound(plan, progress) and swap.is_shared(plan)
+  proved require not swap.shares(plan, swap.length)
+    and (swap.length > 1 or not swap.reversed().shares(plan, 1))
   proved require @places.is_just_before(plan, swap.yielder, swap.leader)
     and progress[plan.owner(swap.leader)] + 1 == swap.leader
   claim @are_sound(plan, progress)
@@ -189,7 +206,7 @@ fn Turns.try_swap(edit self, plan: Plan, progress: [VisitId], swap: Swap, edit s
   }
 
   claim if succeeds {
-    is_untouched(swap, progress[plan.owner(swap.leader)], progress[plan.owner(swap.yielder)])
+    swap.is_allowed(plan, progress) and @places.differ_only_by(old @places, plan, [swap])
   }
 
   leading = plan.shuttle_of(swap.leader)
@@ -235,6 +252,8 @@ fn Turns.try_swap(edit self, plan: Plan, progress: [VisitId], swap: Swap, edit s
   }
 
   @timetable = proof_only(timetable)
+  proof stretch_begins_at_leader(swap, plan, old self, progress)
+  proof stretch_has_one_direction(swap, plan, old self, self)
 }
 
 // Reverses the two shuttles' neighboring turns in each cell. Doing it again undoes it.

@@ -125,3 +125,54 @@ proof fn leader_can_go_first(
     if first < plan.routes[plan.owner(first)].last { plan.owner(first + 1) == plan.owner(first) }
   }
 }
+
+// The leader is in the cell before the stretch. Had the yielder a turn there next to this one, it
+// would have been through already, or the two would be waiting for each other.
+proof fn stretch_begins_at_leader(swap: Swap, plan: Plan, turns: Turns, progress: [VisitId]) {
+  require turns.are_sound(plan, progress), swap.shares(plan, 0)
+  require turns.places.is_before(plan, swap.yielder, swap.leader),
+    plan.owner(swap.leader) != plan.owner(swap.yielder)
+  require progress[plan.owner(swap.leader)] + 1 == swap.leader,
+    progress[plan.owner(swap.yielder)] < swap.yielder
+  claim not swap.shares(plan, -1) and not swap.reversed().shares(plan, -1)
+
+  prove turns.timetable.ends_before(plan, swap.yielder, swap.leader)
+  prove every theirs in swap.yielder - 1..swap.yielder + 2 {
+    if plan.routes[plan.owner(swap.yielder)].has(theirs) {
+      plan.owner(theirs) == plan.owner(swap.yielder)
+        and not turns.places.is_before(plan, theirs, swap.leader - 1)
+        and not turns.places.is_before(plan, swap.leader - 1, theirs)
+    }
+  }
+}
+
+// If the yielder turns back, its route meets the leader's both ways. To swap over only one of them
+// would make a circle.
+proof fn stretch_has_one_direction(swap: Swap, plan: Plan, before: Turns, after: Turns) {
+  require swap.can_exchange(plan, before.places),
+    after.places == before.places.exchanged(swap),
+    before.places.are_queues(plan)
+  require before.timetable.keeps_turns(plan, before.places),
+    after.timetable.keeps_turns(plan, after.places)
+  require every offset in 0..Int(swap.length) {
+    before.places.is_just_before(plan, swap.theirs(offset), swap.leader + offset)
+  }
+
+  claim swap.length == 1 or not swap.reversed().shares(plan, 1)
+
+  exchange_keeps_other_turns(swap, plan, before.places)
+  if swap.length > 1 and swap.reversed().shares(plan, 1) {
+    (leader, yielder) = (Int(swap.leader), Int(swap.yielder))
+    prove swap.shares(plan, 1) and before.places.is_just_before(plan, swap.theirs(1), leader + 1)
+    prove before.places.is_just_before(plan, swap.theirs(0), leader)
+    prove not before.places.is_before(plan, yielder + 1, yielder - 1)
+    prove before.places.is_before(plan, yielder - 1, yielder + 1)
+    if swap.is_head_on {
+      prove before.places.is_before(plan, leader + 1, yielder + 1)
+      prove before.timetable.ends_before(plan, yielder, leader)
+    } else {
+      prove after.places.is_before(plan, yielder - 1, leader + 1)
+      prove after.places.is_before(plan, leader, yielder)
+    }
+  }
+}
