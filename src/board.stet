@@ -3,20 +3,20 @@
 // There's no common clock. A move takes a tick, and a shuttle that has waited for another goes on
 // from the tick at which that one left the cell. So the ticks don't depend on how threads are
 // scheduled, and a shuttle that waits for nobody may run far ahead of the rest.
-import ./floor { Floor, Tiles }
+import ./floor { Floor }
 import ./handoffs { Handoffs }
 import ./plan { Plan, ShuttleId, VisitId }
 import ./schedule { Schedule }
 import ./search { Search }
 import ./stalls { Stalls }
 import ./ticks { Ticks }
-import ./turns { Planned, Swap, Turns, Wait, waits_keep_turns }
+import ./turns { Planned, Swap, Turns, Wait, waits_keep_turns, way_is_clear }
 
 pub type Board {
   pub readonly plan: Plan,
   pub readonly turns: Turns,
   handoffs: Handoffs,
-  floor: Tiles,
+  pub readonly floor: Floor,
   search: Search,
 
   // A stall that's longer than this holds its shuttle until the supervisor ends it. With none, the
@@ -35,6 +35,16 @@ pub type Board {
   pub readonly free_count: Int = 0,
   pub readonly signal_count: Int = 0,
 }
+  // No two shuttles are in one cell.
+  claim @plan.is_on_routes(@progress) and every b in 0..@progress.size {
+    every a in 0..b {
+      @plan.cells[@plan.visits[@progress[a]]] != @plan.cells[@plan.visits[@progress[b]]]
+    }
+  }
+
+  // The counters say where the shuttles are, and each has got there by exactly its planned cells.
+  claim @floor.shows(@plan, @progress)
+
   // Each visit waits for the turn just ahead of it in its cell, and none has begun out of turn.
   claim @turns.are_sound(@plan, @progress)
   claim @shuttles.size == @plan.routes.size and every shuttle, own in @shuttles {
@@ -64,7 +74,7 @@ pub fn Board.new(
   proved require turns.are_sound(plan, plan.starts())
 
   var board = Board {
-    floor: Tiles.new(plan),
+    floor: Floor.new(plan),
     search: Search.new(plan.routes.size),
     arrivals: Ticks.zeros(plan.visits.size),
     progress: plan.starts(),
@@ -118,6 +128,13 @@ pub inline fn Board.state(self, shuttle: ShuttleId) -> State {
   if own.noticed_at is not none { return :held }
   wait = @turns.waits[@progress[shuttle] + 1]
   if wait.is_met(@progress) { :free } else { :waiting(wait) }
+}
+
+// The cells that the shuttle has entered on the floor are those of its whole route, in order.
+pub spec fn Board.has_driven_route(self, shuttle: Int) -> Bool {
+  0 <= shuttle < @plan.routes.size
+    and @floor.trails[shuttle]
+      == @plan.visits[@plan.routes[shuttle].first..@plan.routes[shuttle].last + 1]
 }
 
 // Starts to fetch what a shuttle's next leg will read.
@@ -179,16 +196,15 @@ pub fn Board.drive_leg(edit self, shuttle: ShuttleId, end: VisitId, edit freed: 
   proved require @is_cleared(shuttle, end)
 
   // A leg begins where the last one ended.
-  claim cross.calls.size == 1 and @progress[shuttle] == end
-  claim before cross(shuttle: mover, start: from, end: to) {
-    mover == shuttle and from == old @progress[shuttle] and to == end
+  claim cross.calls.size == 1 and @progress == (old @progress).with_item_at(shuttle, end)
+  claim before cross(shuttle: mover, progress: from, end: to) {
+    mover == shuttle and from == old @progress and to == end
   }
 
-  var tick = @shuttles[shuttle].ready
-  with Floor = edit @floor {
-    tick = cross(@plan, shuttle, @progress[shuttle], end, tick, edit @arrivals)
-  }
-
+  proof waits_keep_turns(@turns, @plan, @progress.with_item_at(shuttle, end))
+  proof way_is_clear(@turns, @plan, @progress, shuttle, end)
+  tick =
+    cross(@plan, shuttle, @progress, end, @shuttles[shuttle].ready, edit @floor, edit @arrivals)
   @signal_count += @handoffs.signal(@plan, @turns, @progress, shuttle, end, (taker, visit) => {
     if @progress[taker] == visit - 1 and @shuttles[taker].noticed_at is none {
       @free_count += 1
@@ -196,7 +212,6 @@ pub fn Board.drive_leg(edit self, shuttle: ShuttleId, end: VisitId, edit freed: 
     }
   })
 
-  proof waits_keep_turns(@turns, @plan, @progress.with_item_at(shuttle, end))
   @progress[shuttle] = end
   @free_count -= 1
   @arrive(shuttle, tick)
@@ -207,22 +222,24 @@ pub fn Board.drive_leg(edit self, shuttle: ShuttleId, end: VisitId, edit freed: 
 fn cross(
   plan: Plan,
   shuttle: ShuttleId,
-  start: VisitId,
+  progress: [VisitId],
   end: VisitId,
   take tick: Int,
+  edit floor: Floor,
   edit arrivals: Ticks,
 ) -> Int {
-  // The shuttle enters exactly its planned cells, in order.
-  claim Floor.enter.calls.map(call => call.args.cell)
-    == range_list(start, end).map(visit => plan.visits[visit + 1])
+  proved require floor.shows(plan, progress) and plan.has_clear_way(progress, shuttle, end)
+  claim floor.shows(plan, progress.with_item_at(shuttle, end))
 
-  for visit in start..end {
+  for visit in progress[shuttle]..end {
+    invariant floor.shows(plan, progress.with_item_at(shuttle, visit))
+
     plan.visits.prefetch(Int(visit) + 32)
     arrivals.prefetch(Int(visit) + 32)
 
     // While it moves, a shuttle is in both cells.
-    tick = max(tick, Floor.enter(plan.visits[visit + 1], shuttle)) + 1
-    Floor.leave(plan.visits[visit], shuttle, tick)
+    tick = max(tick, floor.enter(plan.visits[visit + 1], shuttle)) + 1
+    floor.leave(plan.visits[visit], shuttle, tick)
     arrivals.set(visit + 1, tick)
   }
 

@@ -21,6 +21,10 @@ type SharedRun { board: Board, supervisor: Supervisor }
 // and hundreds then pile up on it, which has made a run take minutes.
 fn SharedRun.drive_on(edit self, shuttle: ShuttleId, edit freed: List<ShuttleId>) -> Bool {
   claim result == (@board.progress[shuttle] == @board.shuttles[shuttle].last)
+  claim result == @board.has_driven_route(shuttle)
+
+  // A thread moves no shuttle but its own.
+  claim @board.progress == (old @board.progress).with_item_at(shuttle, @board.progress[shuttle])
 
   loop {
     while @board.next_leg(shuttle) is some(end) { @board.drive_leg(shuttle, end, edit freed) }
@@ -44,9 +48,10 @@ fn SharedRun.take_outcome(edit self) -> Outcome {
 
 pub fn run(take board: Board, carriers: Int = default_carriers) -> Outcome {
   require 1 <= carriers <= 256
+  claim every shuttle in 0..result.board.progress.size { result.board.has_driven_route(shuttle) }
 
   bells = board.progress.map(_ => tasks.Notify.new())
-  with Counters = SharedRun { supervisor: Supervisor.new(board), board } {
+  outcome = with Counters = SharedRun { supervisor: Supervisor.new(board), board } {
     cores.each(carriers, carrier => {
       tasks.each_index((bells.size - carrier).ceil_div(carriers), index => {
         drive(u32(carrier + index * carriers), bells)
@@ -55,12 +60,16 @@ pub fn run(take board: Board, carriers: Int = default_carriers) -> Outcome {
 
     Counters.take_outcome()
   }
+
+  if outcome.board.progress != outcome.board.plan.ends { panic("a shuttle had no thread") }
+  outcome
 }
 
 // A shuttle's thread. Each sleeps on its own bell, so a signal wakes one thread at most.
 fn drive(shuttle: ShuttleId, bells: [tasks.Notify]) {
   // It ends only once the shuttle has parked.
   claim last Counters.drive_on(shuttle, _) returned true
+  claim before Counters.drive_on(driven, _) { driven == shuttle }
 
   var freed = List<ShuttleId>()
   loop {

@@ -3,7 +3,7 @@ import tasks
 
 // Has a second shuttle enter a cell that the first has entered, and perhaps left.
 fn follow(has_left: Bool) {
-  var floor = Tiles { tiles: [0] }
+  var floor = Floor { tiles: [0], trails: proof_only([]) }
   _ = floor.enter(0, 1)
   if has_left { floor.leave(0, 1, 7) }
   expect floor.enter(0, 2) == 7

@@ -81,6 +81,22 @@ pub spec fn Plan.has_begun(self, progress: [VisitId], visit: Int) -> Bool {
   visit <= progress[@owner(visit)]
 }
 
+// Each of the shuttle's moves up to `end` is into another cell, which no other shuttle is in.
+pub spec fn Plan.has_clear_way(
+  self,
+  progress: [VisitId],
+  shuttle: ShuttleId,
+  end: VisitId,
+) -> Bool {
+  @is_on_routes(progress)
+    and shuttle < progress.size
+    and progress[shuttle] <= end <= @routes[shuttle].last
+    and every visit in progress[shuttle] + 1..end + 1 {
+      @visits[visit] != @visits[visit - 1]
+        and every other, at in progress { other == shuttle or @visits[at] != @visits[visit] }
+    }
+}
+
 pub inline fn Plan.shuttle_of(self, visit: VisitId) -> ShuttleId {
   claim if visit < @visits.size { result == @owner(visit) }
 

@@ -154,3 +154,25 @@ proof fn earlier_turn_has_ended(
   ahead = turns.waits[second].needs - 1
   if ahead != first { earlier_turn_has_ended(turns, plan, progress, first, ahead) }
 }
+
+// A shuttle that keeps to its turns meets no other.
+pub proof fn way_is_clear(
+  turns: Turns,
+  plan: Plan,
+  progress: [VisitId],
+  shuttle: ShuttleId,
+  end: VisitId,
+) {
+  require turns.are_sound(plan, progress),
+    shuttle < progress.size,
+    progress[shuttle] <= end <= plan.routes[shuttle].last
+  require turns.places.are_kept(plan, progress.with_item_at(shuttle, end))
+  claim plan.has_clear_way(progress, shuttle, end)
+
+  prove every visit in progress[shuttle] + 1..end + 1 {
+    plan.owner(visit) == shuttle
+      and plan.owner(visit - 1) == shuttle
+      and not turns.places.is_before(plan, visit - 1, visit)
+      and not turns.places.is_before(plan, visit, visit - 1)
+  }
+}
