@@ -4,7 +4,7 @@
 // from the tick at which that one left the cell. So the ticks don't depend on how threads are
 // scheduled, and a shuttle that waits for nobody may run far ahead of the rest.
 import ./floor { Floor }
-import ./handoffs { Handoffs }
+import ./handoffs { Handoffs, Signal }
 import ./plan { Plan, ShuttleId, VisitId }
 import ./schedule { Schedule }
 import ./search { Search }
@@ -31,6 +31,7 @@ pub type Board {
   pub readonly progress: List<VisitId>,  // the visit that it has reached
   pub readonly shuttles: List<Shuttle>,
 
+  signals: List<Signal> = [],     // those of the latest leg
   stopped: List<ShuttleId> = [],  // those that have, since the supervisor last asked
   pub readonly free_count: Int = 0,
   pub readonly signal_count: Int = 0,
@@ -205,12 +206,14 @@ pub fn Board.drive_leg(edit self, shuttle: ShuttleId, end: VisitId, edit freed: 
   proof way_is_clear(@turns, @plan, @progress, shuttle, end)
   tick =
     cross(@plan, shuttle, @progress, end, @shuttles[shuttle].ready, edit @floor, edit @arrivals)
-  @signal_count += @handoffs.signal(@plan, @turns, @progress, shuttle, end, (taker, visit) => {
+  @signal_count += @handoffs.signal(@plan, @turns, @progress, shuttle, end, edit @signals)
+  for signal in @signals {
+    Signal { taker, visit } = signal
     if @progress[taker] == visit - 1 and @shuttles[taker].noticed_at is none {
       @free_count += 1
       freed.push(taker)
     }
-  })
+  }
 
   @progress[shuttle] = end
   @free_count -= 1

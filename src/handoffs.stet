@@ -64,10 +64,60 @@ pub fn Handoffs.prefetch(self, visit: Int) { @orderings.prefetch(visit) }
 
 // Notes that a shuttle is asleep until `visit` ends. That's never implied, since everything else
 // that the shuttle waits for has happened.
-pub fn Handoffs.await(edit self, visit: VisitId) { @orderings[visit] = :awaited }
+pub fn Handoffs.await(edit self, visit: VisitId) {
+  claim @would_wake(visit) and @wakes_all_of(old self)
+
+  @orderings[visit] = :awaited
+}
+
+// A shuttle that's asleep until this visit ends will be signaled then.
+pub spec fn Handoffs.would_wake(self, visit: Int) -> Bool {
+  0 <= visit < @orderings.size and @orderings[visit] is :awaited | :in_doubt
+}
+
+pub spec fn Handoffs.wakes_all_of(self, earlier: Handoffs) -> Bool {
+  every visit in 0..earlier.orderings.size {
+    if earlier.would_wake(visit) { @would_wake(visit) }
+  }
+}
+
+// The turn ahead of the taker's visit has ended.
+pub data Signal { taker: ShuttleId, visit: VisitId }
+
+// Each signal is for a turn that ends between these two counts, and no two are for the same one.
+pub spec fn are_due(signals: [Signal], plan: Plan, waits: [Wait], from: Int, to: Int) -> Bool {
+  (every signal in signals {
+    signal.visit < waits.size
+      and signal.taker == plan.owner(signal.visit)
+      and from < waits[signal.visit].needs <= to
+  })
+    and every j in 0..signals.size {
+      every i in 0..j { signals[i].visit != signals[j].visit }
+    }
+}
+
+// Each shuttle that's asleep until one of these visits ends has a signal.
+pub spec fn Handoffs.wakes_by(
+  self,
+  signals: [Signal],
+  waits: [Wait],
+  progress: [VisitId],
+  plan: Plan,
+  from: Int,
+  to: Int,
+) -> Bool {
+  every shuttle, at in progress {
+    if at + 1 < waits.size
+        and plan.owner(at + 1) == shuttle
+        and from < waits[at + 1].needs <= to
+        and @would_wake(waits[at + 1].needs - 1) {
+      any signal in signals { signal.visit == at + 1 }
+    }
+  }
+}
 
 // Signals the handoffs that a shuttle meets on its way from its counter to `end`, and returns how
-// many there are. It calls `notify` for those that a taker may be asleep for.
+// many there are. It sets `signals` to those that a taker may be asleep for.
 pub inline fn Handoffs.signal(
   edit self,
   plan: Plan,
@@ -75,19 +125,36 @@ pub inline fn Handoffs.signal(
   progress: [VisitId],
   giver: ShuttleId,
   end: VisitId,
-  notify: fn(ShuttleId, VisitId),
+  edit signals: List<Signal>,
 ) -> Int {
+  proved require turns.are_sound(plan, progress)
+    and giver < progress.size
+    and progress[giver] <= end <= plan.routes[giver].last
+  claim @wakes_all_of(old self)
+  claim are_due(signals, plan, turns.waits, progress[giver], end)
+  claim (old self).wakes_by(signals, turns.waits, progress, plan, progress[giver], end)
+
+  signals.clear()
   var count = 0, searched: (ShuttleId, VisitId)? = none
   @orderings.prefetch(Int(end) + 64)
   turns.prefetch_behind(Int(end) + 16)
   for visit in progress[giver]..end {
-    invariant searched is none or @search.is_under_way(turns.waits, progress)
+    invariant @orderings == old @orderings
+    invariant if searched is some((shuttle, earlier)) {
+      @search.is_under_way(turns.waits, progress)
+        and shuttle < progress.size
+        and progress[shuttle] < earlier
+    }
+
+    invariant are_due(signals, plan, turns.waits, progress[giver], visit)
+    invariant (old self).wakes_by(signals, turns.waits, progress, plan, progress[giver], visit)
 
     ordering = @orderings[visit]
     count += Int(ordering is :kept)
     if ordering is :dropped | :kept { continue }
     behind = turns.behind_of(visit) else continue
     taker = plan.shuttle_of(behind)
+    prove turns.places.is_before(plan, visit, behind) and progress[taker] < behind
     if ordering is :in_doubt {
       // All that was found for an earlier visit of the same taker comes before this one too.
       if not (searched is some((shuttle, earlier)) and shuttle == taker and earlier < behind) {
@@ -100,7 +167,7 @@ pub inline fn Handoffs.signal(
     }
 
     count += 1
-    notify(taker, behind)
+    signals.push(Signal { taker, visit: behind })
   }
 
   count
@@ -108,24 +175,68 @@ pub inline fn Handoffs.signal(
 
 // Casts doubt on the orderings that `swaps` may have changed, which `turns` already has.
 pub fn Handoffs.revise(edit self, plan: Plan, turns: Turns, progress: [VisitId], swaps: [Swap]) {
+  proved require every swap in swaps { swap.is_allowed(plan, progress) }
+  proved require turns.waits.size == plan.visits.size
+    and every swap in swaps { swap.leader + swap.length < plan.visits.size }
+
+  // Whoever now waits for a turn in one of the stretches is woken, and so is whoever would have
+  // been.
+  claim @wakes_all_of(old self)
+  claim every swap in swaps {
+    every visit in 0..plan.visits.size {
+      if swap.is_leaders(visit) or swap.is_yielders(visit) { @would_wake(visit) }
+    }
+  }
+
   // A move that leads up to the leader's exit has a new taker, or a new way to reach its taker.
   @search.clear()
-  for swap in swaps {
+  for added, swap in swaps {
+    invariant @search.is_under_way(turns.waits, progress)
+    invariant every earlier in swaps[..added] {
+      @search.has(progress, plan.owner(earlier.leader), earlier.leader + earlier.length)
+    }
+
     @search.add_goal(turns, progress, plan.shuttle_of(swap.leader), swap.leader_exit())
   }
 
   @search.finish(turns, progress)
-  for span in @search.spans { @orderings[span.from..span.to].fill(:in_doubt) }
+  for filled, span in @search.spans {
+    invariant @wakes_all_of(old self)
+    invariant every earlier in @search.spans[..filled] {
+      every visit in Int(earlier.from)..Int(earlier.to) { @would_wake(visit) }
+    }
+
+    @orderings[span.from..span.to].fill(:in_doubt)
+  }
+
+  prove every swap in swaps {
+    every visit in swap.leader..swap.leader + swap.length {
+      @search.has(progress, plan.owner(swap.leader), visit + 1)
+        and visit + 1 < turns.waits.size
+        and @would_wake(visit)
+    }
+  }
 
   // One that only leads up to a yielder's exit may have lost the way that went through the leader.
   done = @search.spans.size
-  for swap in swaps {
+  spec with_leaders = self
+  for filled, swap in swaps {
+    invariant @search.is_under_way(turns.waits, progress) and @wakes_all_of(with_leaders)
+    invariant every earlier in swaps[..filled] {
+      every visit in 0..plan.visits.size {
+        if earlier.is_yielders(visit) { @would_wake(visit) }
+      }
+    }
+
     @orderings[swap.yielder_entry()..swap.yielder_exit()].fill(:in_doubt)
     @search.add_goal(turns, progress, plan.shuttle_of(swap.yielder), swap.yielder_exit())
   }
 
   @search.finish(turns, progress)
+  spec with_yielders = self
   for span in @search.spans[done..] {
+    invariant @wakes_all_of(with_yielders)
+
     for edit ordering in @orderings[span.from..span.to] {
       ordering = if ordering is :dropped { :in_doubt } else { ordering }
     }

@@ -14,15 +14,10 @@ fn kept_visits(
     if ordering is :kept { ordering = :awaited }
   }
 
+  var signals = List<Signal>()
   for shuttle, route in plan.routes {
-    _ = handoffs.signal(
-      plan,
-      turns,
-      progress,
-      u32(shuttle),
-      route.last,
-      (_, visit) => visits.push(visit),
-    )
+    _ = handoffs.signal(plan, turns, progress, u32(shuttle), route.last, edit signals)
+    for signal in signals { visits.push(signal.visit) }
   }
 
   visits.sorted()

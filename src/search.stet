@@ -88,6 +88,7 @@ pub inline fn Search.add_goal(
   goal: VisitId,
 ) {
   claim @has(progress, shuttle, goal) and @extends(old self)
+  claim if shuttle < progress.size and goal <= progress[shuttle] { identical(self, old self) }
   claim if (old self).is_under_way(turns.waits, progress) { @is_under_way(turns.waits, progress) }
 
   from = max(@needed[shuttle], progress[shuttle])
@@ -110,6 +111,8 @@ pub fn Search.waits_for(
   proved require @is_under_way(turns.waits, progress)
   claim @is_under_way(turns.waits, progress) and @extends(old self)
 
+  claim if (old self).is_clear() and visit > 0 { not result }
+
   // It only says no once it has looked everywhere.
   claim if not result and shuttle < progress.size and progress[shuttle] < visit {
     @is_complete(turns.waits, progress) and not @has(progress, shuttle, visit)
@@ -117,6 +120,7 @@ pub fn Search.waits_for(
 
   while @needed[shuttle] < visit and @followed < @spans.size {
     invariant @is_under_way(turns.waits, progress) and @extends(old self)
+    invariant if (old self).is_clear() { @is_clear() }
 
     @follow_span(turns, progress)
   }

@@ -58,8 +58,8 @@ spec fn Swap.partner(self, visit: Int) -> Int {
   if @is_yielders(visit) { @leader + @offset_of(visit) } else { visit }
 }
 
-spec fn Swap.is_leaders(self, visit: Int) -> Bool { @leader <= visit < @leader + @length }
-spec fn Swap.is_yielders(self, visit: Int) -> Bool { 0 <= @offset_of(visit) < @length }
+pub spec fn Swap.is_leaders(self, visit: Int) -> Bool { @leader <= visit < @leader + @length }
+pub spec fn Swap.is_yielders(self, visit: Int) -> Bool { 0 <= @offset_of(visit) < @length }
 
 // How far into the stretch one of the yielder's visits is.
 spec fn Swap.offset_of(self, visit: Int) -> Int {
@@ -77,9 +77,11 @@ spec fn Swap.is_whole(self, plan: Plan) -> Bool {
 }
 
 // The swap is of two shuttles, over the whole stretch that they share, and neither has entered it.
+// The leader doesn't park in it.
 pub spec fn Swap.is_allowed(self, plan: Plan, progress: [VisitId]) -> Bool {
   @is_whole(plan)
     and plan.owner(@leader) != plan.owner(@yielder)
+    and @leader + @length <= plan.routes[plan.owner(@leader)].last
     and progress.size == plan.routes.size
     and every offset in 0..Int(@length) {
       progress[plan.owner(@leader)] < @leader + offset
