@@ -52,6 +52,16 @@ pub type Board {
     own.last == @plan.routes[shuttle].last and own.next_stall <= own.last
   }
 
+  // Each shuttle that's waiting will be signaled when the turn that it waits for ends.
+  claim every shuttle, at in @progress {
+    if is_waiting(@shuttles, @turns.waits, @progress, shuttle) {
+      @handoffs.would_wake(@turns.waits[at + 1].needs - 1)
+    }
+  }
+
+  claim @free_count == range_list(0, @progress.size)
+    .count(shuttle => is_free(@shuttles, @turns.waits, @progress, shuttle))
+
   claim every method { identical(@plan, old @plan) }
   claim every method except [take_turn] { @turns.places == old @turns.places }
 
@@ -74,21 +84,48 @@ pub fn Board.new(
 ) -> Board {
   proved require turns.are_sound(plan, plan.starts())
 
-  var board = Board {
+  progress = plan.starts()
+  var shuttles = plan.routes.map(route => Shuttle { last: route.last, next_stall: route.first })
+  var stopped = List<ShuttleId>()
+  for shuttle, at in progress {
+    invariant shuttles.size == progress.size and every other, own in shuttles {
+      own.last == plan.routes[other].last and own.next_stall <= own.last
+    }
+
+    invariant every done in 0..shuttle {
+      if is_waiting(shuttles, turns.waits, progress, done) {
+        handoffs.would_wake(turns.waits[progress[done] + 1].needs - 1)
+      }
+    }
+
+    invariant shuttle - stopped.size
+      == range_list(0, shuttle).count(done => is_free(shuttles, turns.waits, progress, done))
+
+    spec before = shuttles
+    shuttles[shuttle].arrive(at, 0, stalls, patience)
+    proof count_same(
+      range_list(0, shuttle),
+      done => is_free(before, turns.waits, progress, done),
+      done => is_free(shuttles, turns.waits, progress, done),
+    )
+    state = shuttles[shuttle].state(at, turns.waits, progress)
+    if not goes_on(state, edit handoffs) { stopped.push(u32(shuttle)) }
+  }
+
+  Board {
     floor: Floor.new(plan),
     search: Search.new(plan.routes.size),
     arrivals: Ticks.zeros(plan.visits.size),
-    progress: plan.starts(),
-    shuttles: plan.routes.map(route => Shuttle { last: route.last, next_stall: route.first }),
+    free_count: progress.size - stopped.size,
     plan,
     turns,
     handoffs,
     patience,
     stalls,
+    progress,
+    shuttles,
+    stopped,
   }
-
-  for shuttle in u32(0)..u32(board.progress.size) { board.arrive(shuttle, 0) }
-  board
 }
 
 // Returns a board with no shuttles.
@@ -99,36 +136,56 @@ pub fn Board.empty() -> Board {
   Board.new(plan, turns, Handoffs.of(plan, schedule, []), Stalls.of(0, []), none)
 }
 
-// Notes that a shuttle has reached its counter's visit at `tick`, and begins any stall there.
-fn Board.arrive(edit self, shuttle: ShuttleId, tick: Int) {
-  visit = @progress[shuttle]
-  edit own = @shuttles[shuttle]
-  own.ready = tick
-  if visit == own.next_stall and visit < own.last {
-    stall = @stalls.at(visit)
-    own.ready += stall
-    if @patience is some(ticks) and stall > ticks { own.noticed_at = tick + ticks }
-    own.next_stall = min(@stalls.next_from(visit + 1)?.visit else own.last, own.last)
-    @stalls.prefetch(own.next_stall)
+// Notes that the shuttle has reached `visit` at `tick`, and begins any stall there.
+fn Shuttle.arrive(edit self, visit: VisitId, tick: Int, stalls: Stalls, patience: u32?) {
+  @ready = tick
+  if visit == @next_stall and visit < @last {
+    stall = stalls.at(visit)
+    @ready += stall
+    if patience is some(ticks) and stall > ticks { @noticed_at = tick + ticks }
+    @next_stall = min(stalls.next_from(visit + 1)?.visit else @last, @last)
+    stalls.prefetch(@next_stall)
   }
-
-  if not @set_free(shuttle) { @stopped.push(shuttle) }
 }
 
-// Counts a shuttle among the free ones if it is, and otherwise asks for any signal that it needs.
-fn Board.set_free(edit self, shuttle: ShuttleId) -> Bool {
-  state = @state(shuttle)
-  if state is :waiting(wait) { @handoffs.await(wait.needs - 1) }
-  @free_count += Int(state is :free)
+// Returns whether a shuttle is free, and otherwise asks for any signal that it needs.
+fn goes_on(state: State, edit handoffs: Handoffs) -> Bool {
+  if state is :waiting(wait) { handoffs.await(wait.needs - 1) }
   state is :free
 }
 
+inline fn Shuttle.state(self, visit: VisitId, waits: [Wait], progress: [VisitId]) -> State {
+  if visit == @last { return :parked }
+  if @noticed_at is not none { return :held }
+  wait = waits[visit + 1]
+  if wait.is_met(progress) { :free } else { :waiting(wait) }
+}
+
 pub inline fn Board.state(self, shuttle: ShuttleId) -> State {
-  own = @shuttles[shuttle]
-  if @progress[shuttle] == own.last { return :parked }
-  if own.noticed_at is not none { return :held }
-  wait = @turns.waits[@progress[shuttle] + 1]
-  if wait.is_met(@progress) { :free } else { :waiting(wait) }
+  claim (result is :free) == @is_free(shuttle)
+
+  @shuttles[shuttle].state(@progress[shuttle], @turns.waits, @progress)
+}
+
+// The shuttle has a move to make, and no stall holds it.
+spec fn is_ready(shuttles: [Shuttle], waits: [Wait], progress: [VisitId], shuttle: Int) -> Bool {
+  0 <= shuttle < min(shuttles.size, progress.size)
+    and progress[shuttle] < shuttles[shuttle].last < waits.size
+    and shuttles[shuttle].noticed_at is none
+}
+
+spec fn is_free(shuttles: [Shuttle], waits: [Wait], progress: [VisitId], shuttle: Int) -> Bool {
+  is_ready(shuttles, waits, progress, shuttle)
+    and waits[progress[shuttle] + 1].giver < progress.size
+    and progress[waits[progress[shuttle] + 1].giver] >= waits[progress[shuttle] + 1].needs
+}
+
+spec fn is_waiting(shuttles: [Shuttle], waits: [Wait], progress: [VisitId], shuttle: Int) -> Bool {
+  is_ready(shuttles, waits, progress, shuttle) and not is_free(shuttles, waits, progress, shuttle)
+}
+
+pub spec fn Board.is_free(self, shuttle: Int) -> Bool {
+  is_free(@shuttles, @turns.waits, @progress, shuttle)
 }
 
 // The cells that the shuttle has entered on the floor are those of its whole route, in order.
@@ -196,6 +253,13 @@ pub fn Board.next_leg(self, shuttle: ShuttleId) -> VisitId? {
 pub fn Board.drive_leg(edit self, shuttle: ShuttleId, end: VisitId, edit freed: List<ShuttleId>) {
   proved require @is_cleared(shuttle, end)
 
+  // No wake is lost, and none is for nothing: it adds just the other shuttles that it sets free.
+  claim every other: ShuttleId {
+    freed.has(other)
+      == ((old freed).has(other)
+        or (other != shuttle and @is_free(other) and not (old self).is_free(other)))
+  }
+
   // A leg begins where the last one ended.
   claim cross.calls.size == 1 and @progress == (old @progress).with_item_at(shuttle, end)
   claim before cross(shuttle: mover, progress: from, end: to) {
@@ -207,17 +271,50 @@ pub fn Board.drive_leg(edit self, shuttle: ShuttleId, end: VisitId, edit freed: 
   tick =
     cross(@plan, shuttle, @progress, end, @shuttles[shuttle].ready, edit @floor, edit @arrivals)
   @signal_count += @handoffs.signal(@plan, @turns, @progress, shuttle, end, edit @signals)
-  for signal in @signals {
-    Signal { taker, visit } = signal
+  spec var counted = range_list(0, @progress.size).map(other => (old self).is_free(other))
+  for done, Signal { taker, visit } in @signals {
+    invariant counted.size == @progress.size
+      and @free_count == counted.count(is_counted => is_counted)
+    invariant every other, is_counted in counted {
+      is_counted
+        == ((old self).is_free(other)
+          or (@shuttles[other].noticed_at is none and any signal in @signals[..done] {
+            signal.taker == other and signal.visit == @progress[other] + 1
+          }))
+    }
+
+    invariant every other: ShuttleId {
+      freed.has(other)
+        == ((old freed).has(other)
+          or (other < counted.size and counted[other] and not (old self).is_free(other)))
+    }
+
     if @progress[taker] == visit - 1 and @shuttles[taker].noticed_at is none {
+      prove not counted[taker]
+      spec counted = counted.with_item_at(taker, true)
       @free_count += 1
       freed.push(taker)
     }
   }
 
   @progress[shuttle] = end
-  @free_count -= 1
-  @arrive(shuttle, tick)
+  @shuttles[shuttle].arrive(end, tick, @stalls, @patience)
+  state = @shuttles[shuttle].state(end, @turns.waits, @progress)
+  prove counted[shuttle]
+  prove every other, is_counted in counted {
+    other == shuttle or is_counted == is_free(@shuttles, @turns.waits, @progress, other)
+  }
+
+  proof count_differs_at(
+    range_list(0, counted.size),
+    shuttle,
+    other => counted.get(other) == true,
+    other => is_free(@shuttles, @turns.waits, @progress, other),
+  )
+  if not goes_on(state, edit @handoffs) {
+    @free_count -= 1
+    @stopped.push(shuttle)
+  }
 }
 
 // Moves a shuttle over the floor, setting off at `tick` or later, and returns when it reaches
@@ -260,9 +357,19 @@ pub fn Board.next_cell_left_at(self, shuttle: ShuttleId) -> Int? {
 // Ends a held shuttle's stall. It may still have to wait for its turn.
 pub fn Board.thaw(edit self, shuttle: ShuttleId) {
   require @state(shuttle) is :held
+  claim every other in 0..@progress.size {
+    other == shuttle or @is_free(other) == (old self).is_free(other)
+  }
 
   @shuttles[shuttle].noticed_at = none
-  _ = @set_free(shuttle)
+  state = @shuttles[shuttle].state(@progress[shuttle], @turns.waits, @progress)
+  proof count_differs_at(
+    range_list(0, @progress.size),
+    shuttle,
+    other => (old self).is_free(other),
+    other => is_free(@shuttles, @turns.waits, @progress, other),
+  )
+  @free_count += Int(goes_on(state, edit @handoffs))
 }
 
 // Swaps turns so that a waiting shuttle can set off at `tick`, or fails with the reason not to.
@@ -270,15 +377,38 @@ pub fn Board.take_turn(edit self, shuttle: ShuttleId, tick: Int) -> List<Swap> {
   // A shuttle that's still free could be due in the stretch before `tick`.
   require @free_count == 0, @state(shuttle) is :waiting(_)
   claim @progress == old @progress
+  claim every other in 0..@progress.size { @is_free(other) == (succeeds and other == shuttle) }
   claim if fails { @turns.places == old @turns.places }
   claim if succeeds {
     @turns.places.differ_only_by(old @turns.places, @plan, result)
       and every swap in result { swap.is_allowed(@plan, @progress) }
   }
 
+  proof count_range(range_list(0, @progress.size), other => @is_free(other))
+  prove every other in 0..@progress.size { not @is_free(other) }
   swaps = @turns.take_turn(@plan, @progress, @progress[shuttle] + 1, edit @search)
   @handoffs.revise(@plan, @turns, @progress, swaps)
   @shuttles[shuttle].ready = tick
+  prove every swap in swaps {
+    @plan.owner(swap.leader) == shuttle and every visit in 0..@plan.visits.size {
+      if swap.is_leaders(visit) or swap.is_yielders(visit) { not @plan.has_begun(@progress, visit) }
+    }
+  }
+
+  prove every other, at in @progress {
+    if at < @plan.routes[other].last { @plan.owner(at + 1) == other }
+  }
+
+  prove every other in 0..@progress.size {
+    is_free(@shuttles, @turns.waits, @progress, other) == (other == shuttle)
+  }
+
+  proof count_differs_at(
+    range_list(0, @progress.size),
+    shuttle,
+    other => (old self).is_free(other),
+    other => is_free(@shuttles, @turns.waits, @progress, other),
+  )
   @free_count += 1
   swaps
 }

@@ -102,6 +102,17 @@ pub spec fn Places.differ_only_by(self, earlier: Places, plan: Plan, swaps: [Swa
     }
 }
 
+// Apart from the leader's, a wait has only changed to one for a turn in a stretch.
+pub spec fn change_only_near(waits: [Wait], earlier: [Wait], plan: Plan, swaps: [Swap]) -> Bool {
+  waits.size == earlier.size and every visit, wait in waits {
+    wait == earlier[visit] or any swap in swaps {
+      plan.owner(visit) == plan.owner(swap.leader)
+        or swap.is_leaders(wait.needs - 1)
+        or swap.is_yielders(wait.needs - 1)
+    }
+  }
+}
+
 // Puts a shuttle's next visit at the front of its cell's queue, by swapping it with each unfinished
 // turn ahead. If any of those swaps is refused, none is made.
 pub fn Turns.take_turn(
@@ -116,7 +127,8 @@ pub fn Turns.take_turn(
 
   // Whether or not it's refused, the turns are still in queues, with no circular wait.
   claim @are_sound(plan, progress)
-  claim if fails { @places == old @places }
+  claim if fails { @places == old @places and @waits == old @waits }
+  claim if succeeds { change_only_near(@waits, old @waits, plan, result) }
   claim if succeeds {
     @places.differ_only_by(old @places, plan, result)
       and every swap in result { swap.leader == visit and swap.is_allowed(plan, progress) }
@@ -138,6 +150,7 @@ pub fn Turns.take_turn(
 
     invariant every made in swaps { made.leader == visit and made.is_allowed(plan, progress) }
     invariant @places.differ_only_by(old @places, plan, swaps)
+    invariant change_only_near(@waits, old @waits, plan, swaps)
 
     swap = shared_stretch(plan, visit, ahead)
     @try_swap(plan, progress, swap, edit search) catch refusal {
@@ -148,6 +161,7 @@ pub fn Turns.take_turn(
       }
 
       @timetable = proof_only(old @timetable)
+      proof places_decide_waits(plan, @places, @waits, old @waits)
       fail refusal
     }
 
@@ -208,7 +222,9 @@ fn Turns.try_swap(edit self, plan: Plan, progress: [VisitId], swap: Swap, edit s
   }
 
   claim if succeeds {
-    swap.is_allowed(plan, progress) and @places.differ_only_by(old @places, plan, [swap])
+    swap.is_allowed(plan, progress)
+      and @places.differ_only_by(old @places, plan, [swap])
+      and change_only_near(@waits, old @waits, plan, [swap])
   }
 
   leading = plan.shuttle_of(swap.leader)
@@ -254,6 +270,7 @@ fn Turns.try_swap(edit self, plan: Plan, progress: [VisitId], swap: Swap, edit s
   }
 
   @timetable = proof_only(timetable)
+  proof exchange_keeps_other_waits(swap, plan, old self, self)
   proof stretch_begins_at_leader(swap, plan, old self, progress)
   proof stretch_has_one_direction(swap, plan, old self, self)
 }

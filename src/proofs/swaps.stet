@@ -176,3 +176,34 @@ proof fn stretch_has_one_direction(swap: Swap, plan: Plan, before: Turns, after:
     }
   }
 }
+
+proof fn places_decide_waits(plan: Plan, places: Places, a: [Wait], b: [Wait]) {
+  require follow_queues(a, plan, places), follow_queues(b, plan, places)
+  claim a == b
+
+  prove every visit, wait in a { wait == b[visit] }
+}
+
+proof fn exchange_keeps_other_waits(swap: Swap, plan: Plan, before: Turns, after: Turns) {
+  require before.are_linked(plan), after.are_linked(plan)
+  require swap.can_exchange(plan, before.places), after.places == before.places.exchanged(swap)
+  require every offset in 0..Int(swap.length) {
+    before.places.is_just_before(plan, swap.theirs(offset), swap.leader + offset)
+  }
+
+  claim change_only_near(after.waits, before.waits, plan, [swap])
+
+  partners_are_neighbors(swap, plan, before.places)
+  prove every visit, wait in after.waits {
+    if swap.is_yielders(visit) {
+      after.places.is_just_before(plan, swap.partner(visit), visit)
+        and wait.needs - 1 == swap.partner(visit)
+    }
+  }
+
+  prove every visit, wait in after.waits {
+    if swap.partner(visit) == visit and swap.partner(wait.needs - 1) == wait.needs - 1 {
+      wait == before.waits[visit]
+    }
+  }
+}
