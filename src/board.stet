@@ -83,6 +83,12 @@ pub fn Board.new(
   patience: u32?,
 ) -> Board {
   proved require turns.are_sound(plan, plan.starts())
+  claim identical(result.plan, plan)
+    and result.progress == plan.starts()
+    and result.turns.places == turns.places
+  claim every shuttle in 0..result.progress.size {
+    result.is_free(shuttle) or result.has_just_stopped(shuttle)
+  }
 
   progress = plan.starts()
   var shuttles = plan.routes.map(route => Shuttle { last: route.last, next_stall: route.first })
@@ -100,6 +106,10 @@ pub fn Board.new(
 
     invariant shuttle - stopped.size
       == range_list(0, shuttle).count(done => is_free(shuttles, turns.waits, progress, done))
+
+    invariant every done in 0..shuttle {
+      is_free(shuttles, turns.waits, progress, done) or any each in stopped { each == done }
+    }
 
     spec before = shuttles
     shuttles[shuttle].arrive(at, 0, stalls, patience)
@@ -162,7 +172,7 @@ inline fn Shuttle.state(self, visit: VisitId, waits: [Wait], progress: [VisitId]
 }
 
 pub inline fn Board.state(self, shuttle: ShuttleId) -> State {
-  claim (result is :free) == @is_free(shuttle)
+  claim (result is :free) == @is_free(shuttle) and (result is :held) == @is_held(shuttle)
 
   @shuttles[shuttle].state(@progress[shuttle], @turns.waits, @progress)
 }
@@ -186,6 +196,66 @@ spec fn is_waiting(shuttles: [Shuttle], waits: [Wait], progress: [VisitId], shut
 
 pub spec fn Board.is_free(self, shuttle: Int) -> Bool {
   is_free(@shuttles, @turns.waits, @progress, shuttle)
+}
+
+pub spec fn Board.is_held(self, shuttle: Int) -> Bool {
+  0 <= shuttle < @progress.size
+    and @progress[shuttle] != @shuttles[shuttle].last
+    and @shuttles[shuttle].noticed_at is not none
+}
+
+pub proof fn free_count_is_right(board: Board) {
+  claim board.free_count >= 0
+  claim (board.free_count == 0)
+    == every shuttle in 0..board.progress.size { not board.is_free(shuttle) }
+
+  count_range(
+    range_list(0, board.progress.size),
+    shuttle => is_free(board.shuttles, board.turns.waits, board.progress, shuttle),
+  )
+}
+
+// The supervisor has yet to hear that the shuttle has stopped.
+pub spec fn Board.has_just_stopped(self, shuttle: Int) -> Bool {
+  any stopped in @stopped { stopped == shuttle }
+}
+
+// Shuttles never wait for each other in a circle. Until they have all parked, one is free to move
+// or is held by a stall.
+pub proof fn no_circular_wait(board: Board) {
+  require every shuttle in 0..board.progress.size {
+    not board.is_free(shuttle) and not board.is_held(shuttle)
+  }
+
+  claim board.progress == board.plan.ends
+
+  prove every shuttle, at in board.progress { at == board.plan.ends[shuttle] } by {
+    has_parked(board, shuttle)
+  }
+}
+
+// If it hadn't, the one that it waits for would be stuck at an earlier time of the timetable.
+proof fn has_parked(board: Board, shuttle: Int) {
+  require 0 <= shuttle < board.progress.size
+  require every other in 0..board.progress.size {
+    not board.is_free(other) and not board.is_held(other)
+  }
+
+  decreases board.turns.timetable.of.get(board.progress[shuttle] + 1) else 0
+  claim board.progress[shuttle] == board.plan.ends[shuttle]
+
+  next = board.progress[shuttle] + 1
+  if next <= board.plan.ends[shuttle] {
+    wait = board.turns.waits[next]
+    prove not board.is_free(shuttle)
+      and not board.is_held(shuttle)
+      and board.progress[wait.giver] < wait.needs
+    prove board.turns.places.is_before(board.plan, wait.needs - 1, next)
+      and board.turns.timetable.ends_before(board.plan, wait.needs - 1, next)
+    prove board.plan.owner(wait.needs) == wait.giver
+      and board.plan.owner(board.progress[wait.giver] + 1) == wait.giver
+    has_parked(board, wait.giver)
+  }
 }
 
 // The cells that the shuttle has entered on the floor are those of its whole route, in order.
@@ -221,7 +291,7 @@ pub spec fn Board.is_cleared(self, shuttle: ShuttleId, end: VisitId) -> Bool {
 // If the shuttle is free to move, returns the end of its next leg: the visit that it may drive to
 // before it has to stall or wait.
 pub fn Board.next_leg(self, shuttle: ShuttleId) -> VisitId? {
-  claim if result is some(end) { @is_cleared(shuttle, end) }
+  claim if result is some(end) { @is_cleared(shuttle, end) } else { not @is_free(shuttle) }
 
   // No leg goes into a cell before the turn ahead has ended there.
   claim if result is some(end) {
@@ -258,6 +328,12 @@ pub fn Board.drive_leg(edit self, shuttle: ShuttleId, end: VisitId, edit freed: 
     freed.has(other)
       == ((old freed).has(other)
         or (other != shuttle and @is_free(other) and not (old self).is_free(other)))
+  }
+
+  // The supervisor will hear of any stall that comes to hold the shuttle.
+  claim every other in 0..@progress.size {
+    (if (old self).has_just_stopped(other) { @has_just_stopped(other) })
+      and if @is_held(other) { (old self).is_held(other) or @has_just_stopped(other) }
   }
 
   // A leg begins where the last one ended.
@@ -347,7 +423,18 @@ fn cross(
 }
 
 // Takes one of the shuttles that have stopped.
-pub fn Board.next_stopped(edit self) -> ShuttleId? { @stopped.pop() }
+pub fn Board.next_stopped(edit self) -> ShuttleId? {
+  claim identical(self, Board { ..old self, stopped: @stopped })
+  claim every shuttle in 0..@progress.size {
+    if (old self).has_just_stopped(shuttle) {
+      @has_just_stopped(shuttle) or result is some(taken) and taken == shuttle
+    }
+  }
+
+  claim if result is none { @stopped.size == 0 }
+
+  @stopped.pop()
+}
 
 // Returns the tick at which the cell that a shuttle enters next was last left.
 pub fn Board.next_cell_left_at(self, shuttle: ShuttleId) -> Int? {
@@ -357,6 +444,11 @@ pub fn Board.next_cell_left_at(self, shuttle: ShuttleId) -> Int? {
 // Ends a held shuttle's stall. It may still have to wait for its turn.
 pub fn Board.thaw(edit self, shuttle: ShuttleId) {
   require @state(shuttle) is :held
+  claim @progress == old @progress and not @is_held(shuttle)
+  claim every other in 0..@progress.size {
+    other == shuttle or @is_held(other) == (old self).is_held(other)
+  }
+
   claim every other in 0..@progress.size {
     other == shuttle or @is_free(other) == (old self).is_free(other)
   }
@@ -377,6 +469,7 @@ pub fn Board.take_turn(edit self, shuttle: ShuttleId, tick: Int) -> List<Swap> {
   // A shuttle that's still free could be due in the stretch before `tick`.
   require @free_count == 0, @state(shuttle) is :waiting(_)
   claim @progress == old @progress
+  claim every other in 0..@progress.size { @is_held(other) == (old self).is_held(other) }
   claim every other in 0..@progress.size { @is_free(other) == (succeeds and other == shuttle) }
   claim if fails { @turns.places == old @turns.places }
   claim if succeeds {
@@ -384,8 +477,7 @@ pub fn Board.take_turn(edit self, shuttle: ShuttleId, tick: Int) -> List<Swap> {
       and every swap in result { swap.is_allowed(@plan, @progress) }
   }
 
-  proof count_range(range_list(0, @progress.size), other => @is_free(other))
-  prove every other in 0..@progress.size { not @is_free(other) }
+  proof free_count_is_right(self)
   swaps = @turns.take_turn(@plan, @progress, @progress[shuttle] + 1, edit @search)
   @handoffs.revise(@plan, @turns, @progress, swaps)
   @shuttles[shuttle].ready = tick

@@ -1,7 +1,7 @@
 // Gives each shuttle a thread of its own, which sleeps until a counter that it waits for is raised.
 import cores
 import tasks
-import ./board { Board }
+import ./board { Board, free_count_is_right }
 import ./plan { ShuttleId }
 import ./supervisor { Decision, Supervisor }
 
@@ -15,6 +15,7 @@ pub data Outcome { board: Board, decisions: List<Decision> }
 locked port Counters = SharedRun { drive_on, take_outcome }
 
 type SharedRun { board: Board, supervisor: Supervisor }
+  claim @supervisor.minds(@board)
 
 // Drives a shuttle as far as it can go, and returns whether it has parked. The caller has to wake
 // those in `freed`. Don't wake them here. One can take the CPU from the thread that holds the lock,
@@ -23,11 +24,39 @@ fn SharedRun.drive_on(edit self, shuttle: ShuttleId, edit freed: List<ShuttleId>
   claim result == (@board.progress[shuttle] == @board.shuttles[shuttle].last)
   claim result == @board.has_driven_route(shuttle)
 
+  // A thread only stops once its shuttle can't move, and any other that's come free is to be woken.
+  claim not @board.is_free(shuttle)
+  claim every other: ShuttleId {
+    if @board.is_free(other) { (old @board).is_free(other) or freed.has(other) }
+  }
+
+  // It leaves some shuttle free to carry the run on, unless they have all parked.
+  claim @board.progress == @board.plan.ends
+    or any other in 0..@board.progress.size { @board.is_free(other) }
+
   // A thread moves no shuttle but its own.
   claim @board.progress == (old @board.progress).with_item_at(shuttle, @board.progress[shuttle])
 
   loop {
-    while @board.next_leg(shuttle) is some(end) { @board.drive_leg(shuttle, end, edit freed) }
+    invariant @supervisor.minds(@board)
+    invariant every other: ShuttleId {
+      if other != shuttle and @board.is_free(other) {
+        (old @board).is_free(other) or freed.has(other)
+      }
+    }
+
+    while @board.next_leg(shuttle) is some(end) {
+      invariant @supervisor.minds(@board)
+      invariant every other: ShuttleId {
+        if other != shuttle and @board.is_free(other) {
+          (old @board).is_free(other) or freed.has(other)
+        }
+      }
+
+      @board.drive_leg(shuttle, end, edit freed)
+    }
+
+    proof free_count_is_right(@board)
 
     // The supervisor works on the thread of the last shuttle to stop.
     if @board.free_count > 0 { break }
@@ -48,6 +77,10 @@ fn SharedRun.take_outcome(edit self) -> Outcome {
 
 pub fn run(take board: Board, carriers: Int = default_carriers) -> Outcome {
   require 1 <= carriers <= 256
+  proved require every shuttle in 0..board.progress.size {
+    board.is_free(shuttle) or board.has_just_stopped(shuttle)
+  }
+
   claim every shuttle in 0..result.board.progress.size { result.board.has_driven_route(shuttle) }
 
   bells = board.progress.map(_ => tasks.Notify.new())

@@ -7,7 +7,7 @@
 // A shuttle is only looked at when it has stopped, when its appointment is due, or when something
 // has changed that kept it from a swap. Nothing that happens meanwhile can bring a chance forward.
 import ./agenda { Agenda, Appointment }
-import ./board { Board }
+import ./board { Board, free_count_is_right, no_circular_wait }
 import ./plan { ShuttleId, VisitId }
 import ./turns { Swap }
 
@@ -37,13 +37,60 @@ pub fn Supervisor.new(board: Board) -> Supervisor {
   Supervisor { agenda: Agenda.new(shuttle_count), watchers: List.filled(shuttle_count, []) }
 }
 
+// No stall is forgotten: the supervisor is due to end each that holds a shuttle, or to hear of it.
+pub spec fn Supervisor.minds(self, board: Board) -> Bool {
+  every shuttle in 0..board.progress.size {
+    if board.is_held(shuttle) { @agenda.has_thaw(shuttle) or board.has_just_stopped(shuttle) }
+  }
+}
+
+spec fn Supervisor.will_thaw_all(self, board: Board) -> Bool {
+  every shuttle in 0..board.progress.size {
+    if board.is_held(shuttle) { @agenda.has_thaw(shuttle) }
+  }
+}
+
+spec fn Supervisor.keeps_thaws_of(self, earlier: Supervisor, board: Board) -> Bool {
+  every shuttle in 0..board.progress.size {
+    if board.is_held(shuttle) and earlier.agenda.has_thaw(shuttle) { @agenda.has_thaw(shuttle) }
+  }
+}
+
 // Lets time pass until a shuttle is free, and returns it. Returns none if they have all parked.
 pub fn Supervisor.free_one(edit self, edit board: Board) -> ShuttleId? {
   require board.free_count == 0
+  proved require @minds(board)
+  claim @minds(board)
+    and board.progress == old board.progress
+    and identical(board.plan, old board.plan)
+  claim every shuttle in 0..board.progress.size {
+    board.is_free(shuttle) == (result is some(freed) and freed == shuttle)
+  }
 
-  while board.next_stopped() is some(shuttle) { @review_with_watchers(board, shuttle) }
-  while @affected.pop() is some(shuttle) { @review_with_watchers(board, shuttle) }
+  claim if result is some(freed) { board.is_free(freed) } else { board.progress == board.plan.ends }
+
+  while board.next_stopped() is some(shuttle) {
+    invariant @minds(board)
+      and board.free_count == 0
+      and board.progress == old board.progress
+      and identical(board.plan, old board.plan)
+
+    @review_with_watchers(board, shuttle)
+  }
+
+  while @affected.pop() is some(shuttle) {
+    invariant @will_thaw_all(board)
+
+    @review_with_watchers(board, shuttle)
+  }
+
   while @agenda.pop() is some(Appointment { tick, purpose, shuttle }) {
+    invariant @will_thaw_all(board)
+      and board.free_count == 0
+      and board.progress == old board.progress
+      and identical(board.plan, old board.plan)
+
+    proof free_count_is_right(board)
     @tick = tick
     board.prefetch(shuttle)
     match purpose {
@@ -54,7 +101,14 @@ pub fn Supervisor.free_one(edit self, edit board: Board) -> ShuttleId? {
       :swap => @swap_if_due(edit board, shuttle)
     }
 
+    proof free_count_is_right(board)
     if board.free_count > 0 { return shuttle }
+  }
+
+  // With no appointment left, no shuttle is held. So this check is proved never to fail.
+  proof {
+    free_count_is_right(board)
+    no_circular_wait(board)
   }
 
   if board.progress != board.plan.ends { panic("shuttles are waiting in a circle") }
@@ -63,6 +117,9 @@ pub fn Supervisor.free_one(edit self, edit board: Board) -> ShuttleId? {
 
 // Gives a shuttle the appointment that it needs, as things are now. No shuttle may be free.
 fn Supervisor.review(edit self, board: Board, shuttle: ShuttleId) {
+  claim @keeps_thaws_of(old self, board)
+  claim if board.is_held(shuttle) { @agenda.has_thaw(shuttle) }
+
   if board.state(shuttle) is :held {
     @agenda.set(Appointment { tick: board.shuttles[shuttle].ready, purpose: :thaw, shuttle })
   } else if @chance_of(board, shuttle) is some(holdup) {
@@ -73,15 +130,25 @@ fn Supervisor.review(edit self, board: Board, shuttle: ShuttleId) {
 }
 
 fn Supervisor.review_with_watchers(edit self, board: Board, shuttle: ShuttleId) {
+  claim @keeps_thaws_of(old self, board)
+  claim if board.is_held(shuttle) { @agenda.has_thaw(shuttle) }
+
   @review(board, shuttle)
   if @watchers[shuttle].is_empty() { return }
-  for watcher in @watchers[shuttle].take() { @review(board, watcher) }
+  for watcher in @watchers[shuttle].take() {
+    invariant @keeps_thaws_of(old self, board)
+      and if board.is_held(shuttle) { @agenda.has_thaw(shuttle) }
+
+    @review(board, watcher)
+  }
 }
 
 // Says when a waiting shuttle could take the turn: once it's ready, the last to use the cell has
 // left, and every shuttle that's due there before it is held up. There's no chance while one of
 // those is in the cell.
 fn Supervisor.chance_of(edit self, board: Board, shuttle: ShuttleId) -> Holdup? {
+  claim identical(self, Supervisor { ..old self, watchers: @watchers })
+
   :waiting(nearest) = board.state(shuttle) else return none
   var wait = nearest, tick = max(@tick, board.shuttles[shuttle].ready)
   loop {
@@ -116,6 +183,13 @@ fn holdup_of(board: Board, start: ShuttleId) -> Holdup {
 
 // Gives a shuttle the turn, unless its chance has been put off or a swap is refused.
 fn Supervisor.swap_if_due(edit self, edit board: Board, shuttle: ShuttleId) {
+  claim @agenda.keeps_thaws_of(old @agenda, shuttle)
+  claim board.progress == old board.progress and identical(board.plan, old board.plan)
+  claim every other in 0..board.progress.size {
+    board.is_held(other) == (old board).is_held(other)
+      and (other == shuttle or not board.is_free(other) or (old board).is_free(other))
+  }
+
   holdup = @chance_of(board, shuttle) else return
   if holdup.tick > @tick {
     return @agenda.set(Appointment { tick: holdup.tick, purpose: :swap, shuttle })
