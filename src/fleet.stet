@@ -83,10 +83,11 @@ pub fn run(take board: Board, carriers: Int = default_carriers) -> Outcome {
 
   claim every shuttle in 0..result.board.progress.size { result.board.has_driven_route(shuttle) }
 
-  bells = board.progress.map(_ => tasks.Notify.new())
+  shuttle_count = board.progress.size
+  bells = Bells { by_shuttle: List.filled_by(shuttle_count, _ => tasks.Notify.new()) }
   outcome = with Counters = SharedRun { supervisor: Supervisor.new(board), board } {
     cores.each(carriers, carrier => {
-      tasks.each_index((bells.size - carrier).ceil_div(carriers), index => {
+      tasks.each_index((shuttle_count - carrier).ceil_div(carriers), index => {
         drive(u32(carrier + index * carriers), bells)
       })
     })
@@ -98,20 +99,50 @@ pub fn run(take board: Board, carriers: Int = default_carriers) -> Outcome {
   outcome
 }
 
-// A shuttle's thread. Each sleeps on its own bell, so a signal wakes one thread at most.
-fn drive(shuttle: ShuttleId, bells: [tasks.Notify]) {
-  // It ends only once the shuttle has parked.
-  claim last Counters.drive_on(shuttle, _) returned true
+// Each thread sleeps on a bell of its own, so a signal wakes one at most.
+type Bells { by_shuttle: List<tasks.Notify> }
+
+fn Bells.ring(self, shuttle: ShuttleId) { @by_shuttle[shuttle].wake_one() }
+
+fn Bells.ring_all(self, shuttles: [ShuttleId]) {
+  claim every shuttle in shuttles { Bells.ring(shuttle: shuttle) called }
+
+  for shuttle in shuttles { @ring(shuttle) }
+}
+
+fn Bells.sleep(self, shuttle: ShuttleId) {
+  if @by_shuttle[shuttle].wait() is not :woke { panic("nothing cancels a run") }
+}
+
+spec fn has_rung_for_all_freed() -> Bool {
+  after Counters.drive_on(_, freed) returned _ { Bells.ring_all(shuttles: freed) called }
+}
+
+// A shuttle's thread.
+fn drive(shuttle: ShuttleId, bells: Bells) uses Counters, tasks {
+  // It drives only its own shuttle, and ends only once that has parked.
   claim before Counters.drive_on(driven, _) { driven == shuttle }
+  claim last Counters.drive_on(shuttle, _) returned true
+
+  // It wakes each shuttle that it has set free, before it sleeps or ends.
+  claim before Bells.sleep(_, _) { has_rung_for_all_freed() }
+  claim has_rung_for_all_freed()
+
+  // A ring isn't missed if there's no other wait between looking at the counters and sleeping. So
+  // the thread waits for nothing but its own bell, and looks again before each sleep.
+  claim never uses tasks except [Bells.ring, Bells.sleep]
+  claim before Bells.sleep(_, sleeper) {
+    sleeper == shuttle
+      and last Counters.drive_on(shuttle, _) returned false
+      and after Bells.sleep(_, _) returned _ { Counters.drive_on called }
+  }
 
   var freed = List<ShuttleId>()
   loop {
     has_parked = Counters.drive_on(shuttle, edit freed)
-    for other in freed { bells[other].wake_one() }
+    bells.ring_all(freed)
     freed.clear()
     if has_parked { return }
-
-    // A wake isn't missed, as long as there's no other wait between `drive_on` and this one.
-    if bells[shuttle].wait() is not :woke { panic("nothing cancels a run") }
+    bells.sleep(shuttle)
   }
 }
