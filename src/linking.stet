@@ -8,22 +8,22 @@ pub type Planned {
   pub readonly timetable: ProofOnly<Timetable>,
 }
 
-// Returns each visit's wait, with the turns in the order of the schedule.
+// Returns each visit's wait, with the turns in the order of the plan's ticks.
 //
-// Nothing is proved of the schedule, so this checks each move against the routes. A wrong schedule
+// Nothing is proved of the schedule, so this checks each move against the plan. A wrong schedule
 // stops the program here, before any shuttle has moved.
 pub fn Planned.of(plan: Plan, schedule: Schedule) -> Planned {
-  claim follow_queues(result.waits, plan, result.places)
+  claim follow_queues(result.waits, plan, result.places) and result.places.follow_ticks(plan)
 
   // They have no circular wait.
   claim result.timetable.keeps_turns(plan, result.places)
 
   var replay = Replay.start(plan)
   for batch in 0..schedule.batch_count() {
-    invariant replay.is_linked(plan) and replay.is_timed(plan)
+    invariant replay.is_right(plan)
 
     for move in schedule.batch(batch) {
-      invariant replay.is_linked(plan) and replay.is_timed(plan)
+      invariant replay.is_right(plan)
 
       replay.make(plan, move)
     }
@@ -35,12 +35,18 @@ pub fn Planned.of(plan: Plan, schedule: Schedule) -> Planned {
 
 type Replay {
   progress: List<VisitId>,
+  spurts: List<Size>,  // the one that each shuttle is in
+  tick: Int = 0,       // that of the latest move
   waits: List<Wait>,
   places: ProofOnly<Places>,
   timetable: ProofOnly<Timetable>,
 
   // For each cell, the wait for the end of its latest visit. That also says who's in it.
   latest: List<Wait>,
+}
+
+spec fn Replay.is_right(self, plan: Plan) -> Bool {
+  @is_linked(plan) and @is_timed(plan) and @follows_ticks(plan)
 }
 
 // The visits that have begun are in queues, and `latest` has the last of each.
@@ -110,8 +116,28 @@ spec fn Replay.is_timed(self, plan: Plan) -> Bool {
     }
 }
 
+// The moves have been made in the order of their ticks.
+spec fn Replay.follows_ticks(self, plan: Plan) -> Bool {
+  require @progress.size == plan.routes.size, @places.of.size == plan.visits.size
+
+  @spurts.size == @progress.size
+    and (every shuttle, at in @progress { plan.is_in_spurt(at, @spurts[shuttle]) })
+    and (every visit in 0..plan.visits.size {
+      if visit < @progress[plan.owner(visit)] { plan.due(visit + 1) <= @tick }
+    })
+    and every first in 0..plan.visits.size {
+      every second in 0..plan.visits.size {
+        if plan.has_begun(@progress, first)
+            and plan.has_begun(@progress, second)
+            and @places.is_before(plan, first, second) {
+          plan.due(first + 1) <= plan.due(second)
+        }
+      }
+    }
+}
+
 fn Replay.start(plan: Plan) -> Replay {
-  claim result.is_linked(plan) and result.is_timed(plan)
+  claim result.is_right(plan)
 
   var latest = List.filled_by(plan.cells.size, _ => Wait {})
   for shuttle, route in plan.routes {
@@ -137,6 +163,7 @@ fn Replay.start(plan: Plan) -> Replay {
 
   Replay {
     progress: plan.starts(),
+    spurts: plan.routes.map(route => plan.spurt_of(route.first)),
     waits: List.filled(plan.visits.size, Wait {}),
     places: proof_only(Places { of: plan.visits.map(_ => 0) }),
     timetable: proof_only(Timetable { of: plan.visits.map(_ => 0), top: 1 }),
@@ -145,8 +172,8 @@ fn Replay.start(plan: Plan) -> Replay {
 }
 
 inline fn Replay.make(edit self, plan: Plan, move: Move) {
-  proved require @is_linked(plan) and @is_timed(plan)
-  claim @is_linked(plan) and @is_timed(plan)
+  proved require @is_right(plan)
+  claim @is_right(plan)
 
   Wait { giver: shuttle, needs: visit } = @latest[move.from]
   @waits.prefetch(Int(visit) + 8)
@@ -155,6 +182,12 @@ inline fn Replay.make(edit self, plan: Plan, move: Move) {
   if not is_next or plan.visits[visit] != move.to {
     panic("the schedule has a move that isn't planned")
   }
+
+  @spurts[shuttle] += Int(visit == plan.end_of_spurt(@spurts[shuttle]))
+  spurt = plan.spurts[@spurts[shuttle]]
+  tick = Int(spurt.tick) + (visit - spurt.visit)
+  prove plan.is_in_spurt(visit, @spurts[shuttle]) and tick == plan.due(visit)
+  if tick < replace(edit @tick, tick) { panic("the schedule isn't in the order of the ticks") }
 
   wait = replace(edit @latest[move.to], Wait { giver: shuttle, needs: visit + 1 })
   if not wait.is_met(@progress) { panic("the schedule has a move into a cell that's taken") }

@@ -109,6 +109,10 @@ fn graph(plan: Plan) {
 
 // Returns the board for a run, and the arrivals in a run with no stalls.
 fn set_up(take plan: Plan, options: RunOptions) -> (Board, List<u32>) {
+  claim if succeeds {
+    identical(result.0.plan, plan) and result.0.turns.places.follow_ticks(plan)
+  }
+
   schedule = schedule_of(plan)
   weather = Frost { percent: options.frost, longest: options.longest, seed: options.seed }
   (planned, news) = turns_and_news(plan, schedule)

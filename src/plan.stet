@@ -39,6 +39,8 @@ pub type Plan {
     shuttle < @routes.size and @routes[shuttle].has(block * block_size)
   }
 
+  claim are_in_order(@spurts, @visits.size)
+
   // Two visits are to the same place just when they have the same cell id.
   claim every cell in @visits { cell < @cells.size }
   claim every j in 0..@cells.size {
@@ -59,6 +61,30 @@ spec fn covers(routes: [Route], visit_count: Int) -> Bool {
     and every j in 0..routes.size {
       every i in 0..j { routes[i].last + (j - i) <= routes[j].first }
     }
+}
+
+spec fn are_in_order(spurts: [Spurt], visit_count: Int) -> Bool {
+  every j, spurt in spurts {
+    spurt.visit < visit_count and every i in 0..j { spurts[i].visit < spurt.visit }
+  }
+}
+
+pub spec fn Plan.is_in_spurt(self, visit: Int, index: Int) -> Bool {
+  0 <= index < @spurts.size
+    and @spurts[index].visit <= visit
+    and (index + 1 == @spurts.size or visit < @spurts[index + 1].visit)
+}
+
+// The tick that the plan gives a visit.
+pub spec fn Plan.due(self, visit: Int) -> Int {
+  opaque
+
+  claim every index, spurt in @spurts {
+    if @is_in_spurt(visit, index) { result == spurt.tick + (visit - spurt.visit) }
+  }
+
+  index = @spurts.find_last_where(spurt => spurt.visit <= visit) else return 0
+  @spurts[index].tick + (visit - @spurts[index].visit)
 }
 
 // The shuttle whose route has this visit.
@@ -114,8 +140,17 @@ fn Plan.search_for_shuttle(self, from: ShuttleId, visit: VisitId) -> ShuttleId {
   from + u32(@ends[from..].first_items(block_size).partition_point(end => end < visit))
 }
 
+// Returns the position of the spurt that has this visit.
+pub fn Plan.spurt_of(self, visit: VisitId) -> Size {
+  claim @is_in_spurt(visit, result)
+
+  @spurts.partition_point(spurt => spurt.visit <= visit) - 1
+}
+
 pub fn Plan.tick_of(self, visit: VisitId) -> u32 {
-  spurt = @spurts[@spurts.partition_point(spurt => spurt.visit <= visit) - 1]
+  claim result == @due(visit)
+
+  spurt = @spurts[@spurt_of(visit)]
   spurt.tick + (visit - spurt.visit)
 }
 

@@ -30,6 +30,15 @@ pub spec fn Places.are_queues(self, plan: Plan) -> Bool {
     }
 }
 
+// In each cell, the plan has a turn end no later than any that's behind it begins.
+pub spec fn Places.follow_ticks(self, plan: Plan) -> Bool {
+  @of.size == plan.visits.size and every first in 0..@of.size {
+    every second in 0..@of.size {
+      if @is_before(plan, first, second) { plan.due(first + 1) <= plan.due(second) }
+    }
+  }
+}
+
 // The wait is for the turn just ahead of `visit` in its cell, and on the counter of the shuttle
 // that has that turn. Only a cell's first turn waits for nothing.
 pub spec fn Wait.is_for_turn_ahead(self, plan: Plan, places: Places, visit: Int) -> Bool {

@@ -38,6 +38,7 @@ pub type Piece {
   line_count: Int = 0,
   bad: BadLine? = none,
 }
+  claim are_in_order(@spurts, @headings.size)
 
 data PieceRoute { name: Text, line: Int, start: Cell = Cell { x: 0, y: 0 }, visit_count: Size = 0 }
 
@@ -219,12 +220,10 @@ pub fn Builder.new(text_size: Size = 0) -> Builder {
 pub fn Builder.add(edit self, piece: Piece) {
   if @bad is not none { return }
   first = u32(@plan.visits.size)
-  for spurt in piece.spurts {
-    @plan.spurts.push(Spurt { ..spurt, visit: first + spurt.visit })
-  }
-
   var at = 0
   for route in piece.routes {
+    invariant @plan.visits.size == first + at and are_in_order(@plan.spurts, first)
+
     if @names.has(route.name) {
       @bad = BadLine { line: @line_count + route.line, word: route.name, mistake: :repeated_name }
       return
@@ -238,6 +237,15 @@ pub fn Builder.add(edit self, piece: Piece) {
     at += route.visit_count
   }
 
+  // A route with a mistake may have left spurts, but no visits.
+  for index, spurt in piece.spurts {
+    invariant index == piece.spurts.size
+      or are_in_order(@plan.spurts, first + piece.spurts[index].visit)
+
+    if spurt.visit >= at { break }
+    @plan.spurts.push(Spurt { ..spurt, visit: first + spurt.visit })
+  }
+
   if piece.bad is some(bad) { @bad = BadLine { ..bad, line: @line_count + bad.line } }
   @line_count += piece.line_count
 }
@@ -249,6 +257,9 @@ pub fn Builder.finish(take self) -> Plan {
 }
 
 fn Builder.add_route(edit self, route: PieceRoute, headings: [Heading]) {
+  claim @plan.visits.size == old @plan.visits.size + 1 + headings.size
+    and @plan.spurts == old @plan.spurts
+
   first = u32(@plan.visits.size)
   var cell = route.start
   @plan.visits.push(@cell_ids.id_of(cell, edit @plan.cells))

@@ -78,7 +78,7 @@ fn link(text: Str, moves: [(CellId, CellId)]) {
 }
 
 test "a wrong schedule is stopped before any shuttle moves" {
-  sim.allow_panics(7)
+  sim.allow_panics(8)
   text = "a: 1,0 2,0\nb: 0,0 1,0"
   expect tasks.isolated(() => link(text, [(0, 1), (2, 0)])) succeeds
   expect tasks.isolated(() => link(text, [(0, 1)])) fails
@@ -87,5 +87,6 @@ test "a wrong schedule is stopped before any shuttle moves" {
   expect tasks.isolated(() => link(text, [(0, 1), (1, 2), (2, 0)])) fails
   expect tasks.isolated(() => link(text, [(2, 0), (0, 1)])) fails
   expect tasks.isolated(() => link("a: 0,0 1,0\nb: 1,0", [(0, 1)])) fails
+  expect tasks.isolated(() => link("a: 0,0 1,0@2\nb: 0,1 1,1", [(0, 1), (2, 3)])) fails
   expect tasks.isolated(() => link("a: 0,0\nb: 0,0", [])) fails
 }
