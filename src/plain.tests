@@ -158,6 +158,7 @@ pub data Run {
   arrivals: List<Int>,
   tick: Int = 0,
   swap_ticks: List<Int> = [],
+  swap_stretches: List<List<(Int, Int)>> = [],
   swap_stalls: List<Int> = [],  // the visit whose stall each swap was made for
 
   // Threads run ahead of the clock, and signal the handoffs as they are when they get to them.
@@ -268,7 +269,8 @@ fn Run.swap_one(edit self, patience: Int) -> Bool {
       @signal_up_to(@thread_progress(patience))
       stall = @stall_holding_up(shuttle_of(@plan, awaited[0]))
       @queues = queues
-      for _ in awaited {
+      for other in reverse awaited {
+        @swap_stretches.push(shared_stretch(@plan, visit, other))
         @swap_ticks.push(@tick)
         @swap_stalls.push(stall)
       }

@@ -6,7 +6,7 @@ import ./handoffs { Handoffs }
 import ./plan { Cell, Plan }
 import ./schedule { Schedule }
 import ./stalls { Pause, Stalls }
-import ./turns { Planned, Turns }
+import ./turns { Planned, Swap, Turns }
 
 // ann crosses 1,1 from west to east, and then bo from north to south.
 pub const crossing = """
@@ -100,6 +100,12 @@ pub fn turns(plan: Plan) -> Turns {
 pub fn handoffs(plan: Plan) -> Handoffs {
   schedule = Schedule.of(plan)
   Handoffs.of(plan, schedule, clocks.moves_with_news(plan, schedule))
+}
+
+// Returns the leader's and the yielder's visits to each cell of the stretch.
+pub fn pairs_of(swap: Swap) -> List<(Int, Int)> {
+  direction = if swap.is_head_on { -1 } else { 1 }
+  List.filled_by(swap.length, offset => (swap.leader + offset, swap.yielder + direction * offset))
 }
 
 // Each stall is a visit and a number of ticks.

@@ -183,6 +183,19 @@ fn holdup_of(board: Board, start: ShuttleId) -> Holdup {
 
 // Gives a shuttle the turn, unless its chance has been put off or a swap is refused.
 fn Supervisor.swap_if_due(edit self, edit board: Board, shuttle: ShuttleId) {
+  // The swaps that it records are allowed, and no other turns change their order.
+  spec recorded = old @decisions.size
+  claim (old @decisions).is_prefix_of(@decisions)
+  claim every decision in @decisions[recorded..] {
+    decision.swap.is_allowed(board.plan, board.progress)
+  }
+
+  claim board.turns.places.differ_only_by(
+    (old board).turns.places,
+    board.plan,
+    @decisions[recorded..].map(decision => decision.swap),
+  )
+
   claim @agenda.keeps_thaws_of(old @agenda, shuttle)
   claim board.progress == old board.progress and identical(board.plan, old board.plan)
   claim every other in 0..board.progress.size {
@@ -200,11 +213,15 @@ fn Supervisor.swap_if_due(edit self, edit board: Board, shuttle: ShuttleId) {
     return @watch_queue(board, shuttle)
   }
 
-  for swap in swaps {
+  for done, swap in swaps {
+    invariant (old @decisions).is_prefix_of(@decisions) and @decisions.size == recorded + done
+    invariant every index in 0..done { @decisions[recorded + index].swap == swaps[index] }
+
     @decisions.push(Decision { tick: @tick, swap, stall: holdup.stall })
     @affected.push(board.plan.shuttle_of(swap.yielder))
   }
 
+  prove @decisions[recorded..].map(decision => decision.swap) == swaps
   @affected.append(@encircled.take())
 }
 

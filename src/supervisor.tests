@@ -47,6 +47,7 @@ fn expect_plain_run(take board: Board, patience: u32, seed: u32) -> Int {
   expect samples.arrivals(board) == expected.arrivals
   expect decisions.map(decision => decision.tick) == expected.swap_ticks
   expect decisions.map(decision => Int(decision.stall)) == expected.swap_stalls
+  expect decisions.map(decision => samples.pairs_of(decision.swap)) == expected.swap_stretches
   expect board.signal_count == expected.signal_count
   decisions.size
 }
