@@ -75,3 +75,24 @@ test "one swap can make way for another" {
   text = samples.text_of(samples.random_walks(seed, 6 + seed % 4, 7, 14, 16, is_careful: true))
   _ = expect_plain_run(samples.frosty_board(text, seed, seed % 3), seed % 3, seed)
 }
+
+test "a swap that would have closed a circle is made once another has broken it" {
+  // c can't pass b while it has to follow d out of 3,2, since d waits for a, and a for b.
+  text = """
+    a: 1,1 2,1@4 3,1 4,1
+    b: 2,1 2,2 2,3
+    c: 1,2 2,2@8 3,2@10
+    d: 3,2 3,1@8 3,0
+    """
+  expect expect_plain_run(samples.board(text, [(4, 25)], patience: 1), 1, 0) == 2
+}
+
+test "a shuttle that has given way to one can then be passed by another" {
+  // a can't pass b in 0,1 and 1,1 until c, whose turn is between theirs, has gone first.
+  text = """
+    a: 0,2 0,1@7 1,1@11 1,2@14
+    b: 2,1 1,1@3 0,1 0,0@6
+    c: 1,2 1,1@7 1,0
+    """
+  expect expect_plain_run(samples.board(text, [(4, 8)], patience: 2), 2, 0) == 2
+}
