@@ -91,3 +91,64 @@ test "the stalls in a trace are enough to cause the whole delay" (traffic: Traff
     expect plain.run(board.plan, blamed).arrivals[end] == samples.arrivals(outcome.board)[end]
   }
 }
+
+// Follows a trace back through the run, and expects each link to be what its move last waited for.
+fn expect_true_links(outcome: Outcome, end: VisitId, links: [Link]) {
+  plan = outcome.board.plan
+  (arrivals, stalls) = (samples.arrivals(outcome.board), samples.stall_ticks(outcome.board))
+  var at = Int(end)
+  for link in links {
+    visit = Int(link.visit)
+    departure = arrivals[visit] - 1
+    expect visit <= at and plain.shuttle_of(plan, visit) == plain.shuttle_of(plan, at)
+    at = visit - 1
+    match link.reason {
+      :stalled => expect link.ticks == stalls[at] and departure == arrivals[at] + stalls[at]
+      :waited_for_swap(decision) =>
+        expect decision.swap.leader == visit and decision.tick == departure
+      :waited(ahead) => {
+        at = ahead + 1
+        expect plan.visits[ahead] == plan.visits[visit] and arrivals[at] == departure
+      }
+      :gave_way(decision) => {
+        pair = samples.pairs_of(decision.swap).first_where(pair => pair.1 == visit)
+          else panic("the swap isn't of this visit")
+        at = pair.0 + 1
+        expect arrivals[at] == departure
+
+        // Two turns can be swapped, swapped back and swapped again.
+        latest = outcome.decisions.last_where(other => samples.pairs_of(other.swap).has(pair))
+        expect latest == decision
+      }
+    }
+  }
+}
+
+// Returns how many links of the traces are to swaps.
+fn expect_true_traces(board: Board) -> Int {
+  outcome = fleet.run(board)
+  on_time = on_time_arrivals(board.plan, Schedule.of(board.plan))
+  delays = Delays.new(outcome.board, outcome.decisions, on_time)
+  var count = 0
+  for end in board.plan.ends.filter(end => delays.lateness(end) > 0) {
+    links = delays.trace(end).links
+    expect_true_links(outcome, end, links)
+    count += links.count(link => link.reason is :gave_way(_) | :waited_for_swap(_))
+  }
+
+  count
+}
+
+test "each link of a trace is what its move last waited for" (traffic: Traffic) {
+  _ = expect_true_traces(traffic.board(patience: 1))
+}
+
+test "that holds in heavy traffic, where there are many swaps to choose from" {
+  var count = 0
+  for seed in u32(0)..60 {
+    text = samples.text_of(samples.random_walks(seed, 8, 8, 18, 20, is_careful: true))
+    count += expect_true_traces(samples.frosty_board(text, seed, seed % 4))
+  }
+
+  expect count > 100
+}
