@@ -14,3 +14,14 @@ test "the floor stops a run in which two shuttles are in one cell" {
   expect tasks.isolated(() => follow(has_left: true)) succeeds
   expect tasks.isolated(() => follow(has_left: false)) fails
 }
+
+fn leave_as(shuttle: ShuttleId) {
+  var floor = Floor { tiles: [occupied_by(1)], trails: proof_only([]) }
+  floor.leave(0, shuttle, 7)
+}
+
+test "the floor stops a run in which a shuttle leaves another's cell" {
+  sim.allow_panics(1)
+  expect tasks.isolated(() => leave_as(1)) succeeds
+  expect tasks.isolated(() => leave_as(2)) fails
+}

@@ -40,6 +40,11 @@ test "a full ring can't turn, but one with a gap can" {
   expect all_moves("{three}\nd: 0,1 0,0") fails CircularWait { visits: [1, 3, 5, 7] }
 }
 
+test "only the shuttles in a circle are named, however long the line that waits for it" {
+  line = "a: 0,3 0,2@9\nb: 0,2 0,1@7\nc: 0,1 0,0@5"
+  expect all_moves("{line}\nd: 0,0 1,0 2,0\ne: 1,0 0,0 -1,0") fails CircularWait { visits: [10, 7] }
+}
+
 test "exactly the plans that can't finish are refused" {
   var refused = 0
   for seed in 0..2000 {

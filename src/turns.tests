@@ -99,3 +99,13 @@ test "swaps are allowed just when the plain version allows them" (traffic: Traff
     }
   }
 }
+
+test "however long an aisle is, it's swapped as a whole" {
+  length: u32 = each(4, 300)
+  aisle = List.filled_by(length, x => "{x},0")
+  text = "a: -1,0 {aisle.join(" ")} {length},0\nb: {length - 1},1 {length - 1},1@999 {aisle.reversed().join(" ")} 0,1"
+  (start, visit) = (length + 2, length + 3)
+  expect try_swap(text, [0, start], visit)
+    == [Swap { leader: visit, yielder: length, length, is_head_on: true }]
+  expect try_swap(text, [1, start], visit) fails :entered
+}
