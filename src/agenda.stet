@@ -57,8 +57,6 @@ pub fn Agenda.pop(edit self) -> Appointment? {
   }
 
   loop {
-    invariant @slots == old @slots
-
     Entry { slot, shuttle } = try @heap.pop(is_before)
     if @slots[shuttle] != slot { continue }
     @slots[shuttle] = none

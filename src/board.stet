@@ -208,11 +208,6 @@ pub proof fn free_count_is_right(board: Board) {
   claim board.free_count >= 0
   claim (board.free_count == 0)
     == every shuttle in 0..board.progress.size { not board.is_free(shuttle) }
-
-  count_range(
-    range_list(0, board.progress.size),
-    shuttle => is_free(board.shuttles, board.turns.waits, board.progress, shuttle),
-  )
 }
 
 // The supervisor has yet to hear that the shuttle has stopped.

@@ -38,23 +38,13 @@ fn SharedRun.drive_on(edit self, shuttle: ShuttleId, edit freed: List<ShuttleId>
   claim @board.progress == (old @board.progress).with_item_at(shuttle, @board.progress[shuttle])
 
   loop {
-    invariant @supervisor.minds(@board)
     invariant every other: ShuttleId {
       if other != shuttle and @board.is_free(other) {
         (old @board).is_free(other) or freed.has(other)
       }
     }
 
-    while @board.next_leg(shuttle) is some(end) {
-      invariant @supervisor.minds(@board)
-      invariant every other: ShuttleId {
-        if other != shuttle and @board.is_free(other) {
-          (old @board).is_free(other) or freed.has(other)
-        }
-      }
-
-      @board.drive_leg(shuttle, end, edit freed)
-    }
+    while @board.next_leg(shuttle) is some(end) { @board.drive_leg(shuttle, end, edit freed) }
 
     proof free_count_is_right(@board)
 

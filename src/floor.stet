@@ -51,12 +51,6 @@ pub fn Floor.new(plan: Plan) -> Floor {
       floor.tiles[plan.visits[plan.routes[placed].first]] == -1 - placed
     }
 
-    invariant every cell, tile in floor.tiles {
-      if tile < 0 {
-        -1 - tile < shuttle and plan.visits[plan.routes[-1 - tile].first] == cell
-      }
-    }
-
     invariant every other, trail in floor.trails {
       if other < shuttle {
         trail == [plan.visits[plan.routes[other].first]]

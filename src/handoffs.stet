@@ -191,7 +191,6 @@ pub fn Handoffs.revise(edit self, plan: Plan, turns: Turns, progress: [VisitId],
   // A move that leads up to the leader's exit has a new taker, or a new way to reach its taker.
   @search.clear()
   for added, swap in swaps {
-    invariant @search.is_under_way(turns.waits, progress)
     invariant every earlier in swaps[..added] {
       @search.has(progress, plan.owner(earlier.leader), earlier.leader + earlier.length)
     }
@@ -233,10 +232,7 @@ pub fn Handoffs.revise(edit self, plan: Plan, turns: Turns, progress: [VisitId],
   }
 
   @search.finish(turns, progress)
-  spec with_yielders = self
   for span in @search.spans[done..] {
-    invariant @wakes_all_of(with_yielders)
-
     for edit ordering in @orderings[span.from..span.to] {
       ordering = if ordering is :dropped { :in_doubt } else { ordering }
     }

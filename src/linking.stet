@@ -22,11 +22,7 @@ pub fn Planned.of(plan: Plan, schedule: Schedule) -> Planned {
   for batch in 0..schedule.batch_count() {
     invariant replay.is_right(plan)
 
-    for move in schedule.batch(batch) {
-      invariant replay.is_right(plan)
-
-      replay.make(plan, move)
-    }
+    for move in schedule.batch(batch) { replay.make(plan, move) }
   }
 
   if replay.progress != plan.ends { panic("the schedule leaves out a move") }
@@ -214,13 +210,8 @@ pub fn Planned.successors(self, plan: Plan) -> List<VisitId> {
 
   var behind = List<VisitId>.filled(plan.visits.size, 0)
   for visit, wait in @waits {
-    invariant behind.size == @waits.size
     invariant every done in 0..visit {
       if @waits[done].needs != 0 { behind[@waits[done].needs - 1] == done }
-    }
-
-    invariant every ahead, next in behind {
-      if next != 0 { next < visit and @waits[next].needs == ahead + 1 }
     }
 
     if @waits.get(visit + 32) is some(coming) { behind.prefetch(coming.needs) }

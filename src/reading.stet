@@ -238,10 +238,7 @@ pub fn Builder.add(edit self, piece: Piece) {
   }
 
   // A route with a mistake may have left spurts, but no visits.
-  for index, spurt in piece.spurts {
-    invariant index == piece.spurts.size
-      or are_in_order(@plan.spurts, first + piece.spurts[index].visit)
-
+  for spurt in piece.spurts {
     if spurt.visit >= at { break }
     @plan.spurts.push(Spurt { ..spurt, visit: first + spurt.visit })
   }
@@ -265,7 +262,6 @@ fn Builder.add_route(edit self, route: PieceRoute, headings: [Heading]) {
   @plan.visits.push(@cell_ids.id_of(cell, edit @plan.cells))
   for heading in headings {
     invariant @cell_ids.match_with(@plan.cells)
-    invariant @plan.visits.size > first and every id in @plan.visits { id < @plan.cells.size }
 
     cell = Cell { x: cell.x + heading.dx, y: cell.y + heading.dy }
     recent = @cell_ids.recent[recent_place(cell)]

@@ -120,7 +120,6 @@ pub fn Search.waits_for(
 
   while @needed[shuttle] < visit and @followed < @spans.size {
     invariant @is_under_way(turns.waits, progress) and @extends(old self)
-    invariant if (old self).is_clear() { @is_clear() }
 
     @follow_span(turns, progress)
   }
@@ -133,11 +132,7 @@ pub fn Search.finish(edit self, turns: Turns, progress: [VisitId]) {
   proved require @is_under_way(turns.waits, progress)
   claim @is_under_way(turns.waits, progress) and @extends(old self)
 
-  while @followed < @spans.size {
-    invariant @is_under_way(turns.waits, progress) and @extends(old self)
-
-    @follow_span(turns, progress)
-  }
+  while @followed < @spans.size { @follow_span(turns, progress) }
 }
 
 // The latest wait comes first, since it usually covers the earlier ones for the same shuttle.
@@ -147,9 +142,6 @@ inline fn Search.follow_span(edit self, turns: Turns, progress: [VisitId]) {
 
   span = @spans[@followed]
   for at, wait in reverse turns.waits[span.from + 1..span.to + 1] {
-    invariant @is_under_way(turns.waits, progress)
-      and @extends(old self)
-      and @followed == old @followed
     invariant every visit in span.from + 1 + at..span.to + 1 {
       @has(progress, turns.waits[visit].giver, turns.waits[visit].needs)
     }

@@ -78,11 +78,7 @@ pub fn Supervisor.free_one(edit self, edit board: Board) -> ShuttleId? {
     @review_with_watchers(board, shuttle)
   }
 
-  while @affected.pop() is some(shuttle) {
-    invariant @will_thaw_all(board)
-
-    @review_with_watchers(board, shuttle)
-  }
+  while @affected.pop() is some(shuttle) { @review_with_watchers(board, shuttle) }
 
   while @agenda.pop() is some(Appointment { tick, purpose, shuttle }) {
     invariant @will_thaw_all(board)
@@ -135,12 +131,7 @@ fn Supervisor.review_with_watchers(edit self, board: Board, shuttle: ShuttleId) 
 
   @review(board, shuttle)
   if @watchers[shuttle].is_empty() { return }
-  for watcher in @watchers[shuttle].take() {
-    invariant @keeps_thaws_of(old self, board)
-      and if board.is_held(shuttle) { @agenda.has_thaw(shuttle) }
-
-    @review(board, watcher)
-  }
+  for watcher in @watchers[shuttle].take() { @review(board, watcher) }
 }
 
 // Says when a waiting shuttle could take the turn: once it's ready, the last to use the cell has
@@ -221,7 +212,6 @@ fn Supervisor.swap_if_due(edit self, edit board: Board, shuttle: ShuttleId) {
     @affected.push(board.plan.shuttle_of(swap.yielder))
   }
 
-  prove @decisions[recorded..].map(decision => decision.swap) == swaps
   @affected.append(@encircled.take())
 }
 

@@ -148,9 +148,7 @@ pub fn Turns.take_turn(
         and history[index + 1].exchanged(made) == history[index]
     }
 
-    invariant every made in swaps { made.leader == visit and made.is_allowed(plan, progress) }
     invariant @places.differ_only_by(old @places, plan, swaps)
-    invariant change_only_near(@waits, old @waits, plan, swaps)
 
     swap = shared_stretch(plan, visit, ahead)
     @try_swap(plan, progress, swap, edit search) catch refusal {
@@ -198,9 +196,6 @@ fn extended(plan: Plan, take swap: Swap) -> Swap {
   route = plan.route_of(swap.yielder)
   yielder_end = if swap.is_head_on { route.first } else { route.last }
   loop {
-    invariant swap == Swap { ..old swap, length: swap.length }
-    invariant if (old swap).is_shared(plan) { swap.is_shared(plan) }
-
     (leader, yielder) = swap.visits(swap.length - 1)
     if plan.is_last(leader) or yielder == yielder_end { return swap }
     (next_leader, next_yielder) = swap.visits(swap.length)
@@ -246,7 +241,6 @@ fn Turns.try_swap(edit self, plan: Plan, progress: [VisitId], swap: Swap, edit s
   // A new circle would have to include the yielder's wait for the leader to leave one of these
   // cells. So there's none if the leader can leave each before the yielder has entered it.
   prove leading != yielding
-  prove swap.can_exchange(plan, @places)
   proof exchange_can_be_undone(swap, plan, @places)
   proof exchange_keeps_other_turns(swap, plan, @places)
   @exchange(plan, swap)
@@ -254,7 +248,6 @@ fn Turns.try_swap(edit self, plan: Plan, progress: [VisitId], swap: Swap, edit s
   spec var timetable: Timetable = @timetable
   search.clear()
   for offset in 0..swap.length {
-    invariant search.is_under_way(@waits, progress)
     invariant timetable.keeps_turns_up_to(plan, @places, swap, offset)
 
     (leader, yielder) = swap.visits(offset)

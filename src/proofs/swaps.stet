@@ -32,14 +32,6 @@ proof fn partners_are_neighbors(swap: Swap, plan: Plan, places: Places) {
       and plan.visits[partner] == plan.visits[visit]
       and (places.of[partner] - places.of[visit]).abs() <= 1
   }
-
-  prove every visit in 0..plan.visits.size {
-    if swap.is_leaders(visit) {
-      swap.shares(plan, visit - swap.leader)
-        and places.of[swap.partner(visit)] - places.of[visit] <= 1
-        and places.of[swap.partner(visit)] - places.of[visit] >= -1
-    }
-  }
 }
 
 proof fn exchange_can_be_undone(swap: Swap, plan: Plan, places: Places) {
@@ -166,13 +158,9 @@ proof fn stretch_has_one_direction(swap: Swap, plan: Plan, before: Turns, after:
     prove swap.shares(plan, 1) and before.places.is_just_before(plan, swap.theirs(1), leader + 1)
     prove before.places.is_just_before(plan, swap.theirs(0), leader)
     prove not before.places.is_before(plan, yielder + 1, yielder - 1)
-    prove before.places.is_before(plan, yielder - 1, yielder + 1)
     if swap.is_head_on {
       prove before.places.is_before(plan, leader + 1, yielder + 1)
       prove before.timetable.ends_before(plan, yielder, leader)
-    } else {
-      prove after.places.is_before(plan, yielder - 1, leader + 1)
-      prove after.places.is_before(plan, leader, yielder)
     }
   }
 }
@@ -180,8 +168,6 @@ proof fn stretch_has_one_direction(swap: Swap, plan: Plan, before: Turns, after:
 proof fn places_decide_waits(plan: Plan, places: Places, a: [Wait], b: [Wait]) {
   require follow_queues(a, plan, places), follow_queues(b, plan, places)
   claim a == b
-
-  prove every visit, wait in a { wait == b[visit] }
 }
 
 proof fn exchange_keeps_other_waits(swap: Swap, plan: Plan, before: Turns, after: Turns) {
@@ -193,7 +179,6 @@ proof fn exchange_keeps_other_waits(swap: Swap, plan: Plan, before: Turns, after
 
   claim change_only_near(after.waits, before.waits, plan, [swap])
 
-  partners_are_neighbors(swap, plan, before.places)
   prove every visit, wait in after.waits {
     if swap.is_yielders(visit) {
       after.places.is_just_before(plan, swap.partner(visit), visit)
