@@ -43,6 +43,12 @@ pub type Board {
     }
   }
 
+  // Nor are they at any tick of the timeline.
+  claim @arrivals.keep_apart(@plan, @progress)
+  claim agree(@arrivals, @floor, @plan, @progress)
+  claim @shuttles.size == @progress.size
+    and every shuttle, at in @progress { @shuttles[shuttle].ready >= @arrivals.of(at) }
+
   // The counters say where the shuttles are, and each has got there by exactly its planned cells.
   claim @floor.shows(@plan, @progress)
 
@@ -95,7 +101,7 @@ pub fn Board.new(
   var stopped = List<ShuttleId>()
   for shuttle, at in progress {
     invariant shuttles.size == progress.size and every other, own in shuttles {
-      own.last == plan.routes[other].last and own.next_stall <= own.last
+      own.last == plan.routes[other].last and own.next_stall <= own.last and own.ready >= 0
     }
 
     invariant every done in 0..shuttle {
@@ -148,6 +154,8 @@ pub fn Board.empty() -> Board {
 
 // Notes that the shuttle has reached `visit` at `tick`, and begins any stall there.
 fn Shuttle.arrive(edit self, visit: VisitId, tick: Int, stalls: Stalls, patience: u32?) {
+  claim @ready >= tick
+
   @ready = tick
   if visit == @next_stall and visit < @last {
     stall = stalls.at(visit)
@@ -371,6 +379,13 @@ pub fn Board.drive_leg(edit self, shuttle: ShuttleId, end: VisitId, edit freed: 
   @progress[shuttle] = end
   @shuttles[shuttle].arrive(end, tick, @stalls, @patience)
   state = @shuttles[shuttle].state(end, @turns.waits, @progress)
+
+  // The leg has set no tick but its own shuttle's.
+  prove every other, at in @progress {
+    other == shuttle
+      or (@arrivals.of(at) == (old @arrivals).of(at) and @shuttles[other] == (old @shuttles)[other])
+  }
+
   prove counted[shuttle]
   prove every other, is_counted in counted {
     other == shuttle or is_counted == is_free(@shuttles, @turns.waits, @progress, other)
@@ -388,6 +403,22 @@ pub fn Board.drive_leg(edit self, shuttle: ShuttleId, end: VisitId, edit freed: 
   }
 }
 
+// Only the visits that have begun have a tick, and the floor knows when an empty cell was last
+// left.
+spec fn agree(arrivals: Ticks, floor: Floor, plan: Plan, progress: [VisitId]) -> Bool {
+  progress.size == plan.routes.size
+    and floor.tiles.size == plan.cells.size
+    and every visit, cell in plan.visits {
+      if not plan.has_begun(progress, visit) {
+        arrivals.of(visit) == 0
+      } else if visit < progress[plan.owner(visit)] and floor.tiles[cell] >= 0 {
+        arrivals.of(visit + 1) <= floor.tiles[cell]
+      } else {
+        true
+      }
+    }
+}
+
 // Moves a shuttle over the floor, setting off at `tick` or later, and returns when it reaches
 // `end`.
 fn cross(
@@ -400,10 +431,25 @@ fn cross(
   edit arrivals: Ticks,
 ) -> Int {
   proved require floor.shows(plan, progress) and plan.has_clear_way(progress, shuttle, end)
-  claim floor.shows(plan, progress.with_item_at(shuttle, end))
+  proved require arrivals.keep_apart(plan, progress) and agree(arrivals, floor, plan, progress)
+  proved require tick >= arrivals.of(progress[shuttle])
+  spec moved = progress.with_item_at(shuttle, end)
+  claim floor.shows(plan, moved)
+  claim arrivals.keep_apart(plan, moved) and agree(arrivals, floor, plan, moved)
+  claim result >= arrivals.of(end)
+  claim every other, at in progress { other == shuttle or arrivals.of(at) == (old arrivals).of(at) }
 
   for visit in progress[shuttle]..end {
-    invariant floor.shows(plan, progress.with_item_at(shuttle, visit))
+    spec now = progress.with_item_at(shuttle, visit)
+
+    invariant floor.shows(plan, now)
+    invariant arrivals.keep_apart(plan, now) and agree(arrivals, floor, plan, now)
+    invariant tick >= arrivals.of(visit)
+    invariant every other, at in progress {
+      other == shuttle or arrivals.of(at) == (old arrivals).of(at)
+    }
+
+    prove plan.owner(visit) == shuttle and plan.owner(visit + 1) == shuttle
 
     plan.visits.prefetch(Int(visit) + 32)
     arrivals.prefetch(Int(visit) + 32)
@@ -463,6 +509,7 @@ pub fn Board.thaw(edit self, shuttle: ShuttleId) {
 pub fn Board.take_turn(edit self, shuttle: ShuttleId, tick: Int) -> List<Swap> {
   // A shuttle that's still free could be due in the stretch before `tick`.
   require @free_count == 0, @state(shuttle) is :waiting(_)
+  proved require shuttle < @shuttles.size and tick >= @shuttles[shuttle].ready
   claim @progress == old @progress
   claim every other in 0..@progress.size { @is_held(other) == (old self).is_held(other) }
   claim every other in 0..@progress.size { @is_free(other) == (succeeds and other == shuttle) }

@@ -1,7 +1,7 @@
 // For how many ticks each shuttle is stuck when it gets to each visit. Most visits have no stall.
 import ./plan { VisitId }
 
-pub data Pause { visit: VisitId, ticks: Int }
+pub data Pause { visit: VisitId, ticks: Size }
 
 pub type Stalls { pauses: List<Pause>, blocks: List<Block> }
 
@@ -42,7 +42,7 @@ pub fn Stalls.next_from(self, visit: VisitId) -> Pause? {
 
 pub fn Stalls.prefetch(self, visit: VisitId) { @blocks.prefetch(visit / 32) }
 
-pub fn Stalls.at(self, visit: VisitId) -> Int {
+pub fn Stalls.at(self, visit: VisitId) -> Size {
   if ((@blocks[visit / 32].bits >> (visit % 32)) & 1) == 0 { return 0 }
   (@next_from(visit) else panic("its bit is set")).ticks
 }

@@ -139,6 +139,9 @@ fn Supervisor.review_with_watchers(edit self, board: Board, shuttle: ShuttleId) 
 // those is in the cell.
 fn Supervisor.chance_of(edit self, board: Board, shuttle: ShuttleId) -> Holdup? {
   claim identical(self, Supervisor { ..old self, watchers: @watchers })
+  claim if result is some(holdup) {
+    shuttle < board.shuttles.size and holdup.tick >= board.shuttles[shuttle].ready
+  }
 
   :waiting(nearest) = board.state(shuttle) else return none
   var wait = nearest, tick = max(@tick, board.shuttles[shuttle].ready)
