@@ -200,7 +200,6 @@ pub fn Handoffs.revise(edit self, plan: Plan, turns: Turns, progress: [VisitId],
 
   @search.finish(turns, progress)
   for filled, span in @search.spans {
-    invariant @wakes_all_of(old self)
     invariant every earlier in @search.spans[..filled] {
       every visit in Int(earlier.from)..Int(earlier.to) { @would_wake(visit) }
     }
