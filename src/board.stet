@@ -3,8 +3,10 @@
 // There's no common clock. A move takes a tick, and a shuttle that has waited for another goes on
 // from the tick at which that one left the cell. So the ticks don't depend on how threads are
 // scheduled, and a shuttle that waits for nobody may run far ahead of the rest.
+part proofs/board
+
 import ./floor { Floor }
-import ./handoffs { Handoffs, Signal }
+import ./handoffs { Handoffs, Signal, are_due }
 import ./plan { Plan, ShuttleId, VisitId }
 import ./schedule { Schedule }
 import ./search { Search }
@@ -168,6 +170,9 @@ fn Shuttle.arrive(edit self, visit: VisitId, tick: Int, stalls: Stalls, patience
 
 // Returns whether a shuttle is free, and otherwise asks for any signal that it needs.
 fn goes_on(state: State, edit handoffs: Handoffs) -> Bool {
+  claim result == (state is :free) and handoffs.wakes_all_of(old handoffs)
+  claim if state is :waiting(wait) { handoffs.would_wake(wait.needs - 1) }
+
   if state is :waiting(wait) { handoffs.await(wait.needs - 1) }
   state is :free
 }
@@ -234,30 +239,6 @@ pub proof fn no_circular_wait(board: Board) {
 
   prove every shuttle, at in board.progress { at == board.plan.ends[shuttle] } by {
     has_parked(board, shuttle)
-  }
-}
-
-// If it hadn't, the one that it waits for would be stuck at an earlier time of the timetable.
-proof fn has_parked(board: Board, shuttle: Int) {
-  require 0 <= shuttle < board.progress.size
-  require every other in 0..board.progress.size {
-    not board.is_free(other) and not board.is_held(other)
-  }
-
-  decreases board.turns.timetable.of.get(board.progress[shuttle] + 1) else 0
-  claim board.progress[shuttle] == board.plan.ends[shuttle]
-
-  next = board.progress[shuttle] + 1
-  if next <= board.plan.ends[shuttle] {
-    wait = board.turns.waits[next]
-    prove not board.is_free(shuttle)
-      and not board.is_held(shuttle)
-      and board.progress[wait.giver] < wait.needs
-    prove board.turns.places.is_before(board.plan, wait.needs - 1, next)
-      and board.turns.timetable.ends_before(board.plan, wait.needs - 1, next)
-    prove board.plan.owner(wait.needs) == wait.giver
-      and board.plan.owner(board.progress[wait.giver] + 1) == wait.giver
-    has_parked(board, wait.giver)
   }
 }
 
@@ -350,32 +331,8 @@ pub fn Board.drive_leg(edit self, shuttle: ShuttleId, end: VisitId, edit freed: 
   tick =
     cross(@plan, shuttle, @progress, end, @shuttles[shuttle].ready, edit @floor, edit @arrivals)
   @signal_count += @handoffs.signal(@plan, @turns, @progress, shuttle, end, edit @signals)
-  spec var counted = range_list(0, @progress.size).map(other => (old self).is_free(other))
-  for done, Signal { taker, visit } in @signals {
-    invariant counted.size == @progress.size
-      and @free_count == counted.count(is_counted => is_counted)
-    invariant every other, is_counted in counted {
-      is_counted
-        == ((old self).is_free(other)
-          or (@shuttles[other].noticed_at is none and any signal in @signals[..done] {
-            signal.taker == other and signal.visit == @progress[other] + 1
-          }))
-    }
-
-    invariant every other: ShuttleId {
-      freed.has(other)
-        == ((old freed).has(other)
-          or (other < counted.size and counted[other] and not (old self).is_free(other)))
-    }
-
-    if @progress[taker] == visit - 1 and @shuttles[taker].noticed_at is none {
-      prove not counted[taker]
-      spec counted = counted.with_item_at(taker, true)
-      @free_count += 1
-      freed.push(taker)
-    }
-  }
-
+  proof signals_wake_the_freed(old self, @signals, shuttle, end)
+  @free_count += wake(@signals, @shuttles, @progress, edit freed)
   @progress[shuttle] = end
   @shuttles[shuttle].arrive(end, tick, @stalls, @patience)
   state = @shuttles[shuttle].state(end, @turns.waits, @progress)
@@ -386,26 +343,92 @@ pub fn Board.drive_leg(edit self, shuttle: ShuttleId, end: VisitId, edit freed: 
       or (@arrivals.of(at) == (old @arrivals).of(at) and @shuttles[other] == (old @shuttles)[other])
   }
 
-  prove counted[shuttle]
-  prove every other, is_counted in counted {
-    other == shuttle or is_counted == is_free(@shuttles, @turns.waits, @progress, other)
+  prove every other in 0..@progress.size {
+    other == shuttle
+      or is_free(@shuttles, @turns.waits, @progress, other)
+        == is_free(old @shuttles, @turns.waits, @progress, other)
   }
 
   proof count_differs_at(
-    range_list(0, counted.size),
+    range_list(0, @progress.size),
     shuttle,
-    other => counted.get(other) == true,
+    other => (old self).is_free(other) or is_woken(@signals, old @shuttles, old @progress, other),
     other => is_free(@shuttles, @turns.waits, @progress, other),
   )
+
+  // Any other shuttle that's waiting now was waiting for the same turn before.
+  prove every other, at in @progress {
+    if other != shuttle and is_waiting(@shuttles, @turns.waits, @progress, other) {
+      is_waiting(old @shuttles, @turns.waits, old @progress, other)
+        and at == (old @progress)[other]
+        and (old @handoffs).would_wake(@turns.waits[at + 1].needs - 1)
+        and @handoffs.would_wake(@turns.waits[at + 1].needs - 1)
+    }
+  }
+
   if not goes_on(state, edit @handoffs) {
     @free_count -= 1
     @stopped.push(shuttle)
   }
 }
 
+// One of the signals is for the shuttle's next visit, and no stall holds it.
+spec fn is_woken(
+  signals: [Signal],
+  shuttles: [Shuttle],
+  progress: [VisitId],
+  shuttle: Int,
+) -> Bool {
+  0 <= shuttle < min(shuttles.size, progress.size)
+    and shuttles[shuttle].noticed_at is none
+    and any signal in signals {
+      signal.taker == shuttle and signal.visit == progress[shuttle] + 1
+    }
+}
+
+// Adds the takers that were only waiting for their signals to `freed`, and returns how many.
+inline fn wake(
+  signals: [Signal],
+  shuttles: [Shuttle],
+  progress: [VisitId],
+  edit freed: List<ShuttleId>,
+) -> Int {
+  proved require every j in 0..signals.size {
+    every i in 0..j { signals[i].visit != signals[j].visit }
+  }
+
+  claim result
+    == range_list(0, progress.size).count(other => is_woken(signals, shuttles, progress, other))
+  claim every other: ShuttleId {
+    freed.has(other) == ((old freed).has(other) or is_woken(signals, shuttles, progress, other))
+  }
+
+  earlier = freed.size
+  for done, Signal { taker, visit } in signals {
+    invariant freed.size - earlier == range_list(0, progress.size)
+      .count(other => is_woken(signals[..done], shuttles, progress, other))
+    invariant every other: ShuttleId {
+      freed.has(other)
+        == ((old freed).has(other) or is_woken(signals[..done], shuttles, progress, other))
+    }
+
+    if progress[taker] == visit - 1 and shuttles[taker].noticed_at is none { freed.push(taker) }
+    proof count_differs_at(
+      range_list(0, progress.size),
+      taker,
+      other => is_woken(signals[..done], shuttles, progress, other),
+      other => is_woken(signals[..done + 1], shuttles, progress, other),
+    )
+  }
+
+  freed.size - earlier
+}
+
 // Only the visits that have begun have a tick, and the floor knows when an empty cell was last
 // left.
 spec fn agree(arrivals: Ticks, floor: Floor, plan: Plan, progress: [VisitId]) -> Bool {
+  opaque
+
   progress.size == plan.routes.size
     and floor.tiles.size == plan.cells.size
     and every visit, cell in plan.visits {

@@ -23,6 +23,8 @@ spec fn Ticks.is_over_before(
 
 // Each move so far has taken time, and no two visits to a cell have a tick in common.
 pub spec fn Ticks.keep_apart(self, plan: Plan, progress: [VisitId]) -> Bool {
+  opaque
+
   progress.size == plan.routes.size
     and (every visit in 0..plan.visits.size {
       if visit < progress[plan.owner(visit)] { @of(visit) < @of(visit + 1) }
