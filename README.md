@@ -69,20 +69,29 @@ Those times vary by up to a factor of two with the machine's load. Reading, find
 Finding the handoffs takes time in proportion to shuttles times moves, so `graph` takes 2.5 s for 100,000 shuttles with a million moves. If a fleet waits in one line, each trace names all the shuttles ahead, and the report for 10,000 can be over 2 GB.
 
 ## How sure it is
-**Proved**
-- Each leg that a shuttle drives begins where its counter stands, enters exactly the planned cells, in order, and raises the counter to its end. A thread ends only when its counter is at the last step that's recorded for it. Reading those from the plan is only tested.
-- A shuttle is never cleared to enter a cell before the turn ahead of it has ended, and is only refused for its own stall, such a turn or the end of its route. That the turns are in the right order, and that a waiting shuttle is woken, are only tested.
-- In each swap that's reported, neither shuttle's counter has reached any cell of the stretch. Finding the stretch and its two shuttles, and reordering its turns, are only tested.
+**Proved,** for any plan that's accepted, any stalls and any order of threads
+- No two shuttles are ever in one cell, and a moving one counts as in two. In the ticks that a run records, no two visits to a cell overlap. Printing those ticks is only tested.
+- Each shuttle enters exactly the cells of its route, in order, and its thread ends only once it has entered them all. Reading the routes from the plan's text is only tested.
+- Each visit waits for the turn just ahead of it in the same cell, on the counter of the shuttle that has that turn, before a swap and after it. A shuttle is only kept back by such a turn, its own stall or the end of its route.
+- Turns only change their order by the swaps that the supervisor records. Each is between two shuttles, over the whole stretch that they share, and neither has entered it. A refused swap leaves the turns as they were. That a swap is made when it should be is only tested.
+- No swap makes a circular wait. Until every shuttle has parked, one is free to move or is held by a stall, and the supervisor forgets no stall.
+- When a move or the supervisor sets a shuttle free, the thread that did it rings that shuttle's bell before it sleeps or ends. A thread sleeps only when its shuttle can't move, on its own bell, with no other wait since it looked.
+
+**Where the proofs stop**
+- They are about calls that return. That a run ends, and that nothing panics, are only tested.
+- The claims about bells are about one thread at a time. That a ring reaches the thread that sleeps on it rests on Stet's `Notify`, and is tested.
 
 **Checked on every run**
-- No two shuttles are in one cell. Each move claims its cell on a floor that knows nothing of handoffs, and a clash would stop the program.
+- The turns begin in the order of the plan's ticks, with no collision or circular wait. The scheduler isn't proved, so each of its moves is checked before any shuttle sets off or any handoff is printed, and a wrong one would stop the program. It's proved that this check is enough.
+- Every shuttle has parked when the threads have ended, so none was left without a thread.
+- Each move also claims its cell on a floor that knows nothing of handoffs. It's proved that this never finds a clash.
 
 **Tested** against plain versions, on generated plans and in varied orders of threads
 - A plan is read to the same routes, or the same first mistake, however it's cut into pieces.
-- Exactly the plans with a collision or a circular wait are refused, and no swap makes a circular wait.
+- Exactly the plans with a collision or a circular wait are refused, and a swap is refused just when the plain version refuses it.
 - Exactly the implied orderings are dropped, at the start and after each swap, and each of the rest is signaled once.
-- Every arrival and swap is at the tick that it has in a run on one clock that honors every ordering.
-- Each trace adds up to its delay. Without swaps, the stalls that it names are enough to cause that delay.
+- Every arrival and swap is at the tick that it has in a run on one clock that honors every ordering, and each swap is over the same stretch.
+- Each trace adds up to its delay, and each of its lines is what that move last waited for. Without swaps, the stalls that it names are enough to cause that delay.
 
 test/large.py also checks the timeline of a million moves, and that the outputs for the table above are what they were before the program was tuned.
 
@@ -91,7 +100,8 @@ test/large.py also checks the timeline of a million moves, and that the outputs 
 |-|-|
 | plan, reading, input | The routes, their parser, and reading a file in pieces |
 | schedule, faults | An order for all the moves, or the collision or circular wait that prevents one |
-| turns, swaps | Each cell's order of turns, and swapping |
+| turns, linking, swaps | Each cell's order of turns, linking them from the schedule, and swapping |
+| queues, proofs/ | What the claims say of the turns, and the longer lemmas |
 | handoffs, clocks, search | Dropping implied orderings, by vector clocks at the start and by a search after a swap |
 | board, ticks | The progress counters, when a shuttle may move, and when it did |
 | supervisor, agenda | When to swap |

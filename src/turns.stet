@@ -9,6 +9,8 @@ import ./search { Search }
 pub type Turns {
   pub readonly waits: List<Wait>,
   behind: List<VisitId>,  // This is 0 for a cell's last turn, since visit 0 is behind no other.
+
+  // For proofs: the order that the links stand for, and a way for all the shuttles to keep to it.
   pub readonly places: ProofOnly<Places>,
   pub readonly timetable: ProofOnly<Timetable>,
 }
