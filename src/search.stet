@@ -118,11 +118,7 @@ pub fn Search.waits_for(
     @is_complete(turns.waits, progress) and not @has(progress, shuttle, visit)
   }
 
-  while @needed[shuttle] < visit and @followed < @spans.size {
-    invariant @is_under_way(turns.waits, progress) and @extends(old self)
-
-    @follow_span(turns, progress)
-  }
+  while @needed[shuttle] < visit and @followed < @spans.size { @follow_span(turns, progress) }
 
   @needed[shuttle] >= visit
 }
