@@ -15,7 +15,11 @@ import ./input
 import ./plan { BadLine, Plan }
 import ./report { Words }
 import ./schedule { Schedule }
+import ./supervisor { Supervisor }
 import ./turns { Planned, Turns }
+
+// No turn is swapped without a record.
+claim never uses Board.take_turn except [Supervisor.swap_if_due]
 
 // Turns timed routes for warehouse shuttles into a graph of handoffs.
 type Command =

@@ -28,6 +28,7 @@ pub type Supervisor {
   // Those that were refused for a circular wait, which any swap might break.
   encircled: List<ShuttleId> = [],
 }
+  claim every method { (old @decisions).is_prefix_of(@decisions) }
 
 // From `tick` on, the supervisor knows that `stall` is keeping a shuttle from moving.
 data Holdup { tick: Int, stall: VisitId }
