@@ -117,6 +117,36 @@ test "a trace shows what a swap cost, and what was made up" with scenarios {
   })
 }
 
+test "a shuttle that was late before it gave way has that traced too" with scenarios {
+  text = "ann: -2,0 -1,0 0,0 1,0\nbo: {List.filled_by(25, step => "0,{step - 23}").join(" ")}"
+  with_tool(() => {
+    trace = """
+      ann is 23 ticks late:
+          +1  ann gave way to bo at 0,0, because ann stalled in -1,0 from tick 20 to 23
+          +3  ann stalled in -1,0 from tick 20 to 23
+         +19  ann stalled in -2,0 from tick 0 to 19
+
+      """
+    expect run_command("run - --stall ann:0:19 --stall ann:1:3", input: text).stdout.contains(trace)
+  })
+}
+
+test "a wait that ends with a swap is traced to each stall that made it long" with scenarios {
+  text = "ann: -2,0 -1,0 0,0 1,0\nbo: 0,-1 0,0@4 0,1"
+  with_tool(() => {
+    trace = """
+      bo is 38 ticks late:
+              bo waited for a swap with ann at 0,0
+         +20  ann stalled in -1,0 from tick 21 to 42
+         +20  ann stalled in -2,0 from tick 0 to 20
+          -2  made up on the way
+
+      """
+    run = "run - --patience 20 --stall ann:0:20 --stall ann:1:21"
+    expect run_command(run, input: text).stdout.contains(trace)
+  })
+}
+
 test "the timeline is itself a plan, with the turns as they were taken" with scenarios {
   with_tool(() => {
     timeline = run_command("run crossing --stall ann:0:10 --timeline").stdout
