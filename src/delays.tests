@@ -152,3 +152,38 @@ test "that holds in heavy traffic, where there are many swaps to choose from" {
 
   expect count > 100
 }
+
+// A cause comes before its effect. So the stalls that began at some tick or later can only be
+// blamed for the time since then, and giving way only for the time that a shuttle stood and waited.
+fn expect_possible_blame(board: Board) {
+  outcome = fleet.run(board)
+  (arrivals, stalls) = (samples.arrivals(outcome.board), samples.stall_ticks(board))
+  on_time = on_time_arrivals(board.plan, Schedule.of(board.plan))
+  delays = Delays.new(outcome.board, outcome.decisions, on_time)
+  for end in board.plan.ends.filter(end => delays.lateness(end) > 0) {
+    links = delays.trace(end).links
+    blamed = links.map(link => (source_of(link).map(stall => arrivals[stall]), link.ticks))
+    for place, link in links {
+      departure = arrivals[link.visit] - 1
+      for tick in 0..=departure {
+        since = blamed[place..].filter(((start, _)) => start is some(began) and began >= tick)
+        expect since.sum(((_, ticks)) => ticks) <= departure - tick
+      }
+
+      if link.reason is :gave_way(_) {
+        expect link.ticks <= departure - (arrivals[link.visit - 1] + stalls[link.visit - 1])
+      }
+    }
+  }
+}
+
+test "no stall is blamed for time that was lost before it" (traffic: Traffic, patience: u8) {
+  expect_possible_blame(traffic.board(u32(patience % 8)))
+}
+
+test "nor is one in heavy traffic" {
+  for seed in u32(0)..60 {
+    text = samples.text_of(samples.random_walks(seed, 8, 8, 18, 20, is_careful: true))
+    expect_possible_blame(samples.frosty_board(text, seed, seed % 8))
+  }
+}
