@@ -91,9 +91,9 @@ Finding the handoffs takes time in proportion to shuttles times moves, so `graph
 - Exactly the plans with a collision or a circular wait are refused, and a swap is refused just when the plain version refuses it.
 - Exactly the implied orderings are dropped, at the start and after each swap, and each of the rest is signaled once.
 - Every arrival and swap is at the tick that it has in a run on one clock that honors every ordering, and each swap is over the same stretch.
-- Each trace adds up to its delay, and each of its lines is what that move last waited for. Without swaps, the stalls that it names are enough to cause that delay.
+- Each trace adds up to its delay, and each of its lines is what that move last waited for. No stall is blamed for time that was lost before it began. Without swaps, the stalls that a trace names are enough to cause its delay.
 
-test/large.py also checks the timeline of a million moves, and that the outputs for the table above are what they were before the program was tuned.
+test/large.py also checks the timeline of a million moves, and that the outputs for the table above haven't changed.
 
 ## The code
 | In src/ | What it has |

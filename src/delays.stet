@@ -3,6 +3,10 @@
 // A shuttle is late by how much later it arrives than in a run with no stalls. Each move began when
 // the last thing that it needed had happened, and a trace follows those back from the shuttle's
 // last move to one that was on time.
+//
+// A swap doesn't make a delay that was there already its own. Where one ended a wait, the trace
+// goes on with the shuttle that was waited for. Where one began a wait, it goes on with the
+// shuttle that gave way, from when that began to wait.
 import ./board { Board }
 import ./plan { Plan, VisitId }
 import ./schedule { Schedule }
@@ -10,17 +14,22 @@ import ./supervisor { Decision }
 import ./turns { Swap }
 
 // One reason why `visit` began late. It added `ticks` to the delay.
-pub data Link { visit: VisitId, reason: Reason, ticks: Int }
+pub data Link { visit: VisitId, reason: Reason, ticks: Size = 0 }
 
 // The links, latest first, add up to the delay plus the ticks that were made up on the way, as
 // where a shuttle would have had to wait anyway.
-pub data Trace { links: List<Link>, made_up: Int }
+pub data Trace { links: List<Link>, made_up: Size }
 
 pub type Reason =
-  | stalled          // in the visit before
-  | waited(VisitId)  // for this visit to end, which only passes a delay on
+  | stalled                    // in the visit before
+  | waited(VisitId)            // for this visit to end, which only passes a delay on
+  | waited_for_swap(Decision)  // for the yielder's, which also only passes one on
   | gave_way(Decision)
-  | waited_for_swap(Decision)
+
+// Where a trace has got to: it has to explain why `visit` didn't begin before `tick`.
+data Point { visit: VisitId, tick: Int }
+
+fn Point.departure(self) -> Int { @tick - 1 }
 
 pub type Delays {
   board: read Board,
@@ -63,10 +72,25 @@ pub fn Delays.new(board: Board, decisions: [Decision], take on_time: List<u32>) 
   Delays { board, on_time, decisions, by_leader }
 }
 
-// Returns the latest swap that `matches`, of those whose leader set off for `visit` or before it.
-inline fn Delays.find_swap(self, visit: VisitId, matches: fn(Swap) -> Bool) -> Decision? {
-  leads = @by_leader[..@by_leader.partition_point(lead => lead.visit <= visit)]
-  @decisions[(try leads.last_where(lead => matches(@decisions[lead.decision].swap))).decision]
+// Returns the swap that gave `ahead` its turn before `visit`, or none if the plan did. Two turns
+// are never swapped back, since the leader enters the stretch at once.
+fn Delays.swap_of(self, ahead: VisitId, visit: VisitId) -> Decision? {
+  if @on_time[ahead] < @on_time[visit] { return none }
+  for lead in reverse @by_leader[..@by_leader.partition_point(lead => lead.visit <= ahead)] {
+    swap = @decisions[lead.decision].swap
+    if ahead < swap.leader_exit() and swap.visits(ahead - swap.leader).1 == visit {
+      return @decisions[lead.decision]
+    }
+  }
+
+  panic("only a swap changes the order of turns")
+}
+
+// Returns the first of the swaps that let `visit` begin, which was with the turn just ahead of it.
+fn Delays.swap_for(self, visit: VisitId) -> Decision {
+  lead = @by_leader[@by_leader.partition_point(lead => lead.visit < visit)]
+  if lead.visit != visit { panic("a wait ends with the turn ahead or with a swap") }
+  @decisions[lead.decision]
 }
 
 // This is negative if a swap has let the shuttle get there early.
@@ -76,45 +100,75 @@ pub fn Delays.lateness(self, visit: VisitId) -> Int { @board.arrivals.at(visit) 
 pub fn Delays.trace(self, end: VisitId) -> Trace {
   require @lateness(end) > 0
 
-  var links = List<Link>(), visit = end
-  while @lateness(visit) > 0 {
-    @on_time.prefetch(Int(visit) - 32)
-    @board.arrivals.prefetch(Int(visit) - 32)
-    (earlier, link) = @cause_of(visit)
-    if link is some(found) { links.push(found) }
-    visit = earlier
+  var links = List<Link>(), point = Point { visit: end, tick: @board.arrivals.at(end) }
+  while point.tick > @on_time[point.visit] {
+    @on_time.prefetch(Int(point.visit) - 32)
+    @board.arrivals.prefetch(Int(point.visit) - 32)
+    (earlier, link) = @cause_of(point)
+    if link is some(Link { visit, reason: :gave_way(decision), .. }) {
+      since = max(decision.tick, @board.arrivals.at(visit - 1) + @board.stalls.at(visit - 1))
+      meanwhile = @links_since(since, earlier)
+      ticks = point.departure() - since - meanwhile.sum(other => other.ticks)
+      links.push(Link { visit, reason: :gave_way(decision), ticks })
+      links.append(meanwhile)
+      point = Point { visit, tick: since + 1 }
+    } else {
+      if link is some(found) { links.push(found) }
+      point = earlier
+    }
   }
 
   Trace { links, made_up: links.sum(link => link.ticks) - @lateness(end) }
 }
 
-// Returns the last visit that had to begin before this one could, and what came between them.
-fn Delays.cause_of(self, visit: VisitId) -> (VisitId, Link?) {
-  departure = @board.arrivals.at(visit) - 1
-  stayed = departure - @board.arrivals.at(visit - 1)
-  if stayed == 0 { return (visit - 1, none) }
-  if stayed == @board.stalls.at(visit - 1) {
-    return (visit - 1, Link { visit, reason: :stalled, ticks: stayed })
-  }
-
-  if @board.turns.ahead_of(visit) is some(ahead) and departure == @board.arrivals.at(ahead + 1) {
-    ticks = @lateness(visit) - @lateness(ahead + 1)
-    if ticks <= 0 {
-      return (ahead + 1, Link { visit, reason: :waited(ahead), ticks: 0 })
+// Returns what led up to `end` from tick `since` on. Only the stalls have ticks.
+fn Delays.links_since(self, since: Int, end: Point) -> List<Link> {
+  var links = List<Link>(), point = end
+  while point.departure() > since {
+    (earlier, link) = @cause_of(point)
+    if link is some(found) {
+      links.push(Link { ..found, ticks: min(found.ticks, point.departure() - since) })
     }
 
-    decision = @find_swap(
-      ahead,
-      swap => ahead < swap.leader_exit() and swap.visits(ahead - swap.leader).1 == visit,
-    ) else panic("only a swapped turn adds to a delay")
-    return (ahead + 1, Link { visit, reason: :gave_way(decision), ticks })
+    point = earlier
   }
 
-  decision = @find_swap(visit, swap => swap.leader == visit)
-    else panic("nothing else keeps a shuttle waiting")
-  ticks = @lateness(visit) - @lateness(visit - 1)
-  (
-    visit - 1,
-    if ticks > 0 { Link { visit, reason: :waited_for_swap(decision), ticks } } else { none },
-  )
+  links
+}
+
+// Returns the point that led to this one, and what came between them.
+inline fn Delays.cause_of(self, point: Point) -> (Point, Link?) {
+  visit = point.visit
+  arrival = Point { visit: visit - 1, tick: @board.arrivals.at(visit - 1) }
+  stayed = point.departure() - arrival.tick
+  if stayed == 0 { return (arrival, none) }
+  if stayed <= @board.stalls.at(visit - 1) {
+    return (arrival, Link { visit, reason: :stalled, ticks: stayed })
+  }
+
+  (ahead, reason) = @awaited_until(point.departure(), visit)
+  (@on_its_way_out(ahead, point.departure()), Link { visit, reason })
+}
+
+// Returns a turn that kept a shuttle from setting off for `visit` before `tick`.
+fn Delays.awaited_until(self, tick: Int, visit: VisitId) -> (VisitId, Reason) {
+  var turn = visit
+  while @board.turns.ahead_of(turn) is some(ahead) and @board.arrivals.at(ahead + 1) >= tick {
+    decision = @swap_of(ahead, visit) else return (ahead, :waited(ahead))
+    if decision.tick < tick { return (ahead, :gave_way(decision)) }
+    turn = ahead  // That one wasn't ahead of it yet.
+  }
+
+  decision = @swap_for(visit)
+  (decision.swap.yielder, :waited_for_swap(decision))
+}
+
+// Returns how far a shuttle had got by `tick`, given that it hadn't ended `turn` any earlier.
+fn Delays.on_its_way_out(self, turn: VisitId, tick: Int) -> Point {
+  if @board.arrivals.at(turn + 1) == tick { return Point { visit: turn + 1, tick } }
+  first = @board.plan.route_of(turn).first
+  steps =
+    Int(turn + 1 - first).partition_point(step => @board.arrivals.at(first + u32(step)) < tick)
+  visit = first + u32(steps)
+  Point { visit, tick: min(@board.arrivals.at(visit), tick + 1) }
 }

@@ -1,4 +1,4 @@
-import ./fleet { Outcome }
+import ./fleet
 import ./plain
 import ./samples { Traffic }
 
@@ -36,18 +36,26 @@ test "a swap's cost is traced to the stall that led to it" {
   // bo goes first at tick 4, and leaves the crossing at tick 6, a tick after ann has thawed.
   links = trace_of(samples.crossing, [(0, 5)], 4, 2).links
   expect links is [
-    Link { reason: :gave_way(first), ticks: 4, .. },
-    Link { reason: :waited_for_swap(second), ticks: 2, .. },
+    Link { reason: :gave_way(decision), ticks: 1, .. },
+    Link { visit: 1, reason: :stalled, ticks: 5 },
+  ] and decision.stall == 0
+}
+
+test "a leader's stall is blamed while a shuttle gives way, and not before" {
+  // bo stalls for 8 ticks before the swap, and then for 30 in the crossing, from tick 9.
+  links = trace_of(samples.crossing, [(0, 10), (3, 8), (4, 30)], 2, 2).links
+  expect links is [
+    Link { reason: :gave_way(_), ticks: 1, .. },
+    Link { visit: 5, reason: :stalled, ticks: 29 },
+    Link { visit: 1, reason: :stalled, ticks: 10 },
   ]
-    and first.stall == 0
-    and second.stall == 0
 }
 
 fn source_of(link: Link) -> VisitId? {
   match link.reason {
     :stalled => link.visit - 1
-    :waited(_) => none
-    :gave_way(decision) | :waited_for_swap(decision) => decision.stall
+    :waited(_) | :waited_for_swap(_) => none
+    :gave_way(decision) => decision.stall
   }
 }
 
@@ -69,7 +77,7 @@ test "every late tick is traced to a real stall" (traffic: Traffic, has_swaps: B
     expect trace.made_up >= 0 and trace.links.sum(link => link.ticks) == late + trace.made_up
     for link in trace.links {
       expect if source_of(link) is some(stall) {
-        link.ticks > 0 and samples.stall_ticks(board)[stall] > 0
+        (link.ticks > 0 or link.reason is :gave_way(_)) and samples.stall_ticks(board)[stall] > 0
       } else {
         link.ticks == 0
       }
@@ -92,47 +100,77 @@ test "the stalls in a trace are enough to cause the whole delay" (traffic: Traff
   }
 }
 
-// Follows a trace back through the run, and expects each link to be what its move last waited for.
-fn expect_true_links(outcome: Outcome, end: VisitId, links: [Link]) {
-  plan = outcome.board.plan
-  (arrivals, stalls) = (samples.arrivals(outcome.board), samples.stall_ticks(outcome.board))
-  var at = Int(end)
-  for link in links {
-    visit = Int(link.visit)
-    departure = arrivals[visit] - 1
-    expect visit <= at and plain.shuttle_of(plan, visit) == plain.shuttle_of(plan, at)
-    at = visit - 1
+// Checks a trace against the plain run, going back a tick at a time.
+type Audit { run: read plain.Run, decisions: [Decision], links: [Link] }
+
+// Follows a shuttle back from `tick`, to the trace's end or through another's wait that began at
+// `since`. Each time that it stood still, the next link has to say why. Returns the ticks driven.
+fn Audit.follow(edit self, take shuttle: Int, take tick: Int, since: Int? = none) -> Int {
+  (plan, arrivals) = (@run.plan, @run.arrivals)
+  var driven = 0
+  while if since is some(start) { tick > start } else { not @links.is_empty() } {
+    var visit = Int(plan.routes[shuttle].first)
+    while arrivals[visit] < tick { visit += 1 }
+    if arrivals[visit] == tick {
+      (tick, driven) = (tick - 1, driven + 1)
+      continue
+    }
+
+    link = @links[0]
+    @links = @links[1..]
+    expect link.visit == visit
+    awaited = @run.waits[tick - 1][shuttle]
+    is_last_wait = arrivals[visit] == tick + 1
     match link.reason {
-      :stalled => expect link.ticks == stalls[at] and departure == arrivals[at] + stalls[at]
-      :waited_for_swap(decision) =>
-        expect decision.swap.leader == visit and decision.tick == departure
+      :stalled => {
+        expect awaited.is_empty() and link.ticks == tick - max(arrivals[visit - 1], since else 0)
+        tick -= link.ticks
+      }
       :waited(ahead) => {
-        at = ahead + 1
-        expect plan.visits[ahead] == plan.visits[visit] and arrivals[at] == departure
+        expect awaited.has(ahead) and (not is_last_wait or arrivals[ahead + 1] == tick)
+        shuttle = plain.shuttle_of(plan, ahead)
+      }
+      :waited_for_swap(decision) => {
+        expect decision.swap.leader == visit and decision.tick == arrivals[visit] - 1
+        expect awaited.has(decision.swap.yielder)
+        shuttle = plain.shuttle_of(plan, decision.swap.yielder)
       }
       :gave_way(decision) => {
-        pair = samples.pairs_of(decision.swap).first_where(pair => pair.1 == visit)
+        (ahead, _) = samples.pairs_of(decision.swap).first_where(pair => pair.1 == visit)
           else panic("the swap isn't of this visit")
-        at = pair.0 + 1
-        expect arrivals[at] == departure
+        expect awaited.has(ahead) and (not is_last_wait or arrivals[ahead + 1] == tick)
 
-        // Two turns can be swapped, swapped back and swapped again.
-        latest = outcome.decisions.last_where(other => samples.pairs_of(other.swap).has(pair))
-        expect latest == decision
+        // No two turns are swapped a second time, either way round.
+        expect @decisions.filter(other => {
+          samples.pairs_of(other.swap).any(pair => pair == (ahead, visit) or pair == (visit, ahead))
+        }) == [decision]
+
+        if since is none {
+          start = max(decision.tick, arrivals[visit - 1] + @run.stalls[visit - 1])
+          expect link.ticks == @follow(plain.shuttle_of(plan, ahead), tick, start)
+          tick = start
+        } else {
+          expect link.ticks == 0
+          shuttle = plain.shuttle_of(plan, ahead)
+        }
       }
     }
   }
+
+  driven
 }
 
 // Returns how many links of the traces are to swaps.
-fn expect_true_traces(board: Board) -> Int {
+fn expect_true_traces(board: Board, patience: u32) -> Int {
   outcome = fleet.run(board)
   on_time = on_time_arrivals(board.plan, Schedule.of(board.plan))
   delays = Delays.new(outcome.board, outcome.decisions, on_time)
+  run = plain.run(board.plan, samples.stall_ticks(board), patience)
   var count = 0
   for end in board.plan.ends.filter(end => delays.lateness(end) > 0) {
     links = delays.trace(end).links
-    expect_true_links(outcome, end, links)
+    var audit = Audit { run, decisions: outcome.decisions, links }
+    _ = audit.follow(plain.shuttle_of(board.plan, end), run.arrivals[end])
     count += links.count(link => link.reason is :gave_way(_) | :waited_for_swap(_))
   }
 
@@ -140,14 +178,14 @@ fn expect_true_traces(board: Board) -> Int {
 }
 
 test "each link of a trace is what its move last waited for" (traffic: Traffic) {
-  _ = expect_true_traces(traffic.board(patience: 1))
+  _ = expect_true_traces(traffic.board(patience: 1), 1)
 }
 
 test "that holds in heavy traffic, where there are many swaps to choose from" {
   var count = 0
   for seed in u32(0)..60 {
     text = samples.text_of(samples.random_walks(seed, 8, 8, 18, 20, is_careful: true))
-    count += expect_true_traces(samples.frosty_board(text, seed, seed % 4))
+    count += expect_true_traces(samples.frosty_board(text, seed, seed % 4), seed % 4)
   }
 
   expect count > 100

@@ -101,8 +101,8 @@ test "a trace shows what a swap cost, and what was made up" with scenarios {
   with_tool(() => {
     gave_way = """
       ann is 6 ticks late:
-          +4  ann gave way to bo at 1,1, because ann stalled in 0,1 from tick 0 to 5
-          +2  bo waited for a swap at 1,1, because ann stalled in 0,1 from tick 0 to 5
+          +1  ann gave way to bo at 1,1, because ann stalled in 0,1 from tick 0 to 5
+          +5  ann stalled in 0,1 from tick 0 to 5
 
       """
     expect run_command("run crossing --stall ann:0:5 --patience 4").stdout.contains(gave_way)

@@ -159,7 +159,8 @@ pub data Run {
   tick: Int = 0,
   swap_ticks: List<Int> = [],
   swap_stretches: List<List<(Int, Int)>> = [],
-  swap_stalls: List<Int> = [],  // the visit whose stall each swap was made for
+  swap_stalls: List<Int> = [],        // the visit whose stall each swap was made for
+  waits: List<List<List<Int>>> = [],  // for each tick and shuttle, the turns that it waited for
 
   // Threads run ahead of the clock, and signal the handoffs as they are when they get to them.
   signaled_to: List<Int>,
@@ -182,6 +183,7 @@ pub fn run(plan: Plan, stalls: [Int], patience: u32? = none) -> Run {
       while state.swap_one(ticks) {}
     }
 
+    state.waits.push(shuttles.map(shuttle => state.awaited(shuttle)))
     for shuttle in shuttles.filter(shuttle => state.can_move(shuttle)) {
       state.progress[shuttle] += 1
       state.arrivals[state.progress[shuttle]] = state.tick + 1

@@ -224,10 +224,10 @@ fn add_link(edit page: Page, words: Words, board: Board, link: Link) {
     }
     :waited_for_swap(decision) => {
       add_name(edit page, words, link.visit)
-      page.add(" waited for a swap at ")
+      page.add(" waited for a swap with ")
+      add_name(edit page, words, decision.swap.yielder)
+      page.add(" at ")
       add_cell(edit page, words, link.visit)
-      page.add(", because ")
-      add_stall(edit page, words, board, decision.stall)
     }
   }
 }

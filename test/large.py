@@ -3,6 +3,7 @@
 import collections
 import hashlib
 import os
+import re
 import subprocess
 import sys
 
@@ -54,8 +55,12 @@ check_timeline(routes(plan), routes(shuttles("run", "plan", "--frost", "1", "--t
 # These are of what the program printed before it was tuned, when it made each output in one piece.
 assert digest(plan) == "703f29e775706405", "the generator has made another plan"
 assert digest(shuttles("graph", "plan")) == "91f85c3f152e53f1"
-assert digest(shuttles("run", "plan", "--frost", "1")) == "0f887af1530294a9"
-assert digest(shuttles("run", "plan", "--frost", "5")) == "cd3b263f12418eed"
+reports = [shuttles("run", "plan", "--frost", percent) for percent in ("1", "5")]
+untraced = [re.sub(r"(?m)^ .*\n", "", report) for report in reports]
+assert list(map(digest, untraced)) == ["0998507b5e929c83", "7c778ae8b67c5b66"]
+
+# These take in the lines of the traces too, and only show that those haven't changed.
+assert list(map(digest, reports)) == ["83a470841d70af80", "b6eb4731140144b3"]
 
 # A reader that leaves early ends the command quietly.
 pipe = subprocess.PIPE
