@@ -269,14 +269,13 @@ fn Run.swap_one(edit self, patience: Int) -> Bool {
     if not awaited.all(ahead => @is_held_up(shuttle_of(@plan, ahead), patience)) { continue }
     if after_swaps(@plan, @queues, @progress, visit) is some(queues) {
       @signal_up_to(@thread_progress(patience))
-      stall = @stall_holding_up(shuttle_of(@plan, awaited[0]))
-      @queues = queues
       for other in reverse awaited {
         @swap_stretches.push(shared_stretch(@plan, visit, other))
         @swap_ticks.push(@tick)
-        @swap_stalls.push(stall)
+        @swap_stalls.push(@stall_holding_up(shuttle_of(@plan, other)))
       }
 
+      @queues = queues
       return true
     }
   }

@@ -41,11 +41,25 @@ test "after a swap, a shuttle waits for one whose thread has already run ahead" 
   expect samples.arrivals(board)[13..] == [0, 2, 3, 8]
 }
 
+// A swap's stall is going on at the time. If the yielder is stalled too, it's no other shuttle's.
+fn expect_stall_to_blame(board: Board, decision: Decision) {
+  expect is_stalled_at(board, decision.stall, decision.tick)
+  route = board.plan.route_of(decision.swap.yielder)
+  for visit in route.first..route.last {
+    expect visit == decision.stall or not is_stalled_at(board, visit, decision.tick)
+  }
+}
+
+fn is_stalled_at(board: Board, visit: VisitId, tick: Int) -> Bool {
+  0 <= tick - board.arrivals.at(visit) < board.stalls.at(visit)
+}
+
 fn expect_plain_run(take board: Board, patience: u32, seed: u32) -> Int {
   expected = plain.run(board.plan, samples.stall_ticks(board), patience)
   decisions = supervise(edit board, seed)
   expect samples.arrivals(board) == expected.arrivals
   expect decisions.map(decision => decision.tick) == expected.swap_ticks
+  for decision in decisions { expect_stall_to_blame(board, decision) }
   expect decisions.map(decision => Int(decision.stall)) == expected.swap_stalls
   expect decisions.map(decision => samples.pairs_of(decision.swap)) == expected.swap_stretches
   expect board.signal_count == expected.signal_count
