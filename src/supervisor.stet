@@ -11,7 +11,7 @@ import ./board { Board, free_count_is_right, no_circular_wait }
 import ./plan { ShuttleId, VisitId }
 import ./turns { Swap }
 
-// A swap that was made at `tick`, because of the stall at that visit.
+// A swap that was made at `tick`, because the stall at that visit was holding up its yielder.
 pub data Decision { tick: Int, swap: Swap, stall: VisitId }
 
 pub type Supervisor {
@@ -119,8 +119,8 @@ fn Supervisor.review(edit self, board: Board, shuttle: ShuttleId) {
 
   if board.state(shuttle) is :held {
     @agenda.set(Appointment { tick: board.shuttles[shuttle].ready, purpose: :thaw, shuttle })
-  } else if @chance_of(board, shuttle) is some(holdup) {
-    @agenda.set(Appointment { tick: holdup.tick, purpose: :swap, shuttle })
+  } else if @chance_of(board, shuttle) is some(tick) {
+    @agenda.set(Appointment { tick, purpose: :swap, shuttle })
   } else {
     @agenda.cancel(shuttle)
   }
@@ -138,10 +138,10 @@ fn Supervisor.review_with_watchers(edit self, board: Board, shuttle: ShuttleId) 
 // Says when a waiting shuttle could take the turn: once it's ready, the last to use the cell has
 // left, and every shuttle that's due there before it is held up. There's no chance while one of
 // those is in the cell.
-fn Supervisor.chance_of(edit self, board: Board, shuttle: ShuttleId) -> Holdup? {
+fn Supervisor.chance_of(edit self, board: Board, shuttle: ShuttleId) -> Int? {
   claim identical(self, Supervisor { ..old self, watchers: @watchers })
-  claim if result is some(holdup) {
-    shuttle < board.shuttles.size and holdup.tick >= board.shuttles[shuttle].ready
+  claim if result is some(chance) {
+    shuttle < board.shuttles.size and chance >= board.shuttles[shuttle].ready
   }
 
   :waiting(nearest) = board.state(shuttle) else return none
@@ -154,12 +154,11 @@ fn Supervisor.chance_of(edit self, board: Board, shuttle: ShuttleId) -> Holdup? 
       return none
     }
 
-    holdup = holdup_of(board, wait.giver)
-    tick = max(tick, holdup.tick)
+    tick = max(tick, holdup_of(board, wait.giver).tick)
     wait = board.turns.waits[front]
     if wait.is_met(board.progress) {
       left_at = board.next_cell_left_at(shuttle) else panic("the front turn hasn't begun")
-      return Holdup { tick: max(tick, left_at), stall: holdup.stall }
+      return max(tick, left_at)
     }
   }
 }
@@ -198,32 +197,38 @@ fn Supervisor.swap_if_due(edit self, edit board: Board, shuttle: ShuttleId) {
       and (other == shuttle or not board.is_free(other) or (old board).is_free(other))
   }
 
-  holdup = @chance_of(board, shuttle) else return
-  if holdup.tick > @tick {
-    return @agenda.set(Appointment { tick: holdup.tick, purpose: :swap, shuttle })
+  tick = @chance_of(board, shuttle) else return
+  if tick > @tick {
+    return @agenda.set(Appointment { tick, purpose: :swap, shuttle })
   }
 
+  // The swaps will change who waits for whom, so their stalls have to be found first.
+  yielders = shuttles_ahead(board, shuttle)
+  stalls = yielders.map(yielder => holdup_of(board, yielder).stall)
   swaps = board.take_turn(shuttle, @tick) catch refusal {
     if refusal is :circular_wait { @encircled.push(shuttle) }
-    return @watch_queue(board, shuttle)
+    for yielder in yielders { @watchers[yielder].push(shuttle) }
+    return
   }
 
   for done, swap in swaps {
     invariant (old @decisions).is_prefix_of(@decisions) and @decisions.size == recorded + done
     invariant every index in 0..done { @decisions[recorded + index].swap == swaps[index] }
 
-    @decisions.push(Decision { tick: @tick, swap, stall: holdup.stall })
+    @decisions.push(Decision { tick: @tick, swap, stall: stalls[done] })
     @affected.push(board.plan.shuttle_of(swap.yielder))
   }
 
   @affected.append(@encircled.take())
 }
 
-// Has a refused shuttle watch those that it would have passed.
-fn Supervisor.watch_queue(edit self, board: Board, shuttle: ShuttleId) {
-  var visit = board.progress[shuttle] + 1
+// Returns whose turns are ahead of a shuttle's in its next cell, in the order that it passes them.
+fn shuttles_ahead(board: Board, shuttle: ShuttleId) -> List<ShuttleId> {
+  var shuttles = List<ShuttleId>(), visit = board.progress[shuttle] + 1
   while board.turns.blocker(board.progress, visit) is some(ahead) {
-    @watchers[board.plan.shuttle_of(ahead)].push(shuttle)
+    shuttles.push(board.plan.shuttle_of(ahead))
     visit = ahead
   }
+
+  shuttles
 }

@@ -60,7 +60,7 @@ untraced = [re.sub(r"(?m)^ .*\n", "", report) for report in reports]
 assert list(map(digest, untraced)) == ["0998507b5e929c83", "7c778ae8b67c5b66"]
 
 # These take in the lines of the traces too, and only show that those haven't changed.
-assert list(map(digest, reports)) == ["83a470841d70af80", "b6eb4731140144b3"]
+assert list(map(digest, reports)) == ["83a470841d70af80", "8088cdd1f1818bd5"]
 
 # A reader that leaves early ends the command quietly.
 pipe = subprocess.PIPE
