@@ -34,7 +34,9 @@ fn SharedRun.drive_on(edit self, shuttle: ShuttleId, edit freed: List<ShuttleId>
   claim @board.progress == @board.plan.ends
     or any other in 0..@board.progress.size { @board.is_free(other) }
 
-  // A thread moves no shuttle but its own.
+  // A thread moves no shuttle but its own, and changes neither the plan nor a swap's record.
+  claim identical(@board.plan, old @board.plan)
+    and (old @supervisor.decisions).is_prefix_of(@supervisor.decisions)
   claim @board.progress == (old @board.progress).with_item_at(shuttle, @board.progress[shuttle])
 
   loop {
@@ -62,6 +64,8 @@ fn SharedRun.drive_on(edit self, shuttle: ShuttleId, edit freed: List<ShuttleId>
 }
 
 fn SharedRun.take_outcome(edit self) -> Outcome {
+  claim identical(result.board, old @board) and result.decisions == old @supervisor.decisions
+
   Outcome { board: replace(edit @board, Board.empty()), decisions: @supervisor.decisions }
 }
 
@@ -72,6 +76,10 @@ pub fn run(take board: Board, carriers: Int = default_carriers) -> Outcome {
   }
 
   claim every shuttle in 0..result.board.progress.size { result.board.has_driven_route(shuttle) }
+
+  // That would be true of the empty board that's left behind, too.
+  claim SharedRun.take_outcome.calls.size == 1
+  claim every SharedRun.take_outcome returned taken { identical(taken, result) }
 
   shuttle_count = board.progress.size
   bells = Bells { by_shuttle: List.filled_by(shuttle_count, _ => tasks.Notify.new()) }
