@@ -60,6 +60,11 @@ pub type Board {
     own.last == @plan.routes[shuttle].last and own.next_stall <= own.last
   }
 
+  // Only a stall in the cell that it's in holds a shuttle.
+  claim every shuttle, at in @progress {
+    @shuttles[shuttle].noticed_at is none or is_long_stall(@stalls, @patience, at)
+  }
+
   // Each shuttle that's waiting will be signaled when the turn that it waits for ends.
   claim every shuttle, at in @progress {
     if is_waiting(@shuttles, @turns.waits, @progress, shuttle) {
@@ -79,6 +84,12 @@ pub data Shuttle {
   next_stall: VisitId = 0,  // the next visit that has one, or else the last
   ready: Int = 0,           // the tick from which it could leave the visit that it has reached
   noticed_at: Int? = none,  // If a stall holds it, this is when the supervisor notices that.
+}
+
+spec fn is_long_stall(stalls: Stalls, patience: u32?, visit: VisitId) -> Bool {
+  opaque
+
+  patience is some(ticks) and stalls.at(visit) > ticks
 }
 
 pub type State = free | waiting(Wait) | held | parked
@@ -110,6 +121,10 @@ pub fn Board.new(
       if is_waiting(shuttles, turns.waits, progress, done) {
         handoffs.would_wake(turns.waits[progress[done] + 1].needs - 1)
       }
+    }
+
+    invariant every other, own in shuttles {
+      own.noticed_at is none or is_long_stall(stalls, patience, progress[other])
     }
 
     invariant shuttle - stopped.size
@@ -157,6 +172,7 @@ pub fn Board.empty() -> Board {
 // Notes that the shuttle has reached `visit` at `tick`, and begins any stall there.
 fn Shuttle.arrive(edit self, visit: VisitId, tick: Int, stalls: Stalls, patience: u32?) {
   claim @ready >= tick
+  claim @noticed_at == old @noticed_at or is_long_stall(stalls, patience, visit)
 
   @ready = tick
   if visit == @next_stall and visit < @last {
