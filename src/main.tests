@@ -147,6 +147,29 @@ test "a wait that ends with a swap is traced to each stall that made it long" wi
   })
 }
 
+test "a swap with a shuttle that's in line is traced along the line" with scenarios {
+  text = "a: -1,0 -1,1\nb: -2,0 -1,0 0,0 1,0\nc: 0,-1 0,0@5 0,1"
+  with_tool(() => {
+    trace = """
+      c is 5 ticks late:
+              c waited for a swap with b at 0,0
+              b waited for a to leave -1,0
+          +9  a stalled in -1,0 from tick 0 to 10
+          -4  made up on the way
+
+      """
+    expect run_command("run - --patience 9 --stall a:0:10", input: text).stdout.contains(trace)
+  })
+}
+
+test "where two shuttles give way at once, each trace has its own swap" with scenarios {
+  with_tool(() => {
+    report = run_command("run - --stall a:0:3 --stall b:0:4", input: samples.busy_aisle).stdout
+    expect report.contains("+1  a gave way to c at 3,0, because a stalled")
+    expect report.contains("+2  b gave way to c at 1,0, because b stalled")
+  })
+}
+
 test "the timeline is itself a plan, with the turns as they were taken" with scenarios {
   with_tool(() => {
     timeline = run_command("run crossing --stall ann:0:10 --timeline").stdout

@@ -20,6 +20,13 @@ pub const aisle = """
   bo: 3,1 3,0@5 2,0 1,0 1,1
   """
 
+// a crosses the mouth of an aisle, b comes out of it, and then c goes in.
+pub const busy_aisle = """
+  a: 3,-1 3,0 4,0
+  b: 0,0 1,0 2,0 3,0@4 3,-1
+  c: 3,1 3,0@7 2,0 1,0 1,1
+  """
+
 // c follows a into 1,1. But c has waited for b at 2,2, and b for a at 2,1.
 pub const through_a_third = """
   a: 0,1 1,1 2,1 3,1

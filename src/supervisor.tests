@@ -113,12 +113,7 @@ test "a shuttle that has given way to one can then be passed by another" {
 
 test "a shuttle that passes two others passes each for its own stall" {
   // c passes b for the whole aisle at tick 2, whether or not a has stalled at its mouth.
-  text = """
-    a: 3,-1 3,0 4,0
-    b: 0,0 1,0 2,0 3,0@4 3,-1
-    c: 3,1 3,0@7 2,0 1,0 1,1
-    """
-  var board = samples.board(text, [(0, 3), (3, 4)], patience: 2)
+  var board = samples.board(samples.busy_aisle, [(0, 3), (3, 4)], patience: 2)
   expect supervise(edit board).map(decision => (decision.swap.yielder, decision.stall))
     == [(6, 3), (1, 0)]
 }
