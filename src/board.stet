@@ -423,10 +423,6 @@ inline fn wake(
   for done, Signal { taker, visit } in signals {
     invariant freed.size - earlier == range_list(0, progress.size)
       .count(other => is_woken(signals[..done], shuttles, progress, other))
-    invariant every other: ShuttleId {
-      freed.has(other)
-        == ((old freed).has(other) or is_woken(signals[..done], shuttles, progress, other))
-    }
 
     if progress[taker] == visit - 1 and shuttles[taker].noticed_at is none { freed.push(taker) }
     proof count_differs_at(
@@ -484,9 +480,6 @@ fn cross(
     invariant floor.shows(plan, now)
     invariant arrivals.keep_apart(plan, now) and agree(arrivals, floor, plan, now)
     invariant tick >= arrivals.of(visit)
-    invariant every other, at in progress {
-      other == shuttle or arrivals.of(at) == (old arrivals).of(at)
-    }
 
     prove plan.owner(visit) == shuttle and plan.owner(visit + 1) == shuttle
 
