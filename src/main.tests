@@ -167,6 +167,11 @@ test "where two shuttles give way at once, each trace has its own swap" with sce
     report = run_command("run - --stall a:0:3 --stall b:0:4", input: samples.busy_aisle).stdout
     expect report.contains("+1  a gave way to c at 3,0, because a stalled")
     expect report.contains("+2  b gave way to c at 1,0, because b stalled")
+
+    // Here the two swaps are over the same cell.
+    dock = "a: 0,-1 0,0 0,-1\nb: -1,0 0,0@4 -1,0\nc: 1,0 0,0@8 1,0"
+    expect run_command("run - --stall a:0:20 --stall b:0:3", input: dock).stdout
+      .contains("+1  b gave way to c at 0,0, because b stalled")
   })
 }
 
