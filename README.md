@@ -53,7 +53,7 @@ A shuttle is in its first cell at tick 0, and stays in its last. It enters each 
 | `--no-swaps` | Keeps to the planned turns |
 | `--timeline` | Prints the routes as they were driven, in the form of a plan |
 
-Both commands exit with 1 if the plan is refused, for a mistake, a collision or a circular wait, and with 2 for a bad option or a file that can't be read.
+Both commands exit with 1 if the plan is refused, for a mistake, a collision or a circular wait, and with 2 for a bad option, a file that can't be read or a report that can't be written.
 
 ## Size
 On four shared cores, for 1,000 shuttles with a million moves (`python3 test/warehouse.py 1000 1000 180`):
@@ -68,18 +68,28 @@ Those times vary by up to a factor of two with the machine's load. Reading, find
 
 Finding the handoffs takes time in proportion to shuttles times moves, so `graph` takes 2.5 s for 100,000 shuttles with a million moves. If a fleet waits in one line, each trace names all the shuttles ahead, and the report for 10,000 can be over 2 GB.
 
+The supervisor's work grows with the square of some lengths, or faster, which shows once they're in the thousands. These runs have just one stall each:
+
+| Plan | Time |
+|-|-|
+| Two shuttles swap over an aisle of 40,000 cells, head-on | 2 s |
+| A stalled shuttle's route is crossed at 40,000 places | 3 to 5 s |
+| One shuttle passes another at a cell that each visits 2,000 times, which is 2 million swaps | 4 s |
+| 40,000 shuttles wait in a line, and each is due in a cell before one more | 9 s |
+
 ## How sure it is
 **Proved,** for any plan that's accepted, any stalls and any order of threads
 - No two shuttles are ever in one cell, and a moving one counts as in two. In the ticks that a run records, no two visits to a cell overlap. Printing those ticks is only tested.
 - Each shuttle enters exactly the cells of its route, in order, and its thread ends only once it has entered them all. Reading the routes from the plan's text is only tested.
-- Each visit waits for the turn just ahead of it in the same cell, on the counter of the shuttle that has that turn, before a swap and after it. A shuttle is only kept back by such a turn, its own stall or the end of its route.
+- Each visit waits for the turn just ahead of it in the same cell, on the counter of the shuttle that has that turn, before a swap and after it. A shuttle's thread is only kept back by such a turn, its own stall or the end of its route. Where the stalls are, how long they last, and that each move gets the earliest tick that it can, are only tested.
 - Turns only change their order by the swaps that the supervisor records. Each is between two shuttles, over the whole stretch that they share, and neither has entered it. A refused swap leaves the turns as they were. That a swap is made when it should be is only tested.
 - No swap makes a circular wait. Until every shuttle has parked, one is free to move or is held by a stall, and the supervisor forgets no stall.
 - When a move or the supervisor sets a shuttle free, the thread that did it rings that shuttle's bell before it sleeps or ends. A thread sleeps only when its shuttle can't move, on its own bell, with no other wait since it looked.
 
 **Where the proofs stop**
 - They are about calls that return. That a run ends, and that nothing panics, are only tested.
-- The claims about bells are about one thread at a time. That a ring reaches the thread that sleeps on it rests on Stet's `Notify`, and is tested.
+- The claims about bells are about one thread at a time. They say which shuttle it rings or sleeps for. That this picks the right `Notify`, and that a ring reaches the thread that sleeps on it, are only tested.
+- Nothing is proved of the list that `graph` prints. A run looks at the counter for every turn, dropped or not, so its safety doesn't show that the listed handoffs are enough. That's only tested.
 
 **Checked on every run**
 - The turns begin in the order of the plan's ticks, with no collision or circular wait. The scheduler isn't proved, so each of its moves is checked before any shuttle sets off or any handoff is printed, and a wrong one would stop the program. It's proved that this check is enough.
