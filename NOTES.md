@@ -24,7 +24,7 @@
 - A swap is also refused if a third shuttle has a turn between the two somewhere in the stretch, or if the one that would go first parks in it.
 - The supervisor doesn't know how long a stall will last, so a swap can make a run later than it would have been.
 - If two swaps are possible at one tick, the shuttle that's earlier in the plan goes first. A stall that ends at that tick has ended before either.
-- A trace has only the chain of events that decided a shuttle's arrival. A stall that was spent waiting anyway isn't in it.
+- A trace has only the chain of events that decided a shuttle's arrival. A stall that was spent waiting anyway isn't in it, unless that wait came from giving way.
 - A stall's line in a trace has fewer ticks than the stall if only a part of it kept the shuttle waiting.
 - A signal is counted for each handoff, whether or not the next shuttle is already waiting. Threads run ahead of the simulated time, and a handoff counts if it is one when the thread gets to it.
 - Coordinates are signed 32-bit numbers, and the ticks in a plan or an option are unsigned ones. A run can go on past those ticks, and its timeline then can't be read as a plan.

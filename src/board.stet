@@ -87,8 +87,6 @@ pub data Shuttle {
 }
 
 spec fn is_long_stall(stalls: Stalls, patience: u32?, visit: VisitId) -> Bool {
-  opaque
-
   patience is some(ticks) and stalls.at(visit) > ticks
 }
 

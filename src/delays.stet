@@ -4,14 +4,13 @@
 // the last thing that it needed had happened, and a trace follows those back from the shuttle's
 // last move to one that was on time.
 //
-// A swap doesn't make a delay that was there already its own. Where one ended a wait, the trace
-// goes on with the shuttle that was waited for. Where one began a wait, it goes on with the
-// shuttle that gave way, from when that began to wait.
+// A swap isn't blamed for a delay that was there before it. Where one ended a wait, the trace goes
+// on with the shuttle that was waited for. Where one began a wait, the trace covers that wait, and
+// then goes on with the shuttle that gave way.
 import ./board { Board }
 import ./plan { Plan, VisitId }
 import ./schedule { Schedule }
 import ./supervisor { Decision }
-import ./turns { Swap }
 
 // One reason why `visit` began late. It added `ticks` to the delay.
 pub data Link { visit: VisitId, reason: Reason, ticks: Size = 0 }
