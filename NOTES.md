@@ -1,13 +1,9 @@
 # Notes
 
 ## Open questions about the spec
-- **Must a shuttle's thread be one of the operating system's?** No. Each shuttle has a task of its own, which sleeps until it's signaled, and one system thread carries them all. `default_carriers` in src/fleet.stet spreads them over up to 256 with the same output, but a shift's run then takes 2 to 6 s in place of 0.1 to 0.2 s.
-- **Is a moving shuttle in one cell or two?** Two, which is the safer reading: the next shuttle sets off for a cell only when the last has arrived in another. So a plan whose shuttles follow nose to tail is accepted, but runs with a gap of one cell, and shuttles that trade places or turn in a full ring are a circular wait.
-- **Is time real or simulated?** Simulated, in ticks, so that a run can be repeated. The threads and their waits are real.
-- **Must the stalled shuttle be one of the two that swap?** No. A shuttle may also pass one that is stuck in line behind a stall.
-- **Late compared with what?** With the same plan run without stalls, and not with the plan's own times, which the shuttles ignore.
-- **Whose fault is the time that's lost by giving way?** That of the stall for which the swap was made, apart from any stall that holds up the other shuttle during the wait. Earlier stalls of that other shuttle, or of those that it waits for, may have decided when the swap came or how long the wait was, and they aren't named. So with swaps, a run with only a trace's stalls may have a shorter delay. The alternative is a trace that branches.
-- **How large can a plan be?** The spec gives no size. A million moves of ordinary traffic take under a second, but a few shapes are far slower, as README.md lists. Making those quick would mean keeping the results of searches between swaps.
+- **May a shuttle wait in a cell after its job there?** Yes. `1,0+2 1,0 2,0` is a job and then a tick's wait. Only marks on the repeat itself, as in `1,0 1,0+2`, are a mistake.
+- **Can a shuttle stall before a job in its last cell?** No. A stall there is still refused, and frost causes none.
+- **Whose fault is it if a shuttle gives way, and the one that went first then waits for a third one's job?** Jobs get no blame, so that time is part of the cost of giving way, and goes to the stall for which the swap was made.
 
 ## Rules that must always hold
 1. Two shuttles are never in one cell, however late any of them is.
@@ -16,6 +12,8 @@
 4. Shuttles never wait for each other in a circle. A plan that would is refused, and so is a swap.
 5. No shuttle is signaled about an ordering that the others imply, and no other ordering is dropped, before a swap or after it.
 6. Every tick that a shuttle is late is traced to the stall that caused it.
+7. Whatever the stalls and swaps, no job begins before READY or during its shuttle's stall, and no shuttle sets off before its WORK is all done.
+8. A plan without jobs pays nothing for them, in its answers or its speed.
 
 ## Other rules
 - A stall begins when the shuttle arrives in the cell, and passes while it waits for its turn. Stalls at one step add up, and one at a shuttle's last cell is refused.
@@ -29,3 +27,18 @@
 - A signal is counted for each handoff, whether or not the next shuttle is already waiting. Threads run ahead of the simulated time, and a handoff counts if it is one when the thread gets to it.
 - Coordinates are signed 32-bit numbers, and the ticks in a plan or an option are unsigned ones. A run can go on past those ticks, and its timeline then can't be read as a plan.
 - A plan's lines end with LF or CR LF. A CR alone is a space, and doesn't end a comment.
+
+### Jobs
+- A `+` at the start of a coordinate is its sign, so `1,+2` has no job and `1,+2+3` has one.
+- A job may be planned to end at the last tick, if its route ends there too. `unstalled` can be past that tick.
+- A trace ends at a job that had to wait for READY. If the shuttle was too late to wait, its stalls are named in full, and the wait that it saved is "made up on the way".
+- A timeline keeps a mark of 0, and drops a number's leading zeros.
+
+### Settled by the owner
+- A shuttle's thread needn't be one of the operating system's. Each shuttle has a task of its own, which sleeps until it's signaled, and one system thread carries them all. `default_carriers` in src/fleet.stet spreads them over up to 256 with the same output, but a shift's run then takes 2 to 6 s in place of 0.1 to 0.2 s.
+- A moving shuttle is in two cells: the next shuttle sets off for a cell only when the last has arrived in another. So a plan whose shuttles follow nose to tail is accepted, but runs with a gap of one cell, and shuttles that trade places or turn in a full ring are a circular wait.
+- Time is simulated, in ticks, so that a run can be repeated. The threads and their waits are real.
+- The stalled shuttle needn't be one of the two that swap. A shuttle may also pass one that is stuck in line behind a stall.
+- A shuttle is late compared with the same plan run without stalls, and not with the plan's own `@` ticks, which the shuttles ignore.
+- Time that's lost by giving way is the fault of the stall for which the swap was made, apart from any stall that holds up the other shuttle during the wait. A trace doesn't branch, so earlier stalls of that other shuttle, or of those that it waits for, aren't named. With swaps, a run with only a trace's stalls may therefore have a shorter delay.
+- A plan has no limit on its size. The few shapes that README.md lists as slow may stay slow.
