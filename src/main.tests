@@ -220,6 +220,25 @@ test "a mistake in a plan is refused with its line" with scenarios {
   })
 }
 
+test "a job's ticks can make a collision or a mistake" with scenarios {
+  with_tool(() => {
+    expect run_command("graph -", input: "ann: 0,1 1,1+5 2,1\nbo: 1,0 1,1@4 1,2\n")
+      == refusal("ann and bo are both in 1,1 at tick 4")
+    expect run_command("graph -", input: "a: 0,0 1,0+5 2,0@6\n")
+      == refusal("line 1: 2,0@6: this tick isn't later than the end of the job before")
+    expect run_command("graph -", input: "a: 0,0 1,0 1,0+2 2,0\n")
+      == refusal("line 1: 1,0+2: a cell that's repeated to wait can't have marks")
+  })
+}
+
+test "jobs affect the graph only through the planned ticks" with scenarios {
+  with_tool(() => {
+    graph = run_command("graph -", input: "ann: 0,1>2+3<1 1,1 2,1+9\nbo: 1,0 1,1@3 1,2")
+    expect graph.stdout.starts_with("1,1: bo (step 1) hands off to ann")
+    expect graph == run_command("graph -", input: "ann: 0,1 1,1@6 2,1\nbo: 1,0 1,1@3 1,2")
+  })
+}
+
 test "a plan with a collision is refused" with scenarios {
   with_tool(() => {
     expect run_command("graph -", input: "ann: 0,1 1,1 2,1@4\nbo: 1,0 1,1@3 1,2")

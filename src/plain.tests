@@ -2,7 +2,8 @@
 // read a Plan's lists, and call none of the program's code.
 import ./plan { Cell, Plan }
 
-// Returns each visit as `NAME X,Y@TICK`, or just the first mistake as `LINE WORD MISTAKE`.
+// Returns each visit as `NAME X,Y@TICK` and its marks, or just the first mistake as
+// `LINE WORD MISTAKE`.
 pub fn stops(text: Str) -> List<Text> {
   var found = List<Text>(), names = List<Text>()
   for index, line in text.lines() {
@@ -19,7 +20,7 @@ pub fn stops(text: Str) -> List<Text> {
     var before: Stop? = none
     for word in (rest else "").words() {
       stop = stop_after(before, word) catch bad { return ["{index + 1} {word} {bad.name}"] }
-      if before?.cell != stop.cell { found.push("{name} {stop.cell}@{stop.tick}") }
+      if before?.cell != stop.cell { found.push("{name} {stop.cell}@{stop.tick}{stop.marks}") }
       before = stop
     }
 
@@ -29,14 +30,50 @@ pub fn stops(text: Str) -> List<Text> {
   found
 }
 
-data Stop { cell: Cell, tick: Int }
-type BadWord = bad_cell | late_start | not_adjacent | out_of_ticks | tick_not_later
+data Stop { cell: Cell, tick: Int, done: Int, marks: Text = "" }
+
+type BadWord =
+  | bad_cell
+  | late_start
+  | not_adjacent
+  | out_of_ticks
+  | tick_not_later
+  | bad_marks
+  | marked_wait
+  | during_job
+  | job_too_late
 
 fn stop_after(before: Stop?, word: Str) -> Stop {
+  // The cell with its tick, and then each mark. None comes until Y has begun.
+  var parts: List<Text> = [""]
+  for c in word.chars {
+    if c is '>' | '+' | '<' and (parts[0].cut(',').1 else "") != "" { parts.push("") }
+    parts[parts.size - 1].push_char(c)
+  }
+
+  var stop = unmarked_stop_after(before, parts[0]), signs = ""
+  for mark in parts[1..] {
+    number = u32.of(mark[1..].to_u64() else fail BadWord.bad_marks) else fail BadWord.bad_marks
+    if mark[0] == '>' { stop.done = max(stop.done, number) }
+    if mark[0] == '+' { stop.done += number }
+    signs.add(mark[..1])
+    stop.marks.add("{mark[..1]}{number}")
+  }
+
+  if not ["", ">", "+", "<", ">+", "><", "+<", ">+<"].any(order => order == signs) {
+    fail BadWord.bad_marks
+  }
+
+  if signs != "" and before?.cell == stop.cell { fail BadWord.marked_wait }
+  if stop.done >= 1 << 32 { fail BadWord.job_too_late }
+  stop
+}
+
+fn unmarked_stop_after(before: Stop?, word: Str) -> Stop {
   (place, time) = word.cut('@')
   [some(x), some(y)] =
     place.split(',').map(part => i32.of(try part.to_int())) else fail BadWord.bad_cell
-  var tick = (before?.tick else -1) + 1
+  var tick = (before?.done else -1) + 1
   if time is some(digits) {
     tick = u32.of(digits.to_u64() else fail BadWord.bad_cell) else fail BadWord.bad_cell
   }
@@ -45,11 +82,12 @@ fn stop_after(before: Stop?, word: Str) -> Stop {
     if (Int(x) - last.cell.x).abs() + (Int(y) - last.cell.y).abs() > 1 { fail BadWord.not_adjacent }
     if tick >= 1 << 32 { fail BadWord.out_of_ticks }
     if tick <= last.tick { fail BadWord.tick_not_later }
+    if tick <= last.done { fail BadWord.during_job }
   } else if tick != 0 {
     fail BadWord.late_start
   }
 
-  Stop { cell: Cell { x, y }, tick }
+  Stop { cell: Cell { x, y }, tick, done: tick }
 }
 
 // Whether two of these walks, which have a cell for each tick, are ever in one cell.

@@ -1,6 +1,8 @@
 // A plan: each shuttle's timed route over the grid.
 part reading
 
+import ./jobs { Job, Jobs }
+
 // Positions in a Plan's lists. A visit is one stay of a shuttle in a cell.
 pub type ShuttleId = u32
 pub type CellId = u32
@@ -25,6 +27,7 @@ pub type Plan {
   pub readonly cells: List<Cell> = [],
   pub readonly visits: List<CellId> = [],
   pub readonly spurts: List<Spurt> = [],  // Each route begins with one.
+  pub readonly jobs: Jobs = Jobs.new(),
 
   // To find a visit's shuttle: each one's last visit, and the one that each block begins with.
   pub readonly ends: List<VisitId> = [],

@@ -2,9 +2,17 @@ import sim
 import ./plain
 
 fn stops_of(plan: Plan) -> List<Text> {
-  List.filled_by(plan.visits.size, visit => {
+  var found = List.filled_by(plan.visits.size, visit => {
     "{plan.name_of(u32(visit))} {plan.cell_of(u32(visit))}@{plan.tick_of(u32(visit))}"
   })
+
+  for job in plan.jobs.all {
+    for (sign, mark) in [(">", job.ready), ("+", job.work), ("<", job.due)] {
+      if mark is some(number) { found[job.visit].add("{sign}{number}") }
+    }
+  }
+
+  found
 }
 
 fn stops(text: Str) -> List<Text> { stops_of(Plan.parse(text)) }
@@ -15,6 +23,16 @@ test "each cell is entered a tick after the last, unless it has a tick of its ow
 
 test "a repeated cell is one longer visit" {
   expect stops("ann: 0,0 0,0 0,0@7 1,0 1,0") == ["ann 0,0@0", "ann 1,0@8"]
+}
+
+test "the next cell that's written is entered a tick after a job ends, or later" {
+  expect stops("a: 0,0+2 1,0@4>10+5<20 2,0>3 3,0<0 4,0+1 5,0@30>0+0")
+    == ["a 0,0@0+2", "a 1,0@4>10+5<20", "a 2,0@16>3", "a 3,0@17<0", "a 4,0@18+1", "a 5,0@30>0+0"]
+  expect stops("a: 0,0 1,0+2 1,0 2,0") == ["a 0,0@0", "a 1,0@1+2", "a 2,0@5"]
+}
+
+test "a coordinate's plus sign isn't a mark" {
+  expect stops("a: +1,+2 +1,+3+4 1,+4") == ["a 1,2@0", "a 1,3@1+4", "a 1,4@6"]
 }
 
 test "comments and blank lines are skipped, and a cell has one id" {
@@ -50,16 +68,39 @@ test mistake {
   "ann: 0,0 1,0@4294967295 2,0"     => "1 2,0 out_of_ticks"
   "ann: 0,0 1,1"                    => "1 1,1 not_adjacent"
   "ann: 2147483647,0 -2147483648,0" => "1 -2147483648,0 not_adjacent"
+  "ann: 0,0+1+2"                    => "1 0,0+1+2 bad_marks"
+  "ann: 0,0+1>2"                    => "1 0,0+1>2 bad_marks"
+  "ann: 0,0<1+2"                    => "1 0,0<1+2 bad_marks"
+  "ann: 0,0 1,0+1@2"                => "1 1,0+1@2 bad_marks"
+  "ann: 0,0>+2"                     => "1 0,0>+2 bad_marks"
+  "ann: 0,0<-1"                     => "1 0,0<-1 bad_marks"
+  "ann: 0,0<4294967296"             => "1 0,0<4294967296 bad_marks"
+  "ann: 0,0 1,0@+2"                 => "1 1,0@+2 bad_cell"
+  "ann: 0,ö+2"                      => "1 0,ö+2 bad_cell"
+  "ann: 0,0 +2"                     => "1 +2 bad_cell"
+  "ann: 0,0 0,0<9"                  => "1 0,0<9 marked_wait"
+  "ann: 0,0>5 1,0@5"                => "1 1,0@5 during_job"
+  "ann: 0,0+5 0,0@5"                => "1 0,0@5 during_job"
+  "ann: 0,0+5 1,0@6"                => "none"
+  "ann: 0,0+4294967295"             => "none"
+  "ann: 0,0+4294967295 1,0"         => "1 1,0 out_of_ticks"
+  "ann: 0,0>1+4294967295"           => "1 0,0>1+4294967295 job_too_late"
 }
 
 // Returns a few routes, with odd spacing, numbers at the limits, and now and then a mistake.
-fn any_text() -> Text {
+fn any_text(has_jobs: Bool) -> Text {
   var text = ""
   for _ in 0..Sim.below(5) {
     text.add("{sim.one_of(["a", "bö"])}{Sim.below(9)}{sim.one_of([": ", ":", " :  "])}")
     var x = sim.one_of([0, 9, -100, 2147483646, -2147483647]), y = Sim.below(3), tick = 0
+    var before: (Int, Int)? = none
     for _ in 0..Sim.below(90) {
       text.add("{x},{y}{if Sim.below(2) == 0 { "@{tick}" } else { "" }}")
+      is_repeat = replace(edit before, (x, y)) == (x, y)
+      if has_jobs and Sim.below(if is_repeat { 100 } else { 3 }) == 0 {
+        text.add(any_marks(edit tick))
+      }
+
       if Sim.below(300) == 0 {
         text.add(sim.one_of(["0", "@", ",", "x", "\n", "#", "00000000000"]))
       }
@@ -77,8 +118,31 @@ fn any_text() -> Text {
   text
 }
 
+// Moves `tick` on to the end of their job.
+fn any_marks(edit tick: Int) -> Text {
+  var marks = ""
+  if Sim.below(2) == 0 {
+    ready = max(tick + Sim.below(9) - 4, 0)
+    marks.add(">{ready}")
+    tick = max(tick, ready)
+  }
+
+  if Sim.below(2) == 0 {
+    work = Sim.below(4)
+    marks.add("+{work}")
+    if Sim.below(30) != 0 { tick += work }
+  }
+
+  if Sim.below(2) == 0 { marks.add("<{Sim.below(99)}") }
+  if Sim.below(50) == 0 {
+    marks.add(sim.one_of([">1", "+1", "<1", "+", "@1", "+4294967295"]))
+  }
+
+  marks
+}
+
 test "a plan is read as the plain version reads it, whole or a line at a time" (in_lines: Bool) {
-  text = any_text()
+  text = any_text(has_jobs: each(false, true))
   var builder = Builder.new()
   if in_lines {
     for line in text.lines() { builder.add(Piece.parse("{line}\n")) }

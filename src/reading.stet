@@ -1,6 +1,7 @@
 // Reads a plan's text form, in pieces that can be parsed side by side and then joined in order.
 //
 //     ann: 0,1 1,1 2,1@5  # ann enters 1,1 at tick 1, and 2,1 at tick 5
+//     bo: 2,0>3+4<9 3,0   # bo's job is ready at tick 3, takes 4 ticks, and is due at tick 9
 part of plan
 
 pub table Mistake | message: Str {
@@ -12,6 +13,10 @@ pub table Mistake | message: Str {
   tick_not_later  | "this tick isn't later than the one before"
   out_of_ticks    | "the route goes on past the last tick, 4294967295"
   not_adjacent    | "this cell isn't next to the one before"
+  bad_marks       | "expected any of >READY+WORK<DUE, once each and in that order, in 32 bits"
+  marked_wait     | "a cell that's repeated to wait can't have marks"
+  during_job      | "this tick isn't later than the end of the job before"
+  job_too_late    | "the job goes on past the last tick, 4294967295"
 }
 
 pub data BadLine { line: Int, word: Text, mistake: Mistake }
@@ -35,6 +40,7 @@ pub type Piece {
   // how each visit is reached, which means nothing for a route's first
   headings: List<Heading> = [],
   spurts: List<Spurt> = [],
+  jobs: List<Job> = [],
   line_count: Int = 0,
   bad: BadLine? = none,
 }
@@ -68,13 +74,13 @@ fn Piece.add_route(edit self, content: Str) {
   // A repeated name comes before any mistake in the cells, so the Builder has to see this one.
   @routes.push(PieceRoute { name, line })
   stops = (rest else "").trim()
-  word = stops.words().first() else fail BadLine { line, word: name, mistake: :no_cells }
-  start = read_stop(word, none) catch mistake { fail BadLine { line, word, mistake } }
+  if stops.is_empty() { fail BadLine { line, word: name, mistake: :no_cells } }
+  (start, end) = @any_stop(stops, 0, none)
 
   first = @headings.size
   @spurts.push(Spurt { visit: u32(first), tick: 0 })
   @headings.push(:east)
-  @add_stops(stops[word.size..], start)
+  @add_stops(stops[end..], start)
   @routes[@routes.size - 1].start = start.cell
   @routes[@routes.size - 1].visit_count = @headings.size - first
 }
@@ -83,8 +89,7 @@ fn Piece.add_route(edit self, content: Str) {
 fn Piece.add_stops(edit self, text: Str, start: Stop) {
   var previous = start, entered_at = start.tick, at: Size = 0
   while at < text.size {
-    (stop, end) =
-      quick_stop(text.bytes, at, previous) else any_stop(text, at, previous, @line_count)
+    (stop, end) = quick_stop(text.bytes, at, previous) else @any_stop(text, at, previous)
 
     // Naming a cell again only passes time in it.
     dx = Int(stop.cell.x) - previous.cell.x
@@ -103,18 +108,18 @@ fn Piece.add_stops(edit self, text: Str, start: Stop) {
 }
 
 // Reads one space and a word of the usual form, and returns where that ends. It returns none for
-// anything else, including every mistake.
+// anything else, including every job and every mistake.
 inline fn quick_stop(bytes: [u8], start: Size, previous: Stop) -> (Stop, Size)? {
   var at = start
   if not skip(bytes, edit at, ' ') { return none }
   x = try coordinate(bytes, edit at)
   if not skip(bytes, edit at, ',') { return none }
   y = try coordinate(bytes, edit at)
-  tick = if skip(bytes, edit at, '@') { try number(bytes, edit at) } else { Int(previous.tick) + 1 }
+  tick = if skip(bytes, edit at, '@') { try number(bytes, edit at) } else { Int(previous.done) + 1 }
   if at < bytes.size and bytes[at] != ' ' { return none }
 
-  stop = Stop { cell: Cell { x, y }, tick: try u32.of(tick) }
-  if distance(previous.cell, stop.cell) > 1 or stop.tick <= previous.tick { return none }
+  stop = Stop.new(Cell { x, y }, try u32.of(tick))
+  if distance(previous.cell, stop.cell) > 1 or stop.tick <= previous.done { return none }
   (stop, at)
 }
 
@@ -141,11 +146,16 @@ inline fn number(bytes: [u8], edit at: Size) -> Int? {
   if at == start { none } else { value }
 }
 
-// Reads the next word, whatever its form and spacing, and returns where it ends.
-fn any_stop(text: Str, start: Size, previous: Stop, line: Int) -> (Stop, Size) {
+// Reads the next word, whatever its form and spacing, and returns where it ends. Any job is added
+// for the visit that comes next.
+fn Piece.any_stop(edit self, text: Str, start: Size, previous: Stop?) -> (Stop, Size) {
   rest = text[start..].trim_start()
   word = rest.words().first() else panic("the text doesn't end with a space")
-  stop = read_stop(word, previous) catch mistake { fail BadLine { line, word, mistake } }
+  (stop, job) = read_word(word, previous, u32(@headings.size)) catch mistake {
+    fail BadLine { line: @line_count, word, mistake }
+  }
+
+  if job is some(found) { @jobs.push(found) }
   (stop, text.size - rest.size + word.size)
 }
 
@@ -153,9 +163,43 @@ fn is_name(name: Str) -> Bool {
   not name.is_empty() and name.chars.all(c => not c.is_space() and not c.is_unsafe_to_print())
 }
 
-data Stop { cell: Cell, tick: u32 }
+// `done` is when its job is planned to end, or else the same as `tick`.
+data Stop { cell: Cell, tick: u32, done: u32 }
 
-// Reads a word such as `2,1` or `2,1@5`, and checks that it can follow the previous one.
+inline fn Stop.new(cell: Cell, tick: u32) -> Stop { Stop { cell, tick, done: tick } }
+
+// Reads a stop, and any marks after it as a job for `visit`.
+fn read_word(word: Str, previous: Stop?, visit: VisitId) -> (Stop, Job?) {
+  start = start_of_marks(word) else return (read_stop(word, previous), none)
+  stop = read_stop(word[..start], previous)
+  job = read_job(word[start..], visit)
+  if previous?.cell == stop.cell { fail Mistake.marked_wait }
+  done = u32.of(job.end(stop.tick)) else fail Mistake.job_too_late
+  (Stop { ..stop, done }, job)
+}
+
+const mark_signs = ascii_set(">+<")
+
+// Either coordinate may begin with a plus sign, which isn't a mark.
+fn start_of_marks(word: Str) -> Size? {
+  from = min((try word.find(',')) + 2, word.size)
+  from + (try word.bytes[from..].find_in(mark_signs))
+}
+
+// Reads marks such as `>10+5<20`. One that's repeated or out of order ends up in another's number.
+fn read_job(marks: Str, visit: VisitId) -> Job {
+  (before_due, due) = marks.cut('<')
+  (before_work, work) = before_due.cut('+')
+  (_, ready) = before_work.cut('>')
+  Job { visit, ready: read_mark(ready), work: read_mark(work), due: read_mark(due) }
+}
+
+fn read_mark(digits: Str?) -> u32? {
+  ticks = parse_tick(try digits) else fail Mistake.bad_marks
+  ticks
+}
+
+// Reads a stop such as `2,1` or `2,1@5`, and checks that it can follow the previous one.
 fn read_stop(word: Str, previous: Stop?) -> Stop {
   (place, time) = word.cut('@')
   cell = parse_cell(place) else fail Mistake.bad_cell
@@ -167,13 +211,14 @@ fn read_stop(word: Str, previous: Stop?) -> Stop {
 
   before = previous else {
     if given is some(tick) and tick != 0 { fail Mistake.late_start }
-    return Stop { cell, tick: 0 }
+    return Stop.new(cell, 0)
   }
 
   if distance(before.cell, cell) > 1 { fail Mistake.not_adjacent }
-  tick = given else before.tick.checked_add(1) else fail Mistake.out_of_ticks
+  tick = given else before.done.checked_add(1) else fail Mistake.out_of_ticks
   if tick <= before.tick { fail Mistake.tick_not_later }
-  Stop { cell, tick }
+  if tick <= before.done { fail Mistake.during_job }
+  Stop.new(cell, tick)
 }
 
 fn parse_cell(text: Str) -> Cell? {
@@ -237,10 +282,15 @@ pub fn Builder.add(edit self, piece: Piece) {
     at += route.visit_count
   }
 
-  // A route with a mistake may have left spurts, but no visits.
+  // A route with a mistake may have left spurts and jobs, but no visits.
   for spurt in piece.spurts {
     if spurt.visit >= at { break }
     @plan.spurts.push(Spurt { ..spurt, visit: first + spurt.visit })
+  }
+
+  for job in piece.jobs {
+    if job.visit >= at { break }
+    @plan.jobs.push(Job { ..job, visit: first + job.visit })
   }
 
   if piece.bad is some(bad) { @bad = BadLine { ..bad, line: @line_count + bad.line } }
