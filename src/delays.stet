@@ -11,6 +11,7 @@ import ./board { Board }
 import ./plan { Plan, VisitId }
 import ./schedule { Schedule }
 import ./supervisor { Decision }
+import ./ticks { Ticks }
 
 // One reason why `visit` began late. It added `ticks` to the delay.
 pub data Link { visit: VisitId, reason: Reason, ticks: Size = 0 }
@@ -32,7 +33,7 @@ fn Point.departure(self) -> Int { @tick - 1 }
 
 pub type Delays {
   board: read Board,
-  pub readonly on_time: List<u32>,  // each visit's tick in a run with no stalls
+  pub readonly on_time: Ticks,  // each visit's tick in a run with no stalls
   decisions: [Decision],
   by_leader: List<Lead>,  // sorted, and for one visit in the order that they were made
 }
@@ -41,8 +42,8 @@ pub type Delays {
 data Lead { visit: VisitId, decision: u32 }
 
 // Returns the tick at which each visit begins if nothing stalls.
-pub fn on_time_arrivals(plan: Plan, schedule: Schedule) -> List<u32> {
-  var arrivals = List<u32>.filled(plan.visits.size, 0)
+pub fn on_time_arrivals(plan: Plan, schedule: Schedule) -> Ticks {
+  var arrivals = Ticks.zeros(plan.visits.size)
   var latest = List.filled_by(plan.cells.size, _ => Latest {})
   for route in plan.routes { latest[plan.visits[route.first]].visit = route.first }
   for batch in 0..schedule.batch_count() {
@@ -52,7 +53,7 @@ pub fn on_time_arrivals(plan: Plan, schedule: Schedule) -> List<u32> {
       latest[move.from].tick = tick
       latest[move.to] = Latest { visit, tick }
       arrivals.prefetch(Int(visit) + 16)
-      arrivals[visit] = tick
+      arrivals.set(visit, tick)
     }
   }
 
@@ -60,9 +61,9 @@ pub fn on_time_arrivals(plan: Plan, schedule: Schedule) -> List<u32> {
 }
 
 // A cell's latest visit, and the tick of the last move into or out of it.
-data Latest { visit: VisitId = 0, tick: u32 = 0 }
+data Latest { visit: VisitId = 0, tick: Int = 0 }
 
-pub fn Delays.new(board: Board, decisions: [Decision], take on_time: List<u32>) -> Delays {
+pub fn Delays.new(board: Board, decisions: [Decision], take on_time: Ticks) -> Delays {
   var by_leader = List.filled_by(decisions.size, index => {
     Lead { visit: decisions[index].swap.leader, decision: u32(index) }
   })
@@ -74,7 +75,7 @@ pub fn Delays.new(board: Board, decisions: [Decision], take on_time: List<u32>) 
 // Returns the swap that gave `ahead` its turn before `visit`, or none if the plan did. Two turns
 // are never swapped back, since the leader enters the stretch at once.
 fn Delays.swap_of(self, ahead: VisitId, visit: VisitId) -> Decision? {
-  if @on_time[ahead] < @on_time[visit] { return none }
+  if @on_time.at(ahead) < @on_time.at(visit) { return none }
   for lead in reverse @by_leader[..@by_leader.partition_point(lead => lead.visit <= ahead)] {
     swap = @decisions[lead.decision].swap
     if ahead < swap.leader_exit() and swap.visits(ahead - swap.leader).1 == visit {
@@ -93,14 +94,16 @@ fn Delays.swap_for(self, visit: VisitId) -> Decision {
 }
 
 // This is negative if a swap has let the shuttle get there early.
-pub fn Delays.lateness(self, visit: VisitId) -> Int { @board.arrivals.at(visit) - @on_time[visit] }
+pub fn Delays.lateness(self, visit: VisitId) -> Int {
+  @board.arrivals.at(visit) - @on_time.at(visit)
+}
 
 // Returns why `end` began late.
 pub fn Delays.trace(self, end: VisitId) -> Trace {
   require @lateness(end) > 0
 
   var links = List<Link>(), point = Point { visit: end, tick: @board.arrivals.at(end) }
-  while point.tick > @on_time[point.visit] {
+  while point.tick > @on_time.at(point.visit) {
     @on_time.prefetch(Int(point.visit) - 32)
     @board.arrivals.prefetch(Int(point.visit) - 32)
     (earlier, link) = @cause_of(point)

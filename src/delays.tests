@@ -68,7 +68,7 @@ test "every late tick is traced to a real stall" (traffic: Traffic, has_swaps: B
     on_time_arrivals(board.plan, Schedule.of(board.plan)),
   )
   no_stalls = plain.run(board.plan, samples.stall_ticks(board).map(_ => 0))
-  expect delays.on_time.map(tick => Int(tick)) == no_stalls.arrivals
+  for visit, tick in no_stalls.arrivals { expect delays.on_time.at(u32(visit)) == tick }
 
   for end in board.plan.ends {
     late = samples.arrivals(outcome.board)[end] - no_stalls.arrivals[end]

@@ -16,6 +16,7 @@ import ./plan { BadLine, Plan }
 import ./report { Words }
 import ./schedule { Schedule }
 import ./supervisor { Supervisor }
+import ./ticks { Ticks }
 import ./turns { Planned, Turns }
 
 // No turn is swapped without a record.
@@ -112,7 +113,7 @@ fn graph(plan: Plan) {
 }
 
 // Returns the board for a run, and the arrivals in a run with no stalls.
-fn set_up(take plan: Plan, options: RunOptions) -> (Board, List<u32>) {
+fn set_up(take plan: Plan, options: RunOptions) -> (Board, Ticks) {
   claim if succeeds {
     identical(result.0.plan, plan) and result.0.turns.places.follow_ticks(plan)
   }

@@ -167,7 +167,7 @@ fn arrivals(board: Board, delays: Delays) -> Text {
     rows.push([
       route.name,
       "{planned}",
-      "{delays.on_time[end]}",
+      "{delays.on_time.at(end)}",
       "{board.arrivals.at(end)}",
       "{delays.lateness(end)}",
     ])

@@ -53,14 +53,16 @@ pub inline fn Ticks.at(self, visit: VisitId) -> Int {
   if @high.is_empty() { @low[visit] } else { (Int(@high[visit]) << 32) + @low[visit] }
 }
 
-// A visit's tick may only be set once.
 pub inline fn Ticks.set(edit self, visit: VisitId, tick: Int) {
-  proved require @of(visit) == 0
   claim every other: Int {
     @of(other) == if other == visit { tick } else { (old self).of(other) }
   }
 
-  if u32.of(tick) is some(low) { @low[visit] = low } else { @set_large(visit, tick) }
+  if @high.is_empty() and u32.of(tick) is some(low) {
+    @low[visit] = low
+  } else {
+    @set_large(visit, tick)
+  }
 }
 
 fn Ticks.set_large(edit self, visit: VisitId, tick: Int) {
