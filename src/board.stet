@@ -7,6 +7,7 @@ part proofs/board
 
 import ./floor { Floor }
 import ./handoffs { Handoffs, Signal, are_due }
+import ./jobs { Jobs }
 import ./plan { Plan, ShuttleId, VisitId }
 import ./schedule { Schedule }
 import ./search { Search }
@@ -57,7 +58,7 @@ pub type Board {
   // Each visit waits for the turn just ahead of it in its cell, and none has begun out of turn.
   claim @turns.are_sound(@plan, @progress)
   claim @shuttles.size == @plan.routes.size and every shuttle, own in @shuttles {
-    own.last == @plan.routes[shuttle].last and own.next_stall <= own.last
+    own.last == @plan.routes[shuttle].last and own.next_stop <= own.last
   }
 
   // Only a stall in the cell that it's in holds a shuttle.
@@ -81,7 +82,7 @@ pub type Board {
 // All else about a shuttle, kept together so that looking at it seldom waits for memory.
 pub data Shuttle {
   last: VisitId,
-  next_stall: VisitId = 0,  // the next visit that has one, or else the last
+  next_stop: VisitId = 0,   // the next visit that has a stall or a job, or else the last
   ready: Int = 0,           // the tick from which it could leave the visit that it has reached
   noticed_at: Int? = none,  // If a stall holds it, this is when the supervisor notices that.
 }
@@ -108,11 +109,11 @@ pub fn Board.new(
   }
 
   progress = plan.starts()
-  var shuttles = plan.routes.map(route => Shuttle { last: route.last, next_stall: route.first })
+  var shuttles = plan.routes.map(route => Shuttle { last: route.last, next_stop: route.first })
   var stopped = List<ShuttleId>()
   for shuttle, at in progress {
     invariant shuttles.size == progress.size and every other, own in shuttles {
-      own.last == plan.routes[other].last and own.next_stall <= own.last and own.ready >= 0
+      own.last == plan.routes[other].last and own.next_stop <= own.last and own.ready >= 0
     }
 
     invariant every done in 0..shuttle {
@@ -133,7 +134,7 @@ pub fn Board.new(
     }
 
     spec before = shuttles
-    shuttles[shuttle].arrive(at, 0, stalls, patience)
+    shuttles[shuttle].arrive(at, 0, stalls, plan.jobs, patience)
     proof count_same(
       range_list(0, shuttle),
       done => is_free(before, turns.waits, progress, done),
@@ -167,18 +168,26 @@ pub fn Board.empty() -> Board {
   Board.new(plan, turns, Handoffs.of(plan, schedule, []), Stalls.of(0, []), none)
 }
 
-// Notes that the shuttle has reached `visit` at `tick`, and begins any stall there.
-fn Shuttle.arrive(edit self, visit: VisitId, tick: Int, stalls: Stalls, patience: u32?) {
+// Notes that the shuttle has reached `visit` at `tick`, and when any stall and job there are over.
+fn Shuttle.arrive(
+  edit self,
+  visit: VisitId,
+  tick: Int,
+  stalls: Stalls,
+  jobs: Jobs,
+  patience: u32?,
+) {
   claim @ready >= tick
   claim @noticed_at == old @noticed_at or is_long_stall(stalls, patience, visit)
 
   @ready = tick
-  if visit == @next_stall and visit < @last {
+  if visit == @next_stop and visit < @last {
     stall = stalls.at(visit)
-    @ready += stall
+    @ready = jobs.done(visit, tick + stall)
     if patience is some(ticks) and stall > ticks { @noticed_at = tick + ticks }
-    @next_stall = min(stalls.next_from(visit + 1)?.visit else @last, @last)
-    stalls.prefetch(@next_stall)
+    @next_stop = min(stalls.next_from(visit + 1)?.visit else @last, @last)
+    if jobs.from(visit + 1).first() is some(job) { @next_stop = min(@next_stop, job.visit) }
+    stalls.prefetch(@next_stop)
   }
 }
 
@@ -287,7 +296,7 @@ pub spec fn Board.is_cleared(self, shuttle: ShuttleId, end: VisitId) -> Bool {
 }
 
 // If the shuttle is free to move, returns the end of its next leg: the visit that it may drive to
-// before it has to stall or wait.
+// before it has to stall, work or wait.
 pub fn Board.next_leg(self, shuttle: ShuttleId) -> VisitId? {
   claim if result is some(end) { @is_cleared(shuttle, end) } else { not @is_free(shuttle) }
 
@@ -308,7 +317,7 @@ pub fn Board.next_leg(self, shuttle: ShuttleId) -> VisitId? {
 
   if @state(shuttle) is not :free { return none }
   var end = @progress[shuttle] + 1
-  while end < @shuttles[shuttle].next_stall and @turns.waits[end + 1].is_met(@progress) {
+  while end < @shuttles[shuttle].next_stop and @turns.waits[end + 1].is_met(@progress) {
     @turns.waits.prefetch(Int(end) + 24)
     @floor.prefetch(@plan.visits[end])
     end += 1
@@ -348,7 +357,7 @@ pub fn Board.drive_leg(edit self, shuttle: ShuttleId, end: VisitId, edit freed: 
   proof signals_wake_the_freed(old self, @signals, shuttle, end)
   @free_count += wake(@signals, @shuttles, @progress, edit freed)
   @progress[shuttle] = end
-  @shuttles[shuttle].arrive(end, tick, @stalls, @patience)
+  @shuttles[shuttle].arrive(end, tick, @stalls, @plan.jobs, @patience)
   state = @shuttles[shuttle].state(end, @turns.waits, @progress)
 
   // The leg has set no tick but its own shuttle's.
@@ -512,7 +521,11 @@ pub fn Board.next_cell_left_at(self, shuttle: ShuttleId) -> Int? {
   @floor.left_at(@plan.visits[@progress[shuttle] + 1])
 }
 
-// Ends a held shuttle's stall. It may still have to wait for its turn.
+// For a visit that has begun, these return when any stall there is over, and then any job.
+pub fn Board.stall_end(self, visit: VisitId) -> Int { @arrivals.at(visit) + @stalls.at(visit) }
+pub fn Board.job_end(self, visit: VisitId) -> Int { @plan.jobs.done(visit, @stall_end(visit)) }
+
+// Ends a held shuttle's stall. It may still have a job to do, and have to wait for its turn.
 pub fn Board.thaw(edit self, shuttle: ShuttleId) {
   require @state(shuttle) is :held
   claim @progress == old @progress and not @is_held(shuttle)

@@ -19,8 +19,15 @@ test "a shuttle waits for the one ahead, however late that is" {
 
 test "an aisle is driven in one leg" { expect samples.board(samples.aisle, []).next_leg(0) == 4 }
 
+test "a job begins at READY or after the stall, whichever is later" {
+  (stall, arrival) = each((0, 9), (4, 9), (5, 10))
+  var board = samples.board("a: 0,0 1,0>5+3 2,0", [(1, stall)]), rng = random.new(1)
+  samples.drive_at_random(edit board, edit rng)
+  expect samples.arrivals(board) == [0, 1, arrival]
+}
+
 test "in any order, shuttles keep apart and arrive as in the plain version" (traffic: Traffic) {
-  var board = traffic.board(), rng = random.new(traffic.seed)
+  var board = traffic.board(has_jobs: each(false, true)), rng = random.new(traffic.seed)
   samples.drive_at_random(edit board, edit rng)
   expect board.progress == board.plan.ends
   expect samples.arrivals(board) == plain.run(board.plan, samples.stall_ticks(board)).arrivals

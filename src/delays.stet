@@ -49,7 +49,8 @@ pub fn on_time_arrivals(plan: Plan, schedule: Schedule) -> Ticks {
   for batch in 0..schedule.batch_count() {
     for move in schedule.batch(batch) {
       visit = latest[move.from].visit + 1
-      tick = max(latest[move.from].tick, latest[move.to].tick) + 1
+      ready = plan.jobs.done(visit - 1, latest[move.from].tick)
+      tick = max(ready, latest[move.to].tick) + 1
       latest[move.from].tick = tick
       latest[move.to] = Latest { visit, tick }
       arrivals.prefetch(Int(visit) + 16)

@@ -19,3 +19,18 @@ pub fn Jobs.push(edit self, job: Job) {
 
   @all.push(job)
 }
+
+// Returns the jobs that are at this visit or a later one.
+pub inline fn Jobs.from(self, visit: VisitId) -> [Job] {
+  @all[@all.partition_point(job => job.visit < visit)..]
+}
+
+pub inline fn Jobs.at(self, visit: VisitId) -> Job? {
+  job = try @from(visit).first()
+  if job.visit == visit { job } else { none }
+}
+
+// Returns when a shuttle that could otherwise leave `visit` at `tick` is done with any job there.
+pub inline fn Jobs.done(self, visit: VisitId, tick: Int) -> Int {
+  if @at(visit) is some(job) { job.end(tick) } else { tick }
+}

@@ -183,6 +183,13 @@ test "the timeline is itself a plan, with the turns as they were taken" with sce
   })
 }
 
+test "a job can take the unstalled run past the last tick of a plan" with scenarios {
+  with_tool(() => {
+    report = run_command("run -", input: "a: 0,0>4294967294 1,0\nb: -1,0 0,0@4294967295").stdout
+    expect report.contains("b        4294967295  4294967296  4294967296     0\n")
+  })
+}
+
 const store: [u8] = embed "../examples/store.plan"
 
 test "the README's example" with scenarios {

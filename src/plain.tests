@@ -194,6 +194,9 @@ pub data Run {
   queues: List<List<Int>>,
   progress: List<Int>,
   arrivals: List<Int>,
+  ready_ticks: List<Int>,
+  work_left: List<Int>,
+  done: List<Int>,  // when each visit's stall and job were over
   tick: Int = 0,
   swap_ticks: List<Int> = [],
   swap_stretches: List<List<(Int, Int)>> = [],
@@ -212,19 +215,30 @@ pub fn run(plan: Plan, stalls: [Int], patience: u32? = none) -> Run {
     queues: planned_queues(plan),
     progress: plan.routes.map(route => Int(route.first)),
     arrivals: plan.visits.map(_ => 0),
+    ready_ticks: plan.visits.map(_ => 0),
+    work_left: plan.visits.map(_ => 0),
+    done: plan.visits.map(_ => 0),
     signaled_to: plan.routes.map(route => Int(route.first)),
   }
 
+  for job in plan.jobs.all {
+    state.ready_ticks[job.visit] = job.ready else 0
+    state.work_left[job.visit] = job.work else 0
+  }
+
   shuttles = List.filled_by(plan.routes.size, shuttle => shuttle)
-  while not shuttles.all(shuttle => state.is_parked(shuttle)) {
+  while not shuttles.all(shuttle => state.is_parked(shuttle) and not state.has_job(shuttle)) {
     if patience is some(ticks) {
       while state.swap_one(ticks) {}
     }
 
     state.waits.push(shuttles.map(shuttle => state.awaited(shuttle)))
-    for shuttle in shuttles.filter(shuttle => state.can_move(shuttle)) {
+    movers = shuttles.filter(shuttle => state.can_move(shuttle))
+    for shuttle in shuttles { state.work(shuttle) }
+    for shuttle in movers {
       state.progress[shuttle] += 1
       state.arrivals[state.progress[shuttle]] = state.tick + 1
+      state.done[state.progress[shuttle]] = state.tick + 1
     }
 
     state.tick += 1
@@ -274,15 +288,30 @@ fn Run.is_stalled(self, shuttle: Int) -> Bool {
   @tick < @arrivals[@progress[shuttle]] + @stalls[@progress[shuttle]]
 }
 
+// Whether a shuttle has yet to finish a job in the cell that it's in.
+fn Run.has_job(self, shuttle: Int) -> Bool {
+  @tick < @ready_ticks[@progress[shuttle]] or @work_left[@progress[shuttle]] > 0
+}
+
+// Spends this tick on a shuttle's stall or its job, if it has either.
+fn Run.work(edit self, shuttle: Int) {
+  visit = @progress[shuttle]
+  if @is_stalled(shuttle) or @has_job(shuttle) { @done[visit] = @tick + 1 }
+  if @has_job(shuttle) and not @is_stalled(shuttle) and @tick >= @ready_ticks[visit] {
+    @work_left[visit] -= 1
+  }
+}
+
 fn Run.can_move(self, shuttle: Int) -> Bool {
   not @is_parked(shuttle)
     and not @is_stalled(shuttle)
+    and not @has_job(shuttle)
     and has_turn(@plan, @queues, @progress, @progress[shuttle] + 1)
 }
 
 // The turns that a shuttle is waiting for, if it's ready to move.
 fn Run.awaited(self, shuttle: Int) -> List<Int> {
-  if @is_parked(shuttle) or @is_stalled(shuttle) { return [] }
+  if @is_parked(shuttle) or @is_stalled(shuttle) or @has_job(shuttle) { return [] }
   unfinished_ahead(@plan, @queues, @progress, @progress[shuttle] + 1)
 }
 

@@ -42,7 +42,10 @@ type TickCount = Int where 0 <= it <= 24
 pub data Traffic { seed: u32, width: Side, height: Side, shuttles: ShuttleCount, ticks: TickCount }
 
 // Returns a plan that has to be accepted.
-pub fn Traffic.plan_text(self) -> Text { text_of(@walks(is_careful: true)) }
+pub fn Traffic.plan_text(self, has_jobs: Bool = false) -> Text {
+  walks = @walks(is_careful: true)
+  if has_jobs { text_with_jobs(walks, @seed) } else { text_of(walks) }
+}
 
 pub fn Traffic.walks(self, is_careful: Bool) -> List<List<Cell>> {
   random_walks(@seed, @width, @height, @shuttles, @ticks, is_careful)
@@ -99,6 +102,38 @@ pub fn text_of(walks: [List<Cell>]) -> Text {
   text
 }
 
+// Gives about one visit in four a job. To make room, the whole fleet pauses now and then, which
+// keeps the moves in their order.
+pub fn text_with_jobs(walks: [List<Cell>], seed: u32) -> Text {
+  var rng = random.stream(seed, 2), ticks: List<Int> = [0], text = ""
+  for step in 0..walks[0].size {
+    ticks.push(ticks[step] + if rng.chance(0.5) { rng.between(2, 8) } else { 1 })
+  }
+
+  for shuttle, walk in walks {
+    text.add("s{shuttle}:")
+    var step = 0
+    for stay in walk.chunks_by(cell => cell) {
+      text.add(" {stay[0]}@{ticks[step]}")
+      if rng.chance(0.3) {
+        text.add(marks_within(ticks[step], ticks[step + stay.size] - 1, edit rng))
+      }
+
+      step += stay.size
+    }
+
+    text.add("\n")
+  }
+
+  text
+}
+
+fn marks_within(arrival: Int, departure: Int, edit rng: random.Rng) -> Text {
+  work = rng.between(0, departure - arrival)
+  marks = [">{rng.between(0, departure - work)}", "+{work}", "<{rng.between(0, departure)}"]
+  marks.filter(_ => rng.chance(0.6)).join("")
+}
+
 pub fn turns(plan: Plan) -> Turns {
   planned = Planned.of(plan, Schedule.of(plan))
   Turns.new(planned, planned.successors(plan))
@@ -144,8 +179,8 @@ pub fn frosty_board(text: Str, seed: u32, patience: u32? = none) -> Board {
   board(text, given, patience)
 }
 
-pub fn Traffic.board(self, patience: u32? = none) -> Board {
-  frosty_board(@plan_text(), @seed, patience)
+pub fn Traffic.board(self, patience: u32? = none, has_jobs: Bool = false) -> Board {
+  frosty_board(@plan_text(has_jobs), @seed, patience)
 }
 
 // Lets shuttles drive in a random order, as threads might, until none is free. Each drives a part

@@ -118,7 +118,9 @@ fn Supervisor.review(edit self, board: Board, shuttle: ShuttleId) {
   claim if board.is_held(shuttle) { @agenda.has_thaw(shuttle) }
 
   if board.state(shuttle) is :held {
-    @agenda.set(Appointment { tick: board.shuttles[shuttle].ready, purpose: :thaw, shuttle })
+    // The shuttle may not be ready until later, but a job mustn't count as part of its stall.
+    tick = board.stall_end(board.progress[shuttle])
+    @agenda.set(Appointment { tick, purpose: :thaw, shuttle })
   } else if @chance_of(board, shuttle) is some(tick) {
     @agenda.set(Appointment { tick, purpose: :swap, shuttle })
   } else {
@@ -164,6 +166,7 @@ fn Supervisor.chance_of(edit self, board: Board, shuttle: ShuttleId) -> Int? {
 }
 
 // While no shuttle is free, each one that hasn't parked is held, or in a line behind one that is.
+// It's only stuck in that line once it's ready, after any job.
 fn holdup_of(board: Board, start: ShuttleId) -> Holdup {
   var shuttle = start, tick = 0
   while board.state(shuttle) is :waiting(wait) {

@@ -117,3 +117,31 @@ test "a shuttle that passes two others passes each for its own stall" {
   expect supervise(edit board).map(decision => (decision.swap.yielder, decision.stall))
     == [(6, 3), (1, 0)]
 }
+
+fn swap_ticks(text: Str, stalls: [(Int, Int)]) -> List<Int> {
+  var board = samples.board(text, stalls, patience: 2)
+  _ = expect_plain_run(board, 2, 0)
+  supervise(edit board).map(decision => decision.tick)
+}
+
+test "nobody loses a turn for working or for awaiting READY" {
+  text = "ann: 0,1{each("+20", ">20")} 1,1 2,1\nbo: 1,0 1,1@30 1,2"
+  expect swap_ticks(text, [(0, each(0, 2))]).is_empty()
+}
+
+test "a stall before a job counts only while it lasts" {
+  text = "ann: 0,1{each("+20", ">20")} 1,1 2,1\nbo: 1,0 1,1@30 1,2"
+  expect swap_ticks(text, [(0, 6), (3, 5)]) == [5]
+  expect swap_ticks(text, [(0, 6), (3, 6)]).is_empty()
+}
+
+test "until its job ends, a shuttle passes nobody" {
+  text = "ann: 0,1 1,1 2,1\nbo: 1,0{each("+7", ">7")} 1,1 1,2"
+  expect swap_ticks(text, [(0, 20)]) == [7]
+}
+
+test "until its job ends, a shuttle isn't stuck in line" {
+  text = "a: -1,0 -1,1\nb: -2,0{each("+7", ">7")} -1,0 0,0 1,0\nc: 0,-1 0,0@20 0,1"
+  expect swap_ticks(text, [(0, 20)]) == [7]
+  expect swap_ticks(text, [(0, 7)]).is_empty()
+}
