@@ -11,14 +11,15 @@ fn expect_plain_run(board: Board, patience: u32?, outcome: Outcome) {
 
 test "threads arrive as in the plain version" (traffic: Traffic, has_swaps: Bool) {
   patience: u32? = if has_swaps { 1 } else { none }
-  board = traffic.board(patience)
+  board = traffic.board(patience, has_jobs: each(false, true))
   expect_plain_run(board, patience, run(board, each(1, traffic.shuttles)))
 }
 
 test "however the threads take turns, on any number of carriers" {
   patience: u32? = each(none, 1)
   walks = samples.random_walks(2, 4, 4, 5, 12, is_careful: true)
-  board = samples.frosty_board(samples.text_of(walks), 1, patience)
+  text = each(samples.text_of(walks), samples.text_with_jobs(walks, 1))
+  board = samples.frosty_board(text, 1, patience)
   carriers = each(1, 3, 5)
   outcome = simulate(only: [], () => run(board, carriers))
   expect_plain_run(board, patience, outcome)

@@ -7,6 +7,8 @@ pub data Job { visit: VisitId, ready: u32? = none, work: u32? = none, due: u32? 
 // Returns when the job ends, if its shuttle has arrived and is over any stall at `tick`.
 pub fn Job.end(self, tick: Int) -> Int { max(tick, @ready else 0) + (@work else 0) }
 
+pub fn Job.can_take_time(self) -> Bool { (@ready else 0) > 0 or (@work else 0) > 0 }
+
 pub type Jobs { pub readonly all: List<Job> = [] }
   claim every j in 0..@all.size {
     every i in 0..j { @all[i].visit < @all[j].visit }
@@ -23,6 +25,12 @@ pub fn Jobs.push(edit self, job: Job) {
 // Returns the jobs that are at this visit or a later one.
 pub inline fn Jobs.from(self, visit: VisitId) -> [Job] {
   @all[@all.partition_point(job => job.visit < visit)..]
+}
+
+// Returns the jobs at the visits from `start` up to `end`.
+pub fn Jobs.between(self, start: VisitId, end: VisitId) -> [Job] {
+  later = @from(start)
+  later[..later.partition_point(job => job.visit < end)]
 }
 
 pub inline fn Jobs.at(self, visit: VisitId) -> Job? {

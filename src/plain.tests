@@ -395,6 +395,10 @@ pub fn after_swaps(
   for other in reverse unfinished_ahead(plan, queues, progress, visit) {
     for (mine, theirs) in shared_stretch(plan, visit, other) {
       if [mine, theirs].any(id => progress[shuttle_of(plan, id)] >= id) { return none }
+      for job in plan.jobs.all {
+        if job.visit == mine and max(job.ready else 0, job.work else 0) > 0 { return none }
+      }
+
       edit queue = swapped[plan.visits[mine]]
       place = try queue.find(theirs)
       if queue.get(place + 1) != mine { return none }

@@ -183,6 +183,11 @@ pub fn Traffic.board(self, patience: u32? = none, has_jobs: Bool = false) -> Boa
   frosty_board(@plan_text(has_jobs), @seed, patience)
 }
 
+pub fn busy_board_with_jobs(seed: u32, patience: u32) -> Board {
+  walks = random_walks(seed, 8, 8, 18, 20, is_careful: true)
+  frosty_board(text_with_jobs(walks, seed), seed, patience)
+}
+
 // Lets shuttles drive in a random order, as threads might, until none is free. Each drives a part
 // of its leg at a time, and no shuttle may enter a cell that another is in.
 pub fn drive_at_random(edit board: Board, edit rng: random.Rng) {

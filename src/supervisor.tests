@@ -69,7 +69,8 @@ fn expect_plain_run(take board: Board, patience: u32, seed: u32) -> Int {
 type Patience = u32 where it <= 4
 
 test "swaps and arrivals are those of a run on one clock" (traffic: Traffic, patience: Patience) {
-  _ = expect_plain_run(traffic.board(patience), patience, traffic.seed)
+  board = traffic.board(patience, has_jobs: each(false, true))
+  _ = expect_plain_run(board, patience, traffic.seed)
 }
 
 test "that holds in heavy traffic, with many swaps" {
@@ -80,6 +81,15 @@ test "that holds in heavy traffic, with many swaps" {
   }
 
   expect swap_count > 300
+}
+
+test "and in heavy traffic with jobs" {
+  var swap_count = 0
+  for seed in u32(0)..45 {
+    swap_count += expect_plain_run(samples.busy_board_with_jobs(seed, seed % 3), seed % 3, seed)
+  }
+
+  expect swap_count > 150
 }
 
 // A search of 100,000 plans found these. In the first, a swap makes another possible for a shuttle

@@ -14,6 +14,7 @@ pub type Refusal =
   | entered       // One of the two has entered the stretch.
   | turn_between  // A third shuttle has a turn between theirs, further along it.
   | never_leaves  // The leader's route ends in it.
+  | has_job       // The leader has a job in it with READY or WORK above 0.
   | circular_wait
 
 // Returns the leader's and the yielder's visits to the cell that's `offset` into the stretch.
@@ -229,6 +230,10 @@ fn Turns.try_swap(edit self, plan: Plan, progress: [VisitId], swap: Swap, edit s
   }
 
   if swap.leader_exit() > plan.ends[leading] { fail Refusal.never_leaves }
+  if plan.jobs.between(swap.leader, swap.leader_exit()).any(job => job.can_take_time()) {
+    fail Refusal.has_job
+  }
+
   for offset in 0..swap.length {
     invariant every done in 0..Int(offset) {
       @places.is_just_before(plan, swap.theirs(done), swap.leader + done)

@@ -54,6 +54,18 @@ test "a shuttle that would park in the stretch can't go first" {
   expect try_swap("a: 0,1 1,1 2,1\nb: 1,0 1,1@3", [0, 3], 4) fails :never_leaves
 }
 
+test "nor can one that has READY or WORK anywhere in it" {
+  cell = each("3,0@5", "2,0@6", "1,0@7")
+  text = "ann: 0,0 1,0 2,0 3,0 4,0\nbo: 3,1 3,0@5 2,0@6 1,0@7 1,1"
+  expect try_swap(text.replace(cell, "{cell}>1"), [0, 5], 6) fails :has_job
+  expect try_swap(text.replace("@7", "@7+1"), [0, 5], 6) fails :has_job
+  expect try_swap(text.replace(cell, "{cell}>0+0<1"), [0, 5], 6) succeeds
+}
+
+test "the yielder's jobs, and the leader's on either side of the stretch, don't prevent a swap" {
+  expect try_swap("a: 0,1 1,1>2+2 2,1\nb: 1,0+1 1,1@9 1,2>20+2", [0, 3], 4) succeeds
+}
+
 test "a swap that would close a circle through a third shuttle is refused" {
   // b would wait at 1,1 for c, which has to follow a through 0,1 before it crosses 1,2.
   text = """
@@ -78,7 +90,7 @@ test "a shuttle passes a whole convoy, or none of it" {
 }
 
 test "swaps are allowed just when the plain version allows them" (traffic: Traffic) {
-  plan = Plan.parse(traffic.plan_text())
+  plan = Plan.parse(traffic.plan_text(has_jobs: each(false, true)))
   var turns = samples.turns(plan), queues = plain.planned_queues(plan), progress = plan.starts()
   var rng = random.new(traffic.seed), search = Search.new(progress.size)
   while progress != plan.ends {
