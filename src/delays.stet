@@ -7,6 +7,9 @@
 // A swap isn't blamed for a delay that was there before it. Where one ended a wait, the trace goes
 // on with the shuttle that was waited for. Where one began a wait, the trace covers that wait, and
 // then goes on with the shuttle that gave way.
+//
+// A job is in the run with no stalls too, so a trace passes over it. One that had to wait for READY
+// ended on time, and so a trace stops there.
 import ./board { Board }
 import ./plan { Plan, VisitId }
 import ./schedule { Schedule }
@@ -109,7 +112,7 @@ pub fn Delays.trace(self, end: VisitId) -> Trace {
     @board.arrivals.prefetch(Int(point.visit) - 32)
     (earlier, link) = @cause_of(point)
     if link is some(Link { visit, reason: :gave_way(decision), .. }) {
-      since = max(decision.tick, @board.arrivals.at(visit - 1) + @board.stalls.at(visit - 1))
+      since = max(decision.tick, @board.job_end(visit - 1))
       meanwhile = @links_since(since, earlier)
       ticks = point.departure() - since - meanwhile.sum(other => other.ticks)
       links.push(Link { visit, reason: :gave_way(decision), ticks })
@@ -127,10 +130,13 @@ pub fn Delays.trace(self, end: VisitId) -> Trace {
 // Returns what led up to `end` from tick `since` on. Only the stalls have ticks.
 fn Delays.links_since(self, since: Int, end: Point) -> List<Link> {
   var links = List<Link>(), point = end
-  while point.departure() > since {
+  while point.departure() > since and not @has_awaited_ready(point) {
     (earlier, link) = @cause_of(point)
-    if link is some(found) {
-      links.push(Link { ..found, ticks: min(found.ticks, point.departure() - since) })
+    if link is some(Link { visit, reason: :stalled, ticks }) {
+      part = ticks - max(since - earlier.tick, 0)
+      if part > 0 { links.push(Link { visit, reason: :stalled, ticks: part }) }
+    } else if link is some(found) {
+      links.push(found)
     }
 
     point = earlier
@@ -139,14 +145,22 @@ fn Delays.links_since(self, since: Int, end: Point) -> List<Link> {
   links
 }
 
+// Whether the shuttle has been waiting for READY since its stall ended, or since it arrived.
+fn Delays.has_awaited_ready(self, point: Point) -> Bool {
+  job = @board.plan.jobs.at(point.visit - 1) else return false
+  @board.stall_end(job.visit) < min(point.departure(), job.ready else 0)
+}
+
 // Returns the point that led to this one, and what came between them.
 inline fn Delays.cause_of(self, point: Point) -> (Point, Link?) {
   visit = point.visit
   arrival = Point { visit: visit - 1, tick: @board.arrivals.at(visit - 1) }
   stayed = point.departure() - arrival.tick
   if stayed == 0 { return (arrival, none) }
-  if stayed <= @board.stalls.at(visit - 1) {
-    return (arrival, Link { visit, reason: :stalled, ticks: stayed })
+  if point.departure() <= @board.job_end(visit - 1) {
+    ticks = min(stayed, @board.stalls.at(visit - 1))
+    if ticks == 0 { return (arrival, none) }
+    return (arrival, Link { visit, reason: :stalled, ticks })
   }
 
   (ahead, reason) = @awaited_until(point.departure(), visit)

@@ -51,6 +51,30 @@ test "a leader's stall is blamed while a shuttle gives way, and not before" {
   ]
 }
 
+test "a job has no link, and a trace ends at a wait for READY" {
+  text = "a: 0,0 1,0>9+2 2,0+3 3,0"
+  stall = Link { visit: 3, reason: :stalled, ticks: 4 }
+  expect trace_of(text, [(0, 5), (1, 3), (2, 4)], none, 3) == Trace { links: [stall], made_up: 0 }
+
+  // With one more tick, the first two stalls outlast that wait.
+  trace = trace_of(text, [(0, 6), (1, 3), (2, 4)], none, 3)
+  expect trace.links.map(link => link.ticks) == [4, 3, 6] and trace.made_up == 8
+}
+
+// Returns the ticks of a's links. It gives way to b from tick 5, and b waits for c's job.
+fn ticks_behind_job(marks: Str, stall: Int) -> List<Int> {
+  text = "a: 0,1 1,1 2,1\nb: 1,0 1,1@3 1,2@30\nc: 1,2{marks} 1,3"
+  trace_of(text, [(0, 5), (6, stall)], 2, 2).links.map(link => Int(link.ticks))
+}
+
+test "a job that the leader waits for is part of the cost of giving way" {
+  expect ticks_behind_job("+20", 0) == [17, 0, 5]
+  expect ticks_behind_job("+20", 5) == [22, 0, 5]
+  expect ticks_behind_job("+20", 8) == [22, 0, 3, 5]
+  expect ticks_behind_job(">20", each(0, 8, 19)) == [17, 0, 5]
+  expect ticks_behind_job(">20", 20) == [2, 0, 15, 5]
+}
+
 fn source_of(link: Link) -> VisitId? {
   match link.reason {
     :stalled => link.visit - 1
@@ -60,7 +84,7 @@ fn source_of(link: Link) -> VisitId? {
 }
 
 test "every late tick is traced to a real stall" (traffic: Traffic, has_swaps: Bool) {
-  board = traffic.board(if has_swaps { 1 } else { none })
+  board = traffic.board(if has_swaps { 1 } else { none }, has_jobs: each(false, true))
   outcome = fleet.run(board)
   delays = Delays.new(
     outcome.board,
@@ -86,7 +110,7 @@ test "every late tick is traced to a real stall" (traffic: Traffic, has_swaps: B
 }
 
 test "the stalls in a trace are enough to cause the whole delay" (traffic: Traffic) {
-  board = traffic.board()
+  board = traffic.board(has_jobs: each(false, true))
   outcome = fleet.run(board)
   delays = Delays.new(outcome.board, [], on_time_arrivals(board.plan, Schedule.of(board.plan)))
   for end in board.plan.ends {
@@ -104,7 +128,8 @@ test "the stalls in a trace are enough to cause the whole delay" (traffic: Traff
 type Audit { run: read plain.Run, decisions: [Decision], links: [Link] }
 
 // Follows a shuttle back from `tick`, to the trace's end or through another's wait that began at
-// `since`. Each time that it stood still, the next link has to say why. Returns the ticks driven.
+// `since`. Each time that it stood still, other than for a job, the next link has to say why.
+// Returns the ticks that were spent on driving and on jobs.
 fn Audit.follow(edit self, take shuttle: Int, take tick: Int, since: Int? = none) -> Int {
   (plan, arrivals) = (@run.plan, @run.arrivals)
   var driven = 0
@@ -112,6 +137,17 @@ fn Audit.follow(edit self, take shuttle: Int, take tick: Int, since: Int? = none
     var visit = Int(plan.routes[shuttle].first)
     while arrivals[visit] < tick { visit += 1 }
     if arrivals[visit] == tick {
+      (tick, driven) = (tick - 1, driven + 1)
+      continue
+    }
+
+    stall_end = arrivals[visit - 1] + @run.stalls[visit - 1]
+    if stall_end < tick <= @run.done[visit - 1] {
+      // Nothing that came before a wait for READY is to blame.
+      if tick <= @run.ready_ticks[visit - 1] {
+        return driven + tick - (since else panic("the trace should have ended"))
+      }
+
       (tick, driven) = (tick - 1, driven + 1)
       continue
     }
@@ -146,7 +182,7 @@ fn Audit.follow(edit self, take shuttle: Int, take tick: Int, since: Int? = none
         }) == [decision]
 
         if since is none {
-          start = max(decision.tick, arrivals[visit - 1] + @run.stalls[visit - 1])
+          start = max(decision.tick, @run.done[visit - 1])
           expect link.ticks == @follow(plain.shuttle_of(plan, ahead), tick, start)
           tick = start
         } else {
@@ -178,7 +214,7 @@ fn expect_true_traces(board: Board, patience: u32) -> Int {
 }
 
 test "each link of a trace is what its move last waited for" (traffic: Traffic) {
-  _ = expect_true_traces(traffic.board(patience: 1), 1)
+  _ = expect_true_traces(traffic.board(patience: 1, has_jobs: each(false, true)), 1)
 }
 
 test "that holds in heavy traffic, where there are many swaps to choose from" {
@@ -189,6 +225,15 @@ test "that holds in heavy traffic, where there are many swaps to choose from" {
   }
 
   expect count > 100
+}
+
+test "and in heavy traffic with jobs" {
+  var count = 0
+  for seed in u32(0)..60 {
+    count += expect_true_traces(samples.busy_board_with_jobs(seed, seed % 4), seed % 4)
+  }
+
+  expect count > 20
 }
 
 // A cause comes before its effect. So the stalls that began at some tick or later can only be
@@ -216,12 +261,13 @@ fn expect_possible_blame(board: Board) {
 }
 
 test "no stall is blamed for time that was lost before it" (traffic: Traffic, patience: u8) {
-  expect_possible_blame(traffic.board(u32(patience % 8)))
+  expect_possible_blame(traffic.board(u32(patience % 8), has_jobs: each(false, true)))
 }
 
 test "nor is one in heavy traffic" {
   for seed in u32(0)..60 {
     text = samples.text_of(samples.random_walks(seed, 8, 8, 18, 20, is_careful: true))
     expect_possible_blame(samples.frosty_board(text, seed, seed % 8))
+    expect_possible_blame(samples.busy_board_with_jobs(seed, seed % 8))
   }
 }
