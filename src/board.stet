@@ -7,7 +7,7 @@ part proofs/board
 
 import ./floor { Floor }
 import ./handoffs { Handoffs, Signal, are_due }
-import ./jobs { Jobs }
+import ./jobs { Job, Jobs }
 import ./plan { Plan, ShuttleId, VisitId }
 import ./schedule { Schedule }
 import ./search { Search }
@@ -524,6 +524,12 @@ pub fn Board.next_cell_left_at(self, shuttle: ShuttleId) -> Int? {
 // For a visit that has begun, these return when any stall there is over, and then any job.
 pub fn Board.stall_end(self, visit: VisitId) -> Int { @arrivals.at(visit) + @stalls.at(visit) }
 pub fn Board.job_end(self, visit: VisitId) -> Int { @plan.jobs.done(visit, @stall_end(visit)) }
+
+// Returns by how many ticks a job missed its DUE, which is 0 if it isn't overdue.
+pub fn Board.overdue_by(self, job: Job) -> Int {
+  due = job.due else return 0
+  max(job.end(@stall_end(job.visit)) - due, 0)
+}
 
 // Ends a held shuttle's stall. It may still have a job to do, and have to wait for its turn.
 pub fn Board.thaw(edit self, shuttle: ShuttleId) {

@@ -11,6 +11,7 @@
 // A job is in the run with no stalls too, so a trace passes over it. One that had to wait for READY
 // ended on time, and so a trace stops there.
 import ./board { Board }
+import ./jobs { Job }
 import ./plan { Plan, VisitId }
 import ./schedule { Schedule }
 import ./supervisor { Decision }
@@ -22,6 +23,10 @@ pub data Link { visit: VisitId, reason: Reason, ticks: Size = 0 }
 // The links, latest first, add up to the delay plus the ticks that were made up on the way, as
 // where a shuttle would have had to wait anyway.
 pub data Trace { links: List<Link>, made_up: Size }
+
+fn Trace.of(take links: List<Link>, delay: Int) -> Trace {
+  Trace { made_up: links.sum(link => link.ticks) - delay, links }
+}
 
 pub type Reason =
   | stalled                    // in the visit before
@@ -106,6 +111,27 @@ pub fn Delays.lateness(self, visit: VisitId) -> Int {
 pub fn Delays.trace(self, end: VisitId) -> Trace {
   require @lateness(end) > 0
 
+  Trace.of(@links_to(end), @lateness(end))
+}
+
+// Returns when a job ends in a run with no stalls.
+pub fn Delays.on_time_end(self, job: Job) -> Int { job.end(@on_time.at(job.visit)) }
+
+// Returns why a job ended later than in a run with no stalls, or none if it didn't.
+pub fn Delays.job_trace(self, job: Job) -> Trace? {
+  delay = @board.job_end(job.visit) - @on_time_end(job)
+  if delay <= 0 { return none }
+  var links = @links_to(job.visit)
+  stall = @board.stalls.at(job.visit)
+  if stall > 0 {
+    links.insert(0, Link { visit: job.visit + 1, reason: :stalled, ticks: stall })
+  }
+
+  Trace.of(links, delay)
+}
+
+// Returns no links unless `end` began late.
+fn Delays.links_to(self, end: VisitId) -> List<Link> {
   var links = List<Link>(), point = Point { visit: end, tick: @board.arrivals.at(end) }
   while point.tick > @on_time.at(point.visit) {
     @on_time.prefetch(Int(point.visit) - 32)
@@ -124,7 +150,7 @@ pub fn Delays.trace(self, end: VisitId) -> Trace {
     }
   }
 
-  Trace { links, made_up: links.sum(link => link.ticks) - @lateness(end) }
+  links
 }
 
 // Returns what led up to `end` from tick `since` on. Only the stalls have ticks.

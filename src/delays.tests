@@ -109,18 +109,25 @@ test "every late tick is traced to a real stall" (traffic: Traffic, has_swaps: B
   }
 }
 
+fn run_with_stalls_of(trace: Trace, board: Board) -> plain.Run {
+  var blamed = samples.stall_ticks(board).map(_ => 0)
+  for stall in trace.links.filter_map(source_of) { blamed[stall] = board.stalls.at(stall) }
+  plain.run(board.plan, blamed)
+}
+
 test "the stalls in a trace are enough to cause the whole delay" (traffic: Traffic) {
   board = traffic.board(has_jobs: each(false, true))
   outcome = fleet.run(board)
   delays = Delays.new(outcome.board, [], on_time_arrivals(board.plan, Schedule.of(board.plan)))
   for end in board.plan.ends {
     if delays.lateness(end) == 0 { continue }
-    var blamed = samples.stall_ticks(board).map(_ => 0)
-    for stall in delays.trace(end).links.filter_map(source_of) {
-      blamed[stall] = samples.stall_ticks(board)[stall]
-    }
+    run = run_with_stalls_of(delays.trace(end), board)
+    expect run.arrivals[end] == samples.arrivals(outcome.board)[end]
+  }
 
-    expect plain.run(board.plan, blamed).arrivals[end] == samples.arrivals(outcome.board)[end]
+  for job in board.plan.jobs.all {
+    trace = delays.job_trace(job) else continue
+    expect run_with_stalls_of(trace, board).done[job.visit] == outcome.board.job_end(job.visit)
   }
 }
 
@@ -208,6 +215,19 @@ fn expect_true_traces(board: Board, patience: u32) -> Int {
     var audit = Audit { run, decisions: outcome.decisions, links }
     _ = audit.follow(plain.shuttle_of(board.plan, end), run.arrivals[end])
     count += links.count(link => link.reason is :gave_way(_) | :waited_for_swap(_))
+  }
+
+  no_stalls = plain.run(board.plan, run.stalls.map(_ => 0))
+  for job in board.plan.jobs.all {
+    (ended, unstalled) = (run.done[job.visit], no_stalls.done[job.visit])
+    expect outcome.board.job_end(job.visit) == ended and delays.on_time_end(job) == unstalled
+    expect (delays.job_trace(job) is none) == (ended <= unstalled)
+    trace = delays.job_trace(job) else continue
+    expect trace.links.sum(link => link.ticks) - trace.made_up == ended - unstalled
+    var audit = Audit { run, decisions: outcome.decisions, links: trace.links }
+
+    // From its beginning, since the audit can't follow a shuttle that has parked.
+    _ = audit.follow(plain.shuttle_of(board.plan, job.visit), ended - (job.work else 0))
   }
 
   count

@@ -183,6 +183,127 @@ test "the timeline is itself a plan, with the turns as they were taken" with sce
   })
 }
 
+test "a job that the plan itself makes overdue is listed, with no trace" with scenarios {
+  text = "ann: 0,1 1,1+5<6 2,1 3,1>12+2<13 4,1\nbo: 2,0 2,1@9 2,2\n"
+  with_tool(() => {
+    stdout = """
+      shuttle  planned  unstalled  arrived  late
+      ann           15         15       15     0
+      bo            10         10       10     0
+
+      ann's job in 3,1 (step 3) ended at tick 14, due 13, unstalled 14
+
+      2 shuttles, 6 moves, 0 stalls, 0 swaps, 1 signal, 2 jobs, 1 overdue
+
+      """
+    expect run_command("run -", input: text) == CommandResult { stdout }
+  })
+}
+
+test "the most overdue job is traced, even if its shuttle arrives on time" with scenarios {
+  text = "ann: 0,0 1,0>5+2<9 2,0 3,0+3<13 4,0>40<40 5,0\n"
+  with_tool(() => {
+    stdout = """
+      shuttle  planned  unstalled  arrived  late
+      ann           41         41       41     0
+
+      ann's job in 1,0 (step 1) ended at tick 13, due 9, unstalled 7
+      ann's job in 3,0 (step 3) ended at tick 18, due 13, unstalled 12:
+         +10  ann stalled in 0,0 from tick 0 to 10
+          -4  made up on the way
+
+      1 shuttle, 5 moves, 1 stall, 0 swaps, 0 signals, 3 jobs, 2 overdue
+
+      """
+    expect run_command("run - --stall ann:0:10", input: text) == CommandResult { stdout }
+  })
+}
+
+test "a job in a last cell is traced, and isn't in the table" with scenarios {
+  text = "ann: 0,1 1,1 2,1+4 3,1\nbo: 2,0 2,1@8 2,2+3<14\n"
+  with_tool(() => {
+    stdout = """
+      shuttle  planned  unstalled  arrived  late
+      ann            7          7       13     6
+      bo             9          9       15     6
+
+      ann is 6 ticks late:
+          +6  ann stalled in 2,1 from tick 2 to 8
+
+      bo is 6 ticks late:
+              bo waited for ann to leave 2,1
+          +6  ann stalled in 2,1 from tick 2 to 8
+
+      bo's job in 2,2 (step 2) ended at tick 18, due 14, unstalled 12:
+              bo waited for ann to leave 2,1
+          +6  ann stalled in 2,1 from tick 2 to 8
+
+      2 shuttles, 5 moves, 1 stall, 0 swaps, 1 signal, 2 jobs, 1 overdue
+
+      """
+    expect run_command("run - --stall ann:2:6", input: text) == CommandResult { stdout }
+  })
+}
+
+test "a job in a crossing prevents a swap, unless it only has a DUE" with scenarios {
+  text = "ann: 0,1 1,1 2,1 3,1 4,1\nbo: 2,0 2,1@4+3 2,2\ncy: 3,2>0+4 3,1<9 3,0\n"
+  with_tool(() => {
+    stdout = """
+      shuttle  planned  unstalled  arrived  late
+      ann            4          4       14    10
+      bo             8          8       18    10
+      cy             6          6        6     0
+
+      tick 4: cy goes before ann at 3,1
+
+      ann is 10 ticks late:
+         +10  ann stalled in 1,1 from tick 1 to 11
+
+      bo is 10 ticks late:
+              bo waited for ann to leave 2,1
+         +10  ann stalled in 1,1 from tick 1 to 11
+
+      3 shuttles, 8 moves, 1 stall, 1 swap, 2 signals, 3 jobs, 0 overdue
+
+      """
+    expect run_command("run - --stall ann:1:10", input: text) == CommandResult { stdout }
+  })
+}
+
+test "only the most overdue job can be traced, and the first in a tie" with scenarios {
+  text = "a: 0,0+1<0 1,0+1<1 2,0<2\nb: 0,5>9<0 1,5<10 2,5\nc: 0,9+2<2"
+  with_tool(() => {
+    ending = """
+
+      a's job in 0,0 (step 0) ended at tick 1, due 0, unstalled 1
+      a's job in 1,0 (step 1) ended at tick 7, due 1, unstalled 3:
+          +4  a stalled in 1,0 from tick 2 to 6
+      a's job in 2,0 (step 2) ended at tick 8, due 2, unstalled 4
+
+      b's job in 0,5 (step 0) ended at tick 9, due 0, unstalled 9
+      b's job in 1,5 (step 1) ended at tick 13, due 10, unstalled 10
+
+      3 shuttles, 4 moves, 2 stalls, 0 swaps, 0 signals, 6 jobs, 5 overdue
+
+      """
+    expect run_command("run - --stall a:1:4 --stall b:1:3", input: text).stdout.ends_with(ending)
+    expect run_command("run -", input: "c: 0,9+2<2").stdout.ends_with(", 1 job, 0 overdue\n")
+  })
+}
+
+test "a job's trace counts what a swap gained as made up" with scenarios {
+  text = "ann: 0,0 1,0 2,0 3,0 4,0\nbo: 3,1 3,0@5 2,0 1,0 1,1+1<9 1,2"
+  with_tool(() => {
+    trace = """
+      bo's job in 1,1 (step 4) ended at tick 12, due 9, unstalled 9:
+          +5  bo stalled in 1,1 from tick 6 to 11
+          -2  made up on the way
+
+      """
+    expect run_command("run - --stall ann:0:10 --stall bo:4:5", input: text).stdout.contains(trace)
+  })
+}
+
 test "a job can take the unstalled run past the last tick of a plan" with scenarios {
   with_tool(() => {
     report = run_command("run -", input: "a: 0,0>4294967294 1,0\nb: -1,0 0,0@4294967295").stdout

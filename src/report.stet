@@ -1,13 +1,13 @@
 // All the text that the command prints. A long output is made in pieces, side by side.
 import unicode
 import ./board { Board }
-import ./delays { Delays, Link }
+import ./delays { Delays, Link, Trace }
 import ./faults { CircularWait, Collision }
 import ./fleet { Outcome }
 import ./frost { BadStall }
 import ./handoffs { Handoffs }
 import ./page { Labels, Page }
-import ./plan { BadLine, Plan, ShuttleId, VisitId }
+import ./plan { BadLine, Plan, Route, ShuttleId, VisitId }
 import ./supervisor { Decision }
 import ./turns { Wait }
 
@@ -128,15 +128,16 @@ pub fn timeline(words: Words, board: Board, piece: Int) -> List<u8> {
 
 pub fn run_piece_count(outcome: Outcome) -> Size {
   outcome.decisions.size.ceil_div(swaps_per_piece)
-    + outcome.board.plan.routes.size.ceil_div(traces_per_piece)
+    + 2 * outcome.board.plan.routes.size.ceil_div(traces_per_piece)
     + 2
 }
 
-// A piece of the report, which has the arrivals, the swaps, a trace for each late shuttle and the
-// totals, with a blank line between.
+// A piece of the report, which has the arrivals, the swaps, a trace for each late shuttle, the
+// overdue jobs and the totals, with a blank line between.
 pub fn run(words: Words, outcome: Outcome, delays: Delays, piece: Int) -> List<u8> {
   board = outcome.board
   swap_pieces = outcome.decisions.size.ceil_div(swaps_per_piece)
+  route_pieces = board.plan.routes.size.ceil_div(traces_per_piece)
   var page = Page.new(0)
   if piece == 0 {
     page.add(arrivals(board, delays))
@@ -145,18 +146,30 @@ pub fn run(words: Words, outcome: Outcome, delays: Delays, piece: Int) -> List<u
     for decision in outcome.decisions.chunk_up_to(piece - 1, swaps_per_piece) {
       add_swap(edit page, words, decision)
     }
-  } else if piece < run_piece_count(outcome) - 1 {
+  } else if piece <= swap_pieces + route_pieces {
     for route in board.plan.routes.chunk_up_to(piece - 1 - swap_pieces, traces_per_piece) {
-      if delays.lateness(route.last) > 0 { add_trace(edit page, words, board, delays, route.last) }
+      if delays.lateness(route.last) > 0 { add_late(edit page, words, board, delays, route.last) }
+    }
+  } else if piece < run_piece_count(outcome) - 1 {
+    chunk = piece - 1 - swap_pieces - route_pieces
+    for route in board.plan.routes.chunk_up_to(chunk, traces_per_piece) {
+      add_overdue(edit page, words, board, delays, route)
     }
   } else {
     stalls = board.stalls.count().with_noun("stall", "stalls")
     swaps = outcome.decisions.size.with_noun("swap", "swaps")
     signals = board.signal_count.with_noun("signal", "signals")
-    page.add("\n{size(board.plan)}, {stalls}, {swaps}, {signals}\n")
+    page.add("\n{size(board.plan)}, {stalls}, {swaps}, {signals}{job_totals(board)}\n")
   }
 
   page.into_bytes()
+}
+
+fn job_totals(board: Board) -> Text {
+  jobs = board.plan.jobs.all
+  if jobs.is_empty() { return "" }
+  overdue = jobs.count(job => board.overdue_by(job) > 0)
+  ", {jobs.size.with_noun("job", "jobs")}, {overdue.with_commas()} overdue"
 }
 
 fn arrivals(board: Board, delays: Delays) -> Text {
@@ -176,11 +189,36 @@ fn arrivals(board: Board, delays: Delays) -> Text {
   unicode.format_table(rows, [:left, :right, :right, :right, :right])
 }
 
-fn add_trace(edit page: Page, words: Words, board: Board, delays: Delays, end: VisitId) {
-  found = delays.trace(end)
+fn add_late(edit page: Page, words: Words, board: Board, delays: Delays, end: VisitId) {
   page.add(
     "\n{board.plan.name_of(end)} is {delays.lateness(end).with_noun("tick", "ticks")} late:\n"
   )
+  add_trace(edit page, words, board, delays.trace(end))
+}
+
+// Adds a line for each of a shuttle's overdue jobs, and any trace of the most overdue.
+fn add_overdue(edit page: Page, words: Words, board: Board, delays: Delays, route: Route) {
+  overdue =
+    board.plan.jobs.between(route.first, route.last + 1).filter(job => board.overdue_by(job) > 0)
+  worst = overdue.find_max_by(job => board.overdue_by(job)) else return
+  page.add("\n")
+  for index, job in overdue {
+    due = job.due else panic("only a job with a DUE is overdue")
+    page.add(
+      "{route.name}'s job in {board.plan.cell_of(job.visit)} (step {job.visit - route.first})"
+    )
+    page.add(" ended at tick {board.job_end(job.visit)}, due {due}")
+    page.add(", unstalled {delays.on_time_end(job)}")
+    if index == worst and delays.job_trace(job) is some(found) {
+      page.add(":\n")
+      add_trace(edit page, words, board, found)
+    } else {
+      page.add("\n")
+    }
+  }
+}
+
+fn add_trace(edit page: Page, words: Words, board: Board, found: Trace) {
   for link in found.links {
     if link.ticks > 0 { add_cost(edit page, "+", link.ticks) } else { page.add("        ") }
     add_link(edit page, words, board, link)
