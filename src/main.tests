@@ -183,6 +183,23 @@ test "the timeline is itself a plan, with the turns as they were taken" with sce
   })
 }
 
+test "the timeline has the marks that each job was given" with scenarios {
+  text = "ann: 2,1 2,2\nbo: 0,1 1,1>0+6 2,1 3,1 4,1\ncy: 3,0 3,1@11<9 3,2\n"
+  with_tool(() => {
+    stdout = """
+      ann: 2,1@0 2,2@21
+      bo: 0,1@0 1,1@1>0+6 2,1@22 3,1@23 4,1@24
+      cy: 3,0@0 3,1@8<9 3,2@9
+
+      """
+    expect run_command("run - --stall ann:0:20 --timeline", input: text) == CommandResult { stdout }
+    expect run_command("graph -", input: stdout).stdout.contains("cy (step 1) hands off to bo")
+
+    at_ends = "a: 0,0@0>1+2<3 1,0@4+0\n"
+    expect run_command("run - --timeline", input: at_ends).stdout == at_ends
+  })
+}
+
 test "a job that the plan itself makes overdue is listed, with no trace" with scenarios {
   text = "ann: 0,1 1,1+5<6 2,1 3,1>12+2<13 4,1\nbo: 2,0 2,1@9 2,2\n"
   with_tool(() => {

@@ -6,6 +6,7 @@ import ./faults { CircularWait, Collision }
 import ./fleet { Outcome }
 import ./frost { BadStall }
 import ./handoffs { Handoffs }
+import ./jobs { Job }
 import ./page { Labels, Page }
 import ./plan { BadLine, Plan, Route, ShuttleId, VisitId }
 import ./supervisor { Decision }
@@ -118,12 +119,19 @@ pub fn timeline(words: Words, board: Board, piece: Int) -> List<u8> {
       add_cell(edit page, words, visit)
       page.add("@")
       page.add_number(board.arrivals.at(visit))
+      if board.plan.jobs.at(visit) is some(job) { add_marks(edit page, job) }
     }
 
     if end > route.last { page.add("\n") }
   })
 
   page.into_bytes()
+}
+
+fn add_marks(edit page: Page, job: Job) {
+  if job.ready is some(ready) { page.add(">{ready}") }
+  if job.work is some(work) { page.add("+{work}") }
+  if job.due is some(due) { page.add("<{due}") }
 }
 
 pub fn run_piece_count(outcome: Outcome) -> Size {
