@@ -41,6 +41,17 @@ def check_timeline(planned, driven):
             assert end <= start, f"two shuttles are in {cell} at tick {start}"
 
 
+def check_jobs(timeline):
+    """Returns how many jobs are overdue, if none had a stall before it."""
+    overdue = 0
+    for match in re.finditer(r"@(\d+)>(\d+)\+(\d+)<(\d+)(?= \S+?@(\d+)|\n)", timeline):
+        arrival, ready, work, due, next_arrival = map(float, match.groups("inf"))
+        end = max(arrival, ready) + work
+        assert end < next_arrival, f"a shuttle left before the end of {match[0]}"
+        overdue += end > due
+    return overdue
+
+
 plan = warehouse.plan(shuttles=1000, ticks=1000, side=180)
 with open("plan", "w") as file:
     file.write(plan)
@@ -61,6 +72,25 @@ assert list(map(digest, untraced)) == ["0998507b5e929c83", "7c778ae8b67c5b66"]
 
 # These take in the lines of the traces too, and only show that those haven't changed.
 assert list(map(digest, reports)) == ["83a470841d70af80", "8088cdd1f1818bd5"]
+
+# The same routes, with about 100,000 jobs.
+jobs = warehouse.with_jobs(plan, share=0.1)
+with open("jobs", "w") as file:
+    file.write(jobs)
+
+timeline = shuttles("run", "jobs", "--frost", "1", "--timeline")
+assert re.sub(r"@\d+", "", timeline) == re.sub(r"@\d+", "", jobs)
+check_timeline(routes(plan), routes(re.sub(r">\S+", "", timeline)))
+check_jobs(timeline)
+with open("timeline", "w") as file:
+    file.write(timeline)
+
+shuttles("graph", "timeline")
+
+overdue = check_jobs(shuttles("run", "jobs", "--timeline"))
+report = shuttles("run", "jobs")
+assert report.count("'s job in ") == overdue > 1000
+assert report.endswith(f", {jobs.count('>'):,} jobs, {overdue:,} overdue\n")
 
 # A reader that leaves early ends the command quietly.
 pipe = subprocess.PIPE

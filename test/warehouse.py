@@ -28,5 +28,20 @@ def plan(shuttles, ticks, side, seed=1):
     return "".join(" ".join(line) + "\n" for line in lines)
 
 
+def with_jobs(text, share, seed=1):
+    """Gives that share of a plan's visits a job, and spreads its ticks out to make room."""
+    rng = random.Random(seed)
+
+    def marked(word):
+        cell, _, tick = word.partition("@")
+        tick = 8 * int(tick or 0)
+        if rng.random() >= share:
+            return f"{cell}@{tick}"
+        return f"{cell}@{tick}>{rng.randint(0, tick // 4)}+{rng.randint(0, 7)}<{tick // 4}"
+
+    lines = (line.split() for line in text.splitlines())
+    return "".join(" ".join([name, *map(marked, words)]) + "\n" for name, *words in lines)
+
+
 if __name__ == "__main__":
     sys.stdout.write(plan(*map(int, sys.argv[1:])))
