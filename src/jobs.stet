@@ -23,7 +23,7 @@ pub fn Jobs.push(edit self, job: Job) {
 }
 
 // Returns the jobs that are at this visit or a later one.
-pub inline fn Jobs.from(self, visit: VisitId) -> [Job] {
+pub fn Jobs.from(self, visit: VisitId) -> [Job] {
   @all[@all.partition_point(job => job.visit < visit)..]
 }
 
@@ -34,6 +34,7 @@ pub fn Jobs.between(self, start: VisitId, end: VisitId) -> [Job] {
 }
 
 pub inline fn Jobs.at(self, visit: VisitId) -> Job? {
+  if @all.is_empty() { return none }  // This keeps the search out of the loops over every move.
   job = try @from(visit).first()
   if job.visit == visit { job } else { none }
 }
