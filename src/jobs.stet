@@ -29,6 +29,8 @@ pub fn Jobs.from(self, visit: VisitId) -> [Job] {
 
 // Returns the jobs at the visits from `start` up to `end`.
 pub fn Jobs.between(self, start: VisitId, end: VisitId) -> [Job] {
+  claim every job in @all { result.has(job) == (start <= job.visit < end) }
+
   later = @from(start)
   later[..later.partition_point(job => job.visit < end)]
 }

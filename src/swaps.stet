@@ -78,11 +78,14 @@ spec fn Swap.is_whole(self, plan: Plan) -> Bool {
 }
 
 // The swap is of two shuttles, over the whole stretch that they share, and neither has entered it.
-// The leader doesn't park in it.
+// The leader doesn't park in it, and has no READY or WORK there.
 pub spec fn Swap.is_allowed(self, plan: Plan, progress: [VisitId]) -> Bool {
   @is_whole(plan)
     and plan.owner(@leader) != plan.owner(@yielder)
     and @leader + @length <= plan.routes[plan.owner(@leader)].last
+    and (every job in plan.jobs.all {
+      if @is_leaders(job.visit) { (job.ready else 0) == 0 and (job.work else 0) == 0 }
+    })
     and progress.size == plan.routes.size
     and every offset in 0..Int(@length) {
       progress[plan.owner(@leader)] < @leader + offset
