@@ -52,6 +52,10 @@ pub type Board {
   claim @shuttles.size == @progress.size
     and every shuttle, at in @progress { @shuttles[shuttle].ready >= @arrivals.of(at) }
 
+  // No job begins before READY or during a stall, and no shuttle sets off until its WORK is done.
+  claim jobs_were_done(@plan, @stalls, @arrivals, @progress)
+  claim jobs_will_be_done(@plan, @stalls, @arrivals, @progress, @shuttles)
+
   // The counters say where the shuttles are, and each has got there by exactly its planned cells.
   claim @floor.shows(@plan, @progress)
 
@@ -91,6 +95,40 @@ spec fn is_long_stall(stalls: Stalls, patience: u32?, visit: VisitId) -> Bool {
   patience is some(ticks) and stalls.at(visit) > ticks
 }
 
+// Each job that a shuttle has left had its time between the end of the stall and the departure.
+spec fn jobs_were_done(plan: Plan, stalls: Stalls, arrivals: Ticks, progress: [VisitId]) -> Bool {
+  opaque
+
+  progress.size == plan.routes.size and every job in plan.jobs.all {
+    if job.visit < plan.visits.size and job.visit < progress[plan.owner(job.visit)] {
+      job.fits(arrivals.of(job.visit) + stalls.at(job.visit), arrivals.of(job.visit + 1) - 1)
+    }
+  }
+}
+
+// A shuttle isn't ready until the job that it's at has had its time, and will stop for the next.
+spec fn jobs_will_be_done(
+  plan: Plan,
+  stalls: Stalls,
+  arrivals: Ticks,
+  progress: [VisitId],
+  shuttles: [Shuttle],
+) -> Bool {
+  opaque
+
+  shuttles.size == progress.size and every shuttle, at in progress {
+    shuttles[shuttle].minds_jobs(at, arrivals.of(at), stalls, plan.jobs)
+  }
+}
+
+spec fn Shuttle.minds_jobs(self, visit: VisitId, arrival: Int, stalls: Stalls, jobs: Jobs) -> Bool {
+  visit >= @last
+    or (every job in jobs.all {
+      (if job.visit == visit { job.fits(arrival + stalls.at(visit), @ready) })
+        and if job.visit > visit { job.visit >= @next_stop }
+    })
+}
+
 pub type State = free | waiting(Wait) | held | parked
 
 pub fn Board.new(
@@ -124,6 +162,14 @@ pub fn Board.new(
 
     invariant every other, own in shuttles {
       own.noticed_at is none or is_long_stall(stalls, patience, progress[other])
+    }
+
+    invariant every other, own in shuttles {
+      if other < shuttle {
+        own.minds_jobs(progress[other], 0, stalls, plan.jobs)
+      } else {
+        own.next_stop == progress[other]
+      }
     }
 
     invariant shuttle - stopped.size
@@ -178,10 +224,14 @@ fn Shuttle.arrive(
   patience: u32?,
 ) {
   claim @ready >= tick
+  claim if (every job in jobs.all { not (visit <= job.visit < old @next_stop) }) {
+    @minds_jobs(visit, tick, stalls, jobs)
+  }
+
   claim @noticed_at == old @noticed_at or is_long_stall(stalls, patience, visit)
 
   @ready = tick
-  if visit == @next_stop and visit < @last {
+  if visit >= @next_stop and visit < @last {
     stall = stalls.at(visit)
     @ready = jobs.done(visit, tick + stall)
     if patience is some(ticks) and stall > ticks { @noticed_at = tick + ticks }
@@ -285,10 +335,11 @@ pub inline fn Board.prefetch(self, shuttle: ShuttleId) {
   @handoffs.prefetch(visit)
 }
 
-// The shuttle is free, and may drive on along its own route to `end` without a wait.
+// The shuttle is free, and may drive on along its own route to `end` without a wait or a stop.
 pub spec fn Board.is_cleared(self, shuttle: ShuttleId, end: VisitId) -> Bool {
   shuttle < @progress.size
     and @progress[shuttle] < end <= @plan.routes[shuttle].last
+    and end <= max(@shuttles[shuttle].next_stop, @progress[shuttle] + 1)
     and @shuttles[shuttle].noticed_at is none
     and every visit in @progress[shuttle] + 1..end + 1 {
       @progress[@turns.waits[visit].giver] >= @turns.waits[visit].needs
@@ -353,6 +404,7 @@ pub fn Board.drive_leg(edit self, shuttle: ShuttleId, end: VisitId, edit freed: 
   proof way_is_clear(@turns, @plan, @progress, shuttle, end)
   tick =
     cross(@plan, shuttle, @progress, end, @shuttles[shuttle].ready, edit @floor, edit @arrivals)
+  proof leg_skips_no_job(old self, @arrivals, shuttle, end)
   @signal_count += @handoffs.signal(@plan, @turns, @progress, shuttle, end, edit @signals)
   proof signals_wake_the_freed(old self, @signals, shuttle, end)
   @free_count += wake(@signals, @shuttles, @progress, edit freed)
@@ -461,6 +513,17 @@ spec fn agree(arrivals: Ticks, floor: Floor, plan: Plan, progress: [VisitId]) ->
     }
 }
 
+// The visits after `start`, as far as `end`, began after `tick`. No other's tick has changed.
+spec fn has_leg(arrivals: Ticks, earlier: Ticks, start: Int, end: Int, tick: Int) -> Bool {
+  every visit: Int {
+    if start < visit <= end {
+      arrivals.of(visit) > tick
+    } else {
+      arrivals.of(visit) == earlier.of(visit)
+    }
+  }
+}
+
 // Moves a shuttle over the floor, setting off at `tick` or later, and returns when it reaches
 // `end`.
 fn cross(
@@ -479,6 +542,7 @@ fn cross(
   claim floor.shows(plan, moved)
   claim arrivals.keep_apart(plan, moved) and agree(arrivals, floor, plan, moved)
   claim result >= arrivals.of(end)
+  claim has_leg(arrivals, old arrivals, progress[shuttle], end, old tick)
   claim every other, at in progress { other == shuttle or arrivals.of(at) == (old arrivals).of(at) }
 
   for visit in progress[shuttle]..end {
@@ -486,7 +550,8 @@ fn cross(
 
     invariant floor.shows(plan, now)
     invariant arrivals.keep_apart(plan, now) and agree(arrivals, floor, plan, now)
-    invariant tick >= arrivals.of(visit)
+    invariant tick >= arrivals.of(visit) and tick >= old tick
+    invariant has_leg(arrivals, old arrivals, progress[shuttle], visit, old tick)
 
     prove plan.owner(visit) == shuttle and plan.owner(visit + 1) == shuttle
 

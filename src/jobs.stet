@@ -5,7 +5,16 @@ import ./plan { VisitId }
 pub data Job { visit: VisitId, ready: u32? = none, work: u32? = none, due: u32? = none }
 
 // Returns when the job ends, if its shuttle has arrived and is over any stall at `tick`.
-pub fn Job.end(self, tick: Int) -> Int { max(tick, @ready else 0) + (@work else 0) }
+pub fn Job.end(self, tick: Int) -> Int {
+  claim @fits(tick, result) and not @fits(tick, result - 1)
+
+  max(tick, @ready else 0) + (@work else 0)
+}
+
+// There's time for all of its WORK between these ticks, with none of it before READY.
+pub spec fn Job.fits(self, from: Int, to: Int) -> Bool {
+  to - (@work else 0) >= from and to - (@work else 0) >= (@ready else 0)
+}
 
 pub fn Job.can_take_time(self) -> Bool { (@ready else 0) > 0 or (@work else 0) > 0 }
 
@@ -36,6 +45,8 @@ pub fn Jobs.between(self, start: VisitId, end: VisitId) -> [Job] {
 }
 
 pub inline fn Jobs.at(self, visit: VisitId) -> Job? {
+  claim every job in @all { (result == job) == (job.visit == visit) }
+
   if @all.is_empty() { return none }  // This keeps the search out of the loops over every move.
   job = try @from(visit).first()
   if job.visit == visit { job } else { none }

@@ -63,3 +63,32 @@ proof fn signals_wake_the_freed(board: Board, signals: [Signal], shuttle: Shuttl
     not (board.is_free(other) and is_woken(signals, board.shuttles, board.progress, other))
   }
 }
+
+// A leg leaves no job but the one that it starts from, and the shuttle wasn't ready until that
+// ended.
+proof fn leg_skips_no_job(board: Board, arrivals: Ticks, shuttle: ShuttleId, end: VisitId) {
+  require board.is_cleared(shuttle, end)
+  require has_leg(
+    arrivals,
+    board.arrivals,
+    board.progress[shuttle],
+    end,
+    board.shuttles[shuttle].ready,
+  )
+  claim jobs_were_done(
+    board.plan,
+    board.stalls,
+    arrivals,
+    board.progress.with_item_at(shuttle, end),
+  )
+
+  prove every visit in board.progress[shuttle]..end + 1 { board.plan.owner(visit) == shuttle }
+  prove every job in board.plan.jobs.all {
+    if job.visit < board.plan.visits.size
+        and job.visit < board.progress[board.plan.owner(job.visit)] {
+      board.plan.owner(job.visit + 1) == board.plan.owner(job.visit)
+        and arrivals.of(job.visit) == board.arrivals.of(job.visit)
+        and arrivals.of(job.visit + 1) == board.arrivals.of(job.visit + 1)
+    }
+  }
+}
