@@ -81,14 +81,4 @@ proof fn leg_skips_no_job(board: Board, arrivals: Ticks, shuttle: ShuttleId, end
     arrivals,
     board.progress.with_item_at(shuttle, end),
   )
-
-  prove every visit in board.progress[shuttle]..end + 1 { board.plan.owner(visit) == shuttle }
-  prove every job in board.plan.jobs.all {
-    if job.visit < board.plan.visits.size
-        and job.visit < board.progress[board.plan.owner(job.visit)] {
-      board.plan.owner(job.visit + 1) == board.plan.owner(job.visit)
-        and arrivals.of(job.visit) == board.arrivals.of(job.visit)
-        and arrivals.of(job.visit + 1) == board.arrivals.of(job.visit + 1)
-    }
-  }
 }
