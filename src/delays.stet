@@ -171,10 +171,11 @@ fn Delays.links_since(self, since: Int, end: Point) -> List<Link> {
   links
 }
 
-// Whether the shuttle has been waiting for READY since its stall ended, or since it arrived.
+// Whether the shuttle was last kept by a job that had to wait for READY.
 fn Delays.has_awaited_ready(self, point: Point) -> Bool {
   job = @board.plan.jobs.at(point.visit - 1) else return false
   @board.stall_end(job.visit) < min(point.departure(), job.ready else 0)
+    and point.departure() <= @board.job_end(job.visit)
 }
 
 // Returns the point that led to this one, and what came between them.

@@ -75,6 +75,16 @@ test "a job that the leader waits for is part of the cost of giving way" {
   expect ticks_behind_job(">20", 20) == [2, 0, 15, 5]
 }
 
+test "a wait for READY doesn't hide a wait for a turn that came after it" {
+  // a gives way to b, which waits for c. c has done its job, and is waiting for d.
+  text = "a: 0,1 1,1 2,1\nb: 1,0 1,1@3 1,2@30\nc: 1,2>1 1,3\nd: 1,3 1,4"
+  expect trace_of(text, [(0, 5), (8, 20)], 2, 2).links.map(link => link.ticks) == [3, 0, 0, 15, 5]
+
+  // This is the plan that first showed it.
+  found = samples.text_with_jobs(samples.random_walks(476, 5, 6, 11, 14, is_careful: true), 476)
+  _ = expect_true_traces(samples.frosty_board(found, 476, 1), 1)
+}
+
 fn source_of(link: Link) -> VisitId? {
   match link.reason {
     :stalled => link.visit - 1
