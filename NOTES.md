@@ -13,7 +13,7 @@
 5. No shuttle is signaled about an ordering that the others imply, and no other ordering is dropped, before a swap or after it.
 6. Every tick that a shuttle is late is traced to the stall that caused it.
 7. Whatever the stalls and swaps, no job begins before READY or during its shuttle's stall, and no shuttle sets off before its WORK is all done.
-8. A plan without jobs pays nothing for them, in its answers or its speed.
+8. A plan without jobs gets the same answers as before there were any, as fast.
 
 ## Other rules
 - A stall begins when the shuttle arrives in the cell, and passes while it waits for its turn. Stalls at one step add up, and one at a shuttle's last cell is refused.

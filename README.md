@@ -55,6 +55,39 @@ A shuttle is in its first cell at tick 0, and stays in its last. It enters each 
 
 Both commands exit with 1 if the plan is refused, for a mistake, a collision or a circular wait, and with 2 for a bad option, a file that can't be read or a report that can't be written.
 
+## Jobs
+A shuttle can stop for a job, such as loading a pallet. After any `@TICK`, a cell may have these marks, in this order, as in `2,1@4>10+5<20`. Any one of them makes a job, in a first or last cell too.
+
+| Mark | What it says |
+|-|-|
+| `>READY` | The job can't begin before this tick (0) |
+| `+WORK` | It takes this many ticks (0) |
+| `<DUE` | It's overdue if it ends after this tick. That never changes how anyone moves |
+
+A job begins at READY, or when the shuttle has arrived and its stall there is over, whichever is later. The shuttle can't set off until it ends. In the plan, the next cell is entered a tick after that, unless its `@` is later. An earlier `@` is a mistake, as are marks that are repeated or out of order, marks where a cell is repeated to wait, and a job that would end past tick 4294967295. Jobs affect `graph` only through those ticks.
+
+A job isn't a stall, so nobody loses a turn for one, though a stall before it counts while it lasts. Until its job ends, a shuttle passes nobody and isn't stuck in line. It can't go first through a stretch where it has READY or WORK above 0.
+
+In [examples/jobs.plan](examples/jobs.plan), ann's stall makes bo's pallet miss its lorry:
+
+    ann: 0,1 1,1 2,1>3+4 3,1
+    bo:  2,0 2,1@9 2,2+3<14
+
+    $ tmp/main run examples/jobs.plan --stall ann:1:6
+    shuttle  planned  unstalled  arrived  late
+    ann            8          8       13     5
+    bo            10         10        5    -5
+
+    tick 3: bo goes before ann at 2,1
+
+    ann is 5 ticks late:
+        +6  ann stalled in 1,1 from tick 1 to 7
+        -1  made up on the way
+
+    2 shuttles, 5 moves, 1 stall, 1 swap, 1 signal, 2 jobs, 0 overdue
+
+`unstalled` includes jobs, and the table has each arrival in the last cell, before any job there. Jobs get no line or blame in a trace. Every overdue job is listed, and each shuttle's most overdue one is traced if it ended later than unstalled. The command still exits with 0. `--timeline` prints each job's marks.
+
 ## Size
 On four shared cores, for 1,000 shuttles with a million moves (`python3 test/warehouse.py 1000 1000 180`):
 
@@ -64,7 +97,7 @@ On four shared cores, for 1,000 shuttles with a million moves (`python3 test/war
 | `run --frost 1`, with 10,000 stalls and 9,000 swaps | 0.11 s | 38 MB |
 | `run --frost 5`, with 50,000 stalls and 32,000 swaps | 0.18 s | 40 MB |
 
-Those times vary by up to a factor of two with the machine's load. Reading, finding the handoffs and printing use every core. The shuttles' threads are Stet tasks, which take turns on one.
+Those times vary by up to a factor of two with the machine's load. With a job in every cell, a run takes under a second and 90 MB. Reading, finding the handoffs and printing use every core. The shuttles' threads are Stet tasks, which take turns on one.
 
 Finding the handoffs takes time in proportion to shuttles times moves, so `graph` takes 2.5 s for 100,000 shuttles with a million moves. If a fleet waits in one line, each trace names all the shuttles ahead, and the report for 10,000 can be over 2 GB.
 
@@ -81,8 +114,9 @@ The supervisor's work grows with the square of some lengths, or faster, which sh
 **Proved,** for any plan that's accepted, any stalls and any order of threads
 - No two shuttles are ever in one cell, and a moving one counts as in two. In the ticks that a run records, no two visits to a cell overlap. Printing those ticks is only tested.
 - Each shuttle enters exactly the cells of its route, in order, and its thread ends only once it has entered them all. Reading the routes from the plan's text is only tested.
-- Each visit waits for the turn just ahead of it in the same cell, on the counter of the shuttle that has that turn, before a swap and after it. A shuttle's thread is only kept back by such a turn, its own stall or the end of its route. Where the stalls are, how long they last, and that each move gets the earliest tick that it can, are only tested.
-- Turns only change their order by the swaps that the supervisor records. Each is between two shuttles, over the whole stretch that they share, and neither has entered it. A refused swap leaves the turns as they were. That a swap is made when it should be is only tested.
+- Each visit waits for the turn just ahead of it in the same cell, on the counter of the shuttle that has that turn, before a swap and after it. A shuttle's thread is only kept back by such a turn, its own stall or the end of its route, since a job only adds ticks. Where the stalls are, how long they last, and that each move gets the earliest tick that it can, are only tested.
+- No shuttle sets off from a job until there has been time for all of its WORK, after both its READY and the shuttle's stall there. Reading the marks, the ends that the report gives for jobs, and which are overdue, are only tested. So is a job in a last cell.
+- Turns only change their order by the swaps that the supervisor records. Each is between two shuttles, over the whole stretch that they share, and neither has entered it. The one that goes first has no READY or WORK there. A refused swap leaves the turns as they were. That a swap is made when it should be, and never for a job, is only tested.
 - No swap makes a circular wait. Until every shuttle has parked, one is free to move or is held by a stall, and the supervisor forgets no stall.
 - When a move or the supervisor sets a shuttle free, the thread that did it rings that shuttle's bell before it sleeps or ends. A thread sleeps only when its shuttle can't move, on its own bell, with no other wait since it looked.
 
@@ -96,19 +130,19 @@ The supervisor's work grows with the square of some lengths, or faster, which sh
 - Every shuttle has parked when the threads have ended, so none was left without a thread.
 - Each move also claims its cell on a floor that knows nothing of handoffs. It's proved that this never finds a clash.
 
-**Tested** against plain versions, on generated plans and in varied orders of threads
+**Tested** against plain versions, on generated plans with and without jobs, and in varied orders of threads
 - A plan is read to the same routes, or the same first mistake, however it's cut into pieces.
 - Exactly the plans with a collision or a circular wait are refused, and a swap is refused just when the plain version refuses it.
 - Exactly the implied orderings are dropped, at the start and after each swap, and each of the rest is signaled once.
-- Every arrival and swap is at the tick that it has in a run on one clock that honors every ordering, and each swap is over the same stretch.
-- Each trace adds up to its delay, and each of its lines is what that move last waited for. No stall is blamed for time that was lost before it began. Without swaps, the stalls that a trace names are enough to cause its delay.
+- Every arrival, swap and end of a job is at the tick that it has in a run on one clock that honors every ordering, and each swap is over the same stretch.
+- Each trace, of a shuttle or a job, adds up to its delay, and each of its lines is what that move last waited for. No stall is blamed for time that was lost before it began. Without swaps, the stalls that a trace names are enough to cause its delay.
 
-test/large.py also checks the timeline of a million moves, and that the outputs for the table above haven't changed.
+test/large.py also checks the timeline of a million moves, with and without jobs, and that the outputs for the table above haven't changed.
 
 ## The code
 | In src/ | What it has |
 |-|-|
-| plan, reading, input | The routes, their parser, and reading a file in pieces |
+| plan, jobs, reading, input | The routes and their jobs, the parser, and reading a file in pieces |
 | schedule, faults | An order for all the moves, or the collision or circular wait that prevents one |
 | turns, linking, swaps | Each cell's order of turns, linking them from the schedule, and swapping |
 | queues, proofs/ | What the claims say of the turns, and the longer lemmas |

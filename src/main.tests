@@ -339,6 +339,29 @@ test "the README's example" with scenarios {
   })
 }
 
+const jobs: [u8] = embed "../examples/jobs.plan"
+
+test "the README's example of jobs" with scenarios {
+  scenarios.run(main, autostart: false, files: [("jobs", jobs)], () => {
+    stdout = """
+      shuttle  planned  unstalled  arrived  late
+      ann            8          8       13     5
+      bo            10         10        5    -5
+
+      tick 3: bo goes before ann at 2,1
+
+      ann is 5 ticks late:
+          +6  ann stalled in 1,1 from tick 1 to 7
+          -1  made up on the way
+
+      2 shuttles, 5 moves, 1 stall, 1 swap, 1 signal, 2 jobs, 0 overdue
+
+      """
+    expect run_command("run jobs --stall ann:1:6") == CommandResult { stdout }
+    expect run_command("run jobs --stall bo:2:1").exit_code == 2
+  })
+}
+
 test "a seed repeats its frost" with scenarios {
   with_tool(() => {
     first = run_command("run crossing --frost 100 --seed 7")
