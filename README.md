@@ -73,18 +73,26 @@ In [examples/jobs.plan](examples/jobs.plan), ann's stall makes bo's pallet miss 
     ann: 0,1 1,1 2,1>3+4 3,1
     bo:  2,0 2,1@9 2,2+3<14
 
-    $ tmp/main run examples/jobs.plan --stall ann:1:6
+    $ tmp/main run examples/jobs.plan --stall ann:2:6
     shuttle  planned  unstalled  arrived  late
     ann            8          8       13     5
-    bo            10         10        5    -5
-
-    tick 3: bo goes before ann at 2,1
+    bo            10         10       15     5
 
     ann is 5 ticks late:
-        +6  ann stalled in 1,1 from tick 1 to 7
+        +6  ann stalled in 2,1 from tick 2 to 8
         -1  made up on the way
 
-    2 shuttles, 5 moves, 1 stall, 1 swap, 1 signal, 2 jobs, 0 overdue
+    bo is 5 ticks late:
+            bo waited for ann to leave 2,1
+        +6  ann stalled in 2,1 from tick 2 to 8
+        -1  made up on the way
+
+    bo's job in 2,2 (step 2) ended at tick 18, due 14, unstalled 13:
+            bo waited for ann to leave 2,1
+        +6  ann stalled in 2,1 from tick 2 to 8
+        -1  made up on the way
+
+    2 shuttles, 5 moves, 1 stall, 0 swaps, 1 signal, 2 jobs, 1 overdue
 
 `unstalled` includes jobs, and the table has each arrival in the last cell, before any job there. Jobs get no line or blame in a trace. Every overdue job is listed, and each shuttle's most overdue one is traced if it ended later than unstalled. The command still exits with 0. `--timeline` prints each job's marks.
 
@@ -130,14 +138,14 @@ The supervisor's work grows with the square of some lengths, or faster, which sh
 - Every shuttle has parked when the threads have ended, so none was left without a thread.
 - Each move also claims its cell on a floor that knows nothing of handoffs. It's proved that this never finds a clash.
 
-**Tested** against plain versions, on generated plans with and without jobs, and in varied orders of threads
+**Tested** against plain versions, on generated plans and in varied orders of threads
 - A plan is read to the same routes, or the same first mistake, however it's cut into pieces.
 - Exactly the plans with a collision or a circular wait are refused, and a swap is refused just when the plain version refuses it.
 - Exactly the implied orderings are dropped, at the start and after each swap, and each of the rest is signaled once.
 - Every arrival, swap and end of a job is at the tick that it has in a run on one clock that honors every ordering, and each swap is over the same stretch.
 - Each trace, of a shuttle or a job, adds up to its delay, and each of its lines is what that move last waited for. No stall is blamed for time that was lost before it began. Without swaps, the stalls that a trace names are enough to cause its delay.
 
-test/large.py also checks the timeline of a million moves, with and without jobs, and that the outputs for the table above haven't changed.
+The tests of reading, swaps, runs and traces use plans with jobs too. test/large.py also checks the timeline of a million moves, with and without jobs, and that the outputs for the table above haven't changed.
 
 ## The code
 | In src/ | What it has |

@@ -346,18 +346,26 @@ test "the README's example of jobs" with scenarios {
     stdout = """
       shuttle  planned  unstalled  arrived  late
       ann            8          8       13     5
-      bo            10         10        5    -5
-
-      tick 3: bo goes before ann at 2,1
+      bo            10         10       15     5
 
       ann is 5 ticks late:
-          +6  ann stalled in 1,1 from tick 1 to 7
+          +6  ann stalled in 2,1 from tick 2 to 8
           -1  made up on the way
 
-      2 shuttles, 5 moves, 1 stall, 1 swap, 1 signal, 2 jobs, 0 overdue
+      bo is 5 ticks late:
+              bo waited for ann to leave 2,1
+          +6  ann stalled in 2,1 from tick 2 to 8
+          -1  made up on the way
+
+      bo's job in 2,2 (step 2) ended at tick 18, due 14, unstalled 13:
+              bo waited for ann to leave 2,1
+          +6  ann stalled in 2,1 from tick 2 to 8
+          -1  made up on the way
+
+      2 shuttles, 5 moves, 1 stall, 0 swaps, 1 signal, 2 jobs, 1 overdue
 
       """
-    expect run_command("run jobs --stall ann:1:6") == CommandResult { stdout }
+    expect run_command("run jobs --stall ann:2:6") == CommandResult { stdout }
     expect run_command("run jobs --stall bo:2:1").exit_code == 2
   })
 }
