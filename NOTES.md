@@ -1,9 +1,8 @@
 # Notes
 
 ## Open questions about the spec
-- **May a shuttle wait in a cell after its job there?** Yes. `1,0+2 1,0 2,0` is a job and then a tick's wait. Only marks on the repeat itself, as in `1,0 1,0+2`, are a mistake.
-- **Can a shuttle stall before a job in its last cell?** No. A stall there is still refused, and frost causes none.
-- **Whose fault is it if a shuttle gives way, and the one that went first then waits for a third one's job?** Jobs get no blame, so that time is part of the cost of giving way, and goes to the stall for which the swap was made.
+- **May a shuttle be planned to leave after the last tick?** No. Leaving takes a tick as a move does, so `1,0@4294967295 out` is the same mistake as a move there.
+- **Does a job in a last cell come before leaving?** Yes. The shuttle leaves when the job ends, and READY or WORK there still keeps it from going first.
 
 ## Rules that must always hold
 1. Two shuttles are never in one cell, however late any of them is.
@@ -14,6 +13,8 @@
 6. Every tick that a shuttle is late is traced to the stall that caused it.
 7. Whatever the stalls and swaps, no job begins before READY or during its shuttle's stall, and no shuttle sets off before its WORK is all done.
 8. A plan without jobs gets the same answers as before there were any, as fast.
+9. A shuttle that has left the floor holds nobody up.
+10. A plan without `out` at the end of a route gets the same answers as before shuttles could leave, as fast.
 
 ## Other rules
 - A stall begins when the shuttle arrives in the cell, and passes while it waits for its turn. Stalls at one step add up, and one at a shuttle's last cell is refused.
@@ -30,9 +31,12 @@
 
 ### Jobs
 - A `+` at the start of a coordinate is its sign, so `1,+2` has no job and `1,+2+3` has one.
-- A job may be planned to end at the last tick, if its route ends there too. `unstalled` can be past that tick.
+- A job may be planned to end at the last tick, if its shuttle parks there. `unstalled` can be past that tick.
 - A trace ends at a job that had to wait for READY. If the shuttle was too late to wait, its stalls are named in full, and the wait that it saved is "made up on the way".
 - A timeline keeps a mark of 0, and drops a number's leading zeros.
+
+### Leaving
+- A mistake with `out` names that word, and not one that follows it. Only a tick or marks count as joined to it for the message: `outside` and `2,0out` are bad cells.
 
 ### Settled by the owner
 - A shuttle's thread needn't be one of the operating system's. Each shuttle has a task of its own, which sleeps until it's signaled, and one system thread carries them all. `default_carriers` in src/fleet.stet spreads them over up to 256 with the same output, but a shift's run then takes 2 to 6 s in place of 0.1 to 0.2 s.
@@ -42,3 +46,6 @@
 - A shuttle is late compared with the same plan run without stalls, and not with the plan's own `@` ticks, which the shuttles ignore.
 - Time that's lost by giving way is the fault of the stall for which the swap was made, apart from any stall that holds up the other shuttle during the wait. A trace doesn't branch, so earlier stalls of that other shuttle, or of those that it waits for, aren't named. With swaps, a run with only a trace's stalls may therefore have a shorter delay.
 - A plan has no limit on its size. The few shapes that README.md lists as slow may stay slow.
+- A shuttle may wait in a cell after its job there. `1,0+2 1,0 2,0` is a job and then a tick's wait. Only marks on the repeat itself, as in `1,0 1,0+2`, are a mistake.
+- A shuttle can't stall before a job in its last cell. A stall there is refused, and frost causes none.
+- If a shuttle gives way, and the one that went first then waits for a third one's job, that time is part of the cost of giving way. Jobs get no blame, so it goes to the stall for which the swap was made.
