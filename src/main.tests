@@ -328,6 +328,35 @@ test "a job can take the unstalled run past the last tick of a plan" with scenar
   })
 }
 
+test "a shuttle that leaves hands off its last cell, and that isn't a move" with scenarios {
+  with_tool(() => {
+    stdout = """
+      2,0: ann (step 2) hands off to bo (step 2)
+      2,0: bo (step 2) hands off to cy (step 2)
+      3 shuttles, 6 moves, 2 orderings: 2 kept, 0 implied
+
+      """
+    expect run_command("graph -", input: samples.lift) == CommandResult { stdout }
+  })
+}
+
+test "a shuttle has its last cell until it's gone" with scenarios {
+  with_tool(() => {
+    for ann in ["ann: 0,0 1,0 1,0@5 out", "ann: 0,0 1,0+4 out"] {
+      expect run_command("graph -", input: "{ann}\nbo: 1,1 1,0@5 2,0\n")
+        == refusal("ann and bo are both in 1,0 at tick 5")
+      expect run_command("graph -", input: "{ann}\nbo: 1,1 1,0@6 2,0\n").exit_code == 0
+    }
+  })
+}
+
+test "an out that doesn't end its route is refused with its line" with scenarios {
+  with_tool(() => {
+    expect run_command("graph -", input: "ann: 0,0 out 1,0\n")
+      == refusal("line 1: out: out must be the last word, after a cell, with nothing joined to it")
+  })
+}
+
 const store: [u8] = embed "../examples/store.plan"
 
 test "the README's example" with scenarios {

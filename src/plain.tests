@@ -2,8 +2,8 @@
 // read a Plan's lists, and call none of the program's code.
 import ./plan { Cell, Plan }
 
-// Returns each visit as `NAME X,Y@TICK` and its marks, or just the first mistake as
-// `LINE WORD MISTAKE`.
+// Returns each visit as `NAME X,Y@TICK` and its marks, and when a shuttle is gone as
+// `NAME out@TICK`. Or it returns just the first mistake, as `LINE WORD MISTAKE`.
 pub fn stops(text: Str) -> List<Text> {
   var found = List<Text>(), names = List<Text>()
   for index, line in text.lines() {
@@ -18,7 +18,14 @@ pub fn stops(text: Str) -> List<Text> {
     if names.has(name) { return ["{index + 1} {name} repeated_name"] }
     names.push(name)
     var before: Stop? = none
-    for word in (rest else "").words() {
+    words = (rest else "").words().list()
+    for place, word in words {
+      if word == "out" and place == words.size - 1 and before is some(last) {
+        if last.done + 1 >= 1 << 32 { return ["{index + 1} out out_of_ticks"] }
+        found.push("{name} out@{last.done + 1}")
+        continue
+      }
+
       stop = stop_after(before, word) catch bad { return ["{index + 1} {word} {bad.name}"] }
       if before?.cell != stop.cell { found.push("{name} {stop.cell}@{stop.tick}{stop.marks}") }
       before = stop
@@ -42,8 +49,13 @@ type BadWord =
   | marked_wait
   | during_job
   | job_too_late
+  | bad_out
 
 fn stop_after(before: Stop?, word: Str) -> Stop {
+  if word == "out" or ["out@", "out>", "out+", "out<"].any(start => word.starts_with(start)) {
+    fail BadWord.bad_out
+  }
+
   // The cell with its tick, and then each mark. None comes until Y has begun.
   var parts: List<Text> = [""]
   for c in word.chars {

@@ -14,9 +14,26 @@ pub Cell is Shown {
   fn text(self) -> Text { "{@x},{@y}" }
 }
 
+// Where a shuttle can be. One that leaves the floor ends with a visit to a cell of its own, off the
+// grid, and parks there. So leaving frees its last cell as any move does, and waits for nobody.
+pub type Spot = floor(Cell) | out(ShuttleId)
+
+pub Spot is Shown {
+  fn text(self) -> Text {
+    if self is :floor(cell) { cell.text() } else { "out" }
+  }
+}
+
 // A shuttle's visits have consecutive ids, so it leaves visit v by entering v + 1, and the id of
 // the visit that it has reached serves as its progress counter.
-pub data Route { name: Text, first: VisitId, last: VisitId }
+pub data Route { name: Text, first: VisitId, last: VisitId, leaves: Bool = false }
+
+// To the user, leaving isn't a move or a step, so a route ends with this visit.
+pub fn Route.last_on_floor(self) -> VisitId {
+  if @leaves { @last - 1 } else { @last }
+}
+
+pub fn Route.move_count(self) -> Int { @last_on_floor() - @first }
 
 // From this visit, which is planned for `tick`, a shuttle enters a cell at each tick until its
 // next spurt begins.
@@ -24,7 +41,7 @@ pub data Spurt { visit: VisitId, tick: u32 }
 
 pub type Plan {
   pub readonly routes: List<Route> = [],
-  pub readonly cells: List<Cell> = [],
+  pub readonly cells: List<Spot> = [],
   pub readonly visits: List<CellId> = [],
   pub readonly spurts: List<Spurt> = [],  // Each route begins with one.
   pub readonly jobs: Jobs = Jobs.new(),
@@ -159,9 +176,9 @@ pub fn Plan.tick_of(self, visit: VisitId) -> u32 {
 
 pub fn Plan.route_of(self, visit: VisitId) -> read Route { @routes[@shuttle_of(visit)] }
 pub fn Plan.name_of(self, visit: VisitId) -> Str { @route_of(visit).name }
-pub fn Plan.cell_of(self, visit: VisitId) -> Cell { @cells[@visits[visit]] }
+pub fn Plan.cell_of(self, visit: VisitId) -> Spot { @cells[@visits[visit]] }
 pub fn Plan.is_last(self, visit: VisitId) -> Bool { @ends[@shuttle_of(visit)] == visit }
-pub fn Plan.move_count(self) -> Int { @visits.size - @routes.size }
+pub fn Plan.move_count(self) -> Int { @routes.sum(route => route.move_count()) }
 
 // Each shuttle's progress counter before it has moved.
 pub fn Plan.starts(self) -> List<VisitId> { @routes.map(route => route.first) }

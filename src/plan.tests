@@ -31,6 +31,13 @@ test "the next cell that's written is entered a tick after a job ends, or later"
   expect stops("a: 0,0 1,0+2 1,0 2,0") == ["a 0,0@0", "a 1,0@1+2", "a 2,0@5"]
 }
 
+test "a shuttle is gone a tick after its last cell, and any wait or job there" {
+  expect stops("a: 0,0 1,0 out") == ["a 0,0@0", "a 1,0@1", "a out@2"]
+  expect stops("a: 0,0 1,0 1,0@9 out") == ["a 0,0@0", "a 1,0@1", "a out@10"]
+  expect stops("a: 0,0 1,0>4+2 out") == ["a 0,0@0", "a 1,0@1>4+2", "a out@7"]
+  expect stops("out:0,0\tout# at once") == ["out 0,0@0", "out out@1"]
+}
+
 test "a coordinate's plus sign isn't a mark" {
   expect stops("a: +1,+2 +1,+3+4 1,+4") == ["a 1,2@0", "a 1,3@1+4", "a 1,4@6"]
 }
@@ -85,6 +92,18 @@ test mistake {
   "ann: 0,0+4294967295"             => "none"
   "ann: 0,0+4294967295 1,0"         => "1 1,0 out_of_ticks"
   "ann: 0,0>1+4294967295"           => "1 0,0>1+4294967295 job_too_late"
+  "ann: out"                        => "1 out bad_out"
+  "ann: out 0,0"                    => "1 out bad_out"
+  "ann: 0,0 out 1,0"                => "1 out bad_out"
+  "ann: 0,0 out out"                => "1 out bad_out"
+  "ann: 0,0 out@5"                  => "1 out@5 bad_out"
+  "ann: 0,0 out+2"                  => "1 out+2 bad_out"
+  "ann: 0,0 outside"                => "1 outside bad_cell"
+  "ann: 0,0 1,0out"                 => "1 1,0out bad_cell"
+  "ann: 0,0 2,0 out"                => "1 2,0 not_adjacent"
+  "ann: 0,0 1,0@4294967294 out"     => "none"
+  "ann: 0,0 1,0@4294967295 out"     => "1 out out_of_ticks"
+  "ann: 0,0+4294967295 out"         => "1 out out_of_ticks"
 }
 
 // Returns a few routes, with odd spacing, numbers at the limits, and now and then a mistake.
@@ -110,6 +129,13 @@ fn any_text(has_jobs: Bool) -> Text {
       )
       if Sim.below(2) == 0 { x += Sim.below(3) - 1 } else { y += Sim.below(3) - 1 }
       tick += if Sim.below(20) == 0 { sim.one_of([2, 50, 2147483647]) } else { 1 }
+    }
+
+    if Sim.below(3) == 0 {
+      text.add("out")
+      if Sim.below(5) == 0 {
+        text.add(sim.one_of([" ", " out", " {x},{y}", "@5", "<5", "s"]))
+      }
     }
 
     text.add(sim.one_of(["\n", "\r\n", "# a: 0,0\n\n"]))

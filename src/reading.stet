@@ -2,6 +2,7 @@
 //
 //     ann: 0,1 1,1 2,1@5  # ann enters 1,1 at tick 1, and 2,1 at tick 5
 //     bo: 2,0>3+4<9 3,0   # bo's job is ready at tick 3, takes 4 ticks, and is due at tick 9
+//     cy: 4,0 5,0 out     # cy leaves the floor from 5,0, and is gone at tick 2
 part of plan
 
 pub table Mistake | message: Str {
@@ -17,6 +18,7 @@ pub table Mistake | message: Str {
   marked_wait     | "a cell that's repeated to wait can't have marks"
   during_job      | "this tick isn't later than the end of the job before"
   job_too_late    | "the job goes on past the last tick, 4294967295"
+  bad_out         | "out must be the last word, after a cell, with nothing joined to it"
 }
 
 pub data BadLine { line: Int, word: Text, mistake: Mistake }
@@ -37,7 +39,7 @@ table Heading | dx: i32 | dy: i32 {
 // Some whole lines, up to their first mistake. Its lines and visits are counted from its own start.
 pub type Piece {
   routes: List<PieceRoute> = [],
-  // how each visit is reached, which means nothing for a route's first
+  // how each visit is reached, which means nothing for a route's first or its `out`
   headings: List<Heading> = [],
   spurts: List<Spurt> = [],
   jobs: List<Job> = [],
@@ -46,7 +48,13 @@ pub type Piece {
 }
   claim are_in_order(@spurts, @headings.size)
 
-data PieceRoute { name: Text, line: Int, start: Cell = Cell { x: 0, y: 0 }, visit_count: Size = 0 }
+data PieceRoute {
+  name: Text,
+  line: Int,
+  start: Cell = Cell { x: 0, y: 0 },
+  visit_count: Size = 0,
+  leaves: Bool = false,
+}
 
 pub fn Piece.parse(text: Str) -> Piece {
   var piece = Piece {}
@@ -73,20 +81,37 @@ fn Piece.add_route(edit self, content: Str) {
 
   // A repeated name comes before any mistake in the cells, so the Builder has to see this one.
   @routes.push(PieceRoute { name, line })
-  stops = (rest else "").trim()
+  (stops, leaves) = cut_out((rest else "").trim())
   if stops.is_empty() { fail BadLine { line, word: name, mistake: :no_cells } }
   (start, end) = @any_stop(stops, 0, none)
 
   first = @headings.size
   @spurts.push(Spurt { visit: u32(first), tick: 0 })
   @headings.push(:east)
-  @add_stops(stops[end..], start)
+  last = @add_stops(stops[end..], start)
+  if leaves { @add_out(last) }
+  @routes[@routes.size - 1].leaves = leaves
   @routes[@routes.size - 1].start = start.cell
   @routes[@routes.size - 1].visit_count = @headings.size - first
 }
 
-// Adds the words that follow a route's first.
-fn Piece.add_stops(edit self, text: Str, start: Stop) {
+// Takes `out` off the end of some words, unless it's the only one, and says whether it did.
+fn cut_out(words: Str) -> (Str, Bool) {
+  rest = words.strip_suffix("out") else return (words, false)
+  stops = rest.trim_end()
+  if stops.size < rest.size { (stops, true) } else { (words, false) }
+}
+
+// Adds the visit that takes a shuttle off the floor from its last stop.
+fn Piece.add_out(edit self, last: Stop) {
+  tick = last.done.checked_add(1)
+    else fail BadLine { line: @line_count, word: "out", mistake: :out_of_ticks }
+  @spurts.push(Spurt { visit: u32(@headings.size), tick })
+  @headings.push(:east)
+}
+
+// Adds the stops that follow a route's first, and returns its last.
+fn Piece.add_stops(edit self, text: Str, start: Stop) -> Stop {
   var previous = start, entered_at = start.tick, at: Size = 0
   while at < text.size {
     (stop, end) = quick_stop(text.bytes, at, previous) else @any_stop(text, at, previous)
@@ -105,6 +130,8 @@ fn Piece.add_stops(edit self, text: Str, start: Stop) {
 
     (previous, at) = (stop, end)
   }
+
+  previous
 }
 
 // Reads one space and a word of the usual form, and returns where that ends. It returns none for
@@ -202,7 +229,7 @@ fn read_mark(digits: Str?) -> u32? {
 // Reads a stop such as `2,1` or `2,1@5`, and checks that it can follow the previous one.
 fn read_stop(word: Str, previous: Stop?) -> Stop {
   (place, time) = word.cut('@')
-  cell = parse_cell(place) else fail Mistake.bad_cell
+  cell = parse_cell(place) else fail why_not_a_cell(place)
   given: u32? = if time is some(digits) {
     parse_tick(digits) else fail Mistake.bad_cell
   } else {
@@ -219,6 +246,11 @@ fn read_stop(word: Str, previous: Stop?) -> Stop {
   if tick <= before.tick { fail Mistake.tick_not_later }
   if tick <= before.done { fail Mistake.during_job }
   Stop.new(cell, tick)
+}
+
+// Any `out` that was in its right place has been cut off by now.
+fn why_not_a_cell(text: Str) -> Mistake {
+  if text[..text.find_in(mark_signs) else text.size] == "out" { :bad_out } else { :bad_cell }
 }
 
 fn parse_cell(text: Str) -> Cell? {
@@ -247,10 +279,11 @@ type CellIds {
   recent: List<CellId>,
 }
 
-// Each cell's id is its position in `cells`.
-spec fn CellIds.match_with(self, cells: [Cell]) -> Bool {
-  (every id, cell in cells { @all.get(cell) is some(found) and found == id })
-    and every cell, id in @all { id < cells.size and cells[id] == cell }
+// The id of each cell of the floor is its position in `cells`.
+spec fn CellIds.match_with(self, cells: [Spot]) -> Bool {
+  (every id, spot in cells {
+    if spot is :floor(cell) { @all.get(cell) is some(found) and found == id }
+  }) and every cell, id in @all { id < cells.size and cells[id] == :floor(cell) }
 }
 
 const recent_side = 256
@@ -276,7 +309,7 @@ pub fn Builder.add(edit self, piece: Piece) {
 
     @names.add(route.name)
     if route.visit_count > 0 {
-      @add_route(route, piece.headings[at + 1..at + route.visit_count])
+      @add_route(route, piece.headings[at + 1..at + route.visit_count - Int(route.leaves)])
     }
 
     at += route.visit_count
@@ -304,7 +337,7 @@ pub fn Builder.finish(take self) -> Plan {
 }
 
 fn Builder.add_route(edit self, route: PieceRoute, headings: [Heading]) {
-  claim @plan.visits.size == old @plan.visits.size + 1 + headings.size
+  claim @plan.visits.size == old @plan.visits.size + 1 + headings.size + Int(route.leaves)
     and @plan.spurts == old @plan.spurts
 
   first = u32(@plan.visits.size)
@@ -315,13 +348,24 @@ fn Builder.add_route(edit self, route: PieceRoute, headings: [Heading]) {
 
     cell = Cell { x: cell.x + heading.dx, y: cell.y + heading.dy }
     recent = @cell_ids.recent[recent_place(cell)]
-    id = if @plan.cells[recent] == cell { recent } else { @cell_ids.id_of(cell, edit @plan.cells) }
+    id = if @plan.cells[recent] == :floor(cell) {
+      recent
+    } else {
+      @cell_ids.id_of(cell, edit @plan.cells)
+    }
+
     @plan.visits.push(id)
   }
 
+  if route.leaves {
+    @plan.visits.push(u32(@plan.cells.size))
+    @plan.cells.push(:out(u32(@plan.routes.size)))
+  }
+
+  last = u32(@plan.visits.size - 1)
   @plan.block_owners.grow_to(@plan.visits.size.ceil_div(block_size), u32(@plan.routes.size))
-  @plan.ends.push(u32(@plan.visits.size - 1))
-  @plan.routes.push(Route { name: route.name, first, last: u32(@plan.visits.size - 1) })
+  @plan.ends.push(last)
+  @plan.routes.push(Route { name: route.name, first, last, leaves: route.leaves })
 }
 
 inline fn recent_place(cell: Cell) -> Int {
@@ -329,13 +373,13 @@ inline fn recent_place(cell: Cell) -> Int {
 }
 
 // Adds the cell to `cells` if it's new.
-fn CellIds.id_of(edit self, cell: Cell, edit cells: List<Cell>) -> CellId {
+fn CellIds.id_of(edit self, cell: Cell, edit cells: List<Spot>) -> CellId {
   proved require @match_with(cells)
   claim @match_with(cells) and (old cells).is_prefix_of(cells)
-  claim result < cells.size and cells[result] == cell
+  claim result < cells.size and cells[result] == :floor(cell)
 
   id = @all.get_or_insert(cell, u32(cells.size))
-  if id == cells.size { cells.push(cell) }
+  if id == cells.size { cells.push(:floor(cell)) }
   @recent[recent_place(cell)] = id
   id
 }

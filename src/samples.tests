@@ -34,6 +34,13 @@ pub const through_a_third = """
   c: 2,3 2,2@5 1,2 1,1 1,0
   """
 
+// ann and then bo take the lift at 2,0, and then cy parks there.
+pub const lift = """
+  ann: 0,0 1,0 2,0 out
+  bo: 2,2 2,1 2,0@3 out
+  cy: 4,0 3,0 2,0@6
+  """
+
 type Side = Int where 2 <= it <= 6
 type ShuttleCount = Int where 1 <= it <= 8
 type TickCount = Int where 0 <= it <= 24

@@ -66,8 +66,9 @@ fn runners(plan: Plan) -> List<(Int, Runner)> {
 fn sweep(plan: Plan) -> List<Move>? {
   var grid = Grid.of(plan) else return none
   var coming = runners(plan), active = List<Runner>(), tick = 0
-  grid.moves.reserve_exact(plan.move_count())
-  while grid.moves.size < plan.move_count() {
+  move_count = plan.visits.size - plan.routes.size  // Here leaving the floor is a move too.
+  grid.moves.reserve_exact(move_count)
+  while grid.moves.size < move_count {
     tick = if active.is_empty() { (try coming.last()).0 } else { tick + 1 }
     while coming.last() is some((start, runner)) and start == tick {
       active.push(runner)

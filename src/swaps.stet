@@ -13,7 +13,7 @@ pub data Swap {
 pub type Refusal =
   | entered       // One of the two has entered the stretch.
   | turn_between  // A third shuttle has a turn between theirs, further along it.
-  | never_leaves  // The leader's route ends in it.
+  | never_leaves  // The leader parks in it.
   | has_job       // The leader has a job in it with READY or WORK above 0.
   | circular_wait
 
