@@ -25,14 +25,14 @@ pub type Longest = u32 where it >= 1, "must be at least 1"
 // Each move has this chance to begin with a stall, of 1 to `longest` ticks.
 pub data Frost { percent: Percent, longest: Longest, seed: u64 }
 
-pub type BadStall = no_such_shuttle(Stall) | already_parked(Stall)
+pub type BadStall = no_such_shuttle(Stall) | already_parked(Stall) | leaving(Stall)
 
 // Returns the stalls that the frost and the user ask for. Those at one visit add up.
 pub fn stalls_for(plan: Plan, frost: Frost, asked: [Stall]) -> Stalls {
   var pauses = List<Pause>(), rng = random.new(frost.seed)
   chance = frost.percent / 100.0
   for route in plan.routes {
-    for visit in route.first..route.last {
+    for visit in route.first..route.last_on_floor() {
       if rng.chance(chance) {
         pauses.push(Pause { visit, ticks: rng.between(1, frost.longest) })
       }
@@ -42,7 +42,10 @@ pub fn stalls_for(plan: Plan, frost: Frost, asked: [Stall]) -> Stalls {
   for stall in asked {
     route = plan.routes.first_where(route => route.name == stall.name)
       else fail BadStall.no_such_shuttle(stall)
-    if stall.step >= route.last - route.first { fail BadStall.already_parked(stall) }
+    if stall.step >= route.move_count() {
+      fail if route.leaves { BadStall.leaving(stall) } else { BadStall.already_parked(stall) }
+    }
+
     pauses.push(Pause { visit: route.first + stall.step, ticks: stall.ticks })
   }
 

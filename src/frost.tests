@@ -27,3 +27,10 @@ test "full frost stalls every move, for no longer than it may" (seed: u64, longe
     expect if visit is 2 | 5 { ticks == 0 } else { 1 <= ticks <= longest }
   }
 }
+
+test "leaving the floor changes none of the frost's stalls" (seed: u64) {
+  frost = Frost { percent: each(50.0, 100.0), longest: 9, seed }
+  found = stalls_for(Plan.parse("ann: 0,1 1,1 2,1 out\nbo: 1,0 1,1@3 1,2 out"), frost, [])
+  expect [0, 1, 2, 4, 5, 6].map(visit => Int(found.at(u32(visit)))) == stall_ticks(frost, [])
+  expect found.at(3) == 0 and found.at(7) == 0
+}

@@ -357,6 +357,82 @@ test "an out that doesn't end its route is refused with its line" with scenarios
   })
 }
 
+test "a delay is passed on through a lift, and the table has the arrivals there" with scenarios {
+  with_tool(() => {
+    stdout = """
+      shuttle  planned  unstalled  arrived  late
+      ann            2          2        7     5
+      bo             3          4        9     5
+      cy             6          6       11     5
+
+      ann is 5 ticks late:
+          +5  ann stalled in 1,0 from tick 1 to 6
+
+      bo is 5 ticks late:
+              bo waited for ann to leave 2,0
+          +5  ann stalled in 1,0 from tick 1 to 6
+
+      cy is 5 ticks late:
+              cy waited for bo to leave 2,0
+              bo waited for ann to leave 2,0
+          +5  ann stalled in 1,0 from tick 1 to 6
+
+      3 shuttles, 6 moves, 1 stall, 0 swaps, 2 signals
+
+      """
+    expect run_command("run - --stall ann:1:5 --no-swaps", input: samples.lift)
+      == CommandResult { stdout }
+  })
+}
+
+test "a shuttle may take the lift first, but not park there first" with scenarios {
+  with_tool(() => {
+    stdout = """
+      shuttle  planned  unstalled  arrived  late
+      ann            2          2       12    10
+      bo             3          4        4     0
+      cy             6          6       14     8
+
+      tick 3: bo goes before ann at 2,0
+
+      ann is 10 ticks late:
+         +10  ann stalled in 1,0 from tick 1 to 11
+
+      cy is 8 ticks late:
+              cy waited for ann to leave 2,0
+         +10  ann stalled in 1,0 from tick 1 to 11
+          -2  made up on the way
+
+      3 shuttles, 6 moves, 1 stall, 1 swap, 2 signals
+
+      """
+    expect run_command("run - --stall ann:1:10", input: samples.lift) == CommandResult { stdout }
+  })
+}
+
+test "the timeline ends a route with out, which comes after any job" with scenarios {
+  with_tool(() => {
+    text = "out: 0,0 out # takes the lift at once\nbo: 1,0 0,0 0,1\n"
+    stdout = "out: 0,0@0 out\nbo: 1,0@0 0,0@2 0,1@3\n"
+    expect run_command("run - --timeline", input: text) == CommandResult { stdout }
+    expect run_command("run - --timeline", input: stdout) == CommandResult { stdout }
+
+    // A run ignores a planned wait here, as it does anywhere.
+    expect run_command("run - --timeline", input: "a: 0,0>2+3 0,0@20 out\nb: 1,0 0,0@21").stdout
+      == "a: 0,0@0>2+3 out\nb: 1,0@0 0,0@7\n"
+  })
+}
+
+test "a shuttle can't stall in the cell that it leaves from, or after it" with scenarios {
+  with_tool(() => {
+    for stall in ["ann:2:3", "ann:3:3"] {
+      stderr = "shuttles: --stall {stall}: the shuttle has reached its last cell by that step\n"
+      expect run_command("run - --stall {stall}", input: samples.lift)
+        == CommandResult { exit_code: 2, stderr }
+    }
+  })
+}
+
 const store: [u8] = embed "../examples/store.plan"
 
 test "the README's example" with scenarios {

@@ -18,6 +18,7 @@ pub fn bad_stall(bad: BadStall) -> Text {
   match bad {
     :no_such_shuttle(stall) => "--stall {stall}: the plan has no such shuttle"
     :already_parked(stall) => "--stall {stall}: the shuttle has parked by that step"
+    :leaving(stall) => "--stall {stall}: the shuttle has reached its last cell by that step"
   }
 }
 
@@ -114,7 +115,7 @@ pub fn timeline(words: Words, board: Board, piece: Int) -> List<u8> {
   each_part(board.plan, piece, (shuttle, start, end) => {
     route = board.plan.routes[shuttle]
     if start == route.first { page.add("{route.name}:") }
-    for visit in start..end {
+    for visit in start..min(end, route.last_on_floor() + 1) {
       page.add(" ")
       add_cell(edit page, words, visit)
       page.add("@")
@@ -122,7 +123,9 @@ pub fn timeline(words: Words, board: Board, piece: Int) -> List<u8> {
       if board.plan.jobs.at(visit) is some(job) { add_marks(edit page, job) }
     }
 
-    if end > route.last { page.add("\n") }
+    if end > route.last {
+      page.add(if route.leaves { " out\n" } else { "\n" })
+    }
   })
 
   page.into_bytes()
@@ -156,7 +159,8 @@ pub fn run(words: Words, outcome: Outcome, delays: Delays, piece: Int) -> List<u
     }
   } else if piece <= swap_pieces + route_pieces {
     for route in board.plan.routes.chunk_up_to(piece - 1 - swap_pieces, traces_per_piece) {
-      if delays.lateness(route.last) > 0 { add_late(edit page, words, board, delays, route.last) }
+      end = route.last_on_floor()
+      if delays.lateness(end) > 0 { add_late(edit page, words, board, delays, end) }
     }
   } else if piece < run_piece_count(outcome) - 1 {
     chunk = piece - 1 - swap_pieces - route_pieces
@@ -183,7 +187,7 @@ fn job_totals(board: Board) -> Text {
 fn arrivals(board: Board, delays: Delays) -> Text {
   var rows: List<List<Text>> = [["shuttle", "planned", "unstalled", "arrived", "late"]]
   for route in board.plan.routes {
-    end = route.last
+    end = route.last_on_floor()
     planned = board.plan.tick_of(end)
     rows.push([
       route.name,

@@ -62,6 +62,12 @@ test "nor can one that has READY or WORK anywhere in it" {
   expect try_swap(text.replace(cell, "{cell}>0+0<1"), [0, 5], 6) succeeds
 }
 
+test "a shuttle that leaves the floor in the stretch can go first, unless it has WORK there" {
+  text = "a: 0,1 1,1 {each("2,1", "out")}\nb: 1,0 1,1@3"
+  expect try_swap("{text} out", [0, 3], 4) == [Swap { leader: 4, yielder: 1 }]
+  expect try_swap("{text}+1 out", [0, 3], 4) fails :has_job
+}
+
 test "the yielder's jobs, and the leader's on either side of the stretch, don't prevent a swap" {
   expect try_swap("a: 0,1 1,1>2+2 2,1\nb: 1,0+1 1,1@9 1,2>20+2", [0, 3], 4) succeeds
 }
