@@ -85,6 +85,9 @@ test "a wait for READY doesn't hide a wait for a turn that came after it" {
   _ = expect_true_traces(samples.frosty_board(found, 476, 1), 1)
 }
 
+// The visits whose delays the report traces.
+fn traced_ends(plan: Plan) -> List<VisitId> { plan.routes.map(route => route.last_on_floor()) }
+
 fn source_of(link: Link) -> VisitId? {
   match link.reason {
     :stalled => link.visit - 1
@@ -104,7 +107,7 @@ test "every late tick is traced to a real stall" (traffic: Traffic, has_swaps: B
   no_stalls = plain.run(board.plan, samples.stall_ticks(board).map(_ => 0))
   for visit, tick in no_stalls.arrivals { expect delays.on_time.at(u32(visit)) == tick }
 
-  for end in board.plan.ends {
+  for end in traced_ends(board.plan) {
     late = samples.arrivals(outcome.board)[end] - no_stalls.arrivals[end]
     if late <= 0 { continue }
     trace = delays.trace(end)
@@ -129,7 +132,7 @@ test "the stalls in a trace are enough to cause the whole delay" (traffic: Traff
   board = traffic.board(has_jobs: each(false, true))
   outcome = fleet.run(board)
   delays = Delays.new(outcome.board, [], on_time_arrivals(board.plan, Schedule.of(board.plan)))
-  for end in board.plan.ends {
+  for end in traced_ends(board.plan) {
     if delays.lateness(end) == 0 { continue }
     run = run_with_stalls_of(delays.trace(end), board)
     expect run.arrivals[end] == samples.arrivals(outcome.board)[end]
@@ -220,7 +223,7 @@ fn expect_true_traces(board: Board, patience: u32) -> Int {
   delays = Delays.new(outcome.board, outcome.decisions, on_time)
   run = plain.run(board.plan, samples.stall_ticks(board), patience)
   var count = 0
-  for end in board.plan.ends.filter(end => delays.lateness(end) > 0) {
+  for end in traced_ends(board.plan).filter(end => delays.lateness(end) > 0) {
     links = delays.trace(end).links
     var audit = Audit { run, decisions: outcome.decisions, links }
     _ = audit.follow(plain.shuttle_of(board.plan, end), run.arrivals[end])
@@ -266,6 +269,15 @@ test "and in heavy traffic with jobs" {
   expect count > 20
 }
 
+test "and in heavy traffic with lifts" {
+  var count = 0
+  for seed in u32(0)..60 {
+    count += expect_true_traces(samples.busy_board_with_lifts(seed, seed % 3), seed % 3)
+  }
+
+  expect count > 20
+}
+
 // A cause comes before its effect. So the stalls that began at some tick or later can only be
 // blamed for the time since then, and giving way only for the time that a shuttle stood and waited.
 fn expect_possible_blame(board: Board) {
@@ -273,7 +285,7 @@ fn expect_possible_blame(board: Board) {
   (arrivals, stalls) = (samples.arrivals(outcome.board), samples.stall_ticks(board))
   on_time = on_time_arrivals(board.plan, Schedule.of(board.plan))
   delays = Delays.new(outcome.board, outcome.decisions, on_time)
-  for end in board.plan.ends.filter(end => delays.lateness(end) > 0) {
+  for end in traced_ends(board.plan).filter(end => delays.lateness(end) > 0) {
     links = delays.trace(end).links
     blamed = links.map(link => (source_of(link).map(stall => arrivals[stall]), link.ticks))
     for place, link in links {
@@ -299,5 +311,6 @@ test "nor is one in heavy traffic" {
     text = samples.text_of(samples.random_walks(seed, 8, 8, 18, 20, is_careful: true))
     expect_possible_blame(samples.frosty_board(text, seed, seed % 8))
     expect_possible_blame(samples.busy_board_with_jobs(seed, seed % 8))
+    expect_possible_blame(samples.busy_board_with_lifts(seed, seed % 7))
   }
 }

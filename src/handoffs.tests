@@ -58,8 +58,17 @@ test "exactly the orderings that others imply are dropped" (traffic: Traffic) {
 }
 
 test "that holds for more shuttles than one pass follows" {
+  has_lifts = each(false, true)
   for seed in 0..5 {
-    walks = samples.random_walks(u32(seed), 12, 12, clocks.lanes + 3, 20, is_careful: true)
+    walks = samples.random_walks(
+      u32(seed),
+      12,
+      12,
+      clocks.lanes + 3,
+      20,
+      is_careful: true,
+      has_lifts: has_lifts,
+    )
     expect_plain_handoffs(samples.text_of(walks))
   }
 }
@@ -72,6 +81,14 @@ test "it holds when a turn is too long ago for a byte to count back to" {
   expect kept("{text}b: 1,1 1,0@2000 1,-1") == ["b 1,0"]
   expect kept("{text}b: 3,1 3,0@2000 3,-1 2,-1 1,-1 1,0 1,1") == ["b 3,0"]
   expect kept("{text}b: 1,1 1,0@2000 1,-1 2,-1 3,-1 3,0 3,1") == ["b 1,0", "b 3,0"]
+}
+
+test "it holds when that turn's shuttle has left the floor" {
+  var text = ""
+  for other in 0..each(0, 20) { text.add("s{other}: {other},8 {other},9 out\n") }
+  text.add("a: 0,0 1,0 2,0 3,0 {"4,0 5,0 ".repeat(each(10, 124, 125, 126, 400))}out\n")
+  expect kept("{text}b: 1,1 1,0@2000 out") == ["b 1,0"]
+  expect kept("{text}b: 5,1 5,0@2000 4,0 3,0 out") == ["b 5,0"]
 }
 
 test "a swap brings back an ordering that it used to imply" {

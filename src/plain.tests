@@ -102,12 +102,12 @@ fn unmarked_stop_after(before: Stop?, word: Str) -> Stop {
   Stop { cell: Cell { x, y }, tick, done: tick }
 }
 
-// Whether two of these walks, which have a cell for each tick, are ever in one cell.
-pub fn has_collision(walks: [List<Cell>]) -> Bool {
+// Whether two of these walks, which have a cell for each tick on the floor, are ever in one cell.
+pub fn has_collision(walks: [List<Cell?>]) -> Bool {
   for i, walk in walks {
     for other in walks[..i] {
       for tick, cell in walk {
-        if other[tick] == cell { return true }
+        if cell is not none and other[tick] == cell { return true }
       }
     }
   }
@@ -125,10 +125,16 @@ pub fn tick_of(plan: Plan, visit: Int) -> Int {
   spurt.tick + visit - spurt.visit
 }
 
+// Whether a shuttle has left the floor by this visit. It's then in no queue, and shares no cell.
+fn is_gone(plan: Plan, visit: Int) -> Bool { plan.cells[plan.visits[visit]] is :out(_) }
+
 // Returns each cell's visits, in the planned order.
 pub fn planned_queues(plan: Plan) -> List<List<Int>> {
   var queues = List.filled(plan.cells.size, List<Int>())
-  for id, cell in plan.visits { queues[cell].push(id) }
+  for id, cell in plan.visits {
+    if not is_gone(plan, id) { queues[cell].push(id) }
+  }
+
   for edit queue in queues { queue.sort_by(id => tick_of(plan, id)) }
   queues
 }
@@ -372,6 +378,7 @@ pub fn shared_stretch(plan: Plan, mine: Int, theirs: Int) -> List<(Int, Int)> {
       var a = mine + way, b = theirs + way * direction
       while is_on_route(plan, a, mine)
           and is_on_route(plan, b, theirs)
+          and not is_gone(plan, a)
           and plan.visits[a] == plan.visits[b] {
         pairs.push((a, b))
         a += way
@@ -391,6 +398,7 @@ fn is_on_route(plan: Plan, visit: Int, other: Int) -> Bool {
 
 // Returns the visits that are ahead of this one in its cell and haven't ended, in their order.
 pub fn unfinished_ahead(plan: Plan, queues: [List<Int>], progress: [Int], visit: Int) -> List<Int> {
+  if is_gone(plan, visit) { return [] }
   queue = queues[plan.visits[visit]]
   ahead = queue[..queue.find(visit) else panic("every visit is in its cell's queue")]
   ahead.filter(other => progress[shuttle_of(plan, other)] <= other)

@@ -46,7 +46,14 @@ type ShuttleCount = Int where 1 <= it <= 8
 type TickCount = Int where 0 <= it <= 24
 
 // What a random plan is made from.
-pub data Traffic { seed: u32, width: Side, height: Side, shuttles: ShuttleCount, ticks: TickCount }
+pub data Traffic {
+  seed: u32,
+  width: Side,
+  height: Side,
+  shuttles: ShuttleCount,
+  ticks: TickCount,
+  has_lifts: Bool,
+}
 
 // Returns a plan that has to be accepted.
 pub fn Traffic.plan_text(self, has_jobs: Bool = false) -> Text {
@@ -54,13 +61,14 @@ pub fn Traffic.plan_text(self, has_jobs: Bool = false) -> Text {
   if has_jobs { text_with_jobs(walks, @seed) } else { text_of(walks) }
 }
 
-pub fn Traffic.walks(self, is_careful: Bool) -> List<List<Cell>> {
-  random_walks(@seed, @width, @height, @shuttles, @ticks, is_careful)
+pub fn Traffic.walks(self, is_careful: Bool) -> List<List<Cell?>> {
+  random_walks(@seed, @width, @height, @shuttles, @ticks, is_careful, @has_lifts)
 }
 
 // Returns each shuttle's cell at each tick. Shuttles tend to go straight on, so that they share
 // long stretches. Careful ones move one after another into free cells, which allows following
-// nose to tail, but no collision or circular wait.
+// nose to tail, but no collision or circular wait. With lifts, a shuttle may leave from one cell in
+// four, and has no cell after that.
 pub fn random_walks(
   seed: u32,
   width: Int,
@@ -68,26 +76,31 @@ pub fn random_walks(
   shuttles: Int,
   ticks: Int,
   is_careful: Bool,
-) -> List<List<Cell>> {
+  has_lifts: Bool = false,
+) -> List<List<Cell?>> {
   var rng = random.new(seed)
   var floor = List.filled_by(width * height, i => Cell { x: i32(i % width), y: i32(i / width) })
   rng.shuffle(edit floor)
 
-  var now = copy floor.first_items(shuttles)
-  var walks: List<List<Cell>> = now.map(cell => [cell])
+  var now: List<Cell?> = floor.first_items(shuttles).map(cell => some(cell))
+  var walks: List<List<Cell?>> = now.map(cell => [cell])
   var headings = now.map(_ => rng.below(4))
   for _ in 0..ticks {
     for shuttle in 0..now.size {
+      cell = now[shuttle] else continue
       if rng.chance(0.25) { headings[shuttle] = rng.below(4) }
-      next = neighbor(now[shuttle], headings[shuttle])
-      if not (0 <= next.x < width and 0 <= next.y < height) or (is_careful and now.has(next)) {
+      next = neighbor(cell, headings[shuttle])
+      if has_lifts and cell.x % 2 == 0 and cell.y % 2 == 0 and rng.chance(0.25) {
+        now[shuttle] = none
+      } else if not (0 <= next.x < width and 0 <= next.y < height)
+          or (is_careful and now.has(next)) {
         headings[shuttle] = rng.below(4)
       } else if rng.chance(0.9) {
         now[shuttle] = next
       }
-
-      walks[shuttle].push(now[shuttle])
     }
+
+    for shuttle, cell in now { walks[shuttle].push(cell) }
   }
 
   walks
@@ -100,10 +113,11 @@ table neighbor(cell: Cell, heading: Int) -> Cell {
   _ | _ => Cell { ..cell, y: cell.y - 1 }
 }
 
-pub fn text_of(walks: [List<Cell>]) -> Text {
+pub fn text_of(walks: [List<Cell?>]) -> Text {
   var text = ""
   for shuttle, walk in walks {
-    text.add("s{shuttle}: {walk.map(cell => "{cell}").join(" ")}\n")
+    cells = walk.filter_map(cell => "{try cell}")
+    text.add("s{shuttle}: {cells.join(" ")}{if cells.size < walk.size { " out" } else { "" }}\n")
   }
 
   text
@@ -111,7 +125,7 @@ pub fn text_of(walks: [List<Cell>]) -> Text {
 
 // Gives about one visit in four a job. To make room, the whole fleet pauses now and then, which
 // keeps the moves in their order.
-pub fn text_with_jobs(walks: [List<Cell>], seed: u32) -> Text {
+pub fn text_with_jobs(walks: [List<Cell?>], seed: u32) -> Text {
   var rng = random.stream(seed, 2), ticks: List<Int> = [0], text = ""
   for step in 0..walks[0].size {
     ticks.push(ticks[step] + if rng.chance(0.5) { rng.between(2, 8) } else { 1 })
@@ -121,7 +135,12 @@ pub fn text_with_jobs(walks: [List<Cell>], seed: u32) -> Text {
     text.add("s{shuttle}:")
     var step = 0
     for stay in walk.chunks_by(cell => cell) {
-      text.add(" {stay[0]}@{ticks[step]}")
+      cell = stay[0] else {
+        text.add(" out")
+        break
+      }
+
+      text.add(" {cell}@{ticks[step]}")
       if rng.chance(0.3) {
         text.add(marks_within(ticks[step], ticks[step + stay.size] - 1, edit rng))
       }
@@ -178,7 +197,7 @@ pub fn frosty_board(text: Str, seed: u32, patience: u32? = none) -> Board {
   plan = Plan.parse(text)
   var rng = random.stream(seed, 1), given = List<(Int, Int)>()
   for route in plan.routes {
-    for visit in route.first..route.last {
+    for visit in route.first..route.last_on_floor() {
       if rng.chance(0.2) { given.push((visit, rng.between(1, 12))) }
     }
   }
@@ -193,6 +212,16 @@ pub fn Traffic.board(self, patience: u32? = none, has_jobs: Bool = false) -> Boa
 pub fn busy_board_with_jobs(seed: u32, patience: u32) -> Board {
   walks = random_walks(seed, 8, 8, 18, 20, is_careful: true)
   frosty_board(text_with_jobs(walks, seed), seed, patience)
+}
+
+// Half of these have jobs too.
+pub fn busy_board_with_lifts(seed: u32, patience: u32) -> Board {
+  walks = random_walks(seed, 7, 7, 18, 20, is_careful: true, has_lifts: true)
+  frosty_board(
+    if seed % 2 == 0 { text_of(walks) } else { text_with_jobs(walks, seed) },
+    seed,
+    patience,
+  )
 }
 
 // Lets shuttles drive in a random order, as threads might, until none is free. Each drives a part

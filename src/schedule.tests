@@ -46,9 +46,10 @@ test "only the shuttles in a circle are named, however long the line that waits 
 }
 
 test "exactly the plans that can't finish are refused" {
+  has_lifts = each(false, true)
   var refused = 0
   for seed in 0..2000 {
-    walks = samples.random_walks(u32(seed), 3, 2, 3, 3, is_careful: false)
+    walks = samples.random_walks(u32(seed), 3, 2, 3, 3, is_careful: false, has_lifts: has_lifts)
     if plain.has_collision(walks) { continue }
     text = samples.text_of(walks)
     plan = Plan.parse(text)

@@ -92,6 +92,20 @@ test "and in heavy traffic with jobs" {
   expect swap_count > 150
 }
 
+test "and in heavy traffic with lifts" {
+  var first_to_leave = 0
+  for seed in u32(0)..45 {
+    var board = samples.busy_board_with_lifts(seed, seed % 3)
+    _ = expect_plain_run(board, seed % 3, seed)
+    decisions = supervise(edit board, seed)
+    first_to_leave += decisions.count(
+      made => board.plan.cell_of(made.swap.leader_exit()) is :out(_)
+    )
+  }
+
+  expect first_to_leave > 20
+}
+
 // A search of 100,000 plans found these. In the first, a swap makes another possible for a shuttle
 // that has waited since earlier. In the rest, a request that was refused is allowed later.
 test "one swap can make way for another" {
