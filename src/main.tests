@@ -423,6 +423,13 @@ test "the timeline ends a route with out, which comes after any job" with scenar
   })
 }
 
+test "the timeline has out once, wherever one of its pieces ends" with scenarios {
+  text = "a: {List.filled_by(each(4095, 4096), x => "{x},0@{x}").join(" ")} out\nb: 0,1@0 out\n"
+  with_tool(() => {
+    expect run_command("run - --timeline", input: text).stdout == text
+  })
+}
+
 test "a shuttle can't stall in the cell that it leaves from, or after it" with scenarios {
   with_tool(() => {
     for stall in ["ann:2:3", "ann:3:3"] {

@@ -29,8 +29,10 @@ def check_timeline(planned, driven):
     stays = collections.defaultdict(list)
     for wanted, route in zip(planned, driven):
         assert [cell for cell, _, _ in wanted] == [cell for cell, _, _ in route]
-        ticks = [int(tick) for _, _, tick in route] + [float("inf")]
-        for step, (cell, _, _) in enumerate(route):
+        on_floor = [stop for stop in route if stop != ("out", "", "")]
+        ticks = [int(tick) for _, _, tick in on_floor]
+        ticks.append(float("inf") if on_floor == route else ticks[-1] + 1)
+        for step, (cell, _, _) in enumerate(on_floor):
             assert ticks[step] < ticks[step + 1]
             # A shuttle has the cell from when it sets off for it until it has reached the next.
             stays[cell].append((ticks[step] - 1, ticks[step + 1]))
@@ -91,6 +93,21 @@ overdue = check_jobs(shuttles("run", "jobs", "--timeline"))
 report = shuttles("run", "jobs")
 assert report.count("'s job in ") == overdue > 1000
 assert report.endswith(f", {jobs.count('>'):,} jobs, {overdue:,} overdue\n")
+
+# The same routes, with nearly every shuttle leaving by one of 256 lifts.
+lifts = warehouse.with_lifts(plan, spacing=12)
+assert lifts.count(" out\n") > 900
+with open("lifts", "w") as file:
+    file.write(lifts)
+
+timeline = shuttles("run", "lifts", "--frost", "1", "--timeline")
+check_timeline(routes(lifts), routes(timeline))
+with open("timeline", "w") as file:
+    file.write(timeline)
+
+assert f"\n1,000 shuttles, {lifts.count('@'):,} moves, " in shuttles("graph", "timeline")
+handoffs = shuttles("graph", "lifts").count("\n") - 1
+assert shuttles("run", "lifts", "--frost", "1", "--no-swaps").endswith(f" {handoffs:,} signals\n")
 
 # A reader that leaves early ends the command quietly.
 pipe = subprocess.PIPE

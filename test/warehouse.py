@@ -43,5 +43,19 @@ def with_jobs(text, share, seed=1):
     return "".join(" ".join([name, *map(marked, words)]) + "\n" for name, *words in lines)
 
 
+def with_lifts(text, spacing):
+    """Has each shuttle leave by the last lift that it comes to, if any."""
+
+    def is_lift(word):
+        return all(int(number) % spacing == 0 for number in word.partition("@")[0].split(","))
+
+    def cut(words):
+        end = next((end for end in range(len(words), 0, -1) if is_lift(words[end - 1])), None)
+        return [*words[:end], "out"] if end else words
+
+    lines = (line.split() for line in text.splitlines())
+    return "".join(" ".join([name, *cut(words)]) + "\n" for name, *words in lines)
+
+
 if __name__ == "__main__":
     sys.stdout.write(plan(*map(int, sys.argv[1:])))
