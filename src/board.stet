@@ -315,6 +315,26 @@ pub proof fn no_circular_wait(board: Board) {
   }
 }
 
+// A shuttle waits for nobody to leave the floor from its last cell.
+pub proof fn leaving_needs_no_turn(board: Board, shuttle: ShuttleId) {
+  require shuttle < board.progress.size, board.plan.routes[shuttle].leaves
+  require board.progress[shuttle] == board.plan.routes[shuttle].last - 1
+  claim board.is_free(shuttle) or board.is_held(shuttle)
+}
+
+// A shuttle that has left is in no cell of the floor, and no visit is still waiting for it.
+pub proof fn gone_holds_nobody_up(board: Board, shuttle: ShuttleId) {
+  require shuttle < board.progress.size, board.plan.routes[shuttle].leaves
+  require board.progress[shuttle] == board.plan.routes[shuttle].last
+  claim every cell, tile in board.floor.tiles {
+    if tile == -1 - shuttle { board.plan.cells[cell] is :out(_) }
+  }
+
+  claim every wait in board.turns.waits {
+    if wait.giver == shuttle { board.progress[shuttle] >= wait.needs }
+  }
+}
+
 // The cells that the shuttle has entered on the floor are those of its whole route, in order.
 pub spec fn Board.has_driven_route(self, shuttle: Int) -> Bool {
   0 <= shuttle < @plan.routes.size

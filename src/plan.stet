@@ -67,6 +67,20 @@ pub type Plan {
     every i in 0..j { @cells[i] != @cells[j] }
   }
 
+  // The visits off the floor are just the last ones of the routes that leave.
+  claim every spot in @cells {
+    if spot is :out(shuttle) { shuttle < @routes.size }
+  }
+  claim every visit, cell in @visits {
+    if @cells[cell] is :out(shuttle) { @routes[shuttle].leaves and @routes[shuttle].last == visit }
+  }
+
+  claim every route in @routes {
+    if route.leaves {
+      route.first < route.last and @cells[@visits[route.last]] is :out(_)
+    }
+  }
+
 const block_size = 256
 
 pub spec fn Route.has(self, visit: Int) -> Bool { @first <= visit <= @last }
