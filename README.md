@@ -10,7 +10,7 @@ Each line has a shuttle's name and its cells, as in [examples/store.plan](exampl
     ann: 0,1 1,1 2,1 3,1 4,1
     bo:  2,0 2,1@4 2,2 2,3
 
-A shuttle is in its first cell at tick 0, and stays in its last. It enters each cell a tick after the one before, or at the tick after `@`. It moves one cell along x or y, or repeats a cell to wait. `#` begins a comment, and `-` in place of a file reads standard input.
+A shuttle is in its first cell at tick 0, and stays in its last unless it [leaves by the lift](#leaving-by-the-lift). It enters each cell a tick after the one before, or at the tick after `@`. It moves one cell along x or y, or repeats a cell to wait. `#` begins a comment, and `-` in place of a file reads standard input.
 
 ## The handoffs
 `graph` lists who must leave each cell before whom, apart from the orderings that others imply. A step is a number of moves.
@@ -96,6 +96,15 @@ In [examples/jobs.plan](examples/jobs.plan), ann's stall makes bo's pallet miss 
 
 `unstalled` includes jobs, and the table has each arrival in the last cell, before any job there. Jobs get no line or blame in a trace. Every overdue job is listed, and each shuttle's most overdue one is traced if it ended later than unstalled. The command still exits with 0. `--timeline` prints each job's marks.
 
+## Leaving by the lift
+A route may end with the word `out`, so that several can end at one lift:
+
+    ann: 0,0 1,0 2,0 out
+
+That shuttle doesn't park. It leaves the floor from its last cell, after any job there, and waits for nobody to do so. Leaving takes a tick and frees the cell as a move does, so ann arrives at tick 2 and is gone at tick 3. A planned wait, as in `2,0 2,0@9 out`, is like any other. The shuttle may go first through a stretch in which its route ends.
+
+Leaving isn't counted as a move or a step. The table has the arrival in the last cell, where there can be no stall, and `--timeline` ends the route with `out`. It's a mistake if `out` has no cell before it, a word after it, or anything joined to it. A shuttle may still be named `out`.
+
 ## Size
 On four shared cores, for 1,000 shuttles with a million moves (`python3 test/warehouse.py 1000 1000 180`):
 
@@ -123,9 +132,10 @@ The supervisor's work grows with the square of some lengths, or faster, which sh
 - No two shuttles are ever in one cell, and a moving one counts as in two. In the ticks that a run records, no two visits to a cell overlap. Printing those ticks is only tested.
 - Each shuttle enters exactly the cells of its route, in order, and its thread ends only once it has entered them all. Reading the routes from the plan's text is only tested.
 - Each visit waits for the turn just ahead of it in the same cell, on the counter of the shuttle that has that turn, before a swap and after it. A shuttle's thread is only kept back by such a turn, its own stall or the end of its route, since a job only adds ticks. Where the stalls are, how long they last, and that each move gets the earliest tick that it can, are only tested.
-- No shuttle sets off from a job until there has been time for all of its WORK, after both its READY and the shuttle's stall there. Reading the marks, the ends that the report gives for jobs, and which are overdue, are only tested. So is a job in a last cell.
+- No shuttle sets off from a job until there has been time for all of its WORK, after both its READY and the shuttle's stall there. Reading the marks, the ends that the report gives for jobs, and which are overdue, are only tested. So is a job in the cell where a shuttle parks.
+- A shuttle waits for nobody to leave the floor. Once it has left, it's in no cell of the floor, and no turn is waiting for it. Reading `out`, the tick at which a shuttle is gone, and what the report says of it, are only tested.
 - Turns only change their order by the swaps that the supervisor records. Each is between two shuttles, over the whole stretch that they share, and neither has entered it. The one that goes first has no READY or WORK there. A refused swap leaves the turns as they were. That a swap is made when it should be, and never for a job, is only tested.
-- No swap makes a circular wait. Until every shuttle has parked, one is free to move or is held by a stall, and the supervisor forgets no stall.
+- No swap makes a circular wait. Until every shuttle has parked or left, one is free to move or is held by a stall, and the supervisor forgets no stall.
 - When a move or the supervisor sets a shuttle free, the thread that did it rings that shuttle's bell before it sleeps or ends. A thread sleeps only when its shuttle can't move, on its own bell, with no other wait since it looked.
 
 **Where the proofs stop**
@@ -135,7 +145,7 @@ The supervisor's work grows with the square of some lengths, or faster, which sh
 
 **Checked on every run**
 - The turns begin in the order of the plan's ticks, with no collision or circular wait. The scheduler isn't proved, so each of its moves is checked before any shuttle sets off or any handoff is printed, and a wrong one would stop the program. It's proved that this check is enough.
-- Every shuttle has parked when the threads have ended, so none was left without a thread.
+- Every shuttle has parked or left when the threads have ended, so none was left without a thread.
 - Each move also claims its cell on a floor that knows nothing of handoffs. It's proved that this never finds a clash.
 
 **Tested** against plain versions, on generated plans and in varied orders of threads
@@ -145,7 +155,7 @@ The supervisor's work grows with the square of some lengths, or faster, which sh
 - Every arrival, swap and end of a job is at the tick that it has in a run on one clock that honors every ordering, and each swap is over the same stretch.
 - Each trace, of a shuttle or a job, adds up to its delay, and each of its lines is what that move last waited for. No stall is blamed for time that was lost before it began. Without swaps, the stalls that a trace names are enough to cause its delay.
 
-The tests of reading, swaps, runs and traces use plans with jobs too. test/large.py also checks the timeline of a million moves, with and without jobs, and that the outputs for the table above haven't changed.
+The tests of reading, swaps, runs and traces use plans with jobs and lifts too. test/large.py also checks the timeline of a million moves, with jobs, with lifts and with neither, and that the outputs for the table above haven't changed.
 
 ## The code
 | In src/ | What it has |
