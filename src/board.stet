@@ -224,6 +224,7 @@ fn Shuttle.arrive(
   patience: u32?,
 ) {
   claim @ready >= tick
+  claim @last == old @last and @next_stop <= max(old @next_stop, @last)
   claim if (every job in jobs.all { not (visit <= job.visit < old @next_stop) }) {
     @minds_jobs(visit, tick, stalls, jobs)
   }
