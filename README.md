@@ -129,24 +129,30 @@ The supervisor's work grows with the square of some lengths, or faster, which sh
 
 ## How sure it is
 **Proved,** for any plan that's accepted, any stalls and any order of threads
-- No two shuttles are ever in one cell, and a moving one counts as in two. In the ticks that a run records, no two visits to a cell overlap. Printing those ticks is only tested.
-- Each shuttle enters exactly the cells of its route, in order, and its thread ends only once it has entered them all. Reading the routes from the plan's text is only tested.
-- Each visit waits for the turn just ahead of it in the same cell, on the counter of the shuttle that has that turn, before a swap and after it. A shuttle's thread is only kept back by such a turn, its own stall or the end of its route, since a job only adds ticks. Where the stalls are, how long they last, and that each move gets the earliest tick that it can, are only tested.
-- No shuttle sets off from a job until there has been time for all of its WORK, after both its READY and the shuttle's stall there. Reading the marks, the ends that the report gives for jobs, and which are overdue, are only tested. So is a job in the cell where a shuttle parks.
-- A shuttle waits for nobody to leave the floor. Once it has left, it's in no cell of the floor, and no turn is waiting for it. Reading `out`, the tick at which a shuttle is gone, and what the report says of it, are only tested.
-- Turns only change their order by the swaps that the supervisor records. Each is between two shuttles, over the whole stretch that they share, and neither has entered it. The one that goes first has no READY or WORK there. A refused swap leaves the turns as they were. That a swap is made when it should be, and never for a job, is only tested.
-- No swap makes a circular wait. Until every shuttle has parked or left, one is free to move or is held by a stall, and the supervisor forgets no stall.
-- When a move or the supervisor sets a shuttle free, the thread that did it rings that shuttle's bell before it sleeps or ends. A thread sleeps only when its shuttle can't move, on its own bell, with no other wait since it looked.
+- No two shuttles are in one cell at any tick of a run. A moving shuttle counts as in both cells.
+- Each shuttle enters exactly the cells of its route, in order, and its thread ends only once it has entered them all.
+- A shuttle enters a cell only after the one with the turn before it has left, with or without swaps. It waits for no other shuttle.
+- No shuttle sets off from a job until there has been time for all of its WORK, after both its READY and the shuttle's stall there.
+- A shuttle needs no turn to leave the floor from its last cell. Once it has left, it's in no cell, and nobody is waiting for it.
+- Turns change their order only by the swaps that the supervisor records. A refused swap leaves them as they were.
+- Each swap is between two shuttles, over a whole stretch of consecutive cells that they share, and neither has entered it. The one that goes first has no READY or WORK above 0 there.
+- No swap makes a circular wait. Until every shuttle has parked or left, one is free to move, or is in a stall that's due to end.
+- A thread sleeps only when its shuttle can't move. A thread that lets another shuttle move sends that one a signal before it sleeps or ends.
 
-**Where the proofs stop**
-- They are about calls that return. That a run ends, and that nothing panics, are only tested.
-- The claims about bells are about one thread at a time. They say which shuttle it rings or sleeps for. That this picks the right `Notify`, and that a ring reaches the thread that sleeps on it, are only tested.
-- Nothing is proved of the list that `graph` prints. A run looks at the counter for every turn, dropped or not, so its safety doesn't show that the listed handoffs are enough. That's only tested.
+**Where the proofs stop.** These are only tested:
+- Reading the plan, with its marks and `out`, and working out where the stalls are and how long they last. The proofs take those as given.
+- That a good plan is accepted, such as one in which several shuttles leave by one lift.
+- That each move, and leaving the floor, is at the earliest tick that it can be.
+- That a swap is made when it should be, and never because of a job.
+- When a job ends in the cell where its shuttle parks.
+- That a signal reaches the thread that it's meant for, that a run ends, and that nothing panics.
+- All that `run` prints, including who's late and why, which jobs are overdue, the number of signals and the timeline.
+- That the handoffs that `graph` lists are enough, and that each is needed. A run honors the implied orderings too, so its safety doesn't show that the list is right.
 
 **Checked on every run**
-- The turns begin in the order of the plan's ticks, with no collision or circular wait. The scheduler isn't proved, so each of its moves is checked before any shuttle sets off or any handoff is printed, and a wrong one would stop the program. It's proved that this check is enough.
-- Every shuttle has parked or left when the threads have ended, so none was left without a thread.
-- Each move also claims its cell on a floor that knows nothing of handoffs. It's proved that this never finds a clash.
+- The turns begin in the order of the plan's ticks, with no collision or circular wait. The code that orders them isn't proved, so its answer is checked before any shuttle sets off or any handoff is printed, and a wrong one would stop the program. It's proved that this check is enough.
+- Every shuttle has parked or left when the threads have ended.
+- Each move is into an empty cell. It's proved that this check never fails.
 
 **Tested** against plain versions, on generated plans and in varied orders of threads
 - A plan is read to the same routes, or the same first mistake, however it's cut into pieces.
