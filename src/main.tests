@@ -534,6 +534,25 @@ test "a plan with a collision is refused" with scenarios {
   })
 }
 
+test "a CR alone ends a line, and any comment on it" with scenarios {
+  with_tool(() => {
+    for ann in ["# shift\rann: 0,0 1,0", "ann: 0,0 1,0 # shift"] {
+      expect run_command("graph -", input: "{ann}\rbo: 2,0 1,0\r")
+        == refusal("ann and bo are both in 1,0 at tick 1")
+    }
+
+    mixed = "ann: 0,1 1,1 2,1 # east\rbo: 1,0 1,1@3 1,2\r\ncy: 5,5 5,6 out\n"
+    stdout = """
+      1,1: ann (step 1) hands off to bo (step 1)
+      3 shuttles, 5 moves, 1 ordering: 1 kept, 0 implied
+
+      """
+    expect run_command("graph -", input: mixed) == CommandResult { stdout }
+    expect run_command("graph -", input: "# shift\r\n\rann: 0,0\r1,0\n")
+      == refusal("line 4: 1,0: expected a one-word name and a colon")
+  })
+}
+
 test "a plan with a circular wait is refused, and the circle is named" with scenarios {
   // cy is behind the circle, and isn't part of it.
   head_on = "cy: 0,1 0,0@3\nann: 0,0 1,0 2,0\nbo: 1,0 0,0 -1,0"
