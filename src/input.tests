@@ -1,3 +1,4 @@
+import sim
 import system { FakeDisk }
 import ./plan { BadLine }
 
@@ -17,4 +18,50 @@ test "a mistake has its line in the file, but bytes that aren't text come first"
   text = "ann: 0,0 1,0\n\nbo: 0,1 0,2 0,3\nann: 5,5\ncy: x\n"
   expect read_bytes(text) fails BadLine { line: 4, mistake: :repeated_name, .. }
   expect read_bytes(concat([text, [0xff]])) fails NotUtf8 {}
+}
+
+type Answer = accepted(Plan) | refused(BadLine) | unread
+
+fn answer(text: Str, piece_size: Size) -> Answer {
+  Fs.files["plan"] = text.bytes
+  plan = read_plan(io.reader("plan"), piece_size) catch e {
+    return if e is BadLine(bad) { :refused(bad) } else { :unread }
+  }
+
+  :accepted(plan)
+}
+
+// Returns a line without its end. Some have mistakes, or what other programs take for a line end.
+fn any_line() -> Text {
+  route = "s{Sim.below(20)}: 0,0 1,0"
+  other = sim.one_of(["\u{b}", "\u{c}", "\u{1e}", "\u{85}", "\u{2028}", "\u{2029}"])
+  match Sim.below(12) {
+    0 => "{route} 3,0"
+    1..=3 => ""
+    4 | 5 => "# shift{other}{route}"
+    6 | 7 => "{route} out # east"
+    else => route
+  }
+}
+
+test "a plan gets the same answer whichever line ends it has, wherever its pieces end" {
+  var usual = "", varied = ""
+  for _ in 0..Sim.below(12) {
+    line = any_line()
+    usual.add("{line}\n")
+    varied.add(line)
+    end = sim.one_of(["\n", "\r\n", "\r"])
+
+    // An LF straight after a CR would be part of the same line end.
+    varied.add(if end == "\n" and varied.ends_with("\r") { "\r\n" } else { end })
+  }
+
+  expect answer(varied, 1 + Sim.below(40)) == answer(usual, default_piece_size)
+}
+
+test "each line end counts once in a file that takes many reads" {
+  // With one of the two margins, a read ends between a CR and its LF.
+  text = "{each("", " ")}{each("\n", "\r\n", "\r").repeat(150_000)}ann"
+  expect answer(text, default_piece_size)
+    == :refused(BadLine { line: 150_001, word: "ann", mistake: :no_name })
 }

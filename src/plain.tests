@@ -6,7 +6,7 @@ import ./plan { Cell, Plan }
 // `NAME out@TICK`. Or it returns just the first mistake, as `LINE WORD MISTAKE`.
 pub fn stops(text: Str) -> List<Text> {
   var found = List<Text>(), names = List<Text>()
-  for index, line in text.lines() {
+  for index, line in lines(text) {
     content = line.cut('#').0
     if content.is_blank() { continue }
     (label, rest) = content.cut(':')
@@ -32,6 +32,18 @@ pub fn stops(text: Str) -> List<Text> {
     }
 
     if before is none { return ["{index + 1} {name} no_cells"] }
+  }
+
+  found
+}
+
+// LF, CR LF and a CR alone each end a line, and nothing else does.
+fn lines(text: Str) -> List<Text> {
+  var found: List<Text> = [""], previous: Char = ' '
+  for c in text.chars {
+    if c == '\r' or (c == '\n' and previous != '\r') { found.push("") }
+    if c is not '\r' | '\n' { found[found.size - 1].push_char(c) }
+    previous = c
   }
 
   found

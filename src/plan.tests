@@ -138,7 +138,7 @@ fn any_text(has_jobs: Bool) -> Text {
       }
     }
 
-    text.add(sim.one_of(["\n", "\r\n", "# a: 0,0\n\n"]))
+    text.add(sim.one_of(["\n", "\r\n", "\r", "\n\r", "\r\r\n", "# a: 0,0\n\n", "# a: 0,0\r"]))
   }
 
   text
