@@ -39,11 +39,16 @@ fn Source.next(edit self) -> List<u8>? {
 
   var wanted = @piece_size
   while @file.fill(wanted) >= wanted {
-    if @file.buffered().find_last('\n') is some(end) { return @take_bytes(end + 1) }
+    if late_line_end(@file.buffered()) is some(end) { return @take_bytes(end + 1) }
     wanted = 2 * @file.buffered().size
   }
 
   if @file.buffered().is_empty() { none } else { @take_bytes(@file.buffered().size) }
+}
+
+// Returns the last byte of a line end. A CR with nothing after it won't do, since an LF may follow.
+fn late_line_end(bytes: [u8]) -> Size? {
+  bytes.find_last('\n') else bytes[..bytes.size - 1].find_last('\r')
 }
 
 fn Source.take_bytes(edit self, size: Size) -> List<u8> {

@@ -171,7 +171,7 @@ test "a plan is read as the plain version reads it, whole or a line at a time" (
   text = any_text(has_jobs: each(false, true))
   var builder = Builder.new()
   if in_lines {
-    for line in text.lines() { builder.add(Piece.parse("{line}\n")) }
+    for line in text.split('\n') { builder.add(Piece.parse("{line}\n")) }
   } else {
     builder.add(Piece.parse(text))
   }

@@ -58,7 +58,7 @@ data PieceRoute {
 
 pub fn Piece.parse(text: Str) -> Piece {
   var piece = Piece {}
-  for line in text.lines() {
+  for line in lines_of(text) {
     piece.line_count += 1
     (content, _) = line.cut('#')
     if content.is_blank() { continue }
@@ -69,6 +69,16 @@ pub fn Piece.parse(text: Str) -> Piece {
   }
 
   piece
+}
+
+// A line ends with LF, CR LF or a CR alone. The last needn't have an end.
+fn lines_of(text: Str) -> List<Str> {
+  var lines = List<Str>()
+  for up_to_lf in text.trim_suffix("\n").split('\n') {
+    for line in up_to_lf.trim_suffix("\r").split('\r') { lines.push(line) }
+  }
+
+  lines
 }
 
 fn Piece.add_route(edit self, content: Str) {
