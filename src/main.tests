@@ -553,6 +553,16 @@ test "a CR alone ends a line, and any comment on it" with scenarios {
   })
 }
 
+test "two plans that begin with byte-order marks can be joined" with scenarios {
+  with_tool(() => {
+    joined = "\u{feff}ann: 0,0 1,0\r\n\u{feff}bo: 2,2 2,1\r\n"
+    expect run_command("run - --stall bo:0:3 --timeline", input: joined)
+      == CommandResult { stdout: "ann: 0,0@0 1,0@1\nbo: 2,2@0 2,1@4\n" }
+    expect run_command("graph -", input: "\u{feff}ann: 0,0 1,0\n\u{feff}ann: 2,2 2,1\n")
+      == refusal("line 2: ann: an earlier shuttle has this name")
+  })
+}
+
 test "a plan with a circular wait is refused, and the circle is named" with scenarios {
   // cy is behind the circle, and isn't part of it.
   head_on = "cy: 0,1 0,0@3\nann: 0,0 1,0 2,0\nbo: 1,0 0,0 -1,0"
