@@ -44,7 +44,9 @@ fn any_line() -> Text {
   }
 }
 
-test "a plan gets the same answer whichever line ends it has, wherever its pieces end" {
+type PieceSize = Int where 1 <= it <= 60
+
+test "a plan gets the same answer whichever line ends it has" (piece_size: PieceSize) {
   var usual = "", varied = ""
   for _ in 0..Sim.below(12) {
     line = any_line()
@@ -56,7 +58,26 @@ test "a plan gets the same answer whichever line ends it has, wherever its piece
     varied.add(if end == "\n" and varied.ends_with("\r") { "\r\n" } else { end })
   }
 
-  expect answer(varied, 1 + Sim.below(40)) == answer(usual, default_piece_size)
+  expect answer(varied, piece_size) == answer(usual, default_piece_size)
+}
+
+test "and whether or not its lines begin with byte-order marks" (piece_size: PieceSize) {
+  var usual = "", marked = ""
+  end = each("\n", "\r\n", "\r")
+  for _ in 0..Sim.below(12) {
+    line = any_line()
+    usual.add("{line}{end}")
+    marked.add("{"\u{feff}".repeat(Sim.below(3))}{line}{end}")
+  }
+
+  marked.add("\u{feff}".repeat(Sim.below(3)))
+  expect answer(marked, piece_size) == answer(usual, default_piece_size)
+}
+
+test "elsewhere in a line, a byte-order mark is part of a word" {
+  name = each("\u{feff}bo", "b\u{feff}o")
+  expect read_bytes("ann: 0,0\n {name}: 1,1").routes[1].name == name
+  expect read_bytes("ann: 0,0\u{feff}\n") fails BadLine { line: 1, mistake: :bad_cell, .. }
 }
 
 test "each line end counts once in a file that takes many reads" {

@@ -37,12 +37,14 @@ pub fn stops(text: Str) -> List<Text> {
   found
 }
 
-// LF, CR LF and a CR alone each end a line, and nothing else does.
+// LF, CR LF and a CR alone each end a line, and nothing else does. Byte-order marks at the start
+// of a line aren't part of it.
 fn lines(text: Str) -> List<Text> {
   var found: List<Text> = [""], previous: Char = ' '
   for c in text.chars {
     if c == '\r' or (c == '\n' and previous != '\r') { found.push("") }
-    if c is not '\r' | '\n' { found[found.size - 1].push_char(c) }
+    is_mark = c == '\u{feff}' and found[found.size - 1].is_empty()
+    if c is not '\r' | '\n' and not is_mark { found[found.size - 1].push_char(c) }
     previous = c
   }
 

@@ -110,6 +110,7 @@ test mistake {
 fn any_text(has_jobs: Bool) -> Text {
   var text = ""
   for _ in 0..Sim.below(5) {
+    text.add(sim.one_of(["", "", "\u{feff}", "\u{feff}\u{feff} ", " \u{feff}"]))
     text.add("{sim.one_of(["a", "bö"])}{Sim.below(9)}{sim.one_of([": ", ":", " :  "])}")
     var x = sim.one_of([0, 9, -100, 2147483646, -2147483647]), y = Sim.below(3), tick = 0
     var before: (Int, Int)? = none
