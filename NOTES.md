@@ -15,7 +15,7 @@
 8. A plan without jobs gets the same answers as before there were any, as fast.
 9. A shuttle that has left the floor holds nobody up.
 10. A plan without `out` at the end of a route gets the same answers as before shuttles could leave, as fast.
-11. A plan gets the same answers whichever line ends it has.
+11. A plan gets the same answers whichever line ends it has, and whether or not its lines begin with byte-order marks.
 
 ## Other rules
 - A stall begins when the shuttle arrives in the cell, and passes while it waits for its turn. Stalls at one step add up, and one at a shuttle's last cell is refused.
@@ -28,6 +28,7 @@
 - A stall's line in a trace has fewer ticks than the stall if only a part of it kept the shuttle waiting.
 - A signal is counted for each handoff, whether or not the next shuttle is already waiting. Threads run ahead of the simulated time, and a handoff counts if it is one when the thread gets to it.
 - Coordinates are signed 32-bit numbers, and the ticks in a plan or an option are unsigned ones. A run can go on past those ticks, and its timeline then can't be read as a plan.
+- A byte-order mark that follows anything else on its line, even a space, is an ordinary character, and can be part of a name.
 
 ### Jobs
 - A `+` at the start of a coordinate is its sign, so `1,+2` has no job and `1,+2+3` has one.

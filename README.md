@@ -12,7 +12,7 @@ Each line has a shuttle's name and its cells, as in [examples/store.plan](exampl
 
 A shuttle is in its first cell at tick 0, and stays in its last unless it [leaves by the lift](#leaving-by-the-lift). It enters each cell a tick after the one before, or at the tick after `@`. It moves one cell along x or y, or repeats a cell to wait. `#` begins a comment, and `-` in place of a file reads standard input.
 
-A line, and any comment on it, ends with LF, CR LF or a CR alone. A plan may mix the three, and nothing else ends a line.
+A line, and any comment on it, ends with LF, CR LF or a CR alone. A plan may mix the three, and nothing else ends a line. Byte-order marks at the start of a line are ignored, so files that have them can be joined.
 
 ## The handoffs
 `graph` lists who must leave each cell before whom, apart from the orderings that others imply. A step is a number of moves.

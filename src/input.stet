@@ -7,7 +7,7 @@ pub data NotUtf8 {}
 
 const default_piece_size = 128 * 1024
 
-type Source { file: io.Reader, piece_size: Size, is_at_start: Bool = true }
+type Source { file: io.Reader, piece_size: Size }
 
 type Progress { builder: Builder, is_utf8: Bool = true }
 
@@ -31,12 +31,6 @@ pub fn read_plan(take file: io.Reader, piece_size: Size = default_piece_size) ->
 
 // Returns the next few whole lines.
 fn Source.next(edit self) -> List<u8>? {
-  // Some editors begin a file with a byte-order mark.
-  if replace(edit @is_at_start, false) {
-    _ = @file.fill(3)
-    if @file.buffered().starts_with("\u{feff}") { @file.skip(3) }
-  }
-
   var wanted = @piece_size
   while @file.fill(wanted) >= wanted {
     if late_line_end(@file.buffered()) is some(end) { return @take_bytes(end + 1) }

@@ -60,7 +60,7 @@ pub fn Piece.parse(text: Str) -> Piece {
   var piece = Piece {}
   for line in lines_of(text) {
     piece.line_count += 1
-    (content, _) = line.cut('#')
+    (content, _) = without_byte_order_marks(line).cut('#')
     if content.is_blank() { continue }
     piece.add_route(content) catch bad {
       piece.bad = bad
@@ -79,6 +79,15 @@ fn lines_of(text: Str) -> List<Str> {
   }
 
   lines
+}
+
+// Some editors begin a file with one, so where files have been joined, any line may begin with
+// some.
+fn without_byte_order_marks(line: Str) -> Str {
+  var rest = line
+  while rest.strip_prefix("\u{feff}") is some(after) { rest = after }
+
+  rest
 }
 
 fn Piece.add_route(edit self, content: Str) {
