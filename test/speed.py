@@ -2,6 +2,7 @@
 """Checks that a run takes seconds when a whole fleet shares a dock, an aisle or a lift."""
 import hashlib
 import os
+import random
 import resource
 import subprocess
 import sys
@@ -35,5 +36,34 @@ check("aisle 200 16", aisle(200, 16), "--frost 1 --longest 1000", "65c6a4442a58c
 check("aisle 10 800", aisle(10, 800), "--frost 1 --longest 1000", "f8d6e92f06ee527f")
 check("lift 1500", lift(1500), "--frost 5 --longest 200", "421a00b527d90e68")
 check("lift 5000", lift(5000), "--frost 5 --longest 200 --timeline", "824cb48cce794988")
+
+# Others like them: each shape in each order, with a drawn size and drawn frost.
+rng = random.Random(1)
+orders = {
+    "nearest first": list,
+    "farthest first": lambda places: places[::-1],
+    "in any order": lambda places: rng.sample(places, len(places)),
+}
+
+
+def check_in_any_frost(title, plan):
+    for longest in (20, rng.randint(100, 1000)):
+        frost = f"--frost {rng.choice([1, 5, 20])} --longest {longest} --seed {rng.randrange(100)}"
+        check(title, plan, f"{frost} --patience {rng.choice([0, 2, 10])} --timeline")
+
+
+for name, order in orders.items():
+    for job in ("+3", ""):
+        shuttles = rng.randint(100, 200)
+        rounds = 200_000 // shuttles**2
+        title = f"dock {shuttles} {rounds}, {name}, job {job or 'none'}"
+        check_in_any_frost(title, dock(shuttles, rounds, job, order))
+
+    for shuttles in (rng.randint(5, 30), rng.randint(30, 200)):
+        trips = 600_000 // (shuttles * (shuttles + 100))
+        check_in_any_frost(f"aisle {shuttles} {trips}, {name}", aisle(shuttles, trips, order))
+
+for shuttles in rng.sample(range(2000, 5000), 2):
+    check_in_any_frost(f"lift {shuttles}", lift(shuttles))
 
 sys.exit("\n".join(failures) or 0)
