@@ -136,3 +136,7 @@ test "that too holds in a larger fleet" {
   walks = samples.random_walks(1, 14, 14, 35, 16, is_careful: true)
   expect expect_plain_handoffs_after_swaps(samples.text_of(walks), 1) > 10
 }
+
+test "and on shared lanes" (seed: u32) {
+  _ = expect_plain_handoffs_after_swaps(samples.shared_lanes(seed), seed)
+}

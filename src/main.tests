@@ -491,6 +491,24 @@ test "a seed repeats its frost" with scenarios {
   })
 }
 
+test "shuttles that make round trips to one dock pass each other" with scenarios {
+  input = """
+    s1: 1,1 1,0@15 0,0 0,-1 1,-1 1,0 1,1 1,0@60 0,0 0,-1 1,-1 1,0 1,1
+    s2: 2,1 2,0@30 1,0 0,0 0,-1 1,-1 2,-1 2,0 2,1 2,0@75 1,0 0,0 0,-1 1,-1 2,-1 2,0 2,1
+    s3: 3,1 3,0@45 2,0 1,0 0,0 0,-1 1,-1 2,-1 3,-1 3,0 3,1 3,0@90 2,0 1,0 0,0 0,-1 1,-1 2,-1 3,-1 3,0 3,1
+    """
+  stdout = """
+    s1: 1,1@0 1,0@31 0,0@32 0,-1@33 1,-1@34 1,0@35 1,1@36 1,0@37 0,0@38 0,-1@39 1,-1@40 1,0@41 1,1@42
+    s2: 2,1@0 2,0@1 1,0@3 0,0@4 0,-1@5 1,-1@6 2,-1@7 2,0@8 2,1@9 2,0@12 1,0@13 0,0@14 0,-1@15 1,-1@16 2,-1@17 2,0@18 2,1@19
+    s3: 3,1@0 3,0@1 2,0@10 1,0@11 0,0@12 0,-1@13 1,-1@14 2,-1@15 3,-1@16 3,0@17 3,1@18 3,0@44 2,0@45 1,0@46 0,0@47 0,-1@48 1,-1@49 2,-1@50 3,-1@51 3,0@52 3,1@53
+
+    """
+  with_tool(() => {
+    expect run_command("run - --timeline --stall s1:0:30 --stall s3:10:25", input: input)
+      == CommandResult { stdout }
+  })
+}
+
 test "a stall that can't happen exits with 2" with scenarios {
   with_tool(() => {
     stderr = "shuttles: --stall cy:0:1: the plan has no such shuttle\n"

@@ -160,6 +160,41 @@ fn marks_within(arrival: Int, departure: Int, edit rng: random.Rng) -> Text {
   marks.filter(_ => rng.chance(0.6)).join("")
 }
 
+// Shuttles make trips, one at a time, from their bays over two shared lanes. So many are due in
+// each cell, and a trip may go round in a loop or turn back.
+pub fn shared_lanes(seed: u32) -> Text {
+  var rng = random.new(seed), tick = 0
+  width = rng.between(3, 5)
+  var bays = List.filled_by(2 * width, i => Cell { x: i32(i / 2), y: i32(3 * (i % 2) - 1) })
+  rng.shuffle(edit bays)
+  var lines = List.filled_by(width + 1, shuttle => "s{shuttle}: {bays[shuttle]}")
+  for _ in 0..2 * lines.size {
+    shuttle = rng.below(lines.size)
+    var cell = Cell { ..bays[shuttle], y: bays[shuttle].y.clamp(0, 1) }
+    bays.swap(shuttle, rng.between(lines.size, bays.size - 1))
+    loop {
+      tick += 1
+      lines[shuttle].add(" {cell}@{tick}")
+      is_at_bay = cell == Cell { ..bays[shuttle], y: bays[shuttle].y.clamp(0, 1) }
+      if is_at_bay and rng.chance(0.8) { break }
+      cell = next_on_lanes(cell, width, edit rng)
+    }
+
+    tick += 1
+    lines[shuttle].add(" {bays[shuttle]}")
+  }
+
+  lines.join("\n")
+}
+
+// The usual way round is east on one lane, and west on the other.
+fn next_on_lanes(cell: Cell, width: Int, edit rng: random.Rng) -> Cell {
+  ways = List
+    .filled_by(4, turn => neighbor(cell, (2 * cell.y + turn) % 4))
+    .filter(way => 0 <= way.x < width and 0 <= way.y <= 1)
+  ways[if rng.chance(0.85) { 0 } else { rng.below(ways.size) }]
+}
+
 pub fn turns(plan: Plan) -> Turns {
   planned = Planned.of(plan, Schedule.of(plan))
   Turns.new(planned, planned.successors(plan))

@@ -106,6 +106,11 @@ test "and in heavy traffic with lifts" {
   expect first_to_leave > 20
 }
 
+test "and on shared lanes, where a shuttle passes several at once" (seed: u32, patience: Patience) {
+  board = samples.frosty_board(samples.shared_lanes(seed), seed, patience)
+  _ = expect_plain_run(board, patience, seed)
+}
+
 // A search of 100,000 plans found these. In the first, a swap makes another possible for a shuttle
 // that has waited since earlier. In the rest, a request that was refused is allowed later.
 test "one swap can make way for another" {

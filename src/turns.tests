@@ -95,10 +95,10 @@ test "a shuttle passes a whole convoy, or none of it" {
   expect try_swap(convoy, [1, 4, 8], 9) fails :entered
 }
 
-test "swaps are allowed just when the plain version allows them" (traffic: Traffic) {
-  plan = Plan.parse(traffic.plan_text(has_jobs: each(false, true)))
+fn expect_plain_swaps(text: Str, seed: u32) {
+  plan = Plan.parse(text)
   var turns = samples.turns(plan), queues = plain.planned_queues(plan), progress = plan.starts()
-  var rng = random.new(traffic.seed), search = Search.new(progress.size)
+  var rng = random.new(seed), search = Search.new(progress.size)
   while progress != plan.ends {
     shuttle = rng.below(progress.size)
     if plan.is_last(progress[shuttle]) { continue }
@@ -116,6 +116,14 @@ test "swaps are allowed just when the plain version allows them" (traffic: Traff
       progress[shuttle] = visit
     }
   }
+}
+
+test "swaps are allowed just when the plain version allows them" (traffic: Traffic) {
+  expect_plain_swaps(traffic.plan_text(has_jobs: each(false, true)), traffic.seed)
+}
+
+test "that holds on shared lanes" (seed: u32) {
+  expect_plain_swaps(samples.shared_lanes(seed), seed)
 }
 
 test "however long an aisle is, it's swapped as a whole" {
