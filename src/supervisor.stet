@@ -8,6 +8,7 @@
 // has changed that kept it from a swap. Nothing that happens meanwhile can bring a chance forward.
 import ./agenda { Agenda, Appointment }
 import ./board { Board, free_count_is_right, no_circular_wait }
+import ./holdups { Holdups }
 import ./plan { ShuttleId, VisitId }
 import ./turns { Swap }
 
@@ -18,6 +19,7 @@ pub type Supervisor {
   pub readonly decisions: List<Decision> = [],
   tick: Int = 0,
   agenda: Agenda,
+  holdups: Holdups,
 
   // For each shuttle, those whose refusal could be lifted if it moves or is part of a swap.
   watchers: List<List<ShuttleId>>,
@@ -30,12 +32,13 @@ pub type Supervisor {
 }
   claim every method { (old @decisions).is_prefix_of(@decisions) }
 
-// From `tick` on, the supervisor knows that `stall` is keeping a shuttle from moving.
-data Holdup { tick: Int, stall: VisitId }
-
 pub fn Supervisor.new(board: Board) -> Supervisor {
   shuttle_count = board.progress.size
-  Supervisor { agenda: Agenda.new(shuttle_count), watchers: List.filled(shuttle_count, []) }
+  Supervisor {
+    agenda: Agenda.new(shuttle_count),
+    holdups: Holdups.new(shuttle_count),
+    watchers: List.filled(shuttle_count, []),
+  }
 }
 
 // No stall is forgotten: the supervisor is due to end each that holds a shuttle, or to hear of it.
@@ -70,6 +73,7 @@ pub fn Supervisor.free_one(edit self, edit board: Board) -> ShuttleId? {
 
   claim if result is some(freed) { board.is_free(freed) } else { board.progress == board.plan.ends }
 
+  @holdups.forget()
   while board.next_stopped() is some(shuttle) {
     invariant @minds(board)
       and board.free_count == 0
@@ -93,6 +97,7 @@ pub fn Supervisor.free_one(edit self, edit board: Board) -> ShuttleId? {
     match purpose {
       :thaw => {
         board.thaw(shuttle)
+        @holdups.forget()
         if board.free_count == 0 { @review(board, shuttle) }
       }
       :swap => @swap_if_due(edit board, shuttle)
@@ -141,7 +146,7 @@ fn Supervisor.review_with_watchers(edit self, board: Board, shuttle: ShuttleId) 
 // left, and every shuttle that's due there before it is held up. There's no chance while one of
 // those is in the cell.
 fn Supervisor.chance_of(edit self, board: Board, shuttle: ShuttleId) -> Int? {
-  claim identical(self, Supervisor { ..old self, watchers: @watchers })
+  claim identical(self, Supervisor { ..old self, holdups: @holdups, watchers: @watchers })
   claim if result is some(chance) {
     shuttle < board.shuttles.size and chance >= board.shuttles[shuttle].ready
   }
@@ -156,26 +161,13 @@ fn Supervisor.chance_of(edit self, board: Board, shuttle: ShuttleId) -> Int? {
       return none
     }
 
-    tick = max(tick, holdup_of(board, wait.giver).tick)
+    tick = max(tick, @holdups.of(board, wait.giver).tick)
     wait = board.turns.waits[front]
     if wait.is_met(board.progress) {
       left_at = board.next_cell_left_at(shuttle) else panic("the front turn hasn't begun")
       return max(tick, left_at)
     }
   }
-}
-
-// While no shuttle is free, each one that hasn't parked is held, or in a line behind one that is.
-// It's only stuck in that line once it's ready, after any job.
-fn holdup_of(board: Board, start: ShuttleId) -> Holdup {
-  var shuttle = start, tick = 0
-  while board.state(shuttle) is :waiting(wait) {
-    tick = max(tick, board.shuttles[shuttle].ready)
-    shuttle = wait.giver
-  }
-
-  noticed = board.shuttles[shuttle].noticed_at else panic("a line has a stall at its head")
-  Holdup { tick: max(tick, noticed), stall: board.progress[shuttle] }
 }
 
 // Gives a shuttle the turn, unless its chance has been put off or a swap is refused.
@@ -207,7 +199,7 @@ fn Supervisor.swap_if_due(edit self, edit board: Board, shuttle: ShuttleId) {
 
   // The swaps will change who waits for whom, so their stalls have to be found first.
   yielders = shuttles_ahead(board, shuttle)
-  stalls = yielders.map(yielder => holdup_of(board, yielder).stall)
+  stalls = yielders.map(yielder => @holdups.of(board, yielder).stall)
   swaps = board.take_turn(shuttle, @tick) catch refusal {
     if refusal is :circular_wait { @encircled.push(shuttle) }
     for yielder in yielders { @watchers[yielder].push(shuttle) }
