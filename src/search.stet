@@ -10,7 +10,7 @@ pub data Span { shuttle: ShuttleId, from: VisitId, to: VisitId }
 pub type Search {
   pub readonly spans: List<Span> = [],  // the moves that have been found
   followed: Size = 0,                   // how many of those spans have had their waits followed up
-  needed: List<VisitId>,                // how far each shuttle has to get, or 0 if it needn't move
+  pub readonly needed: List<VisitId>,   // how far each shuttle has to get, or 0 if it needn't move
 }
   claim @followed <= @spans.size
   claim every shuttle, goal in @needed {
@@ -129,6 +129,22 @@ pub fn Search.finish(edit self, turns: Turns, progress: [VisitId]) {
   claim @is_under_way(turns.waits, progress) and @extends(old self)
 
   while @followed < @spans.size { @follow_span(turns, progress) }
+}
+
+// Does the same as if one shuttle weren't there, so a wait for its turn is for the one before.
+pub fn Search.finish_without(edit self, turns: Turns, progress: [VisitId], absent: ShuttleId) {
+  while @spans.get(@followed) is some(span) {
+    for nearest in reverse turns.waits[span.from + 1..span.to + 1] {
+      var wait = nearest
+      while wait.giver == absent and not wait.is_met(progress) {
+        wait = turns.waits[wait.needs - 1]
+      }
+
+      @add_goal(turns, progress, wait.giver, wait.needs)
+    }
+
+    @followed += 1
+  }
 }
 
 // The latest wait comes first, since it usually covers the earlier ones for the same shuttle.

@@ -140,35 +140,42 @@ pub fn Turns.take_turn(
 
   claim if succeeds { @blocker(progress, visit) is none }
 
-  var swaps = List<Swap>()
+  var swaps = List<Swap>(), exit = visit
   spec var history: List<Places> = [@places]
-  while @blocker(progress, visit) is some(ahead) {
-    invariant @are_sound(plan, progress)
-    invariant history.size == swaps.size + 1
-      and history[0] == old @places
-      and history[swaps.size] == @places
-    invariant every index, made in swaps {
-      made.can_exchange(plan, history[index + 1])
-        and history[index + 1].exchanged(made) == history[index]
-    }
-
-    invariant @places.differ_only_by(old @places, plan, swaps)
-
-    swap = shared_stretch(plan, visit, ahead)
-    @try_swap(plan, progress, swap, edit search) catch refusal {
-      for left, made in reverse swaps {
-        invariant @are_linked(plan) and @places == history[left]
-
-        @exchange(plan, made)
+  {
+    while @blocker(progress, visit) is some(ahead) {
+      invariant @are_sound_but_for(plan, progress, visit, exit)
+      invariant visit <= exit <= plan.routes[plan.owner(visit)].last
+      invariant history.size == swaps.size + 1
+        and history[0] == old @places
+        and history[swaps.size] == @places
+      invariant every index, made in swaps {
+        made.can_exchange(plan, history[index + 1])
+          and history[index + 1].exchanged(made) == history[index]
       }
 
-      @timetable = proof_only(old @timetable)
-      proof places_decide_waits(plan, @places, @waits, old @waits)
-      fail refusal
+      invariant @places.differ_only_by(old @places, plan, swaps)
+
+      swap = shared_stretch(plan, visit, ahead)
+      @try_swap(plan, progress, swap, proof_only(exit))
+      swaps.push(swap)
+      exit = max(exit, swap.leader_exit())
+      spec history = history + [@places]
     }
 
-    swaps.push(swap)
-    spec history = history + [@places]
+    // To search after each swap would go over the same moves again and again.
+    @check_for_circle(plan, progress, visit, exit, edit search)
+    passing.check_each_swap(plan, self, progress, swaps, edit search)
+  } catch refusal {
+    for left, made in reverse swaps {
+      invariant @are_linked(plan) and @places == history[left]
+
+      @exchange(plan, made)
+    }
+
+    @timetable = proof_only(old @timetable)
+    proof places_decide_waits(plan, @places, @waits, old @waits)
+    fail refusal
   }
 
   swaps
@@ -177,18 +184,22 @@ pub fn Turns.take_turn(
 // The stretch begins at `leader`. Had its shuttle come through the same cell as the other's, that
 // one would be in the stretch already, and the swap is refused anyway.
 fn shared_stretch(plan: Plan, leader: VisitId, yielder: VisitId) -> Swap {
-  claim result.leader == leader and result.yielder == yielder
+  claim if succeeds { result.leader == leader and result.yielder == yielder }
 
-  // It goes on until the routes part, and is only one cell if they part at once both ways.
-  claim if result.shares(plan, 0) {
+  // It goes on until the routes part, and they part at once the other way.
+  claim if succeeds and result.shares(plan, 0) {
     result.is_shared(plan)
       and not result.shares(plan, result.length)
-      and (result.length > 1 or not result.reversed().shares(plan, 1))
+      and not result.reversed().shares(plan, 1)
   }
 
   along = extended(plan, Swap { leader, yielder })
   against = extended(plan, Swap { leader, yielder, is_head_on: true })
-  if against.length > along.length { against } else { along }
+
+  // If the yielder turns back, its route meets the leader's both ways. To swap over only one of
+  // them would make a circle.
+  if min(along.length, against.length) > 1 { fail Refusal.circular_wait }
+  if against.length > 1 { against } else { along }
 }
 
 fn extended(plan: Plan, take swap: Swap) -> Swap {
@@ -197,25 +208,36 @@ fn extended(plan: Plan, take swap: Swap) -> Swap {
     result.is_shared(plan) and not result.shares(plan, result.length)
   }
 
+  leader_end = plan.ends[plan.shuttle_of(swap.leader)]
   route = plan.route_of(swap.yielder)
   yielder_end = if swap.is_head_on { route.first } else { route.last }
   loop {
     (leader, yielder) = swap.visits(swap.length - 1)
-    if plan.is_last(leader) or yielder == yielder_end { return swap }
+    if leader == leader_end or yielder == yielder_end { return swap }
     (next_leader, next_yielder) = swap.visits(swap.length)
     if plan.visits[next_leader] != plan.visits[next_yielder] { return swap }
     swap.length += 1
   }
 }
 
-fn Turns.try_swap(edit self, plan: Plan, progress: [VisitId], swap: Swap, edit search: Search) {
-  proved require @are_sound(plan, progress) and swap.is_shared(plan)
-  proved require not swap.shares(plan, swap.length)
-    and (swap.length > 1 or not swap.reversed().shares(plan, 1))
+// This doesn't look for a circle. The leader's earlier swaps have stretches that go up to `exit`.
+fn Turns.try_swap(
+  edit self,
+  plan: Plan,
+  progress: [VisitId],
+  swap: Swap,
+  exit: ProofOnly<VisitId>,
+) {
+  proved require @are_sound_but_for(plan, progress, swap.leader, exit) and swap.is_shared(plan)
+  proved require exit <= plan.routes[plan.owner(swap.leader)].last
+  proved require not swap.shares(plan, swap.length) and not swap.reversed().shares(plan, 1)
   proved require @places.is_just_before(plan, swap.yielder, swap.leader)
     and progress[plan.owner(swap.leader)] + 1 == swap.leader
-  claim @are_sound(plan, progress)
-  claim if fails { @places == old @places }
+  claim if fails { identical(self, old self) }
+  claim if succeeds {
+    @are_sound_but_for(plan, progress, swap.leader, max(exit, swap.leader + swap.length))
+  }
+
   claim if succeeds {
     swap.can_exchange(plan, @places) and @places.exchanged(swap) == old @places
   }
@@ -246,34 +268,52 @@ fn Turns.try_swap(edit self, plan: Plan, progress: [VisitId], swap: Swap, edit s
     if @ahead_of(leader) != yielder { fail Refusal.turn_between }
   }
 
-  // A new circle would have to include the yielder's wait for the leader to leave one of these
-  // cells. So there's none if the leader can leave each before the yielder has entered it.
   prove leading != yielding
   proof exchange_can_be_undone(swap, plan, @places)
   proof exchange_keeps_other_turns(swap, plan, @places)
+  proof stretch_begins_at_leader(swap, plan, self, progress, exit)
   @exchange(plan, swap)
   prove @places.are_kept(plan, progress)
+  proof exchange_keeps_other_waits(swap, plan, old self, self)
+}
+
+// A shuttle has been put ahead of others at its visits from `entry` up to `exit`. A new circle
+// would have to include a wait for it to leave one of those cells. So there's none if it can leave
+// each before the turn behind has begun.
+fn Turns.check_for_circle(
+  edit self,
+  plan: Plan,
+  progress: [VisitId],
+  entry: VisitId,
+  exit: VisitId,
+  edit search: Search,
+) {
+  proved require @are_sound_but_for(plan, progress, entry, exit)
+  proved require entry < plan.visits.size and progress[plan.owner(entry)] < entry
+  proved require exit <= plan.routes[plan.owner(entry)].last
+  claim identical(self, Turns { ..old self, timetable: @timetable })
+  claim if succeeds { @are_sound(plan, progress) }
+
+  leading = plan.shuttle_of(entry)
   spec var timetable: Timetable = @timetable
   search.clear()
-  for offset in 0..swap.length {
-    invariant timetable.keeps_turns_up_to(plan, @places, swap, offset)
+  for visit in entry..exit {
+    invariant timetable.keeps_turns_but_for(plan, @places, visit, exit)
 
-    (leader, yielder) = swap.visits(offset)
-    search.add_goal(self, progress, leading, leader + 1)
-    if search.waits_for(self, progress, yielding, yielder) {
-      @exchange(plan, swap)
+    behind = @behind_of(visit) else panic("the leader has passed a turn in each cell")
+    search.add_goal(self, progress, leading, visit + 1)
+    if search.waits_for(self, progress, plan.shuttle_of(behind), behind) {
       fail Refusal.circular_wait
     }
 
+    prove plan.owner(visit) == leading and @places.is_just_before(plan, visit, behind)
+    prove not plan.has_begun(progress, behind)
     proof waits_keep_turns(self, plan, search.reach(progress))
-    proof leader_can_go_first(timetable, plan, @places, swap, offset, search.reach(progress))
+    proof leader_can_go_first(timetable, plan, @places, visit, behind, exit, search.reach(progress))
     spec timetable = timetable.putting_first(plan, search.reach(progress))
   }
 
   @timetable = proof_only(timetable)
-  proof exchange_keeps_other_waits(swap, plan, old self, self)
-  proof stretch_begins_at_leader(swap, plan, old self, progress)
-  proof stretch_has_one_direction(swap, plan, old self, self)
 }
 
 // Reverses the two shuttles' neighboring turns in each cell. Doing it again undoes it.

@@ -95,6 +95,26 @@ test "a shuttle passes a whole convoy, or none of it" {
   expect try_swap(convoy, [1, 4, 8], 9) fails :entered
 }
 
+test "each of the swaps has to be free of a circle, and not just the last" {
+  // c passes b and then a. Between them it would keep b out of 0,0, and a's way out is behind b.
+  text = """
+    c: 0,-1 0,0@9 1,0 2,0 3,0
+    b: 0,1 0,0@3 -1,0
+    d: 1,1 0,1@4
+    e: 2,1 1,1@5 1,2
+    a: -1,0 0,0 1,0
+    """
+  expect try_swap("{text} 1,1@7", [0, 5, 8, 10, 13], 1) fails :circular_wait
+
+  // If a goes a cell further before it has to wait, there's room for c behind it.
+  expect try_swap("{text} 2,0 2,1@7", [0, 5, 8, 10, 13], 1).size == 2
+}
+
+test "a shuttle can't pass one that turns back in the cell" {
+  text = "a: 2,0 1,0 0,0 1,0 2,0\nb: -1,0 0,0@9 1,0 1,1"
+  expect try_swap(text, [0, 5], 6) fails :circular_wait
+}
+
 fn expect_plain_swaps(text: Str, seed: u32) {
   plan = Plan.parse(text)
   var turns = samples.turns(plan), queues = plain.planned_queues(plan), progress = plan.starts()

@@ -59,24 +59,37 @@ proof fn exchange_keeps_other_turns(swap: Swap, plan: Plan, places: Places) {
   partners_are_neighbors(swap, plan, places)
 }
 
-// The timetable keeps every turn, except that the leader may still be late in the cells from
-// `offset` on.
-spec fn Timetable.keeps_turns_up_to(
+// The timetable keeps every turn, except that the leader's from `entry` up to `exit` may still end
+// too late for another shuttle's.
+spec fn Timetable.keeps_turns_but_for(
   self,
   plan: Plan,
   places: Places,
-  swap: Swap,
-  offset: Int,
+  entry: Int,
+  exit: Int,
 ) -> Bool {
   places.of.size == plan.visits.size and @follows_routes(plan) and every first in 0..@of.size {
     every second in 0..@of.size {
       if places.is_before(plan, first, second) {
         @ends_before(plan, first, second)
-          or (swap.leader + offset <= first < swap.leader + swap.length
-            and second == swap.partner(first))
+          or (entry <= first < exit and plan.owner(first) != plan.owner(second))
       }
     }
   }
+}
+
+// Any circular wait goes through one of those turns.
+spec fn Turns.are_sound_but_for(
+  self,
+  plan: Plan,
+  progress: [VisitId],
+  entry: Int,
+  exit: Int,
+) -> Bool {
+  @are_linked(plan)
+    and @timetable.keeps_turns_but_for(plan, @places, entry, exit)
+    and plan.is_on_routes(progress)
+    and @places.are_kept(plan, progress)
 }
 
 // The visits up to these counters come first, and all the others after them.
@@ -96,22 +109,26 @@ spec fn Timetable.putting_first(self, plan: Plan, reach: [VisitId]) -> Timetable
   }
 }
 
-// If the leader can leave a cell before the yielder has entered it, a timetable has it do so.
+// If the leader can leave a cell before the turn behind has begun, a timetable has it do so.
 proof fn leader_can_go_first(
   timetable: Timetable,
   plan: Plan,
   places: Places,
-  swap: Swap,
-  offset: Int,
+  visit: Int,
+  behind: Int,
+  exit: Int,
   reach: [VisitId],
 ) {
-  require timetable.keeps_turns_up_to(plan, places, swap, offset), places.are_kept(plan, reach)
-  require swap.shares(plan, offset),
-    0 <= offset < swap.length,
-    swap.leader + offset < plan.routes[plan.owner(swap.leader)].last
-  require reach[plan.owner(swap.leader)] > swap.leader + offset,
-    reach[plan.owner(swap.yielder)] < swap.theirs(offset)
-  claim timetable.putting_first(plan, reach).keeps_turns_up_to(plan, places, swap, offset + 1)
+  require timetable.keeps_turns_but_for(plan, places, visit, exit), places.are_kept(plan, reach)
+  require 0 <= visit < plan.visits.size, 0 <= behind < plan.visits.size
+  require places.are_queues(plan), places.is_just_before(plan, visit, behind)
+  require visit < plan.routes[plan.owner(visit)].last
+  require reach[plan.owner(visit)] > visit, not plan.has_begun(reach, behind)
+  claim timetable.putting_first(plan, reach).keeps_turns_but_for(plan, places, visit + 1, exit)
+
+  prove every later in 0..plan.visits.size {
+    if places.is_before(plan, visit, later) { not plan.has_begun(reach, later) }
+  }
 
   prove every first in 0..plan.visits.size {
     if first < plan.routes[plan.owner(first)].last { plan.owner(first + 1) == plan.owner(first) }
@@ -120,8 +137,15 @@ proof fn leader_can_go_first(
 
 // The leader is in the cell before the stretch. Had the yielder a turn there next to this one, it
 // would have been through already, or the two would be waiting for each other.
-proof fn stretch_begins_at_leader(swap: Swap, plan: Plan, turns: Turns, progress: [VisitId]) {
-  require turns.are_sound(plan, progress), swap.shares(plan, 0)
+proof fn stretch_begins_at_leader(
+  swap: Swap,
+  plan: Plan,
+  turns: Turns,
+  progress: [VisitId],
+  exit: Int,
+) {
+  require turns.are_sound_but_for(plan, progress, swap.leader, exit), swap.shares(plan, 0)
+  require exit <= plan.routes[plan.owner(swap.leader)].last
   require turns.places.is_before(plan, swap.yielder, swap.leader),
     plan.owner(swap.leader) != plan.owner(swap.yielder)
   require progress[plan.owner(swap.leader)] + 1 == swap.leader,
@@ -134,33 +158,6 @@ proof fn stretch_begins_at_leader(swap: Swap, plan: Plan, turns: Turns, progress
       plan.owner(theirs) == plan.owner(swap.yielder)
         and not turns.places.is_before(plan, theirs, swap.leader - 1)
         and not turns.places.is_before(plan, swap.leader - 1, theirs)
-    }
-  }
-}
-
-// If the yielder turns back, its route meets the leader's both ways. To swap over only one of them
-// would make a circle.
-proof fn stretch_has_one_direction(swap: Swap, plan: Plan, before: Turns, after: Turns) {
-  require swap.can_exchange(plan, before.places),
-    after.places == before.places.exchanged(swap),
-    before.places.are_queues(plan)
-  require before.timetable.keeps_turns(plan, before.places),
-    after.timetable.keeps_turns(plan, after.places)
-  require every offset in 0..Int(swap.length) {
-    before.places.is_just_before(plan, swap.theirs(offset), swap.leader + offset)
-  }
-
-  claim swap.length == 1 or not swap.reversed().shares(plan, 1)
-
-  exchange_keeps_other_turns(swap, plan, before.places)
-  if swap.length > 1 and swap.reversed().shares(plan, 1) {
-    (leader, yielder) = (Int(swap.leader), Int(swap.yielder))
-    prove swap.shares(plan, 1) and before.places.is_just_before(plan, swap.theirs(1), leader + 1)
-    prove before.places.is_just_before(plan, swap.theirs(0), leader)
-    prove not before.places.is_before(plan, yielder + 1, yielder - 1)
-    if swap.is_head_on {
-      prove before.places.is_before(plan, leader + 1, yielder + 1)
-      prove before.timetable.ends_before(plan, yielder, leader)
     }
   }
 }
