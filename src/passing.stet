@@ -9,7 +9,7 @@
 // by a search that leaves out the leader.
 import ./plan { Plan, ShuttleId, VisitId }
 import ./search { Search }
-import ./turns { Refusal, Swap, Turns }
+import ./turns { Swap, Turns }
 
 type Passing {
   plan: read Plan,
@@ -75,7 +75,9 @@ fn Passing.check(self, index: Size, edit search: Search) {
 
     // The yielder's first visit that has to wait until the leader is in the cell at `offset`.
     visit = if swap.is_head_on { swap.yielder_entry() } else { swap.yielder + max(offset, 1) - 1 }
-    if search.needed[@plan.shuttle_of(visit)] >= visit { fail Refusal.circular_wait }
+    if search.needed[@plan.shuttle_of(visit)] >= visit {
+      fail swap.refusal(:circular_wait, search.chain_from(@plan, @turns, visit, @leading))
+    }
   }
 }
 

@@ -1,7 +1,7 @@
 // Finds the moves that have yet to be made before some visits can begin.
 //
 // It works back from those goals and stops at the counters, so it's quick if the goals are near.
-import ./plan { ShuttleId, VisitId }
+import ./plan { Plan, ShuttleId, VisitId }
 import ./turns { Turns, Wait }
 
 // A shuttle's moves from one visit to a later one.
@@ -145,6 +145,31 @@ pub fn Search.finish_without(edit self, turns: Turns, progress: [VisitId], absen
 
     @followed += 1
   }
+}
+
+// Returns the visits whose waits lead from one that's been found to a goal.
+pub fn Search.chain_from(
+  self,
+  plan: Plan,
+  turns: Turns,
+  found: VisitId,
+  absent: ShuttleId? = none,
+) -> List<VisitId> {
+  var chain = List<VisitId>(), visit = found
+  for span in reverse @spans {
+    if not (span.from < visit <= span.to) { continue }
+
+    // Unless it's a goal, the span was added for the turn behind its last, which was found earlier.
+    visit = span.to - 1
+    loop {
+      visit = turns.behind_of(visit) else return chain
+      if plan.shuttle_of(visit) != absent { break }
+    }
+
+    chain.push(visit)
+  }
+
+  chain
 }
 
 // The latest wait comes first, since it usually covers the earlier ones for the same shuttle.

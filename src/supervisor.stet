@@ -11,6 +11,7 @@ import ./board { Board, free_count_is_right, no_circular_wait }
 import ./holdups { Holdups }
 import ./plan { ShuttleId, VisitId }
 import ./turns { Swap }
+import ./watches { Watches }
 
 // A swap that was made at `tick`, because the stall at that visit was holding up its yielder.
 pub data Decision { tick: Int, swap: Swap, stall: VisitId }
@@ -20,15 +21,10 @@ pub type Supervisor {
   tick: Int = 0,
   agenda: Agenda,
   holdups: Holdups,
+  watches: Watches,
 
-  // For each shuttle, those whose refusal could be lifted if it moves or is part of a swap.
-  watchers: List<List<ShuttleId>>,
-
-  // Those whose turns have changed, to be reviewed once the leader of the swap has driven on.
+  // Those that have given way or whose watch has ended, to be reviewed when no shuttle is free.
   affected: List<ShuttleId> = [],
-
-  // Those that were refused for a circular wait, which any swap might break.
-  encircled: List<ShuttleId> = [],
 }
   claim every method { (old @decisions).is_prefix_of(@decisions) }
 
@@ -37,7 +33,7 @@ pub fn Supervisor.new(board: Board) -> Supervisor {
   Supervisor {
     agenda: Agenda.new(shuttle_count),
     holdups: Holdups.new(shuttle_count),
-    watchers: List.filled(shuttle_count, []),
+    watches: Watches.new(shuttle_count),
   }
 }
 
@@ -80,10 +76,11 @@ pub fn Supervisor.free_one(edit self, edit board: Board) -> ShuttleId? {
       and board.progress == old board.progress
       and identical(board.plan, old board.plan)
 
-    @review_with_watchers(board, shuttle)
+    @review(board, shuttle)
+    @watches.end(shuttle, board.progress[shuttle], edit @affected)
   }
 
-  while @affected.pop() is some(shuttle) { @review_with_watchers(board, shuttle) }
+  while @affected.pop() is some(shuttle) { @review(board, shuttle) }
 
   while @agenda.pop() is some(Appointment { tick, purpose, shuttle }) {
     invariant @will_thaw_all(board)
@@ -133,31 +130,23 @@ fn Supervisor.review(edit self, board: Board, shuttle: ShuttleId) {
   }
 }
 
-fn Supervisor.review_with_watchers(edit self, board: Board, shuttle: ShuttleId) {
-  claim @keeps_thaws_of(old self, board)
-  claim if board.is_held(shuttle) { @agenda.has_thaw(shuttle) }
-
-  @review(board, shuttle)
-  if @watchers[shuttle].is_empty() { return }
-  for watcher in @watchers[shuttle].take() { @review(board, watcher) }
-}
-
 // Says when a waiting shuttle could take the turn: once it's ready, the last to use the cell has
 // left, and every shuttle that's due there before it is held up. There's no chance while one of
-// those is in the cell.
+// those is in the cell, or while a refusal stands.
 fn Supervisor.chance_of(edit self, board: Board, shuttle: ShuttleId) -> Int? {
-  claim identical(self, Supervisor { ..old self, holdups: @holdups, watchers: @watchers })
+  claim identical(self, Supervisor { ..old self, holdups: @holdups, watches: @watches })
   claim if result is some(chance) {
     shuttle < board.shuttles.size and chance >= board.shuttles[shuttle].ready
   }
 
   :waiting(nearest) = board.state(shuttle) else return none
+  if @watches.has(shuttle) { return none }
   var wait = nearest, tick = max(@tick, board.shuttles[shuttle].ready)
   loop {
     front = wait.needs - 1
     if board.progress[wait.giver] == front {
       // When the one that's directly ahead leaves, this one is free.
-      if wait != nearest { @watchers[wait.giver].push(shuttle) }
+      if wait != nearest { @watches.start(board.plan, shuttle, [wait.needs]) }
       return none
     }
 
@@ -201,8 +190,7 @@ fn Supervisor.swap_if_due(edit self, edit board: Board, shuttle: ShuttleId) {
   yielders = shuttles_ahead(board, shuttle)
   stalls = yielders.map(yielder => @holdups.of(board, yielder).stall)
   swaps = board.take_turn(shuttle, @tick) catch refusal {
-    if refusal is :circular_wait { @encircled.push(shuttle) }
-    for yielder in yielders { @watchers[yielder].push(shuttle) }
+    @watches.start(board.plan, shuttle, refusal.until)
     return
   }
 
@@ -212,9 +200,8 @@ fn Supervisor.swap_if_due(edit self, edit board: Board, shuttle: ShuttleId) {
 
     @decisions.push(Decision { tick: @tick, swap, stall: stalls[done] })
     @affected.push(board.plan.shuttle_of(swap.yielder))
+    @watches.end(shuttle, swap.leader_exit(), edit @affected)
   }
-
-  @affected.append(@encircled.take())
 }
 
 // Returns whose turns are ahead of a shuttle's in its next cell, in the order that it passes them.

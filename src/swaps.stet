@@ -10,12 +10,23 @@ pub data Swap {
   is_head_on: Bool = false,
 }
 
-pub type Refusal =
+// The shuttle would be refused again until one of the visits in `until` has begun, or a swap has
+// let its shuttle go first as far as that visit.
+pub data Refusal { reason: Reason, until: List<VisitId> }
+
+pub type Reason =
   | entered       // One of the two has entered the stretch.
   | turn_between  // A third shuttle has a turn between theirs, further along it.
   | never_leaves  // The leader parks in it.
   | has_job       // The leader has a job in it with READY or WORK above 0.
   | circular_wait
+
+// There's no need for the swap once the yielder has been through. `others` are the turns that could
+// lift the refusal sooner, by going before the one ahead of them.
+pub fn Swap.refusal(self, reason: Reason, take others: List<VisitId> = []) -> Refusal {
+  others.push(@yielder + 1)
+  Refusal { reason, until: others }
+}
 
 // Returns the leader's and the yielder's visits to the cell that's `offset` into the stretch.
 pub fn Swap.visits(self, offset: u32) -> (VisitId, VisitId) {
@@ -164,7 +175,7 @@ pub fn Turns.take_turn(
     }
 
     // To search after each swap would go over the same moves again and again.
-    @check_for_circle(plan, progress, visit, exit, edit search)
+    @check_for_circle(plan, progress, swaps, visit, exit, edit search)
     passing.check_each_swap(plan, self, progress, swaps, edit search)
   } catch refusal {
     for left, made in reverse swaps {
@@ -198,7 +209,7 @@ fn shared_stretch(plan: Plan, leader: VisitId, yielder: VisitId) -> Swap {
 
   // If the yielder turns back, its route meets the leader's both ways. To swap over only one of
   // them would make a circle.
-  if min(along.length, against.length) > 1 { fail Refusal.circular_wait }
+  if min(along.length, against.length) > 1 { fail along.refusal(:circular_wait) }
   if against.length > 1 { against } else { along }
 }
 
@@ -251,12 +262,12 @@ fn Turns.try_swap(
   leading = plan.shuttle_of(swap.leader)
   yielding = plan.shuttle_of(swap.yielder)
   if progress[leading] >= swap.leader or progress[yielding] >= swap.yielder_entry() {
-    fail Refusal.entered
+    fail swap.refusal(:entered)
   }
 
-  if swap.leader_exit() > plan.ends[leading] { fail Refusal.never_leaves }
+  if swap.leader_exit() > plan.ends[leading] { fail swap.refusal(:never_leaves) }
   if plan.jobs.between(swap.leader, swap.leader_exit()).any(job => job.can_take_time()) {
-    fail Refusal.has_job
+    fail swap.refusal(:has_job)
   }
 
   for offset in 0..swap.length {
@@ -265,7 +276,10 @@ fn Turns.try_swap(
     }
 
     (leader, yielder) = swap.visits(offset)
-    if @ahead_of(leader) != yielder { fail Refusal.turn_between }
+
+    // Where a yielder turns back, the leader may have passed that visit in the swap before.
+    ahead = @ahead_of(leader) else fail swap.refusal(:circular_wait)
+    if ahead != yielder { fail swap.refusal(:turn_between, [ahead]) }
   }
 
   prove leading != yielding
@@ -277,13 +291,14 @@ fn Turns.try_swap(
   proof exchange_keeps_other_waits(swap, plan, old self, self)
 }
 
-// A shuttle has been put ahead of others at its visits from `entry` up to `exit`. A new circle
-// would have to include a wait for it to leave one of those cells. So there's none if it can leave
-// each before the turn behind has begun.
+// The swaps have put a shuttle ahead of others at its visits from `entry` up to `exit`. A new
+// circle would have to include a wait for it to leave one of those cells. So there's none if it can
+// leave each before the turn behind has begun.
 fn Turns.check_for_circle(
   edit self,
   plan: Plan,
   progress: [VisitId],
+  swaps: [Swap],
   entry: VisitId,
   exit: VisitId,
   edit search: Search,
@@ -303,7 +318,9 @@ fn Turns.check_for_circle(
     behind = @behind_of(visit) else panic("the leader has passed a turn in each cell")
     search.add_goal(self, progress, leading, visit + 1)
     if search.waits_for(self, progress, plan.shuttle_of(behind), behind) {
-      fail Refusal.circular_wait
+      swap =
+        swaps.last_where(made => made.leader_exit() > visit) else panic("one goes up to the exit")
+      fail swap.refusal(:circular_wait, search.chain_from(plan, self, behind))
     }
 
     prove plan.owner(visit) == leading and @places.is_just_before(plan, visit, behind)

@@ -35,7 +35,7 @@ fn try_swap(text: Str, progress: [VisitId], visit: VisitId) -> List<Swap> {
   turns.take_turn(plan, progress, visit, edit search) catch refusal {
     planned = samples.turns(plan)
     expect turns.waits == planned.waits and turns.behind == planned.behind
-    fail refusal
+    fail refusal.reason
   }
 }
 
@@ -110,31 +110,53 @@ test "each of the swaps has to be free of a circle, and not just the last" {
   expect try_swap("{text} 2,0 2,1@7", [0, 5, 8, 10, 13], 1).size == 2
 }
 
-test "a shuttle can't pass one that turns back in the cell" {
+test "a shuttle can't pass one that turns back in the stretch" {
   text = "a: 2,0 1,0 0,0 1,0 2,0\nb: -1,0 0,0@9 1,0 1,1"
   expect try_swap(text, [0, 5], 6) fails :circular_wait
+  dead_end = "a: 0,1 0,0 1,0 0,0 0,1\nb: -1,0 0,0@9 1,0 2,0"
+  expect try_swap(dead_end, [0, 5], 6) fails :circular_wait
 }
 
+// Also checks that no refusal says that it stands for longer than the plain version refuses.
 fn expect_plain_swaps(text: Str, seed: u32) {
   plan = Plan.parse(text)
   var turns = samples.turns(plan), queues = plain.planned_queues(plan), progress = plan.starts()
   var rng = random.new(seed), search = Search.new(progress.size)
+  var refusals = List<Refusal?>.filled(progress.size, none)
   while progress != plan.ends {
     shuttle = rng.below(progress.size)
     if plan.is_last(progress[shuttle]) { continue }
     visit = progress[shuttle] + 1
     if turns.blocker(progress, visit) is not none {
       if plain.after_swaps(plan, queues, progress.map(at => Int(at)), visit) is some(swapped) {
-        expect turns.take_turn(plan, progress, visit, edit search) succeeds
+        expect refusals[shuttle] is none
+        for swap in turns.take_turn(plan, progress, visit, edit search) {
+          lift(edit refusals, visit, swap.leader_exit())
+        }
+
         queues = swapped
       } else {
-        expect turns.take_turn(plan, progress, visit, edit search) fails
+        swaps = turns.take_turn(plan, progress, visit, edit search) catch refusal {
+          if refusals[shuttle] is none { refusals[shuttle] = refusal }
+          []
+        }
+
+        expect swaps.is_empty()
       }
 
       expect_queues(turns, queues)
     } else {
+      expect refusals[shuttle] is none
       progress[shuttle] = visit
+      lift(edit refusals, visit, visit)
     }
+  }
+}
+
+// Drops the refusals that stand until one of these visits.
+fn lift(edit refusals: [Refusal?], first: VisitId, last: VisitId) {
+  for edit refusal in refusals {
+    if refusal is some(made) and made.until.any(visit => first <= visit <= last) { refusal = none }
   }
 }
 
