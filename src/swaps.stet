@@ -151,6 +151,7 @@ pub fn Turns.take_turn(
 
   claim if succeeds { @blocker(progress, visit) is none }
 
+  @check_for_oncoming(plan, progress, visit)
   var swaps = List<Swap>(), exit = visit
   spec var history: List<Places> = [@places]
   {
@@ -190,6 +191,21 @@ pub fn Turns.take_turn(
   }
 
   swaps
+}
+
+// Fails if a shuttle that's further ahead than the nearest has entered its stretch. To find that
+// out first saves making all the swaps before that one's, and undoing them.
+fn Turns.check_for_oncoming(self, plan: Plan, progress: [VisitId], visit: VisitId) {
+  var turn = @blocker(progress, visit) else return
+  while @blocker(progress, turn) is some(ahead) {
+    at = progress[@waits[turn].giver]
+    if plan.visits.get(Int(visit) + (ahead - at)) == plan.visits[at] {
+      swap = shared_stretch(plan, visit, ahead)
+      if at >= swap.yielder_entry() { fail swap.refusal(:entered) }
+    }
+
+    turn = ahead
+  }
 }
 
 // The stretch begins at `leader`. Had its shuttle come through the same cell as the other's, that

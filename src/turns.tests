@@ -95,6 +95,12 @@ test "a shuttle passes a whole convoy, or none of it" {
   expect try_swap(convoy, [1, 4, 8], 9) fails :entered
 }
 
+test "nor does it pass any if the first is coming towards it in an aisle" {
+  text = "a: 0,0 1,0 2,0 3,0 4,0\nb: 3,-1 3,0@5 3,-1\nc: 3,1 3,0@8 2,0 1,0 1,1"
+  expect try_swap(text, [0, 5, 8], 9).size == 2
+  expect try_swap(text, [each(1, 2), 5, 8], 9) fails :entered
+}
+
 test "each of the swaps has to be free of a circle, and not just the last" {
   // c passes b and then a. Between them it would keep b out of 0,0, and a's way out is behind b.
   text = """
