@@ -21,7 +21,15 @@ type Ordering =
   | awaited  // It's kept, and the taker is asleep until it's met.
   | in_doubt
 
-pub type Handoffs { orderings: List<Ordering>, search: Search }
+pub type Handoffs {
+  orderings: List<Ordering>,
+  search: Search,
+
+  // How far along each route swaps have cast doubt on all the orderings, and on the dropped ones.
+  // Like the counters, each takes in all that its moves wait for, so a search can stop there.
+  all_doubted: List<VisitId>,
+  dropped_doubted: List<VisitId>,
+}
 
 // `news` has a bit for each of the schedule's moves, as `clocks.moves_with_news` returns it.
 pub fn Handoffs.of(plan: Plan, schedule: Schedule, news: [u8]) -> Handoffs {
@@ -34,7 +42,12 @@ pub fn Handoffs.of(plan: Plan, schedule: Schedule, news: [u8]) -> Handoffs {
     }
   })
 
-  Handoffs { orderings, search: Search.new(plan.routes.size) }
+  Handoffs {
+    orderings,
+    search: Search.new(plan.routes.size),
+    all_doubted: plan.starts(),
+    dropped_doubted: plan.starts(),
+  }
 }
 
 // Sets `takers` to the visits from `start` up to `end` that wait for one of the plan's handoffs.
@@ -134,6 +147,10 @@ pub inline fn Handoffs.signal(
   claim are_due(signals, plan, turns.waits, progress[giver], end)
   claim (old self).wakes_by(signals, turns.waits, progress, plan, progress[giver], end)
 
+  // The orderings that have been met no longer matter.
+  @all_doubted[giver] = max(@all_doubted[giver], end)
+  @dropped_doubted[giver] = max(@dropped_doubted[giver], end)
+
   signals.clear()
   var count = 0, searched: (ShuttleId, VisitId)? = none
   @orderings.prefetch(Int(end) + 64)
@@ -188,50 +205,60 @@ pub fn Handoffs.revise(edit self, plan: Plan, turns: Turns, progress: [VisitId],
     }
   }
 
-  // A move that leads up to the leader's exit has a new taker, or a new way to reach its taker.
-  @search.clear()
-  for added, swap in swaps {
-    invariant every earlier in swaps[..added] {
-      @search.has(progress, plan.owner(earlier.leader), earlier.leader + earlier.length)
-    }
-
-    @search.add_goal(turns, progress, plan.shuttle_of(swap.leader), swap.leader_exit())
-  }
-
-  @search.finish(turns, progress)
-  for filled, span in @search.spans {
-    invariant every earlier in @search.spans[..filled] {
-      every visit in Int(earlier.from)..Int(earlier.to) { @would_wake(visit) }
-    }
-
-    @orderings[span.from..span.to].fill(:in_doubt)
-  }
-
-  prove every swap in swaps {
-    every visit in swap.leader..swap.leader + swap.length {
-      @search.has(progress, plan.owner(swap.leader), visit + 1)
-        and visit + 1 < turns.waits.size
-        and @would_wake(visit)
-    }
-  }
-
-  // One that only leads up to a yielder's exit may have lost the way that went through the leader.
-  done = @search.spans.size
-  spec with_leaders = self
+  // The turns in a stretch have new takers, and so has each that's now ahead of the leader's.
+  var longest: u32 = 0
   for filled, swap in swaps {
-    invariant @search.is_under_way(turns.waits, progress) and @wakes_all_of(with_leaders)
+    invariant @wakes_all_of(old self)
     invariant every earlier in swaps[..filled] {
       every visit in 0..plan.visits.size {
-        if earlier.is_yielders(visit) { @would_wake(visit) }
+        if earlier.is_leaders(visit) or earlier.is_yielders(visit) { @would_wake(visit) }
       }
     }
 
+    @orderings[swap.leader..swap.leader_exit()].fill(:in_doubt)
     @orderings[swap.yielder_entry()..swap.yielder_exit()].fill(:in_doubt)
-    @search.add_goal(turns, progress, plan.shuttle_of(swap.yielder), swap.yielder_exit())
+    while longest < swap.length {
+      if turns.blocker(progress, swap.leader + longest) is some(ahead) {
+        @orderings[ahead] = :in_doubt
+      }
+
+      longest += 1
+    }
   }
 
-  @search.finish(turns, progress)
-  for span in @search.spans[done..] {
+  @doubt_all_before_leader(plan, turns, swaps)
+  @doubt_dropped_before_yielders(plan, turns, swaps)
+}
+
+// A move that leads up to the leader's exit may have a new way to reach its taker.
+fn Handoffs.doubt_all_before_leader(edit self, plan: Plan, turns: Turns, swaps: [Swap]) {
+  claim @wakes_all_of(old self)
+
+  @search.clear()
+  for swap in swaps {
+    @search.add_goal(turns, @all_doubted, plan.shuttle_of(swap.leader), swap.leader_exit())
+  }
+
+  @search.finish(turns, @all_doubted)
+  for span in @search.spans {
+    @orderings[span.from..span.to].fill(:in_doubt)
+    @all_doubted[span.shuttle] = span.to
+    @dropped_doubted[span.shuttle] = max(@dropped_doubted[span.shuttle], span.to)
+  }
+}
+
+// One that only leads up to a yielder's exit may have lost the way that went through the leader.
+fn Handoffs.doubt_dropped_before_yielders(edit self, plan: Plan, turns: Turns, swaps: [Swap]) {
+  claim @wakes_all_of(old self)
+
+  @search.clear()
+  for swap in swaps {
+    @search.add_goal(turns, @dropped_doubted, plan.shuttle_of(swap.yielder), swap.yielder_exit())
+  }
+
+  @search.finish(turns, @dropped_doubted)
+  for span in @search.spans {
+    @dropped_doubted[span.shuttle] = span.to
     for edit ordering in @orderings[span.from..span.to] {
       ordering = if ordering is :dropped { :in_doubt } else { ordering }
     }
