@@ -195,6 +195,30 @@ fn next_on_lanes(cell: Cell, width: Int, edit rng: random.Rng) -> Cell {
   ways[if rng.chance(0.85) { 0 } else { rng.below(ways.size) }]
 }
 
+// On a crowded floor, one shuttle at a time makes a few moves. So each depends on many others.
+pub fn errands(seed: u32) -> Text {
+  var rng = random.new(seed), tick = 0
+  var floor = List.filled_by(12, i => Cell { x: i32(i % 4), y: i32(i / 4) })
+  rng.shuffle(edit floor)
+  var now = copy floor[..rng.between(4, 8)]
+  var lines = List.filled_by(now.size, shuttle => "s{shuttle}: {now[shuttle]}")
+  for _ in 0..30 {
+    shuttle = rng.below(now.size)
+    var previous = now[shuttle]
+    for _ in 0..rng.between(1, 5) {
+      ways = List
+        .filled_by(4, heading => neighbor(now[shuttle], heading))
+        .filter(way => floor.has(way) and not now.has(way) and way != previous)
+      next = rng.choice(ways) else break
+      previous = replace(edit now[shuttle], next)
+      tick += 1
+      lines[shuttle].add(" {next}@{tick}")
+    }
+  }
+
+  lines.join("\n")
+}
+
 pub fn turns(plan: Plan) -> Turns {
   planned = Planned.of(plan, Schedule.of(plan))
   Turns.new(planned, planned.successors(plan))

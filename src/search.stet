@@ -147,17 +147,18 @@ pub fn Search.finish_without(edit self, turns: Turns, progress: [VisitId], absen
   }
 }
 
-// Returns the visits whose waits lead from one that's been found to a goal.
+// Returns a visit that `finish_without` has found, and those whose waits lead from it to a goal.
 pub fn Search.chain_from(
   self,
   plan: Plan,
   turns: Turns,
   found: VisitId,
-  absent: ShuttleId? = none,
+  absent: ShuttleId,
 ) -> List<VisitId> {
   var chain = List<VisitId>(), visit = found
   for span in reverse @spans {
     if not (span.from < visit <= span.to) { continue }
+    chain.push(visit)
 
     // Unless it's a goal, the span was added for the turn behind its last, which was found earlier.
     visit = span.to - 1
@@ -165,8 +166,6 @@ pub fn Search.chain_from(
       visit = turns.behind_of(visit) else return chain
       if plan.shuttle_of(visit) != absent { break }
     }
-
-    chain.push(visit)
   }
 
   chain

@@ -176,8 +176,10 @@ pub fn Turns.take_turn(
     }
 
     // To search after each swap would go over the same moves again and again.
-    @check_for_circle(plan, progress, swaps, visit, exit, edit search)
-    passing.check_each_swap(plan, self, progress, swaps, edit search)
+    circle = @find_circle(plan, progress, visit, exit, edit search)
+    passing = Passing { plan, turns: self, progress, swaps }
+    if circle is some(stuck) { fail passing.refusal_for_circle(stuck, edit search) }
+    passing.check_partway(edit search)
   } catch refusal {
     for left, made in reverse swaps {
       invariant @are_linked(plan) and @places == history[left]
@@ -307,23 +309,22 @@ fn Turns.try_swap(
   proof exchange_keeps_other_waits(swap, plan, old self, self)
 }
 
-// The swaps have put a shuttle ahead of others at its visits from `entry` up to `exit`. A new
-// circle would have to include a wait for it to leave one of those cells. So there's none if it can
-// leave each before the turn behind has begun.
-fn Turns.check_for_circle(
+// A shuttle has been put ahead of others at its visits from `entry` up to `exit`. A new circle
+// would have to include a wait for it to leave one of those cells. So there's none if it can leave
+// each before the turn behind has begun. Returns the first visit at which it can't.
+fn Turns.find_circle(
   edit self,
   plan: Plan,
   progress: [VisitId],
-  swaps: [Swap],
   entry: VisitId,
   exit: VisitId,
   edit search: Search,
-) {
+) -> VisitId? {
   proved require @are_sound_but_for(plan, progress, entry, exit)
   proved require entry < plan.visits.size and progress[plan.owner(entry)] < entry
   proved require exit <= plan.routes[plan.owner(entry)].last
   claim identical(self, Turns { ..old self, timetable: @timetable })
-  claim if succeeds { @are_sound(plan, progress) }
+  claim if result is none { @are_sound(plan, progress) }
 
   leading = plan.shuttle_of(entry)
   spec var timetable: Timetable = @timetable
@@ -333,11 +334,7 @@ fn Turns.check_for_circle(
 
     behind = @behind_of(visit) else panic("the leader has passed a turn in each cell")
     search.add_goal(self, progress, leading, visit + 1)
-    if search.waits_for(self, progress, plan.shuttle_of(behind), behind) {
-      swap =
-        swaps.last_where(made => made.leader_exit() > visit) else panic("one goes up to the exit")
-      fail swap.refusal(:circular_wait, search.chain_from(plan, self, behind))
-    }
+    if search.waits_for(self, progress, plan.shuttle_of(behind), behind) { return visit }
 
     prove plan.owner(visit) == leading and @places.is_just_before(plan, visit, behind)
     prove not plan.has_begun(progress, behind)
@@ -347,6 +344,7 @@ fn Turns.check_for_circle(
   }
 
   @timetable = proof_only(timetable)
+  none
 }
 
 // Reverses the two shuttles' neighboring turns in each cell. Doing it again undoes it.

@@ -1,7 +1,7 @@
 // The order in which shuttles take their turns in each cell.
 part linking, queues, swaps, proofs/swaps
 
-import ./passing
+import ./passing { Passing }
 import ./plan { Plan, ShuttleId, VisitId }
 import ./schedule { Move, Schedule }
 import ./search { Search }

@@ -116,6 +116,17 @@ test "each of the swaps has to be free of a circle, and not just the last" {
   expect try_swap("{text} 2,0 2,1@7", [0, 5, 8, 10, 13], 1).size == 2
 }
 
+test "that holds where the one in front shares only the first cell" {
+  // a can't leave 0,0 until b has set off towards it, to make room for d.
+  text = """
+    c: 0,-1 0,0@9 1,0 2,0
+    b: 1,1 1,0 0,0@5 -1,0
+    d: 0,1 1,1@2
+    a: -1,0 0,0 0,1@3
+    """
+  expect try_swap(text, [0, 4, 8, 10], 1) fails :circular_wait
+}
+
 test "a shuttle can't pass one that turns back in the stretch" {
   text = "a: 2,0 1,0 0,0 1,0 2,0\nb: -1,0 0,0@9 1,0 1,1"
   expect try_swap(text, [0, 5], 6) fails :circular_wait
@@ -172,6 +183,10 @@ test "swaps are allowed just when the plain version allows them" (traffic: Traff
 
 test "that holds on shared lanes" (seed: u32) {
   expect_plain_swaps(samples.shared_lanes(seed), seed)
+}
+
+test "and on a crowded floor, where most would close a circle" (seed: u32) {
+  expect_plain_swaps(samples.errands(seed), seed)
 }
 
 test "however long an aisle is, it's swapped as a whole" {

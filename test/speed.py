@@ -31,7 +31,7 @@ def check(title, plan, options, digest=None):
 # The digests are of what the program printed when its supervisor took no shortcuts.
 check("dock 200 10", dock(200, 10), "--frost 5", "d782a4503657b0d7")
 check("dock 200 2", dock(200, 2), "--frost 5", "e10cf5f9bd34df50")
-check("dock 300 10", dock(300, 10), "--frost 5 --timeline")
+check("dock 300 10", dock(300, 10), "--frost 5", "6305a2c685e93fca")
 check("aisle 200 16", aisle(200, 16), "--frost 1 --longest 1000", "65c6a4442a58c174")
 check("aisle 10 800", aisle(10, 800), "--frost 1 --longest 1000", "f8d6e92f06ee527f")
 check("lift 1500", lift(1500), "--frost 5 --longest 200", "421a00b527d90e68")
