@@ -210,7 +210,7 @@ pub fn Board.new(
 pub fn Board.empty() -> Board {
   plan = Plan.parse("") catch _ { panic("an empty plan has no mistakes") }
   schedule = Schedule.of(plan) catch _ { panic("an empty plan has no faults") }
-  turns = Turns.new(Planned.of(plan, schedule), [])
+  turns = Turns.new(Planned.of(plan, schedule), [], [])
   Board.new(plan, turns, Handoffs.of(plan, schedule, []), Stalls.of(0, []), none)
 }
 
@@ -353,6 +353,7 @@ pub inline fn Board.prefetch(self, shuttle: ShuttleId) {
     @turns.prefetch_behind(visit + offset)
   }
 
+  @turns.ranks.prefetch(visit)
   @handoffs.prefetch(visit)
 }
 

@@ -158,7 +158,7 @@ pub inline fn Handoffs.signal(
   for visit in progress[giver]..end {
     invariant @orderings == old @orderings
     invariant if searched is some((shuttle, earlier)) {
-      @search.is_under_way(turns.waits, progress)
+      @search.is_under_way(turns, progress)
         and shuttle < progress.size
         and progress[shuttle] < earlier
     }
@@ -175,7 +175,7 @@ pub inline fn Handoffs.signal(
     if ordering is :in_doubt {
       // All that was found for an earlier visit of the same taker comes before this one too.
       if not (searched is some((shuttle, earlier)) and shuttle == taker and earlier < behind) {
-        @search.clear()
+        @search.clear(turns.ranks[visit + 1])
       }
 
       searched = (taker, behind)

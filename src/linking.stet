@@ -17,6 +17,7 @@ pub fn Planned.of(plan: Plan, schedule: Schedule) -> Planned {
 
   // They have no circular wait.
   claim result.timetable.keeps_turns(plan, result.places)
+  claim result.timetable.follows_ticks(plan, plan.ends)
 
   var replay = Replay.start(plan)
   for batch in 0..schedule.batch_count() {
@@ -117,6 +118,7 @@ spec fn Replay.follows_ticks(self, plan: Plan) -> Bool {
   require @progress.size == plan.routes.size, @places.of.size == plan.visits.size
 
   @spurts.size == @progress.size
+    and @timetable.follows_ticks(plan, @progress)
     and (every shuttle, at in @progress { plan.is_in_spurt(at, @spurts[shuttle]) })
     and (every visit in 0..plan.visits.size {
       if visit < @progress[plan.owner(visit)] { plan.due(visit + 1) <= @tick }

@@ -123,13 +123,13 @@ fn set_up(take plan: Plan, options: RunOptions) -> (Board, Ticks) {
   (planned, news) = turns_and_news(plan, schedule)
 
   // These wait until the clocks are gone, to keep the peak of memory down.
-  ((stalls, handoffs), (behind, on_time)) = parallel.both_complete(
+  ((stalls, handoffs), ((behind, ranks), on_time)) = parallel.both_complete(
     () => parallel.both_complete(
       () => frost.stalls_for(plan, weather, options.stalls),
       () => Handoffs.of(plan, schedule, news),
     ),
     () => parallel.both_complete(
-      () => planned.successors(plan),
+      () => (planned.successors(plan), plan.ticks()),
       () => delays.on_time_arrivals(plan, schedule),
     ),
   ) catch bad {
@@ -137,7 +137,7 @@ fn set_up(take plan: Plan, options: RunOptions) -> (Board, Ticks) {
   }
 
   patience: u32? = if options.no_swaps { none } else { options.patience }
-  (Board.new(plan, Turns.new(planned, behind), handoffs, stalls, patience), on_time)
+  (Board.new(plan, Turns.new(planned, behind, ranks), handoffs, stalls, patience), on_time)
 }
 
 fn run(take plan: Plan, options: RunOptions) {

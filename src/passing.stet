@@ -7,14 +7,21 @@ import ./plan { Plan, ShuttleId, VisitId }
 import ./search { Search }
 import ./turns { Refusal, Swap, Turns }
 
-pub data Passing { plan: read Plan, turns: read Turns, progress: [VisitId], swaps: [Swap] }
+// `rank` is the lowest that a yielder has in its stretch.
+pub data Passing {
+  plan: read Plan,
+  turns: read Turns,
+  progress: [VisitId],
+  swaps: [Swap],
+  rank: u32,
+}
 
 fn Passing.leading(self) -> ShuttleId { @plan.shuttle_of(@swaps[0].leader) }
 
 // The leader can't end `stuck` until a turn behind it has begun. Of the yielders that this could be
 // put down to, the nearest goes through last, so its refusal stands for the longest.
 pub fn Passing.refusal_for_circle(self, stuck: VisitId, edit search: Search) -> Refusal {
-  search.clear()
+  search.clear(@rank)
   search.add_goal(@turns, @progress, @leading(), stuck + 1)
   search.finish_without(@turns, @progress, @leading())
   for swap in @swaps {
@@ -47,7 +54,7 @@ fn Passing.sweep(self, edit doubts: [u32], edit search: Search) -> Bool {
   var furthest_behind: List<u32> = [0], has_cleared = false
   for index, cells in doubts { furthest_behind.push(max(furthest_behind[index], cells)) }
 
-  search.clear()
+  search.clear(@rank)
   for index, swap in reverse @swaps {
     cells = @cells_entered(swap, search)
     if cells < doubts[index] { (doubts[index], has_cleared) = (cells, true) }
@@ -61,7 +68,7 @@ fn Passing.sweep(self, edit doubts: [u32], edit search: Search) -> Bool {
 // Fails if there was a circle at one of a stretch's first `cells`, just after its swap.
 fn Passing.check_after(self, index: Size, cells: u32, edit search: Search) {
   var in_front = index + 1
-  search.clear()
+  search.clear(@rank)
   for offset in 0..=cells {
     while in_front < @swaps.size and @swaps[in_front].length <= offset { in_front += 1 }
 

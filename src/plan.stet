@@ -188,6 +188,29 @@ pub fn Plan.tick_of(self, visit: VisitId) -> u32 {
   spurt.tick + (visit - spurt.visit)
 }
 
+// Returns the tick of every visit.
+pub fn Plan.ticks(self) -> List<u32> {
+  claim result.size == @visits.size and every visit, tick in result { tick == @due(visit) }
+
+  var ticks = List<u32>()
+  ticks.reserve_exact(@visits.size)
+  for index, spurt in @spurts {
+    invariant every visit, tick in ticks { tick == @due(visit) }
+
+    if ticks.size != spurt.visit { panic("the first spurt begins at the first visit") }
+    for offset in 0..@end_of_spurt(index) - spurt.visit {
+      invariant ticks.size == spurt.visit + offset
+      invariant every visit, tick in ticks { tick == @due(visit) }
+
+      prove @is_in_spurt(ticks.size, index)
+      ticks.push(spurt.tick + offset)
+    }
+  }
+
+  if ticks.size != @visits.size { panic("every visit is in a spurt") }
+  ticks
+}
+
 pub fn Plan.route_of(self, visit: VisitId) -> read Route { @routes[@shuttle_of(visit)] }
 pub fn Plan.name_of(self, visit: VisitId) -> Str { @route_of(visit).name }
 pub fn Plan.cell_of(self, visit: VisitId) -> Spot { @cells[@visits[visit]] }

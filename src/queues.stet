@@ -102,6 +102,35 @@ pub spec fn Timetable.ends_before(self, plan: Plan, first: Int, second: Int) -> 
   first < plan.routes[plan.owner(first)].last and @of[first + 1] < @of[second]
 }
 
+// The moves up to these counters are in the order of their planned ticks.
+pub spec fn Timetable.follows_ticks(self, plan: Plan, progress: [VisitId]) -> Bool {
+  @of.size == plan.visits.size and progress.size == plan.routes.size and every a in 0..@of.size {
+    every b in 0..@of.size {
+      if plan.routes[plan.owner(a)].first < a <= progress[plan.owner(a)]
+          and plan.routes[plan.owner(b)].first < b <= progress[plan.owner(b)]
+          and plan.due(a) < plan.due(b) {
+        @of[a] < @of[b]
+      }
+    }
+  }
+}
+
+// The visits that have yet to begin are in the order of their ranks.
+pub spec fn Timetable.follows_ranks(self, plan: Plan, progress: [VisitId], ranks: [u32]) -> Bool {
+  @of.size == plan.visits.size
+    and ranks.size == plan.visits.size
+    and progress.size == plan.routes.size
+    and every a in 0..@of.size {
+      every b in 0..@of.size {
+        if not plan.has_begun(progress, a)
+            and not plan.has_begun(progress, b)
+            and ranks[a] < ranks[b] {
+          @of[a] < @of[b]
+        }
+      }
+    }
+}
+
 // No visit has begun before all the earlier turns in its cell have ended.
 pub spec fn Places.are_kept(self, plan: Plan, progress: [VisitId]) -> Bool {
   @of.size == plan.visits.size
@@ -119,6 +148,7 @@ pub spec fn Places.are_kept(self, plan: Plan, progress: [VisitId]) -> Bool {
 pub spec fn Turns.are_sound(self, plan: Plan, progress: [VisitId]) -> Bool {
   @are_linked(plan)
     and @timetable.keeps_turns(plan, @places)
+    and @timetable.follows_ranks(plan, progress, @ranks)
     and plan.is_on_routes(progress)
     and @places.are_kept(plan, progress)
 }

@@ -221,7 +221,7 @@ pub fn errands(seed: u32) -> Text {
 
 pub fn turns(plan: Plan) -> Turns {
   planned = Planned.of(plan, Schedule.of(plan))
-  Turns.new(planned, planned.successors(plan))
+  Turns.new(planned, planned.successors(plan), plan.ticks())
 }
 
 pub fn handoffs(plan: Plan) -> Handoffs {

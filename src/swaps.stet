@@ -152,11 +152,12 @@ pub fn Turns.take_turn(
   claim if succeeds { @blocker(progress, visit) is none }
 
   @check_for_oncoming(plan, progress, visit)
-  var swaps = List<Swap>(), exit = visit
+  var swaps = List<Swap>(), exit = visit, rank = @ranks[visit]
   spec var history: List<Places> = [@places]
   {
     while @blocker(progress, visit) is some(ahead) {
-      invariant @are_sound_but_for(plan, progress, visit, exit)
+      invariant @are_sound_but_for(plan, progress, visit, exit, rank)
+      invariant @ranks == old @ranks
       invariant visit <= exit <= plan.routes[plan.owner(visit)].last
       invariant history.size == swaps.size + 1
         and history[0] == old @places
@@ -169,20 +170,18 @@ pub fn Turns.take_turn(
       invariant @places.differ_only_by(old @places, plan, swaps)
 
       swap = shared_stretch(plan, visit, ahead)
-      @try_swap(plan, progress, swap, proof_only(exit))
+      @try_swap(plan, progress, swap, proof_only(exit), proof_only(rank))
       swaps.push(swap)
       exit = max(exit, swap.leader_exit())
+      rank = min(rank, @ranks[swap.yielder_entry()])
       spec history = history + [@places]
     }
 
     // To search after each swap would go over the same moves again and again.
-    circle = @find_circle(plan, progress, visit, exit, edit search)
-    passing = Passing { plan, turns: self, progress, swaps }
-    if circle is some(stuck) { fail passing.refusal_for_circle(stuck, edit search) }
-    passing.check_partway(edit search)
+    @bring_forward(plan, progress, swaps, visit, exit, rank, edit search)
   } catch refusal {
     for left, made in reverse swaps {
-      invariant @are_linked(plan) and @places == history[left]
+      invariant @are_linked(plan) and @places == history[left] and @ranks == old @ranks
 
       @exchange(plan, made)
     }
@@ -249,22 +248,31 @@ fn extended(plan: Plan, take swap: Swap) -> Swap {
   }
 }
 
-// This doesn't look for a circle. The leader's earlier swaps have stretches that go up to `exit`.
+// This doesn't look for a circle. `exit` and `rank` are those of the leader's earlier swaps.
 fn Turns.try_swap(
   edit self,
   plan: Plan,
   progress: [VisitId],
   swap: Swap,
   exit: ProofOnly<VisitId>,
+  rank: ProofOnly<u32>,
 ) {
-  proved require @are_sound_but_for(plan, progress, swap.leader, exit) and swap.is_shared(plan)
+  proved require @are_sound_but_for(plan, progress, swap.leader, exit, rank)
+    and swap.is_shared(plan)
   proved require exit <= plan.routes[plan.owner(swap.leader)].last
   proved require not swap.shares(plan, swap.length) and not swap.reversed().shares(plan, 1)
   proved require @places.is_just_before(plan, swap.yielder, swap.leader)
     and progress[plan.owner(swap.leader)] + 1 == swap.leader
+  claim @ranks == old @ranks
   claim if fails { identical(self, old self) }
   claim if succeeds {
-    @are_sound_but_for(plan, progress, swap.leader, max(exit, swap.leader + swap.length))
+    @are_sound_but_for(
+      plan,
+      progress,
+      swap.leader,
+      max(exit, swap.leader + swap.length),
+      min(rank, @ranks[min(swap.theirs(0), swap.theirs(swap.length - 1))]),
+    )
   }
 
   claim if succeeds {
@@ -303,48 +311,119 @@ fn Turns.try_swap(
   prove leading != yielding
   proof exchange_can_be_undone(swap, plan, @places)
   proof exchange_keeps_other_turns(swap, plan, @places)
-  proof stretch_begins_at_leader(swap, plan, self, progress, exit)
+  proof stretch_begins_at_leader(swap, plan, self, progress, exit, rank)
   @exchange(plan, swap)
   prove @places.are_kept(plan, progress)
+  proof exchange_keeps_timetable(swap, plan, old self, self, progress, exit, rank)
   proof exchange_keeps_other_waits(swap, plan, old self, self)
 }
 
-// A shuttle has been put ahead of others at its visits from `entry` up to `exit`. A new circle
-// would have to include a wait for it to leave one of those cells. So there's none if it can leave
-// each before the turn behind has begun. Returns the first visit at which it can't.
-fn Turns.find_circle(
+// The swaps have put a shuttle's visits from `entry` up to `exit` ahead of others, of which the
+// lowest has `rank`. Gives them and all that they wait for that rank at most, or fails if there's a
+// circle.
+//
+// A new circle would have to include a wait for the leader to leave one of those cells. So there's
+// none if it can leave each before the turn behind has begun.
+fn Turns.bring_forward(
   edit self,
   plan: Plan,
   progress: [VisitId],
+  swaps: [Swap],
   entry: VisitId,
   exit: VisitId,
+  rank: u32,
   edit search: Search,
-) -> VisitId? {
-  proved require @are_sound_but_for(plan, progress, entry, exit)
+) {
+  proved require @are_sound_but_for(plan, progress, entry, exit, rank)
   proved require entry < plan.visits.size and progress[plan.owner(entry)] < entry
   proved require exit <= plan.routes[plan.owner(entry)].last
-  claim identical(self, Turns { ..old self, timetable: @timetable })
-  claim if result is none { @are_sound(plan, progress) }
+  claim identical(self, Turns { ..old self, timetable: @timetable, ranks: @ranks })
+  claim if succeeds { @are_sound(plan, progress) } else { @ranks == old @ranks }
 
   leading = plan.shuttle_of(entry)
+  passing = Passing { plan, turns: self, progress, swaps, rank }
   spec var timetable: Timetable = @timetable
-  search.clear()
+  proof low_ranks_can_go_early(self, plan, progress, entry, exit, rank)
+  search.clear(rank)
   for visit in entry..exit {
-    invariant timetable.keeps_turns_but_for(plan, @places, visit, exit)
+    invariant search.lowest_rank == rank and search.is_under_way(self, progress)
+    invariant timetable.keeps_turns_but_for(plan, self, visit, exit, rank)
+    invariant timetable.follows_ranks(
+      plan,
+      progress,
+      @lowered(plan, progress, search.reach(progress), rank),
+    )
 
+    spec earlier = search.reach(progress)
     behind = @behind_of(visit) else panic("the leader has passed a turn in each cell")
+    if @ranks[behind] < rank { panic("`rank` is the lowest of those that it has passed") }
     search.add_goal(self, progress, leading, visit + 1)
-    if search.waits_for(self, progress, plan.shuttle_of(behind), behind) { return visit }
+    if search.waits_for(self, progress, plan.shuttle_of(behind), behind) {
+      fail passing.refusal_for_circle(visit, edit search)
+    }
 
-    prove plan.owner(visit) == leading and @places.is_just_before(plan, visit, behind)
+    spec reach = search.reach(progress)
+    prove plan.owner(visit) == leading and plan.owner(visit + 1) == leading
+    prove @places.is_just_before(plan, visit, behind)
     prove not plan.has_begun(progress, behind)
-    proof waits_keep_turns(self, plan, search.reach(progress))
-    proof leader_can_go_first(timetable, plan, @places, visit, behind, exit, search.reach(progress))
-    spec timetable = timetable.putting_first(plan, search.reach(progress))
+    proof found_visits_can_go_early(self, plan, progress, reach, rank)
+    proof leader_can_go_first(self, timetable, plan, visit, behind, exit, reach, rank)
+    proof early_visits_keep_ranks(self, timetable, plan, progress, earlier, reach, rank)
+    spec timetable = timetable.putting_first(plan, self, reach, rank)
   }
 
+  spec found = search.reach(progress)
+  spans = search.last_spans()
+  passing.check_partway(edit search)
+  @lower_ranks(plan, progress, spans, proof_only(found), rank)
   @timetable = proof_only(timetable)
-  none
+}
+
+// Lowers the ranks of the moves from the counters to the ends of `spans`, which are at `reach`.
+fn Turns.lower_ranks(
+  edit self,
+  plan: Plan,
+  progress: [VisitId],
+  spans: [Span],
+  reach: ProofOnly<List<VisitId>>,
+  rank: u32,
+) {
+  proved require plan.is_on_routes(progress)
+    and reach.size == progress.size
+    and @ranks.size == plan.visits.size
+  proved require every span in spans {
+    span.shuttle >= reach.size or reach[span.shuttle] == max(span.to, progress[span.shuttle])
+  }
+
+  proved require every shuttle, at in reach {
+    at == progress[shuttle] or any span in spans { span.shuttle == shuttle }
+  }
+
+  claim identical(self, Turns { ..old self, ranks: @ranks })
+  claim @ranks == (old self).lowered(plan, progress, reach, rank)
+
+  for done, span in spans {
+    invariant @ranks.size == plan.visits.size and every visit, now in @ranks {
+      now == (old self).lowered(plan, progress, reach, rank)[visit]
+        or (now == (old @ranks)[visit]
+          and every made in spans[..done] { made.shuttle != plan.owner(visit) })
+    }
+
+    if span.to > plan.ends[span.shuttle] { panic("a span is on its shuttle's route") }
+    spec before = @ranks
+    for visit in progress[span.shuttle]..span.to {
+      invariant @ranks.size == before.size and every other, now in @ranks {
+        now
+          == if progress[span.shuttle] < other <= visit {
+            min(before[other], rank)
+          } else {
+            before[other]
+          }
+      }
+
+      @ranks[visit + 1] = min(@ranks[visit + 1], rank)
+    }
+  }
 }
 
 // Reverses the two shuttles' neighboring turns in each cell. Doing it again undoes it.
@@ -353,6 +432,7 @@ fn Turns.exchange(edit self, plan: Plan, swap: Swap) {
   claim @are_linked(plan)
     and @places == (old @places).exchanged(swap)
     and @timetable == old @timetable
+    and @ranks == old @ranks
 
   leading = plan.shuttle_of(swap.leader)
   yielding = plan.shuttle_of(swap.yielder)

@@ -4,12 +4,16 @@ part linking, queues, swaps, proofs/swaps
 import ./passing { Passing }
 import ./plan { Plan, ShuttleId, VisitId }
 import ./schedule { Move, Schedule }
-import ./search { Search }
+import ./search { Search, Span }
 
 // Each cell's visits, as a doubly linked list. A visit may begin once the one ahead has ended.
 pub type Turns {
   pub readonly waits: List<Wait>,
   behind: List<VisitId>,  // This is 0 for a cell's last turn, since visit 0 is behind no other.
+
+  // No visit is still waiting for one of a higher rank, which cuts searches short. Ranks begin as
+  // the planned ticks, and a swap lowers those of the moves that it brings forward.
+  pub readonly ranks: List<u32>,
 
   // For proofs: the order that the links stand for, and a way for all the shuttles to keep to it.
   pub readonly places: ProofOnly<Places>,
@@ -22,11 +26,21 @@ pub data Wait { giver: ShuttleId = 0, needs: VisitId = 0 }
 
 pub fn Wait.is_met(self, progress: [VisitId]) -> Bool { progress[@giver] >= @needs }
 
-// The two lists are made apart, since only a run needs the second, and not until later.
-pub fn Turns.new(take planned: Planned, take behind: List<VisitId>) -> Turns {
+// The lists are made apart, since only a run needs these two, and not until later.
+pub fn Turns.new(
+  take planned: Planned,
+  take behind: List<VisitId>,
+  take ranks: List<u32>,
+) -> Turns {
   require planned.waits.size == behind.size
 
-  Turns { places: planned.places, timetable: planned.timetable, waits: take planned.waits, behind }
+  Turns {
+    places: planned.places,
+    timetable: planned.timetable,
+    waits: take planned.waits,
+    behind,
+    ranks,
+  }
 }
 
 pub fn Turns.ahead_of(self, visit: VisitId) -> VisitId? { @waits[visit].needs.checked_sub(1) }

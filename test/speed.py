@@ -37,6 +37,8 @@ check("aisle 10 800", aisle(10, 800), "--frost 1 --longest 1000", "f8d6e92f06ee5
 check("lift 1500", lift(1500), "--frost 5 --longest 200", "421a00b527d90e68")
 check("lift 5000", lift(5000), "--frost 5 --longest 200 --timeline", "824cb48cce794988")
 
+check("dock 600 3", dock(600, 3), "--frost 1 --longest 1000 --timeline")
+
 # Others like them: each shape in each order, with a drawn size and drawn frost.
 rng = random.Random(1)
 orders = {

@@ -60,22 +60,28 @@ proof fn exchange_keeps_other_turns(swap: Swap, plan: Plan, places: Places) {
 }
 
 // The timetable keeps every turn, except that the leader's from `entry` up to `exit` may still end
-// too late for another shuttle's.
+// too late for another shuttle's, of `rank` or above.
 spec fn Timetable.keeps_turns_but_for(
   self,
   plan: Plan,
-  places: Places,
+  turns: Turns,
   entry: Int,
   exit: Int,
+  rank: u32,
 ) -> Bool {
-  places.of.size == plan.visits.size and @follows_routes(plan) and every first in 0..@of.size {
-    every second in 0..@of.size {
-      if places.is_before(plan, first, second) {
-        @ends_before(plan, first, second)
-          or (entry <= first < exit and plan.owner(first) != plan.owner(second))
+  turns.places.of.size == plan.visits.size
+    and turns.ranks.size == plan.visits.size
+    and @follows_routes(plan)
+    and every first in 0..@of.size {
+      every second in 0..@of.size {
+        if turns.places.is_before(plan, first, second) {
+          @ends_before(plan, first, second)
+            or (entry <= first < exit
+              and plan.owner(first) != plan.owner(second)
+              and turns.ranks[second] >= rank)
+        }
       }
     }
-  }
 }
 
 // Any circular wait goes through one of those turns.
@@ -85,54 +91,264 @@ spec fn Turns.are_sound_but_for(
   progress: [VisitId],
   entry: Int,
   exit: Int,
+  rank: u32,
 ) -> Bool {
   @are_linked(plan)
-    and @timetable.keeps_turns_but_for(plan, @places, entry, exit)
+    and @timetable.keeps_turns_but_for(plan, self, entry, exit, rank)
+    and @timetable.follows_ranks(plan, progress, @ranks)
     and plan.is_on_routes(progress)
     and @places.are_kept(plan, progress)
 }
 
-// The visits up to these counters come first, and all the others after them.
-spec fn Timetable.putting_first(self, plan: Plan, reach: [VisitId]) -> Timetable {
+// The yielder's ranks rise along its stretch, so it has the lowest where it enters.
+proof fn exchange_keeps_timetable(
+  swap: Swap,
+  plan: Plan,
+  before: Turns,
+  after: Turns,
+  progress: [VisitId],
+  exit: Int,
+  rank: u32,
+) {
+  spec entry = min(swap.theirs(0), swap.theirs(swap.length - 1))
+
+  require before.are_sound_but_for(plan, progress, swap.leader, exit, rank)
+  require swap.can_exchange(plan, before.places), after.ranks == before.ranks
+  require after.places.differ_only_by(before.places, plan, [swap])
+  require progress[plan.owner(swap.yielder)] < entry
+
+  claim before.timetable.keeps_turns_but_for(
+    plan,
+    after,
+    swap.leader,
+    max(exit, swap.leader + swap.length),
+    min(rank, before.ranks[entry]),
+  )
+
+  prove plan.owner(entry) == plan.owner(swap.yielder)
+  prove every visit in 0..plan.visits.size {
+    (if swap.is_leaders(visit) { plan.owner(visit) == plan.owner(swap.leader) })
+      and if swap.is_yielders(visit) { plan.owner(visit) == plan.owner(swap.yielder) }
+  }
+
+  prove every visit, own in before.ranks {
+    if swap.is_yielders(visit) { own >= before.ranks[entry] }
+  }
+}
+
+// The ranks, with none above `rank` from the counters up to `reach`.
+spec fn Turns.lowered(self, plan: Plan, progress: [VisitId], reach: [VisitId], rank: u32) -> [u32] {
   opaque
 
-  require @of.size == plan.visits.size, reach.size == plan.routes.size
+  require @ranks.size == plan.visits.size,
+    progress.size == plan.routes.size,
+    reach.size == plan.routes.size
+  claim result.size == @ranks.size
+  claim every visit, now in result {
+    now
+      == if progress[plan.owner(visit)] < visit <= reach[plan.owner(visit)] {
+        min(@ranks[visit], rank)
+      } else {
+        @ranks[visit]
+      }
+  }
+
+  range_list(0, @ranks.size).map(visit => {
+    if progress[plan.owner(visit)] < visit <= reach[plan.owner(visit)] {
+      min(@ranks[visit], rank)
+    } else {
+      @ranks[visit]
+    }
+  })
+}
+
+// A search has reached the visit, or stopped above its rank.
+spec fn Turns.is_early(self, plan: Plan, reach: [VisitId], rank: u32, visit: Int) -> Bool {
+  require @ranks.size == plan.visits.size, reach.size == plan.routes.size
+
+  0 <= visit < plan.visits.size and (plan.has_begun(reach, visit) or @ranks[visit] < rank)
+}
+
+// A shuttle only parks in a cell where it has the last turn.
+spec fn Places.park_last(self, plan: Plan) -> Bool {
+  @of.size == plan.visits.size and every first in 0..@of.size {
+    every second in 0..@of.size {
+      if @is_before(plan, first, second) {
+        first + 1 < @of.size and plan.owner(first + 1) == plan.owner(first)
+      }
+    }
+  }
+}
+
+// The early visits wait for no others.
+spec fn Turns.can_go_early(self, plan: Plan, reach: [VisitId], rank: u32) -> Bool {
+  require @ranks.size == plan.visits.size,
+    reach.size == plan.routes.size,
+    @places.of.size == plan.visits.size
+
+  every first in 0..plan.visits.size {
+    every second in 0..plan.visits.size {
+      if @is_early(plan, reach, rank, second) {
+        (if first < second and plan.owner(first) == plan.owner(second) {
+          @is_early(plan, reach, rank, first)
+        }) and if @places.is_before(plan, first, second) { @is_early(plan, reach, rank, first + 1) }
+      }
+    }
+  }
+}
+
+// The early visits come first, and all the others after them.
+spec fn Timetable.putting_first(
+  self,
+  plan: Plan,
+  turns: Turns,
+  reach: [VisitId],
+  rank: u32,
+) -> Timetable {
+  opaque
+
+  require @of.size == plan.visits.size,
+    turns.ranks.size == plan.visits.size,
+    reach.size == plan.routes.size
   claim result.top == 2 * @top and result.of.size == @of.size
   claim every visit, time in result.of {
-    time == @of[visit] + if plan.has_begun(reach, visit) { 0 } else { @top }
+    time == @of[visit] + if turns.is_early(plan, reach, rank, visit) { 0 } else { @top }
   }
 
   Timetable {
     of: range_list(0, @of.size)
-      .map(visit => @of[visit] + if plan.has_begun(reach, visit) { 0 } else { @top }),
+      .map(visit => @of[visit] + if turns.is_early(plan, reach, rank, visit) { 0 } else { @top }),
     top: 2 * @top,
+  }
+}
+
+// A visit below the lowest rank waits only for others that are. So the search loses nothing by
+// stopping there.
+proof fn low_ranks_can_go_early(
+  turns: Turns,
+  plan: Plan,
+  progress: [VisitId],
+  entry: Int,
+  exit: Int,
+  rank: u32,
+) {
+  require turns.are_sound_but_for(plan, progress, entry, exit, rank)
+  require 0 <= entry < plan.visits.size, exit <= plan.routes[plan.owner(entry)].last
+  claim turns.can_go_early(plan, progress, rank) and turns.places.park_last(plan)
+
+  prove every first in 0..plan.visits.size {
+    if first < plan.routes[plan.owner(first)].last { plan.owner(first + 1) == plan.owner(first) }
+  }
+}
+
+// The search has gone from the counters to `reach`, and has followed up every wait on the way.
+spec fn Turns.has_searched(
+  self,
+  plan: Plan,
+  progress: [VisitId],
+  reach: [VisitId],
+  rank: u32,
+) -> Bool {
+  @are_linked(plan)
+    and @ranks.size == plan.visits.size
+    and progress.size == plan.routes.size
+    and reach.size == plan.routes.size
+    and @places.park_last(plan)
+    and @can_go_early(plan, progress, rank)
+    and (every shuttle, at in progress { at <= reach[shuttle] })
+    and every visit, wait in @waits {
+      if plan.has_begun(reach, visit) and not plan.has_begun(progress, visit) and wait.needs != 0 {
+        @is_early(plan, reach, rank, wait.needs)
+      }
+    }
+}
+
+proof fn found_visits_can_go_early(
+  turns: Turns,
+  plan: Plan,
+  progress: [VisitId],
+  reach: [VisitId],
+  rank: u32,
+) {
+  require turns.has_searched(plan, progress, reach, rank)
+  claim turns.can_go_early(plan, reach, rank)
+
+  prove every first in 0..plan.visits.size {
+    every second in 0..plan.visits.size {
+      if turns.places.is_before(plan, first, second) and turns.is_early(plan, reach, rank, second) {
+        turns.is_early(plan, reach, rank, first + 1)
+      }
+    }
+  } by {
+    earlier_turn_ends_early(turns, plan, progress, reach, rank, first, second)
+  }
+}
+
+proof fn earlier_turn_ends_early(
+  turns: Turns,
+  plan: Plan,
+  progress: [VisitId],
+  reach: [VisitId],
+  rank: u32,
+  first: Int,
+  second: Int,
+) {
+  require turns.has_searched(plan, progress, reach, rank)
+  require 0 <= first < plan.visits.size, 0 <= second < plan.visits.size
+  require turns.places.is_before(plan, first, second), turns.is_early(plan, reach, rank, second)
+  decreases turns.places.of[second]
+  claim turns.is_early(plan, reach, rank, first + 1)
+
+  ahead = turns.waits[second].needs - 1
+  if not turns.is_early(plan, progress, rank, second) and ahead != first {
+    earlier_turn_ends_early(turns, plan, progress, reach, rank, first, ahead)
   }
 }
 
 // If the leader can leave a cell before the turn behind has begun, a timetable has it do so.
 proof fn leader_can_go_first(
+  turns: Turns,
   timetable: Timetable,
   plan: Plan,
-  places: Places,
   visit: Int,
   behind: Int,
   exit: Int,
   reach: [VisitId],
+  rank: u32,
 ) {
-  require timetable.keeps_turns_but_for(plan, places, visit, exit), places.are_kept(plan, reach)
+  require timetable.keeps_turns_but_for(plan, turns, visit, exit, rank)
+  require reach.size == plan.routes.size, turns.can_go_early(plan, reach, rank)
   require 0 <= visit < plan.visits.size, 0 <= behind < plan.visits.size
-  require places.are_queues(plan), places.is_just_before(plan, visit, behind)
-  require visit < plan.routes[plan.owner(visit)].last
-  require reach[plan.owner(visit)] > visit, not plan.has_begun(reach, behind)
-  claim timetable.putting_first(plan, reach).keeps_turns_but_for(plan, places, visit + 1, exit)
+  require turns.places.are_queues(plan), turns.places.is_just_before(plan, visit, behind)
+  require turns.places.park_last(plan)
+  require turns.is_early(plan, reach, rank, visit + 1),
+    not turns.is_early(plan, reach, rank, behind)
+  claim timetable.putting_first(plan, turns, reach, rank)
+    .keeps_turns_but_for(plan, turns, visit + 1, exit, rank)
 
   prove every later in 0..plan.visits.size {
-    if places.is_before(plan, visit, later) { not plan.has_begun(reach, later) }
+    if turns.places.is_before(plan, visit, later) { not turns.is_early(plan, reach, rank, later) }
   }
+}
 
-  prove every first in 0..plan.visits.size {
-    if first < plan.routes[plan.owner(first)].last { plan.owner(first + 1) == plan.owner(first) }
-  }
+// That timetable follows the ranks, once those of the visits that have been found are lowered.
+proof fn early_visits_keep_ranks(
+  turns: Turns,
+  timetable: Timetable,
+  plan: Plan,
+  progress: [VisitId],
+  earlier: [VisitId],
+  reach: [VisitId],
+  rank: u32,
+) {
+  require turns.ranks.size == plan.visits.size, timetable.follows_routes(plan)
+  require progress.size == plan.routes.size,
+    earlier.size == progress.size,
+    reach.size == progress.size
+  require every shuttle, at in earlier { at <= reach[shuttle] }
+  require timetable.follows_ranks(plan, progress, turns.lowered(plan, progress, earlier, rank))
+  claim timetable.putting_first(plan, turns, reach, rank)
+    .follows_ranks(plan, progress, turns.lowered(plan, progress, reach, rank))
 }
 
 // The leader is in the cell before the stretch. Had the yielder a turn there next to this one, it
@@ -143,8 +359,9 @@ proof fn stretch_begins_at_leader(
   turns: Turns,
   progress: [VisitId],
   exit: Int,
+  rank: u32,
 ) {
-  require turns.are_sound_but_for(plan, progress, swap.leader, exit), swap.shares(plan, 0)
+  require turns.are_sound_but_for(plan, progress, swap.leader, exit, rank), swap.shares(plan, 0)
   require exit <= plan.routes[plan.owner(swap.leader)].last
   require turns.places.is_before(plan, swap.yielder, swap.leader),
     plan.owner(swap.leader) != plan.owner(swap.yielder)
