@@ -353,7 +353,6 @@ pub inline fn Board.prefetch(self, shuttle: ShuttleId) {
     @turns.prefetch_behind(visit + offset)
   }
 
-  @turns.ranks.prefetch(visit)
   @handoffs.prefetch(visit)
 }
 

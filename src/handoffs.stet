@@ -175,7 +175,7 @@ pub inline fn Handoffs.signal(
     if ordering is :in_doubt {
       // All that was found for an earlier visit of the same taker comes before this one too.
       if not (searched is some((shuttle, earlier)) and shuttle == taker and earlier < behind) {
-        @search.clear(turns.ranks[visit + 1])
+        @search.clear()
       }
 
       searched = (taker, behind)
