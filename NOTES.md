@@ -1,8 +1,7 @@
 # Notes
 
 ## Open questions about the spec
-- **May a shuttle be planned to leave after the last tick?** No. Leaving takes a tick as a move does, so `1,0@4294967295 out` is the same mistake as a move there.
-- **Does a job in a last cell come before leaving?** Yes. The shuttle leaves when the job ends, and READY or WORK there still keeps it from going first.
+None.
 
 ## Rules that must always hold
 1. Two shuttles are never in one cell, however late any of them is.
@@ -16,11 +15,13 @@
 9. A shuttle that has left the floor holds nobody up.
 10. A plan without `out` at the end of a route gets the same answers as before shuttles could leave, as fast.
 11. A plan gets the same answers whichever line ends it has, and whether or not its lines begin with byte-order marks.
+12. Work on speed changes no plan's swaps, traces or number of signals, and what's fast stays as fast.
 
 ## Other rules
 - A stall begins when the shuttle arrives in the cell, and passes while it waits for its turn. Stalls at one step add up, and one at a shuttle's last cell is refused.
 - The shared stretch is the whole run of consecutive cells that both routes pass through, in the same direction or in opposite ones.
 - A shuttle passes all those that are due in its next cell before it, or none of them. Each pair counts as a swap, and is put down to the stall that holds up the one that gives way.
+- It passes them nearest first, and each of those swaps has to leave no circular wait, even if the next would end it.
 - A swap is also refused if a third shuttle has a turn between the two somewhere in the stretch, or if the one that would go first parks in it.
 - The supervisor doesn't know how long a stall will last, so a swap can make a run later than it would have been.
 - If two swaps are possible at one tick, the shuttle that's earlier in the plan goes first. A stall that ends at that tick has ended before either.
@@ -46,7 +47,15 @@
 - The stalled shuttle needn't be one of the two that swap. A shuttle may also pass one that is stuck in line behind a stall.
 - A shuttle is late compared with the same plan run without stalls, and not with the plan's own `@` ticks, which the shuttles ignore.
 - Time that's lost by giving way is the fault of the stall for which the swap was made, apart from any stall that holds up the other shuttle during the wait. A trace doesn't branch, so earlier stalls of that other shuttle, or of those that it waits for, aren't named. With swaps, a run with only a trace's stalls may therefore have a shorter delay.
-- A plan has no limit on its size. The few shapes that README.md lists as slow may stay slow.
+- A plan has no limit on its size. A shift at one dock, aisle or lift takes about ten seconds at most on four cores. The few shapes that README.md lists as slow may stay slow.
 - A shuttle may wait in a cell after its job there. `1,0+2 1,0 2,0` is a job and then a tick's wait. Only marks on the repeat itself, as in `1,0 1,0+2`, are a mistake.
 - A shuttle can't stall before a job in its last cell. A stall there is refused, and frost causes none.
 - If a shuttle gives way, and the one that went first then waits for a third one's job, that time is part of the cost of giving way. Jobs get no blame, so it goes to the stall for which the swap was made.
+- A shuttle can't be planned to leave after the last tick. Leaving takes a tick as a move does, so `1,0@4294967295 out` is the same mistake as a move there.
+- A job in a last cell comes before leaving. The shuttle leaves when the job ends, and READY or WORK there still keeps it from going first.
+- A swap may leave its leader in a crossing, waiting for a third shuttle's job.
+- A run ignores planned waits, at a lift too. Only READY makes a shuttle wait for the clock.
+- READY above 0 in a stretch keeps its shuttle from going first, even once that tick has passed.
+- A trace needn't name a stall that only cost a shuttle its chance of a swap.
+- A plan with no shuttles is accepted.
+- A report has every trace in full, however long it gets.

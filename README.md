@@ -113,21 +113,34 @@ On four shared cores, for 1,000 shuttles with a million moves (`python3 test/war
 | Command | Time | Memory |
 |-|-|-|
 | `graph` | 0.05 s | 32 MB |
-| `run --frost 1`, with 10,000 stalls and 9,000 swaps | 0.11 s | 38 MB |
-| `run --frost 5`, with 50,000 stalls and 32,000 swaps | 0.18 s | 40 MB |
+| `run --frost 1`, with 10,000 stalls and 9,000 swaps | 0.11 s | 43 MB |
+| `run --frost 5`, with 50,000 stalls and 32,000 swaps | 0.18 s | 45 MB |
 
-Those times vary by up to a factor of two with the machine's load. With a job in every cell, a run takes under a second and 90 MB. Reading, finding the handoffs and printing use every core. The shuttles' threads are Stet tasks, which take turns on one.
+Those times vary by up to a factor of two with the machine's load. With a job in every cell, a run takes under a second and 95 MB. Reading, finding the handoffs and printing use every core. The shuttles' threads are Stet tasks, which take turns on one.
+
+In these plans the whole fleet shares one way. `python3 test/bottlenecks.py dock 300 10` makes the first.
+
+| Plan | Options | Time |
+|-|-|-|
+| `dock 300 10`: 300 shuttles make 10 round trips to one dock | `--frost 5` | 0.2 s |
+| The same, with long stalls | `--frost 1 --longest 1000` | 0.5 s |
+| `aisle 200 16`: 200 make 16 trips through a one-lane aisle | `--frost 1 --longest 1000` | 0.2 s |
+| `aisle 10 800` | `--frost 1 --longest 1000` | 0.4 s |
+| `lift 5000`: 5,000 queue for one lift | `--frost 5 --longest 200 --timeline` | 1 s |
+| The same, with its report of 2.9 GB | `--frost 5 --longest 200` | 5 s |
 
 Finding the handoffs takes time in proportion to shuttles times moves, so `graph` takes 2.5 s for 100,000 shuttles with a million moves. If a fleet waits in one line, each trace names all the shuttles ahead, and the report for 10,000 can be over 2 GB.
 
-The supervisor's work grows with the square of some lengths, or faster, which shows once they're in the thousands. These runs have just one stall each:
+The supervisor's work grows with the square of some lengths, or faster. These runs have just one stall each:
 
 | Plan | Time |
 |-|-|
 | Two shuttles swap over an aisle of 40,000 cells, head-on | 2 s |
-| A stalled shuttle's route is crossed at 40,000 places | 3 to 5 s |
-| One shuttle passes another at a cell that each visits 2,000 times, which is 2 million swaps | 4 s |
-| 40,000 shuttles wait in a line, and each is due in a cell before one more | 9 s |
+| A stalled shuttle's route is crossed at 40,000 places | 1 s |
+| One shuttle passes another at a cell that each visits 5,000 times, which is over 12 million swaps | 3 s |
+| 40,000 shuttles wait in a line, and each is due in a cell before one more | 1 s |
+
+The slowest shift that's known is the dock above with no job at the dock, and the farthest bay going first in each round. A convoy then creeps past the bays, and whenever it stops for long, the shuttles in them try to pass all of it. That takes 1 s with `--frost 5`, 9 s with `--frost 5 --longest 200`, and 19 s with `--frost 20 --longest 1000`.
 
 ## How sure it is
 **Proved,** for any plan that's accepted, any stalls and any order of threads
@@ -142,7 +155,7 @@ The supervisor's work grows with the square of some lengths, or faster, which sh
 - A thread sleeps only when its shuttle can't move. A thread that lets another shuttle move sends that one a signal before it sleeps or ends.
 
 **Where the proofs stop.** These are only tested:
-- Reading the plan, with its marks and `out`, and working out where the stalls are and how long they last. The proofs take those as given.
+- Reading the plan, with its line ends, marks and `out`, and working out where the stalls are and how long they last. The proofs take those as given.
 - That a good plan is accepted, such as one in which several shuttles leave by one lift.
 - That each move, and leaving the floor, is at the earliest tick that it can be.
 - That a swap is made when it should be, and never because of a job.
@@ -157,13 +170,13 @@ The supervisor's work grows with the square of some lengths, or faster, which sh
 - Each move is into an empty cell. It's proved that this check never fails.
 
 **Tested** against plain versions, on generated plans and in varied orders of threads
-- A plan is read to the same routes, or the same first mistake, however it's cut into pieces.
-- Exactly the plans with a collision or a circular wait are refused, and a swap is refused just when the plain version refuses it.
+- A plan is read to the same routes, or the same first mistake, however it's cut into pieces, whichever line ends it has, and whether or not its lines begin with byte-order marks.
+- Exactly the plans with a collision or a circular wait are refused, and a swap is refused just when the plain version refuses it. No refusal is taken to stand once the plain version would allow the swap.
 - Exactly the implied orderings are dropped, at the start and after each swap, and each of the rest is signaled once.
 - Every arrival, swap and end of a job is at the tick that it has in a run on one clock that honors every ordering, and each swap is over the same stretch.
 - Each trace, of a shuttle or a job, adds up to its delay, and each of its lines is what that move last waited for. No stall is blamed for time that was lost before it began. Without swaps, the stalls that a trace names are enough to cause its delay.
 
-The tests of reading, swaps, runs and traces use plans with jobs and lifts too. test/large.py also checks the timeline of a million moves, with jobs, with lifts and with neither, and that the outputs for the table above haven't changed.
+The tests of reading, swaps, runs and traces use plans with jobs and lifts too. test/large.py also checks the timeline of a million moves, with jobs, with lifts and with neither, and that the outputs for the warehouse above haven't changed. test/speed.py runs docks, aisles and lifts of many kinds with a limit of 10 s each, and checks that the outputs for some haven't changed.
 
 ## The code
 | In src/ | What it has |
@@ -171,10 +184,11 @@ The tests of reading, swaps, runs and traces use plans with jobs and lifts too. 
 | plan, jobs, reading, input | The routes and their jobs, the parser, and reading a file in pieces |
 | schedule, faults | An order for all the moves, or the collision or circular wait that prevents one |
 | turns, linking, swaps | Each cell's order of turns, linking them from the schedule, and swapping |
+| passing | Which of several swaps makes a circular wait, and what would end it |
 | queues, proofs/ | What the claims say of the turns, and the longer lemmas |
 | handoffs, clocks, search | Dropping implied orderings, by vector clocks at the start and by a search after a swap |
 | board, ticks | The progress counters, when a shuttle may move, and when it did |
-| supervisor, agenda | When to swap |
+| supervisor, agenda, holdups, watches | When to swap, which stall holds a shuttle up, and when a refusal may have ended |
 | fleet, floor | The threads, which share one lock, and the check for collisions |
 | frost, stalls, delays | Stalls and traces |
 | report, page, main | The output and the command line |
