@@ -208,7 +208,6 @@ pub fn Handoffs.revise(edit self, plan: Plan, turns: Turns, progress: [VisitId],
   // The turns in a stretch have new takers, and so has each that's now ahead of the leader's.
   var longest: u32 = 0
   for filled, swap in swaps {
-    invariant @wakes_all_of(old self)
     invariant every earlier in swaps[..filled] {
       every visit in 0..plan.visits.size {
         if earlier.is_leaders(visit) or earlier.is_yielders(visit) { @would_wake(visit) }

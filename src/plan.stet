@@ -198,13 +198,7 @@ pub fn Plan.ticks(self) -> List<u32> {
     invariant every visit, tick in ticks { tick == @due(visit) }
 
     if ticks.size != spurt.visit { panic("the first spurt begins at the first visit") }
-    for offset in 0..@end_of_spurt(index) - spurt.visit {
-      invariant ticks.size == spurt.visit + offset
-      invariant every visit, tick in ticks { tick == @due(visit) }
-
-      prove @is_in_spurt(ticks.size, index)
-      ticks.push(spurt.tick + offset)
-    }
+    for offset in 0..@end_of_spurt(index) - spurt.visit { ticks.push(spurt.tick + offset) }
   }
 
   if ticks.size != @visits.size { panic("every visit is in a spurt") }

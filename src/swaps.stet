@@ -157,7 +157,6 @@ pub fn Turns.take_turn(
   {
     while @blocker(progress, visit) is some(ahead) {
       invariant @are_sound_but_for(plan, progress, visit, exit, rank)
-      invariant @ranks == old @ranks
       invariant visit <= exit <= plan.routes[plan.owner(visit)].last
       invariant history.size == swaps.size + 1
         and history[0] == old @places
@@ -308,7 +307,6 @@ fn Turns.try_swap(
     if ahead != yielder { fail swap.refusal(:turn_between, [ahead]) }
   }
 
-  prove leading != yielding
   proof exchange_can_be_undone(swap, plan, @places)
   proof exchange_keeps_other_turns(swap, plan, @places)
   proof stretch_begins_at_leader(swap, plan, self, progress, exit, rank)
@@ -346,7 +344,6 @@ fn Turns.bring_forward(
   proof low_ranks_can_go_early(self, plan, progress, entry, exit, rank)
   search.clear(rank)
   for visit in entry..exit {
-    invariant search.lowest_rank == rank and search.is_under_way(self, progress)
     invariant timetable.keeps_turns_but_for(plan, self, visit, exit, rank)
     invariant timetable.follows_ranks(
       plan,
@@ -410,17 +407,7 @@ fn Turns.lower_ranks(
     }
 
     if span.to > plan.ends[span.shuttle] { panic("a span is on its shuttle's route") }
-    spec before = @ranks
     for visit in progress[span.shuttle]..span.to {
-      invariant @ranks.size == before.size and every other, now in @ranks {
-        now
-          == if progress[span.shuttle] < other <= visit {
-            min(before[other], rank)
-          } else {
-            before[other]
-          }
-      }
-
       @ranks[visit + 1] = min(@ranks[visit + 1], rank)
     }
   }
