@@ -137,7 +137,7 @@ The supervisor's work grows with the square of some lengths, or faster. These ru
 |-|-|
 | Two shuttles swap over an aisle of 40,000 cells, head-on | 2 s |
 | A stalled shuttle's route is crossed at 40,000 places | 1 s |
-| One shuttle passes another at a cell that each visits 5,000 times, which is over 12 million swaps | 3 s |
+| One shuttle passes another at a cell that each visits 5,000 times, which is 25 million swaps | 3 s |
 | 40,000 shuttles wait in a line, and each is due in a cell before one more | 1 s |
 
 The slowest shift that's known is the dock above with no job at the dock, and the farthest bay going first in each round. A convoy then creeps past the bays, and whenever it stops for long, the shuttles in them try to pass all of it. That takes 1 s with `--frost 5`, 9 s with `--frost 5 --longest 200`, and 19 s with `--frost 20 --longest 1000`.
