@@ -81,8 +81,7 @@ fn lines_of(text: Str) -> List<Str> {
   lines
 }
 
-// Some editors begin a file with one, so where files have been joined, any line may begin with
-// some.
+// Some editors begin a file with one, so in joined files any line may begin with some.
 fn without_byte_order_marks(line: Str) -> Str {
   var rest = line
   while rest.strip_prefix("\u{feff}") is some(after) { rest = after }

@@ -185,7 +185,6 @@ pub fn Turns.take_turn(
       @exchange(plan, made)
     }
 
-    @timetable = proof_only(old @timetable)
     proof places_decide_waits(plan, @places, @waits, old @waits)
     fail refusal
   }
@@ -336,7 +335,7 @@ fn Turns.bring_forward(
   proved require entry < plan.visits.size and progress[plan.owner(entry)] < entry
   proved require exit <= plan.routes[plan.owner(entry)].last
   claim identical(self, Turns { ..old self, timetable: @timetable, ranks: @ranks })
-  claim if succeeds { @are_sound(plan, progress) } else { @ranks == old @ranks }
+  claim if succeeds { @are_sound(plan, progress) } else { identical(self, old self) }
 
   leading = plan.shuttle_of(entry)
   passing = Passing { plan, turns: self, progress, swaps, rank }
