@@ -1,5 +1,5 @@
 // These tests run the real main on a simulated machine.
-import server/scenarios { CommandResult, run_command }
+import server/scenarios { CommandResult, run_command, write_file }
 import ./samples { crossing }
 
 fn with_tool(scene: fn()) {
@@ -33,6 +33,22 @@ test "graph leaves out the orderings that others imply" with scenarios {
   })
 }
 
+test "graph leaves out an ordering that's implied through a third shuttle" with scenarios {
+  with_tool(() => {
+    write_file(
+      "shift.plan",
+      "ann: 0,1 1,1 2,1 3,1\nbo: 2,0 2,1@3 2,2 3,2\ncy: 2,3 2,2@5 1,2 1,1 1,0\n",
+    )
+    stdout = """
+      2,1: ann (step 2) hands off to bo (step 1)
+      2,2: bo (step 2) hands off to cy (step 1)
+      3 shuttles, 10 moves, 3 orderings: 2 kept, 1 implied
+
+      """
+    expect run_command("graph shift.plan") == CommandResult { stdout }
+  })
+}
+
 test "run says when each shuttle arrives" with scenarios {
   with_tool(() => {
     stdout = """
@@ -45,6 +61,18 @@ test "run says when each shuttle arrives" with scenarios {
       """
     expect run_command("run crossing") == CommandResult { stdout }
     expect run_command("run -").stdout.contains("0 shuttles, 0 moves, 0 stalls, 0 swaps, 0 signals")
+  })
+}
+
+test "a run with no shuttles has an empty table" with scenarios {
+  with_tool(() => {
+    stdout = """
+      shuttle  planned  unstalled  arrived  late
+
+      0 shuttles, 0 moves, 0 stalls, 0 swaps, 0 signals
+
+      """
+    expect run_command("run -", input: "# no shuttles tonight\n") == CommandResult { stdout }
   })
 }
 
@@ -88,6 +116,54 @@ test "a stall short of a shared aisle has its turn swapped" with scenarios {
   })
 }
 
+test "a head-on swap is over all the cells that the two routes share" with scenarios {
+  input = "ann: 0,0 1,0 2,0 3,0 4,0 5,0\nbo: 4,1 4,0@6 3,0 2,0 1,0 1,1\n"
+  with_tool(() => {
+    stdout = """
+      shuttle  planned  unstalled  arrived  late
+      ann            5          5       17    12
+      bo            10         10        7    -3
+
+      tick 2: bo goes before ann for 4 cells, from 4,0 to 1,0
+
+      ann is 12 ticks late:
+         +12  ann stalled in 0,0 from tick 0 to 12
+
+      2 shuttles, 10 moves, 1 stall, 1 swap, 1 signal
+
+      """
+    expect run_command("run - --stall ann:0:12", input: input) == CommandResult { stdout }
+  })
+}
+
+test "a shuttle passes both a stalled one and the one in line behind it" with scenarios {
+  input = "ann: 0,1 1,1 2,1 3,1\nbo: -1,1 0,1 1,1 2,1\ncy: 1,0 1,1@4 1,2\n"
+  with_tool(() => {
+    stdout = """
+      ann: 0,1@0 1,1@10 2,1@11 3,1@12
+      bo: -1,1@0 0,1@11 1,1@12 2,1@13
+      cy: 1,0@0 1,1@3 1,2@4
+
+      """
+    expect run_command("run - --stall ann:0:9 --timeline", input: input) == CommandResult { stdout }
+  })
+}
+
+test "a shuttle doesn't pass two if there would be a circle between the swaps" with scenarios {
+  input = "cy: 0,-1 0,0@9 1,0 2,0\nbo: 1,1 1,0 0,0@5 -1,0\ndi: 0,1 1,1@2\nann: -1,0 0,0 0,1@3\n"
+  with_tool(() => {
+    stdout = """
+      cy: 0,-1@0 0,0@16 1,0@17 2,0@18
+      bo: 1,1@0 1,0@11 0,0@14 -1,0@15
+      di: 0,1@0 1,1@12
+      ann: -1,0@0 0,0@11 0,1@13
+
+      """
+    expect run_command("run - --stall ann:0:10 --stall bo:0:10 --timeline", input: input)
+      == CommandResult { stdout }
+  })
+}
+
 test "the supervisor can be made more patient, or turned off" with scenarios {
   with_tool(() => {
     run = "run crossing --stall ann:0:10"
@@ -114,6 +190,31 @@ test "a trace shows what a swap cost, and what was made up" with scenarios {
 
       """
     expect run_command("run crossing --stall bo:0:3").stdout.contains(made_up)
+  })
+}
+
+test "a swap just before a stall ends is in both shuttles' traces" with scenarios {
+  with_tool(() => {
+    stdout = """
+      shuttle  planned  unstalled  arrived  late
+      ann            2          2       10     8
+      bo             4          4        8     4
+
+      tick 6: bo goes before ann at 1,1
+
+      ann is 8 ticks late:
+          +1  ann gave way to bo at 1,1, because ann stalled in 0,1 from tick 0 to 7
+          +7  ann stalled in 0,1 from tick 0 to 7
+
+      bo is 4 ticks late:
+              bo waited for a swap with ann at 1,1
+          +6  ann stalled in 0,1 from tick 0 to 7
+          -2  made up on the way
+
+      2 shuttles, 4 moves, 1 stall, 1 swap, 1 signal
+
+      """
+    expect run_command("run crossing --stall ann:0:7 --patience 6") == CommandResult { stdout }
   })
 }
 
@@ -491,6 +592,14 @@ test "a seed repeats its frost" with scenarios {
   })
 }
 
+test "frost and the stalls that are asked for add up" with scenarios {
+  with_tool(() => {
+    run = "run crossing --frost 100 --longest 1 --stall ann:1:2 --stall ann:1:3 --timeline"
+    expect run_command(run)
+      == CommandResult { stdout: "ann: 0,1@0 1,1@2 2,1@9\nbo: 1,0@0 1,1@10 1,2@12\n" }
+  })
+}
+
 test "shuttles that make round trips to one dock pass each other" with scenarios {
   input = """
     s1: 1,1 1,0@15 0,0 0,-1 1,-1 1,0 1,1 1,0@60 0,0 0,-1 1,-1 1,0 1,1
@@ -587,6 +696,13 @@ test "a plan with a circular wait is refused, and the circle is named" with scen
   with_tool(() => {
     expect run_command("graph -", input: head_on)
       == refusal("circular wait: bo waits for ann to leave 0,0; ann waits for bo to leave 1,0")
+  })
+}
+
+test "shuttles that turn in a full ring are refused" with scenarios {
+  with_tool(() => {
+    ring = run_command("graph -", input: "ann: 0,0 1,0\nbo: 1,0 1,1\ncy: 1,1 0,1\ndi: 0,1 0,0\n")
+    expect ring.exit_code == 1 and ring.stdout == "" and ring.stderr.contains("circular wait")
   })
 }
 
