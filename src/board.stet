@@ -129,7 +129,8 @@ spec fn Shuttle.minds_jobs(self, visit: VisitId, arrival: Int, stalls: Stalls, j
     })
 }
 
-pub type State = free | waiting(Wait) | held | parked
+// A shuttle has finished once it has parked in its last cell, or left the floor from there.
+pub type State = free | waiting(Wait) | held | finished
 
 pub fn Board.new(
   take plan: Plan,
@@ -252,7 +253,7 @@ fn goes_on(state: State, edit handoffs: Handoffs) -> Bool {
 }
 
 inline fn Shuttle.state(self, visit: VisitId, waits: [Wait], progress: [VisitId]) -> State {
-  if visit == @last { return :parked }
+  if visit == @last { return :finished }
   if @noticed_at is not none { return :held }
   wait = waits[visit + 1]
   if wait.is_met(progress) { :free } else { :waiting(wait) }
@@ -302,7 +303,7 @@ pub spec fn Board.has_just_stopped(self, shuttle: Int) -> Bool {
   any stopped in @stopped { stopped == shuttle }
 }
 
-// Shuttles never wait for each other in a circle. Until they have all parked, one is free to move
+// Shuttles never wait for each other in a circle. Until they have all finished, one is free to move
 // or is held by a stall.
 pub proof fn no_circular_wait(board: Board) {
   require every shuttle in 0..board.progress.size {
@@ -312,7 +313,7 @@ pub proof fn no_circular_wait(board: Board) {
   claim board.progress == board.plan.ends
 
   prove every shuttle, at in board.progress { at == board.plan.ends[shuttle] } by {
-    has_parked(board, shuttle)
+    has_finished(board, shuttle)
   }
 }
 

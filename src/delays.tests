@@ -239,7 +239,7 @@ fn expect_true_traces(board: Board, patience: u32) -> Int {
     expect trace.links.sum(link => link.ticks) - trace.made_up == ended - unstalled
     var audit = Audit { run, decisions: outcome.decisions, links: trace.links }
 
-    // From its beginning, since the audit can't follow a shuttle that has parked.
+    // From its beginning, since the audit can't follow a shuttle that has finished.
     _ = audit.follow(plain.shuttle_of(board.plan, job.visit), ended - (job.work else 0))
   }
 

@@ -17,7 +17,7 @@ locked port Counters = SharedRun { drive_on, take_outcome }
 type SharedRun { board: Board, supervisor: Supervisor }
   claim @supervisor.minds(@board)
 
-// Drives a shuttle as far as it can go, and returns whether it has parked. The caller has to wake
+// Drives a shuttle as far as it can go, and returns whether it has finished. The caller has to wake
 // those in `freed`. Don't wake them here. One can take the CPU from the thread that holds the lock,
 // and hundreds then pile up on it, which has made a run take minutes.
 fn SharedRun.drive_on(edit self, shuttle: ShuttleId, edit freed: List<ShuttleId>) -> Bool {
@@ -30,7 +30,7 @@ fn SharedRun.drive_on(edit self, shuttle: ShuttleId, edit freed: List<ShuttleId>
     if @board.is_free(other) { (old @board).is_free(other) or freed.has(other) }
   }
 
-  // It leaves some shuttle free to carry the run on, unless they have all parked.
+  // It leaves some shuttle free to carry the run on, unless they have all finished.
   claim @board.progress == @board.plan.ends
     or any other in 0..@board.progress.size { @board.is_free(other) }
 
@@ -60,7 +60,7 @@ fn SharedRun.drive_on(edit self, shuttle: ShuttleId, edit freed: List<ShuttleId>
   }
 
   for other in freed { @board.prefetch(other) }
-  @board.state(shuttle) is :parked
+  @board.state(shuttle) is :finished
 }
 
 fn SharedRun.take_outcome(edit self) -> Outcome {
@@ -118,7 +118,7 @@ spec fn has_rung_for_all_freed() -> Bool {
 
 // A shuttle's thread.
 fn drive(shuttle: ShuttleId, bells: Bells) uses Counters, tasks {
-  // It drives only its own shuttle, and ends only once that has parked.
+  // It drives only its own shuttle, and ends only once that has finished.
   claim before Counters.drive_on(driven, _) { driven == shuttle }
   claim last Counters.drive_on(shuttle, _) returned true
 
@@ -137,10 +137,10 @@ fn drive(shuttle: ShuttleId, bells: Bells) uses Counters, tasks {
 
   var freed = List<ShuttleId>()
   loop {
-    has_parked = Counters.drive_on(shuttle, edit freed)
+    has_finished = Counters.drive_on(shuttle, edit freed)
     bells.ring_all(freed)
     freed.clear()
-    if has_parked { return }
+    if has_finished { return }
     bells.sleep(shuttle)
   }
 }

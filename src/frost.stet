@@ -1,21 +1,21 @@
 // Where shuttles stall, and for how long: as the user says, or at random.
 import random
 import ./plan { Plan }
-import ./stalls { Pause, Stalls }
+import ./stalls { Stall, Stalls }
 
-// After `step` moves, the shuttle is stuck in its cell for `ticks`.
-pub data Stall { name: Text, step: u32, ticks: u32 }
+// A `--stall` option: after `step` moves, the shuttle is stuck in its cell for `ticks`.
+pub data AskedStall { name: Text, step: u32, ticks: u32 }
 
-pub Stall is Shown {
+pub AskedStall is Shown {
   fn text(self) -> Text { "{@name}:{@step}:{@ticks}" }
 }
 
-pub Stall is FromText {
+pub AskedStall is FromText {
   misfit = "must be NAME:STEP:TICKS"
 
-  fn read(text: Str) -> Stall? {
+  fn read(text: Str) -> AskedStall? {
     [name, step, ticks] = text.split(':').list() else return none
-    Stall { name, step: try u32.of(try step.to_u64()), ticks: try u32.of(try ticks.to_u64()) }
+    AskedStall { name, step: try u32.of(try step.to_u64()), ticks: try u32.of(try ticks.to_u64()) }
   }
 }
 
@@ -25,16 +25,16 @@ pub type Longest = u32 where it >= 1, "must be at least 1"
 // Each move has this chance to begin with a stall, of 1 to `longest` ticks.
 pub data Frost { percent: Percent, longest: Longest, seed: u64 }
 
-pub type BadStall = no_such_shuttle(Stall) | already_parked(Stall) | leaving(Stall)
+pub type BadStall = no_such_shuttle(AskedStall) | already_parked(AskedStall) | leaving(AskedStall)
 
 // Returns the stalls that the frost and the user ask for. Those at one visit add up.
-pub fn stalls_for(plan: Plan, frost: Frost, asked: [Stall]) -> Stalls {
-  var pauses = List<Pause>(), rng = random.new(frost.seed)
+pub fn stalls_for(plan: Plan, frost: Frost, asked: [AskedStall]) -> Stalls {
+  var stalls = List<Stall>(), rng = random.new(frost.seed)
   chance = frost.percent / 100.0
   for route in plan.routes {
     for visit in route.first..route.last_on_floor() {
       if rng.chance(chance) {
-        pauses.push(Pause { visit, ticks: rng.between(1, frost.longest) })
+        stalls.push(Stall { visit, ticks: rng.between(1, frost.longest) })
       }
     }
   }
@@ -46,8 +46,8 @@ pub fn stalls_for(plan: Plan, frost: Frost, asked: [Stall]) -> Stalls {
       fail if route.leaves { BadStall.leaving(stall) } else { BadStall.already_parked(stall) }
     }
 
-    pauses.push(Pause { visit: route.first + stall.step, ticks: stall.ticks })
+    stalls.push(Stall { visit: route.first + stall.step, ticks: stall.ticks })
   }
 
-  Stalls.of(plan.visits.size, pauses)
+  Stalls.of(plan.visits.size, stalls)
 }

@@ -3,14 +3,14 @@ import ./samples
 const no_frost = Frost { percent: 0.0, longest: 1, seed: 0 }
 
 fn stall_ticks(frost: Frost, words: [Str]) -> List<Int> {
-  asked = words.map(word => Stall.read(word) else panic("not a stall"))
+  asked = words.map(word => AskedStall.read(word) else panic("not a stall"))
   found = stalls_for(Plan.parse(samples.crossing), frost, asked)
   List.filled_by(6, visit => found.at(u32(visit)))
 }
 
 test "a stall is written as a name, a step and a number of ticks" {
-  expect Stall.read("ann:0:12") == Stall { name: "ann", step: 0, ticks: 12 }
-  expect Stall.read(each("ann:1", "ann:1:2:3", "ann:-1:2", "ann:1:4294967296")) is none
+  expect AskedStall.read("ann:0:12") == AskedStall { name: "ann", step: 0, ticks: 12 }
+  expect AskedStall.read(each("ann:1", "ann:1:2:3", "ann:-1:2", "ann:1:4294967296")) is none
 }
 
 test "stalls at one step add up" {

@@ -1,6 +1,6 @@
 // Finds the stall that's keeping a shuttle from moving.
 //
-// While no shuttle is free, each one that hasn't parked is held, or in a line behind one that is.
+// While no shuttle is free, each that hasn't finished is held, or in a line behind one that is.
 // It's only stuck in that line once it's ready, after any job.
 import ./board { Board }
 import ./plan { ShuttleId, VisitId }

@@ -9,7 +9,7 @@ import ./clocks
 import ./delays { Delays }
 import ./faults { CircularWait, Collision }
 import ./fleet
-import ./frost { Frost, Stall }
+import ./frost { Frost, AskedStall }
 import ./handoffs { Handoffs }
 import ./input
 import ./plan { BadLine, Plan }
@@ -28,7 +28,7 @@ type Command =
   | run(plan: cli.FileOrDash, RunOptions)  // drive the shuttles, and trace their delays
 
 data RunOptions {
-  stalls: List<Stall>,          // stall a shuttle after STEP moves
+  stalls: List<AskedStall>,     // stall a shuttle after STEP moves
   frost: frost.Percent = 0.0,   // the chance that any move begins with a stall
   longest: frost.Longest = 20,  // the longest stall that frost causes
   seed: u64 = 1,                // another seed gives other frost

@@ -259,7 +259,7 @@ pub fn run(plan: Plan, stalls: [Int], patience: u32? = none) -> Run {
   }
 
   shuttles = List.filled_by(plan.routes.size, shuttle => shuttle)
-  while not shuttles.all(shuttle => state.is_parked(shuttle) and not state.has_job(shuttle)) {
+  while not shuttles.all(shuttle => state.is_finished(shuttle) and not state.has_job(shuttle)) {
     if patience is some(ticks) {
       while state.swap_one(ticks) {}
     }
@@ -314,7 +314,7 @@ fn Run.signal_up_to(edit self, reached: [Int]) {
   @signaled_to = reached
 }
 
-fn Run.is_parked(self, shuttle: Int) -> Bool { @progress[shuttle] == @plan.routes[shuttle].last }
+fn Run.is_finished(self, shuttle: Int) -> Bool { @progress[shuttle] == @plan.routes[shuttle].last }
 
 fn Run.is_stalled(self, shuttle: Int) -> Bool {
   @tick < @arrivals[@progress[shuttle]] + @stalls[@progress[shuttle]]
@@ -335,7 +335,7 @@ fn Run.work(edit self, shuttle: Int) {
 }
 
 fn Run.can_move(self, shuttle: Int) -> Bool {
-  not @is_parked(shuttle)
+  not @is_finished(shuttle)
     and not @is_stalled(shuttle)
     and not @has_job(shuttle)
     and has_turn(@plan, @queues, @progress, @progress[shuttle] + 1)
@@ -343,7 +343,7 @@ fn Run.can_move(self, shuttle: Int) -> Bool {
 
 // The turns that a shuttle is waiting for, if it's ready to move.
 fn Run.awaited(self, shuttle: Int) -> List<Int> {
-  if @is_parked(shuttle) or @is_stalled(shuttle) or @has_job(shuttle) { return [] }
+  if @is_finished(shuttle) or @is_stalled(shuttle) or @has_job(shuttle) { return [] }
   unfinished_ahead(@plan, @queues, @progress, @progress[shuttle] + 1)
 }
 

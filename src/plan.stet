@@ -15,7 +15,7 @@ pub Cell is Shown {
 }
 
 // Where a shuttle can be. One that leaves the floor ends with a visit to a cell of its own, off the
-// grid, and parks there. So leaving frees its last cell as any move does, and waits for nobody.
+// grid. So leaving frees its last cell as any move does, and waits for nobody.
 pub type Spot = floor(Cell) | out(ShuttleId)
 
 pub Spot is Shown {

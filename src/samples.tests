@@ -5,7 +5,7 @@ import ./clocks
 import ./handoffs { Handoffs }
 import ./plan { Cell, Plan }
 import ./schedule { Schedule }
-import ./stalls { Pause, Stalls }
+import ./stalls { Stall, Stalls }
 import ./turns { Planned, Swap, Turns }
 
 // ann crosses 1,1 from west to east, and then bo from north to south.
@@ -238,8 +238,8 @@ pub fn pairs_of(swap: Swap) -> List<(Int, Int)> {
 // Each stall is a visit and a number of ticks.
 pub fn board(text: Str, given: [(Int, Int)], patience: u32? = none) -> Board {
   plan = Plan.parse(text)
-  pauses = given.map(((visit, ticks)) => Pause { visit: u32(visit), ticks })
-  Board.new(plan, turns(plan), handoffs(plan), Stalls.of(plan.visits.size, pauses), patience)
+  stalls = given.map(((visit, ticks)) => Stall { visit: u32(visit), ticks })
+  Board.new(plan, turns(plan), handoffs(plan), Stalls.of(plan.visits.size, stalls), patience)
 }
 
 // Return each visit's stall, and the tick at which it began.

@@ -1,9 +1,9 @@
-test "each visit has the sum of its pauses" (given: List<(u8, u8)>) {
-  stalls = Stalls.of(256, given.map(((visit, ticks)) => Pause { visit, ticks: ticks % 4 }))
-  var expected = List.filled(256, 0), next: Pause? = none
+test "each visit has the sum of its stalls" (given: List<(u8, u8)>) {
+  stalls = Stalls.of(256, given.map(((visit, ticks)) => Stall { visit, ticks: ticks % 4 }))
+  var expected = List.filled(256, 0), next: Stall? = none
   for (visit, ticks) in given { expected[visit] += ticks % 4 }
   for visit in reverse u32(0)..256 {
-    if expected[visit] > 0 { next = Pause { visit, ticks: expected[visit] } }
+    if expected[visit] > 0 { next = Stall { visit, ticks: expected[visit] } }
     expect stalls.at(visit) == expected[visit] and stalls.next_from(visit) == next
   }
 

@@ -56,7 +56,7 @@ spec fn Supervisor.keeps_thaws_of(self, earlier: Supervisor, board: Board) -> Bo
   }
 }
 
-// Lets time pass until a shuttle is free, and returns it. Returns none if they have all parked.
+// Lets time pass until a shuttle is free, and returns it. Returns none if they have all finished.
 pub fn Supervisor.free_one(edit self, edit board: Board) -> ShuttleId? {
   require board.free_count == 0
   proved require @minds(board)
@@ -123,17 +123,17 @@ fn Supervisor.review(edit self, board: Board, shuttle: ShuttleId) {
     // The shuttle may not be ready until later, but a job mustn't count as part of its stall.
     tick = board.stall_end(board.progress[shuttle])
     @agenda.set(Appointment { tick, purpose: :thaw, shuttle })
-  } else if @chance_of(board, shuttle) is some(tick) {
+  } else if @find_chance_or_watch(board, shuttle) is some(tick) {
     @agenda.set(Appointment { tick, purpose: :swap, shuttle })
   } else {
     @agenda.cancel(shuttle)
   }
 }
 
-// Says when a waiting shuttle could take the turn: once it's ready, the last to use the cell has
-// left, and every shuttle that's due there before it is held up. There's no chance while one of
-// those is in the cell, or while a refusal stands.
-fn Supervisor.chance_of(edit self, board: Board, shuttle: ShuttleId) -> Int? {
+// Returns when a waiting shuttle could take the turn: once it's ready, the last to use the cell has
+// left, and every shuttle that's due there before it is held up. There's no chance while a refusal
+// stands, or while one of those is in the cell. This starts a watch for that one to leave.
+fn Supervisor.find_chance_or_watch(edit self, board: Board, shuttle: ShuttleId) -> Int? {
   claim identical(self, Supervisor { ..old self, holdups: @holdups, watches: @watches })
   claim if result is some(chance) {
     shuttle < board.shuttles.size and chance >= board.shuttles[shuttle].ready
@@ -181,7 +181,7 @@ fn Supervisor.swap_if_due(edit self, edit board: Board, shuttle: ShuttleId) {
       and (other == shuttle or not board.is_free(other) or (old board).is_free(other))
   }
 
-  tick = @chance_of(board, shuttle) else return
+  tick = @find_chance_or_watch(board, shuttle) else return
   if tick > @tick {
     return @agenda.set(Appointment { tick, purpose: :swap, shuttle })
   }

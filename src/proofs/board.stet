@@ -1,9 +1,9 @@
 // Why no shuttle is left waiting.
 part of board
 
-// If a shuttle hadn't parked, the one that it waits for would be stuck at an earlier time of the
+// If a shuttle hadn't finished, the one that it waits for would be stuck at an earlier time of the
 // timetable.
-proof fn has_parked(board: Board, shuttle: Int) {
+proof fn has_finished(board: Board, shuttle: Int) {
   require 0 <= shuttle < board.progress.size
   require every other in 0..board.progress.size {
     not board.is_free(other) and not board.is_held(other)
@@ -22,7 +22,7 @@ proof fn has_parked(board: Board, shuttle: Int) {
       and board.turns.timetable.ends_before(board.plan, wait.needs - 1, next)
     prove board.plan.owner(wait.needs) == wait.giver
       and board.plan.owner(board.progress[wait.giver] + 1) == wait.giver
-    has_parked(board, wait.giver)
+    has_finished(board, wait.giver)
   }
 }
 
