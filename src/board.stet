@@ -608,14 +608,19 @@ pub fn Board.next_cell_left_at(self, shuttle: ShuttleId) -> Int? {
   @floor.left_at(@plan.visits[@progress[shuttle] + 1])
 }
 
-// For a visit that has begun, these return when any stall there is over, and then any job.
+// These three are for a visit that has begun. They return when its stall is over, when its job is,
+// and when the shuttle is done with whichever of those it has.
 pub fn Board.stall_end(self, visit: VisitId) -> Int { @arrivals.at(visit) + @stalls.at(visit) }
-pub fn Board.job_end(self, visit: VisitId) -> Int { @plan.jobs.done(visit, @stall_end(visit)) }
+pub fn Board.job_end(self, job: Job) -> Int { job.end(@stall_end(job.visit)) }
+
+pub fn Board.done_at(self, visit: VisitId) -> Int {
+  if @plan.jobs.at(visit) is some(job) { @job_end(job) } else { @stall_end(visit) }
+}
 
 // Returns by how many ticks a job missed its DUE, which is 0 if it isn't overdue.
 pub fn Board.overdue_by(self, job: Job) -> Int {
   due = job.due else return 0
-  max(job.end(@stall_end(job.visit)) - due, 0)
+  max(@job_end(job) - due, 0)
 }
 
 // Ends a held shuttle's stall. It may still have a job to do, and have to wait for its turn.

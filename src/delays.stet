@@ -119,7 +119,7 @@ pub fn Delays.on_time_end(self, job: Job) -> Int { job.end(@on_time.at(job.visit
 
 // Returns why a job ended later than in a run with no stalls, or none if it didn't.
 pub fn Delays.job_trace(self, job: Job) -> Trace? {
-  delay = @board.job_end(job.visit) - @on_time_end(job)
+  delay = @board.job_end(job) - @on_time_end(job)
   if delay <= 0 { return none }
   var links = @links_to(job.visit)
   stall = @board.stalls.at(job.visit)
@@ -138,7 +138,7 @@ fn Delays.links_to(self, end: VisitId) -> List<Link> {
     @board.arrivals.prefetch(Int(point.visit) - 32)
     (earlier, link) = @cause_of(point)
     if link is some(Link { visit, reason: :gave_way(decision), .. }) {
-      since = max(decision.tick, @board.job_end(visit - 1))
+      since = max(decision.tick, @board.done_at(visit - 1))
       meanwhile = @links_since(since, earlier)
       ticks = point.departure() - since - meanwhile.sum(other => other.ticks)
       links.push(Link { visit, reason: :gave_way(decision), ticks })
@@ -175,7 +175,7 @@ fn Delays.links_since(self, since: Int, end: Point) -> List<Link> {
 fn Delays.has_awaited_ready(self, point: Point) -> Bool {
   job = @board.plan.jobs.at(point.visit - 1) else return false
   @board.stall_end(job.visit) < min(point.departure(), job.ready else 0)
-    and point.departure() <= @board.job_end(job.visit)
+    and point.departure() <= @board.job_end(job)
 }
 
 // Returns the point that led to this one, and what came between them.
@@ -184,7 +184,7 @@ inline fn Delays.cause_of(self, point: Point) -> (Point, Link?) {
   arrival = Point { visit: visit - 1, tick: @board.arrivals.at(visit - 1) }
   stayed = point.departure() - arrival.tick
   if stayed == 0 { return (arrival, none) }
-  if point.departure() <= @board.job_end(visit - 1) {
+  if point.departure() <= @board.done_at(visit - 1) {
     ticks = min(stayed, @board.stalls.at(visit - 1))
     if ticks == 0 { return (arrival, none) }
     return (arrival, Link { visit, reason: :stalled, ticks })

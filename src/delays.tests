@@ -140,7 +140,7 @@ test "the stalls in a trace are enough to cause the whole delay" (traffic: Traff
 
   for job in board.plan.jobs.all {
     trace = delays.job_trace(job) else continue
-    expect run_with_stalls_of(trace, board).done[job.visit] == outcome.board.job_end(job.visit)
+    expect run_with_stalls_of(trace, board).done[job.visit] == outcome.board.job_end(job)
   }
 }
 
@@ -233,7 +233,7 @@ fn expect_true_traces(board: Board, patience: u32) -> Int {
   no_stalls = plain.run(board.plan, run.stalls.map(_ => 0))
   for job in board.plan.jobs.all {
     (ended, unstalled) = (run.done[job.visit], no_stalls.done[job.visit])
-    expect outcome.board.job_end(job.visit) == ended and delays.on_time_end(job) == unstalled
+    expect outcome.board.job_end(job) == ended and delays.on_time_end(job) == unstalled
     expect (delays.job_trace(job) is none) == (ended <= unstalled)
     trace = delays.job_trace(job) else continue
     expect trace.links.sum(link => link.ticks) - trace.made_up == ended - unstalled

@@ -12,11 +12,7 @@ pub fn refuse(plan: Plan) { refuse_circle(plan, turns_ahead(plan)) }
 
 // Returns, for each visit, the one that's planned before it in its cell.
 fn turns_ahead(plan: Plan) -> List<VisitId?> {
-  var ticks = List<u32>()
-  for index, spurt in plan.spurts {
-    for offset in 0..plan.end_of_spurt(index) - spurt.visit { ticks.push(spurt.tick + offset) }
-  }
-
+  ticks = plan.ticks()
   var by_tick = List.filled_by(plan.visits.size, visit => u32(visit))
   by_tick.sort_by_int(visit => ticks[visit])
 

@@ -219,7 +219,7 @@ fn add_overdue(edit page: Page, words: Words, board: Board, delays: Delays, rout
     page.add(
       "{route.name}'s job in {board.plan.cell_of(job.visit)} (step {job.visit - route.first})"
     )
-    page.add(" ended at tick {board.job_end(job.visit)}, due {due}")
+    page.add(" ended at tick {board.job_end(job)}, due {due}")
     page.add(", unstalled {delays.on_time_end(job)}")
     if index == worst and delays.job_trace(job) is some(found) {
       page.add(":\n")
