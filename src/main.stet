@@ -76,13 +76,12 @@ fn schedule_of(plan: Plan) -> Schedule {
 }
 
 // Makes the pieces on all cores, and prints them in order.
-fn print(piece_count: Size, piece: concurrent fn(Int) -> List<u8>) {
-  numbers = List.filled_by(piece_count, number => number)
+fn print<P>(layout: [P], text_of: concurrent fn(P) -> List<u8>) {
   _ = cores.fold(
-    numbers,
+    layout,
     :in_order,
     0,
-    piece,
+    text_of,
     (edit _, take bytes) => io.write_stdout(bytes),
   ) catch e {
     if e.reason is :closed { fail Failure.unread }
@@ -105,11 +104,7 @@ fn graph(plan: Plan) {
   }
 
   words = Words.of(plan)
-  last = report.visit_piece_count(plan)
-  print(last + 1, piece => {
-    if piece < last { return report.graph(words, planned.waits, handoffs, piece) }
-    report.graph_totals(plan, planned.waits, handoffs).into_bytes()
-  })
+  print(report.graph_layout(plan), piece => report.graph(words, planned.waits, handoffs, piece))
 }
 
 // Returns the board for a run, and the arrivals in a run with no stalls.
@@ -145,12 +140,12 @@ fn run(take plan: Plan, options: RunOptions) {
   outcome = fleet.run(board)
   words = Words.of(outcome.board.plan)
   if options.timeline {
-    pieces = report.visit_piece_count(outcome.board.plan)
-    return print(pieces, piece => report.timeline(words, outcome.board, piece))
+    layout = report.timeline_layout(outcome.board.plan)
+    return print(layout, chunk => report.timeline(words, outcome.board, chunk))
   }
 
   delays = Delays.new(outcome.board, outcome.decisions, on_time)
-  print(report.run_piece_count(outcome), piece => report.run(words, outcome, delays, piece))
+  print(report.run_layout(outcome), piece => report.run(words, outcome, delays, piece))
 }
 
 fn perform(command: Command) {

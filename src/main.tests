@@ -218,6 +218,14 @@ test "a swap just before a stall ends is in both shuttles' traces" with scenario
   })
 }
 
+test "a trace's costs line up, unless one has more than five digits" with scenarios {
+  ticks = each(9, 10, 99, 100, 999, 1000, 9999, 10_000, 99_999, 100_000)
+  with_tool(() => {
+    expect run_command("run crossing --stall ann:1:{ticks}").stdout
+      .contains("late:\n{"+{ticks}".pad_start(6)}  ann stalled in 1,1")
+  })
+}
+
 test "a shuttle that was late before it gave way has that traced too" with scenarios {
   text = "ann: -2,0 -1,0 0,0 1,0\nbo: {List.filled_by(25, step => "0,{step - 23}").join(" ")}"
   with_tool(() => {

@@ -44,6 +44,16 @@ pub fn Page.into_bytes(take self) -> List<u8> { take @bytes }
 
 pub inline fn Page.add(edit self, text: Str) { @bytes.extend(text) }
 
+const spaces = "        "
+
+pub inline fn Page.add_spaces(edit self, count: Int) {
+  require 0 <= count <= spaces.size
+
+  end = @bytes.size + count
+  @bytes.extend(spaces)
+  @bytes.truncate(end)
+}
+
 pub inline fn Page.add_label(edit self, labels: Labels, index: Int) {
   label = labels.short[index]
   if label.size > label_size { return @add_long_label(labels, index) }

@@ -13,5 +13,11 @@ test "a page has what plain text would" (texts: List<Text>, numbers: List<Int>, 
     expected.add("{number} ")
   }
 
+  for count in 0..=spaces.size {
+    page.add_spaces(count)
+    page.add("|")
+    expected.add("{" ".repeat(count)}|")
+  }
+
   expect page.into_bytes().into_text() == expected
 }

@@ -63,11 +63,14 @@ const visits_per_piece = 4096
 const swaps_per_piece = 2048
 const traces_per_piece = 16
 
-pub fn visit_piece_count(plan: Plan) -> Size { plan.visits.size.ceil_div(visits_per_piece) }
+// Returns a piece for each of the chunks that `count` items are cut into.
+fn pieces<P>(count: Size, chunk_size: Size, piece: fn(Size) -> P) -> List<P> {
+  List.filled_by(count.ceil_div(chunk_size), chunk => piece(chunk))
+}
 
-// Calls `f` with each shuttle that has visits in this piece, and the range of those.
-inline fn each_part(plan: Plan, piece: Int, f: fn(ShuttleId, VisitId, VisitId)) {
-  start = u32(piece * visits_per_piece)
+// Calls `f` with each shuttle that has visits in this chunk, and the range of those.
+inline fn each_part(plan: Plan, chunk: Size, f: fn(ShuttleId, VisitId, VisitId)) {
+  start = u32(chunk * visits_per_piece)
   end = u32(min(start + visits_per_piece, plan.visits.size))
   for shuttle in plan.shuttle_of(start)..=plan.shuttle_of(end - 1) {
     route = plan.routes[shuttle]
@@ -75,11 +78,24 @@ inline fn each_part(plan: Plan, piece: Int, f: fn(ShuttleId, VisitId, VisitId)) 
   }
 }
 
-// The handoffs that one piece of the plan's visits wait for.
-pub fn graph(words: Words, waits: [Wait], handoffs: Handoffs, piece: Int) -> List<u8> {
+pub type GraphPiece = handoffs(chunk: Size) | totals
+
+pub fn graph_layout(plan: Plan) -> List<GraphPiece> {
+  pieces(plan.visits.size, visits_per_piece, chunk => GraphPiece.handoffs(chunk)) + [:totals]
+}
+
+pub fn graph(words: Words, waits: [Wait], handoffs: Handoffs, piece: GraphPiece) -> List<u8> {
+  match piece {
+    :handoffs(chunk) => handoff_lines(words, waits, handoffs, chunk)
+    :totals => graph_totals(words.plan, waits, handoffs).into_bytes()
+  }
+}
+
+// The handoffs that one chunk of the plan's visits wait for.
+fn handoff_lines(words: Words, waits: [Wait], handoffs: Handoffs, chunk: Size) -> List<u8> {
   plan = words.plan
   var page = Page.new(48 * min(visits_per_piece, plan.visits.size)), takers = List<VisitId>()
-  each_part(plan, piece, (shuttle, start, end) => {
+  each_part(plan, chunk, (shuttle, start, end) => {
     handoffs.find_takers(waits, start, end, edit takers)
     first = plan.routes[shuttle].first
     for place, visit in takers {
@@ -102,17 +118,21 @@ pub fn graph(words: Words, waits: [Wait], handoffs: Handoffs, piece: Int) -> Lis
   page.into_bytes()
 }
 
-pub fn graph_totals(plan: Plan, waits: [Wait], handoffs: Handoffs) -> Text {
+fn graph_totals(plan: Plan, waits: [Wait], handoffs: Handoffs) -> Text {
   orderings = turns.ordering_count(plan, waits)
   kept = handoffs.count()
   verdicts = "{kept.with_commas()} kept, {(orderings - kept).with_commas()} implied"
   "{size(plan)}, {orderings.with_noun("ordering", "orderings")}: {verdicts}\n"
 }
 
-// A piece of the run in the form of a plan, with the tick at which each cell was really entered.
-pub fn timeline(words: Words, board: Board, piece: Int) -> List<u8> {
+pub fn timeline_layout(plan: Plan) -> List<Size> {
+  pieces(plan.visits.size, visits_per_piece, chunk => chunk)
+}
+
+// A chunk of the run in the form of a plan, with the tick at which each cell was really entered.
+pub fn timeline(words: Words, board: Board, chunk: Size) -> List<u8> {
   var page = Page.new(0)
-  each_part(board.plan, piece, (shuttle, start, end) => {
+  each_part(board.plan, chunk, (shuttle, start, end) => {
     route = board.plan.routes[shuttle]
     if start == route.first { page.add("{route.name}:") }
     for visit in start..min(end, route.last_on_floor() + 1) {
@@ -137,44 +157,54 @@ fn add_marks(edit page: Page, job: Job) {
   if job.due is some(due) { page.add("<{due}") }
 }
 
-pub fn run_piece_count(outcome: Outcome) -> Size {
-  outcome.decisions.size.ceil_div(swaps_per_piece)
-    + 2 * outcome.board.plan.routes.size.ceil_div(traces_per_piece)
-    + 2
+pub type RunPiece =
+  | arrivals
+  | swaps(chunk: Size)    // of the decisions
+  | late(chunk: Size)     // of the routes, with a trace for each late shuttle
+  | overdue(chunk: Size)  // of the routes, with each one's overdue jobs
+  | totals
+
+// Returns the pieces of a run's report, in the order that they're printed.
+pub fn run_layout(outcome: Outcome) -> List<RunPiece> {
+  shuttle_count = outcome.board.plan.routes.size
+  var layout: List<RunPiece> = [:arrivals]
+  layout += pieces(outcome.decisions.size, swaps_per_piece, chunk => RunPiece.swaps(chunk))
+  layout += pieces(shuttle_count, traces_per_piece, chunk => RunPiece.late(chunk))
+  layout += pieces(shuttle_count, traces_per_piece, chunk => RunPiece.overdue(chunk))
+  layout + [:totals]
 }
 
-// A piece of the report, which has the arrivals, the swaps, a trace for each late shuttle, the
-// overdue jobs and the totals, with a blank line between.
-pub fn run(words: Words, outcome: Outcome, delays: Delays, piece: Int) -> List<u8> {
+// Each paragraph but the first begins with a blank line.
+pub fn run(words: Words, outcome: Outcome, delays: Delays, piece: RunPiece) -> List<u8> {
   board = outcome.board
-  swap_pieces = outcome.decisions.size.ceil_div(swaps_per_piece)
-  route_pieces = board.plan.routes.size.ceil_div(traces_per_piece)
   var page = Page.new(0)
-  if piece == 0 {
-    page.add(arrivals(board, delays))
-    if swap_pieces > 0 { page.add("\n") }
-  } else if piece <= swap_pieces {
-    for decision in outcome.decisions.chunk_up_to(piece - 1, swaps_per_piece) {
-      add_swap(edit page, words, decision)
+  match piece {
+    :arrivals => page.add(arrivals(board, delays))
+    :swaps(chunk) => {
+      if chunk == 0 { page.add("\n") }
+      for decision in outcome.decisions.chunk_up_to(chunk, swaps_per_piece) {
+        add_swap(edit page, words, decision)
+      }
     }
-  } else if piece <= swap_pieces + route_pieces {
-    for route in board.plan.routes.chunk_up_to(piece - 1 - swap_pieces, traces_per_piece) {
+    :late(chunk) => for route in board.plan.routes.chunk_up_to(chunk, traces_per_piece) {
       end = route.last_on_floor()
       if delays.lateness(end) > 0 { add_late(edit page, words, board, delays, end) }
     }
-  } else if piece < run_piece_count(outcome) - 1 {
-    chunk = piece - 1 - swap_pieces - route_pieces
-    for route in board.plan.routes.chunk_up_to(chunk, traces_per_piece) {
+    :overdue(chunk) => for route in board.plan.routes.chunk_up_to(chunk, traces_per_piece) {
       add_overdue(edit page, words, board, delays, route)
     }
-  } else {
-    stalls = board.stalls.count().with_noun("stall", "stalls")
-    swaps = outcome.decisions.size.with_noun("swap", "swaps")
-    signals = board.signal_count.with_noun("signal", "signals")
-    page.add("\n{size(board.plan)}, {stalls}, {swaps}, {signals}{job_totals(board)}\n")
+    :totals => page.add("\n{run_totals(outcome)}")
   }
 
   page.into_bytes()
+}
+
+fn run_totals(outcome: Outcome) -> Text {
+  board = outcome.board
+  stalls = board.stalls.count().with_noun("stall", "stalls")
+  swaps = outcome.decisions.size.with_noun("swap", "swaps")
+  signals = board.signal_count.with_noun("signal", "signals")
+  "{size(board.plan)}, {stalls}, {swaps}, {signals}{job_totals(board)}\n"
 }
 
 fn job_totals(board: Board) -> Text {
@@ -232,7 +262,7 @@ fn add_overdue(edit page: Page, words: Words, board: Board, delays: Delays, rout
 
 fn add_trace(edit page: Page, words: Words, board: Board, found: Trace) {
   for link in found.links {
-    if link.ticks > 0 { add_cost(edit page, "+", link.ticks) } else { page.add("        ") }
+    if link.ticks > 0 { add_cost(edit page, "+", link.ticks) } else { page.add_spaces(cost_width) }
     add_link(edit page, words, board, link)
     page.add("\n")
   }
@@ -243,14 +273,22 @@ fn add_trace(edit page: Page, words: Words, board: Board, found: Trace) {
   }
 }
 
-// Adds a number of ticks, at the right of a column of six.
+// A trace's first column has a sign, five digits and a gap. A longer number pushes its line along.
+const cost_digits = 5
+const cost_gap = "  "
+const cost_width = 1 + cost_digits + cost_gap.size
+
+// Adds a number of ticks, at the right of its column.
 inline fn add_cost(edit page: Page, sign: Str, ticks: Int) {
-  page.add(
-    "    "[Int(ticks >= 10) + Int(ticks >= 100) + Int(ticks >= 1000) + Int(ticks >= 10_000)..]
-  )
+  page.add_spaces(cost_digits - digits_up_to_five(ticks))
   page.add(sign)
   page.add_number(ticks)
-  page.add("  ")
+  page.add(cost_gap)
+}
+
+// A report can have millions of costs, so this has no loop.
+inline fn digits_up_to_five(number: Int) -> Int {
+  1 + Int(number >= 10) + Int(number >= 100) + Int(number >= 1000) + Int(number >= 10_000)
 }
 
 fn add_link(edit page: Page, words: Words, board: Board, link: Link) {
