@@ -66,6 +66,7 @@ test mistake {
   ": 0,0"                           => "1 : no_name"
   "ann lee: 0,0"                    => "1 ann no_name"
   "ann: 0,0\n\nann: 1,1"            => "3 ann repeated_name"
+  "ann: 0,0\nann: x"                => "2 ann repeated_name"
   "ann:"                            => "1 ann no_cells"
   "ann: 0"                          => "1 0 bad_cell"
   "ann: 0,0 1,0@-1"                 => "1 1,0@-1 bad_cell"

@@ -36,25 +36,39 @@ table Heading | dx: i32 | dy: i32 {
   north       | 0       | -1
 }
 
-// Some whole lines, up to their first mistake. Its lines and visits are counted from its own start.
+// Returns the heading of a move to a neighboring cell.
+inline fn Heading.of(dx: Int, dy: Int) -> Heading {
+  claim if dx.abs() + dy.abs() == 1 { result.dx == dx and result.dy == dy }
+
+  // Routes turn too often for a branch to be predicted, so this works out the row of the table.
+  // That has a pair for x and then one for y, and the second of each goes backward.
+  pair = Int(dy != 0)
+  Heading.all[2 * pair + Int(dx + dy < 0)]
+}
+
+// Some whole lines, up to their first mistake. They're counted from the piece's own start.
 pub type Piece {
-  routes: List<PieceRoute> = [],
-  // how each visit is reached, which means nothing for a route's first or its `out`
-  headings: List<Heading> = [],
-  spurts: List<Spurt> = [],
-  jobs: List<Job> = [],
+  // The name of each route, and then any that the line with the mistake has.
+  names: List<Name> = [],
+  routes: List<WrittenRoute> = [],
   line_count: Int = 0,
   bad: BadLine? = none,
 }
-  claim are_in_order(@spurts, @headings.size)
 
-data PieceRoute {
-  name: Text,
-  line: Int,
-  start: Cell = Cell { x: 0, y: 0 },
-  visit_count: Size = 0,
+data Name { text: Text, line: Int }
+
+// A mistake, before its line is known.
+data BadWord { word: Text, mistake: Mistake }
+
+// One line's route, with its visits counted from its first.
+type WrittenRoute {
+  start: Cell,
+  headings: List<Heading> = [],  // one for each move
   leaves: Bool = false,
+  spurts: List<Spurt> = [Spurt { visit: 0, tick: 0 }],
+  jobs: List<Job> = [],
 }
+  claim are_in_order(@spurts, 1 + @headings.size + Int(@leaves))
 
 pub fn Piece.parse(text: Str) -> Piece {
   var piece = Piece {}
@@ -62,8 +76,8 @@ pub fn Piece.parse(text: Str) -> Piece {
     piece.line_count += 1
     (content, _) = without_byte_order_marks(line).cut('#')
     if content.is_blank() { continue }
-    piece.add_route(content) catch bad {
-      piece.bad = bad
+    piece.add_line(content) catch bad {
+      piece.bad = BadLine { line: piece.line_count, word: bad.word, mistake: bad.mistake }
       break
     }
   }
@@ -89,29 +103,31 @@ fn without_byte_order_marks(line: Str) -> Str {
   rest
 }
 
-fn Piece.add_route(edit self, content: Str) {
-  line = @line_count
+fn Piece.add_line(edit self, content: Str) {
   (label, rest) = content.cut(':')
   name = label.trim()
   if rest is none or not is_name(name) {
-    fail BadLine { line, word: name.words().first() else ":", mistake: :no_name }
+    fail BadWord { word: name.words().first() else ":", mistake: :no_name }
   }
 
   // A repeated name comes before any mistake in the cells, so the Builder has to see this one.
-  @routes.push(PieceRoute { name, line })
-  (stops, leaves) = cut_out((rest else "").trim())
-  if stops.is_empty() { fail BadLine { line, word: name, mistake: :no_cells } }
-  (start, end) = @any_stop(stops, 0, none)
-
-  first = @headings.size
-  @spurts.push(Spurt { visit: u32(first), tick: 0 })
-  @headings.push(:east)
-  last = @add_stops(stops[end..], start)
-  if leaves { @add_out(last) }
-  @routes[@routes.size - 1].leaves = leaves
-  @routes[@routes.size - 1].start = start.cell
-  @routes[@routes.size - 1].visit_count = @headings.size - first
+  @names.push(Name { text: name, line: @line_count })
+  words = (rest else "").trim()
+  if words.is_empty() { fail BadWord { word: name, mistake: :no_cells } }
+  @routes.push(WrittenRoute.parse(words))
 }
+
+fn WrittenRoute.parse(words: Str) -> WrittenRoute {
+  (stops, leaves) = cut_out(words)
+  (first, job, end) = any_stop(stops, 0, none, 0)
+  var route = WrittenRoute { start: first.cell }
+  if job is some(found) { route.jobs.push(found) }
+  last = route.add_stops(stops[end..], first)
+  if leaves { route.add_out(last) }
+  route
+}
+
+fn WrittenRoute.next_visit(self) -> VisitId { u32(1 + @headings.size) }
 
 // Takes `out` off the end of some words, unless it's the only one, and says whether it did.
 fn cut_out(words: Str) -> (Str, Bool) {
@@ -121,28 +137,32 @@ fn cut_out(words: Str) -> (Str, Bool) {
 }
 
 // Adds the visit that takes a shuttle off the floor from its last stop.
-fn Piece.add_out(edit self, last: Stop) {
-  tick = last.done.checked_add(1)
-    else fail BadLine { line: @line_count, word: "out", mistake: :out_of_ticks }
-  @spurts.push(Spurt { visit: u32(@headings.size), tick })
-  @headings.push(:east)
+fn WrittenRoute.add_out(edit self, last: Stop) {
+  proved require not @leaves
+
+  tick = last.done.checked_add(1) else fail BadWord { word: "out", mistake: :out_of_ticks }
+  @spurts.push(Spurt { visit: @next_visit(), tick })
+  @leaves = true
 }
 
-// Adds the stops that follow a route's first, and returns its last.
-fn Piece.add_stops(edit self, text: Str, start: Stop) -> Stop {
-  var previous = start, entered_at = start.tick, at: Size = 0
+// Adds the stops that follow a route's first, with their jobs, and returns its last.
+fn WrittenRoute.add_stops(edit self, text: Str, first: Stop) -> Stop {
+  proved require not @leaves
+  claim not @leaves
+
+  var previous = first, entered_at = first.tick, at: Size = 0
   while at < text.size {
-    (stop, end) = quick_stop(text.bytes, at, previous) else @any_stop(text, at, previous)
+    (stop, end) = quick_stop(text.bytes, at, previous) else @read_and_add_job(text, at, previous)
 
     // Naming a cell again only passes time in it.
     dx = Int(stop.cell.x) - previous.cell.x
     dy = Int(stop.cell.y) - previous.cell.y
     if (dx | dy) != 0 {
       if stop.tick - entered_at != 1 {
-        @spurts.push(Spurt { visit: u32(@headings.size), tick: stop.tick })
+        @spurts.push(Spurt { visit: @next_visit(), tick: stop.tick })
       }
 
-      @headings.push(Heading.all[2 * Int(dy != 0) + Int(dx + dy < 0)])
+      @headings.push(Heading.of(dx, dy))
       entered_at = stop.tick
     }
 
@@ -150,6 +170,13 @@ fn Piece.add_stops(edit self, text: Str, start: Stop) -> Stop {
   }
 
   previous
+}
+
+// The loop above is faster with this out of it.
+fn WrittenRoute.read_and_add_job(edit self, text: Str, at: Size, previous: Stop) -> (Stop, Size) {
+  (stop, job, end) = any_stop(text, at, previous, @next_visit())
+  if job is some(found) { @jobs.push(found) }
+  (stop, end)
 }
 
 // Reads one space and a word of the usual form, and returns where that ends. It returns none for
@@ -191,17 +218,13 @@ inline fn number(bytes: [u8], edit at: Size) -> Int? {
   if at == start { none } else { value }
 }
 
-// Reads the next word, whatever its form and spacing, and returns where it ends. Any job is added
-// for the visit that comes next.
-fn Piece.any_stop(edit self, text: Str, start: Size, previous: Stop?) -> (Stop, Size) {
+// Reads the next word, whatever its form and spacing. Returns its stop, any job that it gives
+// `visit`, and where it ends.
+fn any_stop(text: Str, start: Size, previous: Stop?, visit: VisitId) -> (Stop, Job?, Size) {
   rest = text[start..].trim_start()
   word = rest.words().first() else panic("the text doesn't end with a space")
-  (stop, job) = read_word(word, previous, u32(@headings.size)) catch mistake {
-    fail BadLine { line: @line_count, word, mistake }
-  }
-
-  if job is some(found) { @jobs.push(found) }
-  (stop, text.size - rest.size + word.size)
+  (stop, job) = read_word(word, previous, visit) catch mistake { fail BadWord { word, mistake } }
+  (stop, job, text.size - rest.size + word.size)
 }
 
 fn is_name(name: Str) -> Bool {
@@ -315,34 +338,14 @@ pub fn Builder.new(text_size: Size = 0) -> Builder {
 
 pub fn Builder.add(edit self, piece: Piece) {
   if @bad is not none { return }
-  first = u32(@plan.visits.size)
-  var at = 0
-  for route in piece.routes {
-    invariant @plan.visits.size == first + at and are_in_order(@plan.spurts, first)
-
-    if @names.has(route.name) {
-      @bad = BadLine { line: @line_count + route.line, word: route.name, mistake: :repeated_name }
+  for name in piece.names {
+    if not @names.add(name.text) {
+      @bad = BadLine { line: @line_count + name.line, word: name.text, mistake: :repeated_name }
       return
     }
-
-    @names.add(route.name)
-    if route.visit_count > 0 {
-      @add_route(route, piece.headings[at + 1..at + route.visit_count - Int(route.leaves)])
-    }
-
-    at += route.visit_count
   }
 
-  // A route with a mistake may have left spurts and jobs, but no visits.
-  for spurt in piece.spurts {
-    if spurt.visit >= at { break }
-    @plan.spurts.push(Spurt { ..spurt, visit: first + spurt.visit })
-  }
-
-  for job in piece.jobs {
-    if job.visit >= at { break }
-    @plan.jobs.push(Job { ..job, visit: first + job.visit })
-  }
+  for index, route in piece.routes { @add_route(piece.names[index].text, route) }
 
   if piece.bad is some(bad) { @bad = BadLine { ..bad, line: @line_count + bad.line } }
   @line_count += piece.line_count
@@ -354,14 +357,11 @@ pub fn Builder.finish(take self) -> Plan {
   take @plan
 }
 
-fn Builder.add_route(edit self, route: PieceRoute, headings: [Heading]) {
-  claim @plan.visits.size == old @plan.visits.size + 1 + headings.size + Int(route.leaves)
-    and @plan.spurts == old @plan.spurts
-
+fn Builder.add_route(edit self, name: Str, route: WrittenRoute) {
   first = u32(@plan.visits.size)
   var cell = route.start
   @plan.visits.push(@cell_ids.id_of(cell, edit @plan.cells))
-  for heading in headings {
+  for heading in route.headings {
     invariant @cell_ids.match_with(@plan.cells)
 
     cell = Cell { x: cell.x + heading.dx, y: cell.y + heading.dy }
@@ -383,7 +383,12 @@ fn Builder.add_route(edit self, route: PieceRoute, headings: [Heading]) {
   last = u32(@plan.visits.size - 1)
   @plan.block_owners.grow_to(@plan.visits.size.ceil_div(block_size), u32(@plan.routes.size))
   @plan.ends.push(last)
-  @plan.routes.push(Route { name: route.name, first, last, leaves: route.leaves })
+  @plan.routes.push(Route { name, first, last, leaves: route.leaves })
+  for spurt in route.spurts {
+    @plan.spurts.push(Spurt { ..spurt, visit: first + spurt.visit })
+  }
+
+  for job in route.jobs { @plan.jobs.push(Job { ..job, visit: first + job.visit }) }
 }
 
 inline fn recent_place(cell: Cell) -> Int {
