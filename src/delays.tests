@@ -1,12 +1,15 @@
-import ./fleet
+import ./fleet { Outcome }
 import ./plain
-import ./samples { Traffic }
+import ./samples { Heavy, Traffic }
+
+fn delays_of(outcome: Outcome) -> Delays {
+  plan = outcome.board.plan
+  Delays.new(outcome.board, outcome.decisions, on_time_arrivals(plan, Schedule.of(plan)))
+}
 
 fn trace_of(text: Str, stalls: [(Int, Int)], patience: u32?, end: VisitId) -> Trace {
-  board = samples.board(text, stalls, patience)
-  outcome = fleet.run(board)
-  on_time = on_time_arrivals(board.plan, Schedule.of(board.plan))
-  Delays.new(outcome.board, outcome.decisions, on_time).trace(end)
+  outcome = fleet.run(samples.board(text, stalls, patience))
+  delays_of(outcome).trace(end)
 }
 
 test "a delay is traced through each shuttle that passed it on" {
@@ -99,11 +102,7 @@ fn source_of(link: Link) -> VisitId? {
 test "every late tick is traced to a real stall" (traffic: Traffic, has_swaps: Bool) {
   board = traffic.board(if has_swaps { 1 } else { none }, has_jobs: each(false, true))
   outcome = fleet.run(board)
-  delays = Delays.new(
-    outcome.board,
-    outcome.decisions,
-    on_time_arrivals(board.plan, Schedule.of(board.plan)),
-  )
+  delays = delays_of(outcome)
   no_stalls = plain.run(board.plan, samples.stall_ticks(board).map(_ => 0))
   for visit, tick in no_stalls.arrivals { expect delays.on_time.at(u32(visit)) == tick }
 
@@ -131,7 +130,7 @@ fn run_with_stalls_of(trace: Trace, board: Board) -> plain.Run {
 test "the stalls in a trace are enough to cause the whole delay" (traffic: Traffic) {
   board = traffic.board(has_jobs: each(false, true))
   outcome = fleet.run(board)
-  delays = Delays.new(outcome.board, [], on_time_arrivals(board.plan, Schedule.of(board.plan)))
+  delays = delays_of(outcome)
   for end in traced_ends(board.plan) {
     if delays.lateness(end) == 0 { continue }
     run = run_with_stalls_of(delays.trace(end), board)
@@ -219,8 +218,7 @@ fn Audit.follow(edit self, take shuttle: Int, take tick: Int, since: Int? = none
 // Returns how many links of the traces are to swaps.
 fn expect_true_traces(board: Board, patience: u32) -> Int {
   outcome = fleet.run(board)
-  on_time = on_time_arrivals(board.plan, Schedule.of(board.plan))
-  delays = Delays.new(outcome.board, outcome.decisions, on_time)
+  delays = delays_of(outcome)
   run = plain.run(board.plan, samples.stall_ticks(board), patience)
   var count = 0
   for end in traced_ends(board.plan).filter(end => delays.lateness(end) > 0) {
@@ -250,32 +248,20 @@ test "each link of a trace is what its move last waited for" (traffic: Traffic) 
   _ = expect_true_traces(traffic.board(patience: 1, has_jobs: each(false, true)), 1)
 }
 
-test "that holds in heavy traffic, where there are many swaps to choose from" {
-  var count = 0
-  for seed in u32(0)..60 {
-    text = samples.text_of(samples.random_walks(seed, 8, 8, 18, 20, is_careful: true))
-    count += expect_true_traces(samples.frosty_board(text, seed, seed % 4), seed % 4)
-  }
-
-  expect count > 100
+// With lifts, every other plan has jobs, so an even number of patiences would miss some pairings.
+fn patience_for(kind: Heavy, seed: u32, even_count: u32) -> u32 {
+  seed % if kind is :with_lifts { even_count - 1 } else { even_count }
 }
 
-test "and in heavy traffic with jobs" {
-  var count = 0
+test "in heavy traffic, each link of a trace is what its move last waited for" {
+  (kind, too_few) = each((Heavy.moves_only, 100), (Heavy.with_jobs, 20), (Heavy.with_lifts, 20))
+  var links_to_swaps = 0
   for seed in u32(0)..60 {
-    count += expect_true_traces(samples.busy_board_with_jobs(seed, seed % 4), seed % 4)
+    patience = patience_for(kind, seed, 4)
+    links_to_swaps += expect_true_traces(kind.board(seed, patience), patience)
   }
 
-  expect count > 20
-}
-
-test "and in heavy traffic with lifts" {
-  var count = 0
-  for seed in u32(0)..60 {
-    count += expect_true_traces(samples.busy_board_with_lifts(seed, seed % 3), seed % 3)
-  }
-
-  expect count > 20
+  expect links_to_swaps > too_few
 }
 
 // A cause comes before its effect. So the stalls that began at some tick or later can only be
@@ -283,8 +269,7 @@ test "and in heavy traffic with lifts" {
 fn expect_possible_blame(board: Board) {
   outcome = fleet.run(board)
   (arrivals, stalls) = (samples.arrivals(outcome.board), samples.stall_ticks(board))
-  on_time = on_time_arrivals(board.plan, Schedule.of(board.plan))
-  delays = Delays.new(outcome.board, outcome.decisions, on_time)
+  delays = delays_of(outcome)
   for end in traced_ends(board.plan).filter(end => delays.lateness(end) > 0) {
     links = delays.trace(end).links
     blamed = links.map(link => (source_of(link).map(stall => arrivals[stall]), link.ticks))
@@ -306,11 +291,9 @@ test "no stall is blamed for time that was lost before it" (traffic: Traffic, pa
   expect_possible_blame(traffic.board(u32(patience % 8), has_jobs: each(false, true)))
 }
 
-test "nor is one in heavy traffic" {
+test "in heavy traffic, no stall is blamed for time that was lost before it" {
+  kind = each(Heavy.all)
   for seed in u32(0)..60 {
-    text = samples.text_of(samples.random_walks(seed, 8, 8, 18, 20, is_careful: true))
-    expect_possible_blame(samples.frosty_board(text, seed, seed % 8))
-    expect_possible_blame(samples.busy_board_with_jobs(seed, seed % 8))
-    expect_possible_blame(samples.busy_board_with_lifts(seed, seed % 7))
+    expect_possible_blame(kind.board(seed, patience_for(kind, seed, 8)))
   }
 }

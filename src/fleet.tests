@@ -1,13 +1,5 @@
-import ./plain
+import ./runs { expect_plain_run }
 import ./samples { Traffic }
-
-fn expect_plain_run(board: Board, patience: u32?, outcome: Outcome) {
-  expected = plain.run(board.plan, samples.stall_ticks(board), patience)
-  expect outcome.board.progress == board.plan.ends
-  expect samples.arrivals(outcome.board) == expected.arrivals
-  expect outcome.decisions.map(decision => decision.tick) == expected.swap_ticks
-  expect outcome.board.signal_count == expected.signal_count
-}
 
 test "threads arrive as in the plain version" (traffic: Traffic, has_swaps: Bool) {
   patience: u32? = if has_swaps { 1 } else { none }
@@ -15,7 +7,7 @@ test "threads arrive as in the plain version" (traffic: Traffic, has_swaps: Bool
   expect_plain_run(board, patience, run(board, each(1, traffic.shuttles)))
 }
 
-test "however the threads take turns, on any number of carriers" {
+test "a run is the same however the threads take turns, on any number of carriers" {
   patience: u32? = each(none, 1)
   walks = samples.random_walks(2, 4, 4, 5, 12, is_careful: true)
   text = each(samples.text_of(walks), samples.text_with_jobs(walks, 1))

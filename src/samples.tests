@@ -268,19 +268,16 @@ pub fn Traffic.board(self, patience: u32? = none, has_jobs: Bool = false) -> Boa
   frosty_board(@plan_text(has_jobs), @seed, patience)
 }
 
-pub fn busy_board_with_jobs(seed: u32, patience: u32) -> Board {
-  walks = random_walks(seed, 8, 8, 18, 20, is_careful: true)
-  frosty_board(text_with_jobs(walks, seed), seed, patience)
-}
+// The kinds of heavy traffic. Half of the plans with lifts have jobs too.
+pub type Heavy = moves_only | with_jobs | with_lifts
 
-// Half of these have jobs too.
-pub fn busy_board_with_lifts(seed: u32, patience: u32) -> Board {
-  walks = random_walks(seed, 7, 7, 18, 20, is_careful: true, has_lifts: true)
-  frosty_board(
-    if seed % 2 == 0 { text_of(walks) } else { text_with_jobs(walks, seed) },
-    seed,
-    patience,
-  )
+// Returns a frosty board on which 18 shuttles crowd a small floor.
+pub fn Heavy.board(self, seed: u32, patience: u32) -> Board {
+  has_lifts = self is :with_lifts
+  side = if has_lifts { 7 } else { 8 }
+  walks = random_walks(seed, side, side, 18, 20, is_careful: true, has_lifts: has_lifts)
+  has_jobs = self is :with_jobs or (has_lifts and seed % 2 == 1)
+  frosty_board(if has_jobs { text_with_jobs(walks, seed) } else { text_of(walks) }, seed, patience)
 }
 
 // Lets shuttles drive in a random order, as threads might, until none is free. Each drives a part

@@ -1,6 +1,7 @@
 import random
-import ./plain
-import ./samples { Traffic }
+import ./fleet { Outcome }
+import ./runs { expect_plain_run }
+import ./samples { Heavy, Traffic }
 
 fn supervise(edit board: Board, seed: u32 = 0) -> List<Decision> {
   var supervisor = Supervisor.new(board), rng = random.new(seed)
@@ -8,6 +9,14 @@ fn supervise(edit board: Board, seed: u32 = 0) -> List<Decision> {
     samples.drive_at_random(edit board, edit rng)
     if supervisor.free_one(edit board) is none { return supervisor.decisions }
   }
+}
+
+// Returns a run's swaps, having compared the whole run with the plain version's.
+fn checked_swaps(board: Board, patience: u32, seed: u32 = 0) -> List<Decision> {
+  var driven = copy board
+  decisions = supervise(edit driven, seed)
+  expect_plain_run(board, patience, Outcome { board: driven, decisions })
+  decisions
 }
 
 test "a waiting shuttle gets the turn once the stall has outlasted the supervisor's patience" {
@@ -41,74 +50,32 @@ test "after a swap, a shuttle waits for one whose thread has already run ahead" 
   expect samples.arrivals(board)[13..] == [0, 2, 3, 8]
 }
 
-// A swap's stall is going on at the time. If the yielder is stalled too, it's no other shuttle's.
-fn expect_stall_to_blame(board: Board, decision: Decision) {
-  expect is_stalled_at(board, decision.stall, decision.tick)
-  route = board.plan.route_of(decision.swap.yielder)
-  for visit in route.first..route.last {
-    expect visit == decision.stall or not is_stalled_at(board, visit, decision.tick)
-  }
-}
-
-fn is_stalled_at(board: Board, visit: VisitId, tick: Int) -> Bool {
-  0 <= tick - board.arrivals.at(visit) < board.stalls.at(visit)
-}
-
-fn expect_plain_run(take board: Board, patience: u32, seed: u32) -> Int {
-  expected = plain.run(board.plan, samples.stall_ticks(board), patience)
-  decisions = supervise(edit board, seed)
-  expect samples.arrivals(board) == expected.arrivals
-  expect decisions.map(decision => decision.tick) == expected.swap_ticks
-  for decision in decisions { expect_stall_to_blame(board, decision) }
-  expect decisions.map(decision => Int(decision.stall)) == expected.swap_stalls
-  expect decisions.map(decision => samples.pairs_of(decision.swap)) == expected.swap_stretches
-  expect board.signal_count == expected.signal_count
-  decisions.size
-}
-
 type Patience = u32 where it <= 4
 
 test "swaps and arrivals are those of a run on one clock" (traffic: Traffic, patience: Patience) {
   board = traffic.board(patience, has_jobs: each(false, true))
-  _ = expect_plain_run(board, patience, traffic.seed)
+  _ = checked_swaps(board, patience, traffic.seed)
 }
 
-test "that holds in heavy traffic, with many swaps" {
+test "in heavy traffic, swaps and arrivals are those of a run on one clock" {
+  (kind, too_few) = each((Heavy.moves_only, 300), (Heavy.with_jobs, 150), (Heavy.with_lifts, 20))
   var swap_count = 0
   for seed in u32(0)..45 {
-    text = samples.text_of(samples.random_walks(seed, 8, 8, 18, 20, is_careful: true))
-    swap_count += expect_plain_run(samples.frosty_board(text, seed, seed % 3), seed % 3, seed)
-  }
+    board = kind.board(seed, seed % 3)
+    swaps = checked_swaps(board, seed % 3, seed).map(decision => decision.swap)
 
-  expect swap_count > 300
-}
-
-test "and in heavy traffic with jobs" {
-  var swap_count = 0
-  for seed in u32(0)..45 {
-    swap_count += expect_plain_run(samples.busy_board_with_jobs(seed, seed % 3), seed % 3, seed)
-  }
-
-  expect swap_count > 150
-}
-
-test "and in heavy traffic with lifts" {
-  var first_to_leave = 0
-  for seed in u32(0)..45 {
-    var board = samples.busy_board_with_lifts(seed, seed % 3)
-    _ = expect_plain_run(board, seed % 3, seed)
-    decisions = supervise(edit board, seed)
-    first_to_leave += decisions.count(
-      made => board.plan.cell_of(made.swap.leader_exit()) is :out(_)
+    // With lifts, only a swap that lets a shuttle leave first counts.
+    swap_count += swaps.count(
+      swap => kind is not :with_lifts or board.plan.cell_of(swap.leader_exit()) is :out(_)
     )
   }
 
-  expect first_to_leave > 20
+  expect swap_count > too_few
 }
 
-test "and on shared lanes, where a shuttle passes several at once" (seed: u32, patience: Patience) {
+test "shuttles pass several at once as in a run on one clock" (seed: u32, patience: Patience) {
   board = samples.frosty_board(samples.shared_lanes(seed), seed, patience)
-  _ = expect_plain_run(board, patience, seed)
+  _ = checked_swaps(board, patience, seed)
 }
 
 // A search of 100,000 plans found these. In the first, a swap makes another possible for a shuttle
@@ -116,7 +83,7 @@ test "and on shared lanes, where a shuttle passes several at once" (seed: u32, p
 test "one swap can make way for another" {
   seed: u32 = each(65, 3126, 4041, 7804)
   text = samples.text_of(samples.random_walks(seed, 6 + seed % 4, 7, 14, 16, is_careful: true))
-  _ = expect_plain_run(samples.frosty_board(text, seed, seed % 3), seed % 3, seed)
+  _ = checked_swaps(samples.frosty_board(text, seed, seed % 3), seed % 3, seed)
 }
 
 test "a swap that would have closed a circle is made once another has broken it" {
@@ -127,7 +94,7 @@ test "a swap that would have closed a circle is made once another has broken it"
     c: 1,2 2,2@8 3,2@10
     d: 3,2 3,1@8 3,0
     """
-  expect expect_plain_run(samples.board(text, [(4, 25)], patience: 1), 1, 0) == 2
+  expect checked_swaps(samples.board(text, [(4, 25)], patience: 1), 1).size == 2
 }
 
 test "a shuttle that has given way to one can then be passed by another" {
@@ -137,7 +104,7 @@ test "a shuttle that has given way to one can then be passed by another" {
     b: 2,1 1,1@3 0,1 0,0@6
     c: 1,2 1,1@7 1,0
     """
-  expect expect_plain_run(samples.board(text, [(4, 8)], patience: 2), 2, 0) == 2
+  expect checked_swaps(samples.board(text, [(4, 8)], patience: 2), 2).size == 2
 }
 
 test "a shuttle that passes two others passes each for its own stall" {
@@ -148,9 +115,7 @@ test "a shuttle that passes two others passes each for its own stall" {
 }
 
 fn swap_ticks(text: Str, stalls: [(Int, Int)]) -> List<Int> {
-  var board = samples.board(text, stalls, patience: 2)
-  _ = expect_plain_run(board, 2, 0)
-  supervise(edit board).map(decision => decision.tick)
+  checked_swaps(samples.board(text, stalls, patience: 2), 2).map(decision => decision.tick)
 }
 
 test "nobody loses a turn for working or for awaiting READY" {
