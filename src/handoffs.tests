@@ -57,7 +57,7 @@ test "exactly the orderings that others imply are dropped" (traffic: Traffic) {
   expect_plain_handoffs(traffic.plan_text())
 }
 
-test "that holds for more shuttles than one pass follows" {
+test "exactly the implied orderings are dropped for more shuttles than one pass follows" {
   has_lifts = each(false, true)
   for seed in 0..5 {
     walks = samples.random_walks(
@@ -73,7 +73,7 @@ test "that holds for more shuttles than one pass follows" {
   }
 }
 
-test "it holds when a turn is too long ago for a byte to count back to" {
+test "the right handoffs are kept when a turn is too long ago for a byte to count back to" {
   // a crosses 1,0 and then paces. b comes much later, and may hear of a by way of 3,0 first.
   var text = ""
   for other in 0..each(0, 20) { text.add("s{other}: {other},8 {other},9\n") }
@@ -83,7 +83,7 @@ test "it holds when a turn is too long ago for a byte to count back to" {
   expect kept("{text}b: 1,1 1,0@2000 1,-1 2,-1 3,-1 3,0 3,1") == ["b 1,0", "b 3,0"]
 }
 
-test "it holds when that turn's shuttle has left the floor" {
+test "the right handoffs are kept when a turn is long ago, and its shuttle has left the floor" {
   var text = ""
   for other in 0..each(0, 20) { text.add("s{other}: {other},8 {other},9 out\n") }
   text.add("a: 0,0 1,0 2,0 3,0 {"4,0 5,0 ".repeat(each(10, 124, 125, 126, 400))}out\n")
@@ -132,11 +132,11 @@ test "after each swap, exactly the implied orderings are dropped" (traffic: Traf
   _ = expect_plain_handoffs_after_swaps(traffic.plan_text(), traffic.seed)
 }
 
-test "that too holds in a larger fleet" {
+test "after each swap in a larger fleet, exactly the implied orderings are dropped" {
   walks = samples.random_walks(1, 14, 14, 35, 16, is_careful: true)
   expect expect_plain_handoffs_after_swaps(samples.text_of(walks), 1) > 10
 }
 
-test "and on shared lanes" (seed: u32) {
+test "after each swap on shared lanes, exactly the implied orderings are dropped" (seed: u32) {
   _ = expect_plain_handoffs_after_swaps(samples.shared_lanes(seed), seed)
 }

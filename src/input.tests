@@ -61,7 +61,7 @@ test "a plan gets the same answer whichever line ends it has" (piece_size: Piece
   expect answer(varied, piece_size) == answer(usual, default_piece_size)
 }
 
-test "and whether or not its lines begin with byte-order marks" (piece_size: PieceSize) {
+test "byte-order marks at the start of a line change no answer" (piece_size: PieceSize) {
   var usual = "", marked = ""
   end = each("\n", "\r\n", "\r")
   for _ in 0..Sim.below(12) {

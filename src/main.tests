@@ -551,7 +551,7 @@ test "a shuttle can't stall in the cell that it leaves from, or after it" with s
 
 const store: [u8] = embed "../examples/store.plan"
 
-test "the README's example" with scenarios {
+test "the README's first example runs as shown" with scenarios {
   scenarios.run(main, autostart: false, files: [("store", store)], () => {
     expect run_command("graph store").stdout.ends_with("4 orderings: 3 kept, 1 implied\n")
     report = run_command("run store --stall ann:1:10").stdout
@@ -562,7 +562,7 @@ test "the README's example" with scenarios {
 
 const jobs: [u8] = embed "../examples/jobs.plan"
 
-test "the README's example of jobs" with scenarios {
+test "the README's example of jobs runs as shown" with scenarios {
   scenarios.run(main, autostart: false, files: [("jobs", jobs)], () => {
     stdout = """
       shuttle  planned  unstalled  arrived  late

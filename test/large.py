@@ -6,6 +6,7 @@ import os
 import re
 import subprocess
 import sys
+import unittest
 
 sys.dont_write_bytecode = True
 import warehouse
@@ -54,63 +55,75 @@ def check_jobs(timeline):
     return overdue
 
 
-plan = warehouse.plan(shuttles=1000, ticks=1000, side=180)
-with open("plan", "w") as file:
-    file.write(plan)
+def save(name, text):
+    with open(name, "w") as file:
+        file.write(text)
+    return text
 
-# With no swaps, there's one signal for each line of the graph but the last.
-handoffs = shuttles("graph", "plan").count("\n") - 1
-assert shuttles("run", "plan", "--frost", "1", "--no-swaps").endswith(f" {handoffs:,} signals\n")
 
-assert shuttles("run", "plan", "--frost", "1").count(" goes before ") > 1000
-check_timeline(routes(plan), routes(shuttles("run", "plan", "--frost", "1", "--timeline")))
+def check_one_signal_per_handoff(name):
+    """With no swaps, there's one signal for each line of the graph but the last."""
+    handoffs = shuttles("graph", name).count("\n") - 1
+    assert shuttles("run", name, "--frost", "1", "--no-swaps").endswith(f" {handoffs:,} signals\n")
 
-# These are of what the program printed before it was tuned, when it made each output in one piece.
-assert digest(plan) == "703f29e775706405", "the generator has made another plan"
-assert digest(shuttles("graph", "plan")) == "91f85c3f152e53f1"
-reports = [shuttles("run", "plan", "--frost", percent) for percent in ("1", "5")]
-untraced = [re.sub(r"(?m)^ .*\n", "", report) for report in reports]
-assert list(map(digest, untraced)) == ["0998507b5e929c83", "7c778ae8b67c5b66"]
 
-# These take in the lines of the traces too, and only show that those haven't changed.
-assert list(map(digest, reports)) == ["83a470841d70af80", "8088cdd1f1818bd5"]
+plan = save("plan", warehouse.plan(shuttles=1000, ticks=1000, side=180))
 
-# The same routes, with about 100,000 jobs.
-jobs = warehouse.with_jobs(plan, share=0.1)
-with open("jobs", "w") as file:
-    file.write(jobs)
+# The same routes with about 100,000 jobs, and with nearly every shuttle leaving by one of 256 lifts.
+jobs = save("jobs", warehouse.with_jobs(plan, share=0.1))
+lifts = save("lifts", warehouse.with_lifts(plan, spacing=12))
 
-timeline = shuttles("run", "jobs", "--frost", "1", "--timeline")
-assert re.sub(r"@\d+", "", timeline) == re.sub(r"@\d+", "", jobs)
-check_timeline(routes(plan), routes(re.sub(r">\S+", "", timeline)))
-check_jobs(timeline)
-with open("timeline", "w") as file:
-    file.write(timeline)
 
-shuttles("graph", "timeline")
+class Warehouse(unittest.TestCase):
+    def test_each_handoff_is_signaled_once(self):
+        check_one_signal_per_handoff("plan")
 
-overdue = check_jobs(shuttles("run", "jobs", "--timeline"))
-report = shuttles("run", "jobs")
-assert report.count("'s job in ") == overdue > 1000
-assert report.endswith(f", {jobs.count('>'):,} jobs, {overdue:,} overdue\n")
+    def test_shuttles_keep_apart_through_many_swaps(self):
+        assert shuttles("run", "plan", "--frost", "1").count(" goes before ") > 1000
+        check_timeline(routes(plan), routes(shuttles("run", "plan", "--frost", "1", "--timeline")))
 
-# The same routes, with nearly every shuttle leaving by one of 256 lifts.
-lifts = warehouse.with_lifts(plan, spacing=12)
-assert lifts.count(" out\n") > 900
-with open("lifts", "w") as file:
-    file.write(lifts)
+    def test_the_outputs_have_not_changed(self):
+        # These are of what the program printed before it was tuned, in one piece each.
+        assert digest(plan) == "703f29e775706405", "the generator has made another plan"
+        assert digest(shuttles("graph", "plan")) == "91f85c3f152e53f1"
+        reports = [shuttles("run", "plan", "--frost", percent) for percent in ("1", "5")]
+        untraced = [re.sub(r"(?m)^ .*\n", "", report) for report in reports]
+        assert list(map(digest, untraced)) == ["0998507b5e929c83", "7c778ae8b67c5b66"]
 
-timeline = shuttles("run", "lifts", "--frost", "1", "--timeline")
-check_timeline(routes(lifts), routes(timeline))
-with open("timeline", "w") as file:
-    file.write(timeline)
+        # These take in the lines of the traces too, and only show that those haven't changed.
+        assert list(map(digest, reports)) == ["83a470841d70af80", "8088cdd1f1818bd5"]
 
-assert f"\n1,000 shuttles, {lifts.count('@'):,} moves, " in shuttles("graph", "timeline")
-handoffs = shuttles("graph", "lifts").count("\n") - 1
-assert shuttles("run", "lifts", "--frost", "1", "--no-swaps").endswith(f" {handoffs:,} signals\n")
+    def test_a_reader_that_leaves_early_ends_the_command_quietly(self):
+        command, pipe = [os.environ["PROGRAM"], "graph", "plan"], subprocess.PIPE
+        with subprocess.Popen(command, stdout=pipe, stderr=pipe) as graph:
+            graph.stdout.close()
+            assert graph.stderr.read() == b"" and graph.wait(timeout=120) == 141
 
-# A reader that leaves early ends the command quietly.
-pipe = subprocess.PIPE
-with subprocess.Popen([os.environ["PROGRAM"], "graph", "plan"], stdout=pipe, stderr=pipe) as graph:
-    graph.stdout.close()
-    assert graph.stderr.read() == b"" and graph.wait(timeout=120) == 141
+
+class WithJobs(unittest.TestCase):
+    def test_the_timeline_keeps_shuttles_apart_does_each_job_and_is_a_plan(self):
+        timeline = save("timeline", shuttles("run", "jobs", "--frost", "1", "--timeline"))
+        assert re.sub(r"@\d+", "", timeline) == re.sub(r"@\d+", "", jobs)
+        check_timeline(routes(plan), routes(re.sub(r">\S+", "", timeline)))
+        check_jobs(timeline)
+        shuttles("graph", "timeline")
+
+    def test_the_report_lists_and_counts_each_overdue_job(self):
+        overdue = check_jobs(shuttles("run", "jobs", "--timeline"))
+        report = shuttles("run", "jobs")
+        assert report.count("'s job in ") == overdue > 1000
+        assert report.endswith(f", {jobs.count('>'):,} jobs, {overdue:,} overdue\n")
+
+
+class WithLifts(unittest.TestCase):
+    def test_the_timeline_keeps_shuttles_apart_and_is_a_plan(self):
+        assert lifts.count(" out\n") > 900
+        timeline = save("timeline", shuttles("run", "lifts", "--frost", "1", "--timeline"))
+        check_timeline(routes(lifts), routes(timeline))
+        assert f"\n1,000 shuttles, {lifts.count('@'):,} moves, " in shuttles("graph", "timeline")
+
+    def test_each_handoff_is_signaled_once(self):
+        check_one_signal_per_handoff("lifts")
+
+
+unittest.main()
