@@ -21,9 +21,9 @@ fn Passing.leading(self) -> ShuttleId { @plan.shuttle_of(@swaps[0].leader) }
 // The leader can't end `stuck` until a turn behind it has begun. Of the yielders that this could be
 // put down to, the nearest goes through last, so its refusal stands for the longest.
 pub fn Passing.refusal_for_circle(self, stuck: VisitId, edit search: Search) -> Refusal {
-  search.clear(@rank)
+  search.clear(@rank, absent: @leading())
   search.add_goal(@turns, @progress, @leading(), stuck + 1)
-  search.finish_without(@turns, @progress, @leading())
+  search.finish(@turns, @progress)
   for swap in @swaps {
     if @circle(swap, stuck - swap.leader, search) is some(refusal) { return refusal }
   }
@@ -54,7 +54,7 @@ fn Passing.sweep(self, edit doubts: [u32], edit search: Search) -> Bool {
   var furthest_behind: List<u32> = [0], has_cleared = false
   for index, cells in doubts { furthest_behind.push(max(furthest_behind[index], cells)) }
 
-  search.clear(@rank)
+  search.clear(@rank, absent: @leading())
   for index, swap in reverse @swaps {
     cells = @cells_entered(swap, search)
     if cells < doubts[index] { (doubts[index], has_cleared) = (cells, true) }
@@ -68,7 +68,7 @@ fn Passing.sweep(self, edit doubts: [u32], edit search: Search) -> Bool {
 // Fails if there was a circle at one of a stretch's first `cells`, just after its swap.
 fn Passing.check_after(self, index: Size, cells: u32, edit search: Search) {
   var in_front = index + 1
-  search.clear(@rank)
+  search.clear(@rank, absent: @leading())
   for offset in 0..=cells {
     while in_front < @swaps.size and @swaps[in_front].length <= offset { in_front += 1 }
 
@@ -82,14 +82,14 @@ fn Passing.check_after(self, index: Size, cells: u32, edit search: Search) {
 fn Passing.circle(self, swap: Swap, offset: u32, search: Search) -> Refusal? {
   if @cells_entered(swap, search) <= offset { return none }
   visit = if swap.is_head_on { swap.yielder_entry() } else { swap.yielder + offset }
-  swap.refusal(:circular_wait, search.chain_from(@plan, @turns, visit, @leading()))
+  swap.refusal(:circular_wait, search.chain_from(@plan, @turns, visit))
 }
 
 // Finds all that the yielder needs to leave the stretch's cells, up to the one at `offset`.
 fn Passing.let_through(self, swap: Swap, offset: u32, edit search: Search) {
   last = max(swap.yielder, swap.visits(offset).1)
   search.add_goal(@turns, @progress, @plan.shuttle_of(swap.yielder), last + 1)
-  search.finish_without(@turns, @progress, @leading())
+  search.finish(@turns, @progress)
 }
 
 // Counts the stretch's cells, up to the furthest that the yielder has been found to have to enter.

@@ -73,6 +73,27 @@ pub spec fn Turns.are_linked(self, plan: Plan) -> Bool {
   follow_queues(@waits, plan, @places) and links_back(@behind, @waits)
 }
 
+// How many turns have to end before a wait is met, counting those that already have.
+pub spec fn Turns.depth(self, wait: Wait) -> Int {
+  if @places.of.get(wait.needs - 1) is some(place) { max(place + 1, 0) } else { 0 }
+}
+
+// To go from each turn to the one that it waits for is to get nearer to the front of a queue.
+pub spec fn Turns.lead_to_front(self) -> Bool {
+  every wait: Wait {
+    if 0 < wait.needs <= @waits.size { @depth(@waits[wait.needs - 1]) < @depth(wait) }
+  }
+}
+
+// What a wait would be for if the absent shuttle had no more turns.
+pub spec fn Turns.wait_past(self, progress: [VisitId], absent: ShuttleId, wait: Wait) -> Wait {
+  decreases @depth(wait)
+
+  if wait.giver != absent or (progress.get(absent) else 0) >= wait.needs { return wait }
+  ahead = @waits.get(wait.needs - 1) else return wait
+  if @depth(ahead) < @depth(wait) { @wait_past(progress, absent, ahead) } else { wait }
+}
+
 // A time at which each visit could begin, from 0 up to `top`.
 pub spec data Timetable { of: List<Int>, top: Int }
 

@@ -1,9 +1,12 @@
 // Finds the moves that have yet to be made before some visits can begin.
 //
-// It works back from those goals and stops at the counters, so it's quick if the goals are near.
-// To ask whether they wait for some visit, it can also stop below that visit's rank.
+// It works back from those goals, and stops at a frontier: a visit on each route, up to which the
+// moves are of no interest. That's usually the progress counters, so it's quick if the goals are
+// near. Any other has to take in all that its own moves wait for, as the counters do.
+//
+// From one `clear` to the next, each call has to be given the same turns and the same frontier.
 import ./plan { Plan, ShuttleId, VisitId }
-import ./turns { Turns }
+import ./turns { Turns, Wait }
 
 // A shuttle's moves from one visit to a later one.
 pub data Span { shuttle: ShuttleId, from: VisitId, to: VisitId }
@@ -12,7 +15,12 @@ pub type Search {
   pub readonly spans: List<Span> = [],  // the moves that have been found
   followed: Size = 0,                   // how many of those spans have had their waits followed up
   pub readonly needed: List<VisitId>,   // how far each shuttle has to get, or 0 if it needn't move
+
+  // To ask whether the goals wait for some visit, there's no need to look below that visit's rank.
   pub readonly lowest_rank: u32 = 0,
+
+  // The search goes as if this shuttle weren't there, so a wait for its turn is for the one before.
+  pub readonly absent: ShuttleId? = none,
 }
   claim @followed <= @spans.size
   claim every shuttle, goal in @needed {
@@ -24,52 +32,58 @@ pub spec fn Search.is_clear(self) -> Bool {
 }
 
 // The shuttle has reached this visit, or has been found to need to.
-pub spec fn Search.has(self, progress: [VisitId], shuttle: Int, visit: Int) -> Bool {
-  0 <= shuttle < min(@needed.size, progress.size)
-    and visit <= max(@needed[shuttle], progress[shuttle])
+pub spec fn Search.has(self, frontier: [VisitId], shuttle: Int, visit: Int) -> Bool {
+  0 <= shuttle < min(@needed.size, frontier.size)
+    and visit <= max(@needed[shuttle], frontier[shuttle])
 }
 
 // That's so, or the visit's rank is too low to matter.
 pub spec fn Search.covers(
   self,
   turns: Turns,
-  progress: [VisitId],
+  frontier: [VisitId],
   shuttle: Int,
   visit: Int,
 ) -> Bool {
-  @has(progress, shuttle, visit)
+  @has(frontier, shuttle, visit)
     or (0 <= visit < turns.ranks.size and turns.ranks[visit] < @lowest_rank)
 }
 
-// The counters once all the moves that have been found are made.
-pub spec fn Search.reach(self, progress: [VisitId]) -> [VisitId] {
-  claim result.size == progress.size
+// It covers what a wait is for, once any absent shuttle's turns are passed over.
+pub spec fn Search.covers_wait(self, turns: Turns, frontier: [VisitId], nearest: Wait) -> Bool {
+  wait = if @absent is some(absent) { turns.wait_past(frontier, absent, nearest) } else { nearest }
+  @covers(turns, frontier, wait.giver, wait.needs)
+}
+
+// The frontier once all the moves that have been found are made.
+pub spec fn Search.reach(self, frontier: [VisitId]) -> [VisitId] {
+  claim result.size == frontier.size
   claim every shuttle, at in result {
-    shuttle >= @needed.size or at == max(@needed[shuttle], progress[shuttle])
+    shuttle >= @needed.size or at == max(@needed[shuttle], frontier[shuttle])
   }
 
-  range_list(0, progress.size).map(shuttle => max(@needed.get(shuttle) else 0, progress[shuttle]))
+  range_list(0, frontier.size).map(shuttle => max(@needed.get(shuttle) else 0, frontier[shuttle]))
 }
 
 // Nothing that had been found is lost.
 pub spec fn Search.extends(self, earlier: Search) -> Bool {
   earlier.spans.is_prefix_of(@spans)
     and @lowest_rank == earlier.lowest_rank
+    and @absent == earlier.absent
     and @needed.size == earlier.needed.size
     and every shuttle, goal in @needed { goal >= earlier.needed[shuttle] }
 }
 
 // Each move that's been found is in a span. The search has what it waits for too, unless that span
 // has yet to be followed up.
-pub spec fn Search.is_under_way(self, turns: Turns, progress: [VisitId]) -> Bool {
+pub spec fn Search.is_under_way(self, turns: Turns, frontier: [VisitId]) -> Bool {
   waits = turns.waits
-  every shuttle in 0..progress.size {
-    every visit in progress[shuttle] + 1..waits.size {
-      if @has(progress, shuttle, visit) {
+  (@absent is none or turns.lead_to_front()) and every shuttle in 0..frontier.size {
+    every visit in frontier[shuttle] + 1..waits.size {
+      if @has(frontier, shuttle, visit) {
         any index, span in @spans {
           span.from < visit <= span.to
-            and (index >= @followed
-              or @covers(turns, progress, waits[visit].giver, waits[visit].needs))
+            and (index >= @followed or @covers_wait(turns, frontier, waits[visit]))
         }
       }
     }
@@ -77,13 +91,11 @@ pub spec fn Search.is_under_way(self, turns: Turns, progress: [VisitId]) -> Bool
 }
 
 // The search has all that its moves wait for, so they can be made without any other.
-pub spec fn Search.is_complete(self, turns: Turns, progress: [VisitId]) -> Bool {
+pub spec fn Search.is_complete(self, turns: Turns, frontier: [VisitId]) -> Bool {
   waits = turns.waits
-  every shuttle in 0..progress.size {
-    every visit in progress[shuttle] + 1..waits.size {
-      if @has(progress, shuttle, visit) {
-        @covers(turns, progress, waits[visit].giver, waits[visit].needs)
-      }
+  every shuttle in 0..frontier.size {
+    every visit in frontier[shuttle] + 1..waits.size {
+      if @has(frontier, shuttle, visit) { @covers_wait(turns, frontier, waits[visit]) }
     }
   }
 }
@@ -92,28 +104,33 @@ pub fn Search.new(shuttle_count: Size) -> Search {
   Search { needed: List.filled(shuttle_count, 0) }
 }
 
-pub fn Search.clear(edit self, lowest_rank: u32 = 0) {
-  claim @is_clear() and @lowest_rank == lowest_rank
+pub fn Search.clear(edit self, lowest_rank: u32 = 0, absent: ShuttleId? = none) {
+  claim @is_clear() and @lowest_rank == lowest_rank and @absent == absent
 
   for span in @spans { @needed[span.shuttle] = 0 }
   @spans.clear()
   @followed = 0
   @lowest_rank = lowest_rank
+  @absent = absent
 }
 
 pub inline fn Search.add_goal(
   edit self,
   turns: Turns,
-  progress: [VisitId],
+  frontier: [VisitId],
   shuttle: ShuttleId,
   goal: VisitId,
 ) {
-  claim @covers(turns, progress, shuttle, goal) and @extends(old self)
-  claim if shuttle < progress.size and goal <= progress[shuttle] { identical(self, old self) }
-  claim if (old self).is_under_way(turns, progress) { @is_under_way(turns, progress) }
+  claim @covers(turns, frontier, shuttle, goal) and @extends(old self)
+  claim if shuttle < frontier.size and goal <= frontier[shuttle] { identical(self, old self) }
+  claim if (old self).is_under_way(turns, frontier) { @is_under_way(turns, frontier) }
 
-  from = max(@needed[shuttle], progress[shuttle])
-  if goal <= from or (@lowest_rank > 0 and turns.ranks[goal] < @lowest_rank) { return }
+  from = max(@needed[shuttle], frontier[shuttle])
+  if goal <= from { return }
+
+  // No rank is below 0, so the first test is only for speed. It saves the many short searches that
+  // settle signals from waiting for a rank to come from memory.
+  if @lowest_rank > 0 and turns.ranks[goal] < @lowest_rank { return }
   turns.waits.prefetch(goal)
   turns.waits.prefetch(Int(from) + 1)
   @needed[shuttle] = goal
@@ -125,31 +142,32 @@ pub inline fn Search.add_goal(
 pub fn Search.waits_for(
   edit self,
   turns: Turns,
-  progress: [VisitId],
+  frontier: [VisitId],
   shuttle: ShuttleId,
   visit: VisitId,
 ) -> Bool {
-  proved require @is_under_way(turns, progress)
-  claim @is_under_way(turns, progress) and @extends(old self)
+  proved require @is_under_way(turns, frontier)
+  claim @is_under_way(turns, frontier) and @extends(old self)
 
   claim if (old self).is_clear() and visit > 0 { not result }
 
   // It only says no once it has looked everywhere.
-  claim if not result and shuttle < progress.size and progress[shuttle] < visit {
-    @is_complete(turns, progress) and not @has(progress, shuttle, visit)
+  claim if not result and shuttle < frontier.size and frontier[shuttle] < visit {
+    @is_complete(turns, frontier) and not @has(frontier, shuttle, visit)
   }
 
-  while @needed[shuttle] < visit and @followed < @spans.size { @follow_span(turns, progress) }
+  while @needed[shuttle] < visit and @followed < @spans.size { @follow_span(turns, frontier) }
 
   @needed[shuttle] >= visit
 }
 
 // Finds all the moves that the goals wait for.
-pub fn Search.finish(edit self, turns: Turns, progress: [VisitId]) {
-  proved require @is_under_way(turns, progress)
-  claim @is_under_way(turns, progress) and @extends(old self)
+pub fn Search.finish(edit self, turns: Turns, frontier: [VisitId]) {
+  proved require @is_under_way(turns, frontier)
+  claim @is_under_way(turns, frontier) and @extends(old self)
+  claim @is_complete(turns, frontier)
 
-  while @followed < @spans.size { @follow_span(turns, progress) }
+  while @followed < @spans.size { @follow_span(turns, frontier) }
 }
 
 // Returns the last span of each shuttle that has to move.
@@ -165,31 +183,10 @@ pub fn Search.last_spans(self) -> List<Span> {
   @spans.filter(span => @needed.get(span.shuttle) == span.to)
 }
 
-// Does as `finish` does, as if one shuttle weren't there, so a wait for its turn is for the one
-// before.
-pub fn Search.finish_without(edit self, turns: Turns, progress: [VisitId], absent: ShuttleId) {
-  while @spans.get(@followed) is some(span) {
-    for nearest in reverse turns.waits[span.from + 1..span.to + 1] {
-      var wait = nearest
-      while wait.giver == absent and not wait.is_met(progress) {
-        wait = turns.waits[wait.needs - 1]
-      }
+// Returns a visit that a finished search has found, and those whose waits lead from it to a goal.
+pub fn Search.chain_from(self, plan: Plan, turns: Turns, found: VisitId) -> List<VisitId> {
+  require @followed == @spans.size and found <= @needed[plan.shuttle_of(found)]
 
-      @add_goal(turns, progress, wait.giver, wait.needs)
-    }
-
-    @followed += 1
-  }
-}
-
-// Returns a visit that `finish_without` has found, and those whose waits lead from it to a goal.
-pub fn Search.chain_from(
-  self,
-  plan: Plan,
-  turns: Turns,
-  found: VisitId,
-  absent: ShuttleId,
-) -> List<VisitId> {
   var chain = List<VisitId>(), visit = found
   for span in reverse @spans {
     if not (span.from < visit <= span.to) { continue }
@@ -199,7 +196,7 @@ pub fn Search.chain_from(
     visit = span.to - 1
     loop {
       visit = turns.behind_of(visit) else return chain
-      if plan.shuttle_of(visit) != absent { break }
+      if plan.shuttle_of(visit) != @absent { break }
     }
   }
 
@@ -207,17 +204,23 @@ pub fn Search.chain_from(
 }
 
 // The latest wait comes first, since it usually covers the earlier ones for the same shuttle.
-inline fn Search.follow_span(edit self, turns: Turns, progress: [VisitId]) {
-  proved require @is_under_way(turns, progress)
-  claim @is_under_way(turns, progress) and @extends(old self)
+inline fn Search.follow_span(edit self, turns: Turns, frontier: [VisitId]) {
+  proved require @is_under_way(turns, frontier)
+  claim @is_under_way(turns, frontier) and @extends(old self)
 
-  span = @spans[@followed]
-  for at, wait in reverse turns.waits[span.from + 1..span.to + 1] {
+  (span, left_out) = (@spans[@followed], @absent)
+  for at, nearest in reverse turns.waits[span.from + 1..span.to + 1] {
     invariant every visit in span.from + 1 + at..span.to + 1 {
-      @covers(turns, progress, turns.waits[visit].giver, turns.waits[visit].needs)
+      @covers_wait(turns, frontier, turns.waits[visit])
     }
 
-    @add_goal(turns, progress, wait.giver, wait.needs)
+    wait = if left_out is some(absent) {
+      turns.skip_turns_of(frontier, absent, nearest)
+    } else {
+      nearest
+    }
+
+    @add_goal(turns, frontier, wait.giver, wait.needs)
   }
 
   @followed += 1

@@ -69,6 +69,27 @@ pub fn Turns.blocker(self, progress: [VisitId], visit: VisitId) -> VisitId? {
   if wait.is_met(progress) { none } else { wait.needs - 1 }
 }
 
+// Goes up a queue from `nearest`, past any turns of the absent shuttle's that have yet to end.
+pub inline fn Turns.skip_turns_of(
+  self,
+  progress: [VisitId],
+  absent: ShuttleId,
+  nearest: Wait,
+) -> Wait {
+  claim if @lead_to_front() { result == @wait_past(progress, absent, nearest) }
+
+  var wait = nearest
+  while wait.giver == absent and not wait.is_met(progress) {
+    invariant if @lead_to_front() {
+      @wait_past(progress, absent, wait) == @wait_past(progress, absent, nearest)
+    }
+
+    wait = @waits[wait.needs - 1]
+  }
+
+  wait
+}
+
 // Gives `visit` the turn after the one whose end `wait` is for. It can be 0, for no visit.
 fn Turns.link(edit self, wait: Wait, visit: VisitId) {
   if wait.needs != 0 { @behind[wait.needs - 1] = visit }
