@@ -26,9 +26,8 @@ pub type Handoffs {
   search: Search,
 
   // How far along each route swaps have cast doubt on all the orderings, and on the dropped ones.
-  // Like the counters, each takes in all that its moves wait for, so a search can stop there.
-  all_doubted: List<VisitId>,
-  dropped_doubted: List<VisitId>,
+  all_doubted: Frontier,
+  dropped_doubted: Frontier,
 }
 
 // `news` has a bit for each of the schedule's moves, as `clocks.moves_with_news` returns it.
@@ -45,8 +44,8 @@ pub fn Handoffs.of(plan: Plan, schedule: Schedule, news: [u8]) -> Handoffs {
   Handoffs {
     orderings,
     search: Search.new(plan.routes.size),
-    all_doubted: plan.starts(),
-    dropped_doubted: plan.starts(),
+    all_doubted: Frontier { visits: plan.starts() },
+    dropped_doubted: Frontier { visits: plan.starts() },
   }
 }
 
@@ -148,8 +147,8 @@ pub inline fn Handoffs.signal(
   claim (old self).wakes_by(signals, turns.waits, progress, plan, progress[giver], end)
 
   // The orderings that have been met no longer matter.
-  @all_doubted[giver] = max(@all_doubted[giver], end)
-  @dropped_doubted[giver] = max(@dropped_doubted[giver], end)
+  @all_doubted.raise(giver, end)
+  @dropped_doubted.raise(giver, end)
 
   signals.clear()
   var count = 0, searched: (ShuttleId, VisitId)? = none
@@ -225,41 +224,53 @@ pub fn Handoffs.revise(edit self, plan: Plan, turns: Turns, progress: [VisitId],
     }
   }
 
-  @doubt_all_before_leader(plan, turns, swaps)
-  @doubt_dropped_before_yielders(plan, turns, swaps)
+  @doubt_up_to_exits(plan, turns, swaps)
 }
 
-// A move that leads up to the leader's exit may have a new way to reach its taker.
-fn Handoffs.doubt_all_before_leader(edit self, plan: Plan, turns: Turns, swaps: [Swap]) {
+// Casts doubt on the orderings of the moves that lead up to the two shuttles' exits.
+fn Handoffs.doubt_up_to_exits(edit self, plan: Plan, turns: Turns, swaps: [Swap]) {
   claim @wakes_all_of(old self)
 
-  @search.clear()
-  for swap in swaps {
-    @search.add_goal(turns, @all_doubted, plan.shuttle_of(swap.leader), swap.leader_exit())
-  }
-
-  @search.finish(turns, @all_doubted)
+  // A move that leads up to the leader's may have a new way to reach its taker.
+  @all_doubted.advance(plan, turns, swaps, Swap.leader_exit, edit @search)
   for span in @search.spans {
     @orderings[span.from..span.to].fill(:in_doubt)
-    @all_doubted[span.shuttle] = span.to
-    @dropped_doubted[span.shuttle] = max(@dropped_doubted[span.shuttle], span.to)
-  }
-}
-
-// One that only leads up to a yielder's exit may have lost the way that went through the leader.
-fn Handoffs.doubt_dropped_before_yielders(edit self, plan: Plan, turns: Turns, swaps: [Swap]) {
-  claim @wakes_all_of(old self)
-
-  @search.clear()
-  for swap in swaps {
-    @search.add_goal(turns, @dropped_doubted, plan.shuttle_of(swap.yielder), swap.yielder_exit())
+    @dropped_doubted.raise(span.shuttle, span.to)
   }
 
-  @search.finish(turns, @dropped_doubted)
+  // One that only leads up to a yielder's may have lost the way that went through the leader.
+  @dropped_doubted.advance(plan, turns, swaps, Swap.yielder_exit, edit @search)
   for span in @search.spans {
-    @dropped_doubted[span.shuttle] = span.to
     for edit ordering in @orderings[span.from..span.to] {
       ordering = if ordering is :dropped { :in_doubt } else { ordering }
     }
   }
+}
+
+// A visit on each route. Like the counters, it takes in all that its moves wait for, so a search
+// can stop there.
+type Frontier { visits: List<VisitId> }
+
+inline fn Frontier.raise(edit self, shuttle: ShuttleId, visit: VisitId) {
+  @visits[shuttle] = max(@visits[shuttle], visit)
+}
+
+// Takes in one exit of each swap, with all that it waits for. The search is left with the moves
+// that are new.
+inline fn Frontier.advance(
+  edit self,
+  plan: Plan,
+  turns: Turns,
+  swaps: [Swap],
+  exit_of: fn(Swap) -> VisitId,
+  edit search: Search,
+) {
+  search.clear()
+  for swap in swaps {
+    exit = exit_of(swap)
+    search.add_goal(turns, @visits, plan.shuttle_of(exit), exit)
+  }
+
+  search.finish(turns, @visits)
+  for span in search.spans { @visits[span.shuttle] = span.to }
 }
