@@ -203,23 +203,29 @@ pub fn Search.chain_from(self, plan: Plan, turns: Turns, found: VisitId) -> List
   chain
 }
 
-// The latest wait comes first, since it usually covers the earlier ones for the same shuttle.
+// Each branch gets its own copy of the loop, so that most searches never test for an absent
+// shuttle.
 inline fn Search.follow_span(edit self, turns: Turns, frontier: [VisitId]) {
-  proved require @is_under_way(turns, frontier)
+  if @absent is some(absent) {
+    @follow_waits(turns, frontier, absent)
+  } else {
+    @follow_waits(turns, frontier, none)
+  }
+}
+
+// The latest wait comes first, since it usually covers the earlier ones for the same shuttle.
+inline fn Search.follow_waits(edit self, turns: Turns, frontier: [VisitId], absent: ShuttleId?) {
+  proved require @is_under_way(turns, frontier) and absent == @absent
   claim @is_under_way(turns, frontier) and @extends(old self)
 
-  (span, left_out) = (@spans[@followed], @absent)
+  span = @spans[@followed]
   for at, nearest in reverse turns.waits[span.from + 1..span.to + 1] {
     invariant every visit in span.from + 1 + at..span.to + 1 {
       @covers_wait(turns, frontier, turns.waits[visit])
     }
 
-    wait = if left_out is some(absent) {
-      turns.skip_turns_of(frontier, absent, nearest)
-    } else {
-      nearest
-    }
-
+    var wait = nearest
+    if absent is some(shuttle) { wait = turns.skip_turns_of(frontier, shuttle, nearest) }
     @add_goal(turns, frontier, wait.giver, wait.needs)
   }
 
