@@ -12,8 +12,9 @@ import ./plan { Plan, ShuttleId, VisitId }
 import ./schedule { Schedule }
 import ./search { Search }
 import ./stalls { Stalls }
+import ./stretches { Swap }
 import ./ticks { Ticks }
-import ./turns { Planned, Swap, Turns, Wait, waits_keep_turns, way_is_clear }
+import ./turns { Planned, Turns, Wait, waits_keep_turns, way_is_clear }
 
 pub type Board {
   pub readonly plan: Plan,

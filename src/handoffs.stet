@@ -12,7 +12,8 @@ import ./clocks
 import ./plan { Plan, ShuttleId, VisitId }
 import ./schedule { Schedule, batch_size }
 import ./search { Search }
-import ./turns { Swap, Turns, Wait }
+import ./stretches { Swap }
+import ./turns { Turns, Wait }
 
 // What the end of a visit means for the turn behind it.
 type Ordering =

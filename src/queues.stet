@@ -73,6 +73,30 @@ pub spec fn Turns.are_linked(self, plan: Plan) -> Bool {
   follow_queues(@waits, plan, @places) and links_back(@behind, @waits)
 }
 
+// A turn has only overtaken another where one of these swaps says so.
+pub spec fn Places.differ_only_by(self, earlier: Places, plan: Plan, swaps: [Swap]) -> Bool {
+  @of.size == plan.visits.size
+    and earlier.of.size == plan.visits.size
+    and every first in 0..@of.size {
+      every second in 0..@of.size {
+        if @is_before(plan, first, second) and not earlier.is_before(plan, first, second) {
+          any swap in swaps { swap.is_leaders(first) and swap.partner(first) == second }
+        }
+      }
+    }
+}
+
+// Apart from the leader's, a wait has only changed to one for a turn in a stretch.
+pub spec fn change_only_near(waits: [Wait], earlier: [Wait], plan: Plan, swaps: [Swap]) -> Bool {
+  waits.size == earlier.size and every visit, wait in waits {
+    wait == earlier[visit] or any swap in swaps {
+      plan.owner(visit) == plan.owner(swap.leader)
+        or swap.is_leaders(wait.needs - 1)
+        or swap.is_yielders(wait.needs - 1)
+    }
+  }
+}
+
 // How many turns have to end before a wait is met, counting those that already have.
 pub spec fn Turns.depth(self, wait: Wait) -> Int {
   if @places.of.get(wait.needs - 1) is some(place) { max(place + 1, 0) } else { 0 }

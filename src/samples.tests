@@ -6,7 +6,8 @@ import ./handoffs { Handoffs }
 import ./plan { Cell, Plan }
 import ./schedule { Schedule }
 import ./stalls { Stall, Stalls }
-import ./turns { Planned, Swap, Turns }
+import ./stretches { Swap }
+import ./turns { Planned, Turns }
 
 // ann crosses 1,1 from west to east, and then bo from north to south.
 pub const crossing = """

@@ -10,7 +10,7 @@ import ./agenda { Agenda, Appointment }
 import ./board { Board, free_count_is_right, no_circular_wait }
 import ./holdups { Holdups }
 import ./plan { ShuttleId, VisitId }
-import ./turns { Swap }
+import ./stretches { Swap }
 import ./watches { Watches }
 
 // A swap that was made at `tick`, because the stall at that visit was holding up its yielder.

@@ -1,10 +1,12 @@
 // The order in which shuttles take their turns in each cell.
-part linking, queues, swaps, proofs/swaps
+part linking, queues, swaps, relinking, circles, ranks, proofs/swaps
 
-import ./passing { Passing }
 import ./plan { Plan, ShuttleId, VisitId }
+import ./refusals { Refusal }
 import ./schedule { Move, Schedule }
 import ./search { Search, Span }
+import ./stretches { Swap, shared_stretch }
+import ./yielders { Yielders }
 
 // Each cell's visits, as a doubly linked list. A visit may begin once the one ahead has ended.
 pub type Turns {
@@ -88,10 +90,4 @@ pub inline fn Turns.skip_turns_of(
   }
 
   wait
-}
-
-// Gives `visit` the turn after the one whose end `wait` is for. It can be 0, for no visit.
-fn Turns.link(edit self, wait: Wait, visit: VisitId) {
-  if wait.needs != 0 { @behind[wait.needs - 1] = visit }
-  if visit != 0 { @waits[visit] = wait }
 }

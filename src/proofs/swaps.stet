@@ -2,15 +2,16 @@
 part of turns
 
 // Two shuttles share the stretch, neither starts in it, and no turn comes between theirs.
-spec fn Swap.can_exchange(self, plan: Plan, places: Places) -> Bool {
-  @is_shared(plan)
-    and places.of.size == plan.visits.size
-    and plan.owner(@leader) != plan.owner(@yielder)
-    and @leader > plan.routes[plan.owner(@leader)].first
-    and min(@theirs(0), @theirs(@length - 1)) > plan.routes[plan.owner(@yielder)].first
-    and every offset in 0..Int(@length) {
-      places.is_just_before(plan, @leader + offset, @theirs(offset))
-        or places.is_just_before(plan, @theirs(offset), @leader + offset)
+spec fn Places.can_exchange(self, plan: Plan, swap: Swap) -> Bool {
+  swap.is_shared(plan)
+    and @of.size == plan.visits.size
+    and plan.owner(swap.leader) != plan.owner(swap.yielder)
+    and swap.leader > plan.routes[plan.owner(swap.leader)].first
+    and min(swap.theirs(0), swap.theirs(swap.length - 1))
+      > plan.routes[plan.owner(swap.yielder)].first
+    and every offset in 0..Int(swap.length) {
+      @is_just_before(plan, swap.leader + offset, swap.theirs(offset))
+        or @is_just_before(plan, swap.theirs(offset), swap.leader + offset)
     }
 }
 
@@ -24,7 +25,7 @@ spec fn Places.exchanged(self, swap: Swap) -> Places {
 }
 
 proof fn partners_are_neighbors(swap: Swap, plan: Plan, places: Places) {
-  require swap.can_exchange(plan, places)
+  require places.can_exchange(plan, swap)
   claim every visit in 0..plan.visits.size {
     partner = swap.partner(visit)
     0 <= partner < plan.visits.size
@@ -35,8 +36,8 @@ proof fn partners_are_neighbors(swap: Swap, plan: Plan, places: Places) {
 }
 
 proof fn exchange_can_be_undone(swap: Swap, plan: Plan, places: Places) {
-  require swap.can_exchange(plan, places)
-  claim swap.can_exchange(plan, places.exchanged(swap))
+  require places.can_exchange(plan, swap)
+  claim places.exchanged(swap).can_exchange(plan, swap)
   claim places.exchanged(swap).exchanged(swap) == places
 
   partners_are_neighbors(swap, plan, places)
@@ -44,7 +45,7 @@ proof fn exchange_can_be_undone(swap: Swap, plan: Plan, places: Places) {
 
 // Only partners change their order.
 proof fn exchange_keeps_other_turns(swap: Swap, plan: Plan, places: Places) {
-  require swap.can_exchange(plan, places), places.are_queues(plan)
+  require places.can_exchange(plan, swap), places.are_queues(plan)
   claim every first in 0..plan.visits.size {
     every second in 0..plan.visits.size {
       places.exchanged(swap).is_before(plan, first, second)
@@ -113,7 +114,7 @@ proof fn exchange_keeps_timetable(
   spec entry = min(swap.theirs(0), swap.theirs(swap.length - 1))
 
   require before.are_sound_but_for(plan, progress, swap.leader, exit, rank)
-  require swap.can_exchange(plan, before.places), after.ranks == before.ranks
+  require before.places.can_exchange(plan, swap), after.ranks == before.ranks
   require after.places.differ_only_by(before.places, plan, [swap])
   require progress[plan.owner(swap.yielder)] < entry
 
@@ -386,7 +387,7 @@ proof fn places_decide_waits(plan: Plan, places: Places, a: [Wait], b: [Wait]) {
 
 proof fn exchange_keeps_other_waits(swap: Swap, plan: Plan, before: Turns, after: Turns) {
   require before.are_linked(plan), after.are_linked(plan)
-  require swap.can_exchange(plan, before.places), after.places == before.places.exchanged(swap)
+  require before.places.can_exchange(plan, swap), after.places == before.places.exchanged(swap)
   require every offset in 0..Int(swap.length) {
     before.places.is_just_before(plan, swap.theirs(offset), swap.leader + offset)
   }

@@ -4,11 +4,13 @@
 // They don't change how the other shuttles wait for each other, so its searches leave out the
 // leader.
 import ./plan { Plan, ShuttleId, VisitId }
+import ./refusals { Refusal }
 import ./search { Search }
-import ./turns { Refusal, Swap, Turns }
+import ./stretches { Swap }
+import ./turns { Turns }
 
 // `rank` is the lowest that a yielder has in its stretch.
-pub data Passing {
+pub data Yielders {
   plan: read Plan,
   turns: read Turns,
   progress: [VisitId],
@@ -16,11 +18,11 @@ pub data Passing {
   rank: u32,
 }
 
-fn Passing.leading(self) -> ShuttleId { @plan.shuttle_of(@swaps[0].leader) }
+fn Yielders.leading(self) -> ShuttleId { @plan.shuttle_of(@swaps[0].leader) }
 
 // The leader can't end `stuck` until a turn behind it has begun. Of the yielders that this could be
 // put down to, the nearest goes through last, so its refusal stands for the longest.
-pub fn Passing.refusal_for_circle(self, stuck: VisitId, edit search: Search) -> Refusal {
+pub fn Yielders.refusal_for_circle(self, stuck: VisitId, edit search: Search) -> Refusal {
   search.clear(@rank, absent: @leading())
   search.add_goal(@turns, @progress, @leading(), stuck + 1)
   search.finish(@turns, @progress)
@@ -33,7 +35,7 @@ pub fn Passing.refusal_for_circle(self, stuck: VisitId, edit search: Search) -> 
 
 // Fails if there was a circle partway through the swaps, given that there's none after them all.
 // The leader was then between two yielders, and the one in front had to wait for the one behind.
-pub fn Passing.check_partway(self, edit search: Search) {
+pub fn Yielders.check_partway(self, edit search: Search) {
   if @swaps.size < 2 { return }
 
   // For each swap, how many cells at the start of its stretch might have a circle. A sweep usually
@@ -50,7 +52,7 @@ pub fn Passing.check_partway(self, edit search: Search) {
 
 // Lets the yielders through one by one, from the front, as far as any behind is in doubt. A cell
 // that one hasn't had to enter before its own go has no circle. Returns whether that cleared any.
-fn Passing.sweep(self, edit doubts: [u32], edit search: Search) -> Bool {
+fn Yielders.sweep(self, edit doubts: [u32], edit search: Search) -> Bool {
   var furthest_behind: List<u32> = [0], has_cleared = false
   for index, cells in doubts { furthest_behind.push(max(furthest_behind[index], cells)) }
 
@@ -66,7 +68,7 @@ fn Passing.sweep(self, edit doubts: [u32], edit search: Search) -> Bool {
 }
 
 // Fails if there was a circle at one of a stretch's first `cells`, just after its swap.
-fn Passing.check_after(self, index: Size, cells: u32, edit search: Search) {
+fn Yielders.check_after(self, index: Size, cells: u32, edit search: Search) {
   var in_front = index + 1
   search.clear(@rank, absent: @leading())
   for offset in 0..=cells {
@@ -79,21 +81,21 @@ fn Passing.check_after(self, index: Size, cells: u32, edit search: Search) {
 
 // The search has what the leader needs to leave the cell at `offset`. Returns a refusal if that
 // takes the yielder into that cell, or one further along.
-fn Passing.circle(self, swap: Swap, offset: u32, search: Search) -> Refusal? {
+fn Yielders.circle(self, swap: Swap, offset: u32, search: Search) -> Refusal? {
   if @cells_entered(swap, search) <= offset { return none }
   visit = if swap.is_head_on { swap.yielder_entry() } else { swap.yielder + offset }
-  swap.refusal(:circular_wait, search.chain_from(@plan, @turns, visit))
+  Refusal(swap, :circular_wait, search.chain_from(@plan, @turns, visit))
 }
 
 // Finds all that the yielder needs to leave the stretch's cells, up to the one at `offset`.
-fn Passing.let_through(self, swap: Swap, offset: u32, edit search: Search) {
+fn Yielders.let_through(self, swap: Swap, offset: u32, edit search: Search) {
   last = max(swap.yielder, swap.visits(offset).1)
   search.add_goal(@turns, @progress, @plan.shuttle_of(swap.yielder), last + 1)
   search.finish(@turns, @progress)
 }
 
 // Counts the stretch's cells, up to the furthest that the yielder has been found to have to enter.
-fn Passing.cells_entered(self, swap: Swap, search: Search) -> u32 {
+fn Yielders.cells_entered(self, swap: Swap, search: Search) -> u32 {
   needed = search.needed[@plan.shuttle_of(swap.yielder)]
   if needed < swap.yielder_entry() { return 0 }
   if swap.is_head_on { swap.length } else { min(needed + 1 - swap.yielder, swap.length) }
