@@ -1,35 +1,27 @@
 // Refuses swaps that would leave shuttles waiting for each other in a circle.
 part of turns
 
-// The swaps have put a shuttle's visits from `entry` up to `exit` ahead of others, of which the
-// lowest has `rank`. Gives them and all that they wait for that rank at most, or fails if there's a
-// circle.
+// Fails if the turns have a circular wait, now that they have all of a shuttle's swaps. Otherwise
+// returns the moves that have to come before those of the shuttles that it has passed.
 //
-// A new circle would have to include a wait for the leader to leave one of those cells. So there's
-// none if it can leave each before the turn behind has begun.
-fn Turns.bring_forward(
-  edit self,
+// A new circle would have to include a wait for the leader to leave one of the stretches' cells. So
+// there's none if it can leave each before the turn behind has begun.
+fn Turns.check_for_circle(
+  self,
   plan: Plan,
   progress: [VisitId],
-  swaps: [Swap],
-  entry: VisitId,
-  exit: VisitId,
-  rank: u32,
+  passing: Passing,
   edit search: Search,
-) {
-  proved require @are_sound_but_for(plan, progress, entry, exit, rank)
-  proved require entry < plan.visits.size and progress[plan.owner(entry)] < entry
-  proved require exit <= plan.routes[plan.owner(entry)].last
-  claim identical(self, Turns { ..old self, timetable: @timetable, ranks: @ranks })
-  claim if succeeds { @are_sound(plan, progress) } else { identical(self, old self) }
+) -> HeadStart {
+  proved require @are_sound_but_for(plan, progress, passing)
+  claim if succeeds { result.fits(plan, self, progress) }
 
-  leading = plan.shuttle_of(entry)
-  yielders = Yielders { plan, turns: self, progress, swaps, rank }
+  (leading, rank) = (plan.shuttle_of(passing.entry), passing.rank)
   spec var timetable: Timetable = @timetable
-  proof low_ranks_can_go_early(self, plan, progress, entry, exit, rank)
+  proof low_ranks_can_go_early(self, plan, progress, passing)
   search.clear(rank)
-  for visit in entry..exit {
-    invariant timetable.keeps_turns_but_for(plan, self, visit, exit, rank)
+  for visit in passing.entry..passing.exit {
+    invariant timetable.keeps_turns_but_for(plan, self, passing, visit)
     invariant timetable.follows_ranks(
       plan,
       progress,
@@ -41,6 +33,7 @@ fn Turns.bring_forward(
     if @ranks[behind] < rank { panic("`rank` is the lowest of those that it has passed") }
     search.add_goal(self, progress, leading, visit + 1)
     if search.waits_for(self, progress, plan.shuttle_of(behind), behind) {
+      yielders = Yielders { plan, turns: self, progress, passing }
       fail yielders.refusal_for_circle(visit, edit search)
     }
 
@@ -49,14 +42,15 @@ fn Turns.bring_forward(
     prove @places.is_just_before(plan, visit, behind)
     prove not plan.has_begun(progress, behind)
     proof found_visits_can_go_early(self, plan, progress, reach, rank)
-    proof leader_can_go_first(self, timetable, plan, visit, behind, exit, reach, rank)
+    proof leader_can_go_first(self, timetable, plan, passing, visit, behind, reach)
     proof early_visits_keep_ranks(self, timetable, plan, progress, earlier, reach, rank)
     spec timetable = timetable.putting_first(plan, self, reach, rank)
   }
 
-  spec found = search.reach(progress)
-  spans = search.last_spans()
-  yielders.check_partway(edit search)
-  @lower_ranks(plan, progress, spans, proof_only(found), rank)
-  @timetable = proof_only(timetable)
+  HeadStart {
+    spans: search.last_spans(),
+    rank,
+    reach: proof_only(search.reach(progress)),
+    timetable: proof_only(timetable),
+  }
 }

@@ -1,6 +1,21 @@
 // Changes the links of the turns, to make a swap or to undo it.
 part of turns
 
+// Takes back all of a shuttle's swaps.
+fn Turns.undo(edit self, plan: Plan, passing: Passing) {
+  proved require @are_linked(plan) and passing.is_recorded(plan)
+  proved require @places == passing.orders[passing.swaps.size]
+  claim @are_linked(plan) and @places == passing.orders[0]
+  claim @timetable == old @timetable and @ranks == old @ranks
+
+  for left, swap in reverse passing.swaps {
+    invariant @are_linked(plan) and @places == passing.orders[left]
+    invariant @timetable == old @timetable and @ranks == old @ranks
+
+    @exchange(plan, swap)
+  }
+}
+
 // Reverses the two shuttles' neighboring turns in each cell. Doing it again undoes it.
 fn Turns.exchange(edit self, plan: Plan, swap: Swap) {
   proved require @are_linked(plan) and @places.can_exchange(plan, swap)

@@ -25,44 +25,28 @@ pub fn Turns.take_turn(
   claim if succeeds { @blocker(progress, visit) is none }
 
   @check_for_oncoming(plan, progress, visit)
-  var swaps = List<Swap>(), exit = visit, rank = @ranks[visit]
-  spec var history: List<Places> = [@places]
+  var passing = Passing.new(self, visit)
   {
     while @blocker(progress, visit) is some(ahead) {
-      invariant @are_sound_but_for(plan, progress, visit, exit, rank)
-      invariant visit <= exit <= plan.routes[plan.owner(visit)].last
-      invariant history.size == swaps.size + 1
-        and history[0] == old @places
-        and history[swaps.size] == @places
-      invariant every index, made in swaps {
-        history[index + 1].can_exchange(plan, made)
-          and history[index + 1].exchanged(made) == history[index]
-      }
+      invariant @are_sound_but_for(plan, progress, passing)
+      invariant passing.entry == visit and passing.orders[0] == old @places
+      invariant passing.is_recorded(plan) and passing.orders[passing.swaps.size] == @places
+      invariant @places.differ_only_by(old @places, plan, passing.swaps)
 
-      invariant @places.differ_only_by(old @places, plan, swaps)
-
-      swap = shared_stretch(plan, visit, ahead)
-      @try_swap(plan, progress, swap, proof_only(exit), proof_only(rank))
-      swaps.push(swap)
-      exit = max(exit, swap.leader_exit())
-      rank = min(rank, @ranks[swap.yielder_entry()])
-      spec history = history + [@places]
+      @try_swap(plan, progress, shared_stretch(plan, visit, ahead), edit passing)
     }
 
     // To search after each swap would go over the same moves again and again.
-    @bring_forward(plan, progress, swaps, visit, exit, rank, edit search)
+    head_start = @check_for_circle(plan, progress, passing, edit search)
+    Yielders { plan, turns: self, progress, passing }.check_partway(edit search)
+    @bring_forward(plan, progress, head_start)
   } catch refusal {
-    for left, made in reverse swaps {
-      invariant @are_linked(plan) and @places == history[left] and @ranks == old @ranks
-
-      @exchange(plan, made)
-    }
-
+    @undo(plan, passing)
     proof places_decide_waits(plan, @places, @waits, old @waits)
     fail refusal
   }
 
-  swaps
+  passing.into_swaps()
 }
 
 // Fails if a shuttle that's further ahead than the nearest has entered its stretch. To find that
@@ -70,8 +54,12 @@ pub fn Turns.take_turn(
 fn Turns.check_for_oncoming(self, plan: Plan, progress: [VisitId], visit: VisitId) {
   var turn = @blocker(progress, visit) else return
   while @blocker(progress, turn) is some(ahead) {
+    // That shuttle is some moves short of the cell. If it's in the stretch, it's coming along the
+    // leader's route, so the leader would be where it is as many moves after the cell. Testing that
+    // first saves working out most of the stretches.
     at = progress[@waits[turn].giver]
-    if plan.visits.get(Int(visit) + (ahead - at)) == plan.visits[at] {
+    moves_short = ahead - at
+    if plan.visits.get(Int(visit) + moves_short) == plan.visits[at] {
       swap = shared_stretch(plan, visit, ahead)
       if at >= swap.yielder_entry() { fail Refusal(swap, :entered) }
     }
@@ -80,31 +68,23 @@ fn Turns.check_for_oncoming(self, plan: Plan, progress: [VisitId], visit: VisitI
   }
 }
 
-// This doesn't look for a circle. `exit` and `rank` are those of the leader's earlier swaps.
-fn Turns.try_swap(
-  edit self,
-  plan: Plan,
-  progress: [VisitId],
-  swap: Swap,
-  exit: ProofOnly<VisitId>,
-  rank: ProofOnly<u32>,
-) {
-  proved require @are_sound_but_for(plan, progress, swap.leader, exit, rank)
-    and swap.is_shared(plan)
-  proved require exit <= plan.routes[plan.owner(swap.leader)].last
+// Makes one more swap and adds it to `passing`, or fails. This doesn't look for a circle.
+fn Turns.try_swap(edit self, plan: Plan, progress: [VisitId], swap: Swap, edit passing: Passing) {
+  proved require @are_sound_but_for(plan, progress, passing)
+  proved require swap.leader == passing.entry and swap.is_shared(plan)
   proved require not swap.shares(plan, swap.length) and not swap.reversed().shares(plan, 1)
   proved require @places.is_just_before(plan, swap.yielder, swap.leader)
     and progress[plan.owner(swap.leader)] + 1 == swap.leader
   claim @ranks == old @ranks
-  claim if fails { identical(self, old self) }
+  claim if fails {
+    identical(self, old self) and identical(passing, old passing)
+  }
+
   claim if succeeds {
-    @are_sound_but_for(
-      plan,
-      progress,
-      swap.leader,
-      max(exit, swap.leader + swap.length),
-      min(rank, @ranks[min(swap.theirs(0), swap.theirs(swap.length - 1))]),
-    )
+    @are_sound_but_for(plan, progress, passing)
+      and passing.entry == old passing.entry
+      and passing.swaps == old passing.swaps + [swap]
+      and passing.orders == old passing.orders + [@places]
   }
 
   claim if succeeds {
@@ -142,9 +122,10 @@ fn Turns.try_swap(
 
   proof exchange_can_be_undone(swap, plan, @places)
   proof exchange_keeps_other_turns(swap, plan, @places)
-  proof stretch_begins_at_leader(swap, plan, self, progress, exit, rank)
+  proof stretch_begins_at_leader(swap, plan, self, progress, passing)
   @exchange(plan, swap)
+  passing.add(self, swap)
   prove @places.are_kept(plan, progress)
-  proof exchange_keeps_timetable(swap, plan, old self, self, progress, exit, rank)
+  proof exchange_keeps_timetable(swap, plan, old self, self, progress, old passing, passing)
   proof exchange_keeps_other_waits(swap, plan, old self, self)
 }

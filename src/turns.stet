@@ -1,6 +1,7 @@
 // The order in which shuttles take their turns in each cell.
 part linking, queues, swaps, relinking, circles, ranks, proofs/swaps
 
+import ./passing { Passing }
 import ./plan { Plan, ShuttleId, VisitId }
 import ./refusals { Refusal }
 import ./schedule { Move, Schedule }

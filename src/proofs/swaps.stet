@@ -2,7 +2,7 @@
 part of turns
 
 // Two shuttles share the stretch, neither starts in it, and no turn comes between theirs.
-spec fn Places.can_exchange(self, plan: Plan, swap: Swap) -> Bool {
+pub spec fn Places.can_exchange(self, plan: Plan, swap: Swap) -> Bool {
   swap.is_shared(plan)
     and @of.size == plan.visits.size
     and plan.owner(swap.leader) != plan.owner(swap.yielder)
@@ -15,7 +15,7 @@ spec fn Places.can_exchange(self, plan: Plan, swap: Swap) -> Bool {
     }
 }
 
-spec fn Places.exchanged(self, swap: Swap) -> Places {
+pub spec fn Places.exchanged(self, swap: Swap) -> Places {
   opaque
 
   claim result.of.size == @of.size
@@ -60,15 +60,14 @@ proof fn exchange_keeps_other_turns(swap: Swap, plan: Plan, places: Places) {
   partners_are_neighbors(swap, plan, places)
 }
 
-// The timetable keeps every turn, except that the leader's from `entry` up to `exit` may still end
-// too late for another shuttle's, of `rank` or above.
+// The timetable keeps every turn, except that the leader's in its stretches, from `from` on, may
+// still end too late for another shuttle's that it has passed.
 spec fn Timetable.keeps_turns_but_for(
   self,
   plan: Plan,
   turns: Turns,
-  entry: Int,
-  exit: Int,
-  rank: u32,
+  passing: Passing,
+  from: Int,
 ) -> Bool {
   turns.places.of.size == plan.visits.size
     and turns.ranks.size == plan.visits.size
@@ -77,27 +76,23 @@ spec fn Timetable.keeps_turns_but_for(
       every second in 0..@of.size {
         if turns.places.is_before(plan, first, second) {
           @ends_before(plan, first, second)
-            or (entry <= first < exit
+            or (from <= first < passing.exit
               and plan.owner(first) != plan.owner(second)
-              and turns.ranks[second] >= rank)
+              and turns.ranks[second] >= passing.rank)
         }
       }
     }
 }
 
 // Any circular wait goes through one of those turns.
-spec fn Turns.are_sound_but_for(
-  self,
-  plan: Plan,
-  progress: [VisitId],
-  entry: Int,
-  exit: Int,
-  rank: u32,
-) -> Bool {
+spec fn Turns.are_sound_but_for(self, plan: Plan, progress: [VisitId], passing: Passing) -> Bool {
   @are_linked(plan)
-    and @timetable.keeps_turns_but_for(plan, self, entry, exit, rank)
+    and passing.entry < plan.visits.size
+    and passing.exit <= plan.routes[plan.owner(passing.entry)].last
+    and @timetable.keeps_turns_but_for(plan, self, passing, passing.entry)
     and @timetable.follows_ranks(plan, progress, @ranks)
     and plan.is_on_routes(progress)
+    and not plan.has_begun(progress, passing.entry)
     and @places.are_kept(plan, progress)
 }
 
@@ -108,23 +103,19 @@ proof fn exchange_keeps_timetable(
   before: Turns,
   after: Turns,
   progress: [VisitId],
-  exit: Int,
-  rank: u32,
+  earlier: Passing,
+  passing: Passing,
 ) {
   spec entry = min(swap.theirs(0), swap.theirs(swap.length - 1))
 
-  require before.are_sound_but_for(plan, progress, swap.leader, exit, rank)
+  require before.are_sound_but_for(plan, progress, earlier), swap.leader == earlier.entry
+  require passing.exit == max(earlier.exit, swap.leader + swap.length)
   require before.places.can_exchange(plan, swap), after.ranks == before.ranks
   require after.places.differ_only_by(before.places, plan, [swap])
   require progress[plan.owner(swap.yielder)] < entry
+  require passing.rank == min(earlier.rank, before.ranks[entry])
 
-  claim before.timetable.keeps_turns_but_for(
-    plan,
-    after,
-    swap.leader,
-    max(exit, swap.leader + swap.length),
-    min(rank, before.ranks[entry]),
-  )
+  claim before.timetable.keeps_turns_but_for(plan, after, passing, swap.leader)
 
   prove plan.owner(entry) == plan.owner(swap.yielder)
   prove every visit in 0..plan.visits.size {
@@ -225,17 +216,9 @@ spec fn Timetable.putting_first(
 
 // A visit below the lowest rank waits only for others that are. So the search loses nothing by
 // stopping there.
-proof fn low_ranks_can_go_early(
-  turns: Turns,
-  plan: Plan,
-  progress: [VisitId],
-  entry: Int,
-  exit: Int,
-  rank: u32,
-) {
-  require turns.are_sound_but_for(plan, progress, entry, exit, rank)
-  require 0 <= entry < plan.visits.size, exit <= plan.routes[plan.owner(entry)].last
-  claim turns.can_go_early(plan, progress, rank) and turns.places.park_last(plan)
+proof fn low_ranks_can_go_early(turns: Turns, plan: Plan, progress: [VisitId], passing: Passing) {
+  require turns.are_sound_but_for(plan, progress, passing)
+  claim turns.can_go_early(plan, progress, passing.rank) and turns.places.park_last(plan)
 
   prove every first in 0..plan.visits.size {
     if first < plan.routes[plan.owner(first)].last { plan.owner(first + 1) == plan.owner(first) }
@@ -311,21 +294,23 @@ proof fn leader_can_go_first(
   turns: Turns,
   timetable: Timetable,
   plan: Plan,
+  passing: Passing,
   visit: Int,
   behind: Int,
-  exit: Int,
   reach: [VisitId],
-  rank: u32,
 ) {
-  require timetable.keeps_turns_but_for(plan, turns, visit, exit, rank)
+  spec rank = passing.rank
+
+  require timetable.keeps_turns_but_for(plan, turns, passing, visit)
   require reach.size == plan.routes.size, turns.can_go_early(plan, reach, rank)
   require 0 <= visit < plan.visits.size, 0 <= behind < plan.visits.size
   require turns.places.are_queues(plan), turns.places.is_just_before(plan, visit, behind)
   require turns.places.park_last(plan)
   require turns.is_early(plan, reach, rank, visit + 1),
     not turns.is_early(plan, reach, rank, behind)
+
   claim timetable.putting_first(plan, turns, reach, rank)
-    .keeps_turns_but_for(plan, turns, visit + 1, exit, rank)
+    .keeps_turns_but_for(plan, turns, passing, visit + 1)
 
   prove every later in 0..plan.visits.size {
     if turns.places.is_before(plan, visit, later) { not turns.is_early(plan, reach, rank, later) }
@@ -359,11 +344,10 @@ proof fn stretch_begins_at_leader(
   plan: Plan,
   turns: Turns,
   progress: [VisitId],
-  exit: Int,
-  rank: u32,
+  passing: Passing,
 ) {
-  require turns.are_sound_but_for(plan, progress, swap.leader, exit, rank), swap.shares(plan, 0)
-  require exit <= plan.routes[plan.owner(swap.leader)].last
+  require turns.are_sound_but_for(plan, progress, passing)
+  require swap.leader == passing.entry, swap.shares(plan, 0)
   require turns.places.is_before(plan, swap.yielder, swap.leader),
     plan.owner(swap.leader) != plan.owner(swap.yielder)
   require progress[plan.owner(swap.leader)] + 1 == swap.leader,

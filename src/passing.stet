@@ -1,0 +1,44 @@
+// The swaps that a shuttle has made so far, on its way to the front of its next cell's queue.
+import ./plan { Plan, VisitId }
+import ./stretches { Swap }
+import ./turns { Places, Turns }
+
+pub type Passing {
+  pub readonly swaps: List<Swap> = [],  // in the order that they were made, so the nearest first
+
+  // The leader's visits from `entry` up to `exit` have been put ahead of others.
+  pub readonly entry: VisitId,
+  pub readonly exit: VisitId,
+
+  // None of the visits that they have passed has a rank below this.
+  pub readonly rank: u32,
+
+  // For proofs: the order of the turns before each swap, and after the last.
+  pub readonly orders: ProofOnly<List<Places>>,
+}
+  claim @entry <= @exit and @orders.size == @swaps.size + 1
+  claim every swap in @swaps { swap.leader == @entry and swap.leader + swap.length <= @exit }
+
+pub fn Passing.new(turns: Turns, entry: VisitId) -> Passing {
+  Passing { entry, exit: entry, rank: turns.ranks[entry], orders: proof_only([turns.places]) }
+}
+
+// Records a swap that `turns` now has. A yielder's ranks rise along its route.
+pub fn Passing.add(edit self, turns: Turns, swap: Swap) {
+  proved require swap.leader == @entry
+
+  @swaps.push(swap)
+  @exit = max(@exit, swap.leader_exit())
+  @rank = min(@rank, turns.ranks[swap.yielder_entry()])
+  @orders = proof_only(@orders + [turns.places])
+}
+
+pub fn Passing.into_swaps(take self) -> List<Swap> { take @swaps }
+
+// Each swap led from one of the orders to the next, and can be undone.
+pub spec fn Passing.is_recorded(self, plan: Plan) -> Bool {
+  every index, swap in @swaps {
+    @orders[index + 1].can_exchange(plan, swap)
+      and @orders[index + 1].exchanged(swap) == @orders[index]
+  }
+}
