@@ -26,6 +26,10 @@ pub fn Passing.new(turns: Turns, entry: VisitId) -> Passing {
 // Records a swap that `turns` now has. A yielder's ranks rise along its route.
 pub fn Passing.add(edit self, turns: Turns, swap: Swap) {
   proved require swap.leader == @entry
+  spec entered = min(swap.theirs(0), swap.theirs(swap.length - 1))
+  claim @entry == old @entry and @exit == max(old @exit, swap.leader + swap.length)
+  claim @swaps == old @swaps + [swap] and @orders == old @orders + [turns.places]
+  claim if swap.length > 0 { @rank == min(old @rank, turns.ranks[entered]) }
 
   @swaps.push(swap)
   @exit = max(@exit, swap.leader_exit())
@@ -35,10 +39,7 @@ pub fn Passing.add(edit self, turns: Turns, swap: Swap) {
 
 pub fn Passing.into_swaps(take self) -> List<Swap> { take @swaps }
 
-// Each swap led from one of the orders to the next, and can be undone.
+// Each swap led from one of the orders to the next.
 pub spec fn Passing.is_recorded(self, plan: Plan) -> Bool {
-  every index, swap in @swaps {
-    @orders[index + 1].can_exchange(plan, swap)
-      and @orders[index + 1].exchanged(swap) == @orders[index]
-  }
+  every index, swap in @swaps { @orders[index + 1].come_from(@orders[index], plan, swap) }
 }

@@ -33,7 +33,9 @@ pub fn Turns.take_turn(
       invariant passing.is_recorded(plan) and passing.orders[passing.swaps.size] == @places
       invariant @places.differ_only_by(old @places, plan, passing.swaps)
 
-      @try_swap(plan, progress, shared_stretch(plan, visit, ahead), edit passing)
+      swap = shared_stretch(plan, visit, ahead)
+      @check_swap(plan, progress, swap, passing)
+      @make_swap(plan, proof_only(progress), swap, edit passing)
     }
 
     // To search after each swap would go over the same moves again and again.
@@ -68,33 +70,15 @@ fn Turns.check_for_oncoming(self, plan: Plan, progress: [VisitId], visit: VisitI
   }
 }
 
-// Makes one more swap and adds it to `passing`, or fails. This doesn't look for a circle.
-fn Turns.try_swap(edit self, plan: Plan, progress: [VisitId], swap: Swap, edit passing: Passing) {
+// Fails if there's any reason to refuse a swap, other than a circle that only a search would find.
+fn Turns.check_swap(self, plan: Plan, progress: [VisitId], swap: Swap, passing: Passing) {
   proved require @are_sound_but_for(plan, progress, passing)
   proved require swap.leader == passing.entry and swap.is_shared(plan)
   proved require not swap.shares(plan, swap.length) and not swap.reversed().shares(plan, 1)
   proved require @places.is_just_before(plan, swap.yielder, swap.leader)
     and progress[plan.owner(swap.leader)] + 1 == swap.leader
-  claim @ranks == old @ranks
-  claim if fails {
-    identical(self, old self) and identical(passing, old passing)
-  }
-
   claim if succeeds {
-    @are_sound_but_for(plan, progress, passing)
-      and passing.entry == old passing.entry
-      and passing.swaps == old passing.swaps + [swap]
-      and passing.orders == old passing.orders + [@places]
-  }
-
-  claim if succeeds {
-    @places.can_exchange(plan, swap) and @places.exchanged(swap) == old @places
-  }
-
-  claim if succeeds {
-    swap.is_allowed(plan, progress)
-      and @places.differ_only_by(old @places, plan, [swap])
-      and change_only_near(@waits, old @waits, plan, [swap])
+    swap.is_allowed(plan, progress) and @places.await_swap(plan, swap)
   }
 
   leading = plan.shuttle_of(swap.leader)
@@ -120,12 +104,33 @@ fn Turns.try_swap(edit self, plan: Plan, progress: [VisitId], swap: Swap, edit p
     if ahead != yielder { fail Refusal(swap, :turn_between, [ahead]) }
   }
 
+  proof stretch_begins_at_leader(swap, plan, self, progress, passing)
+}
+
+// Makes one more swap, and adds it to `passing`.
+fn Turns.make_swap(
+  edit self,
+  plan: Plan,
+  progress: ProofOnly<List<VisitId>>,
+  swap: Swap,
+  edit passing: Passing,
+) {
+  proved require @are_sound_but_for(plan, progress, passing) and swap.leader == passing.entry
+  proved require swap.is_allowed(plan, progress) and @places.await_swap(plan, swap)
+  claim @are_sound_but_for(plan, progress, passing) and @ranks == old @ranks
+  claim passing.entry == old passing.entry
+    and passing.swaps == old passing.swaps + [swap]
+    and passing.orders == old passing.orders + [@places]
+  claim @places.come_from(old @places, plan, swap)
+  claim @places.differ_only_by(old @places, plan, [swap])
+    and change_only_near(@waits, old @waits, plan, [swap])
+
   proof exchange_can_be_undone(swap, plan, @places)
   proof exchange_keeps_other_turns(swap, plan, @places)
-  proof stretch_begins_at_leader(swap, plan, self, progress, passing)
   @exchange(plan, swap)
   passing.add(self, swap)
-  prove @places.are_kept(plan, progress)
+  prove @places.differ_only_by(old @places, plan, [swap])
+  proof exchange_keeps_progress(swap, plan, old @places, @places, progress)
   proof exchange_keeps_timetable(swap, plan, old self, self, progress, old passing, passing)
   proof exchange_keeps_other_waits(swap, plan, old self, self)
 }

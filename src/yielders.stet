@@ -19,6 +19,8 @@ fn Yielders.start(self, edit search: Search) { search.clear(@passing.rank, absen
 // The leader can't end `stuck` until a turn behind it has begun. Of the yielders that this could be
 // put down to, the nearest goes through last, so its refusal stands for the longest.
 pub fn Yielders.refusal_for_circle(self, stuck: VisitId, edit search: Search) -> Refusal {
+  proved require @turns.lead_to_front()
+
   @start(edit search)
   search.add_goal(@turns, @progress, @leading(), stuck + 1)
   search.finish(@turns, @progress)
@@ -32,6 +34,8 @@ pub fn Yielders.refusal_for_circle(self, stuck: VisitId, edit search: Search) ->
 // Fails if there was a circle partway through the swaps, given that there's none after them all.
 // The leader was then between two yielders, and the one in front had to wait for the one behind.
 pub fn Yielders.check_partway(self, edit search: Search) {
+  proved require @turns.lead_to_front()
+
   if @passing.swaps.size < 2 { return }
 
   // For each swap, how many cells at the start of its stretch might have a circle. A sweep usually
@@ -49,6 +53,8 @@ pub fn Yielders.check_partway(self, edit search: Search) {
 // Lets the yielders through one by one, from the front, as far as any behind is unchecked. A cell
 // that one hasn't had to enter before its own go has no circle. Returns whether that cleared any.
 fn Yielders.sweep(self, edit unchecked: [u32], edit search: Search) -> Bool {
+  proved require @turns.lead_to_front()
+
   var furthest_behind: List<u32> = [0], has_cleared = false
   for index, cells in unchecked { furthest_behind.push(max(furthest_behind[index], cells)) }
 
@@ -65,6 +71,8 @@ fn Yielders.sweep(self, edit unchecked: [u32], edit search: Search) -> Bool {
 
 // Fails if there was a circle at one of a stretch's first `cells`, just after its swap.
 fn Yielders.check_after(self, index: Size, cells: u32, edit search: Search) {
+  proved require @turns.lead_to_front()
+
   var in_front = index + 1
   @start(edit search)
   for offset in 0..=cells {
@@ -89,6 +97,9 @@ fn Yielders.circle(self, swap: Swap, offset: u32, search: Search) -> Refusal? {
 
 // Finds all that the yielder needs to leave the stretch's cells, up to the one at `offset`.
 fn Yielders.let_through(self, swap: Swap, offset: u32, edit search: Search) {
+  proved require search.is_under_way(@turns, @progress)
+  claim search.is_under_way(@turns, @progress)
+
   last = max(swap.yielder, swap.visits(offset).1)
   search.add_goal(@turns, @progress, @plan.shuttle_of(swap.yielder), last + 1)
   search.finish(@turns, @progress)

@@ -2,7 +2,7 @@
 part of turns
 
 // Two shuttles share the stretch, neither starts in it, and no turn comes between theirs.
-pub spec fn Places.can_exchange(self, plan: Plan, swap: Swap) -> Bool {
+spec fn Places.can_exchange(self, plan: Plan, swap: Swap) -> Bool {
   swap.is_shared(plan)
     and @of.size == plan.visits.size
     and plan.owner(swap.leader) != plan.owner(swap.yielder)
@@ -22,6 +22,24 @@ pub spec fn Places.exchanged(self, swap: Swap) -> Places {
   claim every visit, place in result.of { place == (@of.get(swap.partner(visit)) else 0) }
 
   Places { of: range_list(0, @of.size).map(visit => @of.get(swap.partner(visit)) else 0) }
+}
+
+// The same, with the yielder's turn just ahead of the leader's in each cell.
+spec fn Places.await_swap(self, plan: Plan, swap: Swap) -> Bool {
+  @can_exchange(plan, swap) and every offset in 0..Int(swap.length) {
+    @is_just_before(plan, swap.theirs(offset), swap.leader + offset)
+  }
+}
+
+// The swap led from the earlier order to this one, and can be undone.
+pub spec fn Places.come_from(self, earlier: Places, plan: Plan, swap: Swap) -> Bool {
+  opaque
+
+  earlier.are_queues(plan)
+    and earlier.await_swap(plan, swap)
+    and self == earlier.exchanged(swap)
+    and @can_exchange(plan, swap)
+    and @exchanged(swap) == earlier
 }
 
 proof fn partners_are_neighbors(swap: Swap, plan: Plan, places: Places) {
@@ -58,6 +76,23 @@ proof fn exchange_keeps_other_turns(swap: Swap, plan: Plan, places: Places) {
   }
 
   partners_are_neighbors(swap, plan, places)
+}
+
+// Nobody has entered the stretch, so nobody has gone out of turn.
+proof fn exchange_keeps_progress(
+  swap: Swap,
+  plan: Plan,
+  before: Places,
+  after: Places,
+  progress: [VisitId],
+) {
+  require swap.is_allowed(plan, progress), before.are_kept(plan, progress)
+  require after.differ_only_by(before, plan, [swap])
+  claim after.are_kept(plan, progress)
+
+  prove every offset in 0..Int(swap.length) {
+    plan.owner(swap.theirs(offset)) == plan.owner(swap.yielder)
+  }
 }
 
 // The timetable keeps every turn, except that the leader's in its stretches, from `from` on, may
@@ -371,11 +406,7 @@ proof fn places_decide_waits(plan: Plan, places: Places, a: [Wait], b: [Wait]) {
 
 proof fn exchange_keeps_other_waits(swap: Swap, plan: Plan, before: Turns, after: Turns) {
   require before.are_linked(plan), after.are_linked(plan)
-  require before.places.can_exchange(plan, swap), after.places == before.places.exchanged(swap)
-  require every offset in 0..Int(swap.length) {
-    before.places.is_just_before(plan, swap.theirs(offset), swap.leader + offset)
-  }
-
+  require before.places.await_swap(plan, swap), after.places == before.places.exchanged(swap)
   claim change_only_near(after.waits, before.waits, plan, [swap])
 
   prove every visit, wait in after.waits {
