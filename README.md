@@ -151,7 +151,7 @@ The slowest shift that's known is the dock above with no job at the dock, and th
 - A shuttle needs no turn to leave the floor from its last cell. Once it has left, it's in no cell, and nobody is waiting for it.
 - Turns change their order only by the swaps that the supervisor records. A refused swap leaves them as they were.
 - Each swap is between two shuttles, over a whole stretch of consecutive cells that they share, and neither has entered it. The one that goes first has no READY or WORK above 0 there.
-- The swaps that give a shuttle its turn leave no circular wait. Until every shuttle has parked or left, one is free to move, or is in a stall that's due to end.
+- No swap makes a circular wait, even partway through a shuttle's passing of several others. Until every shuttle has parked or left, one is free to move, or is in a stall that's due to end.
 - A thread sleeps only when its shuttle can't move. A thread that lets another shuttle move sends that one a signal before it sleeps or ends.
 
 **Where the proofs stop.** These are only tested:
@@ -159,7 +159,6 @@ The slowest shift that's known is the dock above with no job at the dock, and th
 - That a good plan is accepted, such as one in which several shuttles leave by one lift.
 - That each move, and leaving the floor, is at the earliest tick that it can be.
 - That a swap is made when it should be, and never because of a job.
-- That a shuttle isn't let past several others if there would be a circle partway through those swaps. Nobody moves between them.
 - When a job ends in the cell where its shuttle parks.
 - That a signal reaches the thread that it's meant for, that a run ends, and that nothing panics.
 - All that `run` prints, including who's late and why, which jobs are overdue, the number of signals and the timeline.

@@ -661,6 +661,10 @@ pub fn Board.take_turn(edit self, shuttle: ShuttleId, tick: Int) -> List<Swap> {
       and every swap in result { swap.is_allowed(@plan, @progress) }
   }
 
+  claim if succeeds {
+    @turns.places.are_safely_reached(old @turns.places, @plan, result)
+  }
+
   proof free_count_is_right(self)
   swaps = @turns.take_turn(@plan, @progress, @progress[shuttle] + 1, edit @search)
   @handoffs.revise(@plan, @turns, @progress, swaps)

@@ -44,7 +44,7 @@ fn Turns.check_for_circle(
     proof found_visits_can_go_early(self, plan, progress, reach, rank)
     proof leader_can_go_first(self, timetable, plan, passing, visit, behind, reach)
     proof early_visits_keep_ranks(self, timetable, plan, progress, earlier, reach, rank)
-    spec timetable = timetable.putting_first(plan, self, reach, rank)
+    spec timetable = timetable.putting_first(@early_visits(plan, reach, rank))
   }
 
   HeadStart {

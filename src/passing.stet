@@ -1,7 +1,9 @@
 // The swaps that a shuttle has made so far, on its way to the front of its next cell's queue.
+part proofs/passing
+
 import ./plan { Plan, VisitId }
 import ./stretches { Swap }
-import ./turns { Places, Turns }
+import ./turns { Places, Turns, swap_reverses_its_pairs }
 
 pub type Passing {
   pub readonly swaps: List<Swap> = [],  // in the order that they were made, so the nearest first
@@ -26,10 +28,9 @@ pub fn Passing.new(turns: Turns, entry: VisitId) -> Passing {
 // Records a swap that `turns` now has. A yielder's ranks rise along its route.
 pub fn Passing.add(edit self, turns: Turns, swap: Swap) {
   proved require swap.leader == @entry
-  spec entered = min(swap.theirs(0), swap.theirs(swap.length - 1))
   claim @entry == old @entry and @exit == max(old @exit, swap.leader + swap.length)
   claim @swaps == old @swaps + [swap] and @orders == old @orders + [turns.places]
-  claim if swap.length > 0 { @rank == min(old @rank, turns.ranks[entered]) }
+  claim if swap.length > 0 { @rank == min(old @rank, turns.ranks[swap.their_entry()]) }
 
   @swaps.push(swap)
   @exit = max(@exit, swap.leader_exit())
@@ -42,4 +43,15 @@ pub fn Passing.into_swaps(take self) -> List<Swap> { take @swaps }
 // Each swap led from one of the orders to the next.
 pub spec fn Passing.is_recorded(self, plan: Plan) -> Bool {
   every index, swap in @swaps { @orders[index + 1].come_from(@orders[index], plan, swap) }
+}
+
+// Each swap was allowed. Its yielder enters the stretch at `rank` or above, and doesn't park in it.
+pub spec fn Passing.is_allowed(self, plan: Plan, progress: [VisitId], ranks: [u32]) -> Bool {
+  opaque
+
+  ranks.size == plan.visits.size and every swap in @swaps {
+    swap.is_allowed(plan, progress)
+      and ranks[swap.their_entry()] >= @rank
+      and swap.their_entry() + swap.length <= plan.routes[plan.owner(swap.yielder)].last
+  }
 }

@@ -147,6 +147,28 @@ pub spec fn Timetable.ends_before(self, plan: Plan, first: Int, second: Int) -> 
   first < plan.routes[plan.owner(first)].last and @of[first + 1] < @of[second]
 }
 
+// In this order, no shuttles wait for each other in a circle.
+pub spec fn Places.have_no_circle(self, plan: Plan) -> Bool {
+  opaque
+
+  any timetable: Timetable { timetable.keeps_turns(plan, self) }
+}
+
+// The order once the first `count` of these swaps have been made.
+pub spec fn Places.after(self, swaps: [Swap], count: Int) -> Places {
+  decreases count
+
+  if 0 < count <= swaps.size { @after(swaps, count - 1).exchanged(swaps[count - 1]) } else { self }
+}
+
+// These swaps lead from the earlier order to this one, and not one of them leaves a circular wait.
+pub spec fn Places.are_safely_reached(self, earlier: Places, plan: Plan, swaps: [Swap]) -> Bool {
+  opaque
+
+  self == earlier.after(swaps, swaps.size)
+    and every count in 0..swaps.size + 1 { earlier.after(swaps, count).have_no_circle(plan) }
+}
+
 // The moves up to these counters are in the order of their planned ticks.
 pub spec fn Timetable.follows_ticks(self, plan: Plan, progress: [VisitId]) -> Bool {
   @of.size == plan.visits.size and progress.size == plan.routes.size and every a in 0..@of.size {

@@ -6,6 +6,8 @@ pub spec fn Swap.theirs(self, offset: Int) -> Int {
   if @is_head_on { @yielder - offset } else { @yielder + offset }
 }
 
+pub spec fn Swap.their_entry(self) -> Int { min(@theirs(0), @theirs(@length - 1)) }
+
 // Both routes go on for `offset` from the two visits, and get to the same cell.
 pub spec fn Swap.shares(self, plan: Plan, offset: Int) -> Bool {
   @leader < plan.visits.size
@@ -33,6 +35,11 @@ pub spec fn Swap.partner(self, visit: Int) -> Int {
 
 pub spec fn Swap.is_leaders(self, visit: Int) -> Bool { @leader <= visit < @leader + @length }
 pub spec fn Swap.is_yielders(self, visit: Int) -> Bool { 0 <= @offset_of(visit) < @length }
+
+// In one cell of the stretch, these are the leader's visit and the yielder's.
+pub spec fn Swap.pairs(self, leaders: Int, yielders: Int) -> Bool {
+  @is_leaders(leaders) and yielders == @theirs(leaders - @leader)
+}
 
 // How far into the stretch one of the yielder's visits is.
 pub spec fn Swap.offset_of(self, visit: Int) -> Int {

@@ -174,6 +174,15 @@ fn Supervisor.swap_if_due(edit self, edit board: Board, shuttle: ShuttleId) {
     @decisions[recorded..].map(decision => decision.swap),
   )
 
+  // Not one of them makes a circular wait.
+  claim if @decisions.size > recorded {
+    board.turns.places.are_safely_reached(
+      (old board).turns.places,
+      board.plan,
+      @decisions[recorded..].map(decision => decision.swap),
+    )
+  }
+
   claim @agenda.keeps_thaws_of(old @agenda, shuttle)
   claim board.progress == old board.progress and identical(board.plan, old board.plan)
   claim every other in 0..board.progress.size {
@@ -202,6 +211,8 @@ fn Supervisor.swap_if_due(edit self, edit board: Board, shuttle: ShuttleId) {
     @affected.push(board.plan.shuttle_of(swap.yielder))
     @watches.end(shuttle, swap.leader_exit(), edit @affected)
   }
+
+  prove @decisions[recorded..].map(decision => decision.swap) == swaps
 }
 
 // Returns whose turns are ahead of a shuttle's in its next cell, in the order that it passes them.

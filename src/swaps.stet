@@ -24,6 +24,9 @@ pub fn Turns.take_turn(
 
   claim if succeeds { @blocker(progress, visit) is none }
 
+  // No swap makes a circular wait, even one that the next would end.
+  claim if succeeds { @places.are_safely_reached(old @places, plan, result) }
+
   @check_for_oncoming(plan, progress, visit)
   var passing = Passing.new(self, visit)
   {
@@ -31,6 +34,7 @@ pub fn Turns.take_turn(
       invariant @are_sound_but_for(plan, progress, passing)
       invariant passing.entry == visit and passing.orders[0] == old @places
       invariant passing.is_recorded(plan) and passing.orders[passing.swaps.size] == @places
+      invariant passing.is_allowed(plan, progress, @ranks)
       invariant @places.differ_only_by(old @places, plan, passing.swaps)
 
       swap = shared_stretch(plan, visit, ahead)
@@ -41,6 +45,7 @@ pub fn Turns.take_turn(
     // To search after each swap would go over the same moves again and again.
     head_start = @check_for_circle(plan, progress, passing, edit search)
     Yielders { plan, turns: self, progress, passing }.check_partway(edit search)
+    proof passing_is_safe(passing, plan)
     @bring_forward(plan, progress, head_start)
   } catch refusal {
     @undo(plan, passing)
@@ -121,12 +126,17 @@ fn Turns.make_swap(
   claim passing.entry == old passing.entry
     and passing.swaps == old passing.swaps + [swap]
     and passing.orders == old passing.orders + [@places]
+  claim if (old passing).is_allowed(plan, progress, @ranks) {
+    passing.is_allowed(plan, progress, @ranks)
+  }
+
   claim @places.come_from(old @places, plan, swap)
   claim @places.differ_only_by(old @places, plan, [swap])
     and change_only_near(@waits, old @waits, plan, [swap])
 
   proof exchange_can_be_undone(swap, plan, @places)
   proof exchange_keeps_other_turns(swap, plan, @places)
+  proof yielder_goes_on(swap, plan, self, progress, passing)
   @exchange(plan, swap)
   passing.add(self, swap)
   prove @places.differ_only_by(old @places, plan, [swap])

@@ -1,7 +1,7 @@
 // The order in which shuttles take their turns in each cell.
 part linking, queues, swaps, relinking, circles, ranks, proofs/swaps
 
-import ./passing { Passing }
+import ./passing { Passing, passing_is_safe }
 import ./plan { Plan, ShuttleId, VisitId }
 import ./refusals { Refusal }
 import ./schedule { Move, Schedule }

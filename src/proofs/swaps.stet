@@ -7,8 +7,7 @@ spec fn Places.can_exchange(self, plan: Plan, swap: Swap) -> Bool {
     and @of.size == plan.visits.size
     and plan.owner(swap.leader) != plan.owner(swap.yielder)
     and swap.leader > plan.routes[plan.owner(swap.leader)].first
-    and min(swap.theirs(0), swap.theirs(swap.length - 1))
-      > plan.routes[plan.owner(swap.yielder)].first
+    and swap.their_entry() > plan.routes[plan.owner(swap.yielder)].first
     and every offset in 0..Int(swap.length) {
       @is_just_before(plan, swap.leader + offset, swap.theirs(offset))
         or @is_just_before(plan, swap.theirs(offset), swap.leader + offset)
@@ -78,6 +77,55 @@ proof fn exchange_keeps_other_turns(swap: Swap, plan: Plan, places: Places) {
   partners_are_neighbors(swap, plan, places)
 }
 
+pub proof fn swap_reverses_its_pairs(swap: Swap, plan: Plan, before: Places, after: Places) {
+  require after.come_from(before, plan, swap)
+  claim after.reverse_pairs_of(before, plan, swap)
+
+  exchange_keeps_other_turns(swap, plan, before)
+  prove every offset in 0..Int(swap.length) {
+    plan.owner(swap.leader + offset) == plan.owner(swap.leader)
+      and plan.owner(swap.theirs(offset)) == plan.owner(swap.yielder)
+  }
+}
+
+// The leader's turn in each cell was behind another shuttle's, and is now before it. No other two
+// have changed their order.
+pub spec fn Places.reverse_pairs_of(self, earlier: Places, plan: Plan, swap: Swap) -> Bool {
+  @of.size == plan.visits.size
+    and earlier.of.size == plan.visits.size
+    and swap.is_shared(plan)
+    and plan.owner(swap.leader) != plan.owner(swap.yielder)
+    and (every offset in 0..Int(swap.length) {
+      earlier.is_before(plan, swap.theirs(offset), swap.leader + offset)
+        and plan.owner(swap.leader + offset) == plan.owner(swap.leader)
+        and plan.owner(swap.theirs(offset)) == plan.owner(swap.yielder)
+    })
+    and every first in 0..@of.size {
+      every second in 0..@of.size {
+        @is_before(plan, first, second)
+          == (swap.pairs(first, second)
+            or (earlier.is_before(plan, first, second) and not swap.pairs(second, first)))
+      }
+    }
+}
+
+// The leader has a later turn in each cell, so the yielder doesn't park in one.
+proof fn yielder_goes_on(
+  swap: Swap,
+  plan: Plan,
+  turns: Turns,
+  progress: [VisitId],
+  passing: Passing,
+) {
+  require turns.are_sound_but_for(plan, progress, passing), swap.leader == passing.entry
+  require turns.places.await_swap(plan, swap)
+  claim swap.their_entry() + swap.length <= plan.routes[plan.owner(swap.yielder)].last
+
+  offset = if swap.is_head_on { 0 } else { swap.length - 1 }
+  prove plan.owner(swap.theirs(offset)) == plan.owner(swap.yielder)
+  prove turns.timetable.ends_before(plan, swap.theirs(offset), swap.leader + offset)
+}
+
 // Nobody has entered the stretch, so nobody has gone out of turn.
 proof fn exchange_keeps_progress(
   swap: Swap,
@@ -120,7 +168,12 @@ spec fn Timetable.keeps_turns_but_for(
 }
 
 // Any circular wait goes through one of those turns.
-spec fn Turns.are_sound_but_for(self, plan: Plan, progress: [VisitId], passing: Passing) -> Bool {
+pub spec fn Turns.are_sound_but_for(
+  self,
+  plan: Plan,
+  progress: [VisitId],
+  passing: Passing,
+) -> Bool {
   @are_linked(plan)
     and passing.entry < plan.visits.size
     and passing.exit <= plan.routes[plan.owner(passing.entry)].last
@@ -141,7 +194,7 @@ proof fn exchange_keeps_timetable(
   earlier: Passing,
   passing: Passing,
 ) {
-  spec entry = min(swap.theirs(0), swap.theirs(swap.length - 1))
+  spec entry = swap.their_entry()
 
   require before.are_sound_but_for(plan, progress, earlier), swap.leader == earlier.entry
   require passing.exit == max(earlier.exit, swap.leader + swap.length)
@@ -190,14 +243,14 @@ spec fn Turns.lowered(self, plan: Plan, progress: [VisitId], reach: [VisitId], r
 }
 
 // A search has reached the visit, or stopped above its rank.
-spec fn Turns.is_early(self, plan: Plan, reach: [VisitId], rank: u32, visit: Int) -> Bool {
+pub spec fn Turns.is_early(self, plan: Plan, reach: [VisitId], rank: u32, visit: Int) -> Bool {
   require @ranks.size == plan.visits.size, reach.size == plan.routes.size
 
   0 <= visit < plan.visits.size and (plan.has_begun(reach, visit) or @ranks[visit] < rank)
 }
 
 // A shuttle only parks in a cell where it has the last turn.
-spec fn Places.park_last(self, plan: Plan) -> Bool {
+pub spec fn Places.park_last(self, plan: Plan) -> Bool {
   @of.size == plan.visits.size and every first in 0..@of.size {
     every second in 0..@of.size {
       if @is_before(plan, first, second) {
@@ -208,7 +261,7 @@ spec fn Places.park_last(self, plan: Plan) -> Bool {
 }
 
 // The early visits wait for no others.
-spec fn Turns.can_go_early(self, plan: Plan, reach: [VisitId], rank: u32) -> Bool {
+pub spec fn Turns.can_go_early(self, plan: Plan, reach: [VisitId], rank: u32) -> Bool {
   require @ranks.size == plan.visits.size,
     reach.size == plan.routes.size,
     @places.of.size == plan.visits.size
@@ -224,34 +277,40 @@ spec fn Turns.can_go_early(self, plan: Plan, reach: [VisitId], rank: u32) -> Boo
   }
 }
 
-// The early visits come first, and all the others after them.
-spec fn Timetable.putting_first(
-  self,
-  plan: Plan,
-  turns: Turns,
-  reach: [VisitId],
-  rank: u32,
-) -> Timetable {
+spec fn Turns.early_visits(self, plan: Plan, reach: [VisitId], rank: u32) -> [Bool] {
   opaque
 
-  require @of.size == plan.visits.size,
-    turns.ranks.size == plan.visits.size,
-    reach.size == plan.routes.size
+  require @ranks.size == plan.visits.size, reach.size == plan.routes.size
+  claim result.size == plan.visits.size
+  claim every visit, is_early in result { is_early == @is_early(plan, reach, rank, visit) }
+
+  range_list(0, plan.visits.size).map(visit => @is_early(plan, reach, rank, visit))
+}
+
+// The chosen visits come first, and all the others after them.
+pub spec fn Timetable.putting_first(self, chosen: [Bool]) -> Timetable {
+  opaque
+
+  require chosen.size == @of.size
   claim result.top == 2 * @top and result.of.size == @of.size
   claim every visit, time in result.of {
-    time == @of[visit] + if turns.is_early(plan, reach, rank, visit) { 0 } else { @top }
+    time == @of[visit] + if chosen[visit] { 0 } else { @top }
   }
 
   Timetable {
-    of: range_list(0, @of.size)
-      .map(visit => @of[visit] + if turns.is_early(plan, reach, rank, visit) { 0 } else { @top }),
+    of: range_list(0, @of.size).map(visit => @of[visit] + if chosen[visit] { 0 } else { @top }),
     top: 2 * @top,
   }
 }
 
 // A visit below the lowest rank waits only for others that are. So the search loses nothing by
 // stopping there.
-proof fn low_ranks_can_go_early(turns: Turns, plan: Plan, progress: [VisitId], passing: Passing) {
+pub proof fn low_ranks_can_go_early(
+  turns: Turns,
+  plan: Plan,
+  progress: [VisitId],
+  passing: Passing,
+) {
   require turns.are_sound_but_for(plan, progress, passing)
   claim turns.can_go_early(plan, progress, passing.rank) and turns.places.park_last(plan)
 
@@ -344,7 +403,7 @@ proof fn leader_can_go_first(
   require turns.is_early(plan, reach, rank, visit + 1),
     not turns.is_early(plan, reach, rank, behind)
 
-  claim timetable.putting_first(plan, turns, reach, rank)
+  claim timetable.putting_first(turns.early_visits(plan, reach, rank))
     .keeps_turns_but_for(plan, turns, passing, visit + 1)
 
   prove every later in 0..plan.visits.size {
@@ -368,7 +427,7 @@ proof fn early_visits_keep_ranks(
     reach.size == progress.size
   require every shuttle, at in earlier { at <= reach[shuttle] }
   require timetable.follows_ranks(plan, progress, turns.lowered(plan, progress, earlier, rank))
-  claim timetable.putting_first(plan, turns, reach, rank)
+  claim timetable.putting_first(turns.early_visits(plan, reach, rank))
     .follows_ranks(plan, progress, turns.lowered(plan, progress, reach, rank))
 }
 
