@@ -21,6 +21,7 @@ fn Turns.check_for_circle(
   proof low_ranks_can_go_early(self, plan, progress, passing)
   search.clear(rank)
   for visit in passing.entry..passing.exit {
+    // Each pass mends the timetable in one more cell.
     invariant timetable.keeps_turns_but_for(plan, self, passing, visit)
     invariant timetable.follows_ranks(
       plan,
@@ -38,7 +39,6 @@ fn Turns.check_for_circle(
     }
 
     spec reach = search.reach(progress)
-    prove plan.owner(visit) == leading and plan.owner(visit + 1) == leading
     prove @places.is_just_before(plan, visit, behind)
     prove not plan.has_begun(progress, behind)
     proof found_visits_can_go_early(self, plan, progress, reach, rank)

@@ -10,7 +10,6 @@ fn Turns.undo(edit self, plan: Plan, passing: Passing) {
 
   for left, swap in reverse passing.swaps {
     invariant @are_linked(plan) and @places == passing.orders[left]
-    invariant @timetable == old @timetable and @ranks == old @ranks
 
     @exchange(plan, swap)
   }

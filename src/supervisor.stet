@@ -205,7 +205,6 @@ fn Supervisor.swap_if_due(edit self, edit board: Board, shuttle: ShuttleId) {
 
   for done, swap in swaps {
     invariant (old @decisions).is_prefix_of(@decisions) and @decisions.size == recorded + done
-    invariant every index in 0..done { @decisions[recorded + index].swap == swaps[index] }
 
     @decisions.push(Decision { tick: @tick, swap, stall: stalls[done] })
     @affected.push(board.plan.shuttle_of(swap.yielder))

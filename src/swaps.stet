@@ -34,7 +34,6 @@ pub fn Turns.take_turn(
       invariant @are_sound_but_for(plan, progress, passing)
       invariant passing.entry == visit and passing.orders[0] == old @places
       invariant passing.is_recorded(plan) and passing.orders[passing.swaps.size] == @places
-      invariant passing.is_allowed(plan, progress, @ranks)
       invariant @places.differ_only_by(old @places, plan, passing.swaps)
 
       swap = shared_stretch(plan, visit, ahead)

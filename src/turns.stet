@@ -82,13 +82,7 @@ pub inline fn Turns.skip_turns_of(
   claim if @lead_to_front() { result == @wait_past(progress, absent, nearest) }
 
   var wait = nearest
-  while wait.giver == absent and not wait.is_met(progress) {
-    invariant if @lead_to_front() {
-      @wait_past(progress, absent, wait) == @wait_past(progress, absent, nearest)
-    }
-
-    wait = @waits[wait.needs - 1]
-  }
+  while wait.giver == absent and not wait.is_met(progress) { wait = @waits[wait.needs - 1] }
 
   wait
 }

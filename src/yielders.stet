@@ -62,8 +62,6 @@ pub fn Yielders.check_partway(self, edit search: Search) {
   }
 
   for index, cells in unchecked {
-    invariant every done in 0..index { @are_clear(done, 0, @passing.swaps[done].length) }
-
     if cells > 0 { @check_after(index, cells, edit search) }
   }
 
@@ -87,8 +85,6 @@ fn Yielders.sweep(self, edit unchecked: [u32], edit search: Search) -> Bool {
 
   @start(edit search)
   for index, swap in reverse @passing.swaps {
-    invariant @have_finished(search) and @are_clear_beyond(unchecked)
-    invariant every earlier in 0..index { unchecked[earlier] == (old unchecked)[earlier] }
     invariant every later in index..@passing.swaps.size {
       @has_left(search, @passing.swaps[later], furthest_behind[later])
     }
@@ -115,24 +111,17 @@ fn Yielders.check_after(self, index: Size, cells: u32, edit search: Search) {
   var in_front = index + 1
   @start(edit search)
   for offset in 0..cells + 1 {
-    invariant @have_finished(search) and @are_clear(index, 0, offset - 1)
-    invariant in_front > index
-      and every later in index + 1..min(in_front, swaps.size) { swaps[later].length <= offset }
+    // A cell is clear once those in front have left the next, since the leader has to enter that.
+    invariant @are_clear(index, 0, offset - 1)
     invariant offset == 0 or @have_left(search, index, offset - 1)
 
-    while in_front < swaps.size and swaps[in_front].length <= offset {
-      invariant in_front > index
-        and every later in index + 1..min(in_front, swaps.size) { swaps[later].length <= offset }
-
-      in_front += 1
-    }
+    while in_front < swaps.size and swaps[in_front].length <= offset { in_front += 1 }
 
     // To get through the cell, that one needs all those that are further in front to.
     if swaps.get(in_front) is some(swap) { @let_through(swap, offset, edit search) }
     proof nearest_brings_the_rest(self, search, index, in_front, offset)
     if offset == 0 { continue }
     if @circle(swaps[index], offset - 1, search) is some(refusal) { fail refusal }
-    proof search_clears_cell(self, search, index, offset - 1)
   }
 }
 

@@ -90,9 +90,7 @@ proof fn cells_can_be_mended(
 
   claim order.have_no_circle(yielders.plan)
 
-  if offset == length {
-    prove timetable.keeps_turns(yielders.plan, order)
-  } else {
+  if offset < length {
     prove yielders.is_clear(index, offset)
     prove every search: Search {
       if yielders.is_cleared_by(search, index, offset) { order.have_no_circle(yielders.plan) }
@@ -213,6 +211,7 @@ proof fn turn_ahead_is_needed(
   prove plan.owner(first + 1) == plan.owner(first) and timetable.of[first + 1] < timetable.of[goal]
   only_leader_overtakes(passing, plan, index + 1, passing.swaps.size, first, second)
   if plan.owner(first) == plan.owner(goal) {
+    // The search left out the leader, but its own moves are in one order in every timetable.
     prove first + 1 < goal
   } else if not yielders.turns.places.is_before(plan, first, second) {
     // The leader has yet to pass that turn.

@@ -11,17 +11,7 @@ pub proof fn passing_is_safe(passing: Passing, plan: Plan) {
 
   prove every count in 0..passing.swaps.size + 1 {
     passing.orders[0].after(passing.swaps, count) == passing.orders[count]
-  } by {
-    orders_follow_swaps(passing, plan, count)
   }
-}
-
-proof fn orders_follow_swaps(passing: Passing, plan: Plan, count: Int) {
-  require passing.is_recorded(plan), 0 <= count <= passing.swaps.size
-  decreases count
-  claim passing.orders[0].after(passing.swaps, count) == passing.orders[count]
-
-  if count > 0 { orders_follow_swaps(passing, plan, count - 1) }
 }
 
 // One turn stays before another, unless a later swap has the leader pass it.
@@ -47,9 +37,6 @@ pub proof fn only_leader_overtakes(
     only_leader_overtakes(passing, plan, from, to - 1, first, second)
     swap = passing.swaps[to - 1]
     swap_reverses_its_pairs(swap, plan, passing.orders[to - 1], passing.orders[to])
-    prove if swap.pairs(second, first) {
-      plan.owner(swap.leader + (second - swap.leader)) == plan.owner(passing.entry)
-    }
   }
 }
 

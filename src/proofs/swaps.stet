@@ -56,8 +56,6 @@ proof fn exchange_can_be_undone(swap: Swap, plan: Plan, places: Places) {
   require places.can_exchange(plan, swap)
   claim places.exchanged(swap).can_exchange(plan, swap)
   claim places.exchanged(swap).exchanged(swap) == places
-
-  partners_are_neighbors(swap, plan, places)
 }
 
 // Only partners change their order.
@@ -123,7 +121,6 @@ proof fn yielder_goes_on(
 
   offset = if swap.is_head_on { 0 } else { swap.length - 1 }
   prove plan.owner(swap.theirs(offset)) == plan.owner(swap.yielder)
-  prove turns.timetable.ends_before(plan, swap.theirs(offset), swap.leader + offset)
 }
 
 // Nobody has entered the stretch, so nobody has gone out of turn.
@@ -313,10 +310,6 @@ pub proof fn low_ranks_can_go_early(
 ) {
   require turns.are_sound_but_for(plan, progress, passing)
   claim turns.can_go_early(plan, progress, passing.rank) and turns.places.park_last(plan)
-
-  prove every first in 0..plan.visits.size {
-    if first < plan.routes[plan.owner(first)].last { plan.owner(first + 1) == plan.owner(first) }
-  }
 }
 
 // The search has gone from the counters to `reach`, and has followed up every wait on the way.

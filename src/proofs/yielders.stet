@@ -204,7 +204,6 @@ proof fn nearest_brings_the_rest(
   } by {
     prove yielders.gives_way(swap) and yielders.gives_way(swaps[nearest])
     later_yielder_is_in_front(yielders.passing, yielders.plan, nearest, later, offset)
-    prove yielders.is_early(search, swaps[nearest].theirs(offset))
     turn_ahead_ends_early(yielders, search, swap.theirs(offset), swaps[nearest].theirs(offset))
   }
 }
