@@ -17,7 +17,7 @@ None.
 ## Other rules
 
 ### Reading a plan
-- A plan may have no shuttles, and has no limit on its size.
+- A plan may have no shuttles.
 - Coordinates are signed 32-bit numbers, and the ticks in a plan or an option are unsigned ones. A job may be planned to end at the last tick if its shuttle parks there, but no shuttle can be planned to move or leave after it, as in `1,0@4294967295 out`.
 - A `+` at the start of a coordinate is its sign, so `1,+2` has no job and `1,+2+3` has one.
 - A shuttle may wait in a cell after its job there. `1,0+2 1,0 2,0` is a job and then a tick's wait.
@@ -26,21 +26,11 @@ None.
 
 ### Moving
 - A moving shuttle is in two cells: the next shuttle sets off for a cell only when the last has arrived in another. So a plan whose shuttles follow nose to tail is accepted, but runs with a gap of one cell, and shuttles that trade places or turn in a full ring are a circular wait.
-- A run ignores planned waits, at a lift too. Only READY makes a shuttle wait for the clock.
 - A run can go on past a plan's last tick, and so can `unstalled`. Its timeline then can't be read as a plan.
 
 ### Stalls
 - A stall begins when the shuttle arrives in the cell, and passes while it waits for its turn. Stalls at one step add up.
 - A shuttle can't stall in its last cell, even before a job there. Such a stall is refused, and frost causes none.
-
-### Swaps
-- The shared stretch is the whole run of consecutive cells that both routes pass through, in the same direction or in opposite ones.
-- The stalled shuttle needn't be one of the two that swap. A shuttle may also pass one that is stuck in line behind a stall.
-- A shuttle passes all those that are due in its next cell before it, nearest first, or none of them. Each pair counts as a swap, and each has to leave no circular wait, even if the next would end it.
-- A swap is also refused if a third shuttle has a turn between the two somewhere in the stretch, or if the one that would go first parks in it.
-- READY or WORK above 0 in a stretch keeps its shuttle from going first, even once that tick has passed, and even in the cell that it leaves the floor from.
-- If two swaps are possible at one tick, the shuttle that's earlier in the plan goes first. A stall that ends at that tick has ended before either.
-- The supervisor doesn't know how long a stall will last, and a swap may leave its leader in a crossing, waiting for a third shuttle's job. So a swap can make a run later than it would have been.
 
 ### Traces and blame
 - A trace has only the chain of events that decided a shuttle's arrival, and doesn't branch. A stall that was spent waiting anyway isn't in it, unless that wait came from giving way, and it needn't name a stall that only cost a shuttle its chance of a swap.

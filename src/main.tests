@@ -553,10 +553,46 @@ const store: [u8] = embed "../examples/store.plan"
 
 test "the README's first example runs as shown" with scenarios {
   scenarios.run(main, autostart: false, files: [("store", store)], () => {
-    expect run_command("graph store").stdout.ends_with("4 orderings: 3 kept, 1 implied\n")
-    report = run_command("run store --stall ann:1:10").stdout
-    expect report.contains("tick 3: bo goes before ann at 2,1\ntick 3: cy goes before ann at 3,1\n")
-    expect report.contains("di is 10 ticks late:\n        di waited for ann to leave 1,1\n")
+    graph = """
+      2,1: ann (step 2) hands off to bo (step 1)
+      3,1: ann (step 3) hands off to cy (step 2)
+      1,1: ann (step 1) hands off to di (step 1)
+      4 shuttles, 13 moves, 4 orderings: 3 kept, 1 implied
+
+      """
+    expect run_command("graph store") == CommandResult { stdout: graph }
+
+    stdout = """
+      shuttle  planned  unstalled  arrived  late
+      ann            4          4       14    10
+      bo             6          6        6     0
+      cy             6          6        5    -1
+      di             6          5       15    10
+
+      tick 3: bo goes before ann at 2,1
+      tick 3: cy goes before ann at 3,1
+
+      ann is 10 ticks late:
+         +10  ann stalled in 1,1 from tick 1 to 11
+
+      di is 10 ticks late:
+              di waited for ann to leave 1,1
+         +10  ann stalled in 1,1 from tick 1 to 11
+
+      4 shuttles, 13 moves, 1 stall, 2 swaps, 3 signals
+
+      """
+    expect run_command("run store --stall ann:1:10") == CommandResult { stdout }
+  })
+}
+
+const blocked: [u8] = embed "../examples/blocked.plan"
+
+test "a swap can make a shuttle far later, as the README warns" with scenarios {
+  scenarios.run(main, autostart: false, files: [("blocked", blocked)], () => {
+    run = "run blocked --stall ann:0:3"
+    expect run_command(run).stdout.contains("ann is 1,002 ticks late:")
+    expect run_command("{run} --no-swaps").stdout.contains("ann is 3 ticks late:")
   })
 }
 
