@@ -139,7 +139,7 @@ pub inline fn Search.add_goal(
 
 // Whether the goals wait for a visit that has yet to begin. It searches only until it knows, and a
 // later call goes on from there.
-pub fn Search.waits_for(
+pub inline fn Search.waits_for(
   edit self,
   turns: Turns,
   frontier: [VisitId],
