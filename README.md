@@ -127,11 +127,11 @@ That shuttle doesn't park. It leaves the floor from its last cell, after any job
 Leaving isn't counted as a move or a step. The table has the arrival in the last cell, where there can be no stall, and `--timeline` ends the route with `out`. It's a mistake if `out` has no cell before it, a word after it, or anything joined to it. A shuttle may still be named `out`.
 
 ## Size
-A plan has no limit on its size. On four cores, a warehouse of 1,000 shuttles with a million moves takes about 0.2 s and 45 MB to run, and under a second and 95 MB with a job in every cell. A shift of that many moves at one dock, aisle or lift takes a second or so, and 5,000 shuttles at one lift take 5 s with their full report. test/warehouse.py and test/bottlenecks.py make such plans.
+A plan has no limit on its size. On four cores, a warehouse of 1,000 shuttles with a million moves takes about 0.2 s and 45 MB to run, and under a second and 95 MB with a job in every cell. A shift of that many moves at one dock, aisle or lift usually takes a second at most, and 5,000 shuttles at one lift take 5 s with their full report. test/warehouse.py and test/bottlenecks.py make such plans.
 
 A report can be huge, since a trace names all the shuttles ahead in a line. The one for that lift is 2.9 GB, and `--timeline` is much shorter.
 
-These shapes are slow. Their time grows with the square of their size, or faster.
+A few shapes are slow, and their time grows with the square of their size, or faster. For the four in the middle, one stall is enough.
 
 | Plan | Time |
 |-|-|
@@ -155,7 +155,7 @@ These shapes are slow. Their time grows with the square of their size, or faster
 - A thread sleeps only when its shuttle can't move. A thread that lets another shuttle move sends that one a signal before it sleeps or ends.
 
 **These are only tested:**
-- The plan is read rightly, with its line ends, marks and `out`, and the stalls are where the options put them and last as long. The proofs take those as given.
+- The plan is read correctly, with its line ends, marks and `out`, and the stalls are where the options put them and last as long. The proofs take those as given.
 - A good plan is accepted, such as one in which several shuttles leave by one lift.
 - Each move, and leaving the floor, is at the earliest tick that it can be.
 - A swap is made when it should be, and never because of a job.

@@ -69,7 +69,7 @@ def check_one_signal_per_handoff(name):
 
 plan = save("plan", warehouse.plan(shuttles=1000, ticks=1000, side=180))
 
-# The same routes with about 100,000 jobs, and with nearly every shuttle leaving by one of 256 lifts.
+# The same routes with about 100,000 jobs, and with nearly all leaving by one of 256 lifts.
 jobs = save("jobs", warehouse.with_jobs(plan, share=0.1))
 lifts = save("lifts", warehouse.with_lifts(plan, spacing=12))
 
